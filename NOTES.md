@@ -1,0 +1,14 @@
+# Notes
+
+## Open questions
+- **Which job holds "the most space"?** A job's space is counted over all the rings. But only a job that has records in the last ring, or is moving one into it, can be aborted. A larger job that's still wholly in younger rings is spared, since aborting it would free nothing in the ring that's full.
+- **What is "the right order" for a record?** The order in which jobs committed, and within a job, the order of its changes. The log takes no locks, so two open jobs may change the same record.
+- **When is a committed record "no longer needed"?** Once the caller's store has synced it. A ring that comes round to such a record syncs the store and drops the record, so only open jobs are forwarded. A later change never replaces an earlier one, since a change may be a delta.
+
+## Rules that must always hold
+1. A job whose commit was acknowledged is never lost, whenever the power fails.
+2. A needed record is never overwritten before its forwarded copy is durable.
+3. Each committed change is applied once, in the right order for its record, even if recovery itself is interrupted.
+4. A job is applied whole or not at all, and nothing of an open or aborted job is ever applied.
+5. A long job never blocks short ones, and the log never grows past the blocks that it was given.
+6. A job is aborted only when the last ring is full of open jobs' records. Then it's the one holding the most space, and it's named.
