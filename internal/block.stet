@@ -1,0 +1,117 @@
+// The format of a block on the disk. Numbers are little-endian.
+//
+//     header   checksum: 4, "GEN1", block size: 4, bytes used: 4, epoch: 8, settled: 8, durable: 8
+//     pieces   job: 8, offset: 8, size: 4, and that many bytes of the job's stream
+//
+// A piece says where in its job it belongs, so recovery needn't know which ring a block is in, or
+// when it was written, and a piece may be split, joined or found twice.
+
+must only panic explicitly
+
+import crc
+import ../storage { BlockSize, Version }
+
+const magic = "GEN1"
+pub const header_size = 40
+pub const piece_header_size = 20
+
+// Counts the times that a log has been opened. Blocks from earlier epochs are garbage.
+pub type Epoch = Int where it >= 0
+
+// How far the log had got when a block was written. A later mark always compares higher or equal.
+pub data Mark {
+  epoch: Epoch,
+
+  // The store has synced every change up to this one.
+  settled: Version,
+
+  // The disk has synced every commit up to this one.
+  durable: Version,
+}
+
+pub Mark is Ordered
+
+pub data Piece { job: Int, offset: Size, bytes: [u8] }
+pub data Block { size: Size, mark: Mark, pieces: List<Piece> }
+
+// A block that's being filled.
+pub type Builder { bytes: List<u8>, used: Size = header_size, last: LastPiece? = none }
+  where header_size <= used <= bytes.size < 1 << 32
+    and if last is some(piece) { piece.header_at + piece_header_size <= used }
+
+type LastPiece { header_at: Size, job: Int, end: Int }
+
+pub fn Builder.new(size: BlockSize) -> Builder { Builder { bytes: List.filled(size, u8(0)) } }
+
+pub fn Builder.is_empty(self) -> Bool { @last is none }
+
+// Adds as many of the piece's bytes as fit, and returns how many that was. A piece that continues
+// the one before it shares its header.
+pub fn Builder.add(edit self, piece: Piece) -> Size {
+  claim result <= piece.bytes.size
+
+  var header_at = @used, start = @used + piece_header_size
+  if @last is some(last) and last.job == piece.job and last.end == piece.offset {
+    (header_at, start) = (last.header_at, @used)
+  }
+
+  if start >= @bytes.size { return 0 }
+  count = min(piece.bytes.size, @bytes.size - start)
+  if header_at == @used {
+    @bytes.store_le64(header_at, u64.wrap(piece.job))
+    @bytes.store_le64(header_at + 8, u64(piece.offset))
+  }
+
+  @bytes[start..start + count].copy_from(piece.bytes[..count])
+  @used = start + count
+  @bytes.store_le32(header_at + 16, u32(@used - header_at - piece_header_size))
+  @last = LastPiece { header_at, job: piece.job, end: piece.offset + count }
+  count
+}
+
+// Completes the block, which `contents` then returns until the next piece is added.
+pub fn Builder.finish(edit self, mark: Mark) {
+  @bytes[4..8].copy_from(magic)
+  @bytes.store_le32(8, u32(@bytes.size))
+  @bytes.store_le32(12, u32(@used))
+  @bytes.store_le64(16, u64(mark.epoch))
+  @bytes.store_le64(24, u64(mark.settled))
+  @bytes.store_le64(32, u64(mark.durable))
+  @bytes.store_le32(0, crc.crc32c(0, @bytes[4..@used]))
+  @bytes[@used..].fill(0)
+  @last = none
+  @used = header_size
+}
+
+pub fn Builder.contents(self) -> [u8] { @bytes }
+
+// Returns none for a block that's blank, torn or someone else's.
+pub fn decode(bytes: [u8]) -> Block? {
+  used = Int(try bytes.le32(12))
+  if not header_size <= used <= bytes.size or bytes[4..8] != magic.bytes { return none }
+  if bytes.load_le32(0) != crc.crc32c(0, bytes[4..used]) { return none }
+
+  mark = Mark {
+    epoch: try Epoch.of(try bytes.le_i64(16)),
+    settled: try Version.of(try bytes.le_i64(24)),
+    durable: try Version.of(try bytes.le_i64(32)),
+  }
+
+  Block { size: bytes.load_le32(8), mark, pieces: try decode_pieces(bytes[header_size..used]) }
+}
+
+fn decode_pieces(bytes: [u8]) -> List<Piece>? {
+  var pieces = List<Piece>(), rest = bytes
+  while not rest.is_empty() {
+    end = piece_header_size + Int(try rest.le32(16))
+    pieces.push(Piece {
+      job: try rest.le_i64(0),
+      offset: try Size.of(try rest.le_i64(8)),
+      bytes: try rest.slice(piece_header_size, end),
+    })
+
+    rest = rest[end..]
+  }
+
+  pieces
+}

@@ -1,0 +1,49 @@
+const mark = Mark { epoch: 1, settled: 2, durable: 3 }
+
+test "a block reads back as the bytes that fitted" (
+  parts: List<(u8, u8, List<u8>)>,
+  written: Mark,
+) {
+  var builder = Builder(128), expected = List<(Int, Int, u8)>()
+  for (job, offset, bytes) in parts {
+    count = builder.add(Piece { job, offset, bytes })
+    for at in 0..count { expected.push((job, offset + at, bytes[at])) }
+  }
+
+  builder.finish(written)
+  block = try decode(builder.contents())
+  expect block.mark == written and block.size == 128
+
+  var found = List<(Int, Int, u8)>()
+  for piece in block.pieces {
+    for at, byte in piece.bytes { found.push((piece.job, piece.offset + at, byte)) }
+  }
+
+  expect found == expected
+}
+
+test "a piece that continues the last one shares its header" {
+  var builder = Builder(128)
+  expect builder.add(Piece { job: 7, offset: 5, bytes: "abc" }) == 3
+  expect builder.add(Piece { job: 7, offset: 8, bytes: "d".repeat(100) }) == 65
+  expect builder.add(Piece { job: 7, offset: 73, bytes: "e" }) == 0
+  builder.finish(mark)
+  expect (try decode(builder.contents())).pieces.map(piece => piece.bytes.size) == [68]
+}
+
+test "the format stays as it is, and damage to any byte of it is noticed" {
+  var builder = Builder(128)
+  _ = builder.add(Piece { job: 7, offset: 5, bytes: "abc" })
+  builder.finish(mark)
+
+  var expected = copy "GEN1".bytes
+  for number in [u32(128), 63] { expected.put_le32(number) }
+  for number in [1, 2, 3, 7, 5] { expected.put_le_i64(number) }
+  expected.put_le32(3)
+  expected.extend("abc")
+  expect builder.contents()[4..63] == expected
+
+  var damaged = copy builder.contents()
+  damaged[each(0..63)] ^= 1
+  expect decode(damaged) is none
+}
