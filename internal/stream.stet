@@ -1,0 +1,71 @@
+// Each job is logged as one stream of bytes: its changes, and then its commit. Numbers are LEB128.
+//
+//     change   key's size + 1, key, body's size, body
+//     commit   0, the version of the job's first change
+//
+// The commit comes last, so a stream that can be read as far as its commit is a whole job.
+
+must only panic explicitly
+
+import leb128
+import ../storage { Version }
+
+const commit_tag = 0
+
+pub type Entry = change([u8], [u8]) | commit(Version)
+
+pub fn put_change(edit stream: List<u8>, key: [u8], body: [u8]) {
+  leb128.put(edit stream, u64(key.size + 1))
+  stream.extend(key)
+  leb128.put(edit stream, u64(body.size))
+  stream.extend(body)
+}
+
+pub fn put_commit(edit stream: List<u8>, first: Version) {
+  leb128.put(edit stream, commit_tag)
+  leb128.put(edit stream, u64(first))
+}
+
+// Reads entries until the stream ends or is cut short.
+pub type Reader { rest: [u8] }
+
+pub fn entries(stream: [u8]) -> Reader { Reader { rest: stream } }
+
+pub Reader is Iterator {
+  fn next(edit self) -> Entry? {
+    tag = try @number()
+    if tag == commit_tag { return :commit(try @number()) }
+    key = try @bytes(tag - 1)
+    size = try @number()
+    :change(key, try @bytes(size))
+  }
+}
+
+fn Reader.number(edit self) -> Version? {
+  var at = 0
+  number = try Int.of(try leb128.read(@rest, edit at))
+  @rest = @rest[at..]
+  number
+}
+
+fn Reader.bytes(edit self, size: Int) -> [u8]? {
+  bytes = try @rest.slice(0, size)
+  @rest = @rest[size..]
+  bytes
+}
+
+// The versions of a committed job's changes are first..first + count.
+pub data Commit { first: Version, count: Size }
+
+// Returns none if the stream stops before its commit.
+pub fn find_commit(stream: [u8]) -> Commit? {
+  var count = 0
+  for entry in entries(stream) {
+    match entry {
+      :change(_, _) => count += 1
+      :commit(first) => return Commit { first, count }
+    }
+  }
+
+  none
+}
