@@ -1,0 +1,62 @@
+// The jobs whose records are still needed. A record is garbage as soon as its job leaves this
+// table, so ending a job never has to visit the rings.
+
+// The serial number is what the disk knows a job by, and isn't reused within an epoch.
+pub data JobId { serial: Int, slot: Size }
+
+pub data Entry {
+  name: Text = "",
+
+  // All that the job has logged. Forwarding and applying copy from here, and never read the disk.
+  stream: List<u8> = [],
+  is_committed: Bool = false,
+}
+
+// A vacant slot keeps its entry's buffers, so that a short job allocates nothing.
+type Slot { serial: Int? = none, entry: Entry = Entry {} }
+
+const largest_kept_stream = 512
+
+pub type Jobs { slots: List<Slot> = [], vacant: List<Size> = [], started: Int = 0 }
+
+pub fn Jobs.new() -> Jobs { Jobs {} }
+
+pub fn Jobs.start(edit self, name: Str) -> JobId {
+  index = @vacant.pop() else {
+    @slots.push(Slot {})
+    @slots.size - 1
+  }
+
+  @started += 1
+  edit slot = @slots[index]
+  slot.serial = @started
+  slot.entry.name.add(name)
+  JobId { serial: @started, slot: index }
+}
+
+pub fn Jobs.get(self, job: JobId) -> edit Entry? {
+  edit slot = try @slots.get(job.slot)
+  if slot.serial == job.serial { slot.entry } else { none }
+}
+
+pub fn Jobs.has(self, job: JobId) -> Bool { @get(job) is not none }
+
+pub fn Jobs.entry(self, job: JobId) -> edit Entry {
+  @get(job) else panic("the job has left the table")
+}
+
+pub fn Jobs.remove(edit self, job: JobId) {
+  require @has(job)
+
+  edit slot = @slots[job.slot]
+  slot.serial = none
+  slot.entry.name.clear()
+  slot.entry.is_committed = false
+  if slot.entry.stream.size > largest_kept_stream {
+    slot.entry.stream = []
+  } else {
+    slot.entry.stream.clear()
+  }
+
+  @vacant.push(job.slot)
+}
