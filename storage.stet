@@ -34,3 +34,15 @@ pub port Store {
   apply(key: [u8], change: [u8], version: Version) keeps within forever -> done | failed(Text)
   sync() keeps within forever -> done | failed(Text)
 }
+
+// A provider failed or gave no answer. Each case holds the reason.
+pub type StorageError = device(Text) | store(Text)
+
+pub StorageError is Shown {
+  fn text(self) -> Text {
+    match self {
+      :device(reason) => "the log's disk failed: {reason}"
+      :store(reason) => "the store failed: {reason}"
+    }
+  }
+}

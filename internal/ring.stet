@@ -1,0 +1,77 @@
+// One ring of blocks on the disk, and an index of what they hold.
+//
+// A position counts blocks from the ring's first use, and never wraps. The blocks at head..tail are
+// in use, and the one at tail is being filled in memory. Once a block is written it isn't touched
+// until it's released, even if it has room left, since a torn write would destroy what it held.
+
+import ../storage { BlockSize }
+import ./block { Builder, Mark, Piece }
+import ./calls
+import ./jobs { JobId }
+
+// The bytes start..end of a job's stream.
+pub data Span { job: JobId, start: Size, end: Size }
+
+pub fn Span.continues(self, before: Span) -> Bool { @job == before.job and @start == before.end }
+
+// A span, and the position of the block that holds it.
+pub data Extent { span: Span, position: Int }
+
+pub type Ring {
+  first_block: Size,
+  pub readonly size: Size,
+  pub readonly head: Int = 0,
+  pub readonly tail: Int = 0,
+  builder: Builder,
+  extents: List<Extent> = [],
+} where size > 0 and 0 <= head <= tail and tail - head <= size
+
+pub fn Ring.new(first_block: Size, size: Size, block_size: BlockSize) -> Ring {
+  require size > 0
+
+  Ring { first_block, size, builder: Builder(block_size) }
+}
+
+// Counts the block that's being filled as free.
+pub fn Ring.free_blocks(self) -> Size { @size - (@tail - @head) }
+
+// Adds as much of a span of `stream` as fits in the current block, and returns how much that was.
+pub fn Ring.add(edit self, span: Span, stream: [u8]) -> Size {
+  require @free_blocks() > 0
+
+  bytes = stream[span.start..span.end]
+  count = @builder.add(Piece { job: span.job.serial, offset: span.start, bytes })
+  if count == 0 { return 0 }
+
+  end = span.start + count
+  if edit @extents.last() is some(last) and last.position == @tail and span.continues(last.span) {
+    last.span.end = end
+  } else {
+    @extents.push(Extent { span: Span { ..span, end }, position: @tail })
+  }
+
+  count
+}
+
+// Writes the current block, unless it's empty, and moves on to the next. It doesn't sync.
+pub fn Ring.seal(edit self, mark: Mark) {
+  if @builder.is_empty() { return }
+  if @free_blocks() == 0 { panic("only a free block is ever filled") }
+
+  @builder.finish(mark)
+  calls.write_block(@first_block + @tail % @size, @builder.contents())
+  @tail += 1
+}
+
+// Returns what the blocks in use before a position hold, oldest first.
+pub fn Ring.extents_before(self, position: Int) -> [Extent] {
+  @extents[..@extents.partition_point(extent => extent.position < position)]
+}
+
+// Lets the blocks before a position be overwritten.
+pub fn Ring.release(edit self, position: Int) {
+  require @head <= position <= @tail
+
+  @extents.remove_range(0, @extents_before(position).size)
+  @head = position
+}

@@ -1,0 +1,34 @@
+import ../simulated { SimulatedDisk }
+import ../storage { Device, StorageError }
+
+const mark = Mark { epoch: 1, settled: 0, durable: 0 }
+const job = JobId { serial: 1, slot: 0 }
+
+with Device = SimulatedDisk(128, 5)
+
+test "a ring wraps within its own blocks, and forgets what it has released" {
+  var ring = Ring(2, 2, 128)
+  stream = List.filled(300, u8(7))
+  for start in [0, 68, 136] {
+    if ring.free_blocks() == 0 { ring.release(1) }
+    expect ring.add(Span { job, start, end: 300 }, stream) == 68
+    ring.seal(mark)
+  }
+
+  expect Device.write.calls.map(call => call.args.block) == [2, 3, 2]
+  expect ring.extents_before(2) == [Extent { span: Span { job, start: 68, end: 136 }, position: 1 }]
+}
+
+test "an empty block isn't written" {
+  var ring = Ring(2, 2, 128)
+  ring.seal(mark)
+  expect Device.write never called
+  expect ring.free_blocks() == 2
+}
+
+test "a write that has no good answer is a failure" {
+  var ring = Ring(2, 2, 128)
+  _ = ring.add(Span { job, start: 0, end: 1 }, "a")
+  Device.write.answer_next(each(:failed("worn out"), :timed_out, :malformed))
+  expect ring.seal(mark) fails StorageError.device(_)
+}
