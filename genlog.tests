@@ -1,0 +1,126 @@
+import ./simulated { SimulatedDisk, SimulatedStore }
+
+with Device = SimulatedDisk(128, 64), Store = SimulatedStore()
+
+fn Log.run_short_jobs(edit self, count: Int) {
+  for number in 0..count {
+    job = @begin("update")
+    @append(job, "catalog", "{number}")
+    @commit(job)
+  }
+}
+
+test "the store gets committed jobs in the order of their commits, and no others" {
+  var log = Log.open([8])
+  (first, second, dropped) = (log.begin("first"), log.begin("second"), log.begin("dropped"))
+  log.append(first, "scene", "c")
+  log.append(second, "scene", "a")
+  log.append(dropped, "scene", "x")
+  log.append(second, "scene", "b")
+  log.abort(dropped)
+  expect Store.apply never called
+
+  log.commit(second)
+  log.commit(first)
+  expect Store.history("scene").join("") == "abc"
+}
+
+test "a commit survives a power cut, and an open job doesn't" (seed: Int) {
+  var log = Log.open([8])
+  (kept, open) = (log.begin("kept"), log.begin("open"))
+  log.append(open, "scene", "x")
+  for letter in ["a", "b", "c"] { log.append(kept, "scene", letter) }
+  log.commit(kept)
+
+  Device.cut_power(seed)
+  Store.cut_power(seed)
+  lost = 3 - Store.history("scene").size
+  expect Log.open([4, 4]).recovered_changes == lost
+  expect Store.history("scene").join("") == "abc"
+}
+
+test "short jobs go round a ring many times" {
+  var log = Log.open([4])
+  log.run_short_jobs(100)
+  Store.cut_power(each(0..5))
+  _ = Log.open([4])
+  expect Store.history("catalog") == List.filled_by(100, number => "{number}".into_bytes())
+}
+
+test "unsynced commits share a block and a sync" {
+  var log = Log.open([8])
+  (writes, syncs) = (Device.write_count, Device.sync_count)
+  for letter in ["a", "b", "c"] {
+    job = log.begin("update")
+    log.append(job, "k", letter)
+    log.commit_unsynced(job)
+  }
+
+  expect Store.apply never called
+  log.sync()
+  expect Store.history("k").join("") == "abc"
+  expect Device.write_count == writes + 1 and Device.sync_count == syncs + 1
+}
+
+test "a job, a key or a change may be empty" {
+  var log = Log.open([8])
+  idle = log.begin("")
+  log.commit(idle)
+  job = log.begin("")
+  log.append(job, "", "")
+  log.commit(job)
+  Store.cut_power(each(0..5))
+  _ = Log.open([8])
+  expect Store.history("").size == 1
+}
+
+test "a checkpoint leaves nothing to recover" {
+  var log = Log.open([8])
+  log.run_short_jobs(3)
+  log.checkpoint()
+  Store.cut_power(each(0..5))
+  expect Log.open([8]).recovered_changes == 0 and Store.history("catalog").size == 3
+}
+
+test "a job that has ended takes no more calls" {
+  var log = Log.open([8])
+  job = log.begin("ended")
+  log.append(job, "scene", "a")
+  match each(0..4) {
+    0 => log.commit(job)
+    1 => log.commit_unsynced(job)
+    2 => log.abort(job)
+    else => log = Log.open([8])
+  }
+
+  next = log.begin("next")
+  expect log.append(job, "scene", "b") fails JobError.not_open
+  expect log.commit(job) fails JobError.not_open
+  expect log.abort(job) fails JobError.not_open
+  expect log.is_open(next)
+}
+
+test "a log whose storage has failed takes no more work, even if the storage comes back" {
+  var log = Log.open([8])
+  (job, other) = (log.begin("job"), log.begin("other"))
+  log.append(job, "scene", "a")
+  if each(true, false) {
+    Device.sync.answer_next(each(:failed("worn out"), :timed_out))
+    expect log.commit(job) fails StorageError.device(_)
+  } else {
+    Store.apply.answer_next(each(:failed("worn out"), :timed_out))
+    expect log.commit(job) fails StorageError.store(_)
+  }
+
+  expect log.sync() fails Stopped {}
+  expect log.checkpoint() fails Stopped {}
+  expect log.append(other, "scene", "b") fails Stopped {}
+  _ = Log.open([8])
+  expect Store.history("scene").join("") == "a"
+}
+
+test "the rings have to fit on the disk" {
+  expect Log.open([60, 3]) fails OpenError.disk_too_small(65)
+  expect Log.open([59, 3]) succeeds
+  expect RingSizes.of([]) is none and RingSizes.of([0, 3]) is none and RingSizes.of([9, 2]) is none
+}
