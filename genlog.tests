@@ -124,3 +124,44 @@ test "the rings have to fit on the disk" {
   expect Log.open([59, 3]) succeeds
   expect RingSizes.of([]) is none and RingSizes.of([0, 3]) is none and RingSizes.of([9, 2]) is none
 }
+
+fn tile(number: Int) -> List<u8> { "tile {number.zero_pad(3)}".into_bytes() }
+
+fn Ring.holds(self, job: Job) -> Bool {
+  @extents_before(@tail).any(extent => extent.span.job == job.id)
+}
+
+test "a long job outlasts many laps of short ones, and is recovered from all the rings" {
+  var log = Log.open([8, 4, 40])
+  mosaic = log.begin("mosaic")
+  for number in 0..30 {
+    log.append(mosaic, "map", tile(number))
+    log.run_short_jobs(3)
+  }
+
+  expect log.rings.all(each => each.holds(mosaic))
+  Store.apply.answer_next(:failed("no power"))
+  expect log.commit(mosaic) fails StorageError.store(_)
+  expect Log.open([8, 4, 40]).recovered_changes == 30
+  expect Store.history("map") == List.filled_by(30, tile)
+}
+
+test "committed and aborted jobs are dropped, and never reach the second ring" {
+  var log = Log.open([8, 8])
+  dropped = log.begin("dropped")
+  log.append(dropped, "map", tile(0))
+  log.abort(dropped)
+  log.run_short_jobs(100)
+  expect Device.write.calls.all(call => call.args.block < anchors.count + 8)
+}
+
+test "one change may be larger than a ring" {
+  var log = Log.open([2, 1, 40])
+  job = log.begin("mosaic")
+  change = List.filled_by(2000, at => u8(at % 251))
+  log.append(job, "map", change)
+  Store.apply.answer_next(:failed("no power"))
+  expect log.commit(job) fails StorageError.store(_)
+  _ = Log.open([8])
+  expect Store.history("map") == [change]
+}

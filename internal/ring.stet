@@ -12,7 +12,21 @@ import ./jobs { JobId }
 // The bytes start..end of a job's stream.
 pub data Span { job: JobId, start: Size, end: Size }
 
-pub fn Span.continues(self, before: Span) -> Bool { @job == before.job and @start == before.end }
+fn Span.continues(self, before: Span) -> Bool { @job == before.job and @start == before.end }
+
+// Joins each span to the one before it, if it continues that one.
+pub fn joined(spans: [Span]) -> List<Span> {
+  var runs = List<Span>()
+  for span in spans {
+    if edit runs.last() is some(last) and span.continues(last) {
+      last.end = span.end
+    } else {
+      runs.push(span)
+    }
+  }
+
+  runs
+}
 
 // A span, and the position of the block that holds it.
 pub data Extent { span: Span, position: Int }
