@@ -14,7 +14,7 @@ import ./internal/jobs { JobId, Jobs }
 import ./internal/recovery
 import ./internal/ring { Extent, Ring, Span }
 import ./internal/stream
-import ./storage { Device, StorageError, Store, Version }
+import ./storage { BlockSize, Device, StorageError, Store, Version }
 
 pub type OpenError = recovery.OpenError
 
@@ -82,15 +82,8 @@ pub fn Log.open(ring_sizes: RingSizes) -> Log fails OpenError | StorageError use
 
   var recovered = recovery.recover()
   recovered.anchors.save(recovered.mark)
-
-  var rings = List<Ring>(), first_block = anchors.count
-  for size in ring_sizes {
-    rings.push(Ring(first_block, size, Device.block_size()))
-    first_block += size
-  }
-
   Log {
-    rings,
+    rings: lay_out(ring_sizes, Device.block_size()),
     anchors: recovered.anchors,
     mark: recovered.mark,
     committed: recovered.mark.durable,

@@ -165,3 +165,30 @@ test "one change may be larger than a ring" {
   _ = Log.open([8])
   expect Store.history("map") == [change]
 }
+
+test "an idle job stays in the last ring while other long jobs come and go" {
+  sizes: RingSizes = match each(0..3) {
+    0 => [12]
+    1 => [2, 12]
+    else => [1, 1, 1, 12]
+  }
+
+  var log = Log.open(sizes)
+  mosaic = log.begin("mosaic")
+  for number in 0..20 { log.append(mosaic, "map", tile(number)) }
+  for _ in 0..40 {
+    strip = log.begin("strip")
+    for number in 0..5 {
+      log.append(strip, "strip", tile(number))
+      log.run_short_jobs(2)
+    }
+
+    log.commit(strip)
+  }
+
+  Store.apply.answer_next(:failed("no power"))
+  expect log.commit(mosaic) fails StorageError.store(_)
+  _ = Log.open(sizes)
+  expect Store.history("map") == List.filled_by(20, tile)
+  expect Device.write.calls.all(call => call.args.block < blocks_needed(sizes))
+}

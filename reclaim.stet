@@ -5,10 +5,25 @@ part of genlog
 // A ring frees this fraction of itself at a time, so that many blocks share the syncs.
 const batches_per_ring = 4
 
+// The last ring keeps this fraction of itself free to copy into, so a compaction takes at most this
+// many syncs.
+const reserve_fraction = 8
+
+fn lay_out(ring_sizes: RingSizes, block_size: BlockSize) -> List<Ring> {
+  var rings = List<Ring>(), first_block = anchors.count
+  for generation, size in ring_sizes {
+    reserve = if generation == ring_sizes.size - 1 { size.ceil_div(reserve_fraction) } else { 0 }
+    rings.push(Ring(first_block, size, block_size, reserve))
+    first_block += size
+  }
+
+  rings
+}
+
 fn Log.put(edit self, generation: Size, span: Span) {
   var rest = span
   loop {
-    if @rings[generation].free_blocks() == 0 { @make_room(generation) }
+    if @rings[generation].is_full() { @make_room(generation) }
     rest.start += @rings[generation].add(rest, @jobs.entry(span.job).stream)
     if rest.start == rest.end { return }
     @rings[generation].seal(@mark)
@@ -16,7 +31,7 @@ fn Log.put(edit self, generation: Size, span: Span) {
 }
 
 fn Log.make_room(edit self, generation: Size) {
-  if generation < @rings.size - 1 { @forward_oldest(generation) } else { @free_oldest(generation) }
+  if generation < @rings.size - 1 { @forward_oldest(generation) } else { @compact(generation) }
 }
 
 // Frees a ring's oldest blocks, by moving what's still needed of them to the next ring.
@@ -34,10 +49,32 @@ fn Log.forward_oldest(edit self, generation: Size) {
   @rings[generation].release(end)
 }
 
-fn Log.free_oldest(edit self, generation: Size) {
-  end = @rings[generation].head + @rings[generation].size.ceil_div(batches_per_ring)
-  if not @survivors(generation, end).is_empty() { fail JobError.full }
-  @rings[generation].release(end)
+// The last ring has nowhere to forward to, so it copies what's needed to its own tail.
+fn Log.compact(edit self, generation: Size) {
+  end = @rings[generation].tail
+  extents = @survivors(generation, end)
+  if not @rings[generation].could_hold(extents) { fail JobError.full }
+
+  edit last = @rings[generation]
+  for extent in extents {
+    var rest = copy extent.span
+    loop {
+      // The copies are made in order and packed tightly, so they never take more blocks than the
+      // originals did. So this gains at least the reserve.
+      if last.free_blocks() == 0 {
+        calls.sync_device()
+        last.release(extent.position)
+      }
+
+      rest.start += last.add(rest, @jobs.entry(rest.job).stream)
+      if rest.start == rest.end { break }
+      last.seal(@mark)
+    }
+  }
+
+  last.seal(@mark)
+  calls.sync_device()
+  last.release(end)
 }
 
 // Returns what has to be copied before a ring's blocks can be released up to a position. Committed

@@ -34,20 +34,36 @@ pub data Extent { span: Span, position: Int }
 pub type Ring {
   first_block: Size,
   pub readonly size: Size,
+  block_size: BlockSize,
+
+  // How many blocks are kept free for compaction.
+  reserve: Size,
   pub readonly head: Int = 0,
   pub readonly tail: Int = 0,
   builder: Builder,
   extents: List<Extent> = [],
 } where size > 0 and 0 <= head <= tail and tail - head <= size
 
-pub fn Ring.new(first_block: Size, size: Size, block_size: BlockSize) -> Ring {
+pub fn Ring.new(first_block: Size, size: Size, block_size: BlockSize, reserve: Size = 0) -> Ring {
   require size > 0
 
-  Ring { first_block, size, builder: Builder(block_size) }
+  Ring { first_block, size, block_size, reserve, builder: Builder(block_size) }
 }
 
 // Counts the block that's being filled as free.
 pub fn Ring.free_blocks(self) -> Size { @size - (@tail - @head) }
+
+pub fn Ring.is_full(self) -> Bool { @free_blocks() <= @reserve }
+
+// Whether the ring is sure not to be full once it's been compacted to just these extents.
+pub fn Ring.could_hold(self, extents: [Extent]) -> Bool {
+  needed = joined(extents.map(extent => extent.span))
+    .sum(span => block.piece_header_size + span.end - span.start)
+
+  // The end of a block costs up to a piece's header, as a gap or by splitting a piece in two.
+  per_block = @block_size - block.header_size - block.piece_header_size
+  needed.ceil_div(per_block) < @size - @reserve
+}
 
 // Adds as much of a span of `stream` as fits in the current block, and returns how much that was.
 pub fn Ring.add(edit self, span: Span, stream: [u8]) -> Size {
