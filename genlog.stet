@@ -14,6 +14,7 @@ import ./internal/jobs { JobId, Jobs }
 import ./internal/recovery
 import ./internal/ring { Extent, Ring, Span }
 import ./internal/stream
+import ./internal/victim { Holder }
 import ./storage { BlockSize, Device, StorageError, Store, Version }
 
 pub type OpenError = recovery.OpenError
@@ -27,15 +28,28 @@ pub type Job { epoch: Int, id: JobId }
 
 pub Job is Equal
 
+// A job that the log aborted because the last ring was full, and how many bytes it had logged.
+pub data Eviction { job: Job, name: Text, bytes: Size }
+
+pub Eviction is Shown {
+  fn text(self) -> Text {
+    "the log is full, so it aborted {@name}, which held {@bytes} bytes"
+  }
+}
+
 pub type JobError =
-  | not_open  // It was committed, or its owner aborted it, or the log has been opened again.
-  | full
+  | evicted(Eviction)
+  // It was committed, or its owner aborted it, or the log has been opened again.
+  | not_open
+  // The key and the change are larger than the whole log. The job is still open, without them.
+  | too_large
 
 pub JobError is Shown {
   fn text(self) -> Text {
     match self {
+      :evicted(eviction) => eviction.text()
       :not_open => "the job isn't open"
-      :full => "the log is full"
+      :too_large => "the change is larger than all of the log's rings together"
     }
   }
 }
@@ -51,9 +65,11 @@ pub Stopped is Shown {
 
 pub unique type Log {
   rings: List<Ring>,
+  ring_bytes: Int,
   anchors: Anchors,
   mark: Mark,
   jobs: Jobs = Jobs(),
+  evicted: Map<Job, Eviction> = Map(),
 
   // The version of the last change that was committed, durably or not.
   committed: Version,
@@ -84,6 +100,7 @@ pub fn Log.open(ring_sizes: RingSizes) -> Log fails OpenError | StorageError use
   recovered.anchors.save(recovered.mark)
   Log {
     rings: lay_out(ring_sizes, Device.block_size()),
+    ring_bytes: (needed - anchors.count) * Device.block_size(),
     anchors: recovered.anchors,
     mark: recovered.mark,
     committed: recovered.mark.durable,
@@ -98,6 +115,10 @@ pub fn Log.begin(edit self, name: Str) -> Job { Job { epoch: @mark.epoch, id: @j
 pub fn Log.append(edit self, job: Job, key: [u8], change: [u8])
     fails JobError | Stopped | StorageError uses Device, Store {
   @check_open(job)
+
+  // Trying would only push other jobs out on the way to failing.
+  if key.size + change.size > @ring_bytes { fail JobError.too_large }
+
   edit entry = @jobs.entry(job.id)
   start = entry.stream.size
   stream.put_change(edit entry.stream, key, change)
@@ -128,11 +149,16 @@ pub fn Log.commit_unsynced(edit self, job: Job) fails JobError | Stopped | Stora
   @unapplied.push(job.id)
 }
 
-// Gives up a job. That writes nothing, since recovery ignores a job with no commit.
+// Gives up a job. That writes nothing, since recovery ignores a job with no commit. Call it
+// for an evicted job too, so that the log can forget it.
 pub fn Log.abort(edit self, job: Job) fails JobError {
+  if @evicted.swap_remove(job) is not none { return }
   if not @is_open(job) { fail JobError.not_open }
   @jobs.remove(job.id)
 }
+
+// Returns the jobs that the log has evicted, until each is passed to `abort`.
+pub fn Log.evictions(self) -> List<Eviction> { @evicted.values() }
 
 pub fn Log.is_open(self, job: Job) -> Bool {
   job.epoch == @mark.epoch and @jobs.get(job.id) is some(entry) and not entry.is_committed
@@ -160,14 +186,17 @@ fn Log.start_writing(edit self) {
 
 fn Log.check_open(self, job: Job) {
   if @is_stopped { fail Stopped {} }
-  if not @is_open(job) { fail JobError.not_open }
+  if @is_open(job) { return }
+  if @evicted.get(job) is some(eviction) { fail JobError.evicted(eviction) }
+  fail JobError.not_open
 }
 
-// Puts the end of a job's stream in the first ring.
+// Puts the end of a job's stream in the first ring, and fails if the job was evicted meanwhile.
 fn Log.write_from(edit self, job: Job, start: Size) {
   @start_writing()
   @put(0, Span { job: job.id, start, end: @jobs.entry(job.id).stream.size })
   @is_stopped = false
+  @check_open(job)
 }
 
 fn Log.apply_commits(edit self) {

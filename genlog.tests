@@ -192,3 +192,84 @@ test "an idle job stays in the last ring while other long jobs come and go" {
   expect Store.history("map") == List.filled_by(20, tile)
   expect Device.write.calls.all(call => call.args.block < blocks_needed(sizes))
 }
+
+fn filler(size: Size) -> List<u8> { List.filled(size, u8('.')) }
+
+test "a full last ring evicts the largest job, and not the oldest or the one that filled it" {
+  var log = Log.open([2, 16])
+  (oldest, largest, growing) = (log.begin("oldest"), log.begin("largest"), log.begin("growing"))
+  log.append(oldest, "a", filler(50))
+  log.append(largest, "b", filler(600))
+  while log.evictions().is_empty() { log.append(growing, "c", filler(20)) }
+
+  eviction = Eviction { job: largest, name: "largest", bytes: 604 }
+  expect log.evictions() == [eviction]
+  expect "{eviction}" == "the log is full, so it aborted largest, which held 604 bytes"
+  expect log.append(largest, "b", "x") fails JobError.evicted(Eviction { name: "largest", .. })
+  expect log.commit(largest) fails JobError.evicted(Eviction { name: "largest", .. })
+  log.abort(largest)
+  expect log.evictions().is_empty()
+
+  log.commit(oldest)
+  log.commit(growing)
+  _ = Log.open([8])
+  expect Store.history("a").size == 1 and Store.history("b").is_empty()
+}
+
+test "a job that outgrows the log evicts itself, having used nearly all of the last ring" {
+  var log = Log.open([56])
+  job = log.begin("runaway")
+  for _ in 0..32 { log.append(job, "k", filler(97)) }
+  expect log.append(job, "k", filler(200)) fails JobError.evicted(Eviction { name: "runaway", .. })
+  expect log.run_short_jobs(100) succeeds
+}
+
+test "a job that's evicted while its commit is being written is never applied" {
+  // The ring takes 204 bytes, so the commit either starts at its end or is cut in two.
+  var log = Log.open([4])
+  job = log.begin("unlucky")
+  log.append(job, "k", filler(each(199, 200)))
+  expect log.commit(job) fails JobError.evicted(_)
+  log.run_short_jobs(each(0, 1))
+  _ = Log.open([4])
+  expect Store.history("k").is_empty()
+}
+
+test "committed jobs are settled before any job is evicted" {
+  var log = Log.open([1, 16])
+  for _ in 0..10 {
+    job = log.begin("mosaic")
+    log.append(job, "map", filler(800))
+    log.commit_unsynced(job)
+  }
+
+  log.sync()
+  expect Store.history("map").size == 10
+}
+
+test "a larger job that's only in a younger ring is spared, since evicting it wouldn't help" {
+  var log = Log.open([40, 4])
+  (older, younger) = (log.begin("older"), log.begin("younger"))
+  log.append(older, "a", filler(400))
+  log.run_short_jobs(20)
+  log.append(younger, "b", filler(1200))
+  expect log.evictions().map(eviction => eviction.name) == ["older"]
+}
+
+test "of two equal jobs, the one that began later is evicted" {
+  var log = Log.open([8, 8])
+  (earlier, later) = (log.begin("earlier"), log.begin("later"))
+  log.append(later, "a", filler(300))
+  log.append(earlier, "b", filler(300))
+  log.run_short_jobs(20)
+  expect log.evictions().map(eviction => eviction.name) == ["later"]
+}
+
+test "a change that's larger than the whole log is refused, and harms nobody" {
+  var log = Log.open([4, 4])
+  job = log.begin("mosaic")
+  log.append(job, "map", "a")
+  expect log.append(job, "map", filler(1022)) fails JobError.too_large
+  log.commit(job)
+  expect Store.history("map").join("") == "a"
+}

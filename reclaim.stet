@@ -20,18 +20,42 @@ fn lay_out(ring_sizes: RingSizes, block_size: BlockSize) -> List<Ring> {
   rings
 }
 
+// Puts a span in a ring. It stops early if the span's own job is evicted to make room.
 fn Log.put(edit self, generation: Size, span: Span) {
   var rest = span
-  loop {
-    if @rings[generation].is_full() { @make_room(generation) }
+  while @jobs.has(span.job) {
+    if @rings[generation].is_full() {
+      // allow(may-not-terminate): each level of the recursion is one ring further on.
+      @make_room(generation, span.job)
+      continue
+    }
+
     rest.start += @rings[generation].add(rest, @jobs.entry(span.job).stream)
     if rest.start == rest.end { return }
     @rings[generation].seal(@mark)
   }
 }
 
-fn Log.make_room(edit self, generation: Size) {
-  if generation < @rings.size - 1 { @forward_oldest(generation) } else { @compact(generation) }
+// Frees a block for a job, or else evicts that job.
+fn Log.make_room(edit self, generation: Size, incoming: JobId) {
+  if generation < @rings.size - 1 { return @forward_oldest(generation) }
+
+  var extents = @survivors(generation, @rings[generation].tail)
+  while not @rings[generation].could_hold(extents) {
+    @evict_largest(extents.map(extent => extent.span.job) + [incoming])
+    if not @jobs.has(incoming) { return }
+    extents.retain(extent => @jobs.has(extent.span.job))
+  }
+
+  compact(edit @rings[generation], extents, @jobs, @mark)
+}
+
+fn Log.evict_largest(edit self, candidates: [JobId]) {
+  holders = candidates.map(id => Holder { job: id, bytes: @jobs.entry(id).stream.size })
+  largest = victim.choose(holders)
+  job = Job { epoch: @mark.epoch, id: largest.job }
+  @evicted[job] = Eviction { job, name: @jobs.entry(job.id).name, bytes: largest.bytes }
+  @jobs.remove(job.id)
 }
 
 // Frees a ring's oldest blocks, by moving what's still needed of them to the next ring.
@@ -50,12 +74,8 @@ fn Log.forward_oldest(edit self, generation: Size) {
 }
 
 // The last ring has nowhere to forward to, so it copies what's needed to its own tail.
-fn Log.compact(edit self, generation: Size) {
-  end = @rings[generation].tail
-  extents = @survivors(generation, end)
-  if not @rings[generation].could_hold(extents) { fail JobError.full }
-
-  edit last = @rings[generation]
+fn compact(edit last: Ring, extents: [Extent], open_jobs: Jobs, mark: Mark) {
+  end = last.tail
   for extent in extents {
     var rest = copy extent.span
     loop {
@@ -66,13 +86,13 @@ fn Log.compact(edit self, generation: Size) {
         last.release(extent.position)
       }
 
-      rest.start += last.add(rest, @jobs.entry(rest.job).stream)
+      rest.start += last.add(rest, open_jobs.entry(rest.job).stream)
       if rest.start == rest.end { break }
-      last.seal(@mark)
+      last.seal(mark)
     }
   }
 
-  last.seal(@mark)
+  last.seal(mark)
   calls.sync_device()
   last.release(end)
 }
