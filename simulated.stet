@@ -140,7 +140,7 @@ pub SimulatedStore is Store {
     :done
   }
 
-  fn sync(edit self) -> Store.sync {
+  fn sync_records(edit self) -> Store.sync_records {
     if not @fuse.allows_call() { return :failed("simulated failure") }
     @synced_sizes.clear()
     :done

@@ -35,7 +35,7 @@ test "a power cut takes a record back no further than the last sync, along with 
     var store = SimulatedStore()
     with Store = edit store {
       expect Store.apply("scene", "a", 1) is :done
-      expect Store.sync() is :done
+      expect Store.sync_records() is :done
       expect Store.apply("scene", "b", 2) is :done
       expect Store.apply("scene", "c", 3) is :done
     }

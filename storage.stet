@@ -32,7 +32,9 @@ pub port Store {
   latest_version() readonly within forever -> found(Version) | failed(Text)
 
   apply(key: [u8], change: [u8], version: Version) keeps within forever -> done | failed(Text)
-  sync() keeps within forever -> done | failed(Text)
+
+  // Makes every change that has been applied durable.
+  sync_records() keeps within forever -> done | failed(Text)
 }
 
 // A provider failed or gave no answer. Each case holds the reason.

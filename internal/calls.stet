@@ -53,7 +53,7 @@ pub fn apply(key: [u8], change: [u8], new_version: Version) {
 }
 
 pub fn sync_store() {
-  match Store.sync() {
+  match Store.sync_records() {
     :done => {}
     :failed(reason) => fail StorageError.store(reason)
     :timed_out | :canceled | :malformed => fail StorageError.store(no_answer)

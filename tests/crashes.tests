@@ -1,0 +1,181 @@
+// Runs interleaved jobs on random rings, with failures and power cuts, against a plain list of the
+// jobs that committed. It checks each rule in NOTES.md.
+
+import random { Rng }
+import ../genlog { Eviction, Job, JobError, Log, RingSizes }
+import ../simulated { SimulatedDisk, SimulatedStore }
+import ../storage { Device, StorageError, Store }
+import ./watch { Watch }
+
+const keys: List<Text> = ["a", "b", "c"]
+const no_failure = 1 << 40
+
+data Change { key: Text, body: List<u8> }
+
+// A job's number counts the jobs that were begun since the log was opened.
+data OpenJob { job: Job, number: Int, changes: List<Change> = [] }
+
+fn OpenJob.bytes(self) -> Int {
+  @changes.sum(change => change.body.size + if change.body.size < 128 { 3 } else { 4 })
+}
+
+data Model {
+  // Each job whose commit was asked for, in order, and how many of them were acknowledged.
+  commits: List<List<Change>> = [],
+  acknowledged: Size = 0,
+  changes_made: Int = 0,
+  evictions: Int = 0,
+}
+
+// Returns how many of the commits the store holds, if it holds just those, whole and in order.
+fn Model.commits_in(self, store: SimulatedStore) -> Size? {
+  var stored = Map.of(keys, key => (key, Deque.of(store.history(key))))
+  for count, changes in @commits {
+    if stored.all((_, rest) => rest.is_empty()) { return count }
+    for change in changes {
+      if stored[change.key].pop_front() != change.body { return none }
+    }
+  }
+
+  if stored.all((_, rest) => rest.is_empty()) { @commits.size } else { none }
+}
+
+// One life of a log, from when it's opened until it crashes.
+type Life {
+  sizes: RingSizes,
+  log: Log,
+  open: List<OpenJob> = [],
+  begun: Int = 0,
+
+  // The version of each committed job's last change, by the job's number.
+  versions: Map<Int, Int> = Map(),
+}
+
+fn Life.take_step(edit self, edit model: Model, edit rng: Rng) {
+  if @open.size < 2 or rng.below(8) == 0 {
+    @begun += 1
+    return @open.push(OpenJob { job: @log.begin("job {@begun}"), number: @begun })
+  }
+
+  // Any job may write, but it's usually the newest that ends, so the oldest ones run long.
+  anyone = rng.below(@open.size)
+  ending = if rng.below(8) == 0 { anyone } else { @open.size - 1 }
+  match rng.below(40) {
+    0..=3 => {
+      @commit(ending, edit model)
+      @log.sync()
+      model.acknowledged = model.commits.size
+    }
+    4..=8 => @commit(ending, edit model)
+    9 => @log.abort(@open.remove(ending).job)
+    10 => {
+      @log.checkpoint()
+      model.acknowledged = model.commits.size
+    }
+    else => {
+      model.changes_made += 1
+      size = rng.below(if rng.below(15) == 0 { 250 } else { 20 })
+      body = "{model.changes_made}".pad_end(size).into_bytes()
+      change = Change { key: keys[rng.below(keys.size)], body }
+      @open[anyone].changes.push(change)
+      @log.append(@open[anyone].job, change.key, change.body)
+    }
+  }
+}
+
+fn Life.commit(edit self, index: Size, edit model: Model) {
+  @log.commit_unsynced(@open[index].job)
+  ended = @open.remove(index)
+  if not ended.changes.is_empty() { model.commits.push(ended.changes) }
+  @versions[ended.number] = model.commits.sum(changes => changes.size)
+}
+
+// Returns the numbers of the jobs that have bytes in the last ring's part of the disk.
+fn Life.in_last_ring(self, seen: Watch) -> Set<Int> {
+  start = genlog.blocks_needed(@sizes) - @sizes[@sizes.size - 1]
+  var numbers = Set<Int>()
+  for index, pieces in seen.blocks {
+    if index >= start { numbers.extend(pieces.map(piece => piece.job)) }
+  }
+
+  numbers
+}
+
+fn Life.check_evictions(edit self, rivals: Set<Int>, edit model: Model) {
+  evictions = @log.evictions()
+  if evictions.is_empty() { return }
+
+  // This allows generously for headers. genlog.tests has the exact limit.
+  last = Int(@sizes[@sizes.size - 1])
+  space = @open.sum(open => open.bytes() * 3 / 2 + 20 * open.changes.size + 20)
+  expect space > (last - last.ceil_div(8) - 1) * 68
+
+  for eviction in evictions {
+    evicted =
+      @open.remove(@open.find_where(open => open.job == eviction.job) else panic("not open"))
+    expect eviction.name == "job {evicted.number}"
+
+    // It may have logged its commit too.
+    expect 0 <= eviction.bytes - evicted.bytes() <= 3
+    expect @open.all(open => not rivals.has(open.number) or open.bytes() <= eviction.bytes)
+    @log.abort(eviction.job)
+    model.evictions += 1
+  }
+}
+
+// Works until the storage fails, or for a while if it doesn't.
+fn live(edit disk: SimulatedDisk, edit store: SimulatedStore, edit model: Model, edit rng: Rng) {
+  sizes: RingSizes =
+    List.filled_by(rng.below(4), _ => u32(1 + rng.below(9))) + [u32(3 + rng.below(25))]
+  log = with Device = edit disk, Store = edit store { Log.open(sizes) }
+  var life = Life { sizes, log }, seen = Watch {}
+  recovered = model.commits_in(store) else panic("the store doesn't hold whole jobs in order")
+  expect recovered >= model.acknowledged
+  model.commits.truncate(recovered)
+  model.acknowledged = recovered
+
+  for _ in 0..rng.below(400) {
+    rivals = life.in_last_ring(seen)
+    with Device = edit disk, Store = edit store, Device, Store = edit seen {
+      life.take_step(edit model, edit rng) catch JobError.evicted(_) {}
+    }
+
+    life.check_evictions(rivals, edit model)
+    for loss in seen.losses.take() {
+      expect life.open.all(open => open.number != loss.job)
+      if life.versions.get(loss.job) is some(version) { expect version <= loss.synced }
+    }
+
+    expect seen.blocks.all((index, _) => index < genlog.blocks_needed(sizes))
+  }
+}
+
+fn run_lives(seed: Int, count: Int) -> Model {
+  var rng = random.new(seed), model = Model {}
+  var disk = SimulatedDisk(128, 60), store = SimulatedStore()
+  for _ in 0..count {
+    // A failure that comes very soon interrupts recovery.
+    calls = rng.below(if rng.below(3) == 0 { 4 } else { 300 })
+    is_disk = rng.below(3) > 0
+    disk.fail_after(if is_disk { calls } else { no_failure })
+    store.fail_after(if is_disk { no_failure } else { calls })
+    live(edit disk, edit store, edit model, edit rng) catch StorageError(_) {}
+
+    // Sometimes just the process dies, and what it hadn't synced is lost in a later power cut.
+    if rng.below(4) > 0 { disk.cut_power(rng.below(1 << 30)) }
+    if rng.below(4) > 0 { store.cut_power(rng.below(1 << 30)) }
+  }
+
+  disk.fail_after(no_failure)
+  store.fail_after(no_failure)
+  live(edit disk, edit store, edit model, edit rng)
+  model
+}
+
+test "the rules hold through failures and power cuts" (seed: Int) { _ = run_lives(seed, 8) }
+
+test "the rules hold through hundreds of crashes of one disk" {
+  set_time_limit(120s)
+  model = run_lives(1, 300)
+  expect model.commits.size > 1000 and model.evictions > 100
+}

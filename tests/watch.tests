@@ -1,0 +1,73 @@
+// Stands between a log and its storage, and notes each write that destroys a job's bytes while they
+// have no durable copy. It knows the format of a block, but nothing of the log's own state.
+
+import ../internal/block
+import ../storage { Device, Store, Version }
+
+pub data Held { job: Int, start: Int, end: Int }
+
+// A job whose bytes were destroyed, and the version that the store had synced at that moment.
+pub data Loss { job: Int, synced: Version }
+
+pub data Watch {
+  blocks: Map<Size, List<Held>> = Map(),
+  unsynced: Set<Size> = Set(),
+  applied: Version = 0,
+  synced: Version = 0,
+  losses: List<Loss> = [],
+}
+
+fn Watch.has_durable_copy(self, lost: Held) -> Bool {
+  var copies = List<Held>()
+  for index, pieces in @blocks {
+    for piece in pieces {
+      if piece.job == lost.job and not @unsynced.has(index) { copies.push(piece) }
+    }
+  }
+
+  var covered = lost.start
+  for piece in copies.sorted_by(each => each.start) {
+    if piece.start <= covered { covered = max(covered, piece.end) }
+  }
+
+  covered >= lost.end
+}
+
+pub Watch is Device {
+  forward block_size, block_count, read
+
+  fn write(edit self, index: Size, bytes: [u8]) -> Device.write {
+    for lost in @blocks.swap_remove(index) else [] {
+      if not @has_durable_copy(lost) { @losses.push(Loss { job: lost.job, synced: @synced }) }
+    }
+
+    written = block.decode(bytes) else panic("the log wrote a block that can't be read")
+    @blocks[index] = written.pieces.map(piece => {
+      Held { job: piece.job, start: piece.offset, end: piece.offset + piece.bytes.size }
+    })
+
+    @unsynced.add(index)
+    Device.write(index, bytes)
+  }
+
+  fn sync(edit self) -> Device.sync {
+    answer = Device.sync()
+    if answer is :done { @unsynced.clear() }
+    answer
+  }
+}
+
+pub Watch is Store {
+  forward version, latest_version
+
+  fn apply(edit self, key: [u8], change: [u8], version: Version) -> Store.apply {
+    @applied = version
+    Store.apply(key, change, version)
+  }
+
+  fn sync_records(edit self) -> Store.sync_records {
+    answer = Store.sync_records()
+    if answer is :done { @synced = @applied }
+    answer
+  }
+}
