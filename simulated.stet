@@ -60,16 +60,22 @@ pub fn SimulatedDisk.damage(edit self, block: Size, at: Size) {
   @blocks[block][at] ^= 0xff
 }
 
+fn SimulatedDisk.is_whole_block(self, block: Size, bytes: [u8]) -> Bool {
+  block < @blocks.size and bytes.size == @block_size
+}
+
 pub SimulatedDisk is Device {
   fn block_size(self) -> BlockSize { @block_size }
   fn block_count(self) -> Size { @blocks.size }
 
   fn read(self, block: Size, edit bytes: [u8]) -> Device.read {
+    if not @is_whole_block(block, bytes) { return :failed("not a whole block of the disk") }
     bytes.copy_from(@blocks[block])
     :done
   }
 
   fn write(edit self, block: Size, bytes: [u8]) -> Device.write {
+    if not @is_whole_block(block, bytes) { return :failed("not a whole block of the disk") }
     if not @fuse.allows_call() { return :failed("simulated failure") }
     if not @overwritten.has(block) { @overwritten[block] = @blocks[block] }
     @blocks[block].copy_from(bytes)

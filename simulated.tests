@@ -52,3 +52,10 @@ test "a power cut takes a record back no further than the last sync, along with 
 
   expect outcomes.keys().sorted() == ["a", "ab", "abc"]
 }
+
+test "a disk takes only whole blocks that it has" with Device = SimulatedDisk(128, 1) {
+  var short = [u8(0); 127]
+  expect Device.read(0, edit short) is :failed(_)
+  expect Device.write(0, "") is :failed(_)
+  expect Device.write(1, [u8(1); 128]) is :failed(_)
+}

@@ -67,7 +67,7 @@ pub fn Ring.could_hold(self, extents: [Extent]) -> Bool {
 
 // Adds as much of a span of `stream` as fits in the current block, and returns how much that was.
 pub fn Ring.add(edit self, span: Span, stream: [u8]) -> Size {
-  require @free_blocks() > 0
+  require @free_blocks() > 0, span.start <= span.end <= stream.size
 
   bytes = stream[span.start..span.end]
   count = @builder.add(Piece { job: span.job.serial, offset: span.start, bytes })
