@@ -273,3 +273,75 @@ test "a change that's larger than the whole log is refused, and harms nobody" {
   log.commit(job)
   expect Store.history("map").join("") == "a"
 }
+
+test "the job that's entering a full last ring is evicted, if it's the largest" {
+  var log = Log.open([16, 4])
+  (smaller, entering) = (log.begin("smaller"), log.begin("entering"))
+  log.append(smaller, "a", filler(190))
+  log.run_short_jobs(4)
+  log.append(entering, "b", filler(400))
+  log.run_short_jobs(20)
+  expect log.evictions().map(eviction => eviction.name) == ["entering"]
+}
+
+test "recovery doesn't start on a job that a power cut could still take back" {
+  var log = Log.open([8])
+  job = log.begin("job")
+  for letter in ["a", "b"] { log.append(job, "scene", letter) }
+  Device.sync.answer_next(:failed("the process died"))
+  expect log.commit(job) fails StorageError.device(_)
+  Store.fail_after(1)
+  expect Log.open([8]) fails StorageError.store(_)
+
+  Device.cut_power(each(0..10))
+  Store.cut_power(each(0..5))
+  _ = Log.open([8])
+  expect Store.history("scene").join("") == "ab"
+}
+
+test "checkpoints write the anchors in turn" {
+  var log = Log.open([8])
+  for _ in 0..3 {
+    log.run_short_jobs(1)
+    log.checkpoint()
+  }
+
+  written = Device.write.calls.map(call => call.args.block)
+  expect written.filter(index => index < anchors.count) == [0, 1, 0, 1]
+}
+
+test "a damaged block is reported if a commit needed it, and not otherwise" {
+  var log = Log.open([8])
+  log.run_short_jobs(2)
+  log.checkpoint()
+  log.run_short_jobs(3)
+
+  // Blocks 0 and 1 are the anchors, 2 and 3 hold settled jobs, and 4 to 6 hold changes 3 to 5.
+  damaged = each(0..8)
+  Device.damage(damaged, 20)
+  if 4 <= damaged <= 6 {
+    missing = {
+      _ = Log.open([8])
+      0
+    } catch OpenError.changes_missing(first) {
+      first
+    }
+
+    expect missing == damaged - 1
+  } else {
+    expect Log.open([8]) succeeds
+  }
+}
+
+test "storage that can't be read isn't taken to be empty" {
+  var log = Log.open([8])
+  log.run_short_jobs(1)
+  match each(0..3) {
+    0 => Device.read.answer_next(each(:failed("worn out"), :timed_out))
+    1 => Store.version.answer_next(each(:failed("worn out"), :timed_out))
+    else => Store.latest_version.answer_next(each(:failed("worn out"), :timed_out))
+  }
+
+  expect Log.open([8]) fails StorageError(_)
+  expect Store.history("catalog").size == 1
+}
