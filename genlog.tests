@@ -219,8 +219,8 @@ test "a full last ring evicts the largest job, and not the oldest or the one tha
 test "a job that outgrows the log evicts itself, having used nearly all of the last ring" {
   var log = Log.open([56])
   job = log.begin("runaway")
-  for _ in 0..32 { log.append(job, "k", filler(97)) }
-  expect log.append(job, "k", filler(200)) fails JobError.evicted(Eviction { name: "runaway", .. })
+  for _ in 0..35 { log.append(job, "k", filler(97)) }
+  expect log.append(job, "k", filler(97)) fails JobError.evicted(Eviction { name: "runaway", .. })
   expect log.run_short_jobs(100) succeeds
 }
 
@@ -256,13 +256,13 @@ test "a larger job that's only in a younger ring is spared, since evicting it wo
   expect log.evictions().map(eviction => eviction.name) == ["older"]
 }
 
-test "of two equal jobs, the one that began later is evicted" {
+test "of two equal jobs, the one that began earlier is evicted" {
   var log = Log.open([8, 8])
   (earlier, later) = (log.begin("earlier"), log.begin("later"))
   log.append(later, "a", filler(300))
   log.append(earlier, "b", filler(300))
   log.run_short_jobs(20)
-  expect log.evictions().map(eviction => eviction.name) == ["later"]
+  expect log.evictions().map(eviction => eviction.name) == ["earlier"]
 }
 
 test "a change that's larger than the whole log is refused, and harms nobody" {
@@ -344,4 +344,17 @@ test "storage that can't be read isn't taken to be empty" {
 
   expect Log.open([8]) fails StorageError(_)
   expect Store.history("catalog").size == 1
+}
+
+test "a crowd of open jobs doesn't make the last ring thrash, and loses just its largest" {
+  var log = Log.open([4, 56])
+  crowd = List.filled_by(600, number => log.begin("{number}"))
+  for number, job in crowd {
+    log.append(job, "k", filler(if number % 30 == 0 { 5 } else { 21 }))
+  }
+
+  // Two of them fill a block, and a compaction copies at most 48 blocks to gain 4.
+  expect Device.write_count <= 300 * (2 + 48 / 4)
+  expect crowd.count(job => log.is_open(job)) >= 48 * 68 / 44
+  for number in 0..600 by 30 { expect log.is_open(crowd[number]) }
 }

@@ -7,7 +7,7 @@ const batches_per_ring = 4
 
 // The last ring keeps this fraction of itself free to copy into, so a compaction takes at most this
 // many syncs.
-const reserve_fraction = 8
+const reserve_fraction = 16
 
 fn lay_out(ring_sizes: RingSizes, block_size: BlockSize) -> List<Ring> {
   var rings = List<Ring>(), first_block = anchors.count
@@ -41,20 +41,36 @@ fn Log.make_room(edit self, generation: Size, incoming: JobId) {
   if generation < @rings.size - 1 { return @forward_oldest(generation) }
 
   var extents = @survivors(generation, @rings[generation].tail)
-  while not @rings[generation].could_hold(extents) {
-    @evict_largest(extents.map(extent => extent.span.job) + [incoming])
-    if not @jobs.has(incoming) { return }
+  if not @rings[generation].could_hold(extents) {
+    for holder in @victims(@rings[generation], extents, incoming) {
+      @evict(holder)
+      if holder.job == incoming { return }
+    }
+
     extents.retain(extent => @jobs.has(extent.span.job))
   }
 
   compact(edit @rings[generation], extents, @jobs, @mark)
 }
 
-fn Log.evict_largest(edit self, candidates: [JobId]) {
-  holders = candidates.map(id => Holder { job: id, bytes: @jobs.entry(id).stream.size })
-  largest = victim.choose(holders)
-  job = Job { epoch: @mark.epoch, id: largest.job }
-  @evicted[job] = Eviction { job, name: @jobs.entry(job.id).name, bytes: largest.bytes }
+// Returns the jobs that have to go, largest first, for the last ring to hold the others' extents.
+fn Log.victims(self, last: Ring, extents: [Extent], incoming: JobId) -> List<Holder> {
+  candidates = Set.of(extents.map(extent => extent.span.job) + [incoming])
+  ranked = victim.rank(candidates.map(job => Holder { job, bytes: @jobs.entry(job).stream.size }))
+  var ranks = Map<JobId, Int>()
+  for rank, holder in ranked { ranks[holder.job] = rank }
+
+  count = ranked.partition_point(first_spared => {
+    cutoff = ranks[first_spared.job]
+    not last.could_hold(extents.filter(extent => ranks[extent.span.job] >= cutoff))
+  })
+
+  ranked[..count]
+}
+
+fn Log.evict(edit self, holder: Holder) {
+  job = Job { epoch: @mark.epoch, id: holder.job }
+  @evicted[job] = Eviction { job, name: @jobs.entry(job.id).name, bytes: holder.bytes }
   @jobs.remove(job.id)
 }
 

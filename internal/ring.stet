@@ -55,14 +55,15 @@ pub fn Ring.free_blocks(self) -> Size { @size - (@tail - @head) }
 
 pub fn Ring.is_full(self) -> Bool { @free_blocks() <= @reserve }
 
-// Whether the ring is sure not to be full once it's been compacted to just these extents.
+// Whether compacting the ring to just these extents would free its reserve, and as much again.
+// Without that margin, a nearly full ring would be copied whole for each block that it gained.
 pub fn Ring.could_hold(self, extents: [Extent]) -> Bool {
   needed = joined(extents.map(extent => extent.span))
     .sum(span => block.piece_header_size + span.end - span.start)
 
   // The end of a block costs up to a piece's header, as a gap or by splitting a piece in two.
   per_block = @block_size - block.header_size - block.piece_header_size
-  needed.ceil_div(per_block) < @size - @reserve
+  needed.ceil_div(per_block) <= @size - 2 * @reserve
 }
 
 // Adds as much of a span of `stream` as fits in the current block, and returns how much that was.

@@ -1,18 +1,15 @@
-// Chooses the job to abort when the last ring is full.
+// The order in which jobs are evicted when the last ring is full.
 
 import ./jobs { JobId }
 
 pub data Holder { job: JobId, bytes: Size }
 
-// Of two jobs that hold the same, the one that began later is chosen, since it loses less time.
-pub fn choose(holders: [Holder]) -> Holder {
-  require not holders.is_empty()
-
-  claim holders.has(result)
-  claim every holder in holders { holder.bytes <= result.bytes }
-  claim every holder in holders {
-    if holder.bytes == result.bytes { holder.job.serial <= result.job.serial }
+// The largest comes first. Of two that hold the same, the older does, as it's likelier to be stuck.
+pub fn rank(holders: [Holder]) -> List<Holder> {
+  claim is_permutation(result, holders)
+  claim every later, spared in result {
+    every chosen in result[..later] { chosen.bytes >= spared.bytes }
   }
 
-  holders.max_by(holder => (holder.bytes, holder.job.serial)) else panic("there's a holder")
+  holders.sorted_by(holder => (-holder.bytes, holder.job.serial))
 }

@@ -108,7 +108,7 @@ fn Life.check_evictions(edit self, rivals: Set<Int>, edit model: Model) {
   // This allows generously for headers. genlog.tests has the exact limit.
   last = Int(@sizes[@sizes.size - 1])
   space = @open.sum(open => open.bytes() * 3 / 2 + 20 * open.changes.size + 20)
-  expect space > (last - last.ceil_div(8) - 1) * 68
+  expect space > (last - 2 * last.ceil_div(16)) * 68
 
   for eviction in evictions {
     evicted =
