@@ -200,6 +200,8 @@ fn Log.write_from(edit self, job: Job, start: Size) {
 }
 
 fn Log.apply_commits(edit self) {
+  claim before Store.apply(_, _, _) { Device.sync returned :done }
+
   if @unapplied.is_empty() { return }
 
   // The older rings were synced when records were last forwarded to them.
@@ -222,6 +224,8 @@ fn Log.apply_commits(edit self) {
 
 // Turns the records of every committed job into garbage.
 fn Log.settle(edit self) {
+  claim before Jobs.remove(_, _) { Store.sync_records returned :done }
+
   @apply_commits()
   if @unsettled.is_empty() { return }
 

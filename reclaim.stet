@@ -76,6 +76,10 @@ fn Log.evict(edit self, holder: Holder) {
 
 // Frees a ring's oldest blocks, by moving what's still needed of them to the next ring.
 fn Log.forward_oldest(edit self, generation: Size) {
+  claim if succeeds {
+    after Device.write(_, _) returned _ { Device.sync returned :done }
+  }
+
   end = @rings[generation].head + @rings[generation].size.ceil_div(batches_per_ring)
   var spans = @survivors(generation, end).map(extent => extent.span)
   if not spans.is_empty() {
@@ -91,6 +95,10 @@ fn Log.forward_oldest(edit self, generation: Size) {
 
 // The last ring has nowhere to forward to, so it copies what's needed to its own tail.
 fn compact(edit last: Ring, extents: [Extent], open_jobs: Jobs, mark: Mark) {
+  claim before Ring.release(_, _) {
+    after Device.write(_, _) returned _ { Device.sync returned :done }
+  }
+
   end = last.tail
   for extent in extents {
     var rest = copy extent.span

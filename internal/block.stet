@@ -50,6 +50,9 @@ pub fn Builder.is_empty(self) -> Bool { @last is none }
 pub fn Builder.add(edit self, piece: Piece) -> Size {
   claim result <= piece.bytes.size
 
+  // A fresh block always takes something, so a loop that fills blocks gets to the end.
+  claim if old @used == header_size and @bytes.size >= 128 and piece.bytes.size > 0 { result > 0 }
+
   var header_at = @used, start = @used + piece_header_size
   if @last is some(last) and last.job == piece.job and last.end == piece.offset {
     (header_at, start) = (last.header_at, @used)

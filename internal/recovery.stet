@@ -1,6 +1,6 @@
 // Finds the committed jobs on a disk, and gives the store the changes that it lacks.
 
-import ../storage { Device, Version }
+import ../storage { Device, Store, Version }
 import ./anchors { Anchors }
 import ./block { Block, Mark, Piece }
 import ./calls
@@ -33,6 +33,14 @@ data CommittedJob { commit: Commit, stream: List<u8> }
 
 // Leaves every committed change synced in the store, so that the whole disk is garbage.
 pub fn recover() -> Recovered {
+  claim Device.write never called
+  claim before Store.apply(_, _, _) { Device.sync returned :done }
+  claim before Store.apply(key, _, version) {
+    last Store.version(key) returned :found(held) and held < version
+  }
+
+  claim if succeeds { Store.sync_records returned :done }
+
   // If only the process died, the disk may still show writes that a power cut would take back.
   calls.sync_device()
   block_size = Device.block_size()

@@ -4,7 +4,7 @@
 // in use, and the one at tail is being filled in memory. Once a block is written it isn't touched
 // until it's released, even if it has room left, since a torn write would destroy what it held.
 
-import ../storage { BlockSize }
+import ../storage { BlockSize, Device }
 import ./block { Builder, Mark, Piece }
 import ./calls
 import ./jobs { JobId }
@@ -86,6 +86,11 @@ pub fn Ring.add(edit self, span: Span, stream: [u8]) -> Size {
 
 // Writes the current block, unless it's empty, and moves on to the next. It doesn't sync.
 pub fn Ring.seal(edit self, mark: Mark) {
+  claim before Device.write(index, _) { old @first_block <= index < old @first_block + old @size }
+  claim before Device.write(index, _) {
+    every position in (old @head)..(old @tail) { index != old @first_block + position % old @size }
+  }
+
   if @builder.is_empty() { return }
   if @free_blocks() == 0 { panic("only a free block is ever filled") }
 
