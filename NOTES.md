@@ -12,3 +12,14 @@
 4. A job is applied whole or not at all, and nothing of an open or aborted job is ever applied.
 5. A long job never blocks short ones, and the log never grows past the blocks that it was given.
 6. A job is aborted only when the last ring is full of open jobs' records. Then it's the one holding the most space, and it's named.
+
+## Other rules
+- The last ring is full when compacting it wouldn't free two sixteenths of its blocks, each rounded up. Committed jobs are settled first. Jobs are then evicted, largest first, until it would, or until the job that needed the room is itself evicted.
+- Of two jobs that hold the same space, the one that began earlier is evicted.
+- A change that's larger than all the rings together is refused, and its job stays open.
+- If a crash undoes an unsynced commit, it undoes every later one too.
+- Jobs that are open at a crash are gone after it.
+- After the disk or the store fails, the log refuses to write until it's opened again.
+- The rings may be resized each time that the log is opened, but the block size may not.
+- `open` changes nothing if it refuses: for a disk that holds something else, a store that has lost synced changes, or a log that lacks a change known to have been durable. To carry on from the store as it is, give it a blank disk.
+- Damage to a job in the very last sync looks like a crash during that sync, and is only reported if the store has some of its changes.
