@@ -47,6 +47,9 @@ type Life {
   open: List<OpenJob> = [],
   begun: Int = 0,
 
+  // A job that committed in this step. It was still open while room was made for its commit.
+  just_committed: List<OpenJob> = [],
+
   // The version of each committed job's last change, by the job's number.
   versions: Map<Int, Int> = Map(),
 }
@@ -88,6 +91,7 @@ fn Life.commit(edit self, index: Size, edit model: Model) {
   ended = @open.remove(index)
   if not ended.changes.is_empty() { model.commits.push(ended.changes) }
   @versions[ended.number] = model.commits.sum(changes => changes.size)
+  @just_committed.push(ended)
 }
 
 // Returns the numbers of the jobs that have bytes in the last ring's part of the disk.
@@ -102,12 +106,13 @@ fn Life.in_last_ring(self, seen: Watch) -> Set<Int> {
 }
 
 fn Life.check_evictions(edit self, rivals: Set<Int>, edit model: Model) {
+  committed = @just_committed.take()
   evictions = @log.evictions()
   if evictions.is_empty() { return }
 
   // This allows generously for headers. genlog.tests has the exact limit.
   last = Int(@sizes[@sizes.size - 1])
-  space = @open.sum(open => open.bytes() * 3 / 2 + 20 * open.changes.size + 20)
+  space = (@open + committed).sum(open => open.bytes() * 3 / 2 + 20 * open.changes.size + 20)
   expect space > (last - 2 * last.ceil_div(16)) * 68
 
   for eviction in evictions {
@@ -179,3 +184,5 @@ test "the rules hold through hundreds of crashes of one disk" {
   model = run_lives(1, 300)
   expect model.commits.size > 1000 and model.evictions > 100
 }
+
+test "the rules hold when one job's commit evicts another" { _ = run_lives(-62006, 8) }
