@@ -34,22 +34,35 @@ pub fn SimulatedDisk.new(block_size: BlockSize, block_count: Size) -> SimulatedD
 // Lets this many more writes and syncs succeed. The rest fail, until the power has been cut.
 pub fn SimulatedDisk.fail_after(edit self, calls: Size) { @fuse = Fuse { calls_left: calls } }
 
-// Cuts the power and restores it. Each block that wasn't synced is kept, lost or torn, as the seed
-// decides.
+// Cuts the power and restores it. Each block that wasn't synced is kept, lost, torn or replaced by
+// other bytes, as the seed decides.
 pub fn SimulatedDisk.cut_power(edit self, seed: Int) {
   var rng = random.new(seed)
-  for block, before in @overwritten { undo_some(edit @blocks[block], before, edit rng) }
+  for block, before in @overwritten {
+    if rng.below(2) == 0 { continue }
+    stray = @blocks[rng.below(@blocks.size)]
+    spoil(edit @blocks[block], before, stray, edit rng)
+  }
+
   @overwritten.clear()
   @fuse = Fuse {}
 }
 
-fn undo_some(edit bytes: [u8], before: [u8], edit rng: Rng) {
-  tear = rng.below(bytes.size)
-  match rng.below(6) {
+// `before` is what the block held at the last sync, and `stray` is what some block holds now.
+fn spoil(edit bytes: [u8], before: [u8], stray: [u8], edit rng: Rng) {
+  at = rng.below(bytes.size)
+  match rng.below(8) {
     0 => bytes.copy_from(before)
-    1 => bytes[..tear].copy_from(before[..tear])
-    2 => bytes[tear..].copy_from(before[tear..])
-    else => {}
+    1 => bytes[..at].copy_from(before[..at])
+    2 => bytes[at..].copy_from(before[at..])
+    3 => {
+      end = rng.between(at, bytes.size)
+      bytes[at..end].copy_from(before[at..end])
+    }
+    4 => bytes[at] ^= u8(1 << rng.below(8))
+    5 => bytes.copy_from(rng.bytes(bytes.size))
+    6 => bytes.fill(if rng.below(2) == 0 { 0 } else { 0xff })
+    else => bytes.copy_from(stray)
   }
 }
 

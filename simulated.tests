@@ -1,19 +1,36 @@
-test "a power cut spares synced blocks, and keeps, loses or tears the others" {
-  var outcomes = Set<(u8, u8)>()
-  for seed in 0..50 {
+// Describes a block that held 1s at the last sync and was then filled with 2s, beside one of 3s.
+fn outcome(bytes: [u8]) -> Text {
+  runs = bytes.chunks_by(byte => byte).map(run => run[0])
+  match runs {
+    [2] => "kept"
+    [1] => "lost"
+    [1, 2] => "old start"
+    [2, 1] => "old end"
+    [2, 1, 2] => "old middle"
+    [0] | [0xff] => "erased"
+    [3] => "another block"
+    else => if bytes.count(byte => byte != 2) == 1 { "one bad byte" } else { "noise" }
+  }
+}
+
+test "a power cut spares synced blocks, and leaves anything in the others" {
+  var outcomes = Set<Text>()
+  for seed in 0..200 {
     var disk = SimulatedDisk(128, 2)
     with Device = edit disk {
-      expect Device.write(0, [u8(1); 128]) is :done
+      expect Device.write(0, [u8(3); 128]) is :done
+      expect Device.write(1, [u8(1); 128]) is :done
       expect Device.sync() is :done
       expect Device.write(1, [u8(2); 128]) is :done
     }
 
     disk.cut_power(seed)
-    expect disk.blocks[0].all(byte => byte == 1)
-    outcomes.add((disk.blocks[1][0], disk.blocks[1][127]))
+    expect disk.blocks[0].all(byte => byte == 3)
+    outcomes.add(outcome(disk.blocks[1]))
   }
 
-  expect outcomes.keys().sorted() == [(0, 0), (0, 2), (2, 0), (2, 2)]
+  expect outcomes.keys().sorted().join(", ")
+    == "another block, erased, kept, lost, noise, old end, old middle, old start, one bad byte"
 }
 
 test "a disk that has failed stays so until the power is cut" {
