@@ -4,20 +4,25 @@
 import random { Rng }
 import ../genlog { Eviction, Job, JobError, Log, RingSizes }
 import ../simulated { SimulatedDisk, SimulatedStore }
-import ../storage { Device, StorageError, Store }
+import ../storage { BlockSize, Device, StorageError, Store }
 import ./watch { Watch }
 
 const keys: List<Text> = ["a", "b", "c"]
 const no_failure = 1 << 40
 
+// The smallest, an odd one, two at which a size outgrows a byte, and two that real disks have.
+const block_sizes: List<BlockSize> = [128, 131, 256, 317, 512, 4096]
+
 data Change { key: Text, body: List<u8> }
 
 // A job's number counts the jobs that were begun since the log was opened.
-data OpenJob { job: Job, number: Int, changes: List<Change> = [] }
+data OpenJob { job: Job, number: Int, changes: List<Change> = [], commit_bytes: Int = 0 }
 
 fn OpenJob.bytes(self) -> Int {
-  @changes.sum(change => change.body.size + if change.body.size < 128 { 3 } else { 4 })
+  @changes.sum(change => 2 + leb128_size(change.body.size) + change.body.size) + @commit_bytes
 }
+
+fn leb128_size(number: Int) -> Int { number.to_radix(2, 1).size.ceil_div(7) }
 
 data Model {
   // Each job whose commit was asked for, in order, and how many of them were acknowledged.
@@ -25,6 +30,9 @@ data Model {
   acknowledged: Size = 0,
   changes_made: Int = 0,
   evictions: Int = 0,
+
+  // How many of those made room for another job's commit.
+  evictions_by_commits: Int = 0,
 }
 
 // Returns how many of the commits the store holds, if it holds just those, whole and in order.
@@ -42,6 +50,7 @@ fn Model.commits_in(self, store: SimulatedStore) -> Size? {
 
 // One life of a log, from when it's opened until it crashes.
 type Life {
+  block_size: BlockSize,
   sizes: RingSizes,
   log: Log,
   open: List<OpenJob> = [],
@@ -77,16 +86,28 @@ fn Life.take_step(edit self, edit model: Model, edit rng: Rng) {
     }
     else => {
       model.changes_made += 1
-      size = rng.below(if rng.below(15) == 0 { 250 } else { 20 })
+
+      // Changes grow with the room in a block, so that the rings fill as often at every size.
+      limit = if rng.below(15) == 0 { 250 } else { 20 }
+      size = rng.below(limit * (@block_size - 60) / 68)
       body = "{model.changes_made}".pad_end(size).into_bytes()
-      change = Change { key: keys[rng.below(keys.size)], body }
-      @open[anyone].changes.push(change)
-      @log.append(@open[anyone].job, change.key, change.body)
+      @append(anyone, Change { key: keys[rng.below(keys.size)], body })
     }
   }
 }
 
+fn Life.append(edit self, index: Size, change: Change) {
+  job = @open[index].job
+  if change.key.size + change.body.size > @sizes.sum(size => Int(size)) * @block_size {
+    expect @log.append(job, change.key, change.body) fails JobError.too_large
+  } else {
+    @open[index].changes.push(change)
+    @log.append(job, change.key, change.body)
+  }
+}
+
 fn Life.commit(edit self, index: Size, edit model: Model) {
+  @open[index].commit_bytes = 1 + leb128_size(model.commits.sum(changes => changes.size) + 1)
   @log.commit_unsynced(@open[index].job)
   ended = @open.remove(index)
   if not ended.changes.is_empty() { model.commits.push(ended.changes) }
@@ -113,18 +134,16 @@ fn Life.check_evictions(edit self, rivals: Set<Int>, edit model: Model) {
   // This allows generously for headers. genlog.tests has the exact limit.
   last = Int(@sizes[@sizes.size - 1])
   space = (@open + committed).sum(open => open.bytes() * 3 / 2 + 20 * open.changes.size + 20)
-  expect space > (last - 2 * last.ceil_div(16)) * 68
+  expect space > (last - 2 * last.ceil_div(16)) * (@block_size - 60)
 
   for eviction in evictions {
     evicted =
       @open.remove(@open.find_where(open => open.job == eviction.job) else panic("not open"))
-    expect eviction.name == "job {evicted.number}"
-
-    // It may have logged its commit too.
-    expect 0 <= eviction.bytes - evicted.bytes() <= 3
+    expect eviction.name == "job {evicted.number}" and eviction.bytes == evicted.bytes()
     expect @open.all(open => not rivals.has(open.number) or open.bytes() <= eviction.bytes)
     @log.abort(eviction.job)
     model.evictions += 1
+    model.evictions_by_commits += committed.size
   }
 }
 
@@ -133,7 +152,7 @@ fn live(edit disk: SimulatedDisk, edit store: SimulatedStore, edit model: Model,
   sizes: RingSizes =
     List.filled_by(rng.below(4), _ => u32(1 + rng.below(9))) + [u32(3 + rng.below(25))]
   log = with Device = edit disk, Store = edit store { Log.open(sizes) }
-  var life = Life { sizes, log }, seen = Watch {}
+  var life = Life { block_size: disk.blocks[0].size, sizes, log }, seen = Watch {}
   recovered = model.commits_in(store) else panic("the store doesn't hold whole jobs in order")
   expect recovered >= model.acknowledged
   model.commits.truncate(recovered)
@@ -155,9 +174,9 @@ fn live(edit disk: SimulatedDisk, edit store: SimulatedStore, edit model: Model,
   }
 }
 
-fn run_lives(seed: Int, count: Int) -> Model {
+fn run_lives(seed: Int, block_size: BlockSize, count: Int) -> Model {
   var rng = random.new(seed), model = Model {}
-  var disk = SimulatedDisk(128, 60), store = SimulatedStore()
+  var disk = SimulatedDisk(block_size, 60), store = SimulatedStore()
   for _ in 0..count {
     // A failure that comes very soon interrupts recovery.
     calls = rng.below(if rng.below(3) == 0 { 4 } else { 300 })
@@ -177,12 +196,18 @@ fn run_lives(seed: Int, count: Int) -> Model {
   model
 }
 
-test "the rules hold through failures and power cuts" (seed: Int) { _ = run_lives(seed, 8) }
+test "the rules hold through failures and power cuts" (seed: Int) { _ = run_lives(seed, 128, 8) }
+
+test "the rules hold in blocks of any size" (seed: Int, extra: u8) {
+  _ = run_lives(seed, 128 + 3 * Int(extra), 8)
+}
 
 test "the rules hold through hundreds of crashes of one disk" {
   set_time_limit(120s)
-  model = run_lives(1, 300)
+  model = run_lives(1, each(block_sizes), 600)
   expect model.commits.size > 1000 and model.evictions > 100
 }
 
-test "the rules hold when one job's commit evicts another" { _ = run_lives(-62006, 8) }
+test "the rules hold when one job's commit evicts another" {
+  expect run_lives(-62006, 128, 8).evictions_by_commits > 0
+}
