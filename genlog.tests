@@ -358,3 +358,15 @@ test "a crowd of open jobs doesn't make the last ring thrash, and loses just its
   expect crowd.count(job => log.is_open(job)) >= 48 * 68 / 44
   for number in 0..600 by 30 { expect log.is_open(crowd[number]) }
 }
+
+test "a job isn't evicted while compacting would free just enough" {
+  // Three blocks are in use, and the job has to fit in two, which take 136 bytes.
+  var log = Log.open([4])
+  (mosaic, dropped) = (log.begin("mosaic"), log.begin("dropped"))
+  extra = each(0, 1)
+  log.append(mosaic, "k", filler(132 + extra))
+  log.append(dropped, "k", filler(if extra == 0 { 65 } else { 44 }))
+  log.abort(dropped)
+  log.run_short_jobs(5)
+  expect log.is_open(mosaic) == (extra == 0)
+}

@@ -58,12 +58,19 @@ pub fn Ring.is_full(self) -> Bool { @free_blocks() <= @reserve }
 // Whether compacting the ring to just these extents would free its reserve, and as much again.
 // Without that margin, a nearly full ring would be copied whole for each block that it gained.
 pub fn Ring.could_hold(self, extents: [Extent]) -> Bool {
-  needed = joined(extents.map(extent => extent.span))
-    .sum(span => block.piece_header_size + span.end - span.start)
-
-  // The end of a block costs up to a piece's header, as a gap or by splitting a piece in two.
+  // This counts the bytes that follow each block's first piece header.
   per_block = @block_size - block.header_size - block.piece_header_size
-  needed.ceil_div(per_block) <= @size - 2 * @reserve
+  var used = 0
+  for index, extent in extents {
+    // A new piece costs a header, or else the rest of a block that has no room for one.
+    if index == 0 or not extent.span.continues(extents[index - 1].span) {
+      used = min(used + block.piece_header_size, used.round_up(per_block))
+    }
+
+    used += extent.span.end - extent.span.start
+  }
+
+  used.ceil_div(per_block) <= @size - 2 * @reserve
 }
 
 // Adds as much of a span of `stream` as fits in the current block, and returns how much that was.

@@ -32,3 +32,38 @@ test "a write that has no good answer is a failure" {
   Device.write.answer_next(each(:failed("worn out"), :timed_out, :malformed))
   expect ring.seal(mark) fails StorageError.device(_)
 }
+
+type Writer = first | second | third
+
+test "a ring could hold just what it takes in when that's added" (
+  writes: List<(Writer, u8)>,
+  extra: u8,
+) {
+  block_size = 128 + Int(extra) % 8
+  var extents = List<Extent>(), logged = [0; 3]
+  for (writer, size) in writes {
+    (serial, start) = (Int(writer), logged[Int(writer)])
+    logged[serial] += Int(size) + 1
+    span = Span { job: JobId { serial, slot: serial }, start, end: logged[serial] }
+    extents.push(Extent { span, position: 0 })
+  }
+
+  room = 5 * writes.size + 1
+  var ring = Ring(0, room, block_size)
+  with Device = SimulatedDisk(block_size, room) {
+    for extent in extents {
+      var rest = copy extent.span
+      loop {
+        rest.start += ring.add(rest, List.filled(rest.end, u8(0)))
+        if rest.start == rest.end { break }
+        ring.seal(mark)
+      }
+    }
+
+    ring.seal(mark)
+  }
+
+  // A reserve of one block keeps two free.
+  expect Ring(0, ring.tail + 2, block_size, reserve: 1).could_hold(extents)
+  expect not Ring(0, ring.tail + 1, block_size, reserve: 1).could_hold(extents)
+}

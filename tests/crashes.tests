@@ -5,7 +5,7 @@ import random { Rng }
 import ../genlog { Eviction, Job, JobError, Log, RingSizes }
 import ../simulated { SimulatedDisk, SimulatedStore }
 import ../storage { BlockSize, Device, StorageError, Store }
-import ./watch { Watch }
+import ./watch { Held, Watch, Write }
 
 const keys: List<Text> = ["a", "b", "c"]
 const no_failure = 1 << 40
@@ -115,36 +115,51 @@ fn Life.commit(edit self, index: Size, edit model: Model) {
   @just_committed.push(ended)
 }
 
-// Returns the numbers of the jobs that have bytes in the last ring's part of the disk.
-fn Life.in_last_ring(self, seen: Watch) -> Set<Int> {
+// Returns what each block held that the last ring has written so far, oldest first.
+fn Life.last_ring_writes(self, writes: [Write]) -> List<List<Held>> {
   start = genlog.blocks_needed(@sizes) - @sizes[@sizes.size - 1]
-  var numbers = Set<Int>()
-  for index, pieces in seen.blocks {
-    if index >= start { numbers.extend(pieces.map(piece => piece.job)) }
-  }
-
-  numbers
+  writes.filter(write => write.index >= start).map(write => write.pieces)
 }
 
-fn Life.check_evictions(edit self, rivals: Set<Int>, edit model: Model) {
-  committed = @just_committed.take()
-  evictions = @log.evictions()
-  if evictions.is_empty() { return }
-
-  // This allows generously for headers. genlog.tests has the exact limit.
+// Whether a last ring that has these blocks in use is full of open jobs' records, so that the
+// victim has to go.
+fn Life.calls_for_eviction(self, blocks: [List<Held>], victim: OpenJob) -> Bool {
+  open = Map.of(@open + @just_committed, each => (each.number, each.bytes()))
+  needed = blocks.flat_map(pieces => pieces.filter(piece => open.has(piece.job)))
   last = Int(@sizes[@sizes.size - 1])
-  space = (@open + committed).sum(open => open.bytes() * 3 / 2 + 20 * open.changes.size + 20)
-  expect space > (last - 2 * last.ceil_div(16)) * (@block_size - 60)
+  not watch.has_overlap(needed)
+    and watch.blocks_to_copy(needed, @block_size) > last - 2 * last.ceil_div(16)
+    and needed.all(piece => (open[piece.job], victim.number) <= (victim.bytes(), piece.job))
+}
 
-  for eviction in evictions {
-    evicted =
-      @open.remove(@open.find_where(open => open.job == eviction.job) else panic("not open"))
-    expect eviction.name == "job {evicted.number}" and eviction.bytes == evicted.bytes()
-    expect @open.all(open => not rivals.has(open.number) or open.bytes() <= eviction.bytes)
+// Takes how many writes the log had made before this step.
+fn Life.check_evictions(edit self, seen: Watch, earlier_writes: Size, edit model: Model) {
+  last = Int(@sizes[@sizes.size - 1])
+  in_use = last - last.ceil_div(16)
+  for eviction in @log.evictions() {
+    index = @open.find_where(open => open.job == eviction.job) else panic("not open")
+    victim = @open[index]
+    expect eviction.name == "job {victim.number}" and eviction.bytes == victim.bytes()
+
+    // A ring that's out of room holds the latest blocks that it wrote, at some point in this step.
+    earlier = @last_ring_writes(seen.writes[..earlier_writes])
+    blocks = @last_ring_writes(seen.writes)
+    expect any end in max(earlier.size, in_use)..=blocks.size {
+      @calls_for_eviction(blocks[end - in_use..end], victim)
+    }
+
+    expect @open.all(open => {
+      not earlier.any(pieces => pieces.any(piece => piece.job == open.number))
+        or open.bytes() <= eviction.bytes
+    })
+
+    _ = @open.remove(index)
     @log.abort(eviction.job)
     model.evictions += 1
-    model.evictions_by_commits += committed.size
+    model.evictions_by_commits += @just_committed.size
   }
+
+  @just_committed.clear()
 }
 
 // Works until the storage fails, or for a while if it doesn't.
@@ -159,12 +174,12 @@ fn live(edit disk: SimulatedDisk, edit store: SimulatedStore, edit model: Model,
   model.acknowledged = recovered
 
   for _ in 0..rng.below(400) {
-    rivals = life.in_last_ring(seen)
+    earlier_writes = seen.writes.size
     with Device = edit disk, Store = edit store, Device, Store = edit seen {
       life.take_step(edit model, edit rng) catch JobError.evicted(_) {}
     }
 
-    life.check_evictions(rivals, edit model)
+    life.check_evictions(seen, earlier_writes, edit model)
     for loss in seen.losses.take() {
       expect life.open.all(open => open.number != loss.job)
       if life.versions.get(loss.job) is some(version) { expect version <= loss.synced }

@@ -1,16 +1,41 @@
 // Stands between a log and its storage, and notes each write that destroys a job's bytes while they
 // have no durable copy. It knows the format of a block, but nothing of the log's own state.
 
-import ../internal/block
-import ../storage { Device, Store, Version }
+import ../internal/block { Builder, Mark, Piece }
+import ../storage { BlockSize, Device, Store, Version }
 
 pub data Held { job: Int, start: Int, end: Int }
+pub data Write { index: Size, pieces: List<Held> }
+
+pub fn has_overlap(pieces: [Held]) -> Bool {
+  sorted = pieces.sorted_by(piece => (piece.job, piece.start))
+  any at in 1..sorted.size {
+    sorted[at - 1].job == sorted[at].job and sorted[at - 1].end > sorted[at].start
+  }
+}
+
+// Packs pieces into real blocks, in order, and returns how many that took.
+pub fn blocks_to_copy(pieces: [Held], block_size: BlockSize) -> Int {
+  var builder = Builder(block_size), blocks = 0
+  for piece in pieces {
+    var offset = piece.start
+    while offset < piece.end {
+      if builder.is_empty() { blocks += 1 }
+      bytes = List.filled(piece.end - offset, u8(0))
+      offset += builder.add(Piece { job: piece.job, offset, bytes })
+      if offset < piece.end { builder.finish(Mark { epoch: 0, settled: 0, durable: 0 }) }
+    }
+  }
+
+  blocks
+}
 
 // A job whose bytes were destroyed, and the version that the store had synced at that moment.
 pub data Loss { job: Int, synced: Version }
 
 pub data Watch {
   blocks: Map<Size, List<Held>> = Map(),
+  writes: List<Write> = [],
   unsynced: Set<Size> = Set(),
   applied: Version = 0,
   synced: Version = 0,
@@ -46,6 +71,7 @@ pub Watch is Device {
       Held { job: piece.job, start: piece.offset, end: piece.offset + piece.bytes.size }
     })
 
+    @writes.push(Write { index, pieces: @blocks[index] })
     @unsynced.add(index)
     Device.write(index, bytes)
   }
