@@ -56,16 +56,8 @@ fn Log.make_room(edit self, generation: Size, incoming: JobId) {
 // Returns the jobs that have to go, largest first, for the last ring to hold the others' extents.
 fn Log.victims(self, last: Ring, extents: [Extent], incoming: JobId) -> List<Holder> {
   candidates = Set.of(extents.map(extent => extent.span.job) + [incoming])
-  ranked = victim.rank(candidates.map(job => Holder { job, bytes: @jobs.entry(job).stream.size }))
-  var ranks = Map<JobId, Int>()
-  for rank, holder in ranked { ranks[holder.job] = rank }
-
-  count = ranked.partition_point(first_spared => {
-    cutoff = ranks[first_spared.job]
-    not last.could_hold(extents.filter(extent => ranks[extent.span.job] >= cutoff))
-  })
-
-  ranked[..count]
+  holders = candidates.map(job => Holder { job, bytes: @jobs.entry(job).stream.size })
+  victim.choose(last, extents, holders)
 }
 
 fn Log.evict(edit self, holder: Holder) {

@@ -10,7 +10,7 @@ import ./calls
 import ./jobs { JobId }
 
 // The bytes start..end of a job's stream.
-pub data Span { job: JobId, start: Size, end: Size }
+pub data Span { job: JobId, start: Size, end: Size } where start <= end
 
 fn Span.continues(self, before: Span) -> Bool { @job == before.job and @start == before.end }
 
@@ -30,6 +30,37 @@ pub fn joined(spans: [Span]) -> List<Span> {
 
 // A span, and the position of the block that holds it.
 pub data Extent { span: Span, position: Int }
+
+// How many bytes these extents take when they're packed in order, leaving out each block's header
+// and that of its first piece.
+spec fn packed_size(extents: [Extent], per_block: Int) -> Int {
+  require per_block > 0
+  claim result >= 0
+
+  last = extents.last() else return 0
+  earlier = extents[..extents.size - 1]
+  used = packed_size(earlier, per_block)
+  shares_header = earlier.last() is some(before) and last.span.continues(before.span)
+  header = if shares_header {
+    0
+  } else {
+    min(block.piece_header_size, (-used).floor_mod(per_block))
+  }
+
+  used + header + last.span.end - last.span.start
+}
+
+// Leaving out whole jobs never makes the others take more room.
+proof fn fewer_jobs_pack_smaller(extents: [Extent], is_kept: fn(JobId) -> Bool, per_block: Int) {
+  require per_block > 0
+  claim packed_size(extents.filter(extent => is_kept(extent.span.job)), per_block)
+    <= packed_size(extents, per_block)
+
+  if extents.last() is some(last) {
+    earlier = extents[..extents.size - 1]
+    fewer_jobs_pack_smaller(earlier, is_kept, per_block)
+  }
+}
 
 pub type Ring {
   first_block: Size,
@@ -57,11 +88,34 @@ pub fn Ring.is_full(self) -> Bool { @free_blocks() <= @reserve }
 
 // Whether compacting the ring to just these extents would free its reserve, and as much again.
 // Without that margin, a nearly full ring would be copied whole for each block that it gained.
+pub spec fn Ring.has_room_for(self, extents: [Extent]) -> Bool {
+  opaque
+
+  per_block = @block_size - block.header_size - block.piece_header_size
+  packed_size(extents, per_block) <= (@size - 2 * @reserve) * per_block
+}
+
+pub proof fn Ring.has_room_for_fewer(self, extents: [Extent], is_kept: fn(JobId) -> Bool) {
+  claim if @has_room_for(extents) {
+    @has_room_for(extents.filter(extent => is_kept(extent.span.job)))
+  }
+
+  fewer_jobs_pack_smaller(
+    extents,
+    is_kept,
+    @block_size - block.header_size - block.piece_header_size,
+  )
+}
+
 pub fn Ring.could_hold(self, extents: [Extent]) -> Bool {
+  claim result == @has_room_for(extents)
+
   // This counts the bytes that follow each block's first piece header.
   per_block = @block_size - block.header_size - block.piece_header_size
   var used = 0
   for index, extent in extents {
+    invariant used == packed_size(extents[..index], per_block)
+
     // A new piece costs a header, or else the rest of a block that has no room for one.
     if index == 0 or not extent.span.continues(extents[index - 1].span) {
       used = min(used + block.piece_header_size, used.round_up(per_block))
