@@ -205,8 +205,7 @@ fn Log.apply_commits(edit self) {
   if @unapplied.is_empty() { return }
 
   // The older rings were synced when records were last forwarded to them.
-  @rings[0].seal(@mark)
-  calls.sync_device()
+  @rings[0].flush(@mark)
 
   var version = @mark.durable
   for job in @unapplied {

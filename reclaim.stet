@@ -78,8 +78,7 @@ fn Log.forward_oldest(edit self, generation: Size) {
     // Jobs that were interleaved are pulled apart here, so that each needs just one header.
     spans.sort_by(span => span.job.serial)
     for span in ring.joined(spans) { @put(generation + 1, span) }
-    @rings[generation + 1].seal(@mark)
-    calls.sync_device()
+    @rings[generation + 1].flush(@mark)
   }
 
   @rings[generation].release(end)
@@ -98,7 +97,7 @@ fn compact(edit last: Ring, extents: [Extent], open_jobs: Jobs, mark: Mark) {
       // The copies are made in order and packed tightly, so they never take more blocks than the
       // originals did. So this gains at least the reserve.
       if last.free_blocks() == 0 {
-        calls.sync_device()
+        last.flush(mark)
         last.release(extent.position)
       }
 
@@ -108,8 +107,7 @@ fn compact(edit last: Ring, extents: [Extent], open_jobs: Jobs, mark: Mark) {
     }
   }
 
-  last.seal(mark)
-  calls.sync_device()
+  last.flush(mark)
   last.release(end)
 }
 

@@ -82,6 +82,10 @@ pub fn Builder.finish(edit self, mark: Mark) {
   @bytes.store_le64(32, u64(mark.durable))
   @bytes.store_le32(0, crc.crc32c(0, @bytes[4..@used]))
   @bytes[@used..].fill(0)
+}
+
+// Starts the next block.
+pub fn Builder.clear(edit self) {
   @last = none
   @used = header_size
 }

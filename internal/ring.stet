@@ -12,6 +12,11 @@ import ./jobs { JobId }
 // The bytes start..end of a job's stream.
 pub data Span { job: JobId, start: Size, end: Size } where start <= end
 
+// One byte of a job's stream.
+pub spec data Byte { job: JobId, at: Int }
+
+pub spec fn Span.has(self, byte: Byte) -> Bool { byte.job == @job and @start <= byte.at < @end }
+
 fn Span.continues(self, before: Span) -> Bool { @job == before.job and @start == before.end }
 
 // Joins each span to the one before it, if it continues that one.
@@ -71,9 +76,61 @@ pub type Ring {
   reserve: Size,
   pub readonly head: Int = 0,
   pub readonly tail: Int = 0,
+
+  // The blocks before this position have been written, and the disk has been synced since.
+  synced: ProofOnly<Int> = proof_only(0),
   builder: Builder,
-  extents: List<Extent> = [],
+  pub readonly extents: List<Extent> = [],
 } where size > 0 and 0 <= head <= tail and tail - head <= size
+  claim @synced <= @tail
+  claim every extent in @extents {
+    @head <= extent.position
+      and (extent.position < @tail or (extent.position == @tail and @is_filling()))
+  }
+  claim every later, extent in @extents {
+    every earlier in 0..later { @extents[earlier].position <= extent.position }
+  }
+
+  // Only a release forgets anything, and only a flush counts anything as durable.
+  claim every method except [release] { @extends(old self) }
+  claim every method except [flush] { @synced == old @synced }
+
+// Whether the byte is in a block at or after a position, even if that's still being filled.
+pub spec fn Ring.holds_from(self, position: Int, byte: Byte) -> Bool {
+  any extent in @extents { position <= extent.position and extent.span.has(byte) }
+}
+
+// Whether it's in such a block that's durable.
+pub spec fn Ring.keeps_from(self, position: Int, byte: Byte) -> Bool {
+  any extent in @extents {
+    position <= extent.position < @synced and extent.span.has(byte)
+  }
+}
+
+pub spec fn Ring.holds_before(self, position: Int, byte: Byte) -> Bool {
+  any extent in @extents { extent.position < position and extent.span.has(byte) }
+}
+
+// Whether this has all that it had before, and nothing else in the blocks that were written then.
+pub spec fn Ring.extends(self, before: Ring) -> Bool {
+  @head == before.head
+    and @tail >= before.tail
+    and @synced >= before.synced
+    and @extents.size >= before.extents.size
+    and (every index, extent in before.extents {
+      now = @extents[index]
+      now.position == extent.position
+        and now.span.job == extent.span.job
+        and now.span.start == extent.span.start
+        and (now.span.end == extent.span.end
+          or (now.span.end > extent.span.end and extent.position == before.tail))
+    })
+    and every index in before.extents.size..@extents.size {
+      @extents[index].position >= before.tail
+    }
+}
+
+pub fn Ring.is_filling(self) -> Bool { not @builder.is_empty() }
 
 pub fn Ring.new(first_block: Size, size: Size, block_size: BlockSize, reserve: Size = 0) -> Ring {
   require size > 0
@@ -131,6 +188,18 @@ pub fn Ring.could_hold(self, extents: [Extent]) -> Bool {
 pub fn Ring.add(edit self, span: Span, stream: [u8]) -> Size {
   require @free_blocks() > 0, span.start <= span.end <= stream.size
 
+  // The index gains just what the block was given, which is the right part of the stream.
+  claim result <= span.end - span.start and @tail == old @tail
+  claim every byte: Byte {
+    if span.has(byte) and byte.at < span.start + result { @holds_from(@tail, byte) }
+  }
+
+  claim last Builder.add(_, piece) returned count
+    and count == result
+    and piece.job == span.job.serial
+    and piece.offset == span.start
+    and piece.bytes == stream[span.start..span.end]
+
   bytes = stream[span.start..span.end]
   count = @builder.add(Piece { job: span.job.serial, offset: span.start, bytes })
   if count == 0 { return 0 }
@@ -152,22 +221,51 @@ pub fn Ring.seal(edit self, mark: Mark) {
     every position in (old @head)..(old @tail) { index != old @first_block + position % old @size }
   }
 
+  // The tail only passes a block that has been written, in its place.
+  claim @extents == old @extents
+  claim if succeeds { not @is_filling() }
+  claim @tail == old @tail
+    or (@tail == old @tail + 1
+      and old @is_filling()
+      and Device.write(@first_block + (old @tail) % @size, @builder.contents()) returned :done)
+
   if @builder.is_empty() { return }
   if @free_blocks() == 0 { panic("only a free block is ever filled") }
 
   @builder.finish(mark)
   calls.write_block(@first_block + @tail % @size, @builder.contents())
+  @builder.clear()
   @tail += 1
+}
+
+// Makes all that the ring holds durable.
+pub fn Ring.flush(edit self, mark: Mark) {
+  claim @extents == old @extents
+  claim if succeeds { not @is_filling() and @synced == @tail }
+  claim if not old @is_filling() { @tail == old @tail }
+  claim if fails { @synced == old @synced }
+  claim if succeeds { Device.sync returned :done }
+  claim if succeeds {
+    after Device.write(_, _) returned _ { Device.sync returned :done }
+  }
+
+  @seal(mark)
+  calls.sync_device()
+  @synced = proof_only(@tail)
 }
 
 // Returns what the blocks in use before a position hold, oldest first.
 pub fn Ring.extents_before(self, position: Int) -> [Extent] {
+  claim result.is_prefix_of(@extents)
+  claim every index, extent in @extents { (index < result.size) == (extent.position < position) }
+
   @extents[..@extents.partition_point(extent => extent.position < position)]
 }
 
 // Lets the blocks before a position be overwritten.
 pub fn Ring.release(edit self, position: Int) {
   require @head <= position <= @tail
+  claim @extents == (old @extents)[(old self).extents_before(position).size..]
 
   @extents.remove_range(0, @extents_before(position).size)
   @head = position

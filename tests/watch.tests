@@ -1,7 +1,7 @@
 // Stands between a log and its storage, and notes each write that destroys a job's bytes while they
 // have no durable copy. It knows the format of a block, but nothing of the log's own state.
 
-import ../internal/block { Builder, Mark, Piece }
+import ../internal/block { Builder, Piece }
 import ../storage { BlockSize, Device, Store, Version }
 
 pub data Held { job: Int, start: Int, end: Int }
@@ -23,7 +23,7 @@ pub fn blocks_to_copy(pieces: [Held], block_size: BlockSize) -> Int {
       if builder.is_empty() { blocks += 1 }
       bytes = List.filled(piece.end - offset, u8(0))
       offset += builder.add(Piece { job: piece.job, offset, bytes })
-      if offset < piece.end { builder.finish(Mark { epoch: 0, settled: 0, durable: 0 }) }
+      if offset < piece.end { builder.clear() }
     }
   }
 
