@@ -5,14 +5,14 @@
 
 pub module
 
-part reclaim
+part invariants, reclaim
 
 import ./internal/anchors { Anchors }
 import ./internal/block { Mark }
 import ./internal/calls
 import ./internal/jobs { JobId, Jobs }
 import ./internal/recovery
-import ./internal/ring { Extent, Ring, Span }
+import ./internal/ring { Byte, Extent, Ring, Span }
 import ./internal/stream
 import ./internal/victim { Holder }
 import ./storage { BlockSize, Device, StorageError, Store, Version }
@@ -201,11 +201,15 @@ fn Log.write_from(edit self, job: Job, start: Size) {
 
 fn Log.apply_commits(edit self) {
   claim before Store.apply(_, _, _) { Device.sync returned :done }
+  claim if succeeds {
+    @follows(old self) and @leaves_younger_rings(old self, @rings.size)
+  }
 
   if @unapplied.is_empty() { return }
 
   // The older rings were synced when records were last forwarded to them.
   @rings[0].flush(@mark)
+  proof one_ring_loses_nothing(old @rings, @rings, 0, @jobs)
 
   var version = @mark.durable
   for job in @unapplied {
@@ -224,6 +228,9 @@ fn Log.apply_commits(edit self) {
 // Turns the records of every committed job into garbage.
 fn Log.settle(edit self) {
   claim before Jobs.remove(_, _) { Store.sync_records returned :done }
+  claim if succeeds {
+    @follows(old self) and @leaves_younger_rings(old self, @rings.size)
+  }
 
   @apply_commits()
   if @unsettled.is_empty() { return }
@@ -231,6 +238,11 @@ fn Log.settle(edit self) {
   calls.sync_store()
   @mark.settled = @mark.durable
   @anchors.save(@mark)
-  for job in @unsettled { @jobs.remove(job) }
+  for job in @unsettled {
+    invariant @jobs.is_part_of(old @jobs)
+
+    @jobs.remove(job)
+  }
+
   @unsettled.clear()
 }

@@ -22,35 +22,62 @@ fn lay_out(ring_sizes: RingSizes, block_size: BlockSize) -> List<Ring> {
 
 // Puts a span in a ring. It stops early if the span's own job is evicted to make room.
 fn Log.put(edit self, generation: Size, span: Span) {
+  claim if succeeds {
+    @follows(old self) and @leaves_younger_rings(old self, generation)
+  }
+
+  claim if succeeds and @jobs.has(span.job) {
+    every byte: Byte { not span.has(byte) or has_reached(@rings, generation, byte) }
+  }
+
   var rest = span
   while @jobs.has(span.job) {
+    invariant @follows(old self) and @leaves_younger_rings(old self, generation)
+    invariant rest.job == span.job and rest.end == span.end
+    invariant if @jobs.has(span.job) {
+      every byte: Byte {
+        if span.has(byte) and byte.at < rest.start { has_reached(@rings, generation, byte) }
+      }
+    }
+
     if @rings[generation].is_full() {
       // allow(may-not-terminate): each level of the recursion is one ring further on.
       @make_room(generation, span.job)
       continue
     }
 
+    spec before = @rings
     rest.start += @rings[generation].add(rest, @jobs.entry(span.job).stream)
+    proof one_ring_loses_nothing(before, @rings, generation, @jobs)
     if rest.start == rest.end { return }
+    spec filled = @rings
     @rings[generation].seal(@mark)
+    proof one_ring_loses_nothing(filled, @rings, generation, @jobs)
   }
 }
 
 // Frees a block for a job, or else evicts that job.
 fn Log.make_room(edit self, generation: Size, incoming: JobId) {
+  claim if succeeds {
+    @follows(old self) and @leaves_younger_rings(old self, generation)
+  }
+
   if generation < @rings.size - 1 { return @forward_oldest(generation) }
 
-  var extents = @survivors(generation, @rings[generation].tail)
+  extents = @survivors(generation, @rings[generation].tail)
   if not @rings[generation].could_hold(extents) {
+    spec settled = @jobs
     for holder in @victims(@rings[generation], extents, incoming) {
+      invariant @jobs.is_part_of(settled)
+
       @evict(holder)
       if holder.job == incoming { return }
     }
-
-    extents.retain(extent => @jobs.has(extent.span.job))
   }
 
-  compact(edit @rings[generation], extents, @jobs, @mark)
+  spec before = @rings
+  compact(edit @rings[generation], @jobs, @mark)
+  proof one_ring_loses_nothing(before, @rings, generation, @jobs)
 }
 
 // Returns the jobs that have to go, largest first, for the last ring to hold the others' extents.
@@ -72,33 +99,79 @@ fn Log.forward_oldest(edit self, generation: Size) {
     after Device.write(_, _) returned _ { Device.sync returned :done }
   }
 
+  claim if succeeds {
+    @follows(old self) and @leaves_younger_rings(old self, generation)
+  }
+
   end = @rings[generation].head + @rings[generation].size.ceil_div(batches_per_ring)
   var spans = @survivors(generation, end).map(extent => extent.span)
   if not spans.is_empty() {
     // Jobs that were interleaved are pulled apart here, so that each needs just one header.
     spans.sort_by(span => span.job.serial)
-    for span in ring.joined(spans) { @put(generation + 1, span) }
+    runs = ring.joined(spans)
+    prove every byte: Byte {
+      if @jobs.has(byte.job) and (old @rings[generation]).holds_before(end, byte) {
+        ring.covers(runs, byte)
+      }
+    }
+
+    spec settled = @jobs
+    for index, span in runs {
+      invariant @follows(old self) and @leaves_younger_rings(old self, generation + 1)
+      invariant @jobs.is_part_of(settled)
+      invariant every byte: Byte {
+        if @jobs.has(byte.job) and ring.covers(runs[..index], byte) {
+          has_reached(@rings, generation + 1, byte)
+        }
+      }
+
+      @put(generation + 1, span)
+    }
+
+    spec filled = @rings
     @rings[generation + 1].flush(@mark)
+    proof one_ring_loses_nothing(filled, @rings, generation + 1, @jobs)
+    prove every byte: Byte {
+      if @jobs.has(byte.job) and ring.covers(runs, byte) { is_kept(@rings, generation + 1, byte) }
+    }
   }
 
-  @rings[generation].release(end)
+  spec before = @rings
+  @rings[generation].release(end, proof_only(@jobs), proof_only(@rings[generation + 1..]))
+  proof one_ring_loses_nothing(before, @rings, generation, @jobs)
 }
 
 // The last ring has nowhere to forward to, so it copies what's needed to its own tail.
-fn compact(edit last: Ring, extents: [Extent], open_jobs: Jobs, mark: Mark) {
-  claim before Ring.release(_, _) {
+fn compact(edit last: Ring, open_jobs: Jobs, mark: Mark) {
+  claim before Ring.release(_, _, _, _) {
     after Device.write(_, _) returned _ { Device.sync returned :done }
   }
 
+  claim if succeeds {
+    every byte: Byte {
+      not open_jobs.has(byte.job) or last.still_has(old last, byte)
+    }
+  }
+
   end = last.tail
-  for extent in extents {
+  extents = copy last.extents_before(end)
+  for index, extent in extents {
+    invariant has_copied(last, old last, extents[..index], open_jobs)
+
+    if not open_jobs.has(extent.span.job) { continue }
     var rest = copy extent.span
     loop {
+      invariant has_copied(last, old last, extents[..index], open_jobs)
+      invariant rest.job == extent.span.job and rest.end == extent.span.end
+      invariant every byte: Byte {
+        if extent.span.has(byte) and byte.at < rest.start { last.holds_from(end, byte) }
+      }
+
       // The copies are made in order and packed tightly, so they never take more blocks than the
       // originals did. So this gains at least the reserve.
       if last.free_blocks() == 0 {
         last.flush(mark)
-        last.release(extent.position)
+        last.release(extent.position, proof_only(open_jobs), proof_only([]))
       }
 
       rest.start += last.add(rest, open_jobs.entry(rest.job).stream)
@@ -108,12 +181,24 @@ fn compact(edit last: Ring, extents: [Extent], open_jobs: Jobs, mark: Mark) {
   }
 
   last.flush(mark)
-  last.release(end)
+  last.release(end, proof_only(open_jobs), proof_only([]))
 }
 
 // Returns what has to be copied before a ring's blocks can be released up to a position. Committed
 // jobs there are settled first, so all of it belongs to open jobs.
 fn Log.survivors(edit self, generation: Size, end: Int) -> List<Extent> {
+  claim if succeeds {
+    @follows(old self) and @leaves_younger_rings(old self, @rings.size)
+  }
+
+  claim if succeeds {
+    every byte: Byte {
+      if @jobs.has(byte.job) and @rings[generation].holds_before(end, byte) {
+        any extent in result { extent.span.has(byte) }
+      }
+    }
+  }
+
   has_committed = @rings[generation].extents_before(end)
     .any(extent => @jobs.get(extent.span.job) is some(entry) and entry.is_committed)
   if has_committed { @settle() }

@@ -19,6 +19,11 @@ const largest_kept_stream = 512
 
 pub type Jobs { slots: List<Slot> = [], vacant: List<Size> = [], started: Int = 0 }
 
+// Whether jobs have only left, and those that are still here haven't changed.
+pub spec fn Jobs.is_part_of(self, before: Jobs) -> Bool {
+  every job: JobId { not @has(job) or @get(job) == before.get(job) }
+}
+
 pub fn Jobs.new() -> Jobs { Jobs {} }
 
 pub fn Jobs.start(edit self, name: Str) -> JobId {
@@ -47,6 +52,8 @@ pub fn Jobs.entry(self, job: JobId) -> edit Entry {
 
 pub fn Jobs.remove(edit self, job: JobId) {
   require @has(job)
+  claim not @has(job)
+  claim every other: JobId { other == job or @get(other) == (old self).get(other) }
 
   edit slot = @slots[job.slot]
   slot.serial = none

@@ -7,7 +7,7 @@
 import ../storage { BlockSize, Device }
 import ./block { Builder, Mark, Piece }
 import ./calls
-import ./jobs { JobId }
+import ./jobs { JobId, Jobs }
 
 // The bytes start..end of a job's stream.
 pub data Span { job: JobId, start: Size, end: Size } where start <= end
@@ -19,10 +19,24 @@ pub spec fn Span.has(self, byte: Byte) -> Bool { byte.job == @job and @start <= 
 
 fn Span.continues(self, before: Span) -> Bool { @job == before.job and @start == before.end }
 
+pub spec fn covers(spans: [Span], byte: Byte) -> Bool {
+  any span in spans { span.has(byte) }
+}
+
 // Joins each span to the one before it, if it continues that one.
 pub fn joined(spans: [Span]) -> List<Span> {
+  claim every byte: Byte { covers(result, byte) == covers(spans, byte) }
+  claim every run in result {
+    any span in spans { span.job == run.job }
+  }
+
   var runs = List<Span>()
-  for span in spans {
+  for index, span in spans {
+    invariant every byte: Byte { covers(runs, byte) == covers(spans[..index], byte) }
+    invariant every run in runs {
+      any each in spans { each.job == run.job }
+    }
+
     if edit runs.last() is some(last) and span.continues(last) {
       last.end = span.end
     } else {
@@ -109,6 +123,12 @@ pub spec fn Ring.keeps_from(self, position: Int, byte: Byte) -> Bool {
 
 pub spec fn Ring.holds_before(self, position: Int, byte: Byte) -> Bool {
   any extent in @extents { extent.position < position and extent.span.has(byte) }
+}
+
+// Whether a byte is here if it was before, and is durable if it was.
+pub spec fn Ring.still_has(self, before: Ring, byte: Byte) -> Bool {
+  (not before.holds_from(0, byte) or @holds_from(0, byte))
+    and (not before.keeps_from(0, byte) or @keeps_from(0, byte))
 }
 
 // Whether this has all that it had before, and nothing else in the blocks that were written then.
@@ -262,9 +282,30 @@ pub fn Ring.extents_before(self, position: Int) -> [Extent] {
   @extents[..@extents.partition_point(extent => extent.position < position)]
 }
 
-// Lets the blocks before a position be overwritten.
-pub fn Ring.release(edit self, position: Int) {
+// Lets the blocks before a position be overwritten. It's told which jobs' records are needed, and
+// what the older rings hold.
+pub fn Ring.release(
+  edit self,
+  position: Int,
+  needed: ProofOnly<Jobs>,
+  older: ProofOnly<List<Ring>>,
+) {
   require @head <= position <= @tail
+
+  // Each needed byte in those blocks has a durable copy, later in this ring or in an older one.
+  proved require every byte: Byte {
+    if needed.has(byte.job) and @holds_before(position, byte) {
+      @keeps_from(position, byte) or any ring in older { ring.keeps_from(0, byte) }
+    }
+  }
+
+  claim every byte: Byte {
+    not needed.has(byte.job)
+      or @still_has(old self, byte)
+      or any ring in older { ring.keeps_from(0, byte) }
+  }
+
+  claim @tail == old @tail and @is_filling() == old @is_filling()
   claim @extents == (old @extents)[(old self).extents_before(position).size..]
 
   @extents.remove_range(0, @extents_before(position).size)

@@ -10,7 +10,7 @@ test "a ring wraps within its own blocks, and forgets what it has released" {
   var ring = Ring(2, 2, 128)
   stream = List.filled(300, u8(7))
   for start in [0, 68, 136] {
-    if ring.free_blocks() == 0 { ring.release(1) }
+    if ring.free_blocks() == 0 { ring.release(1, proof_only(Jobs()), proof_only([])) }
     expect ring.add(Span { job, start, end: 300 }, stream) == 68
     ring.seal(mark)
   }
