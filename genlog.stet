@@ -17,6 +17,8 @@ import ./internal/stream
 import ./internal/victim { Holder }
 import ./storage { BlockSize, Device, StorageError, Store, Version }
 
+claim never uses Store.apply except [Log.apply_job, recovery.recover]
+
 pub type OpenError = recovery.OpenError
 
 // How many blocks each ring has, youngest first. The last ring needs one to hold records, one to
@@ -84,6 +86,10 @@ pub unique type Log {
   // How many changes recovery applied when the log was opened.
   pub readonly recovered_changes: Size,
 }
+  // Every byte of an open or unsettled job is in the first ring, or durable in an older one.
+  claim @is_stopped
+    or every byte: Byte { not is_needed(@jobs, byte) or has_reached(@rings, 0, byte) }
+  claim @is_stopped or @tracks_commits()
 
 // Returns how many blocks a disk needs for these rings.
 pub fn blocks_needed(ring_sizes: RingSizes) -> Size {
@@ -119,6 +125,7 @@ pub fn Log.append(edit self, job: Job, key: [u8], change: [u8])
   // Trying would only push other jobs out on the way to failing.
   if key.size + change.size > @ring_bytes { fail JobError.too_large }
 
+  @start_writing()
   edit entry = @jobs.entry(job.id)
   start = entry.stream.size
   stream.put_change(edit entry.stream, key, change)
@@ -128,6 +135,13 @@ pub fn Log.append(edit self, job: Job, key: [u8], change: [u8])
 // Commits a job, durably, and applies it. After a StorageError, the next `open` applies either all
 // of the job or none of it.
 pub fn Log.commit(edit self, job: Job) fails JobError | Stopped | StorageError uses Device, Store {
+  // All of the job is durable, up to and including its commit. An empty job has nothing to keep.
+  claim if succeeds and (old @jobs).get(job.id) is some(open) and not open.stream.is_empty() {
+    @jobs.get(job.id) is some(entry)
+      and entry.stream == open.stream + stream.commit_bytes(old @committed + 1)
+      and @keeps_all_of(job.id)
+  }
+
   @commit_unsynced(job)
   @sync()
 }
@@ -136,11 +150,18 @@ pub fn Log.commit(edit self, job: Job) fails JobError | Stopped | StorageError u
 // way share blocks and a sync. If one is undone, so are all that committed after it.
 pub fn Log.commit_unsynced(edit self, job: Job) fails JobError | Stopped | StorageError
     uses Device, Store {
+  claim if succeeds and (old @jobs).get(job.id) is some(open) and not open.stream.is_empty() {
+    @jobs.get(job.id) is some(entry)
+      and entry.is_committed
+      and entry.stream == open.stream + stream.commit_bytes(old @committed + 1)
+  }
+
   @check_open(job)
-  edit entry = @jobs.entry(job.id)
-  start = entry.stream.size
+  start = @jobs.entry(job.id).stream.size
   if start == 0 { return @jobs.remove(job.id) }
 
+  @start_writing()
+  edit entry = @jobs.entry(job.id)
   change_count = stream.entries(entry.stream).count()
   stream.put_commit(edit entry.stream, @committed + 1)
   @write_from(job, start)
@@ -160,12 +181,15 @@ pub fn Log.abort(edit self, job: Job) fails JobError {
 // Returns the jobs that the log has evicted, until each is passed to `abort`.
 pub fn Log.evictions(self) -> List<Eviction> { @evicted.values() }
 
-pub fn Log.is_open(self, job: Job) -> Bool {
-  job.epoch == @mark.epoch and @jobs.get(job.id) is some(entry) and not entry.is_committed
-}
+pub fn Log.is_open(self, job: Job) -> Bool { job.epoch == @mark.epoch and @jobs.is_open(job.id) }
 
 // Makes every commit so far durable, and applies those jobs to the store.
 pub fn Log.sync(edit self) fails Stopped | StorageError uses Device, Store {
+  claim identical(@jobs, old @jobs)
+  claim if succeeds {
+    every job: JobId { not @jobs.is_committed(job) or @keeps_all_of(job) }
+  }
+
   @start_writing()
   @apply_commits()
   @is_stopped = false
@@ -193,17 +217,30 @@ fn Log.check_open(self, job: Job) {
 
 // Puts the end of a job's stream in the first ring, and fails if the job was evicted meanwhile.
 fn Log.write_from(edit self, job: Job, start: Size) {
-  @start_writing()
+  proved require @is_writing() and @jobs.is_open(job.id)
+  proved require every byte: Byte {
+    if is_needed(@jobs, byte) and (byte.job != job.id or byte.at < start) {
+      has_reached(@rings, 0, byte)
+    }
+  }
+
+  claim if succeeds {
+    not @is_stopped and @jobs.is_open(job.id) and @jobs.is_part_of(old @jobs)
+  }
+
   @put(0, Span { job: job.id, start, end: @jobs.entry(job.id).stream.size })
   @is_stopped = false
   @check_open(job)
 }
 
 fn Log.apply_commits(edit self) {
+  proved require @is_writing()
   claim before Store.apply(_, _, _) { Device.sync returned :done }
   claim if succeeds {
     @follows(old self) and @leaves_younger_rings(old self, @rings.size)
   }
+
+  claim if succeeds { @unapplied.is_empty() }
 
   if @unapplied.is_empty() { return }
 
@@ -212,21 +249,34 @@ fn Log.apply_commits(edit self) {
   proof one_ring_loses_nothing(old @rings, @rings, 0, @jobs)
 
   var version = @mark.durable
-  for job in @unapplied {
-    for entry in stream.entries(@jobs.entry(job).stream) {
-      :change(key, change) = entry else break
-      version += 1
-      calls.apply(key, change, version)
-    }
-  }
-
+  for job in @unapplied { version = @apply_job(job, version) }
   @mark.durable = @committed
   @unsettled.extend(@unapplied)
   @unapplied.clear()
 }
 
+// Gives the store a job's changes, numbered from after a version, and returns the last number.
+fn Log.apply_job(self, job: JobId, previous: Version) -> Version {
+  // The store gets nothing of a job until it has committed, and all of it is durable.
+  proved require @jobs.is_committed(job) and @keeps_all_of(job)
+
+  var version = previous
+  for entry in stream.entries(@jobs.entry(job).stream) {
+    :change(key, change) = entry else break
+    version += 1
+    calls.apply(key, change, version)
+  }
+
+  version
+}
+
 // Turns the records of every committed job into garbage.
 fn Log.settle(edit self) {
+  proved require @is_writing()
+  claim if succeeds {
+    every job: JobId { not @jobs.is_committed(job) }
+  }
+
   claim before Jobs.remove(_, _) { Store.sync_records returned :done }
   claim if succeeds {
     @follows(old self) and @leaves_younger_rings(old self, @rings.size)
@@ -238,8 +288,11 @@ fn Log.settle(edit self) {
   calls.sync_store()
   @mark.settled = @mark.durable
   @anchors.save(@mark)
-  for job in @unsettled {
+  for index, job in @unsettled {
     invariant @jobs.is_part_of(old @jobs)
+    invariant every each: JobId {
+      @jobs.has(each) == ((old @jobs).has(each) and not @unsettled[..index].has(each))
+    }
 
     @jobs.remove(job)
   }

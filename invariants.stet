@@ -15,7 +15,7 @@ spec fn has_reached(rings: [Ring], generation: Int, byte: Byte) -> Bool {
 
 // Whether every byte of the jobs in the table is as safe as it was.
 spec fn loses_nothing(before: [Ring], now: [Ring], table: Jobs) -> Bool {
-  now.size == before.size and every generation in 0..now.size {
+  now.size == before.size and every generation in -1..now.size {
     every byte: Byte {
       if table.has(byte.job) and has_reached(before, generation, byte) {
         has_reached(now, generation, byte)
@@ -24,9 +24,40 @@ spec fn loses_nothing(before: [Ring], now: [Ring], table: Jobs) -> Bool {
   }
 }
 
+// Whether a job in the table has logged this byte.
+spec fn is_needed(table: Jobs, byte: Byte) -> Bool {
+  table.get(byte.job) is some(entry) and 0 <= byte.at < entry.stream.size
+}
+
+// Whether all that a job has logged is durable.
+spec fn Log.keeps_all_of(self, job: JobId) -> Bool {
+  every byte: Byte {
+    if byte.job == job and is_needed(@jobs, byte) { is_kept(@rings, 0, byte) }
+  }
+}
+
+// What's true of committed jobs, even in the middle of a write.
+spec fn Log.tracks_commits(self) -> Bool {
+  (every job: JobId {
+    @jobs.is_committed(job) == (@unapplied.has(job) or @unsettled.has(job))
+  })
+    and (@mark.durable == @committed or not @unapplied.is_empty())
+    and every byte: Byte {
+      if is_needed(@jobs, byte) and @jobs.is_committed(byte.job) {
+        has_reached(@rings, 0, byte) and (@unapplied.has(byte.job) or is_kept(@rings, 0, byte))
+      }
+    }
+}
+
+// What the methods that write need, and keep true.
+spec fn Log.is_writing(self) -> Bool { @is_stopped and @tracks_commits() }
+
 // Whether this is what making room may turn an earlier log into.
 spec fn Log.follows(self, before: Log) -> Bool {
-  @jobs.is_part_of(before.jobs) and loses_nothing(before.rings, @rings, @jobs)
+  @is_writing()
+    and @committed == before.committed
+    and @jobs.is_part_of(before.jobs)
+    and loses_nothing(before.rings, @rings, @jobs)
 }
 
 spec fn Log.leaves_younger_rings(self, before: Log, generation: Int) -> Bool {

@@ -22,6 +22,7 @@ fn lay_out(ring_sizes: RingSizes, block_size: BlockSize) -> List<Ring> {
 
 // Puts a span in a ring. It stops early if the span's own job is evicted to make room.
 fn Log.put(edit self, generation: Size, span: Span) {
+  proved require @is_writing() and not @jobs.is_committed(span.job)
   claim if succeeds {
     @follows(old self) and @leaves_younger_rings(old self, generation)
   }
@@ -58,6 +59,7 @@ fn Log.put(edit self, generation: Size, span: Span) {
 
 // Frees a block for a job, or else evicts that job.
 fn Log.make_room(edit self, generation: Size, incoming: JobId) {
+  proved require @is_writing() and not @jobs.is_committed(incoming)
   claim if succeeds {
     @follows(old self) and @leaves_younger_rings(old self, generation)
   }
@@ -68,7 +70,7 @@ fn Log.make_room(edit self, generation: Size, incoming: JobId) {
   if not @rings[generation].could_hold(extents) {
     spec settled = @jobs
     for holder in @victims(@rings[generation], extents, incoming) {
-      invariant @jobs.is_part_of(settled)
+      invariant @is_writing() and @jobs.is_part_of(settled)
 
       @evict(holder)
       if holder.job == incoming { return }
@@ -82,12 +84,19 @@ fn Log.make_room(edit self, generation: Size, incoming: JobId) {
 
 // Returns the jobs that have to go, largest first, for the last ring to hold the others' extents.
 fn Log.victims(self, last: Ring, extents: [Extent], incoming: JobId) -> List<Holder> {
+  claim every holder in result {
+    holder.job == incoming or any extent in extents { extent.span.job == holder.job }
+  }
+
   candidates = Set.of(extents.map(extent => extent.span.job) + [incoming])
   holders = candidates.map(job => Holder { job, bytes: @jobs.entry(job).stream.size })
   victim.choose(last, extents, holders)
 }
 
 fn Log.evict(edit self, holder: Holder) {
+  proved require @is_writing() and not @jobs.is_committed(holder.job)
+  claim @is_writing()
+
   job = Job { epoch: @mark.epoch, id: holder.job }
   @evicted[job] = Eviction { job, name: @jobs.entry(job.id).name, bytes: holder.bytes }
   @jobs.remove(job.id)
@@ -95,6 +104,7 @@ fn Log.evict(edit self, holder: Holder) {
 
 // Frees a ring's oldest blocks, by moving what's still needed of them to the next ring.
 fn Log.forward_oldest(edit self, generation: Size) {
+  proved require @is_writing()
   claim if succeeds {
     after Device.write(_, _) returned _ { Device.sync returned :done }
   }
@@ -115,6 +125,7 @@ fn Log.forward_oldest(edit self, generation: Size) {
       }
     }
 
+    prove every run in runs { @jobs.is_open(run.job) }
     spec settled = @jobs
     for index, span in runs {
       invariant @follows(old self) and @leaves_younger_rings(old self, generation + 1)
@@ -187,6 +198,11 @@ fn compact(edit last: Ring, open_jobs: Jobs, mark: Mark) {
 // Returns what has to be copied before a ring's blocks can be released up to a position. Committed
 // jobs there are settled first, so all of it belongs to open jobs.
 fn Log.survivors(edit self, generation: Size, end: Int) -> List<Extent> {
+  proved require @is_writing()
+  claim if succeeds {
+    every extent in result { @jobs.is_open(extent.span.job) }
+  }
+
   claim if succeeds {
     @follows(old self) and @leaves_younger_rings(old self, @rings.size)
   }
@@ -199,8 +215,8 @@ fn Log.survivors(edit self, generation: Size, end: Int) -> List<Extent> {
     }
   }
 
-  has_committed = @rings[generation].extents_before(end)
-    .any(extent => @jobs.get(extent.span.job) is some(entry) and entry.is_committed)
+  has_committed =
+    @rings[generation].extents_before(end).any(extent => @jobs.is_committed(extent.span.job))
   if has_committed { @settle() }
   @rings[generation].extents_before(end).filter(extent => @jobs.has(extent.span.job))
 }

@@ -18,6 +18,8 @@ type Slot { serial: Int? = none, entry: Entry = Entry {} }
 const largest_kept_stream = 512
 
 pub type Jobs { slots: List<Slot> = [], vacant: List<Size> = [], started: Int = 0 }
+  claim @vacant.all_distinct(index => index)
+  claim every index in @vacant { @slots.get(index) == Slot {} }
 
 // Whether jobs have only left, and those that are still here haven't changed.
 pub spec fn Jobs.is_part_of(self, before: Jobs) -> Bool {
@@ -27,6 +29,9 @@ pub spec fn Jobs.is_part_of(self, before: Jobs) -> Bool {
 pub fn Jobs.new() -> Jobs { Jobs {} }
 
 pub fn Jobs.start(edit self, name: Str) -> JobId {
+  claim not (old self).has(result) and @get(result) == Entry { name }
+  claim every other: JobId { other == result or @get(other) == (old self).get(other) }
+
   index = @vacant.pop() else {
     @slots.push(Slot {})
     @slots.size - 1
@@ -45,6 +50,14 @@ pub fn Jobs.get(self, job: JobId) -> edit Entry? {
 }
 
 pub fn Jobs.has(self, job: JobId) -> Bool { @get(job) is not none }
+
+pub fn Jobs.is_open(self, job: JobId) -> Bool {
+  @get(job) is some(entry) and not entry.is_committed
+}
+
+pub fn Jobs.is_committed(self, job: JobId) -> Bool {
+  @get(job) is some(entry) and entry.is_committed
+}
 
 pub fn Jobs.entry(self, job: JobId) -> edit Entry {
   @get(job) else panic("the job has left the table")

@@ -15,13 +15,21 @@ const commit_tag = 0
 pub type Entry = change([u8], [u8]) | commit(Version)
 
 pub fn put_change(edit stream: List<u8>, key: [u8], body: [u8]) {
+  claim (old stream).is_prefix_of(stream)
+
   leb128.put(edit stream, u64(key.size + 1))
   stream.extend(key)
   leb128.put(edit stream, u64(body.size))
   stream.extend(body)
 }
 
+pub spec fn commit_bytes(first: Int) -> [u8] {
+  leb128.encoding(commit_tag) + leb128.encoding(first)
+}
+
 pub fn put_commit(edit stream: List<u8>, first: Version) {
+  claim stream == old stream + commit_bytes(first)
+
   leb128.put(edit stream, commit_tag)
   leb128.put(edit stream, u64(first))
 }
