@@ -18,6 +18,7 @@ import ./internal/victim { Holder }
 import ./storage { BlockSize, Device, StorageError, Store, Version }
 
 claim never uses Store.apply except [Log.apply_job, recovery.recover]
+claim never uses Jobs.remove except [Log.discard, Log.settle]
 
 pub type OpenError = recovery.OpenError
 
@@ -99,6 +100,11 @@ pub fn blocks_needed(ring_sizes: RingSizes) -> Size {
 // Opens the log on a disk that's blank or already holds one. Every committed change is in the store
 // when this returns, and jobs that were open are gone. The rings may differ from last time's.
 pub fn Log.open(ring_sizes: RingSizes) -> Log fails OpenError | StorageError uses Device, Store {
+  // The old records only become garbage once the store has synced them, and no ring is written
+  // until the new epoch is durable.
+  claim before Device.write(index, _) { index < anchors.count and recovery.recover returned _ }
+  claim if succeeds { Anchors.save(mark: result.mark) returned _ }
+
   needed = blocks_needed(ring_sizes)
   if Device.block_count() < needed { fail OpenError.disk_too_small(needed) }
 
@@ -158,7 +164,7 @@ pub fn Log.commit_unsynced(edit self, job: Job) fails JobError | Stopped | Stora
 
   @check_open(job)
   start = @jobs.entry(job.id).stream.size
-  if start == 0 { return @jobs.remove(job.id) }
+  if start == 0 { return @discard(job.id) }
 
   @start_writing()
   edit entry = @jobs.entry(job.id)
@@ -175,7 +181,7 @@ pub fn Log.commit_unsynced(edit self, job: Job) fails JobError | Stopped | Stora
 pub fn Log.abort(edit self, job: Job) fails JobError {
   if @evicted.swap_remove(job) is not none { return }
   if not @is_open(job) { fail JobError.not_open }
-  @jobs.remove(job.id)
+  @discard(job.id)
 }
 
 // Returns the jobs that the log has evicted, until each is passed to `abort`.
@@ -201,6 +207,13 @@ pub fn Log.checkpoint(edit self) fails Stopped | StorageError uses Device, Store
   @start_writing()
   @settle()
   @is_stopped = false
+}
+
+// Turns the records of a job that hasn't committed into garbage.
+fn Log.discard(edit self, job: JobId) {
+  proved require not @jobs.is_committed(job)
+
+  @jobs.remove(job)
 }
 
 fn Log.start_writing(edit self) {
@@ -277,6 +290,15 @@ fn Log.settle(edit self) {
     every job: JobId { not @jobs.is_committed(job) }
   }
 
+  // The mark says that the store has synced every committed change, once that's true.
+  claim before Anchors.save(_, mark) {
+    mark.settled == old @committed
+      and Store.sync_records returned :done
+      and after Store.apply(_, _, _) returned _ { Store.sync_records returned :done }
+  }
+
+  // A job is only forgotten once that mark is durable.
+  claim before Jobs.remove(_, _) { Anchors.save returned _ }
   claim before Jobs.remove(_, _) { Store.sync_records returned :done }
   claim if succeeds {
     @follows(old self) and @leaves_younger_rings(old self, @rings.size)

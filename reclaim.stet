@@ -99,7 +99,7 @@ fn Log.evict(edit self, holder: Holder) {
 
   job = Job { epoch: @mark.epoch, id: holder.job }
   @evicted[job] = Eviction { job, name: @jobs.entry(job.id).name, bytes: holder.bytes }
-  @jobs.remove(job.id)
+  @discard(job.id)
 }
 
 // Frees a ring's oldest blocks, by moving what's still needed of them to the next ring.

@@ -1,7 +1,7 @@
 // The disk's first two blocks hold only a mark. A mark has to be durable here before the records
 // that it makes garbage are overwritten. They're written in turn, so that a torn write spares one.
 
-import ../storage { BlockSize }
+import ../storage { BlockSize, Device }
 import ./block { Builder, Mark }
 import ./calls
 
@@ -21,6 +21,15 @@ pub fn Anchors.new(block_size: BlockSize, marks: [Mark?; count]) -> Anchors {
 }
 
 pub fn Anchors.save(edit self, mark: Mark) {
+  claim before Device.write(index, bytes) { index == old @next and block.has_mark(bytes, mark) }
+  claim if succeeds { Device.write returned :done }
+  claim if succeeds {
+    after Device.write(_, _) returned _ { Device.sync returned :done }
+  }
+
+  // The other anchor is only overwritten once this one is durable.
+  claim @next == if succeeds { 1 - old @next } else { old @next }
+
   @builder.finish(mark)
   calls.write_block(@next, @builder.contents())
   calls.sync_device()

@@ -72,8 +72,17 @@ pub fn Builder.add(edit self, piece: Piece) -> Size {
   count
 }
 
+// Whether a block's header has this mark.
+pub spec fn has_mark(bytes: [u8], mark: Mark) -> Bool {
+  bytes.le_i64(16) == mark.epoch
+    and bytes.le_i64(24) == mark.settled
+    and bytes.le_i64(32) == mark.durable
+}
+
 // Completes the block, which `contents` then returns until the next piece is added.
 pub fn Builder.finish(edit self, mark: Mark) {
+  claim has_mark(@contents(), mark)
+
   @bytes[4..8].copy_from(magic)
   @bytes.store_le32(8, u32(@bytes.size))
   @bytes.store_le32(12, u32(@used))
@@ -94,6 +103,8 @@ pub fn Builder.contents(self) -> [u8] { @bytes }
 
 // Returns none for a block that's blank, torn or someone else's.
 pub fn decode(bytes: [u8]) -> Block? {
+  claim if result is some(found) { has_mark(bytes, found.mark) }
+
   used = Int(try bytes.le32(12))
   if not header_size <= used <= bytes.size or bytes[4..8] != magic.bytes { return none }
   if bytes.load_le32(0) != crc.crc32c(0, bytes[4..used]) { return none }
