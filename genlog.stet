@@ -90,7 +90,7 @@ pub unique type Log {
   // Every byte of an open or unsettled job is in the first ring, or durable in an older one.
   claim @is_stopped
     or every byte: Byte { not is_needed(@jobs, byte) or has_reached(@rings, 0, byte) }
-  claim @is_stopped or @tracks_commits()
+  claim @is_stopped or (@tracks_commits() and fills_no_reserve(@rings))
 
 // Returns how many blocks a disk needs for these rings.
 pub fn blocks_needed(ring_sizes: RingSizes) -> Size {
@@ -126,6 +126,8 @@ pub fn Log.begin(edit self, name: Str) -> Job { Job { epoch: @mark.epoch, id: @j
 // Logs a change to the record that has this key. The store gets it only if the job commits.
 pub fn Log.append(edit self, job: Job, key: [u8], change: [u8])
     fails JobError | Stopped | StorageError uses Device, Store {
+  claim @is_stopped or @names_each_eviction(old self)
+
   @check_open(job)
 
   // Trying would only push other jobs out on the way to failing.
@@ -161,6 +163,8 @@ pub fn Log.commit_unsynced(edit self, job: Job) fails JobError | Stopped | Stora
       and entry.is_committed
       and entry.stream == open.stream + stream.commit_bytes(old @committed + 1)
   }
+
+  claim @is_stopped or @names_each_eviction(old self) or (old @jobs).entry(job.id).stream.is_empty()
 
   @check_open(job)
   start = @jobs.entry(job.id).stream.size
@@ -240,6 +244,8 @@ fn Log.write_from(edit self, job: Job, start: Size) {
   claim if succeeds {
     not @is_stopped and @jobs.is_open(job.id) and @jobs.is_part_of(old @jobs)
   }
+
+  claim @is_stopped or @names_each_eviction(old self)
 
   @put(0, Span { job: job.id, start, end: @jobs.entry(job.id).stream.size })
   @is_stopped = false

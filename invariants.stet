@@ -50,11 +50,28 @@ spec fn Log.tracks_commits(self) -> Bool {
 }
 
 // What the methods that write need, and keep true.
-spec fn Log.is_writing(self) -> Bool { @is_stopped and @tracks_commits() }
+spec fn Log.is_writing(self) -> Bool {
+  @is_stopped and @tracks_commits() and fills_no_reserve(@rings)
+}
+
+// Outside a compaction, a ring that's full has written all that it holds.
+spec fn fills_no_reserve(rings: [Ring]) -> Bool {
+  every each in rings { not (each.is_full() and each.is_filling()) }
+}
+
+// Whether every job that was open is still here, or else is named as evicted.
+spec fn Log.names_each_eviction(self, before: Log) -> Bool {
+  @mark.epoch == before.mark.epoch
+    and (every job: Job { not before.evicted.has(job) or @evicted.has(job) })
+    and every id: JobId {
+      not before.jobs.is_open(id) or @jobs.has(id) or @evicted.has(Job { epoch: @mark.epoch, id })
+    }
+}
 
 // Whether this is what making room may turn an earlier log into.
 spec fn Log.follows(self, before: Log) -> Bool {
   @is_writing()
+    and @names_each_eviction(before)
     and @committed == before.committed
     and @jobs.is_part_of(before.jobs)
     and loses_nothing(before.rings, @rings, @jobs)
@@ -62,7 +79,11 @@ spec fn Log.follows(self, before: Log) -> Bool {
 
 spec fn Log.leaves_younger_rings(self, before: Log, generation: Int) -> Bool {
   @rings.size == before.rings.size and every younger, each in @rings {
-    if younger < generation { each.extents == before.rings[younger].extents }
+    was = before.rings[younger]
+    if younger < generation {
+      each.extents == was.extents
+        and (not was.is_full() or (each.is_full() and each.tail == was.tail))
+    }
   }
 }
 
@@ -96,4 +117,39 @@ spec fn changes_one_ring(before: [Ring], now: [Ring], changed: Int, table: Jobs)
 proof fn one_ring_loses_nothing(before: [Ring], now: [Ring], changed: Int, table: Jobs) {
   require changes_one_ring(before, now, changed, table)
   claim loses_nothing(before, now, table)
+}
+
+spec fn needed_in(extents: [Extent], table: Jobs) -> [Extent] {
+  extents.filter(extent => table.has(extent.span.job))
+}
+
+// Whether a compaction would free enough of the last ring, or at least all that it can.
+spec fn is_worth_compacting(last: Ring, table: Jobs) -> Bool {
+  last.has_room_for(needed_in(last.extents, table)) or needed_in(last.extents, table).is_empty()
+}
+
+// Whether the last ring is full of open jobs' records, and none of them goes before this holder.
+spec fn Log.has_to_evict(self, holder: Holder) -> Bool {
+  @rings.last() is some(last)
+    and last.is_full()
+    and not last.has_room_for(needed_in(last.extents, @jobs))
+    and @jobs.get(holder.job) is some(entry)
+    and holder.bytes == entry.stream.size
+    and every extent in needed_in(last.extents, @jobs) {
+      @jobs.get(extent.span.job) is some(rival)
+        and not rival.is_committed
+        and holder.goes_before(Holder { job: extent.span.job, bytes: rival.stream.size })
+    }
+}
+
+proof fn evictions_leave_the_spared(extents: [Extent], before: Jobs, now: Jobs, victims: [Holder]) {
+  require every job: JobId {
+    now.has(job) == (before.has(job) and not victim.is_among(job, victims))
+  }
+
+  claim needed_in(extents, now) == victim.spared(needed_in(extents, before), victims)
+
+  if not extents.is_empty() {
+    evictions_leave_the_spared(extents[..extents.size - 1], before, now, victims)
+  }
 }

@@ -60,6 +60,7 @@ fn Log.put(edit self, generation: Size, span: Span) {
 // Frees a block for a job, or else evicts that job.
 fn Log.make_room(edit self, generation: Size, incoming: JobId) {
   proved require @is_writing() and not @jobs.is_committed(incoming)
+  proved require @rings.get(generation) is some(full) and full.is_full()
   claim if succeeds {
     @follows(old self) and @leaves_younger_rings(old self, generation)
   }
@@ -68,13 +69,8 @@ fn Log.make_room(edit self, generation: Size, incoming: JobId) {
 
   extents = @survivors(generation, @rings[generation].tail)
   if not @rings[generation].could_hold(extents) {
-    spec settled = @jobs
-    for holder in @victims(@rings[generation], extents, incoming) {
-      invariant @is_writing() and @jobs.is_part_of(settled)
-
-      @evict(holder)
-      if holder.job == incoming { return }
-    }
+    @evict_largest(extents, incoming)
+    if not @jobs.has(incoming) { return }
   }
 
   spec before = @rings
@@ -82,20 +78,59 @@ fn Log.make_room(edit self, generation: Size, incoming: JobId) {
   proof one_ring_loses_nothing(before, @rings, generation, @jobs)
 }
 
-// Returns the jobs that have to go, largest first, for the last ring to hold the others' extents.
-fn Log.victims(self, last: Ring, extents: [Extent], incoming: JobId) -> List<Holder> {
+// Evicts jobs until the last ring could hold the rest of its extents, or the incoming job is gone.
+fn Log.evict_largest(edit self, extents: [Extent], incoming: JobId) {
+  proved require @is_writing() and not @jobs.is_committed(incoming)
+  proved require @rings.last() is some(last)
+    and last.is_full()
+    and extents == needed_in(last.extents, @jobs)
+  proved require every extent in extents { @jobs.is_open(extent.span.job) }
+  claim @follows(old self) and identical(@rings, old @rings)
+  claim not @jobs.has(incoming) or is_worth_compacting(@rings[@rings.size - 1], @jobs)
+
+  spec held = @rings[@rings.size - 1].extents
+  victims = victim.choose(@rings[@rings.size - 1], extents, @holders(extents, incoming))
+  for gone, holder in victims {
+    invariant @follows(old self)
+    invariant every job: JobId {
+      @jobs.has(job) == ((old @jobs).has(job) and not victim.is_among(job, victims[..gone]))
+    }
+
+    proof evictions_leave_the_spared(held, old @jobs, @jobs, victims[..gone])
+    @evict(holder)
+    if holder.job == incoming { return }
+  }
+
+  proof evictions_leave_the_spared(held, old @jobs, @jobs, victims)
+}
+
+// Returns the jobs that may be evicted: those in the last ring, and the one that's entering it.
+fn Log.holders(self, extents: [Extent], incoming: JobId) -> List<Holder> {
+  claim result.all_distinct(holder => holder.job)
+  claim every extent in extents { victim.is_among(extent.span.job, result) }
+  claim victim.is_among(incoming, result)
   claim every holder in result {
-    holder.job == incoming or any extent in extents { extent.span.job == holder.job }
+    @jobs.get(holder.job) is some(entry)
+      and holder.bytes == entry.stream.size
+      and (holder.job == incoming or any extent in extents { extent.span.job == holder.job })
   }
 
   candidates = Set.of(extents.map(extent => extent.span.job) + [incoming])
-  holders = candidates.map(job => Holder { job, bytes: @jobs.entry(job).stream.size })
-  victim.choose(last, extents, holders)
+  candidates.map(job => Holder { job, bytes: @jobs.entry(job).stream.size })
 }
 
 fn Log.evict(edit self, holder: Holder) {
   proved require @is_writing() and not @jobs.is_committed(holder.job)
-  claim @is_writing()
+  proved require @has_to_evict(holder)
+  claim @follows(old self)
+  claim every job: JobId {
+    @jobs.has(job) == ((old @jobs).has(job) and job != holder.job)
+  }
+
+  claim @evicted.get(Job { epoch: @mark.epoch, id: holder.job }) is some(named)
+    and named.job.id == holder.job
+    and named.name == (old @jobs).entry(holder.job).name
+    and named.bytes == holder.bytes
 
   job = Job { epoch: @mark.epoch, id: holder.job }
   @evicted[job] = Eviction { job, name: @jobs.entry(job.id).name, bytes: holder.bytes }
@@ -154,6 +189,9 @@ fn Log.forward_oldest(edit self, generation: Size) {
 
 // The last ring has nowhere to forward to, so it copies what's needed to its own tail.
 fn compact(edit last: Ring, open_jobs: Jobs, mark: Mark) {
+  // Enough jobs have been evicted.
+  proved require is_worth_compacting(last, open_jobs)
+  claim if succeeds { not last.is_filling() }
   claim before Ring.release(_, _, _, _) {
     after Device.write(_, _) returned _ { Device.sync returned :done }
   }
@@ -199,6 +237,10 @@ fn compact(edit last: Ring, open_jobs: Jobs, mark: Mark) {
 // jobs there are settled first, so all of it belongs to open jobs.
 fn Log.survivors(edit self, generation: Size, end: Int) -> List<Extent> {
   proved require @is_writing()
+  claim if succeeds {
+    result == @rings[generation].extents_before(end).filter(extent => @jobs.has(extent.span.job))
+  }
+
   claim if succeeds {
     every extent in result { @jobs.is_open(extent.span.job) }
   }

@@ -108,6 +108,9 @@ pub type Ring {
   // Only a release forgets anything, and only a flush counts anything as durable.
   claim every method except [release] { @extends(old self) }
   claim every method except [flush] { @synced == old @synced }
+  claim every method {
+    @first_block == old @first_block and @size == old @size and @reserve == old @reserve
+  }
 
 // Whether the byte is in a block at or after a position, even if that's still being filled.
 pub spec fn Ring.holds_from(self, position: Int, byte: Byte) -> Bool {
