@@ -17,6 +17,9 @@ import ./internal/stream
 import ./internal/victim { Holder }
 import ./storage { BlockSize, Device, StorageError, Store, Version }
 
+// These are the only ways to write a block, apply a change or forget a job, so their claims cover
+// all of the log.
+claim never uses Device.write except [Ring.seal, Anchors.save]
 claim never uses Store.apply except [Log.apply_job, recovery.recover]
 claim never uses Jobs.remove except [Log.discard, Log.settle]
 

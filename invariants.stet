@@ -2,6 +2,17 @@
 
 part of genlog
 
+// Whether no two rings share a block, and all of them are between the anchors and this end.
+spec fn lie_apart(rings: [Ring], end: Int) -> Bool {
+  every generation, each in rings {
+    anchors.count <= each.first_block
+      and each.first_block + each.size <= end
+      and every younger in rings[..generation] {
+        younger.first_block + younger.size <= each.first_block
+      }
+  }
+}
+
 // Whether a byte is durable in this ring or an older one.
 spec fn is_kept(rings: [Ring], generation: Int, byte: Byte) -> Bool {
   any older, each in rings { older >= generation and each.keeps_from(0, byte) }

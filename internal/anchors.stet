@@ -11,6 +11,10 @@ pub type Anchors { builder: Builder, next: Size } where next < count
 
 // Takes the marks that the two blocks hold now. The one with the later mark is written last.
 pub fn Anchors.new(block_size: BlockSize, marks: [Mark?; count]) -> Anchors {
+  claim if marks[result.next] is some(lost) {
+    marks[1 - result.next] is some(kept) and kept >= lost
+  }
+
   is_first_later = match (marks[0], marks[1]) {
     (some(first), some(second)) => first > second
     (some(_), none) => true

@@ -82,7 +82,7 @@ proof fn fewer_jobs_pack_smaller(extents: [Extent], is_kept: fn(JobId) -> Bool, 
 }
 
 pub type Ring {
-  first_block: Size,
+  pub readonly first_block: Size,
   pub readonly size: Size,
   block_size: BlockSize,
 
