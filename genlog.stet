@@ -13,7 +13,7 @@ import ./internal/calls
 import ./internal/jobs { JobId, Jobs }
 import ./internal/recovery
 import ./internal/ring { Byte, Extent, Ring, Span }
-import ./internal/stream
+import ./internal/stream { Change }
 import ./internal/victim { Holder }
 import ./storage { BlockSize, Device, StorageError, Store, Version }
 
@@ -129,6 +129,11 @@ pub fn Log.begin(edit self, name: Str) -> Job { Job { epoch: @mark.epoch, id: @j
 // Logs a change to the record that has this key. The store gets it only if the job commits.
 pub fn Log.append(edit self, job: Job, key: [u8], change: [u8])
     fails JobError | Stopped | StorageError uses Device, Store {
+  claim if succeeds {
+    @jobs.entry(job.id).stream
+      == (old @jobs).entry(job.id).stream + stream.change_bytes(Change { key, body: change })
+  }
+
   claim @is_stopped or @names_each_eviction(old self)
 
   @check_open(job)

@@ -7,6 +7,8 @@
 
 must only panic explicitly
 
+part proofs/stream
+
 import leb128
 import ../storage { Version }
 
@@ -14,8 +16,17 @@ const commit_tag = 0
 
 pub type Entry = change([u8], [u8]) | commit(Version)
 
+pub spec data Change { key: [u8], body: [u8] }
+
+pub spec fn change_bytes(change: Change) -> [u8] {
+  leb128.encoding(change.key.size + 1)
+    + change.key
+    + leb128.encoding(change.body.size)
+    + change.body
+}
+
 pub fn put_change(edit stream: List<u8>, key: [u8], body: [u8]) {
-  claim (old stream).is_prefix_of(stream)
+  claim stream == old stream + change_bytes(Change { key, body })
 
   leb128.put(edit stream, u64(key.size + 1))
   stream.extend(key)
@@ -35,12 +46,21 @@ pub fn put_commit(edit stream: List<u8>, first: Version) {
 }
 
 // Reads entries until the stream ends or is cut short.
-pub type Reader { rest: [u8] }
+pub type Reader { pub readonly rest: [u8] }
 
 pub fn entries(stream: [u8]) -> Reader { Reader { rest: stream } }
 
 pub Reader is Iterator {
   fn next(edit self) -> Entry? {
+    claim match first_entry(old @rest) {
+      :change(change, rest) => result is some(:change(key, body))
+        and key == change.key
+        and body == change.body
+        and @rest == rest
+      :commit(first) => result is some(:commit(version)) and version == first
+      :cut_short => result is none
+    }
+
     tag = try @number()
     if tag == commit_tag { return :commit(try @number()) }
     key = try @bytes(tag - 1)
@@ -67,8 +87,17 @@ pub data Commit { first: Version, count: Size }
 
 // Returns none if the stream stops before its commit.
 pub fn find_commit(stream: [u8]) -> Commit? {
+  claim if result is some(commit) {
+    commit_in(stream) == commit.first and commit.count == changes_in(stream).size
+  } else {
+    commit_in(stream) is none
+  }
+
   var count = 0
   for entry in entries(stream) {
+    invariant commit_in(stream) == commit_in(_rest.rest)
+    invariant count + changes_in(_rest.rest).size == changes_in(stream).size
+
     match entry {
       :change(_, _) => count += 1
       :commit(first) => return Commit { first, count }

@@ -1,0 +1,143 @@
+// What a stream's bytes mean, and the laws that follow from that.
+
+part of stream
+
+// A number or a change, and the bytes that follow it.
+spec data Number { value: Int, rest: [u8] }
+spec type Step = change(Change, [u8]) | commit(Int) | cut_short
+
+spec fn first_number(bytes: [u8]) -> Number? {
+  (size, value) = (leb128.end(bytes, 0), leb128.first(bytes))
+  if size > 0 and value <= Int.max_value() {
+    Number { value: Int(value), rest: bytes[size..] }
+  } else {
+    none
+  }
+}
+
+spec fn first_entry(bytes: [u8]) -> Step {
+  claim if result is :change(_, rest) { rest.size < bytes.size }
+
+  tag = first_number(bytes) else return :cut_short
+  if tag.value == commit_tag {
+    first = first_number(tag.rest) else return :cut_short
+    return :commit(first.value)
+  }
+
+  if tag.value - 1 > tag.rest.size { return :cut_short }
+  size = first_number(tag.rest[tag.value - 1..]) else return :cut_short
+  if size.value > size.rest.size { return :cut_short }
+  :change(
+    Change { key: tag.rest[..tag.value - 1], body: size.rest[..size.value] },
+    size.rest[size.value..],
+  )
+}
+
+// The changes that a stream starts with.
+pub spec fn changes_in(bytes: [u8]) -> [Change] {
+  decreases bytes.size
+  claim result.size <= bytes.size
+
+  :change(change, rest) = first_entry(bytes) else return []
+  [change] + changes_in(rest)
+}
+
+// The version in the commit that follows those changes, if there is one.
+pub spec fn commit_in(bytes: [u8]) -> Int? {
+  decreases bytes.size
+
+  match first_entry(bytes) {
+    :change(_, rest) => commit_in(rest)
+    :commit(first) => first
+    :cut_short => none
+  }
+}
+
+// A job reads back as the changes and the commit that were put in it.
+pub proof fn job_reads_back(changes: [Change], first: Version) {
+  require every change in changes {
+    change.key.size <= Size.max_items() and change.body.size <= Size.max_items()
+  }
+
+  spec bytes = changes.flat_map(change_bytes) + commit_bytes(first)
+  claim changes_in(bytes) == changes and commit_in(bytes) == first
+
+  if changes.first() is some(change) {
+    rest = changes[1..].flat_map(change_bytes) + commit_bytes(first)
+    prove bytes == change_bytes(change) + rest
+    change_reads_back(change, rest)
+    job_reads_back(changes[1..], first)
+  } else {
+    number_reads_back(commit_tag, leb128.encoding(first))
+    number_reads_back(first, [])
+  }
+}
+
+proof fn change_reads_back(change: Change, rest: [u8]) {
+  require change.key.size <= Size.max_items() and change.body.size <= Size.max_items()
+  claim first_entry(change_bytes(change) + rest) == :change(change, rest)
+
+  after_key = leb128.encoding(change.body.size) + (change.body + rest)
+  prove change_bytes(change) + rest
+    == leb128.encoding(change.key.size + 1) + (change.key + after_key)
+  number_reads_back(change.key.size + 1, change.key + after_key)
+  number_reads_back(change.body.size, change.body + rest)
+}
+
+proof fn number_reads_back(value: Int, rest: [u8]) {
+  require 0 <= value <= Int.max_value()
+  claim first_number(leb128.encoding(value) + rest) == Number { value, rest }
+
+  leb128.reads_back(leb128.encoding(value) + rest, u64(value))
+}
+
+// If the start of a stream has a commit, it has all of the job. So no job is found in part.
+pub proof fn a_commit_ends_the_job(start: [u8], more: [u8]) {
+  require commit_in(start) is not none
+  decreases start.size
+  claim commit_in(start + more) == commit_in(start)
+    and changes_in(start + more) == changes_in(start)
+
+  entry_ignores_what_follows(start, more)
+  if first_entry(start) is :change(_, rest) { a_commit_ends_the_job(rest, more) }
+}
+
+proof fn entry_ignores_what_follows(start: [u8], more: [u8]) {
+  claim match first_entry(start) {
+    :change(change, rest) => first_entry(start + more) == :change(change, rest + more)
+    :commit(first) => first_entry(start + more) == :commit(first)
+    :cut_short => true
+  }
+
+  number_ignores_what_follows(start, more)
+  if first_number(start) is some(tag) {
+    number_ignores_what_follows(tag.rest, more)
+    if 0 < tag.value <= tag.rest.size + 1 {
+      prove (tag.rest + more)[tag.value - 1..] == tag.rest[tag.value - 1..] + more
+      number_ignores_what_follows(tag.rest[tag.value - 1..], more)
+    }
+  }
+}
+
+proof fn number_ignores_what_follows(start: [u8], more: [u8]) {
+  claim if first_number(start) is some(number) {
+    first_number(start + more) == Number { value: number.value, rest: number.rest + more }
+  }
+
+  end_ignores_what_follows(start, more, 0)
+  value_ignores_what_follows(start, more, leb128.end(start, 0))
+}
+
+proof fn end_ignores_what_follows(start: [u8], more: [u8], at: Int) {
+  decreases 10 - at
+  claim leb128.end(start, at) == 0 or leb128.end(start + more, at) == leb128.end(start, at)
+
+  if 0 <= at < 10 { end_ignores_what_follows(start, more, at + 1) }
+}
+
+proof fn value_ignores_what_follows(start: [u8], more: [u8], size: Int) {
+  require 0 <= size <= start.size
+  claim leb128.value(start + more, size) == leb128.value(start, size)
+
+  if size > 0 { value_ignores_what_follows(start, more, size - 1) }
+}
