@@ -1,5 +1,7 @@
 // Finds the committed jobs on a disk, and gives the store the changes that it lacks.
 
+part proofs/recovery
+
 import ../storage { Device, Store, Version }
 import ./anchors { Anchors }
 import ./block { Block, Mark, Piece }
@@ -52,7 +54,7 @@ pub fn recover() -> Recovered {
     Mark { epoch: 0, settled: calls.latest_version(), durable: 0 }
   }
 
-  (jobs, last) = unbroken_run(committed_jobs(blocks, newest.epoch), newest.settled)
+  (jobs, last) = unbroken_run(committed_jobs(pieces_of(blocks, newest.epoch)), newest.settled)
   stored = calls.latest_version()
   if stored < newest.settled { fail OpenError.store_behind(newest.settled) }
   if last < max(stored, newest.durable) { fail OpenError.changes_missing(last + 1) }
@@ -88,20 +90,71 @@ fn newest_mark(blocks: [Block?], block_size: Size) -> Mark? {
   marks.max()
 }
 
-// Pieces together each job of an epoch, from whichever rings it's in, and returns the whole ones.
-fn committed_jobs(blocks: [Block?], epoch: Int) -> List<CommittedJob> {
+// Returns the pieces that were written in an epoch, from all the rings.
+fn pieces_of(blocks: [Block?], epoch: Int) -> List<Piece> {
+  claim every piece in result { is_in_epoch(piece, blocks, epoch) }
+  claim every decoded in blocks {
+    if decoded is some(found) and found.mark.epoch == epoch {
+      every piece in found.pieces { result.has(piece) }
+    }
+  }
+
   var pieces = List<Piece>()
   for decoded in blocks {
     if decoded is some(found) and found.mark.epoch == epoch { pieces.extend(found.pieces) }
   }
 
-  pieces.sort_by(piece => (piece.job, piece.offset))
-  var jobs = List<CommittedJob>()
-  for group in pieces.chunks_by(piece => piece.job) {
-    bytes = join(group)
+  pieces
+}
+
+// Pieces together each job, and returns the whole ones.
+fn committed_jobs(pieces: [Piece]) -> List<CommittedJob> {
+  claim every job in result {
+    job.is_whole() and any piece in pieces { is_made_of(job.stream, pieces, piece.job) }
+  }
+
+  claim every number: Int {
+    every logged: List<u8> {
+      if spell_out(pieces, number, logged) and stream.commit_in(logged) is not none {
+        any job in result { job.stream == logged }
+      }
+    }
+  }
+
+  sorted = pieces.sorted_by(piece => (piece.job, piece.offset))
+  var jobs = List<CommittedJob>(), start = 0
+  while start < sorted.size {
+    invariant 0 <= start <= sorted.size
+    invariant start == 0 or start == sorted.size or sorted[start - 1].job < sorted[start].job
+    invariant every job in jobs {
+      job.is_whole() and any piece in pieces { is_made_of(job.stream, pieces, piece.job) }
+    }
+
+    invariant every piece in sorted[..start] {
+      every logged: List<u8> {
+        if spell_out(pieces, piece.job, logged) and stream.commit_in(logged) is not none {
+          any job in jobs { job.stream == logged }
+        }
+      }
+    }
+
+    number = sorted[start].job
+    end = start
+      + (sorted[start..].find_where(piece => piece.job != number) else sorted.size - start)
+    prove every piece in sorted[start..end] { piece.job == number and pieces.has(piece) }
+    prove every piece in pieces { piece.job != number or sorted[start..end].has(piece) }
+    bytes = join(sorted[start..end])
+    prove is_made_of(bytes, pieces, number)
+    prove not has_offset(pieces, number, bytes.size)
+    prove every logged: List<u8> { not spell_out(pieces, number, logged) or logged == bytes } by {
+      joining_gives_what_was_logged(pieces, number, bytes, logged)
+    }
+
     if stream.find_commit(bytes) is some(commit) {
       jobs.push(CommittedJob { commit, stream: bytes })
     }
+
+    start = end
   }
 
   jobs
@@ -109,8 +162,19 @@ fn committed_jobs(blocks: [Block?], epoch: Int) -> List<CommittedJob> {
 
 // Joins a job's sorted pieces, as far as the first gap. Forwarded pieces overlap their originals.
 fn join(pieces: [Piece]) -> List<u8> {
+  spec number = pieces.first()?.job else 0
+
+  proved require every later, piece in pieces {
+    piece.job == number and every earlier in pieces[..later] { earlier.offset <= piece.offset }
+  }
+
+  claim is_made_of(result, pieces, number) and not has_offset(pieces, number, result.size)
+
   var bytes = List<u8>()
-  for piece in pieces {
+  for index, piece in pieces {
+    invariant is_made_of(bytes, pieces, number)
+    invariant every joined in pieces[..index] { joined.offset + joined.bytes.size <= bytes.size }
+
     if piece.offset > bytes.size { break }
     known = bytes.size - piece.offset
     if known < piece.bytes.size { bytes.extend(piece.bytes[known..]) }

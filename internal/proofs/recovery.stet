@@ -1,0 +1,44 @@
+// The terms that recovery's claims use, and the lemmas about them.
+
+part of recovery
+
+spec fn is_in_epoch(piece: Piece, blocks: [Block?], epoch: Int) -> Bool {
+  any decoded in blocks {
+    decoded is some(found) and found.mark.epoch == epoch and found.pieces.has(piece)
+  }
+}
+
+spec fn covers(piece: Piece, number: Int, at: Int) -> Bool {
+  piece.job == number and piece.offset <= at < piece.offset + piece.bytes.size
+}
+
+// Whether some piece has the byte at this offset of a job's stream.
+spec fn has_offset(pieces: [Piece], number: Int, at: Int) -> Bool {
+  any piece in pieces { covers(piece, number, at) }
+}
+
+// Whether each of these bytes is in its place in one of a job's pieces.
+spec fn is_made_of(bytes: [u8], pieces: [Piece], number: Int) -> Bool {
+  every at, byte in bytes {
+    any piece in pieces {
+      covers(piece, number, at) and piece.bytes[at - piece.offset] == byte
+    }
+  }
+}
+
+// Whether a job's pieces have all that it logged, and nothing else. They may be in any order, and
+// overlap or repeat.
+spec fn spell_out(pieces: [Piece], number: Int, logged: [u8]) -> Bool {
+  (every at in 0..logged.size { has_offset(pieces, number, at) }) and every piece in pieces {
+    piece.job != number or appears_at(logged, piece.bytes, piece.offset)
+  }
+}
+
+spec fn CommittedJob.is_whole(self) -> Bool {
+  stream.commit_in(@stream) == @commit.first and stream.changes_in(@stream).size == @commit.count
+}
+
+proof fn joining_gives_what_was_logged(pieces: [Piece], number: Int, bytes: [u8], logged: [u8]) {
+  require is_made_of(bytes, pieces, number) and not has_offset(pieces, number, bytes.size)
+  claim not spell_out(pieces, number, logged) or logged == bytes
+}
