@@ -6,7 +6,7 @@ import ../storage { Device, Store, Version }
 import ./anchors { Anchors }
 import ./block { Block, Mark, Piece }
 import ./calls
-import ./stream { Commit }
+import ./stream { Change, Commit }
 
 // Opening a log fails with one of these before it has changed the disk or the store.
 pub type OpenError =
@@ -42,6 +42,30 @@ pub fn recover() -> Recovered {
   }
 
   claim if succeeds { Store.sync_records returned :done }
+  claim if succeeds {
+    after Store.apply(_, _, _) returned _ { Store.sync_records returned :done }
+  }
+
+  // It applies only the changes of the jobs that it found, each once and in order.
+  claim before Store.apply(key, body, version) {
+    (any jobs_to_replay(_, _) returned (jobs, _) {
+      any job in jobs { job.has_change(key, body, version) }
+    }) and every Store.apply(_, _, earlier) returned _ { earlier < version }
+  }
+
+  // It leaves none of them out, and they reach the last commit that a block says was durable.
+  claim if succeeds {
+    any jobs_to_replay(_, newest) returned (jobs, last) {
+      (every job in jobs { is_replayed(job) })
+        and last >= newest.durable
+        and result.mark.epoch == newest.epoch + 1
+        and result.mark.settled == last
+        and result.mark.durable == last
+    }
+  }
+
+  claim if succeeds { result.applied == Store.apply.calls.size }
+  claim if fails OpenError { Store.apply never called }
 
   // If only the process died, the disk may still show writes that a power cut would take back.
   calls.sync_device()
@@ -54,13 +78,23 @@ pub fn recover() -> Recovered {
     Mark { epoch: 0, settled: calls.latest_version(), durable: 0 }
   }
 
-  (jobs, last) = unbroken_run(committed_jobs(pieces_of(blocks, newest.epoch)), newest.settled)
+  (jobs, last) = jobs_to_replay(blocks, newest)
   stored = calls.latest_version()
   if stored < newest.settled { fail OpenError.store_behind(newest.settled) }
   if last < max(stored, newest.durable) { fail OpenError.changes_missing(last + 1) }
 
   var applied = 0
-  for job in jobs { applied += replay(job) }
+  for index, job in jobs {
+    invariant every done in jobs[..index] { is_replayed(done) }
+    invariant every Store.apply(_, _, earlier) returned _ {
+      earlier <= newest.settled + jobs[..index].sum(each => Int(each.commit.count))
+    }
+
+    invariant applied == Store.apply.calls.size
+
+    applied += replay(job)
+  }
+
   calls.sync_store()
   Recovered {
     anchors: Anchors(block_size, [blocks[0]?.mark, blocks[1]?.mark]),
@@ -80,14 +114,53 @@ fn read_disk(block_size: Size) -> List<u8> {
 }
 
 fn newest_mark(blocks: [Block?], block_size: Size) -> Mark? {
+  claim if succeeds {
+    every decoded in blocks {
+      if decoded is some(found) { result is some(newest) and newest >= found.mark }
+    }
+  }
+
+  claim if succeeds and result is some(newest) {
+    any decoded in blocks { decoded?.mark == newest }
+  }
+
   var marks = List<Mark>()
-  for decoded in blocks {
+  for index, decoded in blocks {
+    invariant every seen in blocks[..index] {
+      if seen is some(each) { marks.has(each.mark) }
+    }
+
+    invariant every mark in marks {
+      any seen in blocks { seen?.mark == mark }
+    }
+
     found = decoded else continue
     if found.size != block_size { fail OpenError.wrong_block_size(found.size) }
     marks.push(found.mark)
   }
 
   marks.max()
+}
+
+// Returns the jobs that committed after the settled version, in order, and their last version.
+fn jobs_to_replay(blocks: [Block?], newest: Mark) -> (List<CommittedJob>, Version) {
+  spec pieces = pieces_of(blocks, newest.epoch)
+
+  claim is_run(result.0, newest.settled, result.1)
+  claim every job in result.0 {
+    job.is_whole() and any piece in pieces { is_made_of(job.stream, pieces, piece.job) }
+  }
+
+  // The next job to commit isn't all on the disk.
+  claim every number: Int {
+    every logged: List<u8> {
+      if spell_out(pieces, number, logged) and not stream.changes_in(logged).is_empty() {
+        stream.commit_in(logged) != result.1 + 1
+      }
+    }
+  }
+
+  unbroken_run(committed_jobs(pieces_of(blocks, newest.epoch)), newest.settled)
 }
 
 // Returns the pieces that were written in an epoch, from all the rings.
@@ -186,8 +259,27 @@ fn join(pieces: [Piece]) -> List<u8> {
 // Returns the jobs that follow a version without a gap, in order, and the version that they reach.
 // A job beyond a gap was never acknowledged, and may depend on the one that's missing.
 fn unbroken_run(take jobs: List<CommittedJob>, settled: Version) -> (List<CommittedJob>, Version) {
+  claim every job in result.0 { (old jobs).has(job) }
+  claim is_run(result.0, settled, result.1)
+
+  // It only stops where no job has the next version.
+  claim every job in old jobs { job.commit.first != result.1 + 1 or job.commit.count == 0 }
+
   var run = List<CommittedJob>(), last = settled
-  for job in take jobs.sorted_by(each => each.commit.first) {
+  sorted = jobs.sorted_by(each => each.commit.first)
+  spec in_order = sorted
+  for index, job in take sorted {
+    invariant is_run(run, settled, last)
+    invariant every each in run { (old jobs).has(each) }
+    invariant every each in in_order[..index] {
+      each.commit.first != last + 1 or each.commit.count == 0
+    }
+
+    invariant every each in in_order[..index] {
+      each.commit.first <= last + 1
+        or every later in in_order[index..] { later.commit.first > last + 1 }
+    }
+
     if job.commit.first - 1 == last {
       last += job.commit.count
       run.push(job)
@@ -199,8 +291,30 @@ fn unbroken_run(take jobs: List<CommittedJob>, settled: Version) -> (List<Commit
 
 // Applies the changes that the store doesn't have yet, and returns how many there were.
 fn replay(job: CommittedJob) -> Size {
+  proved require job.is_whole()
+  claim every Store.apply(_, _, version) returned _ {
+    job.commit.first <= version < job.commit.first + job.commit.count
+  }
+
+  claim if succeeds { is_replayed(job) and result == Store.apply.calls.size }
+  claim before Store.apply(key, body, version) {
+    job.has_change(key, body, version)
+      and every Store.apply(_, _, earlier) returned _ { earlier < version }
+  }
+
   var version = job.commit.first, applied = 0
   for entry in stream.entries(job.stream) {
+    spec changes = stream.changes_in(job.stream)
+    spec done = version - job.commit.first
+
+    invariant 0 <= done <= changes.size and stream.changes_in(_rest.rest) == changes[done..]
+    invariant every index, change in changes[..done] {
+      is_in_store(change, job.commit.first + index)
+    }
+
+    invariant every Store.apply(_, _, earlier) returned _ { earlier < version }
+    invariant applied == Store.apply.calls.size
+
     :change(key, change) = entry else break
     if calls.version(key) < version {
       calls.apply(key, change, version)

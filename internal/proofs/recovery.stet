@@ -38,6 +38,30 @@ spec fn CommittedJob.is_whole(self) -> Bool {
   stream.commit_in(@stream) == @commit.first and stream.changes_in(@stream).size == @commit.count
 }
 
+// Whether these jobs have the versions after `settled`, up to `last`, each once and in order.
+spec fn is_run(jobs: [CommittedJob], settled: Int, last: Int) -> Bool {
+  last == settled + jobs.sum(job => Int(job.commit.count)) and every index, job in jobs {
+    job.commit.first == settled + 1 + jobs[..index].sum(each => Int(each.commit.count))
+  }
+}
+
+spec fn CommittedJob.has_change(self, key: [u8], body: [u8], version: Int) -> Bool {
+  stream.changes_in(@stream).get(version - @commit.first) == Change { key, body }
+}
+
+// Whether the store has taken a change, or has said that the record is already that far on.
+spec fn is_in_store(change: Change, version: Int) -> Bool {
+  (any Store.apply(key, body, given) returned :done {
+    key == change.key and body == change.body and given == version
+  }) or any Store.version(key) returned :found(held) { key == change.key and held >= version }
+}
+
+spec fn is_replayed(job: CommittedJob) -> Bool {
+  every index, change in stream.changes_in(job.stream) {
+    is_in_store(change, job.commit.first + index)
+  }
+}
+
 proof fn joining_gives_what_was_logged(pieces: [Piece], number: Int, bytes: [u8], logged: [u8]) {
   require is_made_of(bytes, pieces, number) and not has_offset(pieces, number, bytes.size)
   claim not spell_out(pieces, number, logged) or logged == bytes
