@@ -90,10 +90,7 @@ pub unique type Log {
   // How many changes recovery applied when the log was opened.
   pub readonly recovered_changes: Size,
 }
-  // Every byte of an open or unsettled job is in the first ring, or durable in an older one.
-  claim @is_stopped
-    or every byte: Byte { not is_needed(@jobs, byte) or has_reached(@rings, 0, byte) }
-  claim @is_stopped or (@tracks_commits() and fills_no_reserve(@rings))
+  claim @is_stopped or @is_at_rest()
 
 // Returns how many blocks a disk needs for these rings.
 pub fn blocks_needed(ring_sizes: RingSizes) -> Size {
@@ -130,8 +127,7 @@ pub fn Log.begin(edit self, name: Str) -> Job { Job { epoch: @mark.epoch, id: @j
 pub fn Log.append(edit self, job: Job, key: [u8], change: [u8])
     fails JobError | Stopped | StorageError uses Device, Store {
   claim if succeeds {
-    @jobs.entry(job.id).stream
-      == (old @jobs).entry(job.id).stream + stream.change_bytes(Change { key, body: change })
+    @changes_of(job.id) == (old self).changes_of(job.id) + [Change { key, body: change }]
   }
 
   claim @is_stopped or @names_each_eviction(old self)
@@ -144,8 +140,10 @@ pub fn Log.append(edit self, job: Job, key: [u8], change: [u8])
   @start_writing()
   edit entry = @jobs.entry(job.id)
   start = entry.stream.size
+  proof stream.change_follows(entry.stream, Change { key, body: change })
   stream.put_change(edit entry.stream, key, change)
-  @write_from(job, start)
+  @put(0, Span { job: job.id, start, end: entry.stream.size })
+  @finish_writing(job)
 }
 
 // Commits a job, durably, and applies it. After a StorageError, the next `open` applies either all
@@ -180,12 +178,13 @@ pub fn Log.commit_unsynced(edit self, job: Job) fails JobError | Stopped | Stora
 
   @start_writing()
   edit entry = @jobs.entry(job.id)
-  change_count = stream.entries(entry.stream).count()
-  stream.put_commit(edit entry.stream, @committed + 1)
-  @write_from(job, start)
-  @jobs.entry(job.id).is_committed = true
-  @committed += change_count
-  @unapplied.push(job.id)
+  change_count = stream.count_changes(entry.stream)
+  first = @committed + 1
+  proof stream.commit_follows(entry.stream, first)
+  stream.put_commit(edit entry.stream, first)
+  @put(0, Span { job: job.id, start, end: entry.stream.size })
+  if @jobs.has(job.id) { @record_commit(job.id, change_count) }
+  @finish_writing(job)
 }
 
 // Gives up a job. That writes nothing, since recovery ignores a job with no commit. Call it
@@ -205,6 +204,10 @@ pub fn Log.is_open(self, job: Job) -> Bool { job.epoch == @mark.epoch and @jobs.
 pub fn Log.sync(edit self) fails Stopped | StorageError uses Device, Store {
   claim identical(@jobs, old @jobs)
   claim if succeeds {
+    every job in old @unapplied { has_applied(logged_by(@jobs, job)) }
+  }
+
+  claim if succeeds {
     every job: JobId { not @jobs.is_committed(job) or @keeps_all_of(job) }
   }
 
@@ -219,6 +222,23 @@ pub fn Log.checkpoint(edit self) fails Stopped | StorageError uses Device, Store
   @start_writing()
   @settle()
   @is_stopped = false
+}
+
+fn Log.record_commit(edit self, job: JobId, change_count: Size) {
+  proved require @is_writing() and @jobs.is_open(job)
+  proved require stream.commit_in(logged_by(@jobs, job)) == @committed + 1
+    and change_count == @changes_of(job).size
+  proved require every byte: Byte { not is_needed(@jobs, byte) or has_reached(@rings, 0, byte) }
+  claim @is_writing() and @jobs.is_committed(job)
+  claim every each: JobId {
+    logged_by(@jobs, each) == logged_by(old @jobs, each)
+      and @jobs.has(each) == (old @jobs).has(each)
+      and (each == job or @jobs.is_open(each) == (old @jobs).is_open(each))
+  }
+
+  @jobs.entry(job).is_committed = true
+  @committed += change_count
+  @unapplied.push(job)
 }
 
 // Turns the records of a job that hasn't committed into garbage.
@@ -240,24 +260,12 @@ fn Log.check_open(self, job: Job) {
   fail JobError.not_open
 }
 
-// Puts the end of a job's stream in the first ring, and fails if the job was evicted meanwhile.
-fn Log.write_from(edit self, job: Job, start: Size) {
-  proved require @is_writing() and @jobs.is_open(job.id)
-  proved require every byte: Byte {
-    if is_needed(@jobs, byte) and (byte.job != job.id or byte.at < start) {
-      has_reached(@rings, 0, byte)
-    }
-  }
+// Ends a call that wrote part of a job, and fails if the job was evicted to make room.
+fn Log.finish_writing(edit self, job: Job) {
+  proved require @is_at_rest()
 
-  claim if succeeds {
-    not @is_stopped and @jobs.is_open(job.id) and @jobs.is_part_of(old @jobs)
-  }
-
-  claim @is_stopped or @names_each_eviction(old self)
-
-  @put(0, Span { job: job.id, start, end: @jobs.entry(job.id).stream.size })
   @is_stopped = false
-  @check_open(job)
+  if not @jobs.has(job.id) { fail JobError.evicted(@evicted[job]) }
 }
 
 fn Log.apply_commits(edit self) {
@@ -267,7 +275,9 @@ fn Log.apply_commits(edit self) {
     @follows(old self) and @leaves_younger_rings(old self, @rings.size)
   }
 
-  claim if succeeds { @unapplied.is_empty() }
+  claim if succeeds {
+    @unapplied.is_empty() and every job in old @unapplied { has_applied(logged_by(@jobs, job)) }
+  }
 
   if @unapplied.is_empty() { return }
 
@@ -276,7 +286,13 @@ fn Log.apply_commits(edit self) {
   proof one_ring_loses_nothing(old @rings, @rings, 0, @jobs)
 
   var version = @mark.durable
-  for job in @unapplied { version = @apply_job(job, version) }
+  for index, job in @unapplied {
+    invariant version == @version_before(index)
+    invariant every done in @unapplied[..index] { has_applied(logged_by(@jobs, done)) }
+
+    version = @apply_job(job, version)
+  }
+
   @mark.durable = @committed
   @unsettled.extend(@unapplied)
   @unapplied.clear()
@@ -287,8 +303,28 @@ fn Log.apply_job(self, job: JobId, previous: Version) -> Version {
   // The store gets nothing of a job until it has committed, and all of it is durable.
   proved require @jobs.is_committed(job) and @keeps_all_of(job)
 
+  // It gets each change once and in order, with the version that recovery would give it.
+  spec changes = @changes_of(job)
+
+  proved require stream.commit_in(logged_by(@jobs, job)) == previous + 1
+  claim if succeeds {
+    has_applied(logged_by(@jobs, job)) and result == previous + changes.size
+  }
+
+  claim before Store.apply(key, body, version) {
+    version == previous + 1 + Store.apply.calls.size
+      and changes.get(Store.apply.calls.size) == Change { key, body }
+  }
+
   var version = previous
   for entry in stream.entries(@jobs.entry(job).stream) {
+    spec done = version - previous
+
+    invariant done == Store.apply.calls.size
+      and done <= changes.size
+      and stream.changes_in(_rest.rest) == changes[done..]
+    invariant every index, each in changes[..done] { has_given(each, previous + 1 + index) }
+
     :change(key, change) = entry else break
     version += 1
     calls.apply(key, change, version)

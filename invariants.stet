@@ -52,7 +52,6 @@ spec fn Log.tracks_commits(self) -> Bool {
   (every job: JobId {
     @jobs.is_committed(job) == (@unapplied.has(job) or @unsettled.has(job))
   })
-    and (@mark.durable == @committed or not @unapplied.is_empty())
     and every byte: Byte {
       if is_needed(@jobs, byte) and @jobs.is_committed(byte.job) {
         has_reached(@rings, 0, byte) and (@unapplied.has(byte.job) or is_kept(@rings, 0, byte))
@@ -60,9 +59,53 @@ spec fn Log.tracks_commits(self) -> Bool {
     }
 }
 
+spec fn logged_by(table: Jobs, job: JobId) -> [u8] {
+  if table.get(job) is some(entry) { entry.stream } else { [] }
+}
+
+spec fn Log.changes_of(self, job: JobId) -> [Change] { stream.changes_in(logged_by(@jobs, job)) }
+
+spec fn has_given(change: Change, version: Int) -> Bool {
+  any Store.apply(key, body, given) returned :done {
+    key == change.key and body == change.body and given == version
+  }
+}
+
+// Whether the store has taken each change of a stream, numbered as its commit says.
+spec fn has_applied(logged: [u8]) -> Bool {
+  stream.commit_in(logged) is some(first)
+    and every index, change in stream.changes_in(logged) { has_given(change, first + index) }
+}
+
+// The version of the last change before the unapplied job at this index.
+spec fn Log.version_before(self, index: Int) -> Int {
+  previous = @unapplied.get(index - 1) else return @mark.durable
+  logged = logged_by(@jobs, previous)
+  (stream.commit_in(logged) else 0) - 1 + stream.changes_in(logged).size
+}
+
+// Whether the commits that are waiting number their changes one after another.
+spec fn Log.numbers_commits(self) -> Bool {
+  @committed == @version_before(@unapplied.size) and every index, job in @unapplied {
+    stream.commit_in(logged_by(@jobs, job)) == @version_before(index) + 1
+  }
+}
+
 // What the methods that write need, and keep true.
 spec fn Log.is_writing(self) -> Bool {
-  @is_stopped and @tracks_commits() and fills_no_reserve(@rings)
+  @is_stopped and @tracks_commits() and @numbers_commits() and fills_no_reserve(@rings)
+}
+
+// What's true between calls. Every byte of a job in the table is in the first ring or durable in an
+// older one, and no open job has logged a commit.
+spec fn Log.is_at_rest(self) -> Bool {
+  @tracks_commits()
+    and @numbers_commits()
+    and fills_no_reserve(@rings)
+    and (every byte: Byte { not is_needed(@jobs, byte) or has_reached(@rings, 0, byte) })
+    and every job: JobId {
+      not @jobs.is_open(job) or stream.is_unfinished(logged_by(@jobs, job))
+    }
 }
 
 // Outside a compaction, a ring that's full has written all that it holds.

@@ -82,6 +82,21 @@ fn Reader.bytes(edit self, size: Int) -> [u8]? {
   bytes
 }
 
+// Counts the changes that a stream starts with.
+pub fn count_changes(stream: [u8]) -> Size {
+  claim result == changes_in(stream).size
+
+  var count = 0
+  for entry in entries(stream) {
+    invariant count + changes_in(_rest.rest).size == changes_in(stream).size
+
+    if entry is :commit(_) { break }
+    count += 1
+  }
+
+  count
+}
+
 // The versions of a committed job's changes are first..first + count.
 pub data Commit { first: Version, count: Size }
 

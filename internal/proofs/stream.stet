@@ -53,24 +53,46 @@ pub spec fn commit_in(bytes: [u8]) -> Int? {
   }
 }
 
-// A job reads back as the changes and the commit that were put in it.
-pub proof fn job_reads_back(changes: [Change], first: Version) {
-  require every change in changes {
-    change.key.size <= Size.max_items() and change.body.size <= Size.max_items()
-  }
+// Whether a stream is only whole changes, as an open job's is.
+pub spec fn is_unfinished(bytes: [u8]) -> Bool {
+  decreases bytes.size
 
-  spec bytes = changes.flat_map(change_bytes) + commit_bytes(first)
-  claim changes_in(bytes) == changes and commit_in(bytes) == first
+  bytes.is_empty() or (first_entry(bytes) is :change(_, rest) and is_unfinished(rest))
+}
 
-  if changes.first() is some(change) {
-    rest = changes[1..].flat_map(change_bytes) + commit_bytes(first)
-    prove bytes == change_bytes(change) + rest
-    change_reads_back(change, rest)
-    job_reads_back(changes[1..], first)
-  } else {
-    number_reads_back(commit_tag, leb128.encoding(first))
-    number_reads_back(first, [])
-  }
+// A change that's put in an open job's stream reads back after the others.
+pub proof fn change_follows(bytes: [u8], change: Change) {
+  require is_unfinished(bytes)
+  require change.key.size <= Size.max_items() and change.body.size <= Size.max_items()
+
+  spec longer = bytes + change_bytes(change)
+  claim is_unfinished(longer) and changes_in(longer) == changes_in(bytes) + [change]
+
+  change_reads_back(change, [])
+  reading_goes_on(bytes, change_bytes(change))
+}
+
+// So does a commit.
+pub proof fn commit_follows(bytes: [u8], first: Version) {
+  require is_unfinished(bytes)
+
+  spec longer = bytes + commit_bytes(first)
+  claim commit_in(longer) == first and changes_in(longer) == changes_in(bytes)
+
+  number_reads_back(commit_tag, leb128.encoding(first))
+  number_reads_back(first, [])
+  reading_goes_on(bytes, commit_bytes(first))
+}
+
+proof fn reading_goes_on(start: [u8], more: [u8]) {
+  require is_unfinished(start)
+  decreases start.size
+  claim changes_in(start + more) == changes_in(start) + changes_in(more)
+  claim commit_in(start + more) == commit_in(more)
+    and is_unfinished(start + more) == is_unfinished(more)
+
+  entry_ignores_what_follows(start, more)
+  if first_entry(start) is :change(_, rest) { reading_goes_on(rest, more) }
 }
 
 proof fn change_reads_back(change: Change, rest: [u8]) {
