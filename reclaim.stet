@@ -57,7 +57,7 @@ fn Log.put(edit self, generation: Size, span: Span) {
     }
 
     spec before = @rings
-    rest.start += @rings[generation].add(rest, @jobs.entry(span.job).stream)
+    rest.start += @rings[generation].add(rest, @jobs)
     proof one_ring_loses_nothing(before, @rings, generation, @jobs)
     if rest.start == rest.end { return }
     spec filled = @rings
@@ -232,7 +232,7 @@ fn compact(edit last: Ring, open_jobs: Jobs, mark: Mark) {
         last.release(extent.position, proof_only(open_jobs), proof_only([]))
       }
 
-      rest.start += last.add(rest, open_jobs.entry(rest.job).stream)
+      rest.start += last.add(rest, open_jobs)
       if rest.start == rest.end { break }
       last.seal(mark)
     }

@@ -207,23 +207,29 @@ pub fn Ring.could_hold(self, extents: [Extent]) -> Bool {
   used.ceil_div(per_block) <= @size - 2 * @reserve
 }
 
-// Adds as much of a span of `stream` as fits in the current block, and returns how much that was.
-pub fn Ring.add(edit self, span: Span, stream: [u8]) -> Size {
-  require @free_blocks() > 0, span.start <= span.end <= stream.size
+// Adds as much of a span as fits in the current block, and returns how much that was.
+pub fn Ring.add(edit self, span: Span, table: Jobs) -> Size {
+  require @free_blocks() > 0
 
-  // The index gains just what the block was given, which is the right part of the stream.
+  // The index gains just what the block was given, which is the right part of the job.
   claim result <= span.end - span.start and @tail == old @tail
   claim every byte: Byte {
     if span.has(byte) and byte.at < span.start + result { @holds_from(@tail, byte) }
+  }
+
+  claim every byte: Byte {
+    if @holds_from(0, byte) and not (old self).holds_from(0, byte) {
+      span.has(byte) and byte.at < span.start + result
+    }
   }
 
   claim last Builder.add(_, piece) returned count
     and count == result
     and piece.job == span.job.serial
     and piece.offset == span.start
-    and piece.bytes == stream[span.start..span.end]
+    and piece.bytes == table.entry(span.job).stream[span.start..span.end]
 
-  bytes = stream[span.start..span.end]
+  bytes = table.entry(span.job).stream[span.start..span.end]
   count = @builder.add(Piece { job: span.job.serial, offset: span.start, bytes })
   if count == 0 { return 0 }
 
@@ -243,6 +249,9 @@ pub fn Ring.seal(edit self, mark: Mark) {
   claim before Device.write(index, _) {
     every position in (old @head)..(old @tail) { index != old @first_block + position % old @size }
   }
+
+  claim before Device.write(_, bytes) { block.has_mark(bytes, mark) }
+  claim before Builder.clear(_) { Device.write returned :done }
 
   // The tail only passes a block that has been written, in its place.
   claim @extents == old @extents

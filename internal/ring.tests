@@ -6,12 +6,22 @@ const job = JobId { serial: 1, slot: 0 }
 
 with Device = SimulatedDisk(128, 5)
 
+// Returns a table of `job` and two more, each of which has logged this many bytes.
+fn three_jobs(size: Size) -> Jobs {
+  var table = Jobs()
+  for _ in 0..3 {
+    started = table.start("")
+    table.entry(started).stream.grow_by(size, 7)
+  }
+
+  table
+}
+
 test "a ring wraps within its own blocks, and forgets what it has released" {
   var ring = Ring(2, 2, 128)
-  stream = List.filled(300, u8(7))
   for start in [0, 68, 136] {
     if ring.free_blocks() == 0 { ring.release(1, proof_only(Jobs()), proof_only([])) }
-    expect ring.add(Span { job, start, end: 300 }, stream) == 68
+    expect ring.add(Span { job, start, end: 300 }, three_jobs(300)) == 68
     ring.seal(mark)
   }
 
@@ -28,7 +38,7 @@ test "an empty block isn't written" {
 
 test "a write that has no good answer is a failure" {
   var ring = Ring(2, 2, 128)
-  _ = ring.add(Span { job, start: 0, end: 1 }, "a")
+  _ = ring.add(Span { job, start: 0, end: 1 }, three_jobs(1))
   Device.write.answer_next(each(:failed("worn out"), :timed_out, :malformed))
   expect ring.seal(mark) fails StorageError.device(_)
 }
@@ -42,19 +52,20 @@ test "a ring could hold just what it takes in when that's added" (
   block_size = 128 + Int(extra) % 8
   var extents = List<Extent>(), logged = [0; 3]
   for (writer, size) in writes {
-    (serial, start) = (Int(writer), logged[Int(writer)])
-    logged[serial] += Int(size) + 1
-    span = Span { job: JobId { serial, slot: serial }, start, end: logged[serial] }
+    (slot, start) = (Int(writer), logged[Int(writer)])
+    logged[slot] += Int(size) + 1
+    span = Span { job: JobId { serial: slot + 1, slot }, start, end: logged[slot] }
     extents.push(Extent { span, position: 0 })
   }
 
+  table = three_jobs(logged.sum())
   room = 5 * writes.size + 1
   var ring = Ring(0, room, block_size)
   with Device = SimulatedDisk(block_size, room) {
     for extent in extents {
       var rest = copy extent.span
       loop {
-        rest.start += ring.add(rest, List.filled(rest.end, u8(0)))
+        rest.start += ring.add(rest, table)
         if rest.start == rest.end { break }
         ring.seal(mark)
       }
