@@ -5,7 +5,7 @@
 
 pub module
 
-part invariants, reclaim
+part proofs/genlog, reclaim
 
 import ./internal/anchors { Anchors }
 import ./internal/block { Mark }

@@ -4,6 +4,8 @@
 // in use, and the one at tail is being filled in memory. Once a block is written it isn't touched
 // until it's released, even if it has room left, since a torn write would destroy what it held.
 
+part proofs/ring
+
 import ../storage { BlockSize, Device }
 import ./block { Builder, Mark, Piece }
 import ./calls
@@ -12,16 +14,7 @@ import ./jobs { JobId, Jobs }
 // The bytes start..end of a job's stream.
 pub data Span { job: JobId, start: Size, end: Size } where start <= end
 
-// One byte of a job's stream.
-pub spec data Byte { job: JobId, at: Int }
-
-pub spec fn Span.has(self, byte: Byte) -> Bool { byte.job == @job and @start <= byte.at < @end }
-
 fn Span.continues(self, before: Span) -> Bool { @job == before.job and @start == before.end }
-
-pub spec fn covers(spans: [Span], byte: Byte) -> Bool {
-  any span in spans { span.has(byte) }
-}
 
 // Joins each span to the one before it, if it continues that one.
 pub fn joined(spans: [Span]) -> List<Span> {
@@ -49,37 +42,6 @@ pub fn joined(spans: [Span]) -> List<Span> {
 
 // A span, and the position of the block that holds it.
 pub data Extent { span: Span, position: Int }
-
-// How many bytes these extents take when they're packed in order, leaving out each block's header
-// and that of its first piece.
-spec fn packed_size(extents: [Extent], per_block: Int) -> Int {
-  require per_block > 0
-  claim result >= 0
-
-  last = extents.last() else return 0
-  earlier = extents[..extents.size - 1]
-  used = packed_size(earlier, per_block)
-  shares_header = earlier.last() is some(before) and last.span.continues(before.span)
-  header = if shares_header {
-    0
-  } else {
-    min(block.piece_header_size, (-used).floor_mod(per_block))
-  }
-
-  used + header + last.span.end - last.span.start
-}
-
-// Leaving out whole jobs never makes the others take more room.
-proof fn fewer_jobs_pack_smaller(extents: [Extent], is_kept: fn(JobId) -> Bool, per_block: Int) {
-  require per_block > 0
-  claim packed_size(extents.filter(extent => is_kept(extent.span.job)), per_block)
-    <= packed_size(extents, per_block)
-
-  if extents.last() is some(last) {
-    earlier = extents[..extents.size - 1]
-    fewer_jobs_pack_smaller(earlier, is_kept, per_block)
-  }
-}
 
 pub type Ring {
   pub readonly first_block: Size,
@@ -112,49 +74,6 @@ pub type Ring {
     @first_block == old @first_block and @size == old @size and @reserve == old @reserve
   }
 
-// Whether the byte is in a block at or after a position, even if that's still being filled.
-pub spec fn Ring.holds_from(self, position: Int, byte: Byte) -> Bool {
-  any extent in @extents { position <= extent.position and extent.span.has(byte) }
-}
-
-// Whether it's in such a block that's durable.
-pub spec fn Ring.keeps_from(self, position: Int, byte: Byte) -> Bool {
-  any extent in @extents {
-    position <= extent.position < @synced and extent.span.has(byte)
-  }
-}
-
-pub spec fn Ring.holds_before(self, position: Int, byte: Byte) -> Bool {
-  any extent in @extents { extent.position < position and extent.span.has(byte) }
-}
-
-// Whether a byte is here if it was before, and is durable if it was.
-pub spec fn Ring.still_has(self, before: Ring, byte: Byte) -> Bool {
-  (not before.holds_from(0, byte) or @holds_from(0, byte))
-    and (not before.keeps_from(0, byte) or @keeps_from(0, byte))
-}
-
-// Whether this has all that it had before, and nothing else in the blocks that were written then.
-pub spec fn Ring.extends(self, before: Ring) -> Bool {
-  @head == before.head
-    and @tail >= before.tail
-    and @synced >= before.synced
-    and @extents.size >= before.extents.size
-    and (every index, extent in before.extents {
-      now = @extents[index]
-      now.position == extent.position
-        and now.span.job == extent.span.job
-        and now.span.start == extent.span.start
-        and (now.span.end == extent.span.end
-          or (now.span.end > extent.span.end and extent.position == before.tail))
-    })
-    and every index in before.extents.size..@extents.size {
-      @extents[index].position >= before.tail
-    }
-}
-
-pub fn Ring.is_filling(self) -> Bool { not @builder.is_empty() }
-
 pub fn Ring.new(first_block: Size, size: Size, block_size: BlockSize, reserve: Size = 0) -> Ring {
   require size > 0
 
@@ -166,27 +85,11 @@ pub fn Ring.free_blocks(self) -> Size { @size - (@tail - @head) }
 
 pub fn Ring.is_full(self) -> Bool { @free_blocks() <= @reserve }
 
+// Whether the block at the tail has something in it.
+pub fn Ring.is_filling(self) -> Bool { not @builder.is_empty() }
+
 // Whether compacting the ring to just these extents would free its reserve, and as much again.
 // Without that margin, a nearly full ring would be copied whole for each block that it gained.
-pub spec fn Ring.has_room_for(self, extents: [Extent]) -> Bool {
-  opaque
-
-  per_block = @block_size - block.header_size - block.piece_header_size
-  packed_size(extents, per_block) <= (@size - 2 * @reserve) * per_block
-}
-
-pub proof fn Ring.has_room_for_fewer(self, extents: [Extent], is_kept: fn(JobId) -> Bool) {
-  claim if @has_room_for(extents) {
-    @has_room_for(extents.filter(extent => is_kept(extent.span.job)))
-  }
-
-  fewer_jobs_pack_smaller(
-    extents,
-    is_kept,
-    @block_size - block.header_size - block.piece_header_size,
-  )
-}
-
 pub fn Ring.could_hold(self, extents: [Extent]) -> Bool {
   claim result == @has_room_for(extents)
 
