@@ -126,6 +126,8 @@ pub fn Log.begin(edit self, name: Str) -> Job { Job { epoch: @mark.epoch, id: @j
 // Logs a change to the record that has this key. The store gets it only if the job commits.
 pub fn Log.append(edit self, job: Job, key: [u8], change: [u8])
     fails JobError | Stopped | StorageError uses Device, Store {
+  claim @is_stopped == (old @is_stopped or fails StorageError)
+  claim if old @is_stopped { fails Stopped and identical(self, old self) }
   claim if succeeds {
     @changes_of(job.id) == (old self).changes_of(job.id) + [Change { key, body: change }]
   }
@@ -164,6 +166,8 @@ pub fn Log.commit(edit self, job: Job) fails JobError | Stopped | StorageError u
 // way share blocks and a sync. If one is undone, so are all that committed after it.
 pub fn Log.commit_unsynced(edit self, job: Job) fails JobError | Stopped | StorageError
     uses Device, Store {
+  claim @is_stopped == (old @is_stopped or fails StorageError)
+  claim if old @is_stopped { fails Stopped and identical(self, old self) }
   claim if succeeds and (old @jobs).get(job.id) is some(open) and not open.stream.is_empty() {
     @jobs.get(job.id) is some(entry)
       and entry.is_committed
@@ -202,6 +206,8 @@ pub fn Log.is_open(self, job: Job) -> Bool { job.epoch == @mark.epoch and @jobs.
 
 // Makes every commit so far durable, and applies those jobs to the store.
 pub fn Log.sync(edit self) fails Stopped | StorageError uses Device, Store {
+  claim @is_stopped == (old @is_stopped or fails StorageError)
+  claim if old @is_stopped { fails Stopped and identical(self, old self) }
   claim identical(@jobs, old @jobs)
   claim if succeeds {
     every job in old @unapplied { has_applied(logged_by(@jobs, job)) }
@@ -219,6 +225,9 @@ pub fn Log.sync(edit self) fails Stopped | StorageError uses Device, Store {
 // Syncs the log and then the store, so that the next `open` has nothing to apply. The log does this
 // by itself when it needs the space.
 pub fn Log.checkpoint(edit self) fails Stopped | StorageError uses Device, Store {
+  claim @is_stopped == (old @is_stopped or fails StorageError)
+  claim if old @is_stopped { fails Stopped and identical(self, old self) }
+
   @start_writing()
   @settle()
   @is_stopped = false
