@@ -370,3 +370,22 @@ test "a job isn't evicted while compacting would free just enough" {
   log.run_short_jobs(5)
   expect log.is_open(mosaic) == (extra == 0)
 }
+
+test "sizes and versions that outgrow 16 and 32 bits are forwarded and recovered" {
+  sizes: RingSizes = [2, 6]
+  with Device = SimulatedDisk(1 << 17, blocks_needed(sizes)) {
+    expect Store.apply("earlier", "", (1 << 32) - 2) is :done
+    var log = Log.open(sizes)
+    mosaic = log.begin("mosaic")
+    (key, change) = (filler(70_000), List.filled_by(200_000, at => u8(at % 251)))
+    log.append(mosaic, key, change)
+    log.run_short_jobs(3)
+    log.append(mosaic, key, "last")
+
+    Store.apply.answer_next(:failed("no power"))
+    expect log.commit(mosaic) fails StorageError.store(_)
+    expect Log.open(sizes).recovered_changes == 2
+    expect Store.history(key) == [change, copy "last".bytes]
+    expect Store.latest_version() == :found((1 << 32) + 3)
+  }
+}
