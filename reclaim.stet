@@ -11,13 +11,13 @@ const reserve_fraction = 16
 
 fn lay_out(ring_sizes: RingSizes, block_size: BlockSize) -> List<Ring> {
   claim result.size == ring_sizes.size
-    and every index, each in result { each.size == ring_sizes[index] }
+    and every index, each in result { each.size == ring_sizes[index] and not each.is_filling() }
   claim if blocks_needed(ring_sizes) returns end { lie_apart(result, end) }
 
   var rings = List<Ring>(), first_block = anchors.count
   for generation, size in ring_sizes {
     invariant rings.size == generation
-      and every index, each in rings { each.size == ring_sizes[index] }
+      and every index, each in rings { each.size == ring_sizes[index] and not each.is_filling() }
     invariant first_block == anchors.count + ring_sizes[..generation].sum(each => Int(each))
     invariant lie_apart(rings, first_block)
 
