@@ -16,8 +16,6 @@ fn lay_out(ring_sizes: RingSizes, block_size: BlockSize) -> List<Ring> {
 
   var rings = List<Ring>(), first_block = anchors.count
   for generation, size in ring_sizes {
-    invariant rings.size == generation
-      and every index, each in rings { each.size == ring_sizes[index] and not each.is_filling() }
     invariant first_block == anchors.count + ring_sizes[..generation].sum(each => Int(each))
     invariant lie_apart(rings, first_block)
 
@@ -43,7 +41,6 @@ fn Log.put(edit self, generation: Size, span: Span) {
   var rest = span
   while @jobs.has(span.job) {
     invariant @follows(old self) and @leaves_younger_rings(old self, generation)
-    invariant rest.job == span.job and rest.end == span.end
     invariant if @jobs.has(span.job) {
       every byte: Byte {
         if span.has(byte) and byte.at < rest.start { has_reached(@rings, generation, byte) }

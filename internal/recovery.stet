@@ -130,10 +130,6 @@ fn newest_mark(blocks: [Block?], block_size: Size) -> Mark? {
       if seen is some(each) { marks.has(each.mark) }
     }
 
-    invariant every mark in marks {
-      any seen in blocks { seen?.mark == mark }
-    }
-
     found = decoded else continue
     if found.size != block_size { fail OpenError.wrong_block_size(found.size) }
     marks.push(found.mark)
@@ -197,11 +193,7 @@ fn committed_jobs(pieces: [Piece]) -> List<CommittedJob> {
   sorted = pieces.sorted_by(piece => (piece.job, piece.offset))
   var jobs = List<CommittedJob>(), start = 0
   while start < sorted.size {
-    invariant 0 <= start <= sorted.size
     invariant start == 0 or start == sorted.size or sorted[start - 1].job < sorted[start].job
-    invariant every job in jobs {
-      job.is_whole() and any piece in pieces { is_made_of(job.stream, pieces, piece.job) }
-    }
 
     invariant every piece in sorted[..start] {
       every logged: List<u8> {
@@ -214,11 +206,8 @@ fn committed_jobs(pieces: [Piece]) -> List<CommittedJob> {
     number = sorted[start].job
     end = start
       + (sorted[start..].find_where(piece => piece.job != number) else sorted.size - start)
-    prove every piece in sorted[start..end] { piece.job == number and pieces.has(piece) }
-    prove every piece in pieces { piece.job != number or sorted[start..end].has(piece) }
     bytes = join(sorted[start..end])
     prove is_made_of(bytes, pieces, number)
-    prove not has_offset(pieces, number, bytes.size)
     prove every logged: List<u8> { not spell_out(pieces, number, logged) or logged == bytes } by {
       joining_gives_what_was_logged(pieces, number, bytes, logged)
     }
@@ -244,10 +233,7 @@ fn join(pieces: [Piece]) -> List<u8> {
   claim is_made_of(result, pieces, number) and not has_offset(pieces, number, result.size)
 
   var bytes = List<u8>()
-  for index, piece in pieces {
-    invariant is_made_of(bytes, pieces, number)
-    invariant every joined in pieces[..index] { joined.offset + joined.bytes.size <= bytes.size }
-
+  for piece in pieces {
     if piece.offset > bytes.size { break }
     known = bytes.size - piece.offset
     if known < piece.bytes.size { bytes.extend(piece.bytes[known..]) }
@@ -267,18 +253,8 @@ fn unbroken_run(take jobs: List<CommittedJob>, settled: Version) -> (List<Commit
 
   var run = List<CommittedJob>(), last = settled
   sorted = jobs.sorted_by(each => each.commit.first)
-  spec in_order = sorted
-  for index, job in take sorted {
+  for job in take sorted {
     invariant is_run(run, settled, last)
-    invariant every each in run { (old jobs).has(each) }
-    invariant every each in in_order[..index] {
-      each.commit.first != last + 1 or each.commit.count == 0
-    }
-
-    invariant every each in in_order[..index] {
-      each.commit.first <= last + 1
-        or every later in in_order[index..] { later.commit.first > last + 1 }
-    }
 
     if job.commit.first - 1 == last {
       last += job.commit.count

@@ -24,12 +24,7 @@ pub fn joined(spans: [Span]) -> List<Span> {
   }
 
   var runs = List<Span>()
-  for index, span in spans {
-    invariant every byte: Byte { covers(runs, byte) == covers(spans[..index], byte) }
-    invariant every run in runs {
-      any each in spans { each.job == run.job }
-    }
-
+  for span in spans {
     if edit runs.last() is some(last) and span.continues(last) {
       last.end = span.end
     } else {

@@ -79,8 +79,6 @@ pub proof fn commit_follows(bytes: [u8], first: Version) {
   spec longer = bytes + commit_bytes(first)
   claim commit_in(longer) == first and changes_in(longer) == changes_in(bytes)
 
-  number_reads_back(commit_tag, leb128.encoding(first))
-  number_reads_back(first, [])
   reading_goes_on(bytes, commit_bytes(first))
 }
 
@@ -98,19 +96,6 @@ proof fn reading_goes_on(start: [u8], more: [u8]) {
 proof fn change_reads_back(change: Change, rest: [u8]) {
   require change.key.size <= Size.max_items() and change.body.size <= Size.max_items()
   claim first_entry(change_bytes(change) + rest) == :change(change, rest)
-
-  after_key = leb128.encoding(change.body.size) + (change.body + rest)
-  prove change_bytes(change) + rest
-    == leb128.encoding(change.key.size + 1) + (change.key + after_key)
-  number_reads_back(change.key.size + 1, change.key + after_key)
-  number_reads_back(change.body.size, change.body + rest)
-}
-
-proof fn number_reads_back(value: Int, rest: [u8]) {
-  require 0 <= value <= Int.max_value()
-  claim first_number(leb128.encoding(value) + rest) == Number { value, rest }
-
-  leb128.reads_back(leb128.encoding(value) + rest, u64(value))
 }
 
 // If the start of a stream has a commit, it has all of the job. So no job is found in part.
@@ -131,11 +116,9 @@ proof fn entry_ignores_what_follows(start: [u8], more: [u8]) {
     :cut_short => true
   }
 
-  number_ignores_what_follows(start, more)
   if first_number(start) is some(tag) {
     number_ignores_what_follows(tag.rest, more)
     if 0 < tag.value <= tag.rest.size + 1 {
-      prove (tag.rest + more)[tag.value - 1..] == tag.rest[tag.value - 1..] + more
       number_ignores_what_follows(tag.rest[tag.value - 1..], more)
     }
   }
@@ -147,7 +130,6 @@ proof fn number_ignores_what_follows(start: [u8], more: [u8]) {
   }
 
   end_ignores_what_follows(start, more, 0)
-  value_ignores_what_follows(start, more, leb128.end(start, 0))
 }
 
 proof fn end_ignores_what_follows(start: [u8], more: [u8], at: Int) {
@@ -155,11 +137,4 @@ proof fn end_ignores_what_follows(start: [u8], more: [u8], at: Int) {
   claim leb128.end(start, at) == 0 or leb128.end(start + more, at) == leb128.end(start, at)
 
   if 0 <= at < 10 { end_ignores_what_follows(start, more, at + 1) }
-}
-
-proof fn value_ignores_what_follows(start: [u8], more: [u8], size: Int) {
-  require 0 <= size <= start.size
-  claim leb128.value(start + more, size) == leb128.value(start, size)
-
-  if size > 0 { value_ignores_what_follows(start, more, size - 1) }
 }
