@@ -90,6 +90,7 @@ pub unique type Log {
   // How many changes recovery applied when the log was opened.
   pub readonly recovered_changes: Size,
 }
+  // proofs/genlog.stet defines the terms that the log's claims use.
   claim @is_stopped or @is_at_rest()
 
 // Returns how many blocks a disk needs for these rings.
@@ -233,6 +234,7 @@ pub fn Log.checkpoint(edit self) fails Stopped | StorageError uses Device, Store
   @is_stopped = false
 }
 
+// Counts a job as committed, once all of its stream is in the rings.
 fn Log.record_commit(edit self, job: JobId, change_count: Size) {
   proved require @is_writing() and @jobs.is_open(job)
   proved require stream.commit_in(logged_by(@jobs, job)) == @committed + 1
@@ -280,6 +282,10 @@ fn Log.finish_writing(edit self, job: Job) {
 fn Log.apply_commits(edit self) {
   proved require @is_writing()
   claim before Store.apply(_, _, _) { Device.sync returned :done }
+  claim before Store.apply(_, _, version) {
+    version == old @mark.durable + 1 + Store.apply.calls.size
+  }
+
   claim if succeeds {
     @follows(old self) and @leaves_younger_rings(old self, @rings.size)
   }
@@ -296,7 +302,7 @@ fn Log.apply_commits(edit self) {
 
   var version = @mark.durable
   for index, job in @unapplied {
-    invariant version == @version_before(index)
+    invariant version == @version_before(index) == @mark.durable + Store.apply.calls.size
     invariant every done in @unapplied[..index] { has_applied(logged_by(@jobs, done)) }
 
     version = @apply_job(job, version)
@@ -320,6 +326,7 @@ fn Log.apply_job(self, job: JobId, previous: Version) -> Version {
     has_applied(logged_by(@jobs, job)) and result == previous + changes.size
   }
 
+  claim if succeeds { Store.apply.calls.size == changes.size }
   claim before Store.apply(key, body, version) {
     version == previous + 1 + Store.apply.calls.size
       and changes.get(Store.apply.calls.size) == Change { key, body }
