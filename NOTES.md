@@ -4,6 +4,7 @@
 - **Which job holds "the most space"?** A job's space is counted over all the rings. But only a job that has records in the last ring, or is moving one into it, can be aborted. A larger job that's still wholly in younger rings is spared, since aborting it would free nothing in the ring that's full.
 - **What is "the right order" for a record?** The order in which jobs committed, and within a job, the order of its changes. The log takes no locks, so two open jobs may change the same record.
 - **When is a committed record "no longer needed"?** Once the caller's store has synced it. A ring that comes round to such a record syncs the store and drops the record, so only open jobs are forwarded. A later change never replaces an earlier one, since a change may be a delta.
+- **May an unsynced block really "hold anything at all"?** storage.stet says so, and the log copes with any bytes that fail a block's checksum, and with any block that it wrote itself. It believes a block with a good checksum that it never wrote, such as one from another log, so a disk has to be zeroed before it's reused.
 
 ## Rules that must always hold
 1. A job whose commit was acknowledged is never lost, whenever the power fails.
@@ -14,7 +15,7 @@
 6. A job is aborted only when the last ring is full of open jobs' records. Then it's the one holding the most space, and it's named.
 
 ## Other rules
-- The last ring is full when compacting it wouldn't free two sixteenths of its blocks, each rounded up. Committed jobs are settled first. Jobs are then evicted, largest first, until it would, or until the job that needed the room is itself evicted.
+- The last ring is full when compacting it wouldn't leave two sixteenths of its blocks free, each rounded up. Committed jobs are settled first. Jobs are then evicted, largest first, until it would, or until the job that needed the room is itself evicted.
 - Of two jobs that hold the same space, the one that began earlier is evicted.
 - A change that's larger than all the rings together is refused, and its job stays open.
 - If a crash undoes an unsynced commit, it undoes every later one too.

@@ -59,11 +59,31 @@ demo/main.stet runs a whole night, with an eviction and a power cut: `stet build
 bench/main.stet commits 10 million updates beside four mosaics of 25 MB. On the simulated disk, that took 0.7 s with 100 commits a sync and 2 s with one, and recovering the 136 MiB log took 0.1 s.
 
 ## What's proved, and what's tested
-Proved:
-- A ring writes only to its own blocks, and never to one that it hasn't released.
-- When forwarding returns, all that it wrote has been synced. Compaction syncs all that it has written before it releases any block.
-- A commit, and recovery, sync the disk before they apply anything. A checkpoint syncs the store before it forgets a job.
-- Recovery applies a change only if the store has just reported an older version of that record. It syncs the store before it succeeds.
-- The candidates for eviction are ranked largest first, and none is left out of the ranking.
+The proofs cover each side of a crash: what the running log makes durable, and what recovery does with the blocks that it reads. That a job comes through a crash, from one side to the other, is only tested.
 
-The rest is only tested, including that the right records are copied, that the right jobs are candidates, and that recovery finds every committed job. tests/crashes.tests runs interleaved jobs on random rings against a plain list of commits, with torn writes and crashes, even during recovery. It also inspects every write, to see that nothing needed is overwritten without a durable copy. Most indexes and sums are checked at run time.
+**Proved of the running log.** Here a byte is *durable* if a ring's index puts it in a block that was written, with a sync after it. A committed job is *settled* once the store has synced it, and the log has forgotten it.
+- A block that holds records is only overwritten once it's released. It's only released once each byte in it of an open or unsettled job has a durable copy, later in that ring or in an older one.
+- The rings are laid out apart, within `blocks_needed`, and each writes only to its own blocks.
+- When `commit` returns for a job that has changes, all of the job is durable, including its commit. So is every committed job that isn't yet settled, when `sync` returns.
+- The store gets nothing of a job until it has committed and all of it is durable. A sync gives the store each waiting change once, in order, as it was appended, and with the version that its commit logged.
+- A committed job is only forgotten once the store has synced, and a mark that says so has been written and synced.
+- A job is only evicted if it's open, the last ring is out of blocks, and the open jobs' records there wouldn't pack into the room that's allowed. No job in that ring holds more, or as much and began earlier. That's true again for each further victim, and each one is named.
+- A storage failure in `append`, `commit_unsynced`, `sync` or `checkpoint` stops the log, and they all fail from then on. No other failure stops it.
+
+**Proved of recovery,** for the blocks that it has decoded.
+- If the newest epoch's pieces of a job hold all that it logged and nothing else, it's pieced together exactly, however they're ordered, split or repeated. Each job that's found comes from one job's pieces, and has a commit. A stream that's cut short either has no commit or has all of its changes.
+- It takes the jobs that follow the settled version without a gap, and only stops where no whole job has the next version. It fails if that's short of what the newest mark says was durable.
+- Each of their changes is applied, in order, unless the store says that the record already has it. Nothing else is applied, and nothing is unless the store has just reported an older version of that record.
+- It syncs the disk before it applies anything, and the store afterward. If it refuses the disk or the store, it has written and applied nothing.
+
+**Only tested.**
+- That the disk agrees with the index: a block's pieces decode as they were added, a torn block is noticed, and recovery reads and decodes every block.
+- That a long job never blocks short ones. The proofs don't say that a call ends or succeeds, or that making room frees any.
+- That the room allowed is what NOTES.md says, and that the size worked out for a compaction is what it really takes.
+- That `open` reports a foreign disk, a wrong block size or a store that's behind, and that `append` refuses a change that's too large.
+
+tests/crashes.tests runs interleaved jobs on random rings, in blocks of 128 to 4096 bytes, against a plain list of commits. The storage fails, even during recovery, and a power cut leaves unsynced blocks whole, lost, torn, erased, full of noise or replaced by other blocks. The test inspects every write after `open`, to see that nothing needed is overwritten without a durable copy. For each eviction, it packs the last ring's own pieces into real blocks, to see that the job had to go.
+
+**Checked at run time.** Most indexes and sums are, and so is a compaction's having a free block to copy into. Such a check panics if it fails, and a claim about a call's result says nothing of a call that panics.
+
+All of it relies on a `Device` and a `Store` that do what storage.stet says.
