@@ -1,3 +1,4 @@
+import crc
 import ./simulated { SimulatedDisk, SimulatedStore }
 
 with Device = SimulatedDisk(128, 64), Store = SimulatedStore()
@@ -388,4 +389,25 @@ test "sizes and versions that outgrow 16 and 32 bits are forwarded and recovered
     expect Store.history(key) == [change, copy "last".bytes]
     expect Store.latest_version() == :found((1 << 32) + 3)
   }
+}
+
+fn with_checksum(payload: [u8]) -> List<u8> { concat([payload, crc.crc32c(0, payload).le_bytes()]) }
+
+test "a torn write doesn't bring back an old change that ends in its own checksum" {
+  var log = Log.open([8])
+  earlier = log.begin("earlier")
+  log.append(earlier, "k", with_checksum("add 100"))
+  log.commit(earlier)
+
+  log = Log.open([8])
+  torn = log.begin("torn")
+  log.append(torn, "k", with_checksum("add 777"))
+  Device.fail_after(1)
+  expect log.commit(torn) fails StorageError.device(_)
+
+  // Both jobs were written to block 2, and this leaves the earlier change inside the later job.
+  Device.cut_power(852)
+  expect Device.blocks[2].contains("add 100")
+  _ = Log.open([8])
+  expect Store.history("k") == [with_checksum("add 100")]
 }
