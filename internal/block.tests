@@ -1,3 +1,5 @@
+import xxh
+
 const mark = Mark { epoch: 1, settled: 2, durable: 3 }
 
 test "a block reads back as the bytes that fitted" (
@@ -46,4 +48,37 @@ test "the format stays as it is, and damage to any byte of it is noticed" {
   var damaged = copy builder.contents()
   damaged[each(0..63)] ^= 1
   expect decode(damaged) is none
+}
+
+type Checksum = crc32 | crc32c | crc64 | xxh32 | xxh64 | sum
+
+fn Checksum.of(self, payload: [u8]) -> List<u8> {
+  match self {
+    :crc32 => copy crc.crc32(0, payload).le_bytes()[..]
+    :crc32c => copy crc.crc32c(0, payload).le_bytes()[..]
+    :crc64 => copy crc.crc64(0, payload).le_bytes()[..]
+    :xxh32 => copy xxh.xxh32(payload).le_bytes()[..]
+    :xxh64 => copy xxh.xxh64(payload).le_bytes()[..]
+    :sum => [u8.wrap(-payload.sum(byte => Int(byte)))]
+  }
+}
+
+fn block_of(job: Int, payload: Int, checksum: Checksum) -> List<u8> {
+  bytes = u64.wrap(payload).le_bytes()
+  var builder = Builder(128)
+  _ = builder.add(Piece { job, offset: 0, bytes: concat([bytes, checksum.of(bytes)]) })
+  builder.finish(mark)
+  builder.contents()
+}
+
+test "every tear is noticed, whatever checksum the records end in" (first: Int, second: Int) {
+  checksum = each(Checksum.all)
+  versions = [block_of(1, first, checksum), block_of(2, second, checksum)]
+  for start in 0..128 {
+    var torn = copy versions[1]
+    for at in start..128 {
+      torn[at] = versions[0][at]
+      expect (decode(torn) is not none) == versions.has(torn)
+    }
+  }
 }
