@@ -24,3 +24,4 @@
 - The rings may be resized each time that the log is opened, but the block size may not.
 - `open` changes nothing if it refuses: for a disk that holds something else, a store that has lost synced changes, or a log that lacks a change known to have been durable. To carry on from the store as it is, give it a blank disk.
 - Damage to a job in the very last sync looks like a crash during that sync, and is only reported if the store has some of its changes.
+- A disk in the older "GEN1" format is recovered, and written as "GEN2" from then on. Code that only knows "GEN1" takes those blocks to be torn, so to go back to it, checkpoint first and give it a blank disk.

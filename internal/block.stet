@@ -1,6 +1,6 @@
 // The format of a block on the disk. Numbers are little-endian.
 //
-//     header   checksum: 4, "GEN1", block size: 4, bytes used: 4, epoch: 8, settled: 8, durable: 8
+//     header   checksum: 4, "GEN2", block size: 4, bytes used: 4, epoch: 8, settled: 8, durable: 8
 //     pieces   job: 8, offset: 8, size: 4, and that many bytes of the job's stream
 //
 // A piece says where in its job it belongs, so recovery needn't know which ring a block is in, or
@@ -9,9 +9,10 @@
 must only panic explicitly
 
 import crc
+import xxh
 import ../storage { BlockSize, Version }
 
-const magic = "GEN1"
+const magic = "GEN2"
 pub const header_size = 40
 pub const piece_header_size = 20
 
@@ -89,7 +90,7 @@ pub fn Builder.finish(edit self, mark: Mark) {
   @bytes.store_le64(16, u64(mark.epoch))
   @bytes.store_le64(24, u64(mark.settled))
   @bytes.store_le64(32, u64(mark.durable))
-  @bytes.store_le32(0, crc.crc32c(0, @bytes[4..@used]))
+  @bytes.store_le32(0, checksum(@bytes[4..@used]))
   @bytes[@used..].fill(0)
 }
 
@@ -101,13 +102,25 @@ pub fn Builder.clear(edit self) {
 
 pub fn Builder.contents(self) -> [u8] { @bytes }
 
-// Returns none for a block that's blank, torn or someone else's.
+// A CRC won't do. It stays the same when a record that ends in its own CRC is swapped for another,
+// which a torn write can do.
+fn checksum(bytes: [u8]) -> u32 { u32.wrap(xxh.xxh64(bytes)) }
+
+// "GEN1" blocks are no longer written, but they may hold commits that have yet to be recovered.
+fn is_intact(bytes: [u8]) -> Bool {
+  require bytes.size >= header_size
+
+  (stated, rest) = (bytes.load_le32(0), bytes[4..])
+  (rest.starts_with(magic) and stated == checksum(rest))
+    or (rest.starts_with("GEN1") and stated == crc.crc32c(0, rest))
+}
+
+// Returns none for a block that's blank, torn or in some other format.
 pub fn decode(bytes: [u8]) -> Block? {
   claim if result is some(found) { has_mark(bytes, found.mark) }
 
   used = Int(try bytes.le32(12))
-  if not header_size <= used <= bytes.size or bytes[4..8] != magic.bytes { return none }
-  if bytes.load_le32(0) != crc.crc32c(0, bytes[4..used]) { return none }
+  if not header_size <= used <= bytes.size or not is_intact(bytes[..used]) { return none }
 
   mark = Mark {
     epoch: try Epoch.of(try bytes.le_i64(16)),

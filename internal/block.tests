@@ -1,5 +1,3 @@
-import xxh
-
 const mark = Mark { epoch: 1, settled: 2, durable: 3 }
 
 test "a block reads back as the bytes that fitted" (
@@ -38,16 +36,32 @@ test "the format stays as it is, and damage to any byte of it is noticed" {
   _ = builder.add(Piece { job: 7, offset: 5, bytes: "abc" })
   builder.finish(mark)
 
-  var expected = copy "GEN1".bytes
+  var expected = copy "GEN2".bytes
   for number in [u32(128), 63] { expected.put_le32(number) }
   for number in [1, 2, 3, 7, 5] { expected.put_le_i64(number) }
   expected.put_le32(3)
   expected.extend("abc")
   expect builder.contents()[4..63] == expected
+  expect builder.contents().le32(0) == u32.wrap(xxh.xxh64(expected))
 
   var damaged = copy builder.contents()
   damaged[each(0..63)] ^= 1
   expect decode(damaged) is none
+}
+
+test "a block in the first format is still read, unless it's damaged" {
+  var body = copy "GEN1".bytes
+  for number in [u32(128), 63] { body.put_le32(number) }
+  for number in [1, 2, 3, 7, 5] { body.put_le_i64(number) }
+  body.put_le32(3)
+  body.extend("abc")
+
+  var bytes = concat([crc.crc32c(0, body).le_bytes(), body])
+  expect decode(bytes)
+    == Block { size: 128, mark, pieces: [Piece { job: 7, offset: 5, bytes: "abc" }] }
+
+  bytes[each(0..63)] ^= 1
+  expect decode(bytes) is none
 }
 
 type Checksum = crc32 | crc32c | crc64 | xxh32 | xxh64 | sum
@@ -63,17 +77,17 @@ fn Checksum.of(self, payload: [u8]) -> List<u8> {
   }
 }
 
-fn block_of(job: Int, payload: Int, checksum: Checksum) -> List<u8> {
+fn block_of(job: Int, payload: Int, ending: Checksum) -> List<u8> {
   bytes = u64.wrap(payload).le_bytes()
   var builder = Builder(128)
-  _ = builder.add(Piece { job, offset: 0, bytes: concat([bytes, checksum.of(bytes)]) })
+  _ = builder.add(Piece { job, offset: 0, bytes: concat([bytes, ending.of(bytes)]) })
   builder.finish(mark)
   builder.contents()
 }
 
 test "every tear is noticed, whatever checksum the records end in" (first: Int, second: Int) {
-  checksum = each(Checksum.all)
-  versions = [block_of(1, first, checksum), block_of(2, second, checksum)]
+  ending = each(Checksum.all)
+  versions = [block_of(1, first, ending), block_of(2, second, ending)]
   for start in 0..128 {
     var torn = copy versions[1]
     for at in start..128 {
