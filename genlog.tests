@@ -411,3 +411,12 @@ test "a torn write doesn't bring back an old change that ends in its own checksu
   _ = Log.open([8])
   expect Store.history("k") == [with_checksum("add 100")]
 }
+
+test "a commit that takes the very last version is recovered" {
+  expect Store.apply("earlier", "", Int.max_value() - 1) is :done
+  var log = Log.open([8])
+  log.run_short_jobs(1)
+  Store.cut_power(each(0..5))
+  _ = Log.open([8])
+  expect Store.history("catalog").size == 1
+}
