@@ -420,3 +420,25 @@ test "a commit that takes the very last version is recovered" {
   _ = Log.open([8])
   expect Store.history("catalog").size == 1
 }
+
+test "a job is recovered if there are versions left for it, and is otherwise refused" {
+  var left = each(0..7), expected = ""
+  expect Store.apply("earlier", "", Int.max_value() - left) is :done
+  var log = Log.open([8])
+  for letters in ["abc"[..each(0..=3)], "def"[..each(0..=3)]] {
+    job = log.begin(letters)
+    for letter in letters.bytes { log.append(job, "scene", [letter]) }
+    if letters.size <= left {
+      log.commit(job)
+      left -= letters.size
+      expected += letters
+    } else {
+      expect log.commit(job) fails JobError(_)
+      expect log.is_open(job)
+    }
+  }
+
+  Store.cut_power(each(0..3))
+  _ = Log.open([8])
+  expect Store.history("scene").join("") == expected.bytes
+}
