@@ -18,6 +18,7 @@
 - The last ring is full when compacting it wouldn't leave two sixteenths of its blocks free, each rounded up. Committed jobs are settled first. Jobs are then evicted, largest first, until it would, or until the job that needed the room is itself evicted.
 - Of two jobs that hold the same space, the one that began earlier is evicted.
 - A change that's larger than all the rings together is refused, and its job stays open.
+- A commit whose versions would pass the largest Int is refused, and its job stays open.
 - If a crash undoes an unsynced commit, it undoes every later one too.
 - Jobs that are open at a crash are gone after it.
 - After the disk or the store fails, the log refuses to write until it's opened again.

@@ -49,6 +49,8 @@ pub type JobError =
   | not_open
   // The key and the change are larger than the whole log. The job is still open, without them.
   | too_large
+  // Its changes would need versions beyond the largest Int. The job is still open.
+  | out_of_versions
 
 pub JobError is Shown {
   fn text(self) -> Text {
@@ -56,6 +58,7 @@ pub JobError is Shown {
       :evicted(eviction) => eviction.text()
       :not_open => "the job isn't open"
       :too_large => "the change is larger than all of the log's rings together"
+      :out_of_versions => "there aren't enough versions left to number the job's changes"
     }
   }
 }
@@ -181,9 +184,11 @@ pub fn Log.commit_unsynced(edit self, job: Job) fails JobError | Stopped | Stora
   start = @jobs.entry(job.id).stream.size
   if start == 0 { return @discard(job.id) }
 
+  change_count = stream.count_changes(@jobs.entry(job.id).stream)
+  if change_count > Int.max_value() - @committed { fail JobError.out_of_versions }
+
   @start_writing()
   edit entry = @jobs.entry(job.id)
-  change_count = stream.count_changes(entry.stream)
   first = @committed + 1
   proof stream.commit_follows(entry.stream, first)
   stream.put_commit(edit entry.stream, first)

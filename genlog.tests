@@ -433,7 +433,7 @@ test "a job is recovered if there are versions left for it, and is otherwise ref
       left -= letters.size
       expected += letters
     } else {
-      expect log.commit(job) fails JobError(_)
+      expect log.commit(job) fails JobError.out_of_versions
       expect log.is_open(job)
     }
   }

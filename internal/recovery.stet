@@ -278,26 +278,25 @@ fn replay(job: CommittedJob) -> Size {
       and every Store.apply(_, _, earlier) returned _ { earlier < version }
   }
 
-  var version = job.commit.first, applied = 0
+  var version = job.commit.first - 1, applied = 0
   for entry in stream.entries(job.stream) {
     spec changes = stream.changes_in(job.stream)
-    spec done = version - job.commit.first
+    spec done = version + 1 - job.commit.first
 
     invariant 0 <= done <= changes.size and stream.changes_in(_rest.rest) == changes[done..]
     invariant every index, change in changes[..done] {
       is_in_store(change, job.commit.first + index)
     }
 
-    invariant every Store.apply(_, _, earlier) returned _ { earlier < version }
+    invariant every Store.apply(_, _, earlier) returned _ { earlier <= version }
     invariant applied == Store.apply.calls.size
 
     :change(key, change) = entry else break
+    version += 1
     if calls.version(key) < version {
       calls.apply(key, change, version)
       applied += 1
     }
-
-    version += 1
   }
 
   applied
