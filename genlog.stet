@@ -109,6 +109,13 @@ pub fn Log.open(ring_sizes: RingSizes) -> Log fails OpenError | StorageError use
   claim before Device.write(index, _) { index < anchors.count and recovery.recover returned _ }
   claim if succeeds { Anchors.save(mark: result.mark) returned _ }
 
+  // The log starts from where recovery left off, and within the blocks that it asked for.
+  claim if succeeds {
+    any recovery.recover returned found { result.mark == found.mark }
+  }
+
+  claim if succeeds and blocks_needed(ring_sizes) returns end { lie_apart(result.rings, end) }
+
   needed = blocks_needed(ring_sizes)
   if Device.block_count() < needed { fail OpenError.disk_too_small(needed) }
 

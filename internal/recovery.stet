@@ -46,6 +46,11 @@ pub fn recover() -> Recovered {
     after Store.apply(_, _, _) returned _ { Store.sync_records returned :done }
   }
 
+  // It looks for jobs in every block that it decoded, and goes by the newest of their marks.
+  claim before jobs_to_replay(blocks, newest) {
+    blocks.size == block.decode.calls.size and is_newest(newest, blocks)
+  }
+
   // It applies only the changes of the jobs that it found, each once and in order.
   claim before Store.apply(key, body, version) {
     (any jobs_to_replay(_, _) returned (jobs, _) {

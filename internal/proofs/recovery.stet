@@ -2,6 +2,15 @@
 
 part of recovery
 
+// Whether this is the latest of the blocks' marks, if they have any.
+spec fn is_newest(mark: Mark, blocks: [Block?]) -> Bool {
+  every decoded in blocks {
+    if decoded is some(found) {
+      mark >= found.mark and any other in blocks { other?.mark == mark }
+    }
+  }
+}
+
 spec fn is_in_epoch(piece: Piece, blocks: [Block?], epoch: Int) -> Bool {
   any decoded in blocks {
     decoded is some(found) and found.mark.epoch == epoch and found.pieces.has(piece)
