@@ -139,6 +139,7 @@ pub fn Log.append(edit self, job: Job, key: [u8], change: [u8])
     fails JobError | Stopped | StorageError uses Device, Store {
   claim @is_stopped == (old @is_stopped or fails StorageError)
   claim if old @is_stopped { fails Stopped and identical(self, old self) }
+  claim if succeeds { (old self).has_open(job) }
   claim if succeeds {
     @changes_of(job.id) == (old self).changes_of(job.id) + [Change { key, body: change }]
   }
@@ -162,11 +163,13 @@ pub fn Log.append(edit self, job: Job, key: [u8], change: [u8])
 // Commits a job, durably, and applies it. After a StorageError, the next `open` applies either all
 // of the job or none of it.
 pub fn Log.commit(edit self, job: Job) fails JobError | Stopped | StorageError uses Device, Store {
-  // All of the job is durable, up to and including its commit. An empty job has nothing to keep.
+  // All of the job and its commit are durable, and the store has it. An empty job has nothing to
+  // keep.
   claim if succeeds and (old @jobs).get(job.id) is some(open) and not open.stream.is_empty() {
     @jobs.get(job.id) is some(entry)
       and entry.stream == open.stream + stream.commit_bytes(old @committed + 1)
       and @keeps_all_of(job.id)
+      and has_applied(entry.stream)
   }
 
   @commit_unsynced(job)
@@ -179,9 +182,11 @@ pub fn Log.commit_unsynced(edit self, job: Job) fails JobError | Stopped | Stora
     uses Device, Store {
   claim @is_stopped == (old @is_stopped or fails StorageError)
   claim if old @is_stopped { fails Stopped and identical(self, old self) }
+  claim if succeeds { (old self).has_open(job) and not @has_open(job) }
   claim if succeeds and (old @jobs).get(job.id) is some(open) and not open.stream.is_empty() {
     @jobs.get(job.id) is some(entry)
       and entry.is_committed
+      and @unapplied.has(job.id)
       and entry.stream == open.stream + stream.commit_bytes(old @committed + 1)
   }
 
@@ -207,6 +212,13 @@ pub fn Log.commit_unsynced(edit self, job: Job) fails JobError | Stopped | Stora
 // Gives up a job. That writes nothing, since recovery ignores a job with no commit. Call it
 // for an evicted job too, so that the log can forget it.
 pub fn Log.abort(edit self, job: Job) fails JobError {
+  // It frees this job's space, and no other's.
+  claim succeeds == ((old self).has_open(job) or (old @evicted).has(job))
+  claim (old @evicted).has(job) or not @has_open(job)
+  claim every id: JobId {
+    (id == job.id and (old self).has_open(job)) or @jobs.get(id) == (old @jobs).get(id)
+  }
+
   if @evicted.swap_remove(job) is not none { return }
   if not @is_open(job) { fail JobError.not_open }
   @discard(job.id)
@@ -240,6 +252,11 @@ pub fn Log.sync(edit self) fails Stopped | StorageError uses Device, Store {
 pub fn Log.checkpoint(edit self) fails Stopped | StorageError uses Device, Store {
   claim @is_stopped == (old @is_stopped or fails StorageError)
   claim if old @is_stopped { fails Stopped and identical(self, old self) }
+
+  // Every committed job is settled, and no open one is lost.
+  claim if succeeds {
+    @names_each_eviction(old self) and every job: JobId { not @jobs.is_committed(job) }
+  }
 
   @start_writing()
   @settle()
@@ -302,6 +319,8 @@ fn Log.apply_commits(edit self) {
     @follows(old self) and @leaves_younger_rings(old self, @rings.size)
   }
 
+  // Recovery skips whatever a mark calls settled, and the store hasn't synced these yet.
+  claim @mark.settled == old @mark.settled
   claim if succeeds {
     @unapplied.is_empty() and every job in old @unapplied { has_applied(logged_by(@jobs, job)) }
   }

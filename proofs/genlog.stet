@@ -113,6 +113,9 @@ spec fn fills_no_reserve(rings: [Ring]) -> Bool {
   every each in rings { not (each.is_full() and each.is_filling()) }
 }
 
+// Whether this is an open job of this epoch, and not an earlier one that had the same id.
+spec fn Log.has_open(self, job: Job) -> Bool { job.epoch == @mark.epoch and @jobs.is_open(job.id) }
+
 // Whether every job that was open is still here, or else is named as evicted.
 spec fn Log.names_each_eviction(self, before: Log) -> Bool {
   @mark.epoch == before.mark.epoch
