@@ -64,7 +64,8 @@ The proofs cover each side of a crash: what the running log makes durable, and w
 **Proved of the running log.** Here a byte is *durable* if a ring's index puts it in a block that was written, with a sync after it. A committed job is *settled* once the store has synced it, and the log has forgotten it.
 - A block that holds records is only overwritten once it's released. It's only released once each byte in it of an open or unsettled job has a durable copy, later in that ring or in an older one.
 - The rings are laid out apart, within `blocks_needed`, and each writes only to its own blocks.
-- When `commit` returns for a job that has changes, all of the job is durable, including its commit. So is every committed job that isn't yet settled, when `sync` returns.
+- When `commit` returns for a job that has changes, all of the job is durable, including its commit, and the store has been given it. When `sync` returns, every committed job that isn't yet settled is durable. When `checkpoint` returns, they're all settled.
+- `append` and `commit` only succeed for an open job, and never for a handle from an earlier epoch. Each `open` starts an epoch later than any that it finds on the disk. `abort` ends its job, and no other.
 - The store gets nothing of a job until it has committed and all of it is durable. A sync gives the store each waiting change once, in order, as it was appended, and with the version that its commit logged.
 - A committed job is only forgotten once the store has synced, and a mark that says so has been written and synced.
 - A job is only evicted if it's open, the last ring is out of blocks, and the open jobs' records there wouldn't pack into the room that's allowed. No job in that ring holds more, or as much and began earlier. That's true again for each further victim, and each one is named.
@@ -77,10 +78,11 @@ The proofs cover each side of a crash: what the running log makes durable, and w
 - It syncs the disk before it applies anything, and the store afterward. If it refuses the disk or the store, it has written and applied nothing.
 
 **Only tested.**
-- That the disk agrees with the index: a block's pieces decode as they were added, a torn block is noticed, and recovery reads and decodes every block.
+- That the disk agrees with the index: a block's pieces decode as they were added, a torn block is noticed, and recovery reads and decodes every block. The checksum has 32 bits, so it misses about one torn block in four billion, and it's no defense against changes that are crafted to collide.
+- That each block of a ring is written with the log's current mark, which tells recovery its epoch, and what was durable and settled by then.
 - That a long job never blocks short ones. The proofs don't say that a call ends or succeeds, or that making room frees any.
 - That the room allowed is what NOTES.md says, and that the size worked out for a compaction is what it really takes.
-- That `open` reports a foreign disk, a wrong block size or a store that's behind, and that `append` refuses a change that's too large.
+- That `open` reports a foreign disk, a wrong block size or a store that's behind, that `append` refuses a change that's too large, and that `commit` refuses to run out of versions.
 
 tests/crashes.tests runs interleaved jobs on random rings, in blocks of 128 to 4096 bytes, against a plain list of commits. The storage fails, even during recovery, and a power cut leaves unsynced blocks whole, lost, torn, erased, full of noise or replaced by other blocks. The test inspects every write after `open`, to see that nothing needed is overwritten without a durable copy. For each eviction, it packs the last ring's own pieces into real blocks, to see that the job had to go.
 
