@@ -163,6 +163,8 @@ pub fn Log.append(edit self, job: Job, key: [u8], change: [u8])
 // Commits a job, durably, and applies it. After a StorageError, the next `open` applies either all
 // of the job or none of it.
 pub fn Log.commit(edit self, job: Job) fails JobError | Stopped | StorageError uses Device, Store {
+  claim if succeeds { (old self).has_open(job) }
+
   // All of the job and its commit are durable, and the store has it. An empty job has nothing to
   // keep.
   claim if succeeds and (old @jobs).get(job.id) is some(open) and not open.stream.is_empty() {
