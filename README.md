@@ -51,6 +51,11 @@ The log reaches its disk and your database through two ports, `Device` and `Stor
 
 demo/main.stet runs a whole night, with an eviction and a power cut: `stet build demo/main.stet -o tmp/demo && tmp/demo`.
 
+## Limits
+- **Zero a disk before you reuse it.** The log believes another log's valid block, which can add a change that was never made here, or hide acknowledged commits.
+- **A disk with other data in just its first block counts as blank,** and `open` overwrites that block.
+- **Synced blocks have to stay as they were written.** If one decays, a crash just after its job's commit can lose that job unreported.
+
 ## Sizes and speed
 - Make the first ring long enough that a short job ends within three quarters of a lap. Each sync uses at least one block of it.
 - Make the last ring large enough for all the long jobs together. About seven eighths of it can hold records, with 20 bytes of overhead for each piece that's forwarded.
