@@ -1,6 +1,7 @@
 // Jobs that take turns get about as much of the last ring as one job alone does.
 
-import ../genlog { Job, JobError, Log }
+import random { Rng }
+import ../genlog { Job, JobError, Log, RingSizes }
 import ../simulated { SimulatedDisk, SimulatedStore }
 import ../storage { Device, StorageError, Store }
 
@@ -107,4 +108,65 @@ test "jobs that took turns are recovered whole or not at all, whenever the disk 
 
     calls += 1
   }
+}
+
+data OpenJob { job: Job, bytes: Int = 0 }
+
+// Up to eight open jobs, which never hold more than a limit.
+data Crew { log: Log, limit: Int, open: List<OpenJob> = [] }
+
+// A job also holds its commit while that's written, and no version here needs a larger one.
+const commit_bytes = 4
+
+fn Crew.begin(edit self) { @open.push(OpenJob { job: @log.begin("job") }) }
+
+// Appends a change of under 16 KiB, or returns false if that would pass the limit.
+fn Crew.append(edit self, index: Size, size: Size) -> Bool {
+  bytes = size + if size < 128 { 3 } else { 4 }
+  if @open.sum(open => open.bytes) + bytes + commit_bytes > @limit { return false }
+  @log.append(@open[index].job, "k", List.filled(size, u8(1)))
+  @open[index].bytes += bytes
+  true
+}
+
+fn Crew.end(edit self, index: Size, edit rng: Rng) {
+  job = @open.remove(index).job
+  match rng.below(8) {
+    0 => @log.abort(job)
+    1 => @log.commit(job)
+    else => @log.commit_unsynced(job)
+  }
+}
+
+// Long jobs take turns until they reach the limit, and then one of them gives way to a new one.
+fn take_turns(seed: Int, last: u32, limit: Int) {
+  var rng = random.new(seed)
+  sizes: RingSizes = List.filled_by(rng.below(3), _ => u32(1 + rng.below(8))) + [last]
+  var crew = Crew { log: Log.open(sizes), limit }, turn = 0
+  long_jobs = 1 + rng.below(8)
+  size_limit = 2 << (3 * rng.below(5))
+  is_in_order = rng.below(2) == 0
+  turns_per_short_job = 4 << rng.below(12)
+  for _ in 0..3 {
+    while crew.open.size < long_jobs { crew.begin() }
+    while crew.append(turn, rng.below(size_limit)) {
+      turn = if is_in_order { (turn + 1) % long_jobs } else { rng.below(long_jobs) }
+      if long_jobs < 8 and rng.below(turns_per_short_job) == 0 {
+        crew.begin()
+        _ = crew.append(long_jobs, rng.below(200))
+        crew.end(long_jobs, edit rng)
+      }
+    }
+
+    expect crew.log.evictions() == []
+    crew.end(rng.below(long_jobs), edit rng)
+  }
+
+  for open in crew.open { crew.log.commit(open.job) }
+}
+
+test "no job is evicted while up to eight hold two thirds of the last ring" (seed: Int, extra: u8) {
+  set_time_limit(120s)
+  last = 16 + u32(extra) % 20
+  take_turns(seed, last, 2 * Int(last) * block_size / 3)
 }
