@@ -10,9 +10,10 @@ None.
 4. A job is applied whole or not at all, and nothing of an open or aborted job is ever applied.
 5. A long job never blocks short ones, and the log never grows past the blocks that it was given.
 6. A job is aborted only when the last ring is full of open jobs' records. Then it's the one holding the most space, and it's named.
+7. With blocks of 4096 bytes, a last ring of 16 blocks or more, and no more than eight jobs open at a time, no job is evicted while the open jobs hold at most two thirds of the last ring's bytes, however they take turns. What a job holds is the count that its eviction would report.
 
 ## Other rules
-- The last ring is full when compacting it wouldn't leave two sixteenths of its blocks free, each rounded up. Committed jobs are settled first. Jobs are then evicted, largest first, until it would, or until the job that needed the room is itself evicted.
+- The last ring is full when compacting it wouldn't leave two sixteenths of its blocks free, each rounded up. All that a block holds of one job is copied as one piece. Committed jobs are settled first. Jobs are then evicted, largest first, until it would, or until the job that needed the room is itself evicted.
 - A job's space is counted over all the rings, and only a job that's in the last ring, or entering it, can be evicted.
 - Of two jobs that hold the same space, the one that began earlier is evicted.
 - A record's order is the order of commits, and within a job the order of its changes. The log takes no locks, so two open jobs may change the same record.

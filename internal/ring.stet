@@ -35,7 +35,8 @@ pub fn joined(spans: [Span]) -> List<Span> {
   runs
 }
 
-// A span, and the position of the block that holds it.
+// All that one block holds of a job, and the block's position. If jobs took turns, the block has it
+// in many pieces, but it's copied as one, with one header.
 pub data Extent { span: Span, position: Int }
 
 pub type Ring {
@@ -52,6 +53,9 @@ pub type Ring {
   synced: ProofOnly<Int> = proof_only(0),
   builder: Builder,
   pub readonly extents: List<Extent> = [],
+
+  // For each slot of the job table, the index of its latest extent, if that's in the current block.
+  latest: List<Size> = [],
 } where size > 0 and 0 <= head <= tail and tail - head <= size
   claim @synced <= @tail
   claim every extent in @extents {
@@ -105,8 +109,16 @@ pub fn Ring.could_hold(self, extents: [Extent]) -> Bool {
   used.ceil_div(per_block) <= @size - 2 * @reserve
 }
 
-// Adds as much of a span as fits in the current block, and returns how much that was.
-pub fn Ring.add(edit self, span: Span, table: Jobs) -> Size {
+// Returns the index of the current block's latest extent whose job had this slot.
+fn Ring.find_latest(self, slot: Size) -> Size? {
+  index = try @latest.get(slot)
+  extent = try @extents.get(index)
+  if extent.position == @tail and extent.span.job.slot == slot { index } else { none }
+}
+
+// Adds as much of a span as fits in the current block, and returns how much that was. It's inline
+// because the call would add 4% to a short job's work.
+pub inline fn Ring.add(edit self, span: Span, table: Jobs) -> Size {
   require @free_blocks() > 0
 
   // The index gains just what the block was given, which is the right part of the job.
@@ -132,9 +144,11 @@ pub fn Ring.add(edit self, span: Span, table: Jobs) -> Size {
   if count == 0 { return 0 }
 
   end = span.start + count
-  if edit @extents.last() is some(last) and last.position == @tail and span.continues(last.span) {
-    last.span.end = end
+  if @find_latest(span.job.slot) is some(index) and span.continues(@extents[index].span) {
+    @extents[index].span.end = end
   } else {
+    @latest.grow_to(span.job.slot + 1, 0)
+    @latest[span.job.slot] = @extents.size
     @extents.push(Extent { span: Span { ..span, end }, position: @tail })
   }
 
@@ -201,6 +215,9 @@ pub fn Ring.release(
   older: ProofOnly<List<Ring>>,
 ) {
   require @head <= position <= @tail
+
+  // The extents move, so `latest` would lose those of a block that's being filled.
+  require not @is_filling()
 
   // Each needed byte in those blocks has a durable copy, later in this ring or in an older one.
   proved require every byte: Byte {

@@ -125,7 +125,7 @@ fn Life.last_ring_writes(self, writes: [Write]) -> List<List<Held>> {
 // victim has to go.
 fn Life.calls_for_eviction(self, blocks: [List<Held>], victim: OpenJob) -> Bool {
   open = Map.of(@open + @just_committed, each => (each.number, each.bytes()))
-  needed = blocks.flat_map(pieces => pieces.filter(piece => open.has(piece.job)))
+  needed = blocks.flat_map(pieces => watch.gathered(pieces)).filter(piece => open.has(piece.job))
   last = Int(@sizes[@sizes.size - 1])
   not watch.has_overlap(needed)
     and watch.blocks_to_copy(needed, @block_size) > last - 2 * last.ceil_div(16)

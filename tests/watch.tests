@@ -14,6 +14,14 @@ pub fn has_overlap(pieces: [Held]) -> Bool {
   }
 }
 
+// Returns a block's pieces as they're copied: each job's as one, in the place of its first.
+pub fn gathered(pieces: [Held]) -> List<Held> {
+  pieces.group_by(piece => piece.job).map((job, own) => {
+    expect every at in 1..own.size { own[at].start == own[at - 1].end }
+    Held { job, start: own[0].start, end: own[own.size - 1].end }
+  })
+}
+
 // Packs pieces into real blocks, in order, and returns how many that took.
 pub fn blocks_to_copy(pieces: [Held], block_size: BlockSize) -> Int {
   var builder = Builder(block_size), blocks = 0
