@@ -442,3 +442,27 @@ test "a job is recovered if there are versions left for it, and is otherwise ref
   _ = Log.open([8])
   expect Store.history("scene").join("") == expected.bytes
 }
+
+test "a job is recovered from last time's larger rings" {
+  changes = List.filled_by(3000, number => "{number}".pad_end(1000).into_bytes())
+  with Device = SimulatedDisk(4096, blocks_needed([8, 1024])) {
+    var log = Log.open([8, 1024])
+    mosaic = log.begin("mosaic")
+    for change in changes { log.append(mosaic, "k", change) }
+    log.commit(mosaic)
+
+    Device.cut_power(1)
+    Store.cut_power(1)
+    expect Log.open([3]).recovered_changes > 0
+  }
+
+  expect Store.history("k") == changes
+}
+
+test "a disk that's blank but for its very last byte is refused" {
+  with Device = SimulatedDisk(4096, 1000) {
+    Device.damage(999, 4095)
+    expect Log.open([8]) fails OpenError.not_a_log
+    expect Device.write_count == 0
+  }
+}
