@@ -59,7 +59,8 @@ demo/main.stet runs a whole night, with an eviction and a power cut: `stet build
 ## Sizes and speed
 - Make the first ring long enough that a short job ends within three quarters of a lap. Each sync uses at least one block of it.
 - Make the last ring large enough for all the long jobs together. About seven eighths of it can hold records, with 20 bytes of overhead for each piece that's forwarded.
-- Needed records are also kept in memory, and `open` reads the whole disk into memory.
+- Needed records are also kept in memory.
+- `open` reads every block, so its time grows with the disk. It only keeps those that the log has written, so the rest of a large disk costs no memory.
 
 bench/main.stet commits 10 million updates beside four mosaics of 25 MB. On the simulated disk, that took 0.7 s with 100 commits a sync and 2 s with one, and recovering the 136 MiB log took 0.1 s.
 
@@ -76,18 +77,20 @@ The proofs cover each side of a crash: what the running log makes durable, and w
 - A job is only evicted if it's open, the last ring is out of blocks, and the open jobs' records there wouldn't pack into the room that's allowed. No job in that ring holds more, or as much and began earlier. That's true again for each further victim, and each one is named.
 - A storage failure in `append`, `commit_unsynced`, `sync` or `checkpoint` stops the log, and they all fail from then on. No other failure stops it.
 
-**Proved of recovery,** for the blocks that it has decoded.
+**Proved of recovery.**
+- It reads every block of the disk, and looks for jobs in each one that decodes. It keeps no others.
 - If the newest epoch's pieces of a job hold all that it logged and nothing else, it's pieced together exactly, however they're ordered, split or repeated. Each job that's found comes from one job's pieces, and has a commit. A stream that's cut short either has no commit or has all of its changes.
 - It takes the jobs that follow the settled version without a gap, and only stops where no whole job has the next version. It fails if that's short of what the newest mark says was durable.
 - Each of their changes is applied, in order, unless the store says that the record already has it. Nothing else is applied, and nothing is unless the store has just reported an older version of that record.
 - It syncs the disk before it applies anything, and the store afterward. If it refuses the disk or the store, it has written and applied nothing.
 
 **Only tested.**
-- That the disk agrees with the index: a block's pieces decode as they were added, a torn block is noticed, and recovery reads and decodes every block. The checksum has 32 bits, so it misses about one torn block in four billion, and it's no defense against changes that are crafted to collide.
+- That the disk agrees with the index: a block's pieces decode as they were added, and a torn block is noticed. The checksum has 32 bits, so it misses about one torn block in four billion, and it's no defense against changes that are crafted to collide.
 - That each block of a ring is written with the log's current mark, which tells recovery its epoch, and what was durable and settled by then.
 - That a long job never blocks short ones. The proofs don't say that a call ends or succeeds, or that making room frees any.
 - That the room allowed is what NOTES.md says, and that the size worked out for a compaction is what it really takes.
 - That `open` reports a foreign disk, a wrong block size or a store that's behind, that `append` refuses a change that's too large, and that `commit` refuses to run out of versions.
+- How much memory `open` takes, which test/memory.stet measures on disks of 1 GiB.
 
 tests/crashes.tests runs interleaved jobs on random rings, in blocks of 128 to 4096 bytes, against a plain list of commits. The storage fails, even during recovery, and a power cut leaves unsynced blocks whole, lost, torn, erased, full of noise or replaced by other blocks. The test inspects every write after `open`, to see that nothing needed is overwritten without a durable copy. For each eviction, it packs the last ring's own pieces into real blocks, to see that the job had to go.
 

@@ -31,6 +31,13 @@ pub OpenError is Shown {
 // The mark is the first of a new epoch, and hasn't been saved yet.
 pub data Recovered { anchors: Anchors, mark: Mark, applied: Size }
 
+// What recovery keeps of a disk, which may be far larger than the log.
+data Contents {
+  valid_blocks: List<List<u8>> = [],
+  anchor_marks: [Mark?; anchors.count] = [none; anchors.count],
+  is_blank: Bool = true,
+}
+
 data CommittedJob { commit: Commit, stream: List<u8> }
 
 // Leaves every committed change synced in the store, so that the whole disk is garbage.
@@ -46,9 +53,13 @@ pub fn recover() -> Recovered {
     after Store.apply(_, _, _) returned _ { Store.sync_records returned :done }
   }
 
-  // It looks for jobs in every block that it decoded, and goes by the newest of their marks.
+  // It looks for jobs in every valid block of the disk, and goes by the newest of their marks.
   claim before jobs_to_replay(blocks, newest) {
-    blocks.size == block.decode.calls.size and is_newest(newest, blocks)
+    has_read_whole_disk()
+      and is_newest(newest, blocks)
+      and every Device.read(_, bytes) returned _ {
+        if block.decode(bytes) is some(found) { blocks.has(found) }
+      }
   }
 
   // It applies only the changes of the jobs that it found, each once and in order.
@@ -75,11 +86,10 @@ pub fn recover() -> Recovered {
   // If only the process died, the disk may still show writes that a power cut would take back.
   calls.sync_device()
   block_size = Device.block_size()
-  image = read_disk(block_size)
-  blocks = image.chunks(block_size).map(bytes => block.decode(bytes))
+  disk = read_disk(block_size)
+  blocks = disk.valid_blocks.map(bytes => block.decode(bytes) else panic("it decoded before"))
   newest = newest_mark(blocks, block_size) else {
-    // The first write to a new disk goes to block 0, and may have been torn.
-    if image[block_size..].any(byte => byte != 0) { fail OpenError.not_a_log }
+    if not disk.is_blank { fail OpenError.not_a_log }
     Mark { epoch: 0, settled: calls.latest_version(), durable: 0 }
   }
 
@@ -102,49 +112,62 @@ pub fn recover() -> Recovered {
 
   calls.sync_store()
   Recovered {
-    anchors: Anchors(block_size, [blocks[0]?.mark, blocks[1]?.mark]),
+    anchors: Anchors(block_size, disk.anchor_marks),
     mark: Mark { epoch: newest.epoch + 1, settled: last, durable: last },
     applied,
   }
 }
 
-fn read_disk(block_size: Size) -> List<u8> {
-  block_count = Device.block_count()
-  var image = List.filled(block_count * block_size, u8(0))
-  for index in 0..block_count {
-    calls.read_block(index, edit image[index * block_size..(index + 1) * block_size])
+// Reads every block, since last time's rings may have been larger.
+fn read_disk(block_size: Size) -> Contents {
+  claim if succeeds { has_read_whole_disk() }
+
+  // It keeps the valid blocks, and no others.
+  claim if succeeds {
+    every Device.read(_, bytes) returned _ {
+      block.decode(bytes) is none or result.valid_blocks.has(bytes)
+    }
   }
 
-  image
+  claim if succeeds {
+    every bytes in result.valid_blocks { block.decode(bytes) is not none }
+  }
+
+  var disk = Contents {}
+  for index in 0..Device.block_count() {
+    invariant every earlier in 0..index { Device.read(earlier) returned :done }
+
+    var bytes = List.filled(block_size, u8(0))
+    calls.read_block(index, edit bytes)
+
+    // The first write to a new disk goes to block 0, and may have been torn.
+    if index > 0 and disk.is_blank { disk.is_blank = bytes.all(byte => byte == 0) }
+    mark = block.decode(bytes)?.mark else continue
+    if index < anchors.count { disk.anchor_marks[index] = mark }
+    disk.valid_blocks.push(bytes)
+  }
+
+  disk
 }
 
-fn newest_mark(blocks: [Block?], block_size: Size) -> Mark? {
+fn newest_mark(blocks: [Block], block_size: Size) -> Mark? {
   claim if succeeds {
-    every decoded in blocks {
-      if decoded is some(found) { result is some(newest) and newest >= found.mark }
-    }
+    every found in blocks { result is some(newest) and newest >= found.mark }
   }
 
   claim if succeeds and result is some(newest) {
-    any decoded in blocks { decoded?.mark == newest }
+    any found in blocks { found.mark == newest }
   }
 
-  var marks = List<Mark>()
-  for index, decoded in blocks {
-    invariant every seen in blocks[..index] {
-      if seen is some(each) { marks.has(each.mark) }
-    }
-
-    found = decoded else continue
+  for found in blocks {
     if found.size != block_size { fail OpenError.wrong_block_size(found.size) }
-    marks.push(found.mark)
   }
 
-  marks.max()
+  blocks.map(found => found.mark).max()
 }
 
 // Returns the jobs that committed after the settled version, in order, and their last version.
-fn jobs_to_replay(blocks: [Block?], newest: Mark) -> (List<CommittedJob>, Version) {
+fn jobs_to_replay(blocks: [Block], newest: Mark) -> (List<CommittedJob>, Version) {
   spec pieces = pieces_of(blocks, newest.epoch)
 
   claim is_run(result.0, newest.settled, result.1)
@@ -165,17 +188,17 @@ fn jobs_to_replay(blocks: [Block?], newest: Mark) -> (List<CommittedJob>, Versio
 }
 
 // Returns the pieces that were written in an epoch, from all the rings.
-fn pieces_of(blocks: [Block?], epoch: Int) -> List<Piece> {
+fn pieces_of(blocks: [Block], epoch: Int) -> List<Piece> {
   claim every piece in result { is_in_epoch(piece, blocks, epoch) }
-  claim every decoded in blocks {
-    if decoded is some(found) and found.mark.epoch == epoch {
+  claim every found in blocks {
+    if found.mark.epoch == epoch {
       every piece in found.pieces { result.has(piece) }
     }
   }
 
   var pieces = List<Piece>()
-  for decoded in blocks {
-    if decoded is some(found) and found.mark.epoch == epoch { pieces.extend(found.pieces) }
+  for found in blocks {
+    if found.mark.epoch == epoch { pieces.extend(found.pieces) }
   }
 
   pieces

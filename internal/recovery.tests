@@ -31,6 +31,12 @@ test "a job is pieced together from overlapping parts, wherever they are" {
   expect Store.history("scene").join("") == "abc"
 }
 
+test "a job is found in any block, past blank ones and other data" {
+  calls.write_block(each(0..8), [u8(9); 128])
+  plant(each(0..8), 1, job_of("a", 1))
+  expect recover().applied == 1
+}
+
 test "jobs are applied in the order of their commits, and only once" {
   plant(2, 1, job_of("cd", 3))
   plant(3, 2, job_of("ab", 1))

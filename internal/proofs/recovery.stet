@@ -2,19 +2,21 @@
 
 part of recovery
 
-// Whether this is the latest of the blocks' marks, if they have any.
-spec fn is_newest(mark: Mark, blocks: [Block?]) -> Bool {
-  every decoded in blocks {
-    if decoded is some(found) {
-      mark >= found.mark and any other in blocks { other?.mark == mark }
-    }
+spec fn has_read_whole_disk() -> Bool {
+  any Device.block_count returned count {
+    every index in 0..count { Device.read(index) returned :done }
   }
 }
 
-spec fn is_in_epoch(piece: Piece, blocks: [Block?], epoch: Int) -> Bool {
-  any decoded in blocks {
-    decoded is some(found) and found.mark.epoch == epoch and found.pieces.has(piece)
+// Whether this is the latest of the blocks' marks, if there are any.
+spec fn is_newest(mark: Mark, blocks: [Block]) -> Bool {
+  every found in blocks {
+    mark >= found.mark and any other in blocks { other.mark == mark }
   }
+}
+
+spec fn is_in_epoch(piece: Piece, blocks: [Block], epoch: Int) -> Bool {
+  any found in blocks { found.mark.epoch == epoch and found.pieces.has(piece) }
 }
 
 spec fn covers(piece: Piece, number: Int, at: Int) -> Bool {
