@@ -42,7 +42,7 @@ pub data Extent { span: Span, position: Int }
 pub type Ring {
   pub readonly first_block: Size,
   pub readonly size: Size,
-  block_size: BlockSize,
+  pub readonly block_size: BlockSize,
 
   // How many blocks are kept free for compaction.
   reserve: Size,
@@ -58,12 +58,22 @@ pub type Ring {
   latest: List<Size> = [],
 } where size > 0 and 0 <= head <= tail and tail - head <= size
   claim @synced <= @tail
+  claim @reserve <= @size.ceil_div(16)
   claim every extent in @extents {
     @head <= extent.position
       and (extent.position < @tail or (extent.position == @tail and @is_filling()))
   }
   claim every later, extent in @extents {
     every earlier in 0..later { @extents[earlier].position <= extent.position }
+  }
+
+  // However finely jobs take turns, each has at most one extent in a block.
+  claim has_one_per_block(@extents)
+  claim every index, extent in @extents {
+    if extent.position == @tail {
+      @find_latest(extent.span.job.slot) is some(found)
+        and (found == index or @extents[found].span.job.serial > extent.span.job.serial)
+    }
   }
 
   // Only a release forgets anything, and only a flush counts anything as durable.
@@ -74,7 +84,7 @@ pub type Ring {
   }
 
 pub fn Ring.new(first_block: Size, size: Size, block_size: BlockSize, reserve: Size = 0) -> Ring {
-  require size > 0
+  require size > 0, reserve <= size.ceil_div(16)
 
   Ring { first_block, size, block_size, reserve, builder: Builder(block_size) }
 }
@@ -144,7 +154,9 @@ pub inline fn Ring.add(edit self, span: Span, table: Jobs) -> Size {
   if count == 0 { return 0 }
 
   end = span.start + count
-  if @find_latest(span.job.slot) is some(index) and span.continues(@extents[index].span) {
+  if @find_latest(span.job.slot) is some(index)
+      and @extents[index].span.job.serial >= span.job.serial {
+    if not span.continues(@extents[index].span) { panic("a job's bytes reach a block in order") }
     @extents[index].span.end = end
   } else {
     @latest.grow_to(span.job.slot + 1, 0)

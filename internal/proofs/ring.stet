@@ -52,6 +52,26 @@ pub spec fn Ring.extends(self, before: Ring) -> Bool {
     }
 }
 
+// Whether no job has two extents in one block.
+spec fn has_one_per_block(extents: [Extent]) -> Bool {
+  extents.all_distinct(extent => (extent.span.job, extent.position))
+}
+
+pub spec fn Span.bytes_of(self, job: JobId) -> Int {
+  if @job == job { @end - @start } else { 0 }
+}
+
+pub spec fn bytes_of(extents: [Extent], job: JobId) -> Int {
+  claim result >= 0
+
+  extents.sum(extent => extent.span.bytes_of(job))
+}
+
+// How many bytes this many jobs can always keep in a last ring. README.md gives this figure.
+pub spec fn Ring.sure_room(self, job_count: Int) -> Int {
+  (@size - 2 * @size.ceil_div(16)) * (@block_size - 60) - 20 * job_count * @size
+}
+
 // What `could_hold` works out.
 pub spec fn Ring.has_room_for(self, extents: [Extent]) -> Bool {
   opaque
@@ -101,4 +121,68 @@ pub proof fn Ring.has_room_for_fewer(self, extents: [Extent], is_kept: fn(JobId)
     is_kept,
     @block_size - block.header_size - block.piece_header_size,
   )
+}
+
+// Some jobs' extents fit if their bytes do, with a header for each job in each block.
+pub proof fn Ring.has_sure_room(self, is_kept: fn(JobId) -> Bool, kept: [JobId]) {
+  require not @is_filling()
+  require every extent in @extents { not is_kept(extent.span.job) or kept.has(extent.span.job) }
+  claim if kept.sum(job => bytes_of(@extents, job)) <= @sure_room(kept.size) {
+    @has_room_for(@extents.filter(extent => is_kept(extent.span.job)))
+  }
+
+  per_block = @block_size - block.header_size - block.piece_header_size
+  each_extent_costs_a_header(@extents, is_kept, kept, per_block)
+  prove every job in kept { @extents.count(extent => extent.span.job == job) <= @size } by {
+    pigeonhole_in_range(
+      @extents.filter(extent => extent.span.job == job),
+      extent => extent.position,
+      @head,
+      @tail,
+    )
+  }
+
+  headers_add_up(@extents, kept, @size)
+}
+
+// A job's bytes, and a header for each of its extents.
+spec fn cost_of(extents: [Extent], job: JobId) -> Int {
+  bytes_of(extents, job) + block.piece_header_size * extents.count(extent => extent.span.job == job)
+}
+
+proof fn each_extent_costs_a_header(
+  extents: [Extent],
+  is_kept: fn(JobId) -> Bool,
+  kept: [JobId],
+  per_block: Int,
+) {
+  require per_block > 0
+  require every extent in extents { not is_kept(extent.span.job) or kept.has(extent.span.job) }
+  claim packed_size(extents.filter(extent => is_kept(extent.span.job)), per_block)
+    <= kept.sum(job => cost_of(extents, job))
+
+  if extents.last() is some(last) {
+    earlier = extents[..extents.size - 1]
+    each_extent_costs_a_header(earlier, is_kept, kept, per_block)
+    last_extent_adds_its_cost(extents, kept)
+  }
+}
+
+proof fn last_extent_adds_its_cost(extents: [Extent], kept: [JobId]) {
+  require not extents.is_empty()
+
+  spec last = extents[extents.size - 1].span
+  claim kept.sum(job => cost_of(extents, job))
+    >= kept.sum(job => cost_of(extents[..extents.size - 1], job))
+      + if kept.has(last.job) { block.piece_header_size + last.end - last.start } else { 0 }
+
+  if not kept.is_empty() { last_extent_adds_its_cost(extents, kept[..kept.size - 1]) }
+}
+
+proof fn headers_add_up(extents: [Extent], kept: [JobId], blocks: Int) {
+  require every job in kept { extents.count(extent => extent.span.job == job) <= blocks }
+  claim kept.sum(job => cost_of(extents, job))
+    <= kept.sum(job => bytes_of(extents, job)) + block.piece_header_size * kept.size * blocks
+
+  if not kept.is_empty() { headers_add_up(extents, kept[..kept.size - 1], blocks) }
 }
