@@ -78,7 +78,7 @@ The proofs cover each side of a crash: what the running log makes durable, and w
 - A storage failure in `append`, `commit_unsynced`, `sync` or `checkpoint` stops the log, and they all fail from then on. No other failure stops it.
 
 **Proved of recovery.**
-- It reads every block of the disk, and looks for jobs in each one that decodes. It keeps no others.
+- It reads every block of the disk, and looks for jobs in each one that decodes. It only keeps those that are marked as a log's.
 - If the newest epoch's pieces of a job hold all that it logged and nothing else, it's pieced together exactly, however they're ordered, split or repeated. Each job that's found comes from one job's pieces, and has a commit. A stream that's cut short either has no commit or has all of its changes.
 - It takes the jobs that follow the settled version without a gap, and only stops where no whole job has the next version. It fails if that's short of what the newest mark says was durable.
 - Each of their changes is applied, in order, unless the store says that the record already has it. Nothing else is applied, and nothing is unless the store has just reported an older version of that record.

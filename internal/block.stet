@@ -13,6 +13,10 @@ import xxh
 import ../storage { BlockSize, Version }
 
 const magic = "GEN2"
+
+// These blocks are no longer written, but they may hold commits that have yet to be recovered.
+const first_magic = "GEN1"
+
 pub const header_size = 40
 pub const piece_header_size = 20
 
@@ -106,18 +110,22 @@ pub fn Builder.contents(self) -> [u8] { @bytes }
 // which a torn write can do.
 fn checksum(bytes: [u8]) -> u32 { u32.wrap(xxh.xxh64(bytes)) }
 
-// "GEN1" blocks are no longer written, but they may hold commits that have yet to be recovered.
+// Whether this looks like a block that a log wrote, though it may be torn.
+pub fn has_magic(bytes: [u8]) -> Bool {
+  bytes.slice(4, 8) is some(found) and (found == magic.bytes or found == first_magic.bytes)
+}
+
 fn is_intact(bytes: [u8]) -> Bool {
   require bytes.size >= header_size
 
   (stated, rest) = (bytes.load_le32(0), bytes[4..])
   (rest.starts_with(magic) and stated == checksum(rest))
-    or (rest.starts_with("GEN1") and stated == crc.crc32c(0, rest))
+    or (rest.starts_with(first_magic) and stated == crc.crc32c(0, rest))
 }
 
 // Returns none for a block that's blank, torn or in some other format.
 pub fn decode(bytes: [u8]) -> Block? {
-  claim if result is some(found) { has_mark(bytes, found.mark) }
+  claim if result is some(found) { has_magic(bytes) and has_mark(bytes, found.mark) }
 
   used = Int(try bytes.le32(12))
   if not header_size <= used <= bytes.size or not is_intact(bytes[..used]) { return none }

@@ -33,7 +33,7 @@ pub data Recovered { anchors: Anchors, mark: Mark, applied: Size }
 
 // What recovery keeps of a disk, which may be far larger than the log.
 data Contents {
-  valid_blocks: List<List<u8>> = [],
+  log_blocks: List<List<u8>> = [],
   anchor_marks: [Mark?; anchors.count] = [none; anchors.count],
   is_blank: Bool = true,
 }
@@ -87,7 +87,7 @@ pub fn recover() -> Recovered {
   calls.sync_device()
   block_size = Device.block_size()
   disk = read_disk(block_size)
-  blocks = disk.valid_blocks.map(bytes => block.decode(bytes) else panic("it decoded before"))
+  blocks = disk.log_blocks.filter_map(bytes => block.decode(bytes))
   newest = newest_mark(blocks, block_size) else {
     if not disk.is_blank { fail OpenError.not_a_log }
     Mark { epoch: 0, settled: calls.latest_version(), durable: 0 }
@@ -122,29 +122,29 @@ pub fn recover() -> Recovered {
 fn read_disk(block_size: Size) -> Contents {
   claim if succeeds { has_read_whole_disk() }
 
-  // It keeps the valid blocks, and no others.
+  // It keeps the log's blocks, and no others.
   claim if succeeds {
     every Device.read(_, bytes) returned _ {
-      block.decode(bytes) is none or result.valid_blocks.has(bytes)
+      not block.has_magic(bytes) or result.log_blocks.has(bytes)
     }
   }
 
   claim if succeeds {
-    every bytes in result.valid_blocks { block.decode(bytes) is not none }
+    every bytes in result.log_blocks { block.has_magic(bytes) }
   }
 
+  blank = List.filled(block_size, u8(0))
   var disk = Contents {}
   for index in 0..Device.block_count() {
     invariant every earlier in 0..index { Device.read(earlier) returned :done }
 
-    var bytes = List.filled(block_size, u8(0))
+    var bytes = blank
     calls.read_block(index, edit bytes)
 
     // The first write to a new disk goes to block 0, and may have been torn.
-    if index > 0 and disk.is_blank { disk.is_blank = bytes.all(byte => byte == 0) }
-    mark = block.decode(bytes)?.mark else continue
-    if index < anchors.count { disk.anchor_marks[index] = mark }
-    disk.valid_blocks.push(bytes)
+    if index > 0 and bytes != blank { disk.is_blank = false }
+    if index < anchors.count { disk.anchor_marks[index] = block.decode(bytes)?.mark }
+    if block.has_magic(bytes) { disk.log_blocks.push(bytes) }
   }
 
   disk
