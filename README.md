@@ -58,7 +58,9 @@ demo/main.stet runs a whole night, with an eviction and a power cut: `stet build
 
 ## Sizes and speed
 - Make the first ring long enough that a short job ends within three quarters of a lap. Each sync uses at least one block of it.
-- Make the last ring large enough for all the long jobs together. About seven eighths of it can hold records, with 20 bytes of overhead for each piece that's forwarded.
+- **Make the last ring one and a half times what the open jobs will hold together.** With blocks of 4096 bytes, a last ring of 16 blocks or more, and up to eight jobs open at a time, none is evicted while they hold at most two thirds of it, however they take turns.
+- For other sizes, `j` open jobs are safe in a last ring of `n` blocks of `b` bytes while they hold at most `(n - 2 × ceil(n / 16)) × (b - 60) - 20 × j × n` bytes. The last term is a header for each job in each block.
+- A job holds its keys and changes, and their sizes: 2 bytes for a small change, and 3 for one of 128 bytes to 16 KiB with a short key. While it commits, it holds up to 10 more.
 - Needed records are also kept in memory.
 - `open` reads every block, so its time grows with the disk. It only keeps those that the log has written, so the rest of a large disk costs no memory.
 
@@ -75,6 +77,7 @@ The proofs cover each side of a crash: what the running log makes durable, and w
 - The store gets nothing of a job until it has committed and all of it is durable. A sync gives the store each waiting change once, in order, as it was appended, and with the version that its commit logged.
 - A committed job is only forgotten once the store has synced, and a mark that says so has been written and synced.
 - A job is only evicted if it's open, the last ring is out of blocks, and the open jobs' records there wouldn't pack into the room that's allowed. No job in that ring holds more, or as much and began earlier. That's true again for each further victim, and each one is named.
+- No job is evicted while the open jobs hold no more than the two thirds, or the formula, that's given above. That relies on each job's bytes reaching a block in order, which is checked whenever some are added.
 - A storage failure in `append`, `commit_unsynced`, `sync` or `checkpoint` stops the log, and they all fail from then on. No other failure stops it.
 
 **Proved of recovery.**
@@ -93,6 +96,8 @@ The proofs cover each side of a crash: what the running log makes durable, and w
 - How much memory `open` takes, which test/memory.stet measures on disks of 1 GiB.
 
 tests/crashes.tests runs interleaved jobs on random rings, in blocks of 128 to 4096 bytes, against a plain list of commits. The storage fails, even during recovery, and a power cut leaves unsynced blocks whole, lost, torn, erased, full of noise or replaced by other blocks. The test inspects every write after `open`, to see that nothing needed is overwritten without a durable copy. For each eviction, it packs the last ring's own pieces into real blocks, to see that the job had to go.
+
+tests/turns.tests has jobs take turns in many ways, up to each of those two limits, and expects no eviction.
 
 **Checked at run time.** Most indexes and sums are, and so is a compaction's having a free block to copy into. Such a check panics if it fails, and a claim about a call's result says nothing of a call that panics.
 

@@ -246,6 +246,7 @@ pub fn Log.sync(edit self) fails Stopped | StorageError uses Device, Store {
 
   @start_writing()
   @apply_commits()
+  proof one_ring_changes_footprints(old @rings, @rings, -1, 0)
   @is_stopped = false
 }
 
@@ -262,6 +263,7 @@ pub fn Log.checkpoint(edit self) fails Stopped | StorageError uses Device, Store
 
   @start_writing()
   @settle()
+  proof one_ring_changes_footprints(old @rings, @rings, -1, 0)
   @is_stopped = false
 }
 

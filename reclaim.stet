@@ -12,6 +12,8 @@ const reserve_fraction = 16
 fn lay_out(ring_sizes: RingSizes, block_size: BlockSize) -> List<Ring> {
   claim result.size == ring_sizes.size
     and every index, each in result { each.size == ring_sizes[index] and not each.is_filling() }
+  claim every each in result { each.block_size == block_size }
+  claim every job: JobId { footprint(result, 0, job) == 0 }
   claim if blocks_needed(ring_sizes) returns end { lie_apart(result, end) }
 
   var rings = List<Ring>(), first_block = anchors.count
@@ -24,12 +26,24 @@ fn lay_out(ring_sizes: RingSizes, block_size: BlockSize) -> List<Ring> {
     first_block += size
   }
 
+  proof empty_rings_have_no_footprint(rings, 0)
   rings
 }
 
 // Puts a span in a ring. It stops early if the span's own job is evicted to make room.
 fn Log.put(edit self, generation: Size, span: Span) {
   proved require @is_writing() and not @jobs.is_committed(span.job)
+  proved require @has_no_surplus(generation)
+  proved require not @jobs.has(span.job)
+    or footprint(@rings, generation, span.job) + span.end - span.start
+      <= logged_by(@jobs, span.job).size
+  claim if succeeds {
+    every job: JobId {
+      footprint(@rings, generation, job)
+        <= footprint(old @rings, generation, job) + span.bytes_of(job)
+    }
+  }
+
   claim if succeeds {
     @follows(old self) and @leaves_younger_rings(old self, generation)
   }
@@ -47,6 +61,11 @@ fn Log.put(edit self, generation: Size, span: Span) {
       }
     }
 
+    invariant every job: JobId {
+      footprint(@rings, generation, job) + rest.bytes_of(job)
+        <= footprint(old @rings, generation, job) + span.bytes_of(job)
+    }
+
     if @rings[generation].is_full() {
       // allow(may-not-terminate): each level of the recursion is one ring further on.
       @make_room(generation, span.job)
@@ -56,10 +75,12 @@ fn Log.put(edit self, generation: Size, span: Span) {
     spec before = @rings
     rest.start += @rings[generation].add(rest, @jobs)
     proof one_ring_loses_nothing(before, @rings, generation, @jobs)
+    proof one_ring_changes_footprints(before, @rings, generation, generation)
     if rest.start == rest.end { return }
     spec filled = @rings
     @rings[generation].seal(@mark)
     proof one_ring_loses_nothing(filled, @rings, generation, @jobs)
+    proof one_ring_changes_footprints(filled, @rings, generation, generation)
   }
 }
 
@@ -67,6 +88,8 @@ fn Log.put(edit self, generation: Size, span: Span) {
 fn Log.make_room(edit self, generation: Size, incoming: JobId) {
   proved require @is_writing() and not @jobs.is_committed(incoming)
   proved require @rings.get(generation) is some(full) and full.is_full()
+  proved require @has_no_surplus(generation)
+  claim if succeeds { gains_nothing(old @rings, @rings, generation) }
   claim if succeeds {
     @follows(old self) and @leaves_younger_rings(old self, generation)
   }
@@ -81,6 +104,7 @@ fn Log.make_room(edit self, generation: Size, incoming: JobId) {
 
   spec before = @rings
   compact(edit @rings[generation], @jobs, @mark)
+  proof one_ring_changes_footprints(before, @rings, generation, generation)
   proof one_ring_loses_nothing(before, @rings, generation, @jobs)
 }
 
@@ -91,6 +115,7 @@ fn Log.evict_largest(edit self, extents: [Extent], incoming: JobId) {
     and last.is_full()
     and extents == needed_in(last.extents, @jobs)
   proved require every extent in extents { @jobs.is_open(extent.span.job) }
+  proved require @has_no_surplus(@rings.size - 1)
   claim @follows(old self) and identical(@rings, old @rings)
   claim not @jobs.has(incoming) or is_worth_compacting(@rings[@rings.size - 1], @jobs)
 
@@ -103,6 +128,12 @@ fn Log.evict_largest(edit self, extents: [Extent], incoming: JobId) {
     }
 
     proof evictions_leave_the_spared(held, old @jobs, @jobs, victims[..gone])
+    prove every open: List<JobId> {
+      not (lists_open_jobs(open, @jobs) and @owes_room_to(open))
+    } by {
+      @has_the_room_it_owes(open)
+    }
+
     @evict(holder)
     if holder.job == incoming { return }
   }
@@ -128,6 +159,12 @@ fn Log.holders(self, extents: [Extent], incoming: JobId) -> List<Holder> {
 fn Log.evict(edit self, holder: Holder) {
   proved require @is_writing() and not @jobs.is_committed(holder.job)
   proved require @has_to_evict(holder)
+
+  // No work is lost from a log that was sized as README.md says.
+  proved require every open: List<JobId> {
+    not (lists_open_jobs(open, @jobs) and @owes_room_to(open))
+  }
+
   claim @follows(old self)
   claim every job: JobId {
     @jobs.has(job) == ((old @jobs).has(job) and job != holder.job)
@@ -145,7 +182,8 @@ fn Log.evict(edit self, holder: Holder) {
 
 // Frees a ring's oldest blocks, by moving what's still needed of them to the next ring.
 fn Log.forward_oldest(edit self, generation: Size) {
-  proved require @is_writing()
+  proved require @is_writing() and @has_no_surplus(generation)
+  claim if succeeds { gains_nothing(old @rings, @rings, generation) }
   claim if succeeds {
     after Device.write(_, _) returned _ { Device.sync returned :done }
   }
@@ -156,6 +194,19 @@ fn Log.forward_oldest(edit self, generation: Size) {
 
   end = @rings[generation].head + @rings[generation].size.ceil_div(batches_per_ring)
   var spans = @survivors(generation, end).map(extent => extent.span)
+  spec start = @rings
+  spec leaving = @rings[generation].extents_before(end)
+  prove @has_no_surplus(generation)
+  prove every job: JobId {
+    ring.bytes_of(leaving, job) <= ring.bytes_of(start[generation].extents, job)
+  }
+
+  prove every job: JobId {
+    footprint(start, generation + 1, job) + ring.bytes_of(leaving, job)
+      <= footprint(start, generation, job)
+  }
+
+  prove every job: JobId { ring.bytes_in(spans, job) <= ring.bytes_of(leaving, job) }
   if not spans.is_empty() {
     // Jobs that were interleaved are pulled apart here, so that each needs just one header.
     spans.sort_by(span => span.job.serial)
@@ -167,6 +218,7 @@ fn Log.forward_oldest(edit self, generation: Size) {
     }
 
     prove every run in runs { @jobs.is_open(run.job) }
+    prove every job: JobId { ring.bytes_in(runs, job) <= ring.bytes_of(leaving, job) }
     spec settled = @jobs
     for index, span in runs {
       invariant @follows(old self) and @leaves_younger_rings(old self, generation + 1)
@@ -177,12 +229,28 @@ fn Log.forward_oldest(edit self, generation: Size) {
         }
       }
 
+      invariant every job: JobId {
+        footprint(@rings, generation + 1, job) + ring.bytes_in(runs[index..], job)
+          <= footprint(start, generation + 1, job) + ring.bytes_of(leaving, job)
+      }
+
+      prove every job: JobId {
+        ring.bytes_in(runs[index..], job)
+          == span.bytes_of(job) + ring.bytes_in(runs[index + 1..], job)
+      }
+
+      prove every job: JobId {
+        footprint(@rings, generation + 1, job) + span.bytes_of(job)
+          <= footprint(start, generation, job)
+      }
+
       @put(generation + 1, span)
     }
 
     spec filled = @rings
     @rings[generation + 1].flush(@mark)
     proof one_ring_loses_nothing(filled, @rings, generation + 1, @jobs)
+    proof one_ring_changes_footprints(filled, @rings, generation + 1, generation + 1)
     prove every byte: Byte {
       if @jobs.has(byte.job) and ring.covers(runs, byte) { is_kept(@rings, generation + 1, byte) }
     }
@@ -190,14 +258,21 @@ fn Log.forward_oldest(edit self, generation: Size) {
 
   spec before = @rings
   @rings[generation].release(end, proof_only(@jobs), proof_only(@rings[generation + 1..]))
+  proof one_ring_changes_footprints(before, @rings, generation, generation)
   proof one_ring_loses_nothing(before, @rings, generation, @jobs)
 }
 
 // The last ring has nowhere to forward to, so it copies what's needed to its own tail.
 fn compact(edit last: Ring, open_jobs: Jobs, mark: Mark) {
   // Enough jobs have been evicted.
-  proved require is_worth_compacting(last, open_jobs)
+  proved require is_worth_compacting(last, open_jobs) and not last.is_filling()
   claim if succeeds { not last.is_filling() }
+  claim if succeeds {
+    every job: JobId {
+      ring.bytes_of(last.extents, job) <= ring.bytes_of(old last.extents, job)
+    }
+  }
+
   claim before Ring.release(_, _, _, _) {
     after Device.write(_, _) returned _ { Device.sync returned :done }
   }
@@ -212,6 +287,9 @@ fn compact(edit last: Ring, open_jobs: Jobs, mark: Mark) {
   extents = copy last.extents_before(end)
   for index, extent in extents {
     invariant has_copied(last, old last, extents[..index], open_jobs)
+    invariant every job: JobId {
+      last.bytes_from(end, job) <= ring.bytes_of(extents[..index], job)
+    }
 
     if not open_jobs.has(extent.span.job) { continue }
     var rest = copy extent.span
@@ -220,6 +298,10 @@ fn compact(edit last: Ring, open_jobs: Jobs, mark: Mark) {
       invariant rest.job == extent.span.job and rest.end == extent.span.end
       invariant every byte: Byte {
         if extent.span.has(byte) and byte.at < rest.start { last.holds_from(end, byte) }
+      }
+
+      invariant every job: JobId {
+        last.bytes_from(end, job) + rest.bytes_of(job) <= ring.bytes_of(extents[..index + 1], job)
       }
 
       // The copies are made in order and packed tightly, so they never take more blocks than the
@@ -243,6 +325,7 @@ fn compact(edit last: Ring, open_jobs: Jobs, mark: Mark) {
 // jobs there are settled first, so all of it belongs to open jobs.
 fn Log.survivors(edit self, generation: Size, end: Int) -> List<Extent> {
   proved require @is_writing()
+  claim if succeeds { gains_nothing(old @rings, @rings, generation) }
   claim if succeeds {
     result == @rings[generation].extents_before(end).filter(extent => @jobs.has(extent.span.job))
   }
@@ -266,5 +349,6 @@ fn Log.survivors(edit self, generation: Size, end: Int) -> List<Extent> {
   has_committed =
     @rings[generation].extents_before(end).any(extent => @jobs.is_committed(extent.span.job))
   if has_committed { @settle() }
+  proof one_ring_changes_footprints(old @rings, @rings, 0, generation)
   @rings[generation].extents_before(end).filter(extent => @jobs.has(extent.span.job))
 }

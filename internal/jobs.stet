@@ -20,10 +20,17 @@ const largest_kept_stream = 512
 pub type Jobs { slots: List<Slot> = [], vacant: List<Size> = [], started: Int = 0 }
   claim @vacant.all_distinct(index => index)
   claim every index in @vacant { @slots.get(index) == Slot {} }
+  claim every slot in @slots {
+    if slot.serial is some(serial) { serial <= @started }
+  }
+
+pub spec fn Jobs.has_begun(self, job: JobId) -> Bool { job.serial <= @started }
 
 // Whether jobs have only left, and those that are still here haven't changed.
 pub spec fn Jobs.is_part_of(self, before: Jobs) -> Bool {
-  every job: JobId { not @has(job) or @get(job) == before.get(job) }
+  every job: JobId {
+    @has_begun(job) == before.has_begun(job) and (not @has(job) or @get(job) == before.get(job))
+  }
 }
 
 pub fn Jobs.new() -> Jobs { Jobs {} }

@@ -19,6 +19,7 @@ fn Span.continues(self, before: Span) -> Bool { @job == before.job and @start ==
 // Joins each span to the one before it, if it continues that one.
 pub fn joined(spans: [Span]) -> List<Span> {
   claim every byte: Byte { covers(result, byte) == covers(spans, byte) }
+  claim every job: JobId { bytes_in(result, job) == bytes_in(spans, job) }
   claim every run in result {
     any span in spans { span.job == run.job }
   }
@@ -80,7 +81,10 @@ pub type Ring {
   claim every method except [release] { @extends(old self) }
   claim every method except [flush] { @synced == old @synced }
   claim every method {
-    @first_block == old @first_block and @size == old @size and @reserve == old @reserve
+    @first_block == old @first_block
+      and @size == old @size
+      and @reserve == old @reserve
+      and @block_size == old @block_size
   }
 
 pub fn Ring.new(first_block: Size, size: Size, block_size: BlockSize, reserve: Size = 0) -> Ring {
@@ -133,6 +137,18 @@ pub inline fn Ring.add(edit self, span: Span, table: Jobs) -> Size {
 
   // The index gains just what the block was given, which is the right part of the job.
   claim result <= span.end - span.start and @tail == old @tail
+  claim every job: JobId {
+    every position in 0..=@tail {
+      @bytes_from(position, job)
+        == (old self).bytes_from(position, job) + if job == span.job { result } else { 0 }
+    }
+  }
+
+  claim every job: JobId {
+    bytes_of(@extents, job)
+      == bytes_of(old @extents, job) + if job == span.job { result } else { 0 }
+  }
+
   claim every byte: Byte {
     if span.has(byte) and byte.at < span.start + result { @holds_from(@tail, byte) }
   }
@@ -246,6 +262,14 @@ pub fn Ring.release(
 
   claim @tail == old @tail and @is_filling() == old @is_filling()
   claim @extents == (old @extents)[(old self).extents_before(position).size..]
+  claim every job: JobId {
+    every later in position..=@tail { @bytes_from(later, job) == (old self).bytes_from(later, job) }
+  }
+
+  claim every job: JobId {
+    bytes_of(@extents, job)
+      == bytes_of(old @extents, job) - bytes_of((old self).extents_before(position), job)
+  }
 
   @extents.remove_range(0, @extents_before(position).size)
   @head = position

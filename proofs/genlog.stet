@@ -91,6 +91,29 @@ spec fn Log.numbers_commits(self) -> Bool {
   }
 }
 
+// How many bytes of a job are in this ring and the older ones, counting each copy.
+spec fn footprint(rings: [Ring], generation: Int, job: JobId) -> Int {
+  decreases rings.size - generation
+  claim result >= 0
+
+  each = rings.get(generation) else return 0
+  ring.bytes_of(each.extents, job) + footprint(rings, generation + 1, job)
+}
+
+// Whether no job takes up more of this ring and the older ones than it has logged.
+spec fn Log.has_no_surplus(self, generation: Int) -> Bool {
+  every job: JobId {
+    has_ended = @jobs.has_begun(job) and not @jobs.has(job)
+    has_ended or footprint(@rings, generation, job) <= logged_by(@jobs, job).size
+  }
+}
+
+spec fn gains_nothing(before: [Ring], now: [Ring], generation: Int) -> Bool {
+  every job: JobId {
+    footprint(now, generation, job) <= footprint(before, generation, job)
+  }
+}
+
 // What the methods that write need, and keep true.
 spec fn Log.is_writing(self) -> Bool {
   @is_stopped and @tracks_commits() and @numbers_commits() and fills_no_reserve(@rings)
@@ -102,6 +125,7 @@ spec fn Log.is_at_rest(self) -> Bool {
   @tracks_commits()
     and @numbers_commits()
     and fills_no_reserve(@rings)
+    and @has_no_surplus(0)
     and (every byte: Byte { not is_needed(@jobs, byte) or has_reached(@rings, 0, byte) })
     and every job: JobId {
       not @jobs.is_open(job) or stream.is_unfinished(logged_by(@jobs, job))
@@ -176,6 +200,37 @@ proof fn one_ring_loses_nothing(before: [Ring], now: [Ring], changed: Int, table
   claim loses_nothing(before, now, table)
 }
 
+proof fn empty_rings_have_no_footprint(rings: [Ring], generation: Int) {
+  require every each in rings { each.extents.is_empty() }
+  decreases rings.size - generation
+  claim every job: JobId { footprint(rings, generation, job) == 0 }
+
+  if generation < rings.size { empty_rings_have_no_footprint(rings, generation + 1) }
+}
+
+// With -1 for `changed`, no ring's extents have changed.
+proof fn one_ring_changes_footprints(before: [Ring], now: [Ring], changed: Int, generation: Int) {
+  require now.size == before.size and changed < now.size and generation >= 0
+  require every other in generation..now.size {
+    other == changed or now[other].extents == before[other].extents
+  }
+
+  decreases now.size - generation
+  claim every job: JobId {
+    footprint(now, generation, job)
+      == footprint(before, generation, job)
+        + if generation <= changed {
+          ring.bytes_of(now[changed].extents, job) - ring.bytes_of(before[changed].extents, job)
+        } else {
+          0
+        }
+  }
+
+  if generation < now.size {
+    one_ring_changes_footprints(before, now, changed, generation + 1)
+  }
+}
+
 spec fn needed_in(extents: [Extent], table: Jobs) -> [Extent] {
   extents.filter(extent => table.has(extent.span.job))
 }
@@ -197,6 +252,49 @@ spec fn Log.has_to_evict(self, holder: Holder) -> Bool {
         and not rival.is_committed
         and holder.goes_before(Holder { job: extent.span.job, bytes: rival.stream.size })
     }
+}
+
+// Whether a list has every open job.
+spec fn lists_open_jobs(listed: [JobId], table: Jobs) -> Bool {
+  every job: JobId { not table.is_open(job) or listed.has(job) }
+}
+
+// The total of what these jobs' evictions would report.
+spec fn held_by(listed: [JobId], table: Jobs) -> Int {
+  listed.sum(job => logged_by(table, job).size)
+}
+
+// Whether these jobs hold so little that the log promises to evict none.
+spec fn Log.owes_room_to(self, listed: [JobId]) -> Bool {
+  held = held_by(listed, @jobs)
+  @rings.last() is some(last)
+    and (held <= last.sure_room(listed.size)
+      or (last.block_size == 4096
+        and last.size >= 16
+        and listed.size <= 8
+        and 3 * held <= 2 * 4096 * last.size))
+}
+
+proof fn Log.has_the_room_it_owes(self, listed: [JobId]) {
+  require @rings.size > 0 and @has_no_surplus(@rings.size - 1)
+
+  spec last = @rings[@rings.size - 1]
+
+  require not last.is_filling()
+  require every extent in needed_in(last.extents, @jobs) { @jobs.is_open(extent.span.job) }
+
+  claim if lists_open_jobs(listed, @jobs) and @owes_room_to(listed) {
+    last.has_room_for(needed_in(last.extents, @jobs))
+  }
+
+  if lists_open_jobs(listed, @jobs) {
+    open = listed.filter(job => @jobs.has(job))
+    last.has_sure_room(job => @jobs.has(job), open)
+    sum_le(open, job => ring.bytes_of(last.extents, job), job => logged_by(@jobs, job).size)
+    prove held_by(open, @jobs) <= held_by(listed, @jobs)
+    prove last.sure_room(listed.size) <= last.sure_room(open.size)
+    prove if listed.size <= 8 { last.sure_room(8) <= last.sure_room(listed.size) }
+  }
 }
 
 proof fn evictions_leave_the_spared(extents: [Extent], before: Jobs, now: Jobs, victims: [Holder]) {

@@ -112,7 +112,7 @@ test "jobs that took turns are recovered whole or not at all, whenever the disk 
 
 data OpenJob { job: Job, bytes: Int = 0 }
 
-// Up to eight open jobs, which never hold more than a limit.
+// Open jobs, which never hold more than a limit.
 data Crew { log: Log, limit: Int, open: List<OpenJob> = [] }
 
 // A job also holds its commit while that's written, and no version here needs a larger one.
@@ -139,11 +139,11 @@ fn Crew.end(edit self, index: Size, edit rng: Rng) {
 }
 
 // Long jobs take turns until they reach the limit, and then one of them gives way to a new one.
-fn take_turns(seed: Int, last: u32, limit: Int) {
+fn take_turns(seed: Int, last: u32, most_open: Int, limit: Int) {
   var rng = random.new(seed)
   sizes: RingSizes = List.filled_by(rng.below(3), _ => u32(1 + rng.below(8))) + [last]
   var crew = Crew { log: Log.open(sizes), limit }, turn = 0
-  long_jobs = 1 + rng.below(8)
+  long_jobs = 1 + rng.below(most_open)
   size_limit = 2 << (3 * rng.below(5))
   is_in_order = rng.below(2) == 0
   turns_per_short_job = 4 << rng.below(12)
@@ -151,7 +151,7 @@ fn take_turns(seed: Int, last: u32, limit: Int) {
     while crew.open.size < long_jobs { crew.begin() }
     while crew.append(turn, rng.below(size_limit)) {
       turn = if is_in_order { (turn + 1) % long_jobs } else { rng.below(long_jobs) }
-      if long_jobs < 8 and rng.below(turns_per_short_job) == 0 {
+      if long_jobs < most_open and rng.below(turns_per_short_job) == 0 {
         crew.begin()
         _ = crew.append(long_jobs, rng.below(200))
         crew.end(long_jobs, edit rng)
@@ -168,5 +168,15 @@ fn take_turns(seed: Int, last: u32, limit: Int) {
 test "no job is evicted while up to eight hold two thirds of the last ring" (seed: Int, extra: u8) {
   set_time_limit(120s)
   last = 16 + u32(extra) % 20
-  take_turns(seed, last, 2 * Int(last) * block_size / 3)
+  take_turns(seed, last, 8, 2 * Int(last) * block_size / 3)
+}
+
+test "no job is evicted within README.md's figure for other sizes" (seed: Int, extra: [u8; 3]) {
+  set_time_limit(120s)
+  (blocks, jobs) = (3 + Int(extra[0]) % 40, 1 + Int(extra[1]) % 20)
+
+  // These blocks are large enough that the figure leaves room for a change.
+  size = 128 + 60 * jobs + Int(extra[2])
+  limit = (blocks - 2 * blocks.ceil_div(16)) * (size - 60) - 20 * jobs * blocks
+  with Device = SimulatedDisk(size, 100) { take_turns(seed, u32(blocks), jobs, limit) }
 }

@@ -61,10 +61,21 @@ pub spec fn Span.bytes_of(self, job: JobId) -> Int {
   if @job == job { @end - @start } else { 0 }
 }
 
+pub spec fn bytes_in(spans: [Span], job: JobId) -> Int {
+  claim result >= 0
+
+  spans.sum(span => span.bytes_of(job))
+}
+
 pub spec fn bytes_of(extents: [Extent], job: JobId) -> Int {
   claim result >= 0
 
   extents.sum(extent => extent.span.bytes_of(job))
+}
+
+// How many bytes of a job are in the blocks at or after a position.
+pub spec fn Ring.bytes_from(self, position: Int, job: JobId) -> Int {
+  @extents.sum(extent => if extent.position >= position { extent.span.bytes_of(job) } else { 0 })
 }
 
 // How many bytes this many jobs can always keep in a last ring. README.md gives this figure.
