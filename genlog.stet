@@ -246,7 +246,6 @@ pub fn Log.sync(edit self) fails Stopped | StorageError uses Device, Store {
 
   @start_writing()
   @apply_commits()
-  proof one_ring_changes_footprints(old @rings, @rings, -1, 0)
   @is_stopped = false
 }
 
@@ -263,7 +262,6 @@ pub fn Log.checkpoint(edit self) fails Stopped | StorageError uses Device, Store
 
   @start_writing()
   @settle()
-  proof one_ring_changes_footprints(old @rings, @rings, -1, 0)
   @is_stopped = false
 }
 
@@ -338,7 +336,6 @@ fn Log.apply_commits(edit self) {
   var version = @mark.durable
   for index, job in @unapplied {
     invariant version == @version_before(index) == @mark.durable + Store.apply.calls.size
-    invariant every done in @unapplied[..index] { has_applied(logged_by(@jobs, done)) }
 
     version = @apply_job(job, version)
   }

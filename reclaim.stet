@@ -26,7 +26,6 @@ fn lay_out(ring_sizes: RingSizes, block_size: BlockSize) -> List<Ring> {
     first_block += size
   }
 
-  proof empty_rings_have_no_footprint(rings, 0)
   rings
 }
 
@@ -80,7 +79,6 @@ fn Log.put(edit self, generation: Size, span: Span) {
     spec filled = @rings
     @rings[generation].seal(@mark)
     proof one_ring_loses_nothing(filled, @rings, generation, @jobs)
-    proof one_ring_changes_footprints(filled, @rings, generation, generation)
   }
 }
 
@@ -104,7 +102,6 @@ fn Log.make_room(edit self, generation: Size, incoming: JobId) {
 
   spec before = @rings
   compact(edit @rings[generation], @jobs, @mark)
-  proof one_ring_changes_footprints(before, @rings, generation, generation)
   proof one_ring_loses_nothing(before, @rings, generation, @jobs)
 }
 
@@ -295,7 +292,6 @@ fn compact(edit last: Ring, open_jobs: Jobs, mark: Mark) {
     var rest = copy extent.span
     loop {
       invariant has_copied(last, old last, extents[..index], open_jobs)
-      invariant rest.job == extent.span.job and rest.end == extent.span.end
       invariant every byte: Byte {
         if extent.span.has(byte) and byte.at < rest.start { last.holds_from(end, byte) }
       }

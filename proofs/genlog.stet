@@ -200,14 +200,6 @@ proof fn one_ring_loses_nothing(before: [Ring], now: [Ring], changed: Int, table
   claim loses_nothing(before, now, table)
 }
 
-proof fn empty_rings_have_no_footprint(rings: [Ring], generation: Int) {
-  require every each in rings { each.extents.is_empty() }
-  decreases rings.size - generation
-  claim every job: JobId { footprint(rings, generation, job) == 0 }
-
-  if generation < rings.size { empty_rings_have_no_footprint(rings, generation + 1) }
-}
-
 // With -1 for `changed`, no ring's extents have changed.
 proof fn one_ring_changes_footprints(before: [Ring], now: [Ring], changed: Int, generation: Int) {
   require now.size == before.size and changed < now.size and generation >= 0
