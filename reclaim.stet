@@ -191,6 +191,8 @@ fn Log.forward_oldest(edit self, generation: Size) {
 
   end = @rings[generation].head + @rings[generation].size.ceil_div(batches_per_ring)
   var spans = @survivors(generation, end).map(extent => extent.span)
+
+  // The older rings gain no more of a job than this one is about to release.
   spec start = @rings
   spec leaving = @rings[generation].extents_before(end)
   prove @has_no_surplus(generation)

@@ -59,7 +59,7 @@ pub type Ring {
   latest: List<Size> = [],
 } where size > 0 and 0 <= head <= tail and tail - head <= size
   claim @synced <= @tail
-  claim @reserve <= @size.ceil_div(16)
+  claim @reserve <= @size.ceil_div(16)  // `sure_room` counts on this.
   claim every extent in @extents {
     @head <= extent.position
       and (extent.position < @tail or (extent.position == @tail and @is_filling()))
