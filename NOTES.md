@@ -1,32 +1,42 @@
 # Notes
 
 ## Open questions
-None.
+1. A refused `open` has to give the ring sizes, so a save has to store them, and there may be any number of rings. Most of an anchor block is set aside for that, and what doesn't fit goes in each job's first save. With more than about 40 rings on blocks of 128 bytes, or 2,700 on blocks of 4096, that save then adds more than the ticket's 32 bytes. Is that better than refusing it? I took it to be.
 
 ## Rules that must always hold
 1. A job whose commit was acknowledged is never lost, whenever the power fails.
 2. A needed record is never overwritten before its forwarded copy is durable.
 3. Each committed change is applied once, in the right order for its record, even if recovery itself is interrupted.
-4. A job is applied whole or not at all, and nothing of an open or aborted job is ever applied.
+4. A job is applied whole or not at all. Nothing of an open or aborted job is ever applied, and nor is anything that a crash dropped.
 5. A long job never blocks short ones, and the log never grows past the blocks that it was given.
 6. A job is aborted only when the last ring is full of open jobs' records. Then it's the one holding the most space, and it's named.
-7. With blocks of 4096 bytes, a last ring of 16 blocks or more, and no more than eight jobs open at a time, no job is evicted while the open jobs hold at most two thirds of the last ring's bytes, however they take turns. What a job holds is the count that its eviction would report.
+7. With blocks of 4096 bytes, a last ring of 16 blocks or more, and no more than eight jobs open at a time, no job is evicted while the open jobs hold at most two thirds of the last ring's bytes, however they take turns. What a job holds is the count that its eviction would report. Saved and resumed jobs are open jobs.
+8. Once a save has returned, no crash loses it, unless its job is aborted or evicted. The job is either resumed or applied, and never both.
+9. A job is only ever resumed exactly as it was at its latest save, or at one that the crash interrupted.
+10. A job that has ended for good never comes back, whatever old copies of it remain on the disk. An end is for good once a later sync, synced commit, save or checkpoint has returned.
+11. Opening evicts nothing. Ended jobs, dropped changes and repeated openings leave no lasting cost.
+12. A log in which no job saves makes no more writes or syncs than it did before jobs could save.
 
 ## Other rules
 - The last ring is full when compacting it wouldn't leave two sixteenths of its blocks free, each rounded up. All that a block holds of one job is copied as one piece. Committed jobs are settled first. Jobs are then evicted, largest first, until it would, or until the job that needed the room is itself evicted.
 - A job's space is counted over all the rings, and only a job that's in the last ring, or entering it, can be evicted.
-- Of two jobs that hold the same space, the one that began earlier is evicted.
+- Of two jobs that hold the same space, the one that began earlier is evicted. A resumed job began before any new one.
 - A record's order is the order of commits, and within a job the order of its changes. The log takes no locks, so two open jobs may change the same record.
 - A committed record is needed until the store has synced it. A later change never replaces an earlier one, since a change may be a delta.
-- A change that's larger than all the rings together is refused, and its job stays open.
+- A change that's larger than all the rings together is refused, and its job stays open. So is a note that's larger, and a job's first save counts its name with the note.
+- A job that saves again never counts against the limit on saved jobs, and nor does one that has ended.
+- Once a saved job has ended, the log checkpoints at the next sync or save, or when it next makes room.
+- A saved job with no changes has no version to order its commit by, so that commit is always synced, with those before it.
 - A commit whose versions would pass the largest Int is refused, and its job stays open.
 - If a crash undoes an unsynced commit, it undoes every later one too.
-- Jobs that are open at a crash are gone after it.
+- Jobs that are open at a crash are gone after it, unless they have saved.
+- The list of resumed jobs is as it was when the log was opened, even after they end.
 - After the disk or the store fails, the log refuses to write until it's opened again.
-- The rings may be resized each time that the log is opened, but the block size may not.
-- `open` changes nothing if it refuses: for a disk that holds something else, a store that has lost synced changes, or a log that lacks a change known to have been durable. To carry on from the store as it is, give it a blank disk.
+- The rings may be resized whenever the log is opened with no job to resume, but the block size may not. Rings that don't fit on the disk are refused for that first.
+- `open` changes nothing if it refuses: for a disk that holds something else, a store that has lost synced changes, a log that lacks a change known to have been durable, or other rings than its saved jobs need. To carry on from the store as it is, give it a blank disk.
 - Another log's valid block is believed, so a disk has to be zeroed before it's reused.
 - A disk with other data in just its first block counts as blank, and that block is overwritten.
-- The log relies on synced blocks staying as they were written. If one decays, a crash just after its job's commit can lose that job unreported.
+- The log relies on synced blocks staying as they were written. If one decays, a crash just after its job's commit can lose that job unreported, and a saved job that's lost is just left off the list.
 - Damage to a job in the very last sync looks like a crash during that sync, and is only reported if the store has some of its changes.
 - A disk in the older "GEN1" format is recovered, and written as "GEN2" from then on. Code that only knows "GEN1" takes those blocks to be torn, so to go back to it, checkpoint first and give it a blank disk.
+- Code from before jobs could save drops saved jobs, and can't recover their commits. To go back to it, end them and checkpoint first.
