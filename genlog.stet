@@ -373,6 +373,7 @@ fn Log.apply_job(self, job: JobId, previous: Version) -> Version {
       and stream.changes_in(_rest.rest) == changes[done..]
     invariant every index, each in changes[..done] { has_given(each, previous + 1 + index) }
 
+    if entry is :save(_) { continue }
     :change(key, change) = entry else break
     version += 1
     calls.apply(key, change, version)

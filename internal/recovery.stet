@@ -319,6 +319,7 @@ fn replay(job: CommittedJob) -> Size {
     invariant every Store.apply(_, _, earlier) returned _ { earlier <= version }
     invariant applied == Store.apply.calls.size
 
+    if entry is :save(_) { continue }
     :change(key, change) = entry else break
     version += 1
     if calls.version(key) < version {

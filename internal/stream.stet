@@ -1,6 +1,8 @@
-// Each job is logged as one stream of bytes: its changes, and then its commit. Numbers are LEB128.
+// Each job is logged as one stream of bytes: its changes and saves, and then its commit. Numbers
+// are LEB128.
 //
 //     change   key's size + 1, key, body's size, body
+//     save     the largest Int, body's size, body
 //     commit   0, the version of the job's first change
 //
 // The commit comes last, so a stream that can be read as far as its commit is a whole job.
@@ -14,7 +16,10 @@ import ../storage { Version }
 
 const commit_tag = 0
 
-pub type Entry = change([u8], [u8]) | commit(Version)
+// Every smaller number already had a meaning, but no key is this long.
+const save_tag = Int.max_value()
+
+pub type Entry = change([u8], [u8]) | save([u8]) | commit(Version)
 
 pub spec data Change { key: [u8], body: [u8] }
 
@@ -30,6 +35,18 @@ pub fn put_change(edit stream: List<u8>, key: [u8], body: [u8]) {
 
   leb128.put(edit stream, u64(key.size + 1))
   stream.extend(key)
+  leb128.put(edit stream, u64(body.size))
+  stream.extend(body)
+}
+
+pub spec fn save_bytes(body: [u8]) -> [u8] {
+  leb128.encoding(save_tag) + leb128.encoding(body.size) + body
+}
+
+pub fn put_save(edit stream: List<u8>, body: [u8]) {
+  claim stream == old stream + save_bytes(body)
+
+  leb128.put(edit stream, u64(save_tag))
   leb128.put(edit stream, u64(body.size))
   stream.extend(body)
 }
@@ -57,12 +74,14 @@ pub Reader is Iterator {
         and key == change.key
         and body == change.body
         and @rest == rest
+      :save(saved, rest) => result is some(:save(body)) and body == saved and @rest == rest
       :commit(first) => result is some(:commit(version)) and version == first
       :cut_short => result is none
     }
 
     tag = try @number()
     if tag == commit_tag { return :commit(try @number()) }
+    if tag == save_tag { return :save(try @bytes(try @number())) }
     key = try @bytes(tag - 1)
     size = try @number()
     :change(key, try @bytes(size))
@@ -82,7 +101,7 @@ fn Reader.bytes(edit self, size: Int) -> [u8]? {
   bytes
 }
 
-// Counts the changes that a stream starts with.
+// Counts the changes that a stream has before any commit.
 pub fn count_changes(stream: [u8]) -> Size {
   claim result == changes_in(stream).size
 
@@ -90,8 +109,11 @@ pub fn count_changes(stream: [u8]) -> Size {
   for entry in entries(stream) {
     invariant count + changes_in(_rest.rest).size == changes_in(stream).size
 
-    if entry is :commit(_) { break }
-    count += 1
+    match entry {
+      :change(_, _) => count += 1
+      :save(_) => {}
+      :commit(_) => break
+    }
   }
 
   count
@@ -115,6 +137,7 @@ pub fn find_commit(stream: [u8]) -> Commit? {
 
     match entry {
       :change(_, _) => count += 1
+      :save(_) => {}
       :commit(first) => return Commit { first, count }
     }
   }

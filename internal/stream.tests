@@ -22,3 +22,18 @@ test "a job that's cut short has no commit" (changes: Changes, first: Version) {
   stream = committed(changes, first)
   for size in 0..stream.size { expect find_commit(stream[..size]) is none }
 }
+
+test "saves read back in their places, and aren't changes" (bodies: List<List<u8>>) {
+  var stream = List<u8>()
+  for body in bodies {
+    put_save(edit stream, body)
+    put_change(edit stream, "k", body)
+  }
+
+  for size in 0..=stream.size { expect find_commit(stream[..size]) is none }
+  put_commit(edit stream, 7)
+  expect entries(stream).list()
+    == bodies.flat_map(body => [Entry.save(body), :change("k", body)]) + [:commit(7)]
+  expect count_changes(stream) == bodies.size
+  expect find_commit(stream) == Commit { first: 7, count: bodies.size }
+}

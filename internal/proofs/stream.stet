@@ -4,7 +4,7 @@ part of stream
 
 // A number or a change, and the bytes that follow it.
 spec data Number { value: Int, rest: [u8] }
-spec type Step = change(Change, [u8]) | commit(Int) | cut_short
+spec type Step = change(Change, [u8]) | save([u8], [u8]) | commit(Int) | cut_short
 
 spec fn first_number(bytes: [u8]) -> Number? {
   (size, value) = (leb128.end(bytes, 0), leb128.first(bytes))
@@ -16,12 +16,18 @@ spec fn first_number(bytes: [u8]) -> Number? {
 }
 
 spec fn first_entry(bytes: [u8]) -> Step {
-  claim if result is :change(_, rest) { rest.size < bytes.size }
+  claim if result is :change(_, rest) | :save(_, rest) { rest.size < bytes.size }
 
   tag = first_number(bytes) else return :cut_short
   if tag.value == commit_tag {
     first = first_number(tag.rest) else return :cut_short
     return :commit(first.value)
+  }
+
+  if tag.value == save_tag {
+    saved = first_number(tag.rest) else return :cut_short
+    if saved.value > saved.rest.size { return :cut_short }
+    return :save(saved.rest[..saved.value], saved.rest[saved.value..])
   }
 
   if tag.value - 1 > tag.rest.size { return :cut_short }
@@ -33,13 +39,16 @@ spec fn first_entry(bytes: [u8]) -> Step {
   )
 }
 
-// The changes that a stream starts with.
+// The changes that a stream has before any commit.
 pub spec fn changes_in(bytes: [u8]) -> [Change] {
   decreases bytes.size
   claim result.size <= bytes.size
 
-  :change(change, rest) = first_entry(bytes) else return []
-  [change] + changes_in(rest)
+  match first_entry(bytes) {
+    :change(change, rest) => [change] + changes_in(rest)
+    :save(_, rest) => changes_in(rest)
+    :commit(_) | :cut_short => []
+  }
 }
 
 // The version in the commit that follows those changes, if there is one.
@@ -47,17 +56,18 @@ pub spec fn commit_in(bytes: [u8]) -> Int? {
   decreases bytes.size
 
   match first_entry(bytes) {
-    :change(_, rest) => commit_in(rest)
+    :change(_, rest) | :save(_, rest) => commit_in(rest)
     :commit(first) => first
     :cut_short => none
   }
 }
 
-// Whether a stream is only whole changes, as an open job's is.
+// Whether a stream is only whole changes and saves, as an open job's is.
 pub spec fn is_unfinished(bytes: [u8]) -> Bool {
   decreases bytes.size
 
-  bytes.is_empty() or (first_entry(bytes) is :change(_, rest) and is_unfinished(rest))
+  bytes.is_empty()
+    or (first_entry(bytes) is :change(_, rest) | :save(_, rest) and is_unfinished(rest))
 }
 
 // A change that's put in an open job's stream reads back after the others.
@@ -72,7 +82,18 @@ pub proof fn change_follows(bytes: [u8], change: Change) {
   reading_goes_on(bytes, change_bytes(change))
 }
 
-// So does a commit.
+// A save leaves the changes as they were.
+pub proof fn save_follows(bytes: [u8], body: [u8]) {
+  require is_unfinished(bytes) and body.size <= Size.max_items()
+
+  spec longer = bytes + save_bytes(body)
+  claim is_unfinished(longer) and changes_in(longer) == changes_in(bytes)
+
+  save_reads_back(body, [])
+  reading_goes_on(bytes, save_bytes(body))
+}
+
+// A commit reads back after the changes too.
 pub proof fn commit_follows(bytes: [u8], first: Version) {
   require is_unfinished(bytes)
 
@@ -90,12 +111,17 @@ proof fn reading_goes_on(start: [u8], more: [u8]) {
     and is_unfinished(start + more) == is_unfinished(more)
 
   entry_ignores_what_follows(start, more)
-  if first_entry(start) is :change(_, rest) { reading_goes_on(rest, more) }
+  if first_entry(start) is :change(_, rest) | :save(_, rest) { reading_goes_on(rest, more) }
 }
 
 proof fn change_reads_back(change: Change, rest: [u8]) {
   require change.key.size <= Size.max_items() and change.body.size <= Size.max_items()
   claim first_entry(change_bytes(change) + rest) == :change(change, rest)
+}
+
+proof fn save_reads_back(body: [u8], rest: [u8]) {
+  require body.size <= Size.max_items()
+  claim first_entry(save_bytes(body) + rest) == :save(body, rest)
 }
 
 // If the start of a stream has a commit, it has all of the job. So no job is found in part.
@@ -106,12 +132,13 @@ pub proof fn a_commit_ends_the_job(start: [u8], more: [u8]) {
     and changes_in(start + more) == changes_in(start)
 
   entry_ignores_what_follows(start, more)
-  if first_entry(start) is :change(_, rest) { a_commit_ends_the_job(rest, more) }
+  if first_entry(start) is :change(_, rest) | :save(_, rest) { a_commit_ends_the_job(rest, more) }
 }
 
 proof fn entry_ignores_what_follows(start: [u8], more: [u8]) {
   claim match first_entry(start) {
     :change(change, rest) => first_entry(start + more) == :change(change, rest + more)
+    :save(body, rest) => first_entry(start + more) == :save(body, rest + more)
     :commit(first) => first_entry(start + more) == :commit(first)
     :cut_short => true
   }
