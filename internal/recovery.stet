@@ -3,7 +3,7 @@
 part proofs/recovery
 
 import ../storage { Device, Store, Version }
-import ./anchors { Anchors }
+import ./anchors { Anchor, Anchors }
 import ./block { Block, Mark, Piece }
 import ./calls
 import ./stream { Change, Commit }
@@ -34,7 +34,7 @@ pub data Recovered { anchors: Anchors, mark: Mark, applied: Size }
 // What recovery keeps of a disk, which may be far larger than the log.
 data Contents {
   log_blocks: List<List<u8>> = [],
-  anchor_marks: [Mark?; anchors.count] = [none; anchors.count],
+  anchors: [Anchor?; anchors.count] = [none; anchors.count],
   is_blank: Bool = true,
 }
 
@@ -112,7 +112,7 @@ pub fn recover() -> Recovered {
 
   calls.sync_store()
   Recovered {
-    anchors: Anchors(block_size, disk.anchor_marks),
+    anchors: Anchors(block_size, disk.anchors),
     mark: Mark { epoch: newest.epoch + 1, settled: last, durable: last },
     applied,
   }
@@ -143,7 +143,7 @@ fn read_disk(block_size: Size) -> Contents {
 
     // The first write to a new disk goes to block 0, and may have been torn.
     if index > 0 and bytes != blank { disk.is_blank = false }
-    if index < anchors.count { disk.anchor_marks[index] = block.decode(bytes)?.mark }
+    if index < anchors.count { disk.anchors[index] = anchors.decode(bytes) }
     if block.has_magic(bytes) { disk.log_blocks.push(bytes) }
   }
 
