@@ -11,6 +11,7 @@ import ./internal/anchors { Anchors }
 import ./internal/block { Mark }
 import ./internal/calls
 import ./internal/jobs { JobId, Jobs }
+import ./internal/layout
 import ./internal/recovery
 import ./internal/ring { Byte, Extent, Ring, Span }
 import ./internal/stream { Change }
@@ -25,9 +26,8 @@ claim never uses Jobs.remove except [Log.discard, Log.settle]
 
 pub type OpenError = recovery.OpenError
 
-// How many blocks each ring has, youngest first. The last ring needs one to hold records, one to
-// take new ones, and one to copy into when it's compacted.
-pub type RingSizes = List<u32> where it.all(size => size > 0) and (it.last() else 0) >= 3
+// How many blocks each ring has, youngest first. Each needs one, and the last needs three.
+pub type RingSizes = layout.RingSizes
 
 // Refers to a job. Use it only with the log that began it.
 pub type Job { epoch: Int, id: JobId }
