@@ -14,6 +14,7 @@ import ./internal/jobs { JobId, Jobs }
 import ./internal/layout
 import ./internal/recovery
 import ./internal/ring { Byte, Extent, Ring, Span }
+import ./internal/saves { Saves }
 import ./internal/stream { Change }
 import ./internal/victim { Holder }
 import ./storage { BlockSize, Device, StorageError, Store, Version }
@@ -47,10 +48,13 @@ pub type JobError =
   | evicted(Eviction)
   // It was committed, or its owner aborted it, or the log has been opened again.
   | not_open
-  // The key and the change are larger than the whole log. The job is still open, without them.
+  // The key and the change are larger than the whole log, or the note is, with the name if this is
+  // the first save. The job is still open, without them.
   | too_large
   // Its changes would need versions beyond the largest Int. The job is still open.
   | out_of_versions
+  // This many other open jobs have saved, which is the limit. The job is still open.
+  | too_many_saves(Size)
 
 pub JobError is Shown {
   fn text(self) -> Text {
@@ -59,6 +63,7 @@ pub JobError is Shown {
       :not_open => "the job isn't open"
       :too_large => "the change is larger than all of the log's rings together"
       :out_of_versions => "there aren't enough versions left to number the job's changes"
+      :too_many_saves(limit) => "no more than {limit} open jobs may have a save"
     }
   }
 }
@@ -78,6 +83,7 @@ pub unique type Log {
   anchors: Anchors,
   mark: Mark,
   jobs: Jobs = Jobs(),
+  saves: Saves,
   evicted: Map<Job, Eviction> = Map(),
 
   // The version of the last change that was committed, durably or not.
@@ -126,6 +132,7 @@ pub fn Log.open(ring_sizes: RingSizes) -> Log fails OpenError | StorageError use
     ring_bytes: (needed - anchors.count) * Device.block_size(),
     anchors: recovered.anchors,
     mark: recovered.mark,
+    saves: Saves(Device.block_size(), ring_sizes),
     committed: recovered.mark.durable,
     recovered_changes: recovered.applied,
   }
@@ -157,6 +164,32 @@ pub fn Log.append(edit self, job: Job, key: [u8], change: [u8])
   proof stream.change_follows(entry.stream, Change { key, body: change })
   stream.put_change(edit entry.stream, key, change)
   @put(0, Span { job: job.id, start, end: entry.stream.size })
+  @finish_writing(job)
+}
+
+// Makes a job's changes so far durable, with a note that tells its owner where to carry on. After a
+// crash, `open` resumes it from here. The job stays open, and earlier commits are synced.
+pub fn Log.save(edit self, job: Job, note: [u8]) fails JobError | Stopped | StorageError
+    uses Device, Store {
+  claim @is_stopped == (old @is_stopped or fails StorageError)
+  claim if old @is_stopped { fails Stopped and identical(self, old self) }
+  claim if succeeds { (old self).has_open(job) and @has_open(job) }
+  claim if succeeds { @changes_of(job.id) == (old self).changes_of(job.id) }
+  claim @is_stopped or @names_each_eviction(old self)
+
+  @check_open(job)
+  save = @saves.next(job.id, @mark.epoch, @jobs.entry(job.id).name, note)
+  if save.name.size + note.size > @ring_bytes { fail JobError.too_large }
+  if not @saves.has_room_for(job.id, @jobs) { fail JobError.too_many_saves(@saves.limit) }
+  body = save.encode()
+
+  @start_writing()
+  edit entry = @jobs.entry(job.id)
+  start = entry.stream.size
+  proof stream.save_follows(entry.stream, body)
+  stream.put_save(edit entry.stream, body)
+  @put(0, Span { job: job.id, start, end: entry.stream.size })
+  if @jobs.has(job.id) { @record_save(job.id) }
   @finish_writing(job)
 }
 
@@ -202,6 +235,15 @@ pub fn Log.commit_unsynced(edit self, job: Job) fails JobError | Stopped | Stora
   if change_count > Int.max_value() - @committed { fail JobError.out_of_versions }
 
   @start_writing()
+  if change_count == 0 {
+    // It has only saved. No version could show whether a crash undid its commit along with others,
+    // so it ends for good now, after them.
+    @discard(job.id)
+    @settle()
+    @is_stopped = false
+    return
+  }
+
   edit entry = @jobs.entry(job.id)
   first = @committed + 1
   proof stream.commit_follows(entry.stream, first)
@@ -211,8 +253,8 @@ pub fn Log.commit_unsynced(edit self, job: Job) fails JobError | Stopped | Stora
   @finish_writing(job)
 }
 
-// Gives up a job. That writes nothing, since recovery ignores a job with no commit. Call it
-// for an evicted job too, so that the log can forget it.
+// Gives up a job. That writes nothing, so a crash before the next sync may bring back one that has
+// saved. Call it for an evicted job too, so that the log can forget it.
 pub fn Log.abort(edit self, job: Job) fails JobError {
   // It frees this job's space, and no other's.
   claim succeeds == ((old self).has_open(job) or (old @evicted).has(job))
@@ -231,7 +273,7 @@ pub fn Log.evictions(self) -> List<Eviction> { @evicted.values() }
 
 pub fn Log.is_open(self, job: Job) -> Bool { job.epoch == @mark.epoch and @jobs.is_open(job.id) }
 
-// Makes every commit so far durable, and applies those jobs to the store.
+// Makes every commit, abort and eviction so far durable, and applies the commits to the store.
 pub fn Log.sync(edit self) fails Stopped | StorageError uses Device, Store {
   claim @is_stopped == (old @is_stopped or fails StorageError)
   claim if old @is_stopped { fails Stopped and identical(self, old self) }
@@ -245,7 +287,7 @@ pub fn Log.sync(edit self) fails Stopped | StorageError uses Device, Store {
   }
 
   @start_writing()
-  @apply_commits()
+  @sync_endings()
   @is_stopped = false
 }
 
@@ -283,6 +325,14 @@ fn Log.record_commit(edit self, job: JobId, change_count: Size) {
   @unapplied.push(job)
 }
 
+// Counts a job as saved, once all of its stream is in the rings.
+fn Log.record_save(edit self, job: JobId) {
+  @sync_endings()
+  @rings[0].flush(@mark)
+  @saves.record(job, @jobs.entry(job).stream)
+  @anchors.replace_roster(@saves.roster().encode(), @mark)
+}
+
 // Turns the records of a job that hasn't committed into garbage.
 fn Log.discard(edit self, job: JobId) {
   proved require not @jobs.is_committed(job)
@@ -308,6 +358,15 @@ fn Log.finish_writing(edit self, job: Job) {
 
   @is_stopped = false
   if not @jobs.has(job.id) { fail JobError.evicted(@evicted[job]) }
+}
+
+// Whether the roster on the disk lists a job that has ended. Until that's mended, a crash could
+// resume the job, so no block may be released.
+fn Log.has_stale_roster(self) -> Bool { @saves.has_ended_jobs(@jobs) }
+
+// Makes the end of every job so far durable.
+fn Log.sync_endings(edit self) {
+  if @has_stale_roster() { @settle() } else { @apply_commits() }
 }
 
 fn Log.apply_commits(edit self) {
@@ -382,7 +441,7 @@ fn Log.apply_job(self, job: JobId, previous: Version) -> Version {
   version
 }
 
-// Turns the records of every committed job into garbage.
+// Turns the records of every committed job into garbage, and takes ended jobs off the roster.
 fn Log.settle(edit self) {
   proved require @is_writing()
   claim if succeeds {
@@ -404,11 +463,18 @@ fn Log.settle(edit self) {
   }
 
   @apply_commits()
-  if @unsettled.is_empty() { return }
+  if @unsettled.is_empty() and not @has_stale_roster() { return }
 
   calls.sync_store()
   @mark.settled = @mark.durable
-  @anchors.save(@mark)
+  if @has_stale_roster() {
+    calls.sync_device()
+    @saves.drop_ended_jobs(@jobs)
+    @anchors.replace_roster(@saves.roster().encode(), @mark)
+  } else {
+    @anchors.save(@mark)
+  }
+
   for index, job in @unsettled {
     invariant @jobs.is_part_of(old @jobs)
     invariant every each: JobId {

@@ -96,6 +96,7 @@ test "a job that has ended takes no more calls" {
 
   next = log.begin("next")
   expect log.append(job, "scene", "b") fails JobError.not_open
+  expect log.save(job, "") fails JobError.not_open
   expect log.commit(job) fails JobError.not_open
   expect log.abort(job) fails JobError.not_open
   expect log.is_open(next)
@@ -116,6 +117,7 @@ test "a log whose storage has failed takes no more work, even if the storage com
   expect log.sync() fails Stopped {}
   expect log.checkpoint() fails Stopped {}
   expect log.append(other, "scene", "b") fails Stopped {}
+  expect log.save(other, "") fails Stopped {}
   _ = Log.open([8])
   expect Store.history("scene").join("") == "a"
 }

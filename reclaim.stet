@@ -82,7 +82,8 @@ fn Log.put(edit self, generation: Size, span: Span) {
   }
 }
 
-// Frees a block for a job, or else evicts that job.
+// Frees a block for a job, or else evicts that job. If it evicts a saved one, the caller has to ask
+// again.
 fn Log.make_room(edit self, generation: Size, incoming: JobId) {
   proved require @is_writing() and not @jobs.is_committed(incoming)
   proved require @rings.get(generation) is some(full) and full.is_full()
@@ -97,6 +98,7 @@ fn Log.make_room(edit self, generation: Size, incoming: JobId) {
   extents = @survivors(generation, @rings[generation].tail)
   if not @rings[generation].could_hold(extents) {
     @evict_largest(extents, incoming)
+    if @has_stale_roster() { return @settle() }
     if not @jobs.has(incoming) { return }
   }
 
@@ -346,7 +348,7 @@ fn Log.survivors(edit self, generation: Size, end: Int) -> List<Extent> {
 
   has_committed =
     @rings[generation].extents_before(end).any(extent => @jobs.is_committed(extent.span.job))
-  if has_committed { @settle() }
+  if has_committed or @has_stale_roster() { @settle() }
   proof one_ring_changes_footprints(old @rings, @rings, 0, generation)
   @rings[generation].extents_before(end).filter(extent => @jobs.has(extent.span.job))
 }
