@@ -40,6 +40,9 @@ pub fn joined(spans: [Span]) -> List<Span> {
 // in many pieces, but it's copied as one, with one header.
 pub data Extent { span: Span, position: Int }
 
+// A block that an earlier epoch wrote, by its index in the ring, and what's still needed of it.
+pub data Inherited { block: Size, spans: List<Span> }
+
 pub type Ring {
   pub readonly first_block: Size,
   pub readonly size: Size,
@@ -47,6 +50,9 @@ pub type Ring {
 
   // How many blocks are kept free for compaction.
   reserve: Size,
+
+  // The order in which the blocks are used. It's the disk's own, unless the ring inherited some.
+  order: List<Size>,
   pub readonly head: Int = 0,
   pub readonly tail: Int = 0,
 
@@ -59,6 +65,8 @@ pub type Ring {
   latest: List<Size> = [],
 } where size > 0 and 0 <= head <= tail and tail - head <= size
   claim @synced <= @tail
+  claim @order.size == @size and @order.all_distinct(index => index)
+  claim every index in @order { index < @size }
   claim @reserve <= @size.ceil_div(16)  // `sure_room` counts on this.
   claim every extent in @extents {
     @head <= extent.position
@@ -84,14 +92,43 @@ pub type Ring {
     @first_block == old @first_block
       and @size == old @size
       and @reserve == old @reserve
+      and @order == old @order
       and @block_size == old @block_size
   }
 
 pub fn Ring.new(first_block: Size, size: Size, block_size: BlockSize, reserve: Size = 0) -> Ring {
   require size > 0, reserve <= size.ceil_div(16)
 
-  Ring { first_block, size, block_size, reserve, builder: Builder(block_size) }
+  order = List.filled_by(size, index => Size(index))
+  Ring { first_block, size, block_size, reserve, order, builder: Builder(block_size) }
 }
+
+// Returns a ring in this one's place that starts with these blocks in use, oldest first. They have
+// to be durable. Its other blocks are free, wherever they lie among them.
+pub fn Ring.inheriting(self, blocks: [Inherited]) -> Ring {
+  require blocks.size <= @size
+
+  var places = List.filled(@size, blocks.size), extents = List<Extent>()
+  for position, inherited in blocks {
+    places[inherited.block] = position
+    for span in inherited.spans { extents.push(Extent { span, position }) }
+  }
+
+  Ring {
+    first_block: @first_block,
+    size: @size,
+    block_size: @block_size,
+    reserve: @reserve,
+    order: @order.sorted_by(index => places[index]),
+    tail: blocks.size,
+    synced: proof_only(blocks.size),
+    builder: Builder(@block_size),
+    extents,
+  }
+}
+
+// Returns the block of the disk that a position is in.
+fn Ring.block_at(self, position: Int) -> Int { @first_block + @order[position % @size] }
 
 // Counts the block that's being filled as free.
 pub fn Ring.free_blocks(self) -> Size { @size - (@tail - @head) }
@@ -187,7 +224,7 @@ pub inline fn Ring.add(edit self, span: Span, table: Jobs) -> Size {
 pub fn Ring.seal(edit self, mark: Mark) {
   claim before Device.write(index, _) { old @first_block <= index < old @first_block + old @size }
   claim before Device.write(index, _) {
-    every position in (old @head)..(old @tail) { index != old @first_block + position % old @size }
+    every position in (old @head)..(old @tail) { index != (old self).block_at(position) }
   }
 
   claim before Device.write(_, bytes) { block.has_mark(bytes, mark) }
@@ -199,13 +236,13 @@ pub fn Ring.seal(edit self, mark: Mark) {
   claim @tail == old @tail
     or (@tail == old @tail + 1
       and old @is_filling()
-      and Device.write(@first_block + (old @tail) % @size, @builder.contents()) returned :done)
+      and Device.write(@block_at(old @tail), @builder.contents()) returned :done)
 
   if @builder.is_empty() { return }
   if @free_blocks() == 0 { panic("only a free block is ever filled") }
 
   @builder.finish(mark)
-  calls.write_block(@first_block + @tail % @size, @builder.contents())
+  calls.write_block(@block_at(@tail), @builder.contents())
   @builder.clear()
   @tail += 1
 }

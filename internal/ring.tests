@@ -29,6 +29,22 @@ test "a ring wraps within its own blocks, and forgets what it has released" {
   expect ring.extents_before(2) == [Extent { span: Span { job, start: 68, end: 136 }, position: 1 }]
 }
 
+test "a ring writes around the blocks that it inherited, and reuses the oldest first" {
+  var ring = Ring(1, 4, 128).inheriting([
+    Inherited { block: 2, spans: [Span { job, start: 0, end: 5 }] },
+    Inherited { block: 0, spans: [Span { job, start: 5, end: 9 }] },
+  ])
+
+  expect ring.extents_before(1) == [Extent { span: Span { job, start: 0, end: 5 }, position: 0 }]
+  for start in 9..12 {
+    if ring.free_blocks() == 0 { ring.release(1, proof_only(Jobs()), proof_only([])) }
+    _ = ring.add(Span { job, start, end: start + 1 }, three_jobs(12))
+    ring.seal(mark)
+  }
+
+  expect Device.write.calls.map(call => call.args.block) == [2, 4, 3]
+}
+
 test "an empty block isn't written" {
   var ring = Ring(2, 2, 128)
   ring.seal(mark)
