@@ -1,0 +1,126 @@
+// Finds the jobs on a roster among the disk's blocks, which may be from many epochs.
+//
+// A resumed job logs new bytes at the offsets of those that the crash dropped, and old blocks may
+// still have the dropped ones. Each save says which epoch made it. The bytes since the save before
+// were logged in that epoch too, so only a block from then or later is right about them.
+
+import xxh
+import ./anchors
+import ./block { Block, Epoch, Piece }
+import ./layout { RingSizes }
+import ./placement { Holding, Part, Rings }
+import ./saves { Listed, Roster, Save }
+import ./stream
+
+// A job as it was at its latest save.
+pub data SavedJob {
+  serial: Int,
+  name: Text,
+  note: List<u8>,
+  stream: List<u8>,
+  ring_sizes: RingSizes,
+  saves: List<SavePoint>,
+}
+
+// The size of a job's stream after a save.
+pub data SavePoint { epoch: Epoch, size: Size }
+
+// How many of the job's bytes a block from this epoch may be trusted for.
+fn SavedJob.size_in(self, epoch: Epoch) -> Size {
+  @saves.get(@saves.partition_point(save => save.epoch <= epoch) - 1)?.size else 0
+}
+
+// Returns the roster's jobs, in order, except for any that have decayed.
+pub fn saved_jobs(roster: Roster, blocks: [Block]) -> List<SavedJob> {
+  if roster.jobs.is_empty() { return [] }
+
+  var pieces = Map.of(roster.jobs, job => (job.serial, List<Piece>()))
+  for found in blocks.sorted_by(each => each.mark.epoch) {
+    for piece in found.pieces {
+      if edit pieces.get(piece.job) is some(own) { own.push(piece) }
+    }
+  }
+
+  roster.jobs.filter_map(job => {
+    read_job(job.serial, try overlay(job, pieces[job.serial]), roster.layout)
+  })
+}
+
+// Takes a job's pieces, oldest epoch first, so that what was dropped gets covered up. If a block
+// has decayed, the checksum shows the hole or the dropped bytes that it leaves.
+fn overlay(job: Listed, pieces: [Piece]) -> List<u8>? {
+  if pieces.sum(piece => piece.bytes.size) < job.size { return none }
+
+  var bytes = List.filled(job.size, u8(0))
+  for piece in pieces {
+    count = min(piece.bytes.size, job.size - piece.offset)
+    if count > 0 {
+      bytes[piece.offset..piece.offset + count].copy_from(piece.bytes[..count])
+    }
+  }
+
+  if u32.wrap(xxh.xxh64(bytes)) == job.checksum { bytes } else { none }
+}
+
+fn read_job(serial: Int, bytes: [u8], layout_start: [u8]) -> SavedJob? {
+  var reader = stream.entries(bytes), found = List<Save>(), points = List<SavePoint>()
+  while not reader.rest.is_empty() {
+    if try reader.next() is :save(body) {
+      save = try Save.decode(body)
+      points.push(SavePoint { epoch: save.epoch, size: bytes.size - reader.rest.size })
+      found.push(save)
+    }
+  }
+
+  (first, latest) = (try found.first(), try found.last())
+  SavedJob {
+    serial,
+    name: try first.name.utf8(),
+    note: latest.note,
+    stream: bytes,
+    ring_sizes: try layout.decode(concat([layout_start, first.layout])),
+    saves: points,
+  }
+}
+
+// The jobs to resume, in the order that they began, and where they lie.
+pub data Salvaged { jobs: List<SavedJob> = [], rings: Rings = [] }
+
+// Takes the valid blocks by their index on the disk. It leaves out any job that has decayed.
+pub fn locate(take jobs: List<SavedJob>, blocks: Map<Size, Block>) -> Salvaged {
+  ring_sizes = copy (jobs.first() else return Salvaged {}).ring_sizes
+  var numbers = Map<Int, Size>()
+  for number, job in jobs { numbers[job.serial] = number }
+
+  var copies: Rings = [], first_block = anchors.count
+  for size in ring_sizes {
+    copies.push(List.filled_by(size, block => {
+      parts = blocks.get(first_block + block).map(found => parts_in(found, jobs, numbers))
+      Holding { block, parts: parts else [] }
+    }))
+
+    first_block += size
+  }
+
+  last_ring_size = ring_sizes[ring_sizes.size - 1]
+  (kept, rings) = placement.place(copies, last_ring_size, jobs.map(job => Size(job.stream.size)))
+  serials = Set.of(kept.map(number => jobs[number].serial))
+  jobs.retain(job => serials.has(job.serial))
+  Salvaged { jobs, rings }
+}
+
+// Returns what a block holds of these jobs, without the bytes that were dropped.
+fn parts_in(found: Block, jobs: [SavedJob], numbers: Map<Int, Size>) -> List<Part> {
+  var parts = Map<Size, Part>()
+  for piece in found.pieces {
+    job = numbers.get(piece.job) else continue
+    end = min(piece.offset + piece.bytes.size, jobs[job].size_in(found.mark.epoch))
+    if piece.offset >= end { continue }
+
+    // Jobs that took turns have many pieces here, and each continues its job's last one.
+    edit part = parts.get_or_insert(job, Part { job, start: piece.offset, end })
+    if part.end == piece.offset { part.end = end }
+  }
+
+  parts.values()
+}
