@@ -5,15 +5,17 @@
 
 pub module
 
-part proofs/genlog, reclaim
+part proofs/genlog, reclaim, resume
 
 import ./internal/anchors { Anchors }
 import ./internal/block { Mark }
 import ./internal/calls
 import ./internal/jobs { JobId, Jobs }
 import ./internal/layout
+import ./internal/placement
 import ./internal/recovery
-import ./internal/ring { Byte, Extent, Ring, Span }
+import ./internal/ring { Byte, Extent, Inherited, Ring, Span }
+import ./internal/salvage { SavedJob }
 import ./internal/saves { Saves }
 import ./internal/stream { Change }
 import ./internal/victim { Holder }
@@ -34,6 +36,9 @@ pub type RingSizes = layout.RingSizes
 pub type Job { epoch: Int, id: JobId }
 
 pub Job is Equal
+
+// A saved job that `open` made open again, with its new handle and the note from its latest save.
+pub data Resumed { job: Job, name: Text, note: List<u8> }
 
 // A job that the log aborted because the last ring was full, and how many bytes it had logged.
 pub data Eviction { job: Job, name: Text, bytes: Size }
@@ -82,7 +87,7 @@ pub unique type Log {
   ring_bytes: Int,
   anchors: Anchors,
   mark: Mark,
-  jobs: Jobs = Jobs(),
+  jobs: Jobs,
   saves: Saves,
   evicted: Map<Job, Eviction> = Map(),
 
@@ -98,6 +103,9 @@ pub unique type Log {
 
   // How many changes recovery applied when the log was opened.
   pub readonly recovered_changes: Size,
+
+  // The jobs that it resumed then, in the order that they began.
+  pub readonly resumed: List<Resumed>,
 }
   // proofs/genlog.stet defines the terms that the log's claims use.
   claim @is_stopped or @is_at_rest()
@@ -108,7 +116,8 @@ pub fn blocks_needed(ring_sizes: RingSizes) -> Size {
 }
 
 // Opens the log on a disk that's blank or already holds one. Every committed change is in the store
-// when this returns, and jobs that were open are gone. The rings may differ from last time's.
+// when this returns. Jobs that had saved are open again and listed in `resumed`, and other jobs
+// that were open are gone. The rings may differ from last time's, unless there are jobs to resume.
 pub fn Log.open(ring_sizes: RingSizes) -> Log fails OpenError | StorageError uses Device, Store {
   // The old records only become garbage once the store has synced them, and no ring is written
   // until the new epoch is durable.
@@ -125,20 +134,32 @@ pub fn Log.open(ring_sizes: RingSizes) -> Log fails OpenError | StorageError use
   needed = blocks_needed(ring_sizes)
   if Device.block_count() < needed { fail OpenError.disk_too_small(needed) }
 
-  var recovered = recovery.recover()
-  recovered.anchors.save(recovered.mark)
+  var recovered = recovery.recover(ring_sizes)
+  var table = Jobs(), saved = Saves(Device.block_size(), ring_sizes)
+  var rings = lay_out(ring_sizes, Device.block_size())
+  resumed = reopen(take recovered.salvaged.jobs, recovered.mark.epoch, edit table, edit saved)
+  inherit(edit rings, recovered.salvaged.rings, resumed)
+  if recovered.has_roster {
+    recovered.anchors.replace_roster(saved.roster().encode(), recovered.mark)
+  } else {
+    recovered.anchors.save(recovered.mark)
+  }
+
   Log {
-    rings: lay_out(ring_sizes, Device.block_size()),
+    rings,
     ring_bytes: (needed - anchors.count) * Device.block_size(),
     anchors: recovered.anchors,
     mark: recovered.mark,
-    saves: Saves(Device.block_size(), ring_sizes),
+    jobs: table,
+    saves: saved,
     committed: recovered.mark.durable,
     recovered_changes: recovered.applied,
+    resumed,
   }
 }
 
-// Begins a job. Its name is only used to report it, and needn't be unique.
+// Begins a job. Its name is only used to report it, when it's evicted or resumed, and needn't be
+// unique.
 pub fn Log.begin(edit self, name: Str) -> Job { Job { epoch: @mark.epoch, id: @jobs.start(name) } }
 
 // Logs a change to the record that has this key. The store gets it only if the job commits.

@@ -20,7 +20,8 @@ const first_magic = "GEN1"
 pub const header_size = 40
 pub const piece_header_size = 20
 
-// Counts the times that a log has been opened. Blocks from earlier epochs are garbage.
+// Counts the times that a log has been opened. Blocks from earlier epochs are garbage, except for
+// what they hold of saved jobs.
 pub type Epoch = Int where it >= 0
 
 // How far the log had got when a block was written. A later mark always compares higher or equal.

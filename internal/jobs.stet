@@ -1,7 +1,8 @@
 // The jobs whose records are still needed. A record is garbage as soon as its job leaves this
 // table, so ending a job never has to visit the rings.
 
-// The serial number is what the disk knows a job by, and isn't reused within an epoch.
+// The serial number is what the disk knows a job by, and isn't reused within an epoch. A resumed
+// job keeps the one that it had.
 pub data JobId { serial: Int, slot: Size }
 
 pub data Entry {
@@ -49,6 +50,16 @@ pub fn Jobs.start(edit self, name: Str) -> JobId {
   slot.serial = @started
   slot.entry.name.add(name)
   JobId { serial: @started, slot: index }
+}
+
+// Opens a job that an earlier epoch saved. They have to come in order, and before any new job.
+pub fn Jobs.resume(edit self, serial: Int, name: Str, take logged: List<u8>) -> JobId {
+  require serial > @started
+
+  @started = serial - 1
+  job = @start(name)
+  @entry(job).stream = logged
+  job
 }
 
 pub fn Jobs.get(self, job: JobId) -> edit Entry? {

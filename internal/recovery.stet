@@ -1,4 +1,5 @@
-// Finds the committed jobs on a disk, and gives the store the changes that it lacks.
+// Finds the committed jobs on a disk, and gives the store the changes that it lacks. It also finds
+// the saved jobs that are left to resume.
 
 part proofs/recovery
 
@@ -6,6 +7,9 @@ import ../storage { Device, Store, Version }
 import ./anchors { Anchor, Anchors }
 import ./block { Block, Mark, Piece }
 import ./calls
+import ./layout { RingSizes }
+import ./salvage { Salvaged, SavedJob }
+import ./saves { Roster }
 import ./stream { Change, Commit }
 
 // Opening a log fails with one of these before it has changed the disk or the store.
@@ -15,6 +19,7 @@ pub type OpenError =
   | wrong_block_size(Size)    // The size that the log was written with.
   | changes_missing(Version)  // The first one.
   | store_behind(Version)     // The version that the store had synced.
+  | wrong_rings(RingSizes)    // The sizes to use, while there are jobs to resume.
 
 pub OpenError is Shown {
   fn text(self) -> Text {
@@ -24,24 +29,36 @@ pub OpenError is Shown {
       :wrong_block_size(size) => "the log was written in blocks of {size} bytes"
       :changes_missing(first) => "change {first} is missing: the log is damaged or out of date"
       :store_behind(version) => "the store has lost changes that it had synced, up to {version}"
+      :wrong_rings(sizes) => "the log has jobs to resume, so its rings have to stay {sizes}"
     }
   }
 }
 
 // The mark is the first of a new epoch, and hasn't been saved yet.
-pub data Recovered { anchors: Anchors, mark: Mark, applied: Size }
+pub data Recovered {
+  anchors: Anchors,
+  mark: Mark,
+  applied: Size,
+
+  // Whether the anchors list any saved job, even one that isn't to be resumed.
+  has_roster: Bool,
+  salvaged: Salvaged,
+}
 
 // What recovery keeps of a disk, which may be far larger than the log.
 data Contents {
   log_blocks: List<List<u8>> = [],
+
+  // Where each of those is on the disk.
+  indexes: List<Size> = [],
   anchors: [Anchor?; anchors.count] = [none; anchors.count],
   is_blank: Bool = true,
 }
 
-data CommittedJob { commit: Commit, stream: List<u8> }
+data CommittedJob { serial: Int, commit: Commit, stream: List<u8> }
 
-// Leaves every committed change synced in the store, so that the whole disk is garbage.
-pub fn recover() -> Recovered {
+// Leaves every committed change synced in the store, so that all but the saved jobs is garbage.
+pub fn recover(ring_sizes: RingSizes) -> Recovered {
   claim Device.write never called
   claim before Store.apply(_, _, _) { Device.sync returned :done }
   claim before Store.apply(key, _, version) {
@@ -87,16 +104,29 @@ pub fn recover() -> Recovered {
   calls.sync_device()
   block_size = Device.block_size()
   disk = read_disk(block_size)
-  blocks = disk.log_blocks.filter_map(bytes => block.decode(bytes))
+  var blocks = disk.log_blocks.filter_map(bytes => block.decode(bytes))
   newest = newest_mark(blocks, block_size) else {
     if not disk.is_blank { fail OpenError.not_a_log }
     Mark { epoch: 0, settled: calls.latest_version(), durable: 0 }
+  }
+
+  // A resumed job may have committed, so its saved bytes count as this epoch's.
+  roster = disk.roster()
+  saved = salvage.saved_jobs(roster, blocks)
+  if not saved.is_empty() {
+    pieces = saved.map(job => Piece { job: job.serial, offset: 0, bytes: job.stream })
+    blocks.push(Block { size: block_size, mark: newest, pieces })
   }
 
   (jobs, last) = jobs_to_replay(blocks, newest)
   stored = calls.latest_version()
   if stored < newest.settled { fail OpenError.store_behind(newest.settled) }
   if last < max(stored, newest.durable) { fail OpenError.changes_missing(last + 1) }
+
+  salvaged = disk.locate_open_jobs(saved, jobs)
+  if salvaged.jobs.first() is some(job) and job.ring_sizes != ring_sizes {
+    fail OpenError.wrong_rings(job.ring_sizes)
+  }
 
   var applied = 0
   for index, job in jobs {
@@ -115,7 +145,32 @@ pub fn recover() -> Recovered {
     anchors: Anchors(block_size, disk.anchors),
     mark: Mark { epoch: newest.epoch + 1, settled: last, durable: last },
     applied,
+    has_roster: not roster.jobs.is_empty(),
+    salvaged,
   }
+}
+
+// Returns the later anchor's roster, which is empty if no job has saved.
+fn Contents.roster(self) -> Roster {
+  latest = @anchors.filter_map(anchor => anchor).max() else return Roster {}
+  Roster.decode(latest.roster) else Roster {}
+}
+
+// Finds where the saved jobs lie, except for those that have committed.
+fn Contents.locate_open_jobs(
+  self,
+  take saved: List<SavedJob>,
+  committed: [CommittedJob],
+) -> Salvaged {
+  saved.retain(job => committed.all(other => other.serial != job.serial))
+  if saved.is_empty() { return Salvaged {} }
+
+  var blocks = Map<Size, Block>()
+  for at, bytes in @log_blocks {
+    if block.decode(bytes) is some(found) { blocks[@indexes[at]] = found }
+  }
+
+  salvage.locate(saved, blocks)
 }
 
 // Reads every block, since last time's rings may have been larger.
@@ -144,7 +199,10 @@ fn read_disk(block_size: Size) -> Contents {
     // The first write to a new disk goes to block 0, and may have been torn.
     if index > 0 and bytes != blank { disk.is_blank = false }
     if index < anchors.count { disk.anchors[index] = anchors.decode(bytes) }
-    if block.has_magic(bytes) { disk.log_blocks.push(bytes) }
+    if block.has_magic(bytes) {
+      disk.log_blocks.push(bytes)
+      disk.indexes.push(index)
+    }
   }
 
   disk
@@ -241,7 +299,7 @@ fn committed_jobs(pieces: [Piece]) -> List<CommittedJob> {
     }
 
     if stream.find_commit(bytes) is some(commit) {
-      jobs.push(CommittedJob { commit, stream: bytes })
+      jobs.push(CommittedJob { serial: number, commit, stream: bytes })
     }
 
     start = end
