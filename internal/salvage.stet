@@ -62,7 +62,7 @@ fn overlay(job: Listed, pieces: [Piece]) -> List<u8>? {
   if u32.wrap(xxh.xxh64(bytes)) == job.checksum { bytes } else { none }
 }
 
-fn read_job(serial: Int, bytes: [u8], layout_start: [u8]) -> SavedJob? {
+fn read_job(serial: Int, take bytes: List<u8>, layout_start: [u8]) -> SavedJob? {
   var reader = stream.entries(bytes), found = List<Save>(), points = List<SavePoint>()
   while not reader.rest.is_empty() {
     if try reader.next() is :save(body) {
@@ -73,14 +73,10 @@ fn read_job(serial: Int, bytes: [u8], layout_start: [u8]) -> SavedJob? {
   }
 
   (first, latest) = (try found.first(), try found.last())
-  SavedJob {
-    serial,
-    name: try first.name.utf8(),
-    note: latest.note,
-    stream: bytes,
-    ring_sizes: try layout.decode(concat([layout_start, first.layout])),
-    saves: points,
-  }
+  name: Text = try first.name.utf8()
+  note: List<u8> = latest.note
+  ring_sizes = try layout.decode(concat([layout_start, first.layout]))
+  SavedJob { serial, name, note, stream: bytes, ring_sizes, saves: points }
 }
 
 // The jobs to resume, in the order that they began, and where they lie.

@@ -144,3 +144,213 @@ test "other rings are refused for as long as there's a job to resume" {
     expect listed(Log.open([8, 32])) == ""
   }
 }
+
+test "jobs that ended for good don't come back, whatever copies of them are left" {
+  set_time_limit(120s)
+  var disk = SimulatedDisk(4096, 74), store = SimulatedStore()
+  var log = with Device = edit disk, Store = edit store { Log.open([8, 64]) }
+  with Device = edit disk, Store = edit store {
+    p = saved_job(edit log, "p", "p", changes("p", 50))
+    q = saved_job(edit log, "q", "q", changes("q", 50))
+    update(edit log, 100)
+    log.commit(p)
+    log.abort(q)
+    log.sync()
+  }
+
+  // Each crash is of a copy, so that the updates can go on.
+  for n in 0..=200 {
+    with Device = copy disk, Store = (copy store) {
+      for _ in 0..2 {
+        Device.cut_power(n)
+        Store.cut_power(n)
+        expect listed(Log.open([8, 64])) == ""
+      }
+
+      expect Store.history("p") == changes("p", 50) and Store.history("q").is_empty()
+    }
+
+    with Device = edit disk, Store = edit store { update(edit log, 1) }
+  }
+}
+
+test "a resumed job is evicted like any other, and stays gone" {
+  var log = Log.open([16])
+  _ = saved_job(edit log, "a", "k", changes("a", 35))
+  _ = saved_job(edit log, "b", "k", changes("b", 5))
+  Device.cut_power(1)
+  Store.cut_power(1)
+  log = Log.open([16])
+  expect listed(log) == "a=s b=s" and log.evictions() == []
+
+  var count = 5
+  (a, b) = (log.resumed[0].job, log.resumed[1].job)
+  while log.evictions().is_empty() {
+    log.append(b, "k", change("b {count}", 1000))
+    count += 1
+  }
+
+  [eviction] = log.evictions() else panic("more than one eviction")
+  expect eviction.job == a and eviction.name == "a" and 35_140 <= eviction.bytes <= 35_174
+  log.commit(b)
+  Device.cut_power(2)
+  Store.cut_power(2)
+  expect listed(Log.open([16])) == ""
+  expect Store.history("k") == changes("b", count)
+}
+
+test "dropped changes, ended jobs and openings leave no lasting cost" {
+  set_time_limit(120s)
+  var log = Log.open([16])
+  var m = saved_job(edit log, "m", "k", changes("m", 40))
+  for round in 0..200 {
+    log.append(m, "k", change("dropped", 1000))
+    log.commit(saved_job(edit log, "short", "j", changes("j", 1)))
+    expect log.evictions() == []
+    Device.cut_power(round)
+    Store.cut_power(round)
+    log = Log.open([16])
+    expect listed(log) == "m=s"
+    m = log.resumed[0].job
+  }
+
+  log.commit(m)
+  expect Store.history("k") == changes("m", 40) and Store.history("j").size == 200
+}
+
+// How many of a job's two saves and its commit were tried, and how many returned.
+data Progress { tried: Int = 0, returned: Int = 0 }
+
+fn save_twice_and_commit(edit progress: Progress) {
+  var log = Log.open([3, 8])
+  m = log.begin("m")
+  for (body, note) in [("1", "a"), ("2", "b"), ("3", "")] {
+    if progress.tried > 0 { update(edit log, 10) }
+    log.append(m, "k", body)
+    update(edit log, 10)
+    progress.tried += 1
+    if note.is_empty() { log.commit(m) } else { log.save(m, note) }
+    progress.returned += 1
+  }
+}
+
+// Returns what's listed, and what "k" has before and after that's committed.
+fn outcome() -> Text {
+  var log = Log.open([3, 8])
+  before = Store.history("k").join("").utf8_lossy()
+  for each in copy log.resumed { log.commit(each.job) }
+  "{listed(log)}/{before}/{Store.history("k").join("").utf8_lossy()}"
+}
+
+test "a job is at a save or a commit that was tried, whenever the disk fails" {
+  set_time_limit(120s)
+  outcomes: List<Text> = ["//", "m=a//1", "m=b//12", "/123/123"]
+  var calls = 0, progress = Progress {}, seen = Set<Size>()
+  while progress.returned < 3 {
+    var disk = SimulatedDisk(4096, 13), store = SimulatedStore()
+    progress = Progress {}
+    disk.fail_after(calls)
+    with Device = edit disk, Store = edit store {
+      save_twice_and_commit(edit progress) catch StorageError.device(_) {}
+    }
+
+    disk.cut_power(calls)
+    store.cut_power(calls)
+    var opening_calls = 0, has_opened = false
+    while not has_opened {
+      with Device = copy disk, Store = (copy store) {
+        Device.fail_after(opening_calls)
+        has_opened = Log.open([3, 8]) succeeds
+        Device.cut_power(calls + opening_calls)
+        Store.cut_power(calls + opening_calls)
+        reached = try outcomes.find(outcome())
+        expect progress.returned <= reached <= progress.tried
+        seen.add(reached)
+      }
+
+      opening_calls += 1
+    }
+
+    calls += 1
+  }
+
+  expect seen.size == outcomes.size
+}
+
+test "in a tie, a resumed job began before a new one" {
+  var log = Log.open([16])
+  for _ in 0..5 { log.abort(log.begin("earlier")) }
+  _ = saved_job(edit log, "old", "k", changes("", 29))
+  log = Log.open([16])
+  expect log.evictions() == []
+  _ = saved_job(edit log, "new", "k", changes("", 29))
+  expect log.evictions().map(eviction => eviction.name) == ["old"]
+}
+
+test "a job whose commit a crash undid is resumed, and its later changes are gone" {
+  var log = Log.open([8, 16])
+  m = saved_job(edit log, "m", "k", changes("m", 1))
+  log.append(m, "k", change("dropped", 9000))
+  log.commit_unsynced(m)
+  Device.cut_power(each(0..4))
+  log = Log.open([8, 16])
+  log.commit(log.resumed[0].job)
+  expect Store.history("k") == changes("m", 1)
+}
+
+test "other rings may be used if the only saved job turns out to have committed" {
+  var log = Log.open([8, 16])
+  m = saved_job(edit log, "m", "k", changes("m", 9))
+  log = Log.open([8, 16])
+  Store.apply.answer_next(:failed("no power"))
+  expect log.commit(log.resumed[0].job) fails StorageError.store(_)
+  expect listed(Log.open([3])) == "" and Store.history("k") == changes("m", 9)
+}
+
+test "the refusal gives the sizes, however many rings there are and however small the blocks" {
+  rings: RingSizes = List.filled_by(each(23, 24, 90), at => u32(1 + at % 3)) + [20]
+  with Device = SimulatedDisk(128, 300) {
+    var log = Log.open(rings)
+    for name in ["a", "b"] { _ = saved_job(edit log, name, "k", []) }
+    update(edit log, 300)
+    _ = Log.open([20]) catch OpenError.wrong_rings(sizes) {
+      expect sizes == rings and listed(Log.open(sizes)) == "a=s b=s"
+      return
+    }
+
+    panic("other rings were accepted")
+  }
+}
+
+test "a decayed block loses only jobs that it held, and never brings back or alters one" {
+  set_time_limit(120s)
+  var log = Log.open([4, 16])
+  m = saved_job(edit log, "m", "k", changes("m", 6))
+  for body in changes("dropped", 6) { log.append(m, "k", body) }
+  update(edit log, 1)
+  log = Log.open([4, 16])
+  for body in changes("resumed", 6) { log.append(log.resumed[0].job, "k", body) }
+  log.save(log.resumed[0].job, "t")
+  _ = saved_job(edit log, "idle", "", [])
+  committed = saved_job(edit log, "committed", "j", changes("j", 1))
+  aborted = saved_job(edit log, "aborted", "j", changes("aborted", 1))
+  update(edit log, each(0, 9))
+  if each(true, false) { log.abort(aborted) }
+  log.commit(committed)
+  if log.is_open(aborted) { log.abort(aborted) }
+  log.sync()
+
+  damaged = each(0..22)
+  held = copy Device.blocks[damaged]
+  Device.damage(damaged, 20)
+  Store.cut_power(damaged)
+  log = Log.open([4, 16])
+  has_idle = listed(log).ends_with("idle=s")
+  has_m = listed(log).starts_with("m=t")
+  expect log.resumed.size == Int(has_idle) + Int(has_m)
+  expect has_idle or held.contains("idle")
+  expect has_m or held.contains("     ")
+  for each in copy log.resumed { log.commit(each.job) }
+  expect Store.history("k") == if has_m { changes("m", 6) + changes("resumed", 6) } else { [] }
+  expect Store.history("j") == changes("j", 1)
+}
