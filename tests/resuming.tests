@@ -354,3 +354,17 @@ test "a decayed block loses only jobs that it held, and never brings back or alt
   expect Store.history("k") == if has_m { changes("m", 6) + changes("resumed", 6) } else { [] }
   expect Store.history("j") == changes("j", 1)
 }
+
+test "a saved job that recovery applied doesn't come back when an anchor decays" {
+  // The update takes the one block that the next epoch writes, so the save is still on the disk.
+  var log = Log.open([8, 16])
+  update(edit log, 1)
+  m = saved_job(edit log, "m", "k", changes("m", 1))
+  Store.apply.answer_next(:failed("no power"))
+  expect log.commit(m) fails StorageError.store(_)
+  log = Log.open([8, 16])
+  log.append(log.begin("other"), "j", change("", 5000))
+  for _ in 0..each(0, 1) { log = Log.open([8, 16]) }
+  Device.damage(each(0, 1), 20)
+  expect listed(Log.open([8, 16])) == "" and Store.history("k") == changes("m", 1)
+}

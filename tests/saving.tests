@@ -122,6 +122,15 @@ test "an aborted job leaves the roster before its blocks are used again" {
   expect rosters() == [[], []]
 }
 
+test "no other block is unsynced while the roster changes" {
+  var log = Log.open([8])
+  log.abort(saved_job(edit log, "aborted"))
+  log.append(log.begin("other"), "k", filler(100))
+  Device.fail_after(each(0..5))
+  expect log.sync() fails _
+  expect Device.overwritten.size <= 1
+}
+
 test "a saved job with no changes commits after the jobs before it" {
   var log = Log.open([8])
   (idle, update) = (log.begin("idle"), log.begin("update"))
