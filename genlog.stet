@@ -7,6 +7,7 @@ pub module
 
 part proofs/genlog, reclaim, resume
 
+import hint
 import ./internal/anchors { Anchors }
 import ./internal/block { Mark }
 import ./internal/calls
@@ -184,6 +185,7 @@ pub fn Log.append(edit self, job: Job, key: [u8], change: [u8])
   start = entry.stream.size
   proof stream.change_follows(entry.stream, Change { key, body: change })
   stream.put_change(edit entry.stream, key, change)
+  entry.change_count += 1
   @put(0, Span { job: job.id, start, end: entry.stream.size })
   @finish_writing(job)
 }
@@ -252,7 +254,7 @@ pub fn Log.commit_unsynced(edit self, job: Job) fails JobError | Stopped | Stora
   start = @jobs.entry(job.id).stream.size
   if start == 0 { return @discard(job.id) }
 
-  change_count = stream.count_changes(@jobs.entry(job.id).stream)
+  change_count = @jobs.entry(job.id).change_count
   if change_count > Int.max_value() - @committed { fail JobError.out_of_versions }
 
   @start_writing()

@@ -1,6 +1,8 @@
 // The jobs whose records are still needed. A record is garbage as soon as its job leaves this
 // table, so ending a job never has to visit the rings.
 
+import ./stream
+
 // The serial number is what the disk knows a job by, and isn't reused within an epoch. A resumed
 // job keeps the one that it had.
 pub data JobId { serial: Int, slot: Size }
@@ -10,6 +12,7 @@ pub data Entry {
 
   // All that the job has logged. Forwarding and applying copy from here, and never read the disk.
   stream: List<u8> = [],
+  change_count: Size = 0,
   is_committed: Bool = false,
 }
 
@@ -58,6 +61,7 @@ pub fn Jobs.resume(edit self, serial: Int, name: Str, take logged: List<u8>) -> 
 
   @started = serial - 1
   job = @start(name)
+  @entry(job).change_count = stream.count_changes(logged)
   @entry(job).stream = logged
   job
 }
@@ -89,6 +93,7 @@ pub fn Jobs.remove(edit self, job: JobId) {
   edit slot = @slots[job.slot]
   slot.serial = none
   slot.entry.name.clear()
+  slot.entry.change_count = 0
   slot.entry.is_committed = false
   if slot.entry.stream.size > largest_kept_stream {
     slot.entry.stream = []

@@ -81,8 +81,12 @@ pub Reader is Iterator {
 
     tag = try @number()
     if tag == commit_tag { return :commit(try @number()) }
-    if tag == save_tag { return :save(try @bytes(try @number())) }
-    key = try @bytes(tag - 1)
+
+    // A save is only looked for once this can't be a change, so that changes don't pay for it.
+    key = @bytes(tag - 1) else {
+      return if tag == save_tag { :save(try @bytes(try @number())) } else { none }
+    }
+
     size = try @number()
     :change(key, try @bytes(size))
   }

@@ -128,7 +128,9 @@ spec fn Log.is_at_rest(self) -> Bool {
     and @has_no_surplus(0)
     and (every byte: Byte { not is_needed(@jobs, byte) or has_reached(@rings, 0, byte) })
     and every job: JobId {
-      not @jobs.is_open(job) or stream.is_unfinished(logged_by(@jobs, job))
+      if @jobs.get(job) is some(entry) and not entry.is_committed {
+        stream.is_unfinished(entry.stream) and entry.change_count == @changes_of(job).size
+      }
     }
 }
 
