@@ -28,6 +28,10 @@ claim never uses Device.write except [Ring.seal, Anchors.save]
 claim never uses Store.apply except [Log.apply_job, recovery.recover]
 claim never uses Jobs.remove except [Log.discard, Log.settle]
 
+// The roster in memory only changes where it's also written.
+claim never uses Saves.record except [Log.open, Log.record_save]
+claim never uses Saves.drop_ended_jobs except [Log.settle]
+
 pub type OpenError = recovery.OpenError
 
 // How many blocks each ring has, youngest first. Each needs one, and the last needs three.
@@ -140,6 +144,7 @@ pub fn Log.open(ring_sizes: RingSizes) -> Log fails OpenError | StorageError use
   var rings = lay_out(ring_sizes, Device.block_size())
   resumed = reopen(take recovered.salvaged.jobs, recovered.mark.epoch, edit table, edit saved)
   inherit(edit rings, recovered.salvaged.rings, resumed)
+  check_index(rings, table, resumed)
   if recovered.has_roster {
     recovered.anchors.replace_roster(saved.roster().encode(), recovered.mark)
   } else {
@@ -200,6 +205,10 @@ pub fn Log.save(edit self, job: Job, note: [u8]) fails JobError | Stopped | Stor
   claim if succeeds { @changes_of(job.id) == (old self).changes_of(job.id) }
   claim @is_stopped or @names_each_eviction(old self)
 
+  // All of the job is durable and on the roster, and no commit or other ending is left waiting.
+  claim if succeeds { @has_saved(job.id) and Anchors.replace_roster returned _ }
+  claim if succeeds { @unapplied.is_empty() and not @has_stale_roster() }
+
   @check_open(job)
   save = @saves.next(job.id, @mark.epoch, @jobs.entry(job.id).name, note)
   if save.name.size + note.size > @ring_bytes { fail JobError.too_large }
@@ -221,14 +230,19 @@ pub fn Log.save(edit self, job: Job, note: [u8]) fails JobError | Stopped | Stor
 pub fn Log.commit(edit self, job: Job) fails JobError | Stopped | StorageError uses Device, Store {
   claim if succeeds { (old self).has_open(job) }
 
-  // All of the job and its commit are durable, and the store has it. An empty job has nothing to
-  // keep.
-  claim if succeeds and (old @jobs).get(job.id) is some(open) and not open.stream.is_empty() {
-    @jobs.get(job.id) is some(entry)
-      and entry.stream == open.stream + stream.commit_bytes(old @committed + 1)
-      and @keeps_all_of(job.id)
-      and has_applied(entry.stream)
+  // The store has the job, and all of it and its commit are durable, unless the store has synced it
+  // already. A job with no changes has nothing to keep.
+  claim if succeeds and (old @jobs).get(job.id) is some(open) and open.change_count > 0 {
+    logged = open.stream + stream.commit_bytes(old @committed + 1)
+    has_applied(logged)
+      and if @jobs.get(job.id) is some(entry) {
+        entry.stream == logged and @keeps_all_of(job.id)
+      } else {
+        has_synced_store()
+      }
   }
+
+  claim if succeeds { not @has_stale_roster() }
 
   @commit_unsynced(job)
   @sync()
@@ -241,14 +255,14 @@ pub fn Log.commit_unsynced(edit self, job: Job) fails JobError | Stopped | Stora
   claim @is_stopped == (old @is_stopped or fails StorageError)
   claim if old @is_stopped { fails Stopped and identical(self, old self) }
   claim if succeeds { (old self).has_open(job) and not @has_open(job) }
-  claim if succeeds and (old @jobs).get(job.id) is some(open) and not open.stream.is_empty() {
+  claim if succeeds and (old @jobs).get(job.id) is some(open) and open.change_count > 0 {
     @jobs.get(job.id) is some(entry)
       and entry.is_committed
       and @unapplied.has(job.id)
       and entry.stream == open.stream + stream.commit_bytes(old @committed + 1)
   }
 
-  claim @is_stopped or @names_each_eviction(old self) or (old @jobs).entry(job.id).stream.is_empty()
+  claim @is_stopped or @names_each_eviction(old self) or (old @jobs).entry(job.id).change_count == 0
 
   @check_open(job)
   start = @jobs.entry(job.id).stream.size
@@ -300,9 +314,10 @@ pub fn Log.is_open(self, job: Job) -> Bool { job.epoch == @mark.epoch and @jobs.
 pub fn Log.sync(edit self) fails Stopped | StorageError uses Device, Store {
   claim @is_stopped == (old @is_stopped or fails StorageError)
   claim if old @is_stopped { fails Stopped and identical(self, old self) }
-  claim identical(@jobs, old @jobs)
+  claim identical(@jobs, old @jobs) or (old self).has_stale_roster()
+  claim if succeeds { @only_settles(old self) and not @has_stale_roster() }
   claim if succeeds {
-    every job in old @unapplied { has_applied(logged_by(@jobs, job)) }
+    every job in old @unapplied { has_applied(logged_by(old @jobs, job)) }
   }
 
   claim if succeeds {
@@ -319,6 +334,8 @@ pub fn Log.sync(edit self) fails Stopped | StorageError uses Device, Store {
 pub fn Log.checkpoint(edit self) fails Stopped | StorageError uses Device, Store {
   claim @is_stopped == (old @is_stopped or fails StorageError)
   claim if old @is_stopped { fails Stopped and identical(self, old self) }
+
+  claim if succeeds { not @has_stale_roster() }
 
   // Every committed job is settled, and no open one is lost.
   claim if succeeds {
@@ -350,8 +367,27 @@ fn Log.record_commit(edit self, job: JobId, change_count: Size) {
 
 // Counts a job as saved, once all of its stream is in the rings.
 fn Log.record_save(edit self, job: JobId) {
+  proved require @is_writing() and @jobs.is_open(job)
+  proved require every byte: Byte { not is_needed(@jobs, byte) or has_reached(@rings, 0, byte) }
+  claim if succeeds {
+    @follows(old self) and @leaves_younger_rings(old self, @rings.size)
+  }
+
+  claim if succeeds { gains_nothing(old @rings, @rings, 0) }
+  claim if succeeds {
+    @jobs.is_open(job) and @has_saved(job) and Anchors.replace_roster returned _
+  }
+
+  claim if succeeds { @unapplied.is_empty() and not @has_stale_roster() }
+
   @sync_endings()
+  spec before = @rings
   @rings[0].flush(@mark)
+  proof one_ring_loses_nothing(before, @rings, 0, @jobs)
+  proof one_ring_changes_footprints(old @rings, @rings, -1, 0)
+
+  // The roster only counts bytes that are durable.
+  prove @keeps_all_of(job)
   @saves.record(job, @jobs.entry(job).stream)
   @anchors.replace_roster(@saves.roster().encode(), @mark)
 }
@@ -389,6 +425,17 @@ fn Log.has_stale_roster(self) -> Bool { @saves.has_ended_jobs(@jobs) }
 
 // Makes the end of every job so far durable.
 fn Log.sync_endings(edit self) {
+  proved require @is_writing()
+  claim identical(@jobs, old @jobs) or (old self).has_stale_roster()
+  claim if succeeds {
+    @follows(old self) and @leaves_younger_rings(old self, @rings.size)
+  }
+
+  claim if succeeds { @only_settles(old self) and not @has_stale_roster() }
+  claim if succeeds {
+    @unapplied.is_empty() and every job in old @unapplied { has_applied(logged_by(old @jobs, job)) }
+  }
+
   if @has_stale_roster() { @settle() } else { @apply_commits() }
 }
 
@@ -470,6 +517,14 @@ fn Log.settle(edit self) {
   claim if succeeds {
     every job: JobId { not @jobs.is_committed(job) }
   }
+
+  claim if succeeds { @only_settles(old self) and not @has_stale_roster() }
+  claim if succeeds {
+    @unapplied.is_empty() and every job in old @unapplied { has_applied(logged_by(old @jobs, job)) }
+  }
+
+  // A job that has ended only leaves the roster in memory along with the one on the disk.
+  claim if succeeds and (old self).has_stale_roster() { Anchors.replace_roster returned _ }
 
   // The mark says that the store has synced every committed change, once that's true.
   claim before Anchors.save(_, mark) {

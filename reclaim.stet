@@ -11,7 +11,7 @@ const reserve_fraction = 16
 
 fn lay_out(ring_sizes: RingSizes, block_size: BlockSize) -> List<Ring> {
   claim result.size == ring_sizes.size
-    and every index, each in result { each.size == ring_sizes[index] and not each.is_filling() }
+    and every index, each in result { each.size == ring_sizes[index] and each.is_synced() }
   claim every each in result { each.block_size == block_size }
   claim every job: JobId { footprint(result, 0, job) == 0 }
   claim if blocks_needed(ring_sizes) returns end { lie_apart(result, end) }
@@ -47,6 +47,7 @@ fn Log.put(edit self, generation: Size, span: Span) {
     @follows(old self) and @leaves_younger_rings(old self, generation)
   }
 
+  claim if succeeds { (old self).has_stale_roster() or not @has_stale_roster() }
   claim if succeeds and @jobs.has(span.job) {
     every byte: Byte { not span.has(byte) or has_reached(@rings, generation, byte) }
   }
@@ -54,6 +55,7 @@ fn Log.put(edit self, generation: Size, span: Span) {
   var rest = span
   while @jobs.has(span.job) {
     invariant @follows(old self) and @leaves_younger_rings(old self, generation)
+    invariant (old self).has_stale_roster() or not @has_stale_roster()
     invariant if @jobs.has(span.job) {
       every byte: Byte {
         if span.has(byte) and byte.at < rest.start { has_reached(@rings, generation, byte) }
@@ -89,6 +91,7 @@ fn Log.make_room(edit self, generation: Size, incoming: JobId) {
   proved require @rings.get(generation) is some(full) and full.is_full()
   proved require @has_no_surplus(generation)
   claim if succeeds { gains_nothing(old @rings, @rings, generation) }
+  claim if succeeds { not @has_stale_roster() }
   claim if succeeds {
     @follows(old self) and @leaves_younger_rings(old self, generation)
   }
@@ -104,6 +107,8 @@ fn Log.make_room(edit self, generation: Size, incoming: JobId) {
     if not @jobs.has(incoming) { return }
   }
 
+  // A crash could resume any job on the roster, so none that has ended may be on it.
+  prove not @has_stale_roster()
   spec before = @rings
   compact(edit @rings[generation], @jobs, @mark)
   proof one_ring_loses_nothing(before, @rings, generation, @jobs)
@@ -185,6 +190,7 @@ fn Log.evict(edit self, holder: Holder) {
 fn Log.forward_oldest(edit self, generation: Size) {
   proved require @is_writing() and @has_no_surplus(generation)
   claim if succeeds { gains_nothing(old @rings, @rings, generation) }
+  claim if succeeds { not @has_stale_roster() }
   claim if succeeds {
     after Device.write(_, _) returned _ { Device.sync returned :done }
   }
@@ -226,6 +232,7 @@ fn Log.forward_oldest(edit self, generation: Size) {
     for index, span in runs {
       invariant @follows(old self) and @leaves_younger_rings(old self, generation + 1)
       invariant @jobs.is_part_of(settled)
+      invariant not @has_stale_roster()
       invariant every byte: Byte {
         if @jobs.has(byte.job) and ring.covers(runs[..index], byte) {
           has_reached(@rings, generation + 1, byte)
@@ -259,6 +266,8 @@ fn Log.forward_oldest(edit self, generation: Size) {
     }
   }
 
+  // A crash could resume any job on the roster, so none that has ended may be on it.
+  prove not @has_stale_roster()
   spec before = @rings
   @rings[generation].release(end, proof_only(@jobs), proof_only(@rings[generation + 1..]))
   proof one_ring_changes_footprints(before, @rings, generation, generation)
@@ -328,6 +337,7 @@ fn compact(edit last: Ring, open_jobs: Jobs, mark: Mark) {
 fn Log.survivors(edit self, generation: Size, end: Int) -> List<Extent> {
   proved require @is_writing()
   claim if succeeds { gains_nothing(old @rings, @rings, generation) }
+  claim if succeeds { not @has_stale_roster() }
   claim if succeeds {
     result == @rings[generation].extents_before(end).filter(extent => @jobs.has(extent.span.job))
   }

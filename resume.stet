@@ -9,8 +9,13 @@ fn reopen(
   edit table: Jobs,
   edit roster: Saves,
 ) -> List<Resumed> {
+  proved require holds_just(table, [])
+  claim holds_just(table, result)
+
   var resumed = List<Resumed>()
   for job in take saved {
+    invariant holds_just(table, resumed)
+
     id = table.resume(job.serial, job.name, take job.stream)
     roster.record(id, table.entry(id).stream)
     resumed.push(Resumed { job: Job { epoch, id }, name: job.name, note: job.note })
@@ -21,7 +26,12 @@ fn reopen(
 
 // Gives each ring the blocks in which it holds the resumed jobs.
 fn inherit(edit rings: List<Ring>, placed: placement.Rings, resumed: [Resumed]) {
+  proved require every each in rings { each.is_synced() }
+  claim lie_as(rings, old rings) and every each in rings { each.is_synced() }
+
   for generation, holdings in placed {
+    invariant lie_as(rings, old rings) and every each in rings { each.is_synced() }
+
     blocks = holdings.map(holding => {
       spans = holding.parts.map(part => {
         Span { job: resumed[part.job].job.id, start: part.start, end: part.end }
@@ -31,5 +41,50 @@ fn inherit(edit rings: List<Ring>, placed: placement.Rings, resumed: [Resumed]) 
     })
 
     rings[generation] = rings[generation].inheriting(blocks)
+  }
+}
+
+// Panics unless the rings have each byte of the resumed jobs once, in order, and nothing else. The
+// log's claims then hold without any about how the jobs were placed.
+fn check_index(rings: [Ring], table: Jobs, resumed: [Resumed]) {
+  proved require holds_just(table, resumed) and every each in rings { each.is_synced() }
+  claim every job: JobId { footprint(rings, 0, job) <= logged_by(table, job).size }
+  claim every byte: Byte { not is_needed(table, byte) or is_kept(rings, 0, byte) }
+
+  var reached = Map<JobId, Size>()
+  for generation, each in reverse rings {
+    invariant every job: JobId {
+      footprint(rings, generation, job) == (reached.get(job) else 0)
+    }
+
+    invariant every job: JobId { (reached.get(job) else 0) <= logged_by(table, job).size }
+    invariant every byte: Byte {
+      if 0 <= byte.at < (reached.get(byte.job) else 0) { is_kept(rings, 0, byte) }
+    }
+
+    for index, extent in each.extents {
+      invariant every job: JobId {
+        footprint(rings, generation + 1, job) + ring.bytes_of(each.extents[..index], job)
+          == (reached.get(job) else 0)
+      }
+
+      invariant every job: JobId { (reached.get(job) else 0) <= logged_by(table, job).size }
+      invariant every byte: Byte {
+        if 0 <= byte.at < (reached.get(byte.job) else 0) { is_kept(rings, 0, byte) }
+      }
+
+      Span { job, start, end } = extent.span
+      if start != (reached.get(job) else 0) or end > table.entry(job).stream.size {
+        panic("a resumed job's bytes are placed in order")
+      }
+
+      reached[job] = end
+    }
+  }
+
+  for each in resumed {
+    if reached.get(each.job.id) != table.entry(each.job.id).stream.size {
+      panic("all of a resumed job is placed")
+    }
   }
 }

@@ -16,6 +16,13 @@ pub data Entry {
   is_committed: Bool = false,
 }
 
+// Whether the job is open, and its stream is only saves and as many changes as it has counted.
+pub spec fn Entry.is_open_and_whole(self) -> Bool {
+  not @is_committed
+    and stream.is_unfinished(@stream)
+    and @change_count == stream.changes_in(@stream).size
+}
+
 // A vacant slot keeps its entry's buffers, so that a short job allocates nothing.
 type Slot { serial: Int? = none, entry: Entry = Entry {} }
 
@@ -58,10 +65,16 @@ pub fn Jobs.start(edit self, name: Str) -> JobId {
 // Opens a job that an earlier epoch saved. They have to come in order, and before any new job.
 pub fn Jobs.resume(edit self, serial: Int, name: Str, take logged: List<u8>) -> JobId {
   require serial > @started
+  claim not (old self).has(result) and result.serial == serial
+  claim @get(result) is some(entry)
+    and entry.name == name
+    and entry.stream == old logged
+    and entry.is_open_and_whole()
+  claim every other: JobId { other == result or @get(other) == (old self).get(other) }
 
   @started = serial - 1
   job = @start(name)
-  @entry(job).change_count = stream.count_changes(logged)
+  @entry(job).change_count = stream.count_changes(logged) else panic("it ends with a save")
   @entry(job).stream = logged
   job
 }

@@ -97,6 +97,12 @@ pub fn recover(ring_sizes: RingSizes) -> Recovered {
     }
   }
 
+  // No job is both applied and resumed, and none is resumed in other rings than it was saved in.
+  claim if succeeds {
+    any jobs_to_replay(_, _) returned (jobs, _) { are_apart(result.salvaged.jobs, jobs) }
+  }
+
+  claim if succeeds and result.salvaged.jobs.first() is some(job) { job.ring_sizes == ring_sizes }
   claim if succeeds { result.applied == Store.apply.calls.size }
   claim if fails OpenError { Store.apply never called }
 
@@ -162,6 +168,8 @@ fn Contents.locate_open_jobs(
   take saved: List<SavedJob>,
   committed: [CommittedJob],
 ) -> Salvaged {
+  claim are_apart(result.jobs, committed)
+
   saved.retain(job => committed.all(other => other.serial != job.serial))
   if saved.is_empty() { return Salvaged {} }
 
@@ -230,7 +238,9 @@ fn jobs_to_replay(blocks: [Block], newest: Mark) -> (List<CommittedJob>, Version
 
   claim is_run(result.0, newest.settled, result.1)
   claim every job in result.0 {
-    job.is_whole() and any piece in pieces { is_made_of(job.stream, pieces, piece.job) }
+    job.is_whole() and any piece in pieces {
+      piece.job == job.serial and is_made_of(job.stream, pieces, piece.job)
+    }
   }
 
   // The next job to commit isn't all on the disk.
@@ -265,7 +275,9 @@ fn pieces_of(blocks: [Block], epoch: Int) -> List<Piece> {
 // Pieces together each job, and returns the whole ones.
 fn committed_jobs(pieces: [Piece]) -> List<CommittedJob> {
   claim every job in result {
-    job.is_whole() and any piece in pieces { is_made_of(job.stream, pieces, piece.job) }
+    job.is_whole() and any piece in pieces {
+      piece.job == job.serial and is_made_of(job.stream, pieces, piece.job)
+    }
   }
 
   claim every number: Int {

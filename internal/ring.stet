@@ -107,11 +107,31 @@ pub fn Ring.new(first_block: Size, size: Size, block_size: BlockSize, reserve: S
 // to be durable. Its other blocks are free, wherever they lie among them.
 pub fn Ring.inheriting(self, blocks: [Inherited]) -> Ring {
   require blocks.size <= @size
+  claim result.first_block == @first_block and result.size == @size and result.is_synced()
+
+  // Each block is found where it lies.
+  claim every position, inherited in blocks {
+    result.block_at(position) == @first_block + inherited.block
+  }
 
   var places = List.filled(@size, blocks.size), extents = List<Extent>()
   for position, inherited in blocks {
+    invariant is_in_order(extents, position) and has_one_per_block(extents)
+
     places[inherited.block] = position
-    for span in inherited.spans { extents.push(Extent { span, position }) }
+    var seen = Set<JobId>()
+    for span in inherited.spans {
+      invariant is_in_order(extents, position + 1) and has_one_per_block(extents)
+      invariant every extent in extents { extent.position < position or seen.has(extent.span.job) }
+
+      if not seen.add(span.job) { panic("a block has one span of a job") }
+      extents.push(Extent { span, position })
+    }
+  }
+
+  order = @order.sorted_by(index => places[index])
+  for position, inherited in blocks {
+    if order[position] != inherited.block { panic("a block is inherited once") }
   }
 
   Ring {
@@ -119,16 +139,13 @@ pub fn Ring.inheriting(self, blocks: [Inherited]) -> Ring {
     size: @size,
     block_size: @block_size,
     reserve: @reserve,
-    order: @order.sorted_by(index => places[index]),
+    order,
     tail: blocks.size,
     synced: proof_only(blocks.size),
     builder: Builder(@block_size),
     extents,
   }
 }
-
-// Returns the block of the disk that a position is in.
-fn Ring.block_at(self, position: Int) -> Int { @first_block + @order[position % @size] }
 
 // Counts the block that's being filled as free.
 pub fn Ring.free_blocks(self) -> Size { @size - (@tail - @head) }
@@ -242,7 +259,7 @@ pub fn Ring.seal(edit self, mark: Mark) {
   if @free_blocks() == 0 { panic("only a free block is ever filled") }
 
   @builder.finish(mark)
-  calls.write_block(@block_at(@tail), @builder.contents())
+  calls.write_block(@first_block + @order[@tail % @size], @builder.contents())
   @builder.clear()
   @tail += 1
 }

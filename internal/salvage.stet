@@ -84,6 +84,8 @@ pub data Salvaged { jobs: List<SavedJob> = [], rings: Rings = [] }
 
 // Takes the valid blocks by their index on the disk. It leaves out any job that has decayed.
 pub fn locate(take jobs: List<SavedJob>, blocks: Map<Size, Block>) -> Salvaged {
+  claim every job in result.jobs { (old jobs).has(job) }
+
   ring_sizes = copy (jobs.first() else return Salvaged {}).ring_sizes
   var numbers = Map<Int, Size>()
   for number, job in jobs { numbers[job.serial] = number }

@@ -99,6 +99,9 @@ pub fn Saves.new(block_size: BlockSize, ring_sizes: RingSizes) -> Saves {
 
 pub fn Saves.has(self, job: JobId) -> Bool { @latest.has(job) }
 
+// How many of a job's bytes the roster counts as saved.
+pub spec fn Saves.size_of(self, job: JobId) -> Int? { @latest.get(job)?.size }
+
 // Whether a job may save, once those that have ended are taken off the roster.
 pub fn Saves.has_room_for(self, job: JobId, table: Jobs) -> Bool {
   @has(job) or @latest.count((other, _) => table.is_open(other)) < @limit

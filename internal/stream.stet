@@ -105,18 +105,20 @@ fn Reader.bytes(edit self, size: Int) -> [u8]? {
   bytes
 }
 
-// Counts the changes that a stream has before any commit.
-pub fn count_changes(stream: [u8]) -> Size {
-  claim result == changes_in(stream).size
+// Counts an open job's changes. It returns none if the stream has a commit, or is cut short.
+pub fn count_changes(stream: [u8]) -> Size? {
+  claim (result is not none) == is_unfinished(stream)
+  claim if result is some(total) { total == changes_in(stream).size }
 
-  var count = 0
-  for entry in entries(stream) {
-    invariant count + changes_in(_rest.rest).size == changes_in(stream).size
+  var count = 0, reader = entries(stream)
+  while not reader.rest.is_empty() {
+    invariant is_unfinished(stream) == is_unfinished(reader.rest)
+    invariant count + changes_in(reader.rest).size == changes_in(stream).size
 
-    match entry {
+    match try reader.next() {
       :change(_, _) => count += 1
       :save(_) => {}
-      :commit(_) => break
+      :commit(_) => return none
     }
   }
 

@@ -31,9 +31,10 @@ test "saves read back in their places, and aren't changes" (bodies: List<List<u8
   }
 
   for size in 0..=stream.size { expect find_commit(stream[..size]) is none }
+  expect count_changes(stream) == bodies.size
   put_commit(edit stream, 7)
   expect entries(stream).list()
     == bodies.flat_map(body => [Entry.save(body), :change("k", body)]) + [:commit(7)]
-  expect count_changes(stream) == bodies.size
+  expect count_changes(stream) is none
   expect find_commit(stream) == Commit { first: 7, count: bodies.size }
 }

@@ -13,6 +13,22 @@ spec fn lie_apart(rings: [Ring], end: Int) -> Bool {
   }
 }
 
+// Whether each ring has the blocks that it had before.
+spec fn lie_as(rings: [Ring], before: [Ring]) -> Bool {
+  rings.size == before.size and every generation, each in rings {
+    each.first_block == before[generation].first_block and each.size == before[generation].size
+  }
+}
+
+// Whether the table has no jobs but these, and they're as open jobs have to be.
+spec fn holds_just(table: Jobs, resumed: [Resumed]) -> Bool {
+  every job: JobId {
+    if table.get(job) is some(entry) {
+      entry.is_open_and_whole() and any each in resumed { each.job.id == job }
+    }
+  }
+}
+
 // Whether a byte is durable in this ring or an older one.
 spec fn is_kept(rings: [Ring], generation: Int, byte: Byte) -> Bool {
   any older, each in rings { older >= generation and each.keeps_from(0, byte) }
@@ -77,6 +93,24 @@ spec fn has_applied(logged: [u8]) -> Bool {
     and every index, change in stream.changes_in(logged) { has_given(change, first + index) }
 }
 
+spec fn has_synced_store() -> Bool {
+  Store.sync_records returned :done
+    and after Store.apply(_, _, _) returned _ { Store.sync_records returned :done }
+}
+
+// Whether the jobs are as they were, except for committed ones that the store has since synced.
+spec fn Log.only_settles(self, before: Log) -> Bool {
+  every job: JobId {
+    @jobs.get(job) == before.jobs.get(job)
+      or (before.jobs.is_committed(job) and not @jobs.has(job) and has_synced_store())
+  }
+}
+
+// Whether all that a job has logged is durable, and the roster counts all of it as saved.
+spec fn Log.has_saved(self, job: JobId) -> Bool {
+  @keeps_all_of(job) and @saves.size_of(job) == logged_by(@jobs, job).size
+}
+
 // The version of the last change before the unapplied job at this index.
 spec fn Log.version_before(self, index: Int) -> Int {
   previous = @unapplied.get(index - 1) else return @mark.durable
@@ -128,9 +162,7 @@ spec fn Log.is_at_rest(self) -> Bool {
     and @has_no_surplus(0)
     and (every byte: Byte { not is_needed(@jobs, byte) or has_reached(@rings, 0, byte) })
     and every job: JobId {
-      if @jobs.get(job) is some(entry) and not entry.is_committed {
-        stream.is_unfinished(entry.stream) and entry.change_count == @changes_of(job).size
-      }
+      if @jobs.get(job) is some(entry) { entry.is_committed or entry.is_open_and_whole() }
     }
 }
 

@@ -56,6 +56,12 @@ spec fn is_run(jobs: [CommittedJob], settled: Int, last: Int) -> Bool {
   }
 }
 
+spec fn are_apart(saved: [SavedJob], committed: [CommittedJob]) -> Bool {
+  every job in saved {
+    every other in committed { other.serial != job.serial }
+  }
+}
+
 spec fn CommittedJob.has_change(self, key: [u8], body: [u8], version: Int) -> Bool {
   stream.changes_in(@stream).get(version - @commit.first) == Change { key, body }
 }

@@ -23,6 +23,14 @@ pub spec fn Ring.keeps_from(self, position: Int, byte: Byte) -> Bool {
   }
 }
 
+// The block of the disk that a position is in.
+pub spec fn Ring.block_at(self, position: Int) -> Int {
+  @first_block + @order[position.floor_mod(@size)]
+}
+
+// Whether all that it holds is durable.
+pub spec fn Ring.is_synced(self) -> Bool { not @is_filling() and @synced == @tail }
+
 pub spec fn Ring.holds_before(self, position: Int, byte: Byte) -> Bool {
   any extent in @extents { extent.position < position and extent.span.has(byte) }
 }
@@ -50,6 +58,14 @@ pub spec fn Ring.extends(self, before: Ring) -> Bool {
     and every index in before.extents.size..@extents.size {
       @extents[index].position >= before.tail
     }
+}
+
+// Whether the extents are in the order of their positions, which are all before an end.
+spec fn is_in_order(extents: [Extent], end: Int) -> Bool {
+  every later, extent in extents {
+    0 <= extent.position < end
+      and every earlier in 0..later { extents[earlier].position <= extent.position }
+  }
 }
 
 // Whether no job has two extents in one block.
