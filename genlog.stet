@@ -106,11 +106,10 @@ pub unique type Log {
   // This is set for the length of each call that writes, so that any failure leaves it set.
   is_stopped: Bool = false,
 
+  resumed_jobs: List<Resumed>,
+
   // How many changes recovery applied when the log was opened.
   pub readonly recovered_changes: Size,
-
-  // The jobs that it resumed then, in the order that they began.
-  pub readonly resumed: List<Resumed>,
 }
   // proofs/genlog.stet defines the terms that the log's claims use.
   claim @is_stopped or @is_at_rest()
@@ -121,7 +120,7 @@ pub fn blocks_needed(ring_sizes: RingSizes) -> Size {
 }
 
 // Opens the log on a disk that's blank or already holds one. Every committed change is in the store
-// when this returns. Jobs that had saved are open again and listed in `resumed`, and other jobs
+// when this returns. Jobs that had saved are open again and listed by `resumed`, and other jobs
 // that were open are gone. The rings may differ from last time's, unless there are jobs to resume.
 pub fn Log.open(ring_sizes: RingSizes) -> Log fails OpenError | StorageError uses Device, Store {
   // The old records only become garbage once the store has synced them, and no ring is written
@@ -160,9 +159,12 @@ pub fn Log.open(ring_sizes: RingSizes) -> Log fails OpenError | StorageError use
     saves: saved,
     committed: recovered.mark.durable,
     recovered_changes: recovered.applied,
-    resumed,
+    resumed_jobs: resumed,
   }
 }
+
+// Returns the jobs that `open` resumed, in the order that they began.
+pub fn Log.resumed(self) -> List<Resumed> { @resumed_jobs }
 
 // Begins a job. Its name is only used to report it, when it's evicted or resumed, and needn't be
 // unique.

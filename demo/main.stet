@@ -59,7 +59,7 @@ fn start_the_night() {
 fn finish_the_night() {
   var log = genlog.Log.open(rings), mosaics = List<Mosaic>()
   Console.print("Recovery applied {log.recovered_changes} more.")
-  for resumed in log.resumed {
+  for resumed in log.resumed() {
     tiles = resumed.note.to_int() else panic("a note is a number of tiles")
     Console.print("It resumed {resumed.name} after tile {tiles}.")
     mosaics.push(Mosaic { name: resumed.name, job: resumed.job, tiles })

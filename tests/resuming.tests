@@ -30,7 +30,7 @@ fn saved_job(edit log: Log, name: Str, key: Str, logged: [List<u8>]) -> Job {
 
 // Returns "name=note" for each resumed job.
 fn listed(log: Log) -> Text {
-  log.resumed.map(each => "{each.name}={each.note.utf8_lossy()}").join(" ")
+  log.resumed().map(each => "{each.name}={each.note.utf8_lossy()}").join(" ")
 }
 
 test "a mosaic carries on from its latest save" {
@@ -49,7 +49,7 @@ test "a mosaic carries on from its latest save" {
   expect listed(log) == "alps=400"
   expect Store.history("catalog").size == 9400 and Store.history("map").is_empty()
 
-  resumed = log.resumed[0].job
+  resumed = log.resumed()[0].job
   for tile in 401..=480 { log.append(resumed, "map", change("new {tile}", 200)) }
   log.commit(resumed)
   Device.cut_power(1)
@@ -84,7 +84,7 @@ test "jobs are listed in the order that they began, with new handles each time" 
       expect log.abort(handle) fails JobError.not_open
     }
 
-    handles.extend(log.resumed.map(each => each.job))
+    handles.extend(log.resumed().map(each => each.job))
   }
 
   for handle in handles.last_items(3) { log.commit(handle) }
@@ -107,7 +107,7 @@ test "a resumed job's changes take their place when it commits" {
   Device.cut_power(seed)
   Store.cut_power(seed)
   log = Log.open([8, 16])
-  (resumed, later) = (log.resumed[0].job, log.begin("later"))
+  (resumed, later) = (log.resumed()[0].job, log.begin("later"))
   log.append(later, "k", "3")
   log.commit(later)
   log.append(resumed, "k", "4")
@@ -137,7 +137,7 @@ test "other rings are refused for as long as there's a job to resume" {
 
     log = Log.open([8, 16])
     expect listed(log) == "m=s"
-    log.abort(log.resumed[0].job)
+    log.abort(log.resumed()[0].job)
     log.sync()
     Device.cut_power(1)
     Store.cut_power(1)
@@ -184,7 +184,7 @@ test "a resumed job is evicted like any other, and stays gone" {
   expect listed(log) == "a=s b=s" and log.evictions() == []
 
   var count = 5
-  (a, b) = (log.resumed[0].job, log.resumed[1].job)
+  (a, b) = (log.resumed()[0].job, log.resumed()[1].job)
   while log.evictions().is_empty() {
     log.append(b, "k", change("b {count}", 1000))
     count += 1
@@ -211,7 +211,7 @@ test "dropped changes, ended jobs and openings leave no lasting cost" {
     Store.cut_power(round)
     log = Log.open([16])
     expect listed(log) == "m=s"
-    m = log.resumed[0].job
+    m = log.resumed()[0].job
   }
 
   log.commit(m)
@@ -238,7 +238,7 @@ fn save_twice_and_commit(edit progress: Progress) {
 fn outcome() -> Text {
   var log = Log.open([3, 8])
   before = Store.history("k").join("").utf8_lossy()
-  for each in copy log.resumed { log.commit(each.job) }
+  for each in log.resumed() { log.commit(each.job) }
   "{listed(log)}/{before}/{Store.history("k").join("").utf8_lossy()}"
 }
 
@@ -294,7 +294,7 @@ test "a job whose commit a crash undid is resumed, and its later changes are gon
   log.commit_unsynced(m)
   Device.cut_power(each(0..4))
   log = Log.open([8, 16])
-  log.commit(log.resumed[0].job)
+  log.commit(log.resumed()[0].job)
   expect Store.history("k") == changes("m", 1)
 }
 
@@ -303,7 +303,7 @@ test "other rings may be used if the only saved job turns out to have committed"
   m = saved_job(edit log, "m", "k", changes("m", 9))
   log = Log.open([8, 16])
   Store.apply.answer_next(:failed("no power"))
-  expect log.commit(log.resumed[0].job) fails StorageError.store(_)
+  expect log.commit(log.resumed()[0].job) fails StorageError.store(_)
   expect listed(Log.open([3])) == "" and Store.history("k") == changes("m", 9)
 }
 
@@ -329,8 +329,8 @@ test "a decayed block loses only jobs that it held, and never brings back or alt
   for body in changes("dropped", 6) { log.append(m, "k", body) }
   update(edit log, 1)
   log = Log.open([4, 16])
-  for body in changes("resumed", 6) { log.append(log.resumed[0].job, "k", body) }
-  log.save(log.resumed[0].job, "t")
+  for body in changes("resumed", 6) { log.append(log.resumed()[0].job, "k", body) }
+  log.save(log.resumed()[0].job, "t")
   _ = saved_job(edit log, "idle", "", [])
   committed = saved_job(edit log, "committed", "j", changes("j", 1))
   aborted = saved_job(edit log, "aborted", "j", changes("aborted", 1))
@@ -347,10 +347,10 @@ test "a decayed block loses only jobs that it held, and never brings back or alt
   log = Log.open([4, 16])
   has_idle = listed(log).ends_with("idle=s")
   has_m = listed(log).starts_with("m=t")
-  expect log.resumed.size == Int(has_idle) + Int(has_m)
+  expect log.resumed().size == Int(has_idle) + Int(has_m)
   expect has_idle or held.contains("idle")
   expect has_m or held.contains("     ")
-  for each in copy log.resumed { log.commit(each.job) }
+  for each in log.resumed() { log.commit(each.job) }
   expect Store.history("k") == if has_m { changes("m", 6) + changes("resumed", 6) } else { [] }
   expect Store.history("j") == changes("j", 1)
 }

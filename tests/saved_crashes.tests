@@ -126,7 +126,7 @@ fn Model.finish_step(edit self, edit log: Log) {
 
 // Checks what a log has resumed and applied, and carries on from there.
 fn Model.recover(edit self, log: Log, stored: List<List<u8>>) {
-  numbers = log.resumed.map(each => each.name.to_int() else panic("not a job's name"))
+  numbers = log.resumed().map(each => each.name.to_int() else panic("not a job's name"))
   expect numbers.is_sorted() and log.evictions().is_empty()
   expect @open.all(open => open.work.saved is none or numbers.has(open.work.number))
 
@@ -138,7 +138,7 @@ fn Model.recover(edit self, log: Log, stored: List<List<u8>>) {
   }
 
   var known = @open.take().map(open => open.work) + @commits.take() + @dropped.take()
-  for at, resumed in log.resumed {
+  for at, resumed in log.resumed() {
     index = known.find_where(work => work.number == numbers[at]) else panic("it had ended")
     work = known.remove(index)
     save = [work.saved, work.tried]
@@ -165,11 +165,11 @@ fn Model.open_log(edit self, edit rng: Rng) -> Log {
   log = Log.open(rings) catch OpenError.wrong_rings(sizes) {
     expect sizes == @rings and sizes != rings
     resuming = Log.open(sizes)
-    expect not resuming.resumed.is_empty()
+    expect not resuming.resumed().is_empty()
     return resuming
   }
 
-  expect rings == @rings or log.resumed.is_empty()
+  expect rings == @rings or log.resumed().is_empty()
   @rings = rings
   log
 }
@@ -256,17 +256,17 @@ test "eight saved jobs keep two thirds of the last ring through any crashes" (se
           log.append(job, "short", List.filled(rng.below(3000), u8(0)))
           if rng.below(2) == 0 { log.save(job, "") }
           log.commit(job)
-          expect log.resumed.all(each => log.is_open(each.job))
+          expect log.resumed().all(each => log.is_open(each.job))
         }
       } catch StorageError.device(_) {}
 
       Device.cut_power(rng.below(1 << 30))
       log = Log.open(rings)
-      expect 7 <= log.resumed.size <= 8
-      for each in copy log.resumed[7..] { log.commit(each.job) }
+      expect 7 <= log.resumed().size <= 8
+      for each in log.resumed()[7..] { log.commit(each.job) }
     }
 
-    for each in copy log.resumed[..7] { log.commit(each.job) }
+    for each in log.resumed()[..7] { log.commit(each.job) }
     expect Store.history("k") == bodies.flatten()
   }
 }
