@@ -227,6 +227,32 @@ test "saves hold through hundreds of crashes of one disk" {
   expect model.resumptions > 400 and model.evictions > 20 and model.applied.size > 1000
 }
 
+test "a job that's resumed after blocks decay is whole, and at its latest save" (seed: Int) {
+  set_time_limit(120s)
+  var rng = random.new(seed), disk = SimulatedDisk(256, 60), store = SimulatedStore()
+  var model = Model { block_size: 256, rings: draw_rings(edit rng) }
+  for _ in 0..6 { live(edit disk, edit store, edit model, edit rng) }
+  log = with Device = edit disk, Store = edit store { Log.open(model.rings) }
+  model.recover(log, store.history("k"))
+
+  blocks = genlog.blocks_needed(model.rings)
+  for block in 0..blocks {
+    with Device = copy disk, Store = (copy store) {
+      Device.damage(block, 20)
+      if rng.below(2) == 0 { Device.damage(2 + rng.below(blocks - 2), 21) }
+      var decayed = Log.open(model.rings), expected = copy model.applied
+      for resumed in decayed.resumed() {
+        work = try model.open.first_where(open => "{open.work.number}" == resumed.name)?.work
+        expect work.saved?.note == resumed.note
+        decayed.commit(resumed.job) catch JobError.evicted(_) { continue }
+        expected.extend(work.changes)
+      }
+
+      expect Store.history("k") == expected
+    }
+  }
+}
+
 // Short jobs keep the last ring compacting, so that's where most of the crashes come.
 test "eight saved jobs keep two thirds of the last ring through any crashes" (seed: Int) {
   set_time_limit(120s)
