@@ -1,7 +1,7 @@
 # Notes
 
 ## Open questions
-1. A refused `open` has to give the ring sizes, so a save has to store them, and there may be any number of rings. Most of an anchor block is set aside for that, and what doesn't fit goes in each job's first save. With more than about 40 rings on blocks of 128 bytes, or 2,700 on blocks of 4096, that save then adds more than the ticket's 32 bytes. Is that better than refusing it? I took it to be.
+1. A refused `open` has to give the ring sizes, so a save has to store them, and there may be any number of rings. They go in the anchor blocks, and what doesn't fit there goes in each job's first save. With more than about 40 rings on blocks of 128 bytes, or 2,700 on blocks of 4096, that save then adds more than the ticket's 32 bytes. Is that better than refusing it? I took it to be.
 
 ## Rules that must always hold
 1. A job whose commit was acknowledged is never lost, whenever the power fails.
@@ -12,7 +12,7 @@
 6. A job is aborted only when the last ring is full of open jobs' records. Then it's the one holding the most space, and it's named.
 7. With blocks of 4096 bytes, a last ring of 16 blocks or more, and no more than eight jobs open at a time, no job is evicted while the open jobs hold at most two thirds of the last ring's bytes, however they take turns. What a job holds is the count that its eviction would report. Saved and resumed jobs are open jobs.
 8. Once a save has returned, no crash loses it, unless its job is aborted or evicted. The job is either resumed or applied, and never both.
-9. A job is only ever resumed exactly as it was at its latest save, or at one that the crash interrupted.
+9. A job is only ever resumed exactly as it was at its latest save, or at one that the crash interrupted. If a block decays, it may be lost instead.
 10. A job that has ended for good never comes back, whatever old copies of it remain on the disk. An end is for good once a later sync, synced commit, save or checkpoint has returned.
 11. Opening evicts nothing. Ended jobs, dropped changes and repeated openings leave no lasting cost.
 12. A log in which no job saves makes no more writes or syncs than it did before jobs could save.
@@ -25,7 +25,7 @@
 - A committed record is needed until the store has synced it. A later change never replaces an earlier one, since a change may be a delta.
 - A change that's larger than all the rings together is refused, and its job stays open. So is a note that's larger, and a job's first save counts its name with the note.
 - A job that saves again never counts against the limit on saved jobs, and nor does one that has ended.
-- Once a saved job has ended, the log checkpoints at the next sync or save, or when it next makes room.
+- Once a saved job has ended, the log checkpoints at the next sync, synced commit or save, or when it next makes room.
 - A saved job with no changes has no version to order its commit by, so that commit is always synced, with those before it.
 - A commit whose versions would pass the largest Int is refused, and its job stays open.
 - If a crash undoes an unsynced commit, it undoes every later one too.
