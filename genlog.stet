@@ -7,7 +7,6 @@ pub module
 
 part proofs/genlog, reclaim, resume
 
-import hint
 import ./internal/anchors { Anchors }
 import ./internal/block { Mark }
 import ./internal/calls

@@ -96,8 +96,6 @@ fn Log.make_room(edit self, generation: Size, incoming: JobId) {
     @follows(old self) and @leaves_younger_rings(old self, generation)
   }
 
-  // This is rare, and `put` runs faster without it inside.
-  hint.no_inline()
   if generation < @rings.size - 1 { return @forward_oldest(generation) }
 
   extents = @survivors(generation, @rings[generation].tail)
