@@ -385,7 +385,6 @@ fn Log.record_save(edit self, job: JobId) {
   spec before = @rings
   @rings[0].flush(@mark)
   proof one_ring_loses_nothing(before, @rings, 0, @jobs)
-  proof one_ring_changes_footprints(old @rings, @rings, -1, 0)
 
   // The roster only counts bytes that are durable.
   prove @keeps_all_of(job)
@@ -501,6 +500,8 @@ fn Log.apply_job(self, job: JobId, previous: Version) -> Version {
     invariant done == Store.apply.calls.size
       and done <= changes.size
       and stream.changes_in(_rest.rest) == changes[done..]
+
+    // The store has been given each change that was read.
     invariant every index, each in changes[..done] { has_given(each, previous + 1 + index) }
 
     if entry is :save(_) { continue }

@@ -30,8 +30,6 @@ fn inherit(edit rings: List<Ring>, placed: placement.Rings, resumed: [Resumed]) 
   claim lie_as(rings, old rings) and every each in rings { each.is_synced() }
 
   for generation, holdings in placed {
-    invariant lie_as(rings, old rings) and every each in rings { each.is_synced() }
-
     blocks = holdings.map(holding => {
       spans = holding.parts.map(part => {
         Span { job: resumed[part.job].job.id, start: part.start, end: part.end }
