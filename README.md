@@ -123,7 +123,7 @@ The proofs cover each side of a crash: what the running log makes durable, and w
 - The rings are laid out apart, within `blocks_needed`, and each writes only to its own blocks.
 - When `commit` returns for a job that has changes, the store has been given it, and either has synced it or else all of the job is durable, including its commit. When `sync` returns, every committed job that isn't yet settled is durable. When `checkpoint` returns, they're all settled.
 - When `save` returns, its job is still open with the same changes, all of it is durable, and no commit is waiting to be applied. The *roster*, which is the list of saved jobs in the disk's first two blocks, counts all of the job, and both blocks have been written and synced.
-- When `sync`, `commit`, `save` or `checkpoint` returns, no job that has ended is on the roster. No block is released while one is.
+- When `sync`, `commit`, `save` or `checkpoint` returns, no job that has ended is on the roster. No block is released while one is. An open job is never taken off it.
 - `append`, `save` and `commit` only succeed for an open job, and never for a handle from an earlier epoch. Each `open` starts an epoch later than any that it finds on the disk. `abort` ends its job, and no other.
 - The store gets nothing of a job until it has committed and all of it is durable. A sync gives the store each waiting change once, in order, as it was appended, and with the version that its commit logged.
 - A committed job is only forgotten once the store has synced, and a mark that says so has been written and synced.

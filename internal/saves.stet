@@ -108,10 +108,17 @@ pub fn Saves.has_room_for(self, job: JobId, table: Jobs) -> Bool {
 }
 
 pub fn Saves.has_ended_jobs(self, table: Jobs) -> Bool {
+  claim result == any job: JobId { @size_of(job) is not none and not table.is_open(job) }
+
   @latest.any((job, _) => not table.is_open(job))
 }
 
 pub fn Saves.drop_ended_jobs(edit self, table: Jobs) {
+  // No open job loses its save.
+  claim every job: JobId {
+    @size_of(job) == if table.is_open(job) { (old self).size_of(job) } else { none }
+  }
+
   @latest.retain((job, _) => table.is_open(job))
 }
 
@@ -123,6 +130,9 @@ pub fn Saves.next(self, job: JobId, epoch: Epoch, name: Str, note: [u8]) -> Save
 
 // Counts all that a job has logged as saved.
 pub fn Saves.record(edit self, job: JobId, logged: [u8]) {
+  claim @size_of(job) == logged.size
+  claim every other: JobId { other == job or @size_of(other) == (old self).size_of(other) }
+
   edit progress = @latest.get_or_insert(job, Progress {})
   progress.hash.add(logged[progress.size..])
   progress.size = logged.size
