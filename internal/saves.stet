@@ -130,6 +130,8 @@ pub fn Saves.next(self, job: JobId, epoch: Epoch, name: Str, note: [u8]) -> Save
 
 // Counts all that a job has logged as saved.
 pub fn Saves.record(edit self, job: JobId, logged: [u8]) {
+  // A job's stream only grows.
+  require (@latest.get(job)?.size else 0) <= logged.size
   claim @size_of(job) == logged.size
   claim every other: JobId { other == job or @size_of(other) == (old self).size_of(other) }
 
