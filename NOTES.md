@@ -1,7 +1,7 @@
 # Notes
 
 ## Open questions
-1. A refused `open` has to give the ring sizes, so a save has to store them, and there may be any number of rings. They go in the anchor blocks, and what doesn't fit there goes in each job's first save. With more than about 40 rings on blocks of 128 bytes, or 2,700 on blocks of 4096, that save then adds more than the ticket's 32 bytes. Is that better than refusing it? I took it to be.
+None.
 
 ## Rules that must always hold
 1. A job whose commit was acknowledged is never lost, whenever the power fails.
@@ -16,6 +16,8 @@
 10. A job that has ended for good never comes back, whatever old copies of it remain on the disk. An end is for good once a later sync, synced commit, save or checkpoint has returned.
 11. Opening evicts nothing. Ended jobs, dropped changes and repeated openings leave no lasting cost.
 12. A log in which no job saves makes no more writes or syncs than it did before jobs could save.
+13. A job that has just gone back has exactly the changes that it had at its latest save, in order.
+14. Going back drops nothing of any other job.
 
 ## Other rules
 - The last ring is full when compacting it wouldn't leave two sixteenths of its blocks free, each rounded up. All that a block holds of one job is copied as one piece. Committed jobs are settled first. Jobs are then evicted, largest first, until it would, or until the job that needed the room is itself evicted.
@@ -24,6 +26,10 @@
 - A record's order is the order of commits, and within a job the order of its changes. The log takes no locks, so two open jobs may change the same record.
 - A committed record is needed until the store has synced it. A later change never replaces an earlier one, since a change may be a delta.
 - A change that's larger than all the rings together is refused, and its job stays open. So is a note that's larger, and a job's first save counts its name with the note.
+- The ring sizes are stored in the anchor blocks, and those that don't fit there go in each job's first save. With more than about 40 rings on blocks of 128 bytes, or 2,700 on blocks of 4096, that save then adds more than 32 bytes. It isn't refused for that.
+- A job may go back to its latest save any number of times, and gets that save's note. It keeps its handle, its name and its place in ties, and holds just what it did after that save. A resumed job's latest save is the one that it was resumed at, until it saves again.
+- Going back is refused if the log has stopped, then if the job was evicted or isn't open, and then if it has never saved. A refusal changes nothing.
+- Going back evicts nothing and syncs nothing, so it doesn't make an earlier commit or end permanent.
 - A job that saves again never counts against the limit on saved jobs, and nor does one that has ended.
 - Once a saved job has ended, the log checkpoints at the next sync, synced commit or save, or when it next makes room.
 - A saved job with no changes has no version to order its commit by, so that commit is always synced, with those before it.
@@ -40,3 +46,4 @@
 - Damage to a job in the very last sync looks like a crash during that sync, and is only reported if the store has some of its changes.
 - A disk in the older "GEN1" format is recovered, and written as "GEN2" from then on. Code that only knows "GEN1" takes those blocks to be torn, so to go back to it, checkpoint first and give it a blank disk.
 - Code from before jobs could save drops saved jobs, and can't recover their commits. To go back to it, end them and checkpoint first.
+- Code from before jobs could go back takes a block to be torn if it has bytes that a job wrote after going back. To return to that code, end those jobs and checkpoint first, and give it a blank disk.
