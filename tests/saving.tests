@@ -142,6 +142,15 @@ test "a saved job with no changes commits after the jobs before it" {
   expect Store.history("k").size == 1
 }
 
+fn digest_of_writes() -> u64 {
+  var written = Xxh64()
+  for call in Device.write.calls {
+    written.add(concat([[u8(call.args.block)], call.args.bytes]))
+  }
+
+  written.digest()
+}
+
 // The figures come from the code as it was before jobs could save.
 test "a log in which no job saves writes just what it always did" {
   for _ in 0..3 {
@@ -159,11 +168,25 @@ test "a log in which no job saves writes just what it always did" {
     log.commit(mosaic)
   }
 
-  var written = Xxh64()
-  for call in Device.write.calls {
-    written.add(concat([[u8(call.args.block)], call.args.bytes]))
+  expect Device.write_count == 1287 and Device.sync_count == 1092
+  expect digest_of_writes() == 17095975792799353327
+}
+
+// The figures come from the code as it was before jobs could go back, so its disks still open.
+test "a log in which no job goes back writes just what it always did" {
+  for _ in 0..3 {
+    var log = Log.open([4, 2, 40])
+    mosaic = log.resumed().first()?.job else log.begin("mosaic")
+    for number in 0..30 {
+      log.append(mosaic, "map", "{number}")
+      if number % 7 == 0 { log.save(mosaic, "{number}") }
+      short = saved_job(edit log, "short", number)
+      if number % 3 == 0 { log.abort(short) } else { log.commit_unsynced(short) }
+    }
+
+    log.sync()
   }
 
-  expect Device.write_count == 1287 and Device.sync_count == 1092
-  expect written.digest() == 17095975792799353327
+  expect Device.write_count == 754 and Device.sync_count == 830
+  expect digest_of_writes() == 15739371810436540216
 }
