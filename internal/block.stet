@@ -5,6 +5,10 @@
 //
 // A piece says where in its job it belongs, so recovery needn't know which ring a block is in, or
 // when it was written, and a piece may be split, joined or found twice.
+//
+// A job that goes back logs new bytes at the offsets of those that it dropped, so its pieces also
+// say which attempt they're from. After the first, that shares 16 bytes with the job and the
+// offset.
 
 must only panic explicitly
 
@@ -37,7 +41,10 @@ pub data Mark {
 
 pub Mark is Ordered
 
-pub data Piece { job: Int, offset: Size, bytes: [u8] }
+// Counts the times in this epoch that a job has gone back and dropped something.
+pub type Attempt = Int where it >= 0
+
+pub data Piece { job: Int, attempt: Attempt = 0, offset: Size, bytes: [u8] }
 pub data Block { size: Size, mark: Mark, pieces: List<Piece> }
 
 // A block that's being filled.
@@ -52,7 +59,7 @@ pub fn Builder.new(size: BlockSize) -> Builder { Builder { bytes: List.filled(si
 pub fn Builder.is_empty(self) -> Bool { @last is none }
 
 // Adds as many of the piece's bytes as fit, and returns how many that was. A piece that continues
-// the one before it shares its header.
+// the one before it shares its header, so a block has to be finished before a job's next attempt.
 pub fn Builder.add(edit self, piece: Piece) -> Size {
   claim result <= piece.bytes.size
 
@@ -67,8 +74,14 @@ pub fn Builder.add(edit self, piece: Piece) -> Size {
   if start >= @bytes.size { return 0 }
   count = min(piece.bytes.size, @bytes.size - start)
   if header_at == @used {
-    @bytes.store_le64(header_at, u64.wrap(piece.job))
-    @bytes.store_le64(header_at + 8, u64(piece.offset))
+    (low, high) = if piece.attempt == 0 {
+      (piece.job, Int(piece.offset))
+    } else {
+      pack_origin(piece.job, piece.attempt, piece.offset)
+    }
+
+    @bytes.store_le64(header_at, u64.wrap(low))
+    @bytes.store_le64(header_at + 8, u64.wrap(high))
   }
 
   @bytes[start..start + count].copy_from(piece.bytes[..count])
@@ -76,6 +89,44 @@ pub fn Builder.add(edit self, piece: Piece) -> Size {
   @bytes.store_le32(header_at + 16, u32(@used - header_at - piece_header_size))
   @last = LastPiece { header_at, job: piece.job, end: piece.offset + count }
   count
+}
+
+const width_bits = 6
+
+// Packs a piece's origin into the two words of a negative number, which no plain offset looks like.
+// From the top, its complement has the attempt, the job, the job's width, the offset and its width.
+// The three share 115 bits, so a 64 GiB job that began after 10^12 others has 39 for its attempts.
+fn pack_origin(job: Int, attempt: Attempt, offset: Size) -> (Int, Int) {
+  var packed = i128(attempt)
+  for field in [job, offset] {
+    width = (Attempt.of(field) else panic("a serial number isn't negative")).bit_width()
+    packed = push_bits(push_bits(packed, field, width), width, width_bits)
+  }
+
+  (Int.wrap(~packed), Int(~packed >> 64))
+}
+
+fn push_bits(packed: i128, field: Int, width: Int) -> i128 {
+  require 0 <= width < 64
+
+  (packed.checked_mul(i128(1) << width) else panic("a piece's origin fits in its header")) | field
+}
+
+fn unpack_origin(low: Int, high: Int, bytes: [u8]) -> Piece? {
+  var packed = ~((i128(high) << 64) | u64.wrap(low))
+  offset = try Size.of(pop_field(edit packed))
+  job = pop_field(edit packed)
+  Piece { job, attempt: try Attempt.of(try Int.of(packed)), offset, bytes }
+}
+
+fn pop_field(edit packed: i128) -> Int { pop_bits(edit packed, pop_bits(edit packed, width_bits)) }
+
+fn pop_bits(edit packed: i128, width: Int) -> Int {
+  require 0 <= width < 64
+
+  field = Int(packed.floor_mod(i128(1) << width))
+  packed >>= width
+  field
 }
 
 // Whether a block's header has this mark.
@@ -144,11 +195,15 @@ fn decode_pieces(bytes: [u8]) -> List<Piece>? {
   var pieces = List<Piece>(), rest = bytes
   while not rest.is_empty() {
     end = piece_header_size + Int(try rest.le32(16))
-    pieces.push(Piece {
-      job: try rest.le_i64(0),
-      offset: try Size.of(try rest.le_i64(8)),
-      bytes: try rest.slice(piece_header_size, end),
-    })
+    (low, high) = (try rest.le_i64(0), try rest.le_i64(8))
+    body = try rest.slice(piece_header_size, end)
+    pieces.push(
+      if Size.of(high) is some(offset) {
+        Piece { job: low, offset, bytes: body }
+      } else {
+        try unpack_origin(low, high, body)
+      }
+    )
 
     rest = rest[end..]
   }

@@ -49,6 +49,30 @@ test "the format stays as it is, and damage to any byte of it is noticed" {
   expect decode(damaged) is none
 }
 
+fn read_back(piece: Piece) -> Bool {
+  var builder = Builder(128)
+  _ = builder.add(piece)
+  builder.finish(mark)
+  decode(builder.contents())?.pieces == [piece]
+}
+
+test "a piece reads back with its attempt" (job: u32, attempt: u32, offset: u32) {
+  expect read_back(Piece { job, attempt, offset, bytes: "abc" })
+}
+
+test "the job, the attempt and the offset may share their bits in any way" {
+  (job, attempt, offset) = each((63, 1, 51), (1, 63, 51), (40, 39, 36), (63, 52, 0))
+  largest = [job, attempt, offset].map(width => Int.max_value() >> (63 - width))
+  expect read_back(Piece { job: largest[0], attempt: largest[1], offset: largest[2], bytes: "abc" })
+}
+
+test "the format of a later attempt stays as it is, and takes no more room" {
+  var builder = Builder(128)
+  expect builder.add(Piece { job: 7, attempt: 2, offset: 5, bytes: "a".repeat(100) }) == 68
+  expect builder.contents().le_i64(40) == ~0b10_111_000011_101_000011
+  expect builder.contents().le_i64(48) == -1
+}
+
 test "a block in the first format is still read, unless it's damaged" {
   var body = copy "GEN1".bytes
   for number in [u32(128), 63] { body.put_le32(number) }
