@@ -5,7 +5,7 @@ part proofs/recovery
 
 import ../storage { Device, Store, Version }
 import ./anchors { Anchor, Anchors }
-import ./block { Block, Mark, Piece }
+import ./block { Attempt, Block, Mark, Piece }
 import ./calls
 import ./layout { RingSizes }
 import ./salvage { Salvaged, SavedJob }
@@ -116,11 +116,21 @@ pub fn recover(ring_sizes: RingSizes) -> Recovered {
     Mark { epoch: 0, settled: calls.latest_version(), durable: 0 }
   }
 
-  // A resumed job may have committed, so its saved bytes count as this epoch's.
+  // A job that was resumed or went back may have committed, so its saved bytes count as being from
+  // this epoch and its latest attempt.
   roster = disk.roster()
   saved = salvage.saved_jobs(roster, blocks)
   if not saved.is_empty() {
-    pieces = saved.map(job => Piece { job: job.serial, offset: 0, bytes: job.stream })
+    attempts = latest_attempts(blocks, newest.epoch)
+    pieces = saved.map(job => {
+      Piece {
+        job: job.serial,
+        attempt: attempts.get(job.serial) else 0,
+        offset: 0,
+        bytes: job.stream,
+      }
+    })
+
     blocks.push(Block { size: block_size, mark: newest, pieces })
   }
 
@@ -255,18 +265,42 @@ fn jobs_to_replay(blocks: [Block], newest: Mark) -> (List<CommittedJob>, Version
   unbroken_run(committed_jobs(pieces_of(blocks, newest.epoch)), newest.settled)
 }
 
-// Returns the pieces that were written in an epoch, from all the rings.
+// Returns the latest attempt in an epoch of each job that went back in it.
+fn latest_attempts(blocks: [Block], epoch: Int) -> Map<Int, Attempt> {
+  var attempts = Map<Int, Attempt>()
+  for found in blocks {
+    if found.mark.epoch != epoch { continue }
+    for piece in found.pieces {
+      if piece.attempt > 0 and piece.attempt > (attempts.get(piece.job) else 0) {
+        attempts[piece.job] = piece.attempt
+      }
+    }
+  }
+
+  attempts
+}
+
+// Returns the pieces that were written in an epoch, from all the rings. Only a job's latest attempt
+// can have its commit, and earlier ones may have bytes that it dropped, so they're left out.
 fn pieces_of(blocks: [Block], epoch: Int) -> List<Piece> {
-  claim every piece in result { is_in_epoch(piece, blocks, epoch) }
+  claim every piece in result {
+    is_in_epoch(piece, blocks, epoch) and not is_superseded(piece, blocks, epoch)
+  }
+
   claim every found in blocks {
     if found.mark.epoch == epoch {
-      every piece in found.pieces { result.has(piece) }
+      every piece in found.pieces { result.has(piece) or is_superseded(piece, blocks, epoch) }
     }
   }
 
   var pieces = List<Piece>()
   for found in blocks {
     if found.mark.epoch == epoch { pieces.extend(found.pieces) }
+  }
+
+  attempts = latest_attempts(blocks, epoch)
+  if not attempts.is_empty() {
+    pieces.retain(piece => piece.attempt == (attempts.get(piece.job) else 0))
   }
 
   pieces

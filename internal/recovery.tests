@@ -14,9 +14,16 @@ fn job_of(letters: Str, first: Version) -> List<u8> {
   bytes
 }
 
-fn plant(index: Size, job: Int, bytes: [u8], offset: Size = 0, mark: Mark = opened) {
+fn plant(
+  index: Size,
+  job: Int,
+  bytes: [u8],
+  offset: Size = 0,
+  mark: Mark = opened,
+  attempt: Attempt = 0,
+) {
   var builder = Builder(128)
-  expect builder.add(Piece { job, offset, bytes }) == bytes.size
+  expect builder.add(Piece { job, attempt, offset, bytes }) == bytes.size
   builder.finish(mark)
   calls.write_block(index, builder.contents())
 }
@@ -60,6 +67,27 @@ test "a job that an earlier recovery dropped doesn't come back" {
   plant(2, 1, job_of("a", 1), mark: Mark { ..opened, epoch: 2 })
   plant(3, 2, job_of("x", 2))
   expect recover([6]).applied == 1
+}
+
+test "a job is pieced together from its latest attempt alone" {
+  plant(each(2, 7), 1, job_of("axyz", 1)[..32], attempt: each(0, 1))
+  plant(4, 1, job_of("ab", 1), attempt: 2)
+  plant(5, 2, job_of("c", 3))
+  expect recover([6]).applied == 3
+  expect Store.history("scene").join("") == "abc"
+}
+
+test "bytes that a job dropped never fill a hole in its latest attempt" {
+  plant(2, 1, job_of("ax", 1)[..16])
+  plant(3, 1, job_of("ab", 1)[16..], 16, attempt: 1)
+  expect recover([6]).applied == 0
+}
+
+test "an attempt in an earlier epoch doesn't hide a job that has the same number" {
+  plant(2, 1, job_of("x", 1), attempt: 5)
+  plant(3, 1, job_of("a", 1), mark: Mark { ..opened, epoch: 2 })
+  _ = recover([6])
+  expect Store.history("scene").join("") == "a"
 }
 
 test "losing a commit that was durable is reported, and nothing is applied" {

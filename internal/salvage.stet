@@ -1,12 +1,13 @@
 // Finds the jobs on a roster among the disk's blocks, which may be from many epochs.
 //
-// A resumed job logs new bytes at the offsets of those that the crash dropped, and old blocks may
-// still have the dropped ones. Each save says which epoch made it. The bytes since the save before
-// were logged in that epoch too, so only a block from then or later is right about them.
+// A job that's resumed or goes back logs new bytes at the offsets of those that were dropped, and
+// old blocks may still have the dropped ones. Each save says which epoch and attempt made it. The
+// bytes since the save before were logged then too, so only a piece from then or later is right
+// about them.
 
 import xxh
 import ./anchors
-import ./block { Block, Epoch, Piece }
+import ./block { Attempt, Block, Epoch, Piece }
 import ./layout { RingSizes }
 import ./placement { Holding, Part, Rings }
 import ./saves { Listed, Roster, Save }
@@ -23,36 +24,39 @@ pub data SavedJob {
 }
 
 // The size of a job's stream after a save.
-pub data SavePoint { epoch: Epoch, size: Size }
+pub data SavePoint { epoch: Epoch, attempt: Attempt, size: Size }
 
-// How many of the job's bytes a block from this epoch may be trusted for.
-fn SavedJob.size_in(self, epoch: Epoch) -> Size {
-  @saves.get(@saves.partition_point(save => save.epoch <= epoch) - 1)?.size else 0
+// How many of the job's bytes a piece from this epoch and attempt may be trusted for.
+fn SavedJob.size_in(self, epoch: Epoch, attempt: Attempt) -> Size {
+  count = @saves.partition_point(save => (save.epoch, save.attempt) <= (epoch, attempt))
+  @saves.get(count - 1)?.size else 0
 }
 
 // Returns the roster's jobs, in order, except for any that have decayed.
 pub fn saved_jobs(roster: Roster, blocks: [Block]) -> List<SavedJob> {
   if roster.jobs.is_empty() { return [] }
 
-  var pieces = Map.of(roster.jobs, job => (job.serial, List<Piece>()))
-  for found in blocks.sorted_by(each => each.mark.epoch) {
+  var pieces = Map.of(roster.jobs, job => (job.serial, List<(Epoch, Piece)>()))
+  for found in blocks {
     for piece in found.pieces {
-      if edit pieces.get(piece.job) is some(own) { own.push(piece) }
+      if edit pieces.get(piece.job) is some(own) { own.push((found.mark.epoch, piece)) }
     }
   }
+
+  for _, edit own in pieces { own.sort_by(((epoch, piece)) => (epoch, piece.attempt)) }
 
   roster.jobs.filter_map(job => {
     read_job(job.serial, try overlay(job, pieces[job.serial]), roster.layout)
   })
 }
 
-// Takes a job's pieces, oldest epoch first, so that what was dropped gets covered up. If a block
+// Takes a job's pieces, oldest first, so that what was dropped gets covered up. If a block
 // has decayed, the checksum shows the hole or the dropped bytes that it leaves.
-fn overlay(job: Listed, pieces: [Piece]) -> List<u8>? {
-  if pieces.sum(piece => piece.bytes.size) < job.size { return none }
+fn overlay(job: Listed, pieces: [(Epoch, Piece)]) -> List<u8>? {
+  if pieces.sum(((_, piece)) => piece.bytes.size) < job.size { return none }
 
   var bytes = List.filled(job.size, u8(0))
-  for piece in pieces {
+  for (_, piece) in pieces {
     count = min(piece.bytes.size, job.size - piece.offset)
     if count > 0 {
       bytes[piece.offset..piece.offset + count].copy_from(piece.bytes[..count])
@@ -67,7 +71,8 @@ fn read_job(serial: Int, take bytes: List<u8>, layout_start: [u8]) -> SavedJob? 
   while not reader.rest.is_empty() {
     if try reader.next() is :save(body) {
       save = try Save.decode(body)
-      points.push(SavePoint { epoch: save.epoch, size: bytes.size - reader.rest.size })
+      size = bytes.size - reader.rest.size
+      points.push(SavePoint { epoch: save.epoch, attempt: save.attempt, size })
       found.push(save)
     }
   }
@@ -112,7 +117,7 @@ fn parts_in(found: Block, jobs: [SavedJob], numbers: Map<Int, Size>) -> List<Par
   var parts = Map<Size, Part>()
   for piece in found.pieces {
     job = numbers.get(piece.job) else continue
-    end = min(piece.offset + piece.bytes.size, jobs[job].size_in(found.mark.epoch))
+    end = min(piece.offset + piece.bytes.size, jobs[job].size_in(found.mark.epoch, piece.attempt))
     if piece.offset >= end { continue }
 
     // Jobs that took turns have many pieces here, and each continues its job's last one.

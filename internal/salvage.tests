@@ -1,10 +1,13 @@
 import ./block { Mark }
 
-fn with_save(logged: [u8], epoch: Epoch, change: Str) -> List<u8> {
+fn with_save(logged: [u8], epoch: Epoch, change: Str, attempt: Attempt = 0) -> List<u8> {
   var bytes = copy logged
   stream.put_change(edit bytes, "k", change)
   name = if logged.is_empty() { "mosaic" } else { "" }
-  stream.put_save(edit bytes, Save { epoch, name: name.bytes, note: change.bytes }.encode())
+  stream.put_save(
+    edit bytes,
+    Save { epoch, attempt, name: name.bytes, note: change.bytes }.encode(),
+  )
   bytes
 }
 
@@ -13,9 +16,9 @@ fn roster_of(logged: [u8]) -> Roster {
   Roster { jobs: [listed], layout: layout.encode([4]) }
 }
 
-fn block_of(epoch: Epoch, logged: [u8], offset: Size = 0) -> Block {
+fn block_of(epoch: Epoch, logged: [u8], offset: Size = 0, attempt: Attempt = 0) -> Block {
   mark = Mark { epoch, settled: 0, durable: 0 }
-  Block { size: 128, mark, pieces: [Piece { job: 1, offset, bytes: logged[offset..] }] }
+  Block { size: 128, mark, pieces: [Piece { job: 1, attempt, offset, bytes: logged[offset..] }] }
 }
 
 test "a job has its first save's name and its latest note, and nothing that was dropped" {
@@ -40,6 +43,34 @@ test "dropped bytes aren't counted on as a copy, even if the job logged them aga
   second = with_save(first, 2, "b")
   blocks =
     Map.of_pairs([(Size(2), block_of(1, second)), (Size(5), block_of(2, second, first.size))])
+  expect locate(saved_jobs(roster_of(second), blocks.values()), blocks).rings == [
+    [
+      Holding { block: 0, parts: [Part { job: 0, start: 0, end: first.size }] },
+      Holding { block: 3, parts: [Part { job: 0, start: first.size, end: second.size }] },
+    ],
+  ]
+}
+
+test "a later attempt covers up an earlier one, and a later epoch covers up any" {
+  first = with_save([], 1, "a")
+  (dropped, second) = (with_save(first, 1, "x".repeat(80)), with_save(first, 1, "b", attempt: 2))
+  (lost, third) = (with_save(second, 1, "y".repeat(80), attempt: 3), with_save(second, 2, "c"))
+  var blocks = [
+    block_of(1, dropped),
+    block_of(1, second, first.size, attempt: 2),
+    block_of(1, lost, second.size, attempt: 3),
+    block_of(2, third, second.size),
+  ]
+
+  blocks.swap(each(0..4), each(0..4))
+  expect saved_jobs(roster_of(third), blocks).map(job => job.stream) == [third]
+}
+
+test "an earlier attempt isn't counted on as a copy of what the job logged again" {
+  first = with_save([], 1, "a")
+  second = with_save(first, 1, "b", attempt: 1)
+  later = block_of(1, second, first.size, attempt: each(1, 2))
+  blocks = Map.of_pairs([(Size(2), block_of(1, second)), (Size(5), later)])
   expect locate(saved_jobs(roster_of(second), blocks.values()), blocks).rings == [
     [
       Holding { block: 0, parts: [Part { job: 0, start: 0, end: first.size }] },

@@ -7,6 +7,9 @@
 //     save     epoch, name's size, name, layout's size, layout, note           (numbers in LEB128)
 //     roster   count: 4, for each job (serial: 8, size: 8, checksum: 4), layout     (little-endian)
 //
+// If the job has gone back in this epoch, its save starts with a 0 and the attempt. No log runs in
+// epoch 0, so no older save looks like that.
+//
 // The layout is the rings' sizes. The roster has all that fits of it, and a job's first save has
 // its name and the rest, which is nothing unless there are dozens of rings.
 
@@ -15,7 +18,7 @@ import leb128
 import xxh { Xxh64 }
 import ../storage { BlockSize }
 import ./anchors
-import ./block { Epoch }
+import ./block { Attempt, Epoch }
 import ./jobs { JobId, Jobs }
 import ./layout { RingSizes }
 
@@ -23,10 +26,15 @@ const block_bytes_per_job = 64
 const count_size = 4
 const listed_size = 20
 
-pub data Save { epoch: Epoch, name: [u8] = [], layout: [u8] = [], note: [u8] }
+pub data Save { epoch: Epoch, attempt: Attempt = 0, name: [u8] = [], layout: [u8] = [], note: [u8] }
 
 pub fn Save.encode(self) -> List<u8> {
   var bytes = List<u8>()
+  if @attempt > 0 or @epoch == 0 {
+    bytes.push(0)
+    leb128.put(edit bytes, u64(@attempt))
+  }
+
   leb128.put(edit bytes, u64(@epoch))
   cursor.put_length_prefixed(edit bytes, @name)
   cursor.put_length_prefixed(edit bytes, @layout)
@@ -37,9 +45,11 @@ pub fn Save.encode(self) -> List<u8> {
 pub fn Save.decode(bytes: [u8]) -> Save? {
   var fields = cursor.new(bytes)
   {
-    epoch = try Epoch.of(try Int.of(fields.varint()))
+    first = fields.varint()
+    attempt = try Attempt.of(try Int.of(if first == 0 { fields.varint() } else { 0 }))
+    epoch = try Epoch.of(try Int.of(if first == 0 { fields.varint() } else { first }))
     name = fields.length_prefixed()
-    Save { epoch, name, layout: fields.length_prefixed(), note: fields.rest }
+    Save { epoch, attempt, name, layout: fields.length_prefixed(), note: fields.rest }
   } catch cursor.Error(_) {
     none
   }

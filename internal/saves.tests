@@ -1,5 +1,5 @@
-test "a save reads back as it was written" (epoch: Epoch, parts: [List<u8>; 3]) {
-  save = Save { epoch, name: parts[0], layout: parts[1], note: parts[2] }
+test "a save reads back as it was written" (epoch: Epoch, attempt: Attempt, parts: [List<u8>; 3]) {
+  save = Save { epoch, attempt: each(0, attempt), name: parts[0], layout: parts[1], note: parts[2] }
   expect Save.decode(save.encode()) == save
 }
 

@@ -19,6 +19,14 @@ spec fn is_in_epoch(piece: Piece, blocks: [Block], epoch: Int) -> Bool {
   any found in blocks { found.mark.epoch == epoch and found.pieces.has(piece) }
 }
 
+// Whether the piece's job went back after writing it, and wrote again in the same epoch.
+spec fn is_superseded(piece: Piece, blocks: [Block], epoch: Int) -> Bool {
+  any found in blocks {
+    found.mark.epoch == epoch
+      and any later in found.pieces { later.job == piece.job and later.attempt > piece.attempt }
+  }
+}
+
 spec fn covers(piece: Piece, number: Int, at: Int) -> Bool {
   piece.job == number and piece.offset <= at < piece.offset + piece.bytes.size
 }
