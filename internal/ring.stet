@@ -85,8 +85,8 @@ pub type Ring {
     }
   }
 
-  // Only a release forgets anything, and only a flush counts anything as durable.
-  claim every method except [release] { @extends(old self) }
+  // Only a release or a drop forgets anything, and only a flush counts anything as durable.
+  claim every method except [release, drop_from] { @extends(old self) }
   claim every method except [flush] { @synced == old @synced }
   claim every method {
     @first_block == old @first_block
@@ -327,4 +327,29 @@ pub fn Ring.release(
 
   @extents.remove_range(0, @extents_before(position).size)
   @head = position
+}
+
+// Forgets a job's bytes from an offset on, and returns how many that was. They're its newest, so
+// this works back from the tail, and stops once it has found as many as are wanted.
+pub fn Ring.drop_from(edit self, job: JobId, offset: Size, wanted: Int) -> Int {
+  // The extents move, as they do in a release.
+  require not @is_filling()
+
+  var from = @extents.size, dropped = 0
+  while from > 0 and dropped < wanted {
+    from -= 1
+    span = @extents[from].span
+    if span.job == job { dropped += max(span.end - max(span.start, offset), 0) }
+  }
+
+  for extent in @extents.split_off(from) {
+    span = extent.span
+    if span.job != job {
+      @extents.push(extent)
+    } else if span.start < offset {
+      @extents.push(Extent { ..extent, span: Span { ..span, end: min(span.end, offset) } })
+    }
+  }
+
+  dropped
 }

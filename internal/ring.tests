@@ -45,6 +45,28 @@ test "a ring writes around the blocks that it inherited, and reuses the oldest f
   expect Device.write.calls.map(call => call.args.block) == [2, 4, 3]
 }
 
+test "a ring forgets just what a job drops, and takes new bytes in its place" {
+  other = JobId { serial: 2, slot: 1 }
+  var ring = Ring(0, 5, 128)
+  for start in [0, 10, 20] {
+    for each in [job, other] {
+      _ = ring.add(Span { job: each, start, end: start + 10 }, three_jobs(30))
+    }
+
+    ring.seal(mark)
+  }
+
+  others = ring.extents.filter(extent => extent.span.job == other)
+  offset = each(0..=30)
+  expect ring.drop_from(job, offset, each(30 - offset, 99)) == 30 - offset
+  expect ring.extents.filter(extent => extent.span.job == other) == others
+
+  _ = ring.add(Span { job, start: offset, end: 40 }, three_jobs(40))
+  spans = ring.extents.map(extent => extent.span).filter(span => span.job == job)
+  expect joined(spans) == [Span { job, start: 0, end: 40 }]
+  expect spans.size == offset.ceil_div(10) + 1
+}
+
 test "an empty block isn't written" {
   var ring = Ring(2, 2, 128)
   ring.seal(mark)
