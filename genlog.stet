@@ -64,6 +64,8 @@ pub type JobError =
   | out_of_versions
   // This many other open jobs have saved, which is the limit. The job is still open.
   | too_many_saves(Size)
+  // It has no save to go back to. The job is still open, with all of its changes.
+  | never_saved
 
 pub JobError is Shown {
   fn text(self) -> Text {
@@ -73,6 +75,7 @@ pub JobError is Shown {
       :too_large => "the change is larger than all of the log's rings together"
       :out_of_versions => "there aren't enough versions left to number the job's changes"
       :too_many_saves(limit) => "no more than {limit} open jobs may have a save"
+      :never_saved => "the job has no save to go back to"
     }
   }
 }
@@ -211,7 +214,7 @@ pub fn Log.save(edit self, job: Job, note: [u8]) fails JobError | Stopped | Stor
   claim if succeeds { @unapplied.is_empty() and not @has_stale_roster() }
 
   @check_open(job)
-  save = @saves.next(job.id, @mark.epoch, @jobs.entry(job.id).name, note)
+  save = @saves.next(job.id, @mark.epoch, @jobs.entry(job.id), note)
   if save.name.size + note.size > @ring_bytes { fail JobError.too_large }
   if not @saves.has_room_for(job.id, @jobs) { fail JobError.too_many_saves(@saves.limit) }
   body = save.encode()
@@ -222,8 +225,24 @@ pub fn Log.save(edit self, job: Job, note: [u8]) fails JobError | Stopped | Stor
   proof stream.save_follows(entry.stream, body)
   stream.put_save(edit entry.stream, body)
   @put(0, Span { job: job.id, start, end: entry.stream.size })
-  if @jobs.has(job.id) { @record_save(job.id) }
+  if @jobs.has(job.id) { @record_save(job.id, note) }
   @finish_writing(job)
+}
+
+// Takes a job back to its latest save, and returns that save's note. The changes that it has
+// appended since are dropped, and give up their space. The job stays open.
+pub fn Log.go_back(edit self, job: Job) -> List<u8> fails JobError | Stopped | StorageError
+    uses Device {
+  @check_open(job)
+  (size, note) = @saves.latest_of(job.id) else fail JobError.never_saved
+  unsaved = Span { job: job.id, start: size, end: @jobs.entry(job.id).stream.size }
+  if unsaved.start == unsaved.end { return note }
+
+  @start_writing()
+  drop_ending(edit @rings, unsaved, @mark)
+  @jobs.entry(job.id).go_back(size)
+  @is_stopped = false
+  note
 }
 
 // Commits a job, durably, and applies it. After a StorageError, the next `open` applies either all
@@ -367,7 +386,7 @@ fn Log.record_commit(edit self, job: JobId, change_count: Size) {
 }
 
 // Counts a job as saved, once all of its stream is in the rings.
-fn Log.record_save(edit self, job: JobId) {
+fn Log.record_save(edit self, job: JobId, note: [u8]) {
   proved require @is_writing() and @jobs.is_open(job)
   proved require every byte: Byte { not is_needed(@jobs, byte) or has_reached(@rings, 0, byte) }
   claim if succeeds {
@@ -388,7 +407,7 @@ fn Log.record_save(edit self, job: JobId) {
 
   // The roster only counts bytes that are durable.
   prove @keeps_all_of(job)
-  @saves.record(job, @jobs.entry(job).stream)
+  @saves.record(job, @jobs.entry(job).stream, note)
   @anchors.replace_roster(@saves.roster().encode(), @mark)
 }
 

@@ -97,6 +97,7 @@ test "a job that has ended takes no more calls" {
   next = log.begin("next")
   expect log.append(job, "scene", "b") fails JobError.not_open
   expect log.save(job, "") fails JobError.not_open
+  expect log.go_back(job) fails JobError.not_open
   expect log.commit(job) fails JobError.not_open
   expect log.abort(job) fails JobError.not_open
   expect log.is_open(next)

@@ -84,6 +84,17 @@ fn Log.put(edit self, generation: Size, span: Span) {
   }
 }
 
+// Turns the end of a job's stream into garbage. It stays on the disk until its blocks are reused.
+fn drop_ending(edit rings: List<Ring>, ending: Span, mark: Mark) {
+  var left = ending.end - ending.start, generation = 0
+  while left > 0 {
+    // Only the first ring can be filling a block. The job's next attempt mustn't share that one.
+    rings[generation].seal(mark)
+    left -= rings[generation].drop_from(ending.job, ending.start, left)
+    generation += 1
+  }
+}
+
 // Frees a block for a job, or else evicts that job. If it evicts a saved one, the caller has to ask
 // again.
 fn Log.make_room(edit self, generation: Size, incoming: JobId) {

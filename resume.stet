@@ -17,7 +17,7 @@ fn reopen(
     invariant holds_just(table, resumed)
 
     id = table.resume(job.serial, job.name, take job.stream)
-    roster.record(id, table.entry(id).stream)
+    roster.record(id, table.entry(id).stream, job.note)
     resumed.push(Resumed { job: Job { epoch, id }, name: job.name, note: job.note })
   }
 

@@ -1,6 +1,7 @@
 // The jobs whose records are still needed. A record is garbage as soon as its job leaves this
 // table, so ending a job never has to visit the rings.
 
+import ./block { Attempt }
 import ./stream
 
 // The serial number is what the disk knows a job by, and isn't reused within an epoch. A resumed
@@ -13,6 +14,7 @@ pub data Entry {
   // All that the job has logged. Forwarding and applying copy from here, and never read the disk.
   stream: List<u8> = [],
   change_count: Size = 0,
+  attempt: Attempt = 0,
   is_committed: Bool = false,
 }
 
@@ -21,6 +23,16 @@ pub spec fn Entry.is_open_and_whole(self) -> Bool {
   not @is_committed
     and stream.is_unfinished(@stream)
     and @change_count == stream.changes_in(@stream).size
+}
+
+// Cuts the stream back to the end of a save, and starts the next attempt.
+pub fn Entry.go_back(edit self, size: Size) {
+  @change_count -= stream.count_changes(@stream[size..])
+    else panic("only whole changes follow a save")
+  @attempt += 1
+
+  // The memory is given up too, if that takes less copying than the dropped bytes did.
+  if size < @stream.size - size { @stream = copy @stream[..size] } else { @stream.truncate(size) }
 }
 
 // A vacant slot keeps its entry's buffers, so that a short job allocates nothing.
@@ -107,6 +119,7 @@ pub fn Jobs.remove(edit self, job: JobId) {
   slot.serial = none
   slot.entry.name.clear()
   slot.entry.change_count = 0
+  slot.entry.attempt = 0
   slot.entry.is_committed = false
   if slot.entry.stream.size > largest_kept_stream {
     slot.entry.stream = []

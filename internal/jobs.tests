@@ -3,6 +3,7 @@ test "a job that reuses a slot starts empty, and the old id finds nothing" {
   first = jobs.start("first")
   jobs.entry(first).stream.grow_by(each(1, 1000), 7)
   jobs.entry(first).change_count = 1
+  jobs.entry(first).attempt = 1
   jobs.entry(first).is_committed = true
   jobs.remove(first)
   expect not jobs.has(first)

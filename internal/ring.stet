@@ -216,11 +216,14 @@ pub inline fn Ring.add(edit self, span: Span, table: Jobs) -> Size {
   claim last Builder.add(_, piece) returned count
     and count == result
     and piece.job == span.job.serial
+    and piece.attempt == table.entry(span.job).attempt
     and piece.offset == span.start
     and piece.bytes == table.entry(span.job).stream[span.start..span.end]
 
-  bytes = table.entry(span.job).stream[span.start..span.end]
-  count = @builder.add(Piece { job: span.job.serial, offset: span.start, bytes })
+  entry = table.entry(span.job)
+  bytes = entry.stream[span.start..span.end]
+  count =
+    @builder.add(Piece { job: span.job.serial, attempt: entry.attempt, offset: span.start, bytes })
   if count == 0 { return 0 }
 
   end = span.start + count

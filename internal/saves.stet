@@ -19,7 +19,7 @@ import xxh { Xxh64 }
 import ../storage { BlockSize }
 import ./anchors
 import ./block { Attempt, Epoch }
-import ./jobs { JobId, Jobs }
+import ./jobs { Entry, JobId, Jobs }
 import ./layout { RingSizes }
 
 const block_bytes_per_job = 64
@@ -88,7 +88,7 @@ pub fn Roster.decode(bytes: [u8]) -> Roster? {
 }
 
 // The hash is kept unfinished, so that a save needn't read the whole job again.
-type Progress { size: Size = 0, hash: Xxh64 = Xxh64() }
+type Progress { size: Size = 0, note: List<u8> = [], hash: Xxh64 = Xxh64() }
 
 // The jobs on the roster, which includes those that have ended since it was written.
 pub type Saves {
@@ -112,6 +112,12 @@ pub fn Saves.has(self, job: JobId) -> Bool { @latest.has(job) }
 // How many of a job's bytes the roster counts as saved.
 pub spec fn Saves.size_of(self, job: JobId) -> Int? { @latest.get(job)?.size }
 
+// Returns the size of a job's stream at its latest save, and that save's note.
+pub fn Saves.latest_of(self, job: JobId) -> (Size, List<u8>)? {
+  progress = try @latest.get(job)
+  (progress.size, progress.note)
+}
+
 // Whether a job may save, once those that have ended are taken off the roster.
 pub fn Saves.has_room_for(self, job: JobId, table: Jobs) -> Bool {
   @has(job) or @latest.count((other, _) => table.is_open(other)) < @limit
@@ -133,14 +139,14 @@ pub fn Saves.drop_ended_jobs(edit self, table: Jobs) {
 }
 
 // Returns what a job's next save has to say.
-pub fn Saves.next(self, job: JobId, epoch: Epoch, name: Str, note: [u8]) -> Save {
-  if @has(job) { return Save { epoch, note } }
-  Save { epoch, name: name.bytes, layout: @layout[@layout_in_roster..], note }
+pub fn Saves.next(self, job: JobId, epoch: Epoch, entry: Entry, note: [u8]) -> Save {
+  if @has(job) { return Save { epoch, attempt: entry.attempt, note } }
+  Save { epoch, name: entry.name.bytes, layout: @layout[@layout_in_roster..], note }
 }
 
 // Counts all that a job has logged as saved.
-pub fn Saves.record(edit self, job: JobId, logged: [u8]) {
-  // A job's stream only grows.
+pub fn Saves.record(edit self, job: JobId, logged: [u8], note: [u8]) {
+  // A job never drops what it has saved.
   require (@latest.get(job)?.size else 0) <= logged.size
   claim @size_of(job) == logged.size
   claim every other: JobId { other == job or @size_of(other) == (old self).size_of(other) }
@@ -148,6 +154,7 @@ pub fn Saves.record(edit self, job: JobId, logged: [u8]) {
   edit progress = @latest.get_or_insert(job, Progress {})
   progress.hash.add(logged[progress.size..])
   progress.size = logged.size
+  progress.note = note
 }
 
 pub fn Saves.roster(self) -> Roster {

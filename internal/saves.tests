@@ -11,8 +11,8 @@ test "a full roster fits in an anchor, and with a first save gives any number of
   block_size = each(128, 191, 192, 4096)
   sizes: RingSizes = List.filled_by(each(1, 24, 25, 3000), at => u32(3 + at))
   var saves = Saves(block_size, sizes), table = Jobs()
-  first = saves.next(table.start("job"), 1, "job", "").encode()
-  for _ in 0..saves.limit { saves.record(table.start(""), "logged") }
+  first = saves.next(table.start("job"), 1, Entry { name: "job" }, "").encode()
+  for _ in 0..saves.limit { saves.record(table.start(""), "logged", "") }
   expect not saves.has_room_for(table.start(""), table)
   expect saves.roster().encode().size <= anchors.room(block_size)
   expect layout.decode(saves.roster().layout + (try Save.decode(first)).layout) == sizes
@@ -21,9 +21,9 @@ test "a full roster fits in an anchor, and with a first save gives any number of
 test "the roster has each job's latest save, in the order that they began" {
   var saves = Saves(128, [8]), table = Jobs()
   (first, second) = (table.start(""), table.start(""))
-  saves.record(second, "ab")
-  saves.record(first, "x")
-  saves.record(second, "abcd")
+  saves.record(second, "ab", "")
+  saves.record(first, "x", "")
+  saves.record(second, "abcd", "")
   expect saves.roster().jobs == [
     Listed { serial: 1, size: 1, checksum: u32.wrap(xxh.xxh64("x")) },
     Listed { serial: 2, size: 4, checksum: u32.wrap(xxh.xxh64("abcd")) },

@@ -80,6 +80,7 @@ test "jobs are listed in the order that they began, with new handles each time" 
     for handle in handles {
       expect log.append(handle, "k", "") fails JobError.not_open
       expect log.save(handle, "") fails JobError.not_open
+      expect log.go_back(handle) fails JobError.not_open
       expect log.commit(handle) fails JobError.not_open
       expect log.abort(handle) fails JobError.not_open
     }

@@ -1,0 +1,176 @@
+// A job goes back to its latest save.
+
+import ../genlog { Job, JobError, Log, Stopped }
+import ../simulated { SimulatedDisk, SimulatedStore }
+import ../storage { Device, StorageError, Store }
+
+with Device = SimulatedDisk(4096, 26), Store = SimulatedStore()
+
+// Returns changes that start with a label and a number.
+fn changes(label: Str, count: Size, size: Size = 1000) -> List<List<u8>> {
+  List.filled_by(count, number => "{label} {number}".pad_end(size).into_bytes())
+}
+
+fn append_all(edit log: Log, job: Job, logged: [List<u8>]) {
+  for body in logged { log.append(job, "k", body) }
+}
+
+fn update(edit log: Log, count: Int) {
+  for _ in 0..count {
+    job = log.begin("update")
+    log.append(job, "catalog", [u8(0); 60])
+    log.commit(job)
+  }
+}
+
+test "a job drops what it appended since its save, and carries on" {
+  var log = Log.open([8, 16])
+  m = log.begin("m")
+  log.append(m, "k", "1")
+  log.save(m, "a")
+  for body in ["2", "3"] { log.append(m, "k", body) }
+  expect log.go_back(m) == "a".bytes and Store.history("k").is_empty()
+  log.append(m, "k", "4")
+  log.commit(m)
+  expect Store.history("k").join(" ") == "1 4"
+}
+
+test "going back twice gets the latest save both times" {
+  var log = Log.open([8, 16])
+  m = log.begin("m")
+  for (body, note) in [("1", "a"), ("2", "b")] {
+    log.append(m, "k", body)
+    log.save(m, note)
+  }
+
+  log.append(m, "k", "3")
+  for _ in 0..2 { expect log.go_back(m) == "b".bytes }
+  log.commit(m)
+  expect Store.history("k").join(" ") == "1 2"
+}
+
+test "a job that has never saved is refused, and stays as it was" {
+  var log = Log.open([8, 16])
+  m = log.begin("m")
+  log.append(m, "k", "1")
+  expect log.go_back(m) fails JobError.never_saved
+  expect "{JobError.never_saved}" == "the job has no save to go back to"
+  log.commit(m)
+  expect Store.history("k").join(" ") == "1"
+  expect log.go_back(m) fails JobError.not_open
+}
+
+test "going back drops nothing of the jobs that share its blocks" {
+  var log = Log.open([8, 16])
+  (p, q) = (log.begin("p"), log.begin("q"))
+  for job in [p, q] { log.save(job, "") }
+  for body in changes("", 20, 500) {
+    for (job, key) in [(p, "p"), (q, "q")] {
+      log.append(job, key, body)
+      update(edit log, 10)
+    }
+  }
+
+  expect log.go_back(p).is_empty()
+  for job in [p, q] { log.commit(job) }
+  expect Store.history("p").is_empty() and Store.history("q") == changes("", 20, 500)
+  expect Store.history("catalog").size == 400
+}
+
+test "dropped changes give up their space, however often a job goes back" {
+  var log = Log.open([16])
+  m = log.begin("m")
+  append_all(edit log, m, changes("kept", 20))
+  log.save(m, "s")
+  for _ in 0..100 {
+    append_all(edit log, m, changes("dropped", 20))
+    expect log.go_back(m) == "s".bytes
+  }
+
+  expect log.evictions() == []
+  log.commit(m)
+  expect Store.history("k") == changes("kept", 20)
+}
+
+test "a job isn't evicted for what it has dropped" {
+  var log = Log.open([16])
+  a = log.begin("a")
+  append_all(edit log, a, changes("kept", 10))
+  log.save(a, "s")
+  append_all(edit log, a, changes("dropped", 25))
+  _ = log.go_back(a)
+
+  b = log.begin("b")
+  log.save(b, "t")
+  while log.evictions().is_empty() {
+    append_all(edit log, b, changes("b", 1)) catch JobError.evicted(_) {}
+  }
+
+  expect log.evictions().map(eviction => eviction.name) == ["b"]
+  expect log.go_back(b) fails JobError.evicted(_)
+  log.commit(a)
+  expect Store.history("k") == changes("kept", 10)
+}
+
+test "a resumed job goes back to the save that it was resumed at, until it saves again" {
+  var log = Log.open([8, 16])
+  first = log.begin("m")
+  log.append(first, "k", "1")
+  log.save(first, "a")
+  Device.cut_power(1)
+  Store.cut_power(1)
+  log = Log.open([8, 16])
+
+  m = log.resumed()[0].job
+  log.append(m, "k", "2")
+  expect log.go_back(m) == "a".bytes
+  log.append(m, "k", "3")
+  log.save(m, "b")
+  log.append(m, "k", "4")
+  expect log.go_back(m) == "b".bytes
+  log.commit(m)
+  expect Store.history("k").join(" ") == "1 3"
+}
+
+test "a job that goes back holds what it did at its save, and keeps its name and place in ties" {
+  var log = Log.open([16])
+  jobs = [log.begin("older"), log.begin("newer")]
+  for job in jobs { log.save(job, "") }
+  returning = each(jobs)
+  for _ in 0..each(1, 300) {
+    log.append(returning, "k", "dropped")
+    _ = log.go_back(returning)
+  }
+
+  for job in jobs { append_all(edit log, job, changes("", 29)) }
+  [eviction] = log.evictions() else panic("one eviction")
+  expect eviction.job == jobs[0] and eviction.name == "older"
+  expect eviction.bytes == 13 + "older".size + 29 * 1004
+}
+
+test "going back costs one write and no sync, or nothing if there's nothing to drop" {
+  var log = Log.open([8, 16])
+  m = log.begin("m")
+  append_all(edit log, m, changes("kept", 20))
+  log.save(m, "s")
+  append_all(edit log, m, changes("dropped", each(1, 25)))
+  (writes, syncs) = (Device.write_count, Device.sync_count)
+  _ = log.go_back(m)
+  expect Device.write_count == writes + 1 and Device.sync_count == syncs
+
+  log.append(log.begin("other"), "k", "")
+  earlier = (Device.write_count, Device.sync_count)
+  _ = log.go_back(m)
+  expect (Device.write_count, Device.sync_count) == earlier
+}
+
+test "a failure while going back stops the log, which comes before any other refusal" {
+  var log = Log.open([8, 16])
+  (m, unsaved, aborted) = (log.begin("m"), log.begin("unsaved"), log.begin("aborted"))
+  log.abort(aborted)
+  log.save(m, "s")
+  log.append(m, "k", "dropped")
+  Device.fail_after(0)
+  expect log.go_back(m) fails StorageError.device(_)
+  for job in [m, unsaved, aborted] { expect log.go_back(job) fails Stopped }
+}
