@@ -174,3 +174,73 @@ test "a failure while going back stops the log, which comes before any other ref
   expect log.go_back(m) fails StorageError.device(_)
   for job in [m, unsaved, aborted] { expect log.go_back(job) fails Stopped }
 }
+
+// Makes attempts that differ in length, so that each leaves bytes beyond the next, and then
+// commits.
+fn go_back_and_commit(edit log: Log, m: Job, saves_again: Bool) {
+  for count in [5, 3] {
+    // Read from the wrong place, these would look like a commit of the first version.
+    append_all(edit log, m, List.filled(count, List.filled_by(99 + count, at => u8(at % 2))))
+    update(edit log, 2)
+    _ = log.go_back(m)
+  }
+
+  log.append(m, "k", "2")
+  if saves_again { log.save(m, "b") }
+  log.append(m, "k", "dropped")
+  _ = log.go_back(m)
+  log.append(m, "k", "3")
+  log.commit(m)
+}
+
+test "a job that goes back is at a save or is applied, whenever the disk fails" {
+  set_time_limit(120s)
+  (saves_again, was_resumed, seed) = (each(false, true), each(false, true), each(0..3))
+  outcomes: List<Text> = if saves_again { ["a/1", "b/12", "/123"] } else { ["a/1", "/13"] }
+  var calls = 0, has_committed = false, seen = Set<Size>()
+  while not has_committed {
+    with Device = SimulatedDisk(256, 16), Store = SimulatedStore() {
+      var log = Log.open([2, 12]), m = log.begin("m")
+      log.append(m, "k", "1")
+      log.save(m, "a")
+      if was_resumed {
+        log = Log.open([2, 12])
+        m = log.resumed()[0].job
+      }
+
+      Device.fail_after(calls)
+      has_committed = go_back_and_commit(edit log, m, saves_again) succeeds
+      Device.cut_power(3 * calls + seed)
+      Store.cut_power(3 * calls + seed)
+      log = Log.open([2, 12])
+      notes = log.resumed().map(each => each.note).join("").utf8_lossy()
+      for each in log.resumed() { log.commit(each.job) }
+      reached = try outcomes.find("{notes}/{Store.history("k").join("").utf8_lossy()}")
+      expect reached == outcomes.size - 1 or not has_committed
+      seen.add(reached)
+    }
+
+    calls += 1
+  }
+
+  expect seen.size == outcomes.size
+}
+
+test "a decayed block never puts dropped changes in a job that has committed" {
+  with Device = SimulatedDisk(128, 42) {
+    var log = Log.open([40])
+    m = log.begin("m")
+    log.save(m, "s")
+    append_all(edit log, m, changes("dropped", 4, 50))
+    _ = log.go_back(m)
+    append_all(edit log, m, changes("kept", 4, 50))
+    Store.apply.answer_next(:failed("no power"))
+    expect log.commit(m) fails StorageError.store(_)
+
+    damaged = each(0..12)
+    is_needed = damaged == 2 or damaged >= 7 and Device.blocks[damaged].contains("GEN2")
+    Device.damage(damaged, 20)
+    _ = Log.open([40])
+    expect Store.history("k") == if is_needed { [] } else { changes("kept", 4, 50) }
+  }
+}

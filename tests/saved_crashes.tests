@@ -1,5 +1,5 @@
-// Runs jobs that save through failures and power cuts, against a plain account of what each job has
-// been promised. It sees the log only as a caller does.
+// Runs jobs that save and go back through failures and power cuts, against a plain account of what
+// each job has been promised. It sees the log only as a caller does.
 
 import random { Rng }
 import ../genlog { Job, JobError, Log, OpenError, RingSizes }
@@ -38,6 +38,9 @@ data Model {
   dropped: List<Work> = [],
   resumptions: Int = 0,
   evictions: Int = 0,
+
+  // How many changes were dropped by going back.
+  taken_back: Int = 0,
 }
 
 fn Model.count_as_synced(edit self) {
@@ -60,7 +63,7 @@ fn Model.take_step(edit self, edit log: Log, edit rng: Rng) {
   // Any job may write, but it's usually the newest that ends, so the oldest ones run long.
   anyone = rng.below(@open.size)
   ending = if rng.below(40) == 0 { anyone } else { @open.size - 1 }
-  match rng.below(40) {
+  match rng.below(45) {
     0..=2 => {
       if rng.below(4) == 0 { log.checkpoint() } else { log.sync() }
       @count_as_synced()
@@ -78,8 +81,9 @@ fn Model.take_step(edit self, edit log: Log, edit rng: Rng) {
       @saves += 1
       @save(rng.below(anyone + 1), edit log, "{@saves}".pad_end(rng.below(20)))
     }
+    40..=44 => @go_back(anyone, edit log)
     else => {
-      // A resumed job often logs the very bytes that were dropped.
+      // A job that's resumed or goes back often logs the very bytes that were dropped.
       edit open = @open[anyone]
       size = rng.below(if rng.below(15) == 0 { 2 * @block_size } else { @block_size / 3 })
       label = "{open.work.number}:{open.work.changes.size}"
@@ -105,6 +109,21 @@ fn Model.save(edit self, index: Size, edit log: Log, note: [u8]) {
   log.save(open.job, note)
   open.work.saved = open.work.tried.take()
   @count_as_synced()
+}
+
+fn Model.go_back(edit self, index: Size, edit log: Log) {
+  edit work = @open[index].work
+  job = @open[index].job
+  save = work.saved else {
+    expect log.go_back(job) fails JobError.never_saved
+    return
+  }
+
+  note = log.go_back(job)
+  expect note == save.note and log.evictions().is_empty()
+  @taken_back += work.changes.size - save.changes
+  work.changes.truncate(save.changes)
+  work.bytes = save.bytes
 }
 
 // This follows each step, even one that failed.
@@ -225,6 +244,7 @@ test "saves hold through hundreds of crashes of one disk" {
   set_time_limit(120s)
   model = run_lives(1, each(128, 256, 4096), 800)
   expect model.resumptions > 400 and model.evictions > 20 and model.applied.size > 1000
+  expect model.taken_back > 400
 }
 
 test "a job that's resumed after blocks decay is whole, and at its latest save" (seed: Int) {
