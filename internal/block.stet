@@ -60,7 +60,8 @@ pub fn Builder.is_empty(self) -> Bool { @last is none }
 
 // Adds as many of the piece's bytes as fit, and returns how many that was. A piece that continues
 // the one before it shares its header, so a block has to be finished before a job's next attempt.
-pub fn Builder.add(edit self, piece: Piece) -> Size {
+// It's inline because the call would add 1% to the log's work.
+pub inline fn Builder.add(edit self, piece: Piece) -> Size {
   claim result <= piece.bytes.size
 
   // A fresh block always takes something, so a loop that fills blocks gets to the end.
