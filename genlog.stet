@@ -116,6 +116,11 @@ pub unique type Log {
   // proofs/genlog.stet defines the terms that the log's claims use.
   claim @is_stopped or @is_at_rest()
 
+  // What a job would go back to only changes when it saves.
+  claim every pub method except [save] {
+    @is_stopped or every job: JobId { @keeps_save_of(job, old self) }
+  }
+
 // Returns how many blocks a disk needs for these rings.
 pub fn blocks_needed(ring_sizes: RingSizes) -> Size {
   anchors.count + ring_sizes.sum(size => Int(size))
@@ -136,6 +141,9 @@ pub fn Log.open(ring_sizes: RingSizes) -> Log fails OpenError | StorageError use
   }
 
   claim if succeeds and blocks_needed(ring_sizes) returns end { lie_apart(result.rings, end) }
+  claim if succeeds {
+    every each in result.resumed_jobs { is_at_its_save(each, result.jobs, result.saves) }
+  }
 
   needed = blocks_needed(ring_sizes)
   if Device.block_count() < needed { fail OpenError.disk_too_small(needed) }
@@ -213,6 +221,14 @@ pub fn Log.save(edit self, job: Job, note: [u8]) fails JobError | Stopped | Stor
   claim if succeeds { @has_saved(job.id) and Anchors.replace_roster returned _ }
   claim if succeeds { @unapplied.is_empty() and not @has_stale_roster() }
 
+  // This is what the job will go back to. No other job's save changes, and a refusal changes none.
+  claim if succeeds {
+    @saved_by(job.id) == logged_by(@jobs, job.id) and @saves.note_of(job.id) == note
+  }
+
+  claim @is_stopped
+    or every id: JobId { (succeeds and id == job.id) or @keeps_save_of(id, old self) }
+
   @check_open(job)
   save = @saves.next(job.id, @mark.epoch, @jobs.entry(job.id), note)
   if save.name.size + note.size > @ring_bytes { fail JobError.too_large }
@@ -233,6 +249,32 @@ pub fn Log.save(edit self, job: Job, note: [u8]) fails JobError | Stopped | Stor
 // appended since are dropped, and give up their space. The job stays open.
 pub fn Log.go_back(edit self, job: Job) -> List<u8> fails JobError | Stopped | StorageError
     uses Device {
+  claim @is_stopped == (old @is_stopped or fails StorageError)
+  claim if old @is_stopped { fails Stopped and identical(self, old self) }
+
+  // An open job that has saved is never refused, and a refusal changes nothing.
+  spec may_go_back = (old self).has_open(job) and (old @saves).size_of(job.id) is not none
+  claim old @is_stopped or (fails JobError(_)) == not may_go_back
+  claim if fails JobError(_) { identical(self, old self) }
+
+  // The job has just what it had at its latest save, and takes up no more of the rings than that.
+  claim if succeeds { footprint(@rings, 0, job.id) <= (old self).saved_by(job.id).size }
+  claim if succeeds {
+    @has_open(job)
+      and logged_by(@jobs, job.id) == (old self).saved_by(job.id)
+      and @jobs.entry(job.id).name == (old @jobs).entry(job.id).name
+      and (old @saves).note_of(job.id) == result
+  }
+
+  // No other job loses anything, and nothing that has been saved is any less durable.
+  claim every id: JobId { id == job.id or @jobs.get(id) == (old @jobs).get(id) }
+  claim identical(@evicted, old @evicted) and Device.sync never called
+  claim if succeeds {
+    every byte: Byte {
+      if is_needed(@jobs, byte) and is_kept(old @rings, 0, byte) { is_kept(@rings, 0, byte) }
+    }
+  }
+
   @check_open(job)
   (size, note) = @saves.latest_of(job.id) else fail JobError.never_saved
   unsaved = Span { job: job.id, start: size, end: @jobs.entry(job.id).stream.size }
@@ -265,6 +307,7 @@ pub fn Log.commit(edit self, job: Job) fails JobError | Stopped | StorageError u
   claim if succeeds { not @has_stale_roster() }
 
   @commit_unsynced(job)
+  prove not @is_stopped and every id: JobId { @keeps_save_of(id, old self) }
   @sync()
 }
 
@@ -334,6 +377,7 @@ pub fn Log.is_open(self, job: Job) -> Bool { job.epoch == @mark.epoch and @jobs.
 pub fn Log.sync(edit self) fails Stopped | StorageError uses Device, Store {
   claim @is_stopped == (old @is_stopped or fails StorageError)
   claim if old @is_stopped { fails Stopped and identical(self, old self) }
+  claim if fails { @is_stopped }
   claim identical(@jobs, old @jobs) or (old self).has_stale_roster()
   claim if succeeds { @only_settles(old self) and not @has_stale_roster() }
   claim if succeeds {
@@ -390,7 +434,12 @@ fn Log.record_save(edit self, job: JobId, note: [u8]) {
   proved require @is_writing() and @jobs.is_open(job)
   proved require every byte: Byte { not is_needed(@jobs, byte) or has_reached(@rings, 0, byte) }
   claim if succeeds {
-    @follows(old self) and @leaves_younger_rings(old self, @rings.size)
+    @follows_apart_from_saves(old self) and @leaves_younger_rings(old self, @rings.size)
+  }
+
+  claim if succeeds {
+    @saves.note_of(job) == note
+      and every other: JobId { other == job or @lists_as_before(other, old self) }
   }
 
   claim if succeeds { gains_nothing(old @rings, @rings, 0) }

@@ -86,11 +86,33 @@ fn Log.put(edit self, generation: Size, span: Span) {
 
 // Turns the end of a job's stream into garbage. It stays on the disk until its blocks are reused.
 fn drop_ending(edit rings: List<Ring>, ending: Span, mark: Mark) {
+  proved require fills_no_reserve(rings)
+  claim if succeeds {
+    fills_no_reserve(rings) and loses_only(ending, old rings, rings)
+  }
+
+  claim if succeeds {
+    every job: JobId {
+      footprint(rings, 0, job) <= footprint(old rings, 0, job) - ending.bytes_of(job)
+    }
+  }
+
   var left = ending.end - ending.start, generation = 0
   while left > 0 {
+    invariant fills_no_reserve(rings) and loses_only(ending, old rings, rings)
+    invariant every job: JobId {
+      footprint(rings, 0, job)
+        == footprint(old rings, 0, job)
+          - ending.bytes_of(job)
+          + if job == ending.job { left } else { 0 }
+    }
+
+    spec before = rings
+
     // Only the first ring can be filling a block. The job's next attempt mustn't share that one.
     rings[generation].seal(mark)
     left -= rings[generation].drop_from(ending.job, ending.start, left)
+    proof one_ring_changes_footprints(before, rings, generation, 0)
     generation += 1
   }
 }

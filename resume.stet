@@ -9,12 +9,16 @@ fn reopen(
   edit table: Jobs,
   edit roster: Saves,
 ) -> List<Resumed> {
-  proved require holds_just(table, [])
-  claim holds_just(table, result)
+  proved require holds_just(table, []) and are_saves_whole(roster, table)
+  claim holds_just(table, result) and are_saves_whole(roster, table)
+
+  // Each job's latest save is all that it has, with the note that's listed.
+  claim every each in result { is_at_its_save(each, table, roster) }
 
   var resumed = List<Resumed>()
   for job in take saved {
-    invariant holds_just(table, resumed)
+    invariant holds_just(table, resumed) and are_saves_whole(roster, table)
+    invariant every each in resumed { is_at_its_save(each, table, roster) }
 
     id = table.resume(job.serial, job.name, take job.stream)
     roster.record(id, table.entry(id).stream, job.note)

@@ -27,6 +27,13 @@ pub spec fn Entry.is_open_and_whole(self) -> Bool {
 
 // Cuts the stream back to the end of a save, and starts the next attempt.
 pub fn Entry.go_back(edit self, size: Size) {
+  proved require @is_open_and_whole()
+    and size <= @stream.size
+    and stream.is_unfinished(@stream[..size])
+  claim @stream == (old @stream)[..size] and @is_open_and_whole()
+  claim @name == old @name and @attempt == old @attempt + 1
+
+  proof stream.reading_goes_on(@stream[..size], @stream[size..])
   @change_count -= stream.count_changes(@stream[size..])
     else panic("only whole changes follow a save")
   @attempt += 1

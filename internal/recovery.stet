@@ -267,6 +267,14 @@ fn jobs_to_replay(blocks: [Block], newest: Mark) -> (List<CommittedJob>, Version
 
 // Returns the latest attempt in an epoch of each job that went back in it.
 fn latest_attempts(blocks: [Block], epoch: Int) -> Map<Int, Attempt> {
+  claim every found in blocks {
+    every piece in found.pieces {
+      found.mark.epoch != epoch or piece.attempt <= (result.get(piece.job) else 0)
+    }
+  }
+
+  claim every job, attempt in result { has_attempt(blocks, epoch, job, attempt) }
+
   var attempts = Map<Int, Attempt>()
   for found in blocks {
     if found.mark.epoch != epoch { continue }

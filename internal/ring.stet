@@ -337,15 +337,39 @@ pub fn Ring.release(
 pub fn Ring.drop_from(edit self, job: JobId, offset: Size, wanted: Int) -> Int {
   // The extents move, as they do in a release.
   require not @is_filling()
+  claim @head == old @head and @tail == old @tail and not @is_filling()
+
+  // It keeps every other job's bytes, and this job's earlier ones.
+  claim every byte: Byte {
+    (byte.job == job and byte.at >= offset) or @still_has(old self, byte)
+  }
+
+  claim result >= 0 and every each: JobId {
+    bytes_of(@extents, each) == bytes_of(old @extents, each) - if each == job { result } else { 0 }
+  }
 
   var from = @extents.size, dropped = 0
   while from > 0 and dropped < wanted {
+    invariant from <= @extents.size and dropped == bytes_past(@extents[from..], job, offset)
+
     from -= 1
     span = @extents[from].span
     if span.job == job { dropped += max(span.end - max(span.start, offset), 0) }
   }
 
-  for extent in @extents.split_off(from) {
+  newest = @extents.split_off(from)
+  for index, extent in newest {
+    spec done = (old @extents)[..from + index]
+
+    invariant are_cut_from(@extents, done) and has_one_per_block(@extents)
+    invariant are_by_position(@extents)
+    invariant every whole in done { is_left_in(@extents, whole, job, offset) }
+    invariant every each: JobId {
+      bytes_of(@extents, each)
+        == bytes_of(done, each)
+          - if each == job { bytes_past(newest[..index], job, offset) } else { 0 }
+    }
+
     span = extent.span
     if span.job != job {
       @extents.push(extent)

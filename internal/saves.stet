@@ -112,6 +112,15 @@ pub fn Saves.has(self, job: JobId) -> Bool { @latest.has(job) }
 // How many of a job's bytes the roster counts as saved.
 pub spec fn Saves.size_of(self, job: JobId) -> Int? { @latest.get(job)?.size }
 
+pub spec fn Saves.note_of(self, job: JobId) -> [u8]? {
+  if @latest.get(job) is some(progress) { progress.note } else { none }
+}
+
+// Whether a job's latest save is the one that it was before, or it still has none.
+pub spec fn Saves.agrees_on(self, job: JobId, before: Saves) -> Bool {
+  @size_of(job) == before.size_of(job) and @note_of(job) == before.note_of(job)
+}
+
 // Returns the size of a job's stream at its latest save, and that save's note.
 pub fn Saves.latest_of(self, job: JobId) -> (Size, List<u8>)? {
   progress = try @latest.get(job)
@@ -135,6 +144,8 @@ pub fn Saves.drop_ended_jobs(edit self, table: Jobs) {
     @size_of(job) == if table.is_open(job) { (old self).size_of(job) } else { none }
   }
 
+  claim every job: JobId { not table.is_open(job) or @agrees_on(job, old self) }
+
   @latest.retain((job, _) => table.is_open(job))
 }
 
@@ -148,8 +159,8 @@ pub fn Saves.next(self, job: JobId, epoch: Epoch, entry: Entry, note: [u8]) -> S
 pub fn Saves.record(edit self, job: JobId, logged: [u8], note: [u8]) {
   // A job never drops what it has saved.
   require (@latest.get(job)?.size else 0) <= logged.size
-  claim @size_of(job) == logged.size
-  claim every other: JobId { other == job or @size_of(other) == (old self).size_of(other) }
+  claim @size_of(job) == logged.size and @note_of(job) == note
+  claim every other: JobId { other == job or @agrees_on(other, old self) }
 
   edit progress = @latest.get_or_insert(job, Progress {})
   progress.hash.add(logged[progress.size..])

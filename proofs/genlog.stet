@@ -29,6 +29,12 @@ spec fn holds_just(table: Jobs, resumed: [Resumed]) -> Bool {
   }
 }
 
+spec fn is_at_its_save(resumed: Resumed, table: Jobs, roster: Saves) -> Bool {
+  table.get(resumed.job.id) is some(entry)
+    and roster.size_of(resumed.job.id) == entry.stream.size
+    and roster.note_of(resumed.job.id) == resumed.note
+}
+
 // Whether a byte is durable in this ring or an older one.
 spec fn is_kept(rings: [Ring], generation: Int, byte: Byte) -> Bool {
   any older, each in rings { older >= generation and each.keeps_from(0, byte) }
@@ -47,6 +53,16 @@ spec fn loses_nothing(before: [Ring], now: [Ring], table: Jobs) -> Bool {
       if table.has(byte.job) and has_reached(before, generation, byte) {
         has_reached(now, generation, byte)
       }
+    }
+  }
+}
+
+// Whether every byte is as safe as it was, except for a job's from the start of this span on.
+spec fn loses_only(ending: Span, before: [Ring], now: [Ring]) -> Bool {
+  now.size == before.size and every generation, each in now {
+    every byte: Byte {
+      (byte.job == ending.job and byte.at >= ending.start)
+        or each.still_has(before[generation], byte)
     }
   }
 }
@@ -111,6 +127,34 @@ spec fn Log.has_saved(self, job: JobId) -> Bool {
   @keeps_all_of(job) and @saves.size_of(job) == logged_by(@jobs, job).size
 }
 
+// What a job had logged at its latest save.
+spec fn Log.saved_by(self, job: JobId) -> [u8] {
+  logged_by(@jobs, job).first_items(@saves.size_of(job) else 0)
+}
+
+// Whether the jobs on the roster have begun, and each open one's save ends between two entries.
+spec fn are_saves_whole(roster: Saves, table: Jobs) -> Bool {
+  every job: JobId {
+    if roster.size_of(job) is some(size) {
+      logged = logged_by(table, job)
+      table.has_begun(job)
+        and (not table.is_open(job)
+          or (size <= logged.size and stream.is_unfinished(logged[..size])))
+    }
+  }
+}
+
+// Whether a job that's still open has the latest save that it had before, or still has none.
+spec fn Log.keeps_save_of(self, job: JobId, before: Log) -> Bool {
+  not @jobs.is_open(job)
+    or (@saves.agrees_on(job, before.saves) and @saved_by(job) == before.saved_by(job))
+}
+
+// Whether the roster has this job as it did before, unless it has ended and been taken off.
+spec fn Log.lists_as_before(self, job: JobId, before: Log) -> Bool {
+  @saves.agrees_on(job, before.saves) or (not @jobs.is_open(job) and @saves.size_of(job) is none)
+}
+
 // The version of the last change before the unapplied job at this index.
 spec fn Log.version_before(self, index: Int) -> Int {
   previous = @unapplied.get(index - 1) else return @mark.durable
@@ -160,6 +204,7 @@ spec fn Log.is_at_rest(self) -> Bool {
     and @numbers_commits()
     and fills_no_reserve(@rings)
     and @has_no_surplus(0)
+    and are_saves_whole(@saves, @jobs)
     and (every byte: Byte { not is_needed(@jobs, byte) or has_reached(@rings, 0, byte) })
     and every job: JobId {
       if @jobs.get(job) is some(entry) { entry.is_committed or entry.is_open_and_whole() }
@@ -185,6 +230,10 @@ spec fn Log.names_each_eviction(self, before: Log) -> Bool {
 
 // Whether this is what making room may turn an earlier log into.
 spec fn Log.follows(self, before: Log) -> Bool {
+  @follows_apart_from_saves(before) and every job: JobId { @lists_as_before(job, before) }
+}
+
+spec fn Log.follows_apart_from_saves(self, before: Log) -> Bool {
   @is_writing()
     and @names_each_eviction(before)
     and @committed == before.committed

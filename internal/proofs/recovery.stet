@@ -19,6 +19,13 @@ spec fn is_in_epoch(piece: Piece, blocks: [Block], epoch: Int) -> Bool {
   any found in blocks { found.mark.epoch == epoch and found.pieces.has(piece) }
 }
 
+spec fn has_attempt(blocks: [Block], epoch: Int, number: Int, attempt: Int) -> Bool {
+  any found in blocks {
+    found.mark.epoch == epoch
+      and any piece in found.pieces { piece.job == number and piece.attempt == attempt }
+  }
+}
+
 // Whether the piece's job went back after writing it, and wrote again in the same epoch.
 spec fn is_superseded(piece: Piece, blocks: [Block], epoch: Int) -> Bool {
   any found in blocks {

@@ -103,7 +103,7 @@ pub proof fn commit_follows(bytes: [u8], first: Version) {
   reading_goes_on(bytes, commit_bytes(first))
 }
 
-proof fn reading_goes_on(start: [u8], more: [u8]) {
+pub proof fn reading_goes_on(start: [u8], more: [u8]) {
   require is_unfinished(start)
   decreases start.size
   claim changes_in(start + more) == changes_in(start) + changes_in(more)
