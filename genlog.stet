@@ -258,7 +258,10 @@ pub fn Log.go_back(edit self, job: Job) -> List<u8> fails JobError | Stopped | S
   claim if fails JobError(_) { identical(self, old self) }
 
   // The job has just what it had at its latest save, and takes up no more of the rings than that.
-  claim if succeeds { footprint(@rings, 0, job.id) <= (old self).saved_by(job.id).size }
+  claim if succeeds {
+    footprint(@rings, 0, job.id) <= (old self).saved_by(job.id).size
+  }
+
   claim if succeeds {
     @has_open(job)
       and logged_by(@jobs, job.id) == (old self).saved_by(job.id)
