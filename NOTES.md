@@ -27,9 +27,7 @@ None.
 - A committed record is needed until the store has synced it. A later change never replaces an earlier one, since a change may be a delta.
 - A change that's larger than all the rings together is refused, and its job stays open. So is a note that's larger, and a job's first save counts its name with the note.
 - The ring sizes are stored in the anchor blocks, and those that don't fit there go in each job's first save. With more than about 40 rings on blocks of 128 bytes, or 2,700 on blocks of 4096, that save then adds more than 32 bytes. It isn't refused for that.
-- A job may go back to its latest save any number of times, and gets that save's note. It keeps its handle, its name and its place in ties, and holds just what it did after that save. A resumed job's latest save is the one that it was resumed at, until it saves again.
-- Going back is refused if the log has stopped, then if the job was evicted or isn't open, and then if it has never saved. A refusal changes nothing.
-- Going back evicts nothing and syncs nothing, so it doesn't make an earlier commit or end permanent.
+- Going back syncs nothing, so it doesn't make an earlier commit or end permanent.
 - A job that saves again never counts against the limit on saved jobs, and nor does one that has ended.
 - Once a saved job has ended, the log checkpoints at the next sync, synced commit or save, or when it next makes room.
 - A saved job with no changes has no version to order its commit by, so that commit is always synced, with those before it.

@@ -1,7 +1,7 @@
 # genlog
 A transaction log of a fixed size, in which one all-night job can't block thousands of short ones.
 
-Jobs write to the first of several rings. When a ring is full, it drops the oldest records of finished jobs, and forwards those of open jobs to the next ring, which turns more slowly. The last ring compacts itself. If it's still full, the largest open job in it is aborted and named, which is called an *eviction* here. A long job can save its progress, and resume after a crash.
+Jobs write to the first of several rings. When a ring is full, it drops the oldest records of finished jobs, and forwards those of open jobs to the next ring, which turns more slowly. The last ring compacts itself. If it's still full, the largest open job in it is aborted and named, which is called an *eviction* here. A long job can save its progress, go back to that save, and resume from it after a crash.
 
 ## Using it
 Add the package with `stet add DIR local/genlog`.
@@ -42,11 +42,12 @@ fn main() {
 | `begin(name)` | Begins a job. |
 | `append(job, key, change)` | Logs a change to a record. Both are any bytes. |
 | `save(job, note)` | Makes the job's name, its changes so far and a note of any bytes durable. It stays open, and none of it is applied. Earlier commits are synced. |
+| `go_back(job)` | Drops the changes that the job has appended since its latest save, and returns that save's note. It stays open. |
 | `resumed()` | Lists the saved jobs that `open` made open again, in the order that they began, each with its `name`, its `note` and a new `job`. |
 | `commit(job)` | Makes the job durable, and applies its changes to the store. |
 | `commit_unsynced(job)`, `sync()` | The same in two steps, so that many jobs share a sync. |
 | `abort(job)` | Gives up a job, or forgets an evicted one. |
-| `evictions()` | Names the evicted jobs. Their own `append`, `save` and `commit` fail with the same facts. |
+| `evictions()` | Names the evicted jobs. Their own `append`, `save`, `go_back` and `commit` fail with the same facts. |
 | `checkpoint()` | Syncs the store, so that the next `open` has nothing to apply. |
 
 The log reaches its disk and your database through two ports, `Device` and `Store`. storage.stet says what each has to do. Above all, the store keeps a version with each record, which is how a change is applied only once.
@@ -95,10 +96,29 @@ fn main() {
 - **Commit or abort each job that's resumed.** Until then it holds its space, like any open job.
 - An abort or an eviction is permanent once a later `sync`, `commit`, `save` or `checkpoint` has returned. Before that, a crash may bring the job back, at its latest save.
 
+## Going back to a save
+If the tiles since the last save turn out to be bad, drop just those.
+
+```stet fragment
+log.save(mosaic, "400")
+for tile in 401..=430 { log.append(mosaic, "map/alps", "bad tile {tile}") }
+
+note = log.go_back(mosaic)  // "400"
+for tile in 401..=480 { log.append(mosaic, "map/alps", "tile {tile}") }
+log.commit(mosaic)
+```
+
+- The job keeps its handle, its name and its place in ties, and may go back any number of times. A resumed job goes back to the save that it was resumed at, until it saves again.
+- It's refused as an append would be if the log has stopped, or the job was evicted or isn't open. Otherwise a job that has never saved fails with `never_saved`, and stays as it was.
+- **Going back costs at most one write, and no sync,** however large the job is. It ends the block that's being filled, and evicts nothing. With nothing to drop, it doesn't use the disk.
+- The job then holds exactly what it did just after the save. The dropped bytes stay on the disk until their blocks are reused, but are never copied or applied.
+- It takes time in proportion to what all jobs have logged since that save and the rings still hold.
+
 ## Limits
 - **One open job may have a save for each 64 bytes of a block,** which is 64 jobs on blocks of 4096 bytes, and 2 on the smallest. Another job's save fails with `too_many_saves`, and that job stays open.
 - **The rings can't be resized while there are jobs to resume.** `open` fails with `wrong_rings`, which has the sizes to use.
 - A note can't be larger than all the rings together. A job's first save counts its name too.
+- Once a job has gone back, its serial number, its size and the number of times that it has done so since `open` share 115 bits on the disk, and the log panics if they outgrow that. A job of 64 GiB that began after 10^12 others could still go back 500 billion times.
 - **Zero a disk before you reuse it.** The log believes another log's valid block, which can add a change that was never made here, or hide acknowledged commits.
 - **A disk with other data in just its first block counts as blank,** and `open` overwrites that block.
 - **Synced blocks have to stay as they were written.** If one decays, a crash just after its job's commit can lose that job unreported. A saved job that it held may be left out of `resumed()`, but never comes back with changes missing.
@@ -113,28 +133,32 @@ fn main() {
 - Needed records are also kept in memory.
 - `open` reads every block, so its time grows with the disk. It only keeps those that the log has written, so the rest of a large disk costs no memory.
 
-bench/main.stet commits 10 million updates beside four mosaics of 25 MB. On the simulated disk, that took 0.7 s with 100 commits a sync and 2 s with one, and recovering the 136 MiB log took 0.1 s. Resuming 64 jobs of 90 MB in all takes 0.3 s.
+bench/main.stet commits 10 million updates beside four mosaics of 25 MB. On the simulated disk, that took 0.7 s with 100 commits a sync and 2 s with one, and recovering the 136 MiB log took 0.1 s. Resuming 64 jobs of 90 MB in all takes 0.3 s, and going back to drop half of that takes 0.03 s.
 
 ## What's proved, and what's tested
-The proofs cover each side of a crash: what the running log makes durable, and what recovery does with the blocks that it reads. That a job comes through a crash, from one side to the other, is only tested, whether it had committed or saved.
+The proofs cover each side of a crash: what the running log makes durable, and what recovery does with the blocks that it reads. That a job comes through a crash, from one side to the other, is only tested, whether it had committed, saved or gone back.
 
 **Proved of the running log.** Here a byte is *durable* if a ring's index puts it in a block that was written, with a sync after it. A committed job is *settled* once the store has synced it, and the log has forgotten it.
-- A block that holds records is only overwritten once it's released. It's only released once each byte in it of an open or unsettled job has a durable copy, later in that ring or in an older one.
+- A block that holds records is only overwritten once it's released. It's only released once each byte in it of an open or unsettled job has a durable copy, later in that ring or in an older one, or has been dropped by going back.
 - The rings are laid out apart, within `blocks_needed`, and each writes only to its own blocks.
 - When `commit` returns for a job that has changes, the store has been given it, and either has synced it or else all of the job is durable, including its commit. When `sync` returns, every committed job that isn't yet settled is durable. When `checkpoint` returns, they're all settled.
 - When `save` returns, its job is still open with the same changes, all of it is durable, and no commit is waiting to be applied. The *roster*, which is the list of saved jobs in the disk's first two blocks, counts all of the job, and both blocks have been written and synced.
+- When `go_back` returns, its job is still open under the same name, with exactly the bytes that it had at its latest save, and so the same changes in order. The result is that save's note. Only a job's own successful `save` changes what it goes back to, and for a resumed job that starts as all that it was resumed with.
+- Going back changes no other job, evicts none and doesn't sync. Every byte that's still needed is durable if it was before. The job takes up no more of the rings' index than it had logged at its save. That relies on finding all of the dropped bytes there, which is checked on every call.
+- Unless the log has stopped, `go_back` is refused just when the job isn't open or has no save, and a refusal changes nothing.
 - When `sync`, `commit`, `save` or `checkpoint` returns, no job that has ended is on the roster. No block is released while one is. An open job is never taken off it.
-- `append`, `save` and `commit` only succeed for an open job, and never for a handle from an earlier epoch. Each `open` starts an epoch later than any that it finds on the disk. `abort` ends its job, and no other.
+- `append`, `save`, `go_back` and `commit` only succeed for an open job, and never for a handle from an earlier epoch. Each `open` starts an epoch later than any that it finds on the disk. `abort` ends its job, and no other.
 - The store gets nothing of a job until it has committed and all of it is durable. A sync gives the store each waiting change once, in order, as it was appended, and with the version that its commit logged.
 - A committed job is only forgotten once the store has synced, and a mark that says so has been written and synced.
 - A job is only evicted if it's open, the last ring is out of blocks, and the open jobs' records there wouldn't pack into the room that's allowed. No job in that ring holds more, or as much and began earlier. That's true again for each further victim, and each one is named.
 - No job is evicted while the open jobs hold no more than the two thirds, or the formula, that's given above. That relies on each job's bytes reaching a block in order, which is checked whenever some are added.
-- All of this holds for resumed jobs too. That relies on the index having each of their bytes just once, which is checked on every `open`. The blocks that they were found in count as durable.
-- A storage failure in `append`, `save`, `commit_unsynced`, `sync` or `checkpoint` stops the log, and they all fail from then on. No other failure stops it.
+- All of this holds for jobs that have gone back, and for resumed ones. For those, it relies on the index having each of their bytes just once, which is checked on every `open`. The blocks that they were found in count as durable.
+- A storage failure in `append`, `save`, `go_back`, `commit_unsynced`, `sync` or `checkpoint` stops the log, and they all fail from then on. No other failure stops it.
 
 **Proved of recovery.**
 - It reads every block of the disk, and looks for jobs in each one that decodes. It only keeps those that are marked as a log's.
-- If a job's pieces from the newest epoch, along with what was found of its save, hold all that it logged and nothing else, it's pieced together exactly, however they're ordered, split or repeated. Each job that's found comes from one job's pieces, and has a commit. A stream that's cut short either has no commit or has all of its changes.
+- A job starts a new *attempt* each time that it goes back and drops something. When recovery looks for commits, it leaves out a piece of the newest epoch just when it has found a later attempt of that job.
+- If the rest of a job's pieces from the newest epoch, along with what was found of its save, hold all that it logged and nothing else, it's pieced together exactly, however they're ordered, split or repeated. Each job that's found comes from one job's pieces, and has a commit. A stream that's cut short either has no commit or has all of its changes.
 - It takes the jobs that follow the settled version without a gap, and only stops where no whole job has the next version. It fails if that's short of what the newest mark says was durable.
 - Each of their changes is applied, in order, unless the store says that the record already has it. Nothing else is applied, and nothing is unless the store has just reported an older version of that record.
 - No job that it applies is also resumed.
@@ -142,9 +166,11 @@ The proofs cover each side of a crash: what the running log makes durable, and w
 
 **Only tested.**
 - That the disk agrees with the index: a block's pieces decode as they were added, and a torn block is noticed. The checksum has 32 bits, so it misses about one torn block in four billion, and it's no defense against changes that are crafted to collide.
-- That the roster reads back as the log has it, and that each job on it is found again, as it was at its latest save and without any byte that a crash dropped. A 32-bit checksum of each job guards against decay.
+- That the roster reads back as the log has it, and that each job on it is found again, as it was at its latest save and without any byte that a crash or going back dropped. A 32-bit checksum of each job guards against decay.
 - That the blocks which a resumed job is placed in really hold it, and that the last ring is left one to compact into.
-- What a save adds to its job, the limit on saved jobs, and that a log with no saves writes just what it did before there were any.
+- That each piece reads back with the attempt that wrote it, and that the pieces of a job's latest attempt have nothing that it dropped.
+- What a save adds to its job, the limit on saved jobs, which error `go_back` is refused with, and that it makes at most one write.
+- That a log in which no job saves, or none goes back, writes just what it did before they could.
 - That each block of a ring is written with the log's current mark, which tells recovery its epoch, and what was durable and settled by then.
 - That a long job never blocks short ones. The proofs don't say that a call ends or succeeds, or that making room frees any.
 - That the room allowed is what NOTES.md says, and that the size worked out for a compaction is what it really takes.
@@ -153,7 +179,7 @@ The proofs cover each side of a crash: what the running log makes durable, and w
 
 tests/crashes.tests runs interleaved jobs on random rings, in blocks of 128 to 4096 bytes, against a plain list of commits. The storage fails, even during recovery, and a power cut leaves unsynced blocks whole, lost, torn, erased, full of noise or replaced by other blocks. The test inspects every write after `open`, to see that nothing needed is overwritten without a durable copy. For each eviction, it packs the last ring's own pieces into real blocks, to see that the job had to go.
 
-tests/saved_crashes.tests runs jobs that save through the same failures, against a plain account of what each was promised, and makes each block decay in turn. test/large_resume.stet resumes 64 jobs in a log of 130 MiB.
+tests/saved_crashes.tests runs jobs that save and go back through the same failures, against a plain account of what each was promised, and makes each block decay in turn. test/large_resume.stet resumes 64 jobs in a log of 130 MiB, and test/large_go_back.stet has them go back, one of them a million times.
 
 tests/turns.tests has jobs take turns in many ways, up to each of those two limits, and expects no eviction.
 
