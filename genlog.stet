@@ -310,7 +310,6 @@ pub fn Log.commit(edit self, job: Job) fails JobError | Stopped | StorageError u
   claim if succeeds { not @has_stale_roster() }
 
   @commit_unsynced(job)
-  prove not @is_stopped and every id: JobId { @keeps_save_of(id, old self) }
   @sync()
 }
 

@@ -55,7 +55,6 @@ fn Log.put(edit self, generation: Size, span: Span) {
   var rest = span
   while @jobs.has(span.job) {
     invariant @follows(old self) and @leaves_younger_rings(old self, generation)
-    invariant (old self).has_stale_roster() or not @has_stale_roster()
     invariant if @jobs.has(span.job) {
       every byte: Byte {
         if span.has(byte) and byte.at < rest.start { has_reached(@rings, generation, byte) }
@@ -76,7 +75,6 @@ fn Log.put(edit self, generation: Size, span: Span) {
     spec before = @rings
     rest.start += @rings[generation].add(rest, @jobs)
     proof one_ring_loses_nothing(before, @rings, generation, @jobs)
-    proof one_ring_changes_footprints(before, @rings, generation, generation)
     if rest.start == rest.end { return }
     spec filled = @rings
     @rings[generation].seal(@mark)

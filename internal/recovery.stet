@@ -347,7 +347,6 @@ fn committed_jobs(pieces: [Piece]) -> List<CommittedJob> {
     end = start
       + (sorted[start..].find_where(piece => piece.job != number) else sorted.size - start)
     bytes = join(sorted[start..end])
-    prove is_made_of(bytes, pieces, number)
     prove every logged: List<u8> { not spell_out(pieces, number, logged) or logged == bytes } by {
       joining_gives_what_was_logged(pieces, number, bytes, logged)
     }

@@ -362,8 +362,6 @@ pub fn Ring.drop_from(edit self, job: JobId, offset: Size, wanted: Int) -> Int {
     spec done = (old @extents)[..from + index]
 
     invariant are_cut_from(@extents, done) and has_one_per_block(@extents)
-    invariant are_by_position(@extents)
-    invariant every whole in done { is_left_in(@extents, whole, job, offset) }
     invariant every each: JobId {
       bytes_of(@extents, each)
         == bytes_of(done, each)

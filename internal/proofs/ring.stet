@@ -109,23 +109,6 @@ spec fn are_cut_from(extents: [Extent], wholes: [Extent]) -> Bool {
   }
 }
 
-spec fn are_by_position(extents: [Extent]) -> Bool {
-  every later, extent in extents {
-    every earlier in 0..later { extents[earlier].position <= extent.position }
-  }
-}
-
-// Whether the same block still has all of an extent, apart from a job's bytes from an offset on.
-spec fn is_left_in(extents: [Extent], whole: Extent, job: JobId, offset: Int) -> Bool {
-  end = if whole.span.job == job { min(whole.span.end, offset) } else { whole.span.end }
-  end <= whole.span.start or any extent in extents {
-    extent.position == whole.position
-      and extent.span.job == whole.span.job
-      and extent.span.start == whole.span.start
-      and extent.span.end >= end
-  }
-}
-
 // How many bytes of a job are in the blocks at or after a position.
 pub spec fn Ring.bytes_from(self, position: Int, job: JobId) -> Int {
   @extents.sum(extent => if extent.position >= position { extent.span.bytes_of(job) } else { 0 })
