@@ -138,40 +138,51 @@ bench/main.stet commits 10 million updates beside four mosaics of 25 MB. On the 
 ## What's proved, and what's tested
 The proofs cover each side of a crash: what the running log makes durable, and what recovery does with the blocks that it reads. That a job comes through a crash, from one side to the other, is only tested, whether it had committed, saved or gone back.
 
-**Proved of the running log.** Here a byte is *durable* if a ring's index puts it in a block that was written, with a sync after it. A committed job is *settled* once the store has synced it, and the log has forgotten it.
+These words are used below:
+- A byte is *durable* if the log's index, which is in memory, puts it in a block that was written and then synced. A block is *released* when its ring frees it for reuse.
+- A committed job is *settled* once the store has synced it, and the log has forgotten it.
+- Each `open` starts a new *epoch*. A job starts a new *attempt* each time that it goes back and drops something.
+- Each block has a *mark*, which gives its epoch, and says which commits were durable and settled by then.
+- The *roster* is the list of saved jobs. The log keeps it in memory, and copies it to the disk's first two blocks. **What's proved of the roster is about the list in memory.** That the disk gets the same list is only tested.
+
+**Proved of the running log.**
 - A block that holds records is only overwritten once it's released. It's only released once each byte in it of an open or unsettled job has a durable copy, later in that ring or in an older one, or has been dropped by going back.
 - The rings are laid out apart, within `blocks_needed`, and each writes only to its own blocks.
 - When `commit` returns for a job that has changes, the store has been given it, and either has synced it or else all of the job is durable, including its commit. When `sync` returns, every committed job that isn't yet settled is durable. When `checkpoint` returns, they're all settled.
-- When `save` returns, its job is still open with the same changes, all of it is durable, and no commit is waiting to be applied. The *roster*, which is the list of saved jobs in the disk's first two blocks, counts all of the job, and both blocks have been written and synced.
-- When `go_back` returns, its job is still open under the same name, with exactly the bytes that it had at its latest save, and so the same changes in order. The result is that save's note. Only a job's own successful `save` changes what it goes back to, and for a resumed job that starts as all that it was resumed with.
-- Going back changes no other job, evicts none and doesn't sync. Every byte that's still needed is durable if it was before. The job takes up no more of the rings' index than it had logged at its save. That relies on finding all of the dropped bytes there, which is checked on every call.
+- When `save` returns, its job is still open with the same changes, all of it is durable and counted on the roster, and no commit is waiting to be applied. The disk's first two blocks have been written and synced.
+- When `go_back` returns, its job is still open under the same name, with exactly the bytes that it had at its latest save, and so the same changes in order. The result is that save's note.
+- Only a job's own successful `save` changes what it goes back to. Until then, a resumed job goes back to what it was resumed with.
+- Going back changes no other job, evicts none and doesn't sync. Every byte that's still needed is durable if it was before. The rings keep no more bytes for the job than it had at its save. That relies on finding all of the dropped bytes in the index, which is checked on every call.
 - Unless the log has stopped, `go_back` is refused just when the job isn't open or has no save, and a refusal changes nothing.
-- When `sync`, `commit`, `save` or `checkpoint` returns, no job that has ended is on the roster. No block is released while one is. An open job is never taken off it.
-- `append`, `save`, `go_back` and `commit` only succeed for an open job, and never for a handle from an earlier epoch. Each `open` starts an epoch later than any that it finds on the disk. `abort` ends its job, and no other.
+- When `sync`, `commit`, `save` or `checkpoint` returns, no job that has ended is on the roster. No block is released while the roster lists such a job. An open job is never taken off it.
+- `append`, `save`, `go_back` and `commit` only succeed for an open job, and never for a handle from an earlier epoch. Each `open` starts an epoch later than any that it finds on the disk. That doesn't cover a handle from another disk's log, which may be taken for a job of this one.
+- `abort` ends its job, and no other.
 - The store gets nothing of a job until it has committed and all of it is durable. A sync gives the store each waiting change once, in order, as it was appended, and with the version that its commit logged.
 - A committed job is only forgotten once the store has synced, and a mark that says so has been written and synced.
 - A job is only evicted if it's open, the last ring is out of blocks, and the open jobs' records there wouldn't pack into the room that's allowed. No job in that ring holds more, or as much and began earlier. That's true again for each further victim, and each one is named.
 - No job is evicted while the open jobs hold no more than the two thirds, or the formula, that's given above. That relies on each job's bytes reaching a block in order, which is checked whenever some are added.
-- All of this holds for jobs that have gone back, and for resumed ones. For those, it relies on the index having each of their bytes just once, which is checked on every `open`. The blocks that they were found in count as durable.
+- All of this holds for jobs that have gone back, and for resumed ones. For a resumed job, it relies on the index having each byte just once, which is checked on every `open`. The blocks that the job was found in count as durable.
 - A storage failure in `append`, `save`, `go_back`, `commit_unsynced`, `sync` or `checkpoint` stops the log, and they all fail from then on. No other failure stops it.
 
 **Proved of recovery.**
-- It reads every block of the disk, and looks for jobs in each one that decodes. It only keeps those that are marked as a log's.
-- A job starts a new *attempt* each time that it goes back and drops something. When recovery looks for commits, it leaves out a piece of the newest epoch just when it has found a later attempt of that job.
-- If the rest of a job's pieces from the newest epoch, along with what was found of its save, hold all that it logged and nothing else, it's pieced together exactly, however they're ordered, split or repeated. Each job that's found comes from one job's pieces, and has a commit. A stream that's cut short either has no commit or has all of its changes.
-- It takes the jobs that follow the settled version without a gap, and only stops where no whole job has the next version. It fails if that's short of what the newest mark says was durable.
+- It reads every block of the disk, and looks for commits in each one that decodes. It only keeps blocks that look like a log's.
+- When it looks for commits, it uses every piece from the newest epoch, except where it has found a later attempt of the same job.
+- If the pieces that it uses hold all that a committed job logged and nothing else of it, that job is put together exactly, however they're ordered, split or repeated. Finding the saved part of a job that was resumed or went back, and using it among those pieces, is only tested.
+- Each committed job that it finds comes from one job's pieces, and has a commit. A job that's cut short either has no commit or has all of its changes.
+- It takes the unsettled commits in order, and only stops where the next one isn't whole. It fails if that's short of what the newest mark says was durable.
 - Each of their changes is applied, in order, unless the store says that the record already has it. Nothing else is applied, and nothing is unless the store has just reported an older version of that record.
 - No job that it applies is also resumed.
 - It syncs the disk before it applies anything, and the store afterward. If it refuses the disk, the store or the rings, it has written and applied nothing.
 
 **Only tested.**
 - That the disk agrees with the index: a block's pieces decode as they were added, and a torn block is noticed. The checksum has 32 bits, so it misses about one torn block in four billion, and it's no defense against changes that are crafted to collide.
-- That the roster reads back as the log has it, and that each job on it is found again, as it was at its latest save and without any byte that a crash or going back dropped. A 32-bit checksum of each job guards against decay.
+- That the disk is given the current roster, and that it reads back. Both a save and the end of a saved job rely on that to outlast a crash.
+- That each job on the roster is found again, as it was at its latest save and without any byte that a crash or going back dropped. A 32-bit checksum of each job guards against decay.
 - That the blocks which a resumed job is placed in really hold it, and that the last ring is left one to compact into.
 - That each piece reads back with the attempt that wrote it, and that the pieces of a job's latest attempt have nothing that it dropped.
 - What a save adds to its job, the limit on saved jobs, which error `go_back` is refused with, and that it makes at most one write.
 - That a log in which no job saves, or none goes back, writes just what it did before they could.
-- That each block of a ring is written with the log's current mark, which tells recovery its epoch, and what was durable and settled by then.
+- That each block of a ring is written with the log's current mark.
 - That a long job never blocks short ones. The proofs don't say that a call ends or succeeds, or that making room frees any.
 - That the room allowed is what NOTES.md says, and that the size worked out for a compaction is what it really takes.
 - That `open` reports a foreign disk, a wrong block size, wrong rings or a store that's behind, that `append` and `save` refuse what's too large, and that `commit` refuses to run out of versions.
