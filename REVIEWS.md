@@ -14,7 +14,7 @@ Short jobs meet it too. On rings [1024], leave 45,000 jobs open with 60 bytes ea
 
 ### What was tried and held
 - About 960,000 random runs of 40 crashes each, against a model of what callers are promised. They had blocks of 128 to 4096 bytes, 1 to 8 rings, up to 128 open jobs, random mixes of saving, going back and ending, empty keys and changes, and changes that look like the log's own saves and commits. No commit or save was lost, no dropped change was applied, and nothing was evicted within README.md's formula.
-- 2, 8 and 64 saved jobs in a last ring of 8,192 blocks, up to 78% full, through 40 crashes while one kept going back. Every job resumed, and no `open` took over 0.1 s, even with ten blocks damaged.
+- 2, 8 and 64 saved jobs in a last ring of 8,192 blocks, up to 78% full, through 40 crashes while one kept going back. Every job resumed, and no `open` took over 0.1 s. Damaging ten blocks lost jobs, as README.md allows, and opening was as quick.
 - Another log's whole disk as a key, a change and a note. A name of 70,000 bytes. 3,001 rings on blocks of 128 bytes. Importing the package from another project.
 
 ### Gaps for the owner to decide
