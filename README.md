@@ -142,7 +142,7 @@ These words are used below:
 - A byte is *durable* if the log's index, which is in memory, puts it in a block that was written and then synced. A block is *released* when its ring frees it for reuse.
 - A committed job is *settled* once the store has synced it, and the log has forgotten it.
 - Each `open` starts a new *epoch*. A job starts a new *attempt* each time that it goes back and drops something.
-- Each block has a *mark*, which gives its epoch, and says which commits were durable and settled by then.
+- A block holds *pieces*, each a run of one job's bytes. It also has a *mark*, which gives its epoch, and says which commits were durable and settled by then.
 - The *roster* is the list of saved jobs. The log keeps it in memory, and copies it to the disk's first two blocks. **What's proved of the roster is about the list in memory.** That the disk gets the same list is only tested.
 
 **Proved of the running log.**
