@@ -1,9 +1,11 @@
 // What a damaged block costs the jobs that have saved.
 
-import ../genlog { Log, RingSizes }
+import random { Rng }
+import ../genlog { Job, JobError, Log, OpenError, RingSizes }
+import ../internal/anchors
 import ../internal/block
 import ../simulated { SimulatedDisk, SimulatedStore }
-import ../storage { BlockSize, Device, Store }
+import ../storage { BlockSize, Device, StorageError, Store }
 
 data Machine { rings: RingSizes, disk: SimulatedDisk, store: SimulatedStore = SimulatedStore() }
 
@@ -26,10 +28,10 @@ fn Machine.damaged(take self, index: Size, at: Size) -> Machine {
   self
 }
 
-// Returns the serial numbers of the jobs that have bytes in a block.
-fn Machine.jobs_in(self, index: Size) -> List<Int> {
-  found = block.decode(@disk.blocks[index]) else return []
-  found.pieces.map(piece => piece.job)
+// Whether a block has bytes of the job that began in this epoch, with this serial number.
+fn Machine.holds(self, index: Size, serial: Int, epoch: Int = 1) -> Bool {
+  found = block.decode(@disk.blocks[index]) else return false
+  found.mark.epoch >= epoch and found.pieces.any(piece => piece.job == serial)
 }
 
 fn update(edit log: Log, count: Int) {
@@ -80,10 +82,116 @@ test "each block of the older rings costs only jobs that it held" {
   for index in 34..=113 {
     var damaged = machine.damaged(index, 100)
     names = names_in(damaged.open())
-    for serial in 1..=64 {
-      expect names.has("{serial}") or machine.jobs_in(index).has(serial)
-    }
+    for serial in 1..=64 { expect names.has("{serial}") or machine.holds(index, serial) }
   }
 
   expect machine.open().resumed().size == 64
+}
+
+// Its changes go to the record that has its name.
+data Work {
+  job: Job,
+  name: Text,
+  serial: Int,
+  epoch: Int,
+  has_saved: Bool = false,
+  is_committing: Bool = false,
+  has_ended: Bool = false,
+}
+
+// Random jobs on a machine that keeps crashing. It lists those of the latest epoch.
+data Night { machine: Machine, epoch: Int = 0, jobs: List<Work> = [] }
+
+fn Night.take_step(edit self, edit log: Log, edit rng: Rng) {
+  open = List.filled_by(@jobs.size, at => at).filter(at => log.is_open(@jobs[at].job))
+  if open.size < 3 or (open.size < 8 and rng.below(4) == 0) {
+    serial = (@jobs.last()?.serial else 0) + 1
+    name = "{@epoch}.{serial}"
+    return @jobs.push(Work { job: log.begin(name), name, serial, epoch: @epoch })
+  }
+
+  // Any job may write, but it's usually the newest that ends, so the oldest ones run long.
+  step = rng.below(24)
+  edit work = @jobs[open[if step < 3 { open.size - 1 } else { rng.below(open.size) }]]
+  change = List.filled(rng.below(@machine.disk.blocks[0].size >> rng.below(2)), u8(0))
+  with Device = edit @machine.disk, Store = edit @machine.store {
+    match step {
+      0..=3 if rng.below(3) == 0 => log.abort(work.job)
+      0..=3 => {
+        work.is_committing = true
+        log.commit(work.job)
+      }
+      4 => _ = log.go_back(work.job)
+      5..=11 => {
+        log.save(work.job, "")
+        work.has_saved = true
+      }
+      else => log.append(work.job, work.name, change)
+    }
+  }
+}
+
+// Opens the log, works until the disk fails, and cuts the power.
+fn Night.live(edit self, edit rng: Rng) {
+  var log = @machine.open()
+  @epoch += 1
+  @jobs = log.resumed().map(each => {
+    work = @jobs.first_where(known => known.name == each.name) else panic("it had ended")
+    Work { job: each.job, name: work.name, serial: work.serial, epoch: work.epoch, has_saved: true }
+  })
+
+  @machine.disk.fail_after(rng.below(8 << rng.below(5)))
+  loop {
+    @take_step(edit log, edit rng) catch e {
+      if e is StorageError(:device(_)) { break }
+      expect e is JobError(:evicted(_) | :never_saved | :too_many_saves(_))
+    }
+  }
+
+  for edit work in @jobs {
+    work.has_ended = work.is_committing or not log.is_open(work.job)
+  }
+
+  @machine.cut_power(rng.below(1 << 30))
+}
+
+// Opens a copy of the machine, with a block damaged or not, and returns whether it opened.
+fn Night.check_opening(self, damaged: Size?) -> Bool {
+  var machine = if damaged is some(index) { @machine.damaged(index, 20) } else { @machine }
+  hit = @jobs.filter(
+    work => damaged is some(index) and @machine.holds(index, work.serial, work.epoch)
+  )
+  log = machine.open() catch OpenError(_) {
+    // The block had a commit, or else the only mark which said that one was settled.
+    expect hit.any(work => work.is_committing) or (damaged is some(index) and index < anchors.count)
+    return false
+  }
+
+  names = names_in(log)
+  for work in @jobs {
+    if work.has_saved and not work.has_ended { expect names.has(work.name) or hit.has(work) }
+  }
+
+  true
+}
+
+// Tries damage to each block after each crash. Some of it stays, and the jobs carry on.
+fn run_night(seed: Int, crashes: Int) {
+  var rng = random.new(seed)
+  rings: RingSizes =
+    List.filled_by(rng.below(4), _ => u32(1 + rng.below(24))) + [u32(3 + rng.below(24))]
+  blocks = genlog.blocks_needed(rings)
+  var night = Night { machine: Machine(rings, 256 << rng.below(2)) }
+  for _ in 0..crashes {
+    night.live(edit rng)
+    expect night.check_opening(none)
+    lasting = anchors.count + rng.below(2 * blocks)
+    opens = List.filled_by(blocks, index => night.check_opening(index))
+    if opens.get(lasting) == true { night.machine.disk.damage(lasting, 21) }
+  }
+}
+
+test "a saved job is never lost to damage in a block that held none of it" {
+  set_time_limit(120s)
+  run_night(each(0..60), 20)
 }
