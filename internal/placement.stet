@@ -5,12 +5,19 @@
 // released or that a power cut caught being copied. Any choice among them will do, so long as each
 // job's bytes come in order, from the last ring to the first, and the last ring has a block left to
 // compact into. The old log's own index was such a choice, so there is one unless a block decayed.
+//
+// A job that has lost a block may still be whole, thanks to spare copies in a younger ring. Its
+// parts beyond the gap are then skipped, so that they don't hold up the jobs that share their
+// blocks.
+
+import ./block { Epoch }
 
 // The bytes start..end of the job at an index.
 pub data Part { job: Size, start: Size, end: Size } where start <= end
 
-// A block, by its index in its ring, with at most one part of each job.
-pub data Holding { block: Size, parts: List<Part> }
+// A block, by its index in its ring, with at most one part of each job. The epoch that wrote it is
+// only given for the copies to choose from.
+pub data Holding { block: Size, parts: List<Part>, epoch: Epoch = 0 }
 
 // The blocks of each ring, youngest ring first.
 pub type Rings = List<List<Holding>>
@@ -18,27 +25,71 @@ pub type Rings = List<List<Holding>>
 // Takes every copy that the rings have of jobs of these sizes. Returns the jobs that can be placed,
 // and one copy of each of their bytes, in order. Its parts count just those jobs.
 pub fn place(copies: Rings, last_ring_size: Size, sizes: [Size]) -> (List<Size>, Rings) {
-  var kept = List.filled_by(sizes.size, job => Size(job))
-  loop {
-    if place_only(kept, copies, last_ring_size, sizes) is some(rings) { return (kept, rings) }
+  jobs = List
+    .filled_by(sizes.size, job => Size(job))
+    .filter(job => shortfall(copies, job, sizes[job]) == 0)
+  if place_only(jobs, copies, last_ring_size, sizes) is some(rings) { return (jobs, rings) }
 
-    // A job that has lost a block holds up those that share its later ones.
-    damaged = kept.find_where(job => place_only([job], copies, last_ring_size, sizes) is none)
-    _ = kept.remove(damaged else kept.size - 1)
+  // A damaged job's spare copies are in the last ring's only free block, or out of order.
+  var kept = List<Size>(), placed: Rings = []
+  for job in jobs {
+    more = (kept + [job]).sorted()
+    placed = place_only(more, copies, last_ring_size, sizes) else continue
+    kept = more
   }
+
+  (kept, placed)
 }
+
+// How many of a job's first bytes have to be in older rings, for these to hold the rest in order.
+fn shortfall(rings: [List<Holding>], job: Size, size: Size) -> Size {
+  var missing = size
+  for ring in rings { missing = start_of_run(ring, job, missing) }
+  missing
+}
+
+// Returns the offset from which a ring has all of a job up to an end, not counting one block.
+fn start_of_run(ring: [Holding], job: Size, end: Size, without: Size? = none) -> Size {
+  parts = ring.filter_map(holding => {
+    holding.parts.first_where(part => part.job == job and holding.block != without)
+  })
+
+  var start = end
+  for part in parts.sorted_by(each => -each.end) {
+    if part.start < start <= part.end { start = part.start }
+  }
+
+  start
+}
+
+// For each ring, how far it has to carry each job, even if that means skipping other jobs' parts.
+type Goals = List<List<Size>>
 
 fn place_only(jobs: [Size], all_copies: Rings, last_ring_size: Size, all_sizes: [Size]) -> Rings? {
   copies = copies_of(jobs, all_copies, all_sizes.size)
   sizes = jobs.map(job => all_sizes[job])
-  rings = try chain_rings(copies, sizes)
+
+  // A part that's skipped stays on the disk, where every later opening has to skip it too. So
+  // that's a last resort, which a disk that was never damaged doesn't need.
+  no_goals = List.filled(copies.size, List.filled(jobs.size, Size(0)))
+  if chain_with_spare(copies, last_ring_size, sizes, no_goals) is some(rings) { return rings }
+
+  goals = List.filled_by(copies.size, generation => {
+    List.filled_by(jobs.size, job => shortfall(copies[..generation], job, sizes[job]))
+  })
+
+  chain_with_spare(copies, last_ring_size, sizes, goals)
+}
+
+fn chain_with_spare(copies: Rings, last_ring_size: Size, sizes: [Size], goals: Goals) -> Rings? {
+  rings = try chain_rings(copies, sizes, goals)
   if rings[rings.size - 1].size < last_ring_size { return rings }
 
   // The old log had a block to spare, but the one that it was is only found by trying.
   for spare in 0..last_ring_size {
     var fewer = copy copies
     fewer[fewer.size - 1].retain(holding => holding.block != spare)
-    if chain_rings(fewer, sizes) is some(roomier) { return roomier }
+    if chain_rings(fewer, sizes, goals) is some(roomier) { return roomier }
   }
 
   none
@@ -50,14 +101,17 @@ fn copies_of(jobs: [Size], copies: Rings, job_count: Size) -> Rings {
   for number, job in jobs { numbers[job] = number }
   copies.map(ring => ring.map(holding => {
     parts = holding.parts.filter_map(part => numbers[part.job].map(job => Part { ..part, job }))
-    Holding { block: holding.block, parts }
+    Holding { block: holding.block, parts, epoch: holding.epoch }
   }))
 }
 
 // Returns none if that doesn't get to the end of every job.
-fn chain_rings(copies: Rings, sizes: [Size]) -> Rings? {
+fn chain_rings(copies: Rings, sizes: [Size], goals: Goals) -> Rings? {
   var reached = List.filled(sizes.size, Size(0)), rings: Rings = []
-  for ring in reverse copies { rings.push(chain(ring, edit reached)) }
+  for generation, ring in reverse copies {
+    rings.push(chain(ring, goals[generation], edit reached))
+  }
+
   if reached == sizes { rings.reversed() } else { none }
 }
 
@@ -65,8 +119,9 @@ fn chain_rings(copies: Rings, sizes: [Size]) -> Rings? {
 data Wait { start: Size, index: Size }
 
 // Takes blocks for as long as one carries some job further, and leaves no gap in any. Taking one
-// never rules out another, so this gets at least as far as any other order would.
-fn chain(ring: [Holding], edit reached: [Size]) -> List<Holding> {
+// never rules out another, so this gets at least as far as any other order would. If that's short
+// of a goal, it takes a block that does leave a gap, and goes on.
+fn chain(take ring: List<Holding>, goals: [Size], edit reached: [Size]) -> List<Holding> {
   var waits = List.filled(reached.size, List<Wait>())
   for index, holding in ring {
     for part in holding.parts { waits[part.job].push(Wait { start: part.start, index }) }
@@ -87,9 +142,10 @@ fn chain(ring: [Holding], edit reached: [Size]) -> List<Holding> {
 
     // The fullest goes first, so that few blocks are spent on what's also in another.
     ready.retain(index => gain(ring[index], reached) > 0)
-    best = ring[ready.max_by(index => gain(ring[index], reached)) else return taken]
-    parts = best.parts
-      .filter(part => part.end > reached[part.job])
+    next = ready.max_by(index => gain(ring[index], reached)) else find_held_up(ring, goals, reached)
+    edit best = ring[next else return taken]
+    parts = best.parts.take()
+      .filter(part => part.start <= reached[part.job] < part.end)
       .map(part => Part { ..part, start: reached[part.job] })
     for part in parts { reached[part.job] = part.end }
     taken.push(Holding { block: best.block, parts })
@@ -98,4 +154,21 @@ fn chain(ring: [Holding], edit reached: [Size]) -> List<Holding> {
 
 fn gain(holding: Holding, reached: [Size]) -> Int {
   holding.parts.sum(part => max(part.end - reached[part.job], 0))
+}
+
+// Finds a block that carries some job toward its goal, and whose parts beyond a gap aren't needed.
+// The oldest goes first, since a part that was skipped before is older than the copy that replaced
+// it.
+fn find_held_up(ring: [Holding], goals: [Size], reached: [Size]) -> Size? {
+  wanted = List.filled_by(ring.size, index => Size(index)).filter(index => {
+    ring[index].parts.any(part => part.start <= reached[part.job] < min(part.end, goals[part.job]))
+  })
+
+  wanted.sorted_by(index => ring[index].epoch).first_where(index => {
+    ring[index].parts.all(part => {
+      (job, goal) = (part.job, goals[part.job])
+      not reached[job] < part.start < goal
+        or start_of_run(ring, job, goal, without: ring[index].block) <= reached[job]
+    })
+  })
 }

@@ -38,6 +38,25 @@ test "a job that has lost a block doesn't take the others with it" {
   expect rings[1][1].parts == [Part { job: 0, start: 5, end: 10 }]
 }
 
+test "a job that a younger ring makes whole doesn't hold up the others" {
+  last = ring_of([[(0, 0, 5), (1, 0, 5)], [], [(0, 10, 15), (1, 5, 10)]])
+  (kept, rings) = place([ring_of([[(0, 5, 15)]]), last], 4, [15, 10])
+  expect kept == [0, 1] and blocks_in(rings) == [[0], [0, 2]]
+  expect rings[1][1].parts == [Part { job: 1, start: 5, end: 10 }]
+}
+
+test "a part that was skipped is skipped again, once its job has been forwarded past it" {
+  var last = ring_of([[(1, 5, 9), (2, 0, 9)], [(1, 0, 5), (0, 5, 9)], [(1, 5, 9), (0, 0, 5)]])
+  for index, epoch in [2, 2, 1] { last[index].epoch = epoch }
+  (kept, rings) = place([last], 4, [9, 9, 9])
+  expect kept == [0, 1, 2] and blocks_in(rings) == [[2, 1, 0]]
+}
+
+test "a part isn't skipped if it's its job's only copy" {
+  last = ring_of([[(1, 0, 9), (0, 5, 9)], [(1, 5, 9), (0, 0, 5)]])
+  expect blocks_in(place([last], 3, [9, 9]).1) == [[1, 0]]
+}
+
 test "an index is found again, whatever spare copies are among its blocks" (seed: Int) {
   var rng = random.new(seed)
   ring_sizes = List.filled_by(1 + rng.below(3), _ => 3 + rng.below(5))

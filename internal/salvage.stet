@@ -98,8 +98,8 @@ pub fn locate(take jobs: List<SavedJob>, blocks: Map<Size, Block>) -> Salvaged {
   var copies: Rings = [], first_block = anchors.count
   for size in ring_sizes {
     copies.push(List.filled_by(size, block => {
-      parts = blocks.get(first_block + block).map(found => parts_in(found, jobs, numbers))
-      Holding { block, parts: parts else [] }
+      found = blocks.get(first_block + block) else return Holding { block, parts: [] }
+      Holding { block, parts: parts_in(found, jobs, numbers), epoch: found.mark.epoch }
     }))
 
     first_block += size
