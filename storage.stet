@@ -38,7 +38,8 @@ pub port Store {
   sync_records() keeps within forever -> done | failed(Text)
 }
 
-// A provider failed or gave no answer. Each case holds the reason.
+// A provider failed or gave no answer, or the disk has lost its list of saved jobs. Each case holds
+// the reason.
 pub type StorageError = device(Text) | store(Text)
 
 pub StorageError is Shown {

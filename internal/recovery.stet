@@ -3,7 +3,7 @@
 
 part proofs/recovery
 
-import ../storage { Device, Store, Version }
+import ../storage { Device, StorageError, Store, Version }
 import ./anchors { Anchor, Anchors }
 import ./block { Attempt, Block, Mark, Piece }
 import ./calls
@@ -157,6 +157,14 @@ pub fn recover(ring_sizes: RingSizes) -> Recovered {
   }
 
   calls.sync_store()
+
+  // Only the roster can tell a job to resume from one that was aborted, so carrying on without it
+  // could lose jobs uncounted. This comes last, so that it costs no commit.
+  if disk.anchors.all(anchor => anchor is none)
+      and has_uncommitted_save(blocks, newest.epoch, last) {
+    fail StorageError.device("both copies of the list of saved jobs are damaged")
+  }
+
   Recovered {
     anchors: Anchors(block_size, disk.anchors),
     mark: Mark { epoch: newest.epoch + 1, settled: last, durable: last },
@@ -170,6 +178,12 @@ pub fn recover(ring_sizes: RingSizes) -> Recovered {
 fn Contents.roster(self) -> Roster {
   latest = @anchors.filter_map(anchor => anchor).max() else return Roster {}
   Roster.decode(latest.roster) else Roster {}
+}
+
+// Whether some job has saved, and isn't seen to have committed in this epoch, by this version.
+fn has_uncommitted_save(blocks: [Block], epoch: Int, last: Version) -> Bool {
+  committed = committed_jobs(pieces_of(blocks, epoch)).filter(job => job.commit.first <= last)
+  salvage.has_other_saves(blocks, Set.of(committed.map(job => job.serial)))
 }
 
 // Finds where the saved jobs lie, except for those that have committed.

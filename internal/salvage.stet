@@ -36,7 +36,27 @@ fn SavedJob.size_in(self, epoch: Epoch, attempt: Attempt) -> Size {
 pub fn saved_jobs(roster: Roster, blocks: [Block]) -> List<SavedJob> {
   if roster.jobs.is_empty() { return [] }
 
-  var pieces = Map.of(roster.jobs, job => (job.serial, List<(Epoch, Piece)>()))
+  pieces = pieces_by_job(roster.jobs.map(job => job.serial), blocks)
+  roster.jobs.filter_map(job => {
+    // If a block has decayed, the checksum shows the hole or the dropped bytes that it leaves.
+    bytes = overlay(pieces[job.serial], job.size)
+    if bytes.size < job.size or u32.wrap(xxh.xxh64(bytes)) != job.checksum { return none }
+    read_job(job.serial, bytes, roster.layout)
+  })
+}
+
+// Whether any job in these blocks had saved, apart from those with these serial numbers.
+pub fn has_other_saves(blocks: [Block], known: Set<Int>) -> Bool {
+  serials = blocks.flat_map(found => found.pieces.map(piece => piece.job))
+  pieces_by_job(serials.filter(serial => not known.has(serial)), blocks).any((_, pieces) => {
+    bytes = overlay(pieces, Int.max_value())
+    stream.entries(bytes).any(entry => entry is :save(_))
+  })
+}
+
+// Returns the pieces of each of these jobs, oldest first.
+fn pieces_by_job(serials: [Int], blocks: [Block]) -> Map<Int, List<(Epoch, Piece)>> {
+  var pieces = Map.of(serials, serial => (serial, List<(Epoch, Piece)>()))
   for found in blocks {
     for piece in found.pieces {
       if edit pieces.get(piece.job) is some(own) { own.push((found.mark.epoch, piece)) }
@@ -44,26 +64,21 @@ pub fn saved_jobs(roster: Roster, blocks: [Block]) -> List<SavedJob> {
   }
 
   for _, edit own in pieces { own.sort_by(((epoch, piece)) => (epoch, piece.attempt)) }
-
-  roster.jobs.filter_map(job => {
-    read_job(job.serial, try overlay(job, pieces[job.serial]), roster.layout)
-  })
+  pieces
 }
 
-// Takes a job's pieces, oldest first, so that what was dropped gets covered up. If a block
-// has decayed, the checksum shows the hole or the dropped bytes that it leaves.
-fn overlay(job: Listed, pieces: [(Epoch, Piece)]) -> List<u8>? {
-  if pieces.sum(((_, piece)) => piece.bytes.size) < job.size { return none }
-
-  var bytes = List.filled(job.size, u8(0))
+// Returns a job's first bytes, up to a limit or as many as its pieces could fill. It takes the
+// oldest first, so that what was dropped gets covered up.
+fn overlay(pieces: [(Epoch, Piece)], limit: Int) -> List<u8> {
+  var bytes = List.filled(min(limit, pieces.sum(((_, piece)) => piece.bytes.size)), u8(0))
   for (_, piece) in pieces {
-    count = min(piece.bytes.size, job.size - piece.offset)
+    count = min(piece.bytes.size, bytes.size - piece.offset)
     if count > 0 {
       bytes[piece.offset..piece.offset + count].copy_from(piece.bytes[..count])
     }
   }
 
-  if u32.wrap(xxh.xxh64(bytes)) == job.checksum { bytes } else { none }
+  bytes
 }
 
 fn read_job(serial: Int, take bytes: List<u8>, layout_start: [u8]) -> SavedJob? {

@@ -88,6 +88,35 @@ test "each block of the older rings costs only jobs that it held" {
   expect machine.open().resumed().size == 64
 }
 
+type Fate = never_saved | saved | committed
+
+test "without either anchor, commits are applied, and no saved job is given up" {
+  var machine = Machine([8, 16])
+  var log = machine.open()
+  fate = each(Fate.all)
+  with Device = edit machine.disk, Store = edit machine.store {
+    m = log.begin("m")
+    log.append(m, "k", "1")
+    if fate != :never_saved { log.save(m, "s") }
+    if fate == :committed { log.commit(m) }
+    update(edit log, 3)
+  }
+
+  machine.cut_power(each(0..4))
+  machine = machine.damaged(0, 20).damaged(1, 20)
+  if fate == :saved {
+    expect machine.open() fails StorageError.device(_)
+    machine.cut_power(1)
+    expect machine.store.history("u").size == 3
+
+    // A second flip restores the byte.
+    machine = machine.damaged(0, 20)
+    expect names_in(machine.open()) == ["m"]
+  } else {
+    expect names_in(machine.open()) == [] and machine.store.history("u").size == 3
+  }
+}
+
 // Its changes go to the record that has its name.
 data Work {
   job: Job,
@@ -161,9 +190,15 @@ fn Night.check_opening(self, damaged: Size?) -> Bool {
   hit = @jobs.filter(
     work => damaged is some(index) and @machine.holds(index, work.serial, work.epoch)
   )
-  log = machine.open() catch OpenError(_) {
-    // The block had a commit, or else the only mark which said that one was settled.
-    expect hit.any(work => work.is_committing) or (damaged is some(index) and index < anchors.count)
+  log = machine.open() catch e {
+    expect match e {
+      // The block had a commit, or else the only mark which said that one was settled.
+      OpenError(_) =>
+        hit.any(work => work.is_committing) or (damaged is some(index) and index < anchors.count)
+      StorageError(_) =>
+        machine.disk.blocks[..anchors.count].all(bytes => anchors.decode(bytes) is none)
+    }
+
     return false
   }
 
