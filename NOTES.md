@@ -1,7 +1,8 @@
 # Notes
 
 ## Open questions
-None.
+1. Should `open` have a way to carry on when both anchor blocks are unreadable? Resuming jobs from the rings alone would break rule 10, and dropping them would break rule 15, so it fails.
+2. Is README.md's one exception to rule 15 acceptable? Two disks with different damage can read exactly alike, and need different jobs given up. Closing that would take a new format, or an `open` that rewrites the rings.
 
 ## Rules that must always hold
 1. A job whose commit was acknowledged is never lost, whenever the power fails.
@@ -12,12 +13,13 @@ None.
 6. A job is aborted only when the last ring is full of open jobs' records. Then it's the one holding the most space, and it's named.
 7. With blocks of 4096 bytes, a last ring of 16 blocks or more, and no more than eight jobs open at a time, no job is evicted while the open jobs hold at most two thirds of the last ring's bytes, however they take turns. What a job holds is the count that its eviction would report. Saved and resumed jobs are open jobs.
 8. Once a save has returned, no crash loses it, unless its job is aborted or evicted. The job is either resumed or applied, and never both.
-9. A job is only ever resumed exactly as it was at its latest save, or at one that the crash interrupted. If a block decays, it may be lost instead.
+9. A job is only ever resumed exactly as it was at its latest save, or at one that the crash interrupted. If a block of it decays, it may be lost instead.
 10. A job that has ended for good never comes back, whatever old copies of it remain on the disk. An end is for good once a later sync, synced commit, save or checkpoint has returned.
 11. Opening evicts nothing. Ended jobs, dropped changes and repeated openings leave no lasting cost.
 12. A log in which no job saves makes no more writes or syncs than it did before jobs could save.
 13. A job that has just gone back has exactly the changes that it had at its latest save, in order.
 14. Going back drops nothing of any other job.
+15. A saved job is never lost to damage in a block that held none of it.
 
 ## Other rules
 - The last ring is full when compacting it wouldn't leave two sixteenths of its blocks free, each rounded up. All that a block holds of one job is copied as one piece. Committed jobs are settled first. Jobs are then evicted, largest first, until it would, or until the job that needed the room is itself evicted.

@@ -121,7 +121,9 @@ log.commit(mosaic)
 - Once a job has gone back, its serial number, its size and the number of times that it has done so since `open` share 115 bits on the disk, and the log panics if they outgrow that. A job of 64 GiB that began after 10^12 others could still go back 500 billion times.
 - **Zero a disk before you reuse it.** The log believes another log's valid block, which can add a change that was never made here, or hide acknowledged commits.
 - **A disk with other data in just its first block counts as blank,** and `open` overwrites that block.
-- **Synced blocks have to stay as they were written.** If one decays, a crash just after its job's commit can lose that job unreported. A saved job that it held may be left out of `resumed()`, but never comes back with changes missing.
+- **Synced blocks have to stay as they were written.** If one decays, a crash just after its job's commit can lose that job unreported. A saved job that it held may be left out of `resumed()`, but never comes back with changes missing. The other saved jobs are resumed.
+- Very rarely, stale copies make a damaged job look whole, and the rings can't take both it and some other job. `open` then goes by the headers that are left in the damaged block. If those are destroyed too, or a torn block names the other job, it may give up the wrong one.
+- The disk's first two blocks each have the list of saved jobs. If both are unreadable, and the rings have a save that may still count, `open` applies the commits and fails with a `StorageError`. It writes nothing, so restoring either block brings the jobs back. To go on without them, give it a blank disk.
 
 ## Sizes and speed
 - Make the first ring long enough that a short job ends within three quarters of a lap. Each sync uses at least one block of it.
@@ -178,6 +180,7 @@ These words are used below:
 - That the disk agrees with the index: a block's pieces decode as they were added, and a torn block is noticed. The checksum has 32 bits, so it misses about one torn block in four billion, and it's no defense against changes that are crafted to collide.
 - That the disk is given the current roster, and that it reads back. Both a save and the end of a saved job rely on that to outlast a crash.
 - That each job on the roster is found again, as it was at its latest save and without any byte that a crash or going back dropped. A 32-bit checksum of each job guards against decay.
+- That a damaged block only costs saved jobs that it held.
 - That the blocks which a resumed job is placed in really hold it, and that the last ring is left one to compact into.
 - That each piece reads back with the attempt that wrote it, and that the pieces of a job's latest attempt have nothing that it dropped.
 - What a save adds to its job, the limit on saved jobs, which error `go_back` is refused with, and that it makes at most one write.
@@ -191,6 +194,8 @@ These words are used below:
 tests/crashes.tests runs interleaved jobs on random rings, in blocks of 128 to 4096 bytes, against a plain list of commits. The storage fails, even during recovery, and a power cut leaves unsynced blocks whole, lost, torn, erased, full of noise or replaced by other blocks. The test inspects every write after `open`, to see that nothing needed is overwritten without a durable copy. For each eviction, it packs the last ring's own pieces into real blocks, to see that the job had to go.
 
 tests/saved_crashes.tests runs jobs that save and go back through the same failures, against a plain account of what each was promised, and makes each block decay in turn. test/large_resume.stet resumes 64 jobs in a log of 130 MiB, and test/large_go_back.stet has them go back, one of them a million times.
+
+tests/damage.tests damages every block in turn after each of many crashes, and expects every saved job that it didn't hold to be resumed.
 
 tests/turns.tests has jobs take turns in many ways, up to each of those two limits, and expects no eviction.
 

@@ -192,22 +192,33 @@ pub fn decode(bytes: [u8]) -> Block? {
   Block { size: bytes.load_le32(8), mark, pieces: try decode_pieces(bytes[header_size..used]) }
 }
 
-fn decode_pieces(bytes: [u8]) -> List<Piece>? {
-  var pieces = List<Piece>(), rest = bytes
-  while not rest.is_empty() {
-    end = piece_header_size + Int(try rest.le32(16))
-    (low, high) = (try rest.le_i64(0), try rest.le_i64(8))
-    body = try rest.slice(piece_header_size, end)
-    pieces.push(
-      if Size.of(high) is some(offset) {
-        Piece { job: low, offset, bytes: body }
-      } else {
-        try unpack_origin(low, high, body)
-      }
-    )
+// Returns the jobs that a damaged block seems to have held. Nothing vouches for them.
+pub fn jobs_in_remains(bytes: [u8]) -> List<Int> {
+  (pieces, _) = leading_pieces(bytes.slice(header_size, bytes.size) else return [])
+  pieces.map(piece => piece.job)
+}
 
-    rest = rest[end..]
+fn decode_pieces(bytes: [u8]) -> List<Piece>? {
+  (pieces, rest) = leading_pieces(bytes)
+  if rest.is_empty() { pieces } else { none }
+}
+
+// Reads as many pieces as it can, and returns what's left too.
+fn leading_pieces(bytes: [u8]) -> (List<Piece>, [u8]) {
+  var pieces = List<Piece>(), rest = bytes
+  while first_piece(rest) is some(piece) {
+    pieces.push(piece)
+    rest = rest[piece_header_size + piece.bytes.size..]
   }
 
-  pieces
+  (pieces, rest)
+}
+
+fn first_piece(bytes: [u8]) -> Piece? {
+  claim if result is some(piece) { piece_header_size + piece.bytes.size <= bytes.size }
+
+  (low, high) = (try bytes.le_i64(0), try bytes.le_i64(8))
+  body = try bytes.slice(piece_header_size, piece_header_size + Int(try bytes.le32(16)))
+  offset = Size.of(high) else return unpack_origin(low, high, body)
+  Piece { job: low, offset, bytes: body }
 }

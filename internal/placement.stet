@@ -23,8 +23,14 @@ pub data Holding { block: Size, parts: List<Part>, epoch: Epoch = 0 }
 pub type Rings = List<List<Holding>>
 
 // Takes every copy that the rings have of jobs of these sizes. Returns the jobs that can be placed,
-// and one copy of each of their bytes, in order. Its parts count just those jobs.
-pub fn place(copies: Rings, last_ring_size: Size, sizes: [Size]) -> (List<Size>, Rings) {
+// and one copy of each of their bytes, in order. Its parts count just those jobs. If some can only
+// be placed without others, the suspects give way.
+pub fn place(
+  copies: Rings,
+  last_ring_size: Size,
+  sizes: [Size],
+  suspects: [Size] = [],
+) -> (List<Size>, Rings) {
   jobs = List
     .filled_by(sizes.size, job => Size(job))
     .filter(job => shortfall(copies, job, sizes[job]) == 0)
@@ -32,7 +38,7 @@ pub fn place(copies: Rings, last_ring_size: Size, sizes: [Size]) -> (List<Size>,
 
   // A damaged job's spare copies are in the last ring's only free block, or out of order.
   var kept = List<Size>(), placed: Rings = []
-  for job in jobs {
+  for job in jobs.sorted_by(each => suspects.has(each)) {
     more = (kept + [job]).sorted()
     placed = place_only(more, copies, last_ring_size, sizes) else continue
     kept = more

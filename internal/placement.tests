@@ -57,6 +57,13 @@ test "a part isn't skipped if it's its job's only copy" {
   expect blocks_in(place([last], 3, [9, 9]).1) == [[1, 0]]
 }
 
+test "a suspect gives way, if the jobs would need every block of the last ring" {
+  last = ring_of([[(0, 0, 5)], [(1, 0, 5)], [(2, 0, 5)]])
+  suspect = Size(each(0..3))
+  kept = place([[], last], 3, [5, 5, 5], [suspect]).0
+  expect kept.size == 2 and not kept.has(suspect)
+}
+
 test "an index is found again, whatever spare copies are among its blocks" (seed: Int) {
   var rng = random.new(seed)
   ring_sizes = List.filled_by(1 + rng.below(3), _ => 3 + rng.below(5))

@@ -197,12 +197,16 @@ fn Contents.locate_open_jobs(
   saved.retain(job => committed.all(other => other.serial != job.serial))
   if saved.is_empty() { return Salvaged {} }
 
-  var blocks = Map<Size, Block>()
+  var blocks = Map<Size, Block>(), suspects = Set<Int>()
   for at, bytes in @log_blocks {
-    if block.decode(bytes) is some(found) { blocks[@indexes[at]] = found }
+    if block.decode(bytes) is some(found) {
+      blocks[@indexes[at]] = found
+    } else {
+      suspects.extend(block.jobs_in_remains(bytes))
+    }
   }
 
-  salvage.locate(saved, blocks)
+  salvage.locate(saved, blocks, suspects)
 }
 
 // Reads every block, since last time's rings may have been larger.

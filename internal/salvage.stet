@@ -102,8 +102,13 @@ fn read_job(serial: Int, take bytes: List<u8>, layout_start: [u8]) -> SavedJob? 
 // The jobs to resume, in the order that they began, and where they lie.
 pub data Salvaged { jobs: List<SavedJob> = [], rings: Rings = [] }
 
-// Takes the valid blocks by their index on the disk. It leaves out any job that has decayed.
-pub fn locate(take jobs: List<SavedJob>, blocks: Map<Size, Block>) -> Salvaged {
+// Takes the valid blocks by their index on the disk, and the serial numbers of the jobs that the
+// damaged ones seem to have held. It leaves out any job that has decayed.
+pub fn locate(
+  take jobs: List<SavedJob>,
+  blocks: Map<Size, Block>,
+  suspects: Set<Int> = Set(),
+) -> Salvaged {
   claim every job in result.jobs { (old jobs).has(job) }
 
   ring_sizes = copy (jobs.first() else return Salvaged {}).ring_sizes
@@ -121,7 +126,9 @@ pub fn locate(take jobs: List<SavedJob>, blocks: Map<Size, Block>) -> Salvaged {
   }
 
   last_ring_size = ring_sizes[ring_sizes.size - 1]
-  (kept, rings) = placement.place(copies, last_ring_size, jobs.map(job => Size(job.stream.size)))
+  sizes = jobs.map(job => Size(job.stream.size))
+  suspected = suspects.filter_map(serial => numbers.get(serial))
+  (kept, rings) = placement.place(copies, last_ring_size, sizes, suspected)
   serials = Set.of(kept.map(number => jobs[number].serial))
   jobs.retain(job => serials.has(job.serial))
   Salvaged { jobs, rings }
