@@ -112,6 +112,9 @@ pub unique type Log {
 
   // How many changes recovery applied when the log was opened.
   pub readonly recovered_changes: Size,
+
+  // How many saved jobs `open` should have resumed, and gave up because the disk was damaged.
+  pub readonly lost_jobs: Size,
 }
   // proofs/genlog.stet defines the terms that the log's claims use.
   claim @is_stopped or @is_at_rest()
@@ -169,6 +172,7 @@ pub fn Log.open(ring_sizes: RingSizes) -> Log fails OpenError | StorageError use
     saves: saved,
     committed: recovered.mark.durable,
     recovered_changes: recovered.applied,
+    lost_jobs: 0,
     resumed_jobs: resumed,
   }
 }

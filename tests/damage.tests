@@ -68,6 +68,7 @@ test "damage to a block of two jobs spares the other 62" {
   var machine = crash_with_64_saves().damaged(37, 100)
   var log = machine.open()
   expect names_in(log).last_items(62) == List.filled_by(62, at => "{at + 3}")
+  expect log.resumed().size + log.lost_jobs == 64
   for each in log.resumed() {
     expect each.note == "s".bytes
     with Device = edit machine.disk, Store = edit machine.store { log.commit(each.job) }
@@ -81,11 +82,64 @@ test "each block of the older rings costs only jobs that it held" {
   var machine = crash_with_64_saves()
   for index in 34..=113 {
     var damaged = machine.damaged(index, 100)
-    names = names_in(damaged.open())
+    log = damaged.open()
+    names = names_in(log)
+    expect names.size + log.lost_jobs == 64
     for serial in 1..=64 { expect names.has("{serial}") or machine.holds(index, serial) }
   }
 
-  expect machine.open().resumed().size == 64
+  whole = machine.open()
+  expect whole.resumed().size == 64 and whole.lost_jobs == 0
+}
+
+test "a saved job is counted by the opening that gives it up, and by no later one" {
+  var machine = Machine([8, 16])
+  var log = machine.open()
+  with Device = edit machine.disk, Store = edit machine.store {
+    m = log.begin("m")
+    log.append(m, "k", "1")
+    log.save(m, "s")
+    update(edit log, 20)
+  }
+
+  machine.cut_power(1)
+  (index, resumed, lost) = each((10, "", 1), (11, "m", 0))
+  machine.disk.damage(index, 50)
+  log = machine.open()
+  expect names_in(log).join("") == resumed and log.lost_jobs == lost
+  expect machine.store.history("k") == [] and machine.store.history("u").size == 20
+  expect machine.open().lost_jobs == 0
+}
+
+fn abort_one_and_commit_another() {
+  var log = Log.open([8, 16])
+  (p, q) = (log.begin("p"), log.begin("q"))
+  for job in [p, q] {
+    log.append(job, "k", "1")
+    log.save(job, "s")
+  }
+
+  log.abort(q)
+  log.commit(p)
+}
+
+test "a job that was applied or had ended isn't counted, whenever the disk fails" {
+  var calls = 0, has_finished = false
+  while not has_finished {
+    var machine = Machine([8, 16])
+    machine.disk.fail_after(calls)
+    with Device = edit machine.disk, Store = edit machine.store {
+      has_finished = abort_one_and_commit_another() succeeds
+    }
+
+    for seed in 0..8 {
+      var crashed = copy machine
+      crashed.cut_power(seed)
+      expect crashed.open().lost_jobs == 0
+    }
+
+    calls += 1
+  }
 }
 
 type Fate = never_saved | saved | committed
