@@ -238,17 +238,28 @@ fn Night.live(edit self, edit rng: Rng) {
   @machine.cut_power(rng.below(1 << 30))
 }
 
-// Opens a copy of the machine, with a block damaged or not, and returns whether it opened.
-fn Night.check_opening(self, damaged: Size?) -> Bool {
-  var machine = if damaged is some(index) { @machine.damaged(index, 20) } else { @machine }
-  hit = @jobs.filter(
-    work => damaged is some(index) and @machine.holds(index, work.serial, work.epoch)
-  )
+fn Machine.has_kept(self, work: Work, log: Log) -> Bool {
+  names_in(log).has(work.name) or not @store.history(work.name).is_empty()
+}
+
+// Returns the saved jobs that are resumed or applied if nothing more is damaged.
+fn Night.owed_jobs(self) -> List<Work> {
+  var machine = copy @machine
+  log = machine.open()
+  names = names_in(log)
+  expect log.lost_jobs == 0
+  expect @jobs.all(work => names.has(work.name) or work.has_ended or not work.has_saved)
+  @jobs.filter(work => names.has(work.name) or (work.has_saved and machine.has_kept(work, log)))
+}
+
+// Opens a copy of the machine with a byte damaged, and returns whether it opened.
+fn Night.check_damage(self, index: Size, at: Size, owed: [Work]) -> Bool {
+  var machine = @machine.damaged(index, at)
+  hit = @jobs.filter(work => @machine.holds(index, work.serial, work.epoch))
   log = machine.open() catch e {
     expect match e {
       // The block had a commit, or else the only mark which said that one was settled.
-      OpenError(_) =>
-        hit.any(work => work.is_committing) or (damaged is some(index) and index < anchors.count)
+      OpenError(_) => hit.any(work => work.is_committing) or index < anchors.count
       StorageError(_) =>
         machine.disk.blocks[..anchors.count].all(bytes => anchors.decode(bytes) is none)
     }
@@ -256,11 +267,12 @@ fn Night.check_opening(self, damaged: Size?) -> Bool {
     return false
   }
 
-  names = names_in(log)
-  for work in @jobs {
-    if work.has_saved and not work.has_ended { expect names.has(work.name) or hit.has(work) }
-  }
-
+  // A first save that hadn't returned may only have reached one anchor, and is undone with it.
+  lost = owed.filter(
+    work => not machine.has_kept(work, log) and (work.has_saved or index >= anchors.count)
+  )
+  expect lost.all(work => hit.has(work))
+  expect log.lost_jobs == lost.size
   true
 }
 
@@ -273,14 +285,14 @@ fn run_night(seed: Int, crashes: Int) {
   var night = Night { machine: Machine(rings, 256 << rng.below(2)) }
   for _ in 0..crashes {
     night.live(edit rng)
-    expect night.check_opening(none)
-    lasting = anchors.count + rng.below(2 * blocks)
-    opens = List.filled_by(blocks, index => night.check_opening(index))
-    if opens.get(lasting) == true { night.machine.disk.damage(lasting, 21) }
+    owed = night.owed_jobs()
+    (lasting, at) = (anchors.count + rng.below(2 * blocks), rng.below(128))
+    opens = List.filled_by(blocks, index => night.check_damage(index, at, owed))
+    if opens.get(lasting) == true { night.machine.disk.damage(lasting, at) }
   }
 }
 
-test "a saved job is never lost to damage in a block that held none of it" {
+test "damage loses only saved jobs that the block held, and just those are counted" {
   set_time_limit(120s)
   run_night(each(0..60), 20)
 }
