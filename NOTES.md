@@ -1,7 +1,7 @@
 # Notes
 
 ## Open questions
-1. Should `open` have a way to carry on when both anchor blocks are unreadable? Resuming jobs from the rings alone would break rule 10, and dropping them would break rule 15, so it fails.
+1. Should `open` have a way to carry on when both anchor blocks are unreadable? Resuming jobs from the rings alone would break rule 10, and dropping them would break rules 15 and 16, so it fails.
 2. Is README.md's one exception to rule 15 acceptable? Two disks with different damage can read exactly alike, and need different jobs given up. Closing that would take a new format, or an `open` that rewrites the rings.
 
 ## Rules that must always hold
@@ -20,6 +20,7 @@
 13. A job that has just gone back has exactly the changes that it had at its latest save, in order.
 14. Going back drops nothing of any other job.
 15. A saved job is never lost to damage in a block that held none of it.
+16. An opening that succeeds counts every saved job that it loses, and no other.
 
 ## Other rules
 - The last ring is full when compacting it wouldn't leave two sixteenths of its blocks free, each rounded up. All that a block holds of one job is copied as one piece. Committed jobs are settled first. Jobs are then evicted, largest first, until it would, or until the job that needed the room is itself evicted.
@@ -42,7 +43,8 @@
 - `open` changes nothing if it refuses: for a disk that holds something else, a store that has lost synced changes, a log that lacks a change known to have been durable, or other rings than its saved jobs need. To carry on from the store as it is, give it a blank disk.
 - Another log's valid block is believed, so a disk has to be zeroed before it's reused.
 - A disk with other data in just its first block counts as blank, and that block is overwritten.
-- The log relies on synced blocks staying as they were written. If one decays, a crash just after its job's commit can lose that job unreported, and a saved job that's lost is just left off the list.
+- The log relies on synced blocks staying as they were written. If one decays, a crash just after its job's commit can lose that job unreported.
+- A lost job is counted even if it had been aborted or evicted, so long as that wasn't yet for good.
 - Damage to a job in the very last sync looks like a crash during that sync, and is only reported if the store has some of its changes.
 - A disk in the older "GEN1" format is recovered, and written as "GEN2" from then on. Code that only knows "GEN1" takes those blocks to be torn, so to go back to it, checkpoint first and give it a blank disk.
 - Code from before jobs could save drops saved jobs, and can't recover their commits. To go back to it, end them and checkpoint first.

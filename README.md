@@ -44,6 +44,7 @@ fn main() {
 | `save(job, note)` | Makes the job's name, its changes so far and a note of any bytes durable. It stays open, and none of it is applied. Earlier commits are synced. |
 | `go_back(job)` | Drops the changes that the job has appended since its latest save, and returns that save's note. It stays open. |
 | `resumed()` | Lists the saved jobs that `open` made open again, in the order that they began, each with its `name`, its `note` and a new `job`. |
+| `lost_jobs` | How many saved jobs `open` should have resumed, and gave up because the disk was damaged. |
 | `commit(job)` | Makes the job durable, and applies its changes to the store. |
 | `commit_unsynced(job)`, `sync()` | The same in two steps, so that many jobs share a sync. |
 | `abort(job)` | Gives up a job, or forgets an evicted one. |
@@ -66,6 +67,8 @@ const rings: genlog.RingSizes = [32, 16, 64]
 
 fn build_mosaic(last_tile: Int) {
   var log = genlog.Log.open(rings)
+  if log.lost_jobs > 0 { Console.print("the disk was damaged, so the mosaic starts again") }
+
   (mosaic, done) = if log.resumed().first() is some(saved) {
     (saved.job, saved.note.to_int() else panic("the note is a number"))
   } else {
@@ -94,6 +97,8 @@ fn main() {
 
 - A job is resumed as it was at its latest save, by every `open` until it ends. What it appended after that save is gone, and so is its old handle. If a crash undoes its commit, it's resumed.
 - **Commit or abort each job that's resumed.** Until then it holds its space, like any open job.
+- **Check `lost_jobs` after each `open`,** since those jobs have to be redone. It doesn't count one that `open` applied, or that had ended for good.
+- Only the `open` that gives a job up counts it. **A crash or a storage failure during that `open` can lose the count,** and so can a crash before you've acted on it. The next `open` then says 0.
 - An abort or an eviction is permanent once a later `sync`, `commit`, `save` or `checkpoint` has returned. Before that, a crash may bring the job back, at its latest save.
 
 ## Going back to a save
@@ -121,7 +126,7 @@ log.commit(mosaic)
 - Once a job has gone back, its serial number, its size and the number of times that it has done so since `open` share 115 bits on the disk, and the log panics if they outgrow that. A job of 64 GiB that began after 10^12 others could still go back 500 billion times.
 - **Zero a disk before you reuse it.** The log believes another log's valid block, which can add a change that was never made here, or hide acknowledged commits.
 - **A disk with other data in just its first block counts as blank,** and `open` overwrites that block.
-- **Synced blocks have to stay as they were written.** If one decays, a crash just after its job's commit can lose that job unreported. A saved job that it held may be left out of `resumed()`, but never comes back with changes missing. The other saved jobs are resumed.
+- **Synced blocks have to stay as they were written.** If one decays, a crash just after its job's commit can lose that job unreported. A saved job that it held may be left out of `resumed()` and counted in `lost_jobs`, but never comes back with changes missing. The other saved jobs are resumed.
 - Very rarely, stale copies make a damaged job look whole, and the rings can't take both it and some other job. `open` then goes by the headers that are left in the damaged block. If those are destroyed too, or a torn block names the other job, it may give up the wrong one.
 - The disk's first two blocks each have the list of saved jobs. If both are unreadable, and the rings have a save that may still count, `open` applies the commits and fails with a `StorageError`. It writes nothing, so restoring either block brings the jobs back. To go on without them, give it a blank disk.
 
@@ -180,7 +185,7 @@ These words are used below:
 - That the disk agrees with the index: a block's pieces decode as they were added, and a torn block is noticed. The checksum has 32 bits, so it misses about one torn block in four billion, and it's no defense against changes that are crafted to collide.
 - That the disk is given the current roster, and that it reads back. Both a save and the end of a saved job rely on that to outlast a crash.
 - That each job on the roster is found again, as it was at its latest save and without any byte that a crash or going back dropped. A 32-bit checksum of each job guards against decay.
-- That a damaged block only costs saved jobs that it held.
+- That a damaged block only costs saved jobs that it held, and that `lost_jobs` counts just those that were lost.
 - That the blocks which a resumed job is placed in really hold it, and that the last ring is left one to compact into.
 - That each piece reads back with the attempt that wrote it, and that the pieces of a job's latest attempt have nothing that it dropped.
 - What a save adds to its job, the limit on saved jobs, which error `go_back` is refused with, and that it makes at most one write.
@@ -195,7 +200,7 @@ tests/crashes.tests runs interleaved jobs on random rings, in blocks of 128 to 4
 
 tests/saved_crashes.tests runs jobs that save and go back through the same failures, against a plain account of what each was promised, and makes each block decay in turn. test/large_resume.stet resumes 64 jobs in a log of 130 MiB, and test/large_go_back.stet has them go back, one of them a million times.
 
-tests/damage.tests damages every block in turn after each of many crashes, and expects every saved job that it didn't hold to be resumed.
+tests/damage.tests damages every block in turn after each of many crashes, and expects every saved job that it didn't hold to be resumed, and the lost ones to be counted.
 
 tests/turns.tests has jobs take turns in many ways, up to each of those two limits, and expects no eviction.
 

@@ -130,8 +130,9 @@ pub fn blocks_needed(ring_sizes: RingSizes) -> Size {
 }
 
 // Opens the log on a disk that's blank or already holds one. Every committed change is in the store
-// when this returns. Jobs that had saved are open again and listed by `resumed`, and other jobs
-// that were open are gone. The rings may differ from last time's, unless there are jobs to resume.
+// when this returns. Jobs that had saved are open again and listed by `resumed`, or else counted in
+// `lost_jobs`. Other jobs that were open are gone. The rings may differ from last time's, unless
+// there are jobs to resume.
 pub fn Log.open(ring_sizes: RingSizes) -> Log fails OpenError | StorageError uses Device, Store {
   // The old records only become garbage once the store has synced them, and no ring is written
   // until the new epoch is durable.
@@ -172,7 +173,7 @@ pub fn Log.open(ring_sizes: RingSizes) -> Log fails OpenError | StorageError use
     saves: saved,
     committed: recovered.mark.durable,
     recovered_changes: recovered.applied,
-    lost_jobs: 0,
+    lost_jobs: recovered.lost,
     resumed_jobs: resumed,
   }
 }

@@ -43,6 +43,9 @@ pub data Recovered {
   // Whether the anchors list any saved job, even one that isn't to be resumed.
   has_roster: Bool,
   salvaged: Salvaged,
+
+  // How many of the jobs that they list were neither applied nor salvaged.
+  lost: Size,
 }
 
 // What recovery keeps of a disk, which may be far larger than the log.
@@ -170,8 +173,16 @@ pub fn recover(ring_sizes: RingSizes) -> Recovered {
     mark: Mark { epoch: newest.epoch + 1, settled: last, durable: last },
     applied,
     has_roster: not roster.jobs.is_empty(),
+    lost: count_lost(roster, salvaged.jobs, jobs),
     salvaged,
   }
+}
+
+fn count_lost(roster: Roster, resumed: [SavedJob], applied: [CommittedJob]) -> Size {
+  var missing = Set.of(roster.jobs.map(job => job.serial))
+  for job in resumed { missing.swap_remove(job.serial) }
+  for job in applied { missing.swap_remove(job.serial) }
+  missing.size
 }
 
 // Returns the later anchor's roster, which is empty if no job has saved.

@@ -146,7 +146,7 @@ fn Model.finish_step(edit self, edit log: Log) {
 // Checks what a log has resumed and applied, and carries on from there.
 fn Model.recover(edit self, log: Log, stored: List<List<u8>>) {
   numbers = log.resumed().map(each => each.name.to_int() else panic("not a job's name"))
-  expect numbers.is_sorted() and log.evictions().is_empty()
+  expect numbers.is_sorted() and log.evictions().is_empty() and log.lost_jobs == 0
   expect @open.all(open => open.work.saved is none or numbers.has(open.work.number))
 
   // The first few commits were applied, and those after them were resumed if they had saved.
