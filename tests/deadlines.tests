@@ -1,8 +1,9 @@
 // Callers that run out of time or are canceled.
 
+import random { Rng }
 import sim
 import tasks
-import ../genlog { Log, Stopped }
+import ../genlog { Job, JobError, Log, RingSizes, Stopped }
 import ../simulated { SimulatedDisk, SimulatedStore }
 import ../storage { Device, StorageError, Store, Version }
 
@@ -80,4 +81,68 @@ test "each call outlasts a deadline that comes during it, but a disk that fails 
   }
 
   expect store.history("k").join(",") == if is_healthy { "{large},3" } else { "" }
+}
+
+type Caller = patient | late | hurried | canceled | canceled_meanwhile
+
+fn Caller.call<E>(self, delay: Duration, work: fn() fails E) {
+  match self {
+    :patient => work()
+    :hurried => tasks.limit_waits(delay, work)
+    :canceled_meanwhile => tasks.cancel_when(work, () => { _ = tasks.sleep(delay) })
+    :late => tasks.limit_waits(delay, () => once_interrupted(work))
+    :canceled => tasks.cancel_when(() => once_interrupted(work), () => {})
+  }
+}
+
+fn once_interrupted<E>(work: fn() fails E) {
+  expect tasks.sleep(1h) is not :woke
+  work()
+}
+
+fn take_step(edit log: Log, edit job: Job, edit rng: Rng, edit answers: List<Text>) {
+  if not log.is_open(job) { job = log.begin("{answers.size}") }
+  match rng.below(16) {
+    0 => log.commit(job)
+    1 => log.commit_unsynced(job)
+    2 => log.abort(job)
+    3 => log.sync()
+    4 => log.checkpoint()
+    5..=6 => log.save(job, "{answers.size}")
+    7 => answers.push(log.go_back(job).utf8_lossy())
+    else => log.append(job, "k", rng.bytes(rng.below(200)))
+  }
+}
+
+// All that the callers were told, and that the disk and the store were left with.
+data Outcome { answers: List<Text>, blocks: List<List<u8>>, syncs: Int, stored: List<List<u8>> }
+
+// The seed decides the steps, and the callers take turns to make them.
+fn run_steps(seed: Int, callers: [Caller]) -> Outcome {
+  var rng = random.new(seed), disk = SimulatedDisk(128, 24), store = SimulatedStore()
+  rings: RingSizes = List.filled(rng.below(3), u32(3)) + [u32(3 + rng.below(12))]
+  var log = with Device = edit disk, Store = edit store { Log.open(rings) }
+  var jobs = List.filled_by(3, _ => log.begin("first")), answers = List<Text>()
+  with Device = edit disk, Store = edit store, Device, Store = Slow { wait: 4ms } {
+    for step in 0..60 {
+      (turn, delay) = (rng.below(jobs.size), 1ms * rng.below(20))
+      callers[step % callers.size].call(delay, () => {
+        take_step(edit log, edit jobs[turn], edit rng, edit answers)
+      }) catch JobError(e) {
+        answers.push("{step}: {e}")
+      }
+    }
+  }
+
+  Outcome { answers, blocks: disk.blocks, syncs: disk.sync_count, stored: store.history("k") }
+}
+
+test "deadlines and cancels make no difference to any call" (
+  seed: Int,
+  first: Caller,
+  others: List<Caller>,
+) {
+  set_time_limit(120s)
+  sim.set_max_delay(0ms)
+  expect run_steps(seed, others + [first]) == run_steps(seed, [:patient])
 }
