@@ -21,6 +21,7 @@
 14. Going back drops nothing of any other job.
 15. A saved job is never lost to damage in a block that held none of it.
 16. An opening that succeeds counts every saved job that it loses, and no other.
+17. Within README.md's limit, one caller's deadline or cancellation never costs another job its work.
 
 ## Other rules
 - The last ring is full when compacting it wouldn't leave two sixteenths of its blocks free, each rounded up. All that a block holds of one job is copied as one piece. Committed jobs are settled first. Jobs are then evicted, largest first, until it would, or until the job that needed the room is itself evicted.

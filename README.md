@@ -122,6 +122,7 @@ log.commit(mosaic)
 ## Limits
 - **One open job may have a save for each 64 bytes of a block,** which is 64 jobs on blocks of 4096 bytes, and 2 on the smallest. Another job's save fails with `too_many_saves`, and that job stays open.
 - **The rings can't be resized while there are jobs to resume.** `open` fails with `wrong_rings`, which has the sizes to use.
+- **A call on an open log outlasts its caller's deadline or cancellation by up to five seconds.** Until then it runs as usual, even if it began late. The time counts from the deadline or the cancel, and is shared with that task's other calls and cleanups. A call that still needs the storage after that fails with a `StorageError`, and the log stops for every job. `open` can be interrupted at any time.
 - A note can't be larger than all the rings together. A job's first save counts its name too.
 - Once a job has gone back, its serial number, its size and the number of times that it has done so since `open` share 115 bits on the disk, and the log panics if they outgrow that. A job of 64 GiB that began after 10^12 others could still go back 500 billion times.
 - **Zero a disk before you reuse it.** The log believes another log's valid block, which can add a change that was never made here, or hide acknowledged commits.
@@ -137,6 +138,7 @@ log.commit(mosaic)
 - A job holds its keys and changes, and their sizes: 2 bytes for a small change, and 3 for one of 128 bytes to 16 KiB with a short key. While it commits, it holds up to 10 more.
 - A save adds its note and at most 32 bytes (usually 13) to what its job holds, until the job ends. The first adds the name too. With more than about 40 rings on blocks of 128 bytes, or 2,700 on blocks of 4096, it also holds the size of each further ring.
 - A short save costs three writes and three syncs, however large its job is. A saved job's end costs a checkpoint, with one more write and two more syncs.
+- In a program that has tasks, shielding a sync or a full block from its caller's deadline takes about 0.15 µs.
 - Needed records are also kept in memory.
 - `open` reads every block, so its time grows with the disk. It only keeps those that the log has written, so the rest of a large disk costs no memory.
 
@@ -191,6 +193,7 @@ These words are used below:
 - What a save adds to its job, the limit on saved jobs, which error `go_back` is refused with, and that it makes at most one write.
 - That a log in which no job saves, or none goes back, writes just what it did before they could.
 - That each block of a ring is written with the log's current mark.
+- That a deadline or a cancel makes no difference to a call, for five seconds.
 - That a long job never blocks short ones. The proofs don't say that a call ends or succeeds, or that making room frees any.
 - That the room allowed is what NOTES.md says, and that the size worked out for a compaction is what it really takes.
 - That `open` reports a foreign disk, a wrong block size, wrong rings or a store that's behind, that `append` and `save` refuse what's too large, and that `commit` refuses to run out of versions.
@@ -201,6 +204,8 @@ tests/crashes.tests runs interleaved jobs on random rings, in blocks of 128 to 4
 tests/saved_crashes.tests runs jobs that save and go back through the same failures, against a plain account of what each was promised, and makes each block decay in turn. test/large_resume.stet resumes 64 jobs in a log of 130 MiB, and test/large_go_back.stet has them go back, one of them a million times.
 
 tests/damage.tests damages every block in turn after each of many crashes, and expects every saved job that it didn't hold to be resumed, and the lost ones to be counted.
+
+tests/deadlines.tests has late and canceled callers make random calls, and expects just what a patient caller gets.
 
 tests/turns.tests has jobs take turns in many ways, up to each of those two limits, and expects no eviction.
 

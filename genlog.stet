@@ -2,6 +2,10 @@
 //
 // Jobs append changes to the first of several rings. Once a job's commit is durable, the log
 // applies its changes to the store. Call it inside a `with` for both ports of storage.stet.
+//
+// A call on an open log runs to its end, for up to five seconds after its caller is canceled or
+// runs out of time. So it only uses the ports inside `as_cleanup`. That goes around each burst of
+// work, since one for each operation would double the log's own time in a program that has tasks.
 
 pub module
 
@@ -246,7 +250,7 @@ pub fn Log.save(edit self, job: Job, note: [u8]) fails JobError | Stopped | Stor
   proof stream.save_follows(entry.stream, body)
   stream.put_save(edit entry.stream, body)
   @put(0, Span { job: job.id, start, end: entry.stream.size })
-  if @jobs.has(job.id) { @record_save(job.id, note) }
+  if @jobs.has(job.id) { as_cleanup(() => @record_save(job.id, note)) }
   @finish_writing(job)
 }
 
@@ -289,7 +293,7 @@ pub fn Log.go_back(edit self, job: Job) -> List<u8> fails JobError | Stopped | S
   if unsaved.start == unsaved.end { return note }
 
   @start_writing()
-  drop_ending(edit @rings, unsaved, @mark)
+  as_cleanup(() => drop_ending(edit @rings, unsaved, @mark))
   @jobs.entry(job.id).go_back(size)
   @is_stopped = false
   note
@@ -346,7 +350,7 @@ pub fn Log.commit_unsynced(edit self, job: Job) fails JobError | Stopped | Stora
     // It has only saved. No version could show whether a crash undid its commit along with others,
     // so it ends for good now, after them.
     @discard(job.id)
-    @settle()
+    as_cleanup(() => @settle())
     @is_stopped = false
     return
   }
@@ -396,7 +400,7 @@ pub fn Log.sync(edit self) fails Stopped | StorageError uses Device, Store {
   }
 
   @start_writing()
-  @sync_endings()
+  as_cleanup(() => @sync_endings())
   @is_stopped = false
 }
 
@@ -414,7 +418,7 @@ pub fn Log.checkpoint(edit self) fails Stopped | StorageError uses Device, Store
   }
 
   @start_writing()
-  @settle()
+  as_cleanup(() => @settle())
   @is_stopped = false
 }
 

@@ -68,7 +68,7 @@ fn Log.put(edit self, generation: Size, span: Span) {
 
     if @rings[generation].is_full() {
       // allow(may-not-terminate): each level of the recursion is one ring further on.
-      @make_room(generation, span.job)
+      as_cleanup(() => @make_room(generation, span.job))
       continue
     }
 
@@ -77,7 +77,7 @@ fn Log.put(edit self, generation: Size, span: Span) {
     proof one_ring_loses_nothing(before, @rings, generation, @jobs)
     if rest.start == rest.end { return }
     spec filled = @rings
-    @rings[generation].seal(@mark)
+    as_cleanup(() => @rings[generation].seal(@mark))
     proof one_ring_loses_nothing(filled, @rings, generation, @jobs)
   }
 }

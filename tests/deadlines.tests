@@ -83,6 +83,42 @@ test "each call outlasts a deadline that comes during it, but a disk that fails 
   expect store.history("k").join(",") == if is_healthy { "{large},3" } else { "" }
 }
 
+test "a call has five seconds from its caller's deadline, and beyond that the log stops"
+    with Device = SimulatedDisk(4096, 26), Store = SimulatedStore() {
+  sim.set_max_delay(0ms)
+  var log = Log.open([8, 16])
+
+  // Each commit is a write, a sync and an apply.
+  for wait in [1990ms, 1990ms, 2010ms] {
+    job = log.begin("s")
+    log.append(job, "u", "1")
+    with Device, Store = (Slow { wait }) {
+      expect (tasks.limit_waits(1s, () => log.commit(job)) succeeds) == (wait < 2s)
+    }
+  }
+
+  expect log.sync() fails Stopped {}
+}
+
+test "a late request may commit thousands of changes" {
+  sim.set_max_delay(0ms)
+  stored = tasks.isolated(() => {
+    var disk = SimulatedDisk(128, 2000), store = SimulatedStore()
+    with Device = edit disk, Store = edit store, Device, Store = (Slow { wait: 100us }) {
+      var log = Log.open([1500, 400])
+      job = log.begin("m")
+      tasks.limit_waits(1ms, () => {
+        for _ in 0..3000 { log.append(job, "k", "".pad_end(30)) }
+        log.commit(job)
+      })
+    }
+
+    store.history("k").size
+  })
+
+  expect stored == 3000
+}
+
 type Caller = patient | late | hurried | canceled | canceled_meanwhile
 
 fn Caller.call<E>(self, delay: Duration, work: fn() fails E) {
