@@ -22,6 +22,7 @@
 15. A saved job is never lost to damage in a block that held none of it.
 16. An opening that succeeds counts every saved job that it loses, and no other.
 17. Within README.md's limit, one caller's deadline or cancellation never costs another job its work.
+18. A disk and its store belong to one log at a time, and a log that has been replaced is never used again, nor are its handles. This one is the caller's to keep. The others rely on it, and the log doesn't check it.
 
 ## Other rules
 - The last ring is full when compacting it wouldn't leave two sixteenths of its blocks free, each rounded up. All that a block holds of one job is copied as one piece. Committed jobs are settled first. Jobs are then evicted, largest first, until it would, or until the job that needed the room is itself evicted.

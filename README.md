@@ -125,6 +125,7 @@ log.commit(mosaic)
 - **A call on an open log outlasts its caller's deadline or cancellation by up to five seconds.** Until then it runs as usual, even if it began late. The time counts from the deadline or the cancel, and is shared with that task's other calls and cleanups. A call that still needs the storage after that fails with a `StorageError`, and the log stops for every job. `open` can be interrupted at any time.
 - A note can't be larger than all the rings together. A job's first save counts its name too.
 - Once a job has gone back, its serial number, its size and the number of times that it has done so since `open` share 115 bits on the disk, and the log panics if they outgrow that. A job of 64 GiB that began after 10^12 others could still go back 500 billion times.
+- **A disk and its store belong to one log at a time.** Once a log has been replaced, by opening the disk again or giving the store to a log on another disk, never use it or its handles again. The log doesn't detect this. Two logs give different changes the same versions, and on one disk they overwrite each other's blocks. So after a power cut, acknowledged commits can be missing though every `open` succeeds, or `open` can refuse the log. A handle from another log may be taken for a job of this one, and change, commit or drop that job's work.
 - **Zero a disk before you reuse it.** The log believes another log's valid block, which can add a change that was never made here, or hide acknowledged commits.
 - **A disk with other data in just its first block counts as blank,** and `open` overwrites that block.
 - **Synced blocks have to stay as they were written.** If one decays, a crash just after its job's commit can lose that job unreported. A saved job that it held may be left out of `resumed()` and counted in `lost_jobs`, but never comes back with changes missing. The other saved jobs are resumed.

@@ -25,6 +25,10 @@ pub port Device {
 // The database that committed changes go to. Each record keeps the version of its latest change,
 // even if that change deletes it. After a power cut, each record may go back to any state that it
 // has had since the last sync, as long as its version goes back with it.
+//
+// A store and its disk belong to one log at a time, and a log that has been replaced is never used
+// again, nor are its handles. Nothing detects a second log. Its versions would be taken for this
+// one's, so recovery could skip acknowledged commits without failing.
 pub port Store {
   // Returns 0 for a record that has never been changed.
   version(key: [u8]) readonly within forever -> found(Version) | failed(Text)
