@@ -1,6 +1,7 @@
 // Evictions among tens of thousands of open jobs take seconds.
 
 import genlog { Job, JobError, RingSizes }
+import random
 import genlog/simulated { SimulatedDisk, SimulatedStore }
 import genlog/storage { Device, Store }
 
@@ -64,8 +65,45 @@ fn run_short_jobs_among_idle_ones() {
   }
 }
 
+// What one of the crowd does, before each larger job arrives.
+type Stir = nothing | appends | aborts | commits | saves | goes_back
+
+fn Run.stir(edit self, job: Job, stir: Stir) {
+  match stir {
+    :nothing => {}
+    :appends => @append(job, "k", 60)
+    :aborts => @log.abort(job)
+    :commits => @log.commit(job)
+    :saves => @log.save(job, "")
+    :goes_back => {
+      @log.save(job, "")
+      @append(job, "k", 60)
+      _ = @log.go_back(job)
+      @log.abort(job)
+    }
+  }
+}
+
+fn stir_a_crowd(rings: RingSizes, stir: Stir) {
+  with Device = disk_for(rings), Store = SimulatedStore() {
+    var run = Run(rings), rng = random.new(1)
+    var crowd = List.filled_by(45_000, _ => run.begin_with("idle", "k", 55 + rng.below(11)))
+    rng.shuffle(edit crowd)
+    for job in crowd[..20_000] {
+      run.stir(job, stir) catch JobError(:evicted(_) | :too_many_saves(_)) {}
+      _ = run.begin_with("larger", "k", 70 + rng.below(100))
+    }
+
+    _ = run.report("{stir} on {rings}")
+  }
+}
+
 fn main() {
   open_scenes(1, 87_359)
   open_scenes(6, 88_064)
   run_short_jobs_among_idle_ones()
+  for stir in Stir.all {
+    stir_a_crowd([1024], stir)
+    stir_a_crowd([4, 1024], stir)
+  }
 }
