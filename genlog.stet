@@ -14,6 +14,7 @@ part proofs/genlog, reclaim, resume
 import ./internal/anchors { Anchors }
 import ./internal/block { Mark }
 import ./internal/calls
+import ./internal/crowd { Crowd }
 import ./internal/jobs { JobId, Jobs }
 import ./internal/layout
 import ./internal/placement
@@ -101,6 +102,9 @@ pub unique type Log {
   jobs: Jobs,
   saves: Saves,
   evicted: Map<Job, Eviction> = Map(),
+
+  // This is only kept while evictions have left the last ring overfull.
+  crowd: Crowd? = none,
 
   // The version of the last change that was committed, durably or not.
   committed: Version,
@@ -207,6 +211,7 @@ pub fn Log.append(edit self, job: Job, key: [u8], change: [u8])
   if key.size + change.size > @ring_bytes { fail JobError.too_large }
 
   @start_writing()
+  @expect_change(job.id)
   edit entry = @jobs.entry(job.id)
   start = entry.stream.size
   proof stream.change_follows(entry.stream, Change { key, body: change })
@@ -245,6 +250,7 @@ pub fn Log.save(edit self, job: Job, note: [u8]) fails JobError | Stopped | Stor
   body = save.encode()
 
   @start_writing()
+  @expect_change(job.id)
   edit entry = @jobs.entry(job.id)
   start = entry.stream.size
   proof stream.save_follows(entry.stream, body)
@@ -293,6 +299,7 @@ pub fn Log.go_back(edit self, job: Job) -> List<u8> fails JobError | Stopped | S
   if unsaved.start == unsaved.end { return note }
 
   @start_writing()
+  @expect_change(job.id)
   as_cleanup(() => drop_ending(edit @rings, unsaved, @mark))
   @jobs.entry(job.id).go_back(size)
   @is_stopped = false
@@ -355,6 +362,7 @@ pub fn Log.commit_unsynced(edit self, job: Job) fails JobError | Stopped | Stora
     return
   }
 
+  @expect_change(job.id)
   edit entry = @jobs.entry(job.id)
   first = @committed + 1
   proof stream.commit_follows(entry.stream, first)
@@ -435,6 +443,7 @@ fn Log.record_commit(edit self, job: JobId, change_count: Size) {
       and (each == job or @jobs.is_open(each) == (old @jobs).is_open(each))
   }
 
+  @expect_change(job)
   @jobs.entry(job).is_committed = true
   @committed += change_count
   @unapplied.push(job)
@@ -475,7 +484,12 @@ fn Log.record_save(edit self, job: JobId, note: [u8]) {
 fn Log.discard(edit self, job: JobId) {
   proved require not @jobs.is_committed(job)
 
+  @expect_change(job)
   @jobs.remove(job)
+}
+
+fn Log.expect_change(edit self, job: JobId) {
+  if edit @crowd is some(known) { known.expect_change(job) }
 }
 
 fn Log.start_writing(edit self) {

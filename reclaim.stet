@@ -129,12 +129,10 @@ fn Log.make_room(edit self, generation: Size, incoming: JobId) {
 
   if generation < @rings.size - 1 { return @forward_oldest(generation) }
 
-  extents = @survivors(generation, @rings[generation].tail)
-  if not @rings[generation].could_hold(extents) {
-    @evict_largest(extents, incoming)
-    if @has_stale_roster() { return @settle() }
-    if not @jobs.has(incoming) { return }
-  }
+  if @has_commit_in_last_ring() or @has_stale_roster() { @settle() }
+  @evict_for(incoming)
+  if @has_stale_roster() { return @settle() }
+  if not @jobs.has(incoming) { return }
 
   // A crash could resume any job on the roster, so none that has ended may be on it.
   prove not @has_stale_roster()
@@ -143,7 +141,29 @@ fn Log.make_room(edit self, generation: Size, incoming: JobId) {
   proof one_ring_loses_nothing(before, @rings, generation, @jobs)
 }
 
+fn Log.has_commit_in_last_ring(self) -> Bool {
+  if @crowd is some(known) { return known.has_committed(@jobs) }
+  @rings[@rings.size - 1].extents.any(extent => @jobs.is_committed(extent.span.job))
+}
+
 // Evicts jobs until the last ring could hold the rest of its extents, or the incoming job is gone.
+fn Log.evict_for(edit self, incoming: JobId) {
+  last = @rings.size - 1
+  if edit @crowd is some(known) { known.recount(@rings[last]) }
+  while edit @crowd is some(known) and known.next_victim(incoming, @jobs) is some(holder) {
+    @evict(holder)
+    if holder.job == incoming { return }
+  }
+
+  @crowd = none
+  extents = @rings[last].extents.filter(extent => @jobs.has(extent.span.job))
+  if @rings[last].could_hold(extents) { return }
+
+  @evict_largest(extents, incoming)
+  if not @jobs.has(incoming) { @crowd = Crowd.of(@rings[last], @jobs) }
+}
+
+// Does that by going through the whole ring.
 fn Log.evict_largest(edit self, extents: [Extent], incoming: JobId) {
   proved require @is_writing() and not @jobs.is_committed(incoming)
   proved require @rings.last() is some(last)

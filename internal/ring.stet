@@ -160,8 +160,15 @@ pub fn Ring.is_filling(self) -> Bool { not @builder.is_empty() }
 pub fn Ring.could_hold(self, extents: [Extent]) -> Bool {
   claim result == @has_room_for(extents)
 
-  // This counts the bytes that follow each block's first piece header.
-  per_block = @block_size - block.header_size - block.piece_header_size
+  @excess_of(extents) <= 0
+}
+
+// How many bytes follow a block's first piece header.
+fn Ring.bytes_per_block(self) -> Int { @block_size - block.header_size - block.piece_header_size }
+
+// How many more blocks these extents take than the ring could hold.
+pub fn Ring.excess_of(self, extents: [Extent]) -> Int {
+  per_block = @bytes_per_block()
   var used = 0
   for index, extent in extents {
     invariant used == packed_size(extents[..index], per_block)
@@ -174,7 +181,14 @@ pub fn Ring.could_hold(self, extents: [Extent]) -> Bool {
     used += extent.span.end - extent.span.start
   }
 
-  used.ceil_div(per_block) <= @size - 2 * @reserve
+  used.ceil_div(per_block) - (@size - 2 * @reserve)
+}
+
+// The most that leaving out an extent can take off that excess. It frees its own header, and the
+// next extent may then share one. Whole blocks are counted, since any less could move later headers
+// to where they cost less.
+pub fn Ring.most_freed_by(self, extent: Extent) -> Int {
+  (extent.span.end - extent.span.start + 2 * block.piece_header_size).ceil_div(@bytes_per_block())
 }
 
 // Returns the index of the current block's latest extent whose job had this slot.

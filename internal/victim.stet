@@ -1,12 +1,16 @@
 // Which jobs are evicted when the last ring is full.
 
-import ./jobs { JobId }
+import ./jobs { JobId, Jobs }
 import ./ring { Extent, Ring }
 
 pub data Holder { job: JobId, bytes: Size }
 
+pub fn Holder.of(job: JobId, table: Jobs) -> Holder {
+  Holder { job, bytes: table.entry(job).stream.size }
+}
+
 // The larger goes first. Of two that hold the same, the older does, as it's likelier to be stuck.
-pub spec fn Holder.goes_before(self, other: Holder) -> Bool {
+pub fn Holder.goes_before(self, other: Holder) -> Bool {
   @bytes > other.bytes or (@bytes == other.bytes and @job.serial <= other.job.serial)
 }
 
@@ -95,7 +99,8 @@ proof fn spared_twice(extents: [Extent], few: [Holder], more: [Holder]) {
   if not extents.is_empty() { spared_twice(extents[..extents.size - 1], few, more) }
 }
 
-fn rank(holders: [Holder]) -> List<Holder> {
+// Sorts holders into the order in which they'd be evicted.
+pub fn rank(holders: [Holder]) -> List<Holder> {
   claim is_permutation(result, holders)
   claim every later, other in result {
     every chosen in result[..later] { chosen.goes_before(other) }

@@ -65,8 +65,16 @@ fn run_short_jobs_among_idle_ones() {
   }
 }
 
-// What one of the crowd does, before each larger job arrives.
-type Stir = nothing | appends | aborts | commits | saves | goes_back
+// What one of the crowd does before each larger job arrives, and how many times. Those that sync
+// use up a block each time, so they get through as many compactions in far fewer rounds.
+table Stir  | rounds: Size {
+  nothing   | 20_000
+  appends   | 10_000
+  aborts    | 20_000
+  commits   | 1500
+  saves     | 1500
+  goes_back | 1500
+}
 
 fn Run.stir(edit self, job: Job, stir: Stir) {
   match stir {
@@ -89,7 +97,7 @@ fn stir_a_crowd(rings: RingSizes, stir: Stir) {
     var run = Run(rings), rng = random.new(1)
     var crowd = List.filled_by(45_000, _ => run.begin_with("idle", "k", 55 + rng.below(11)))
     rng.shuffle(edit crowd)
-    for job in crowd[..20_000] {
+    for job in crowd[..stir.rounds] {
       run.stir(job, stir) catch JobError(:evicted(_) | :too_many_saves(_)) {}
       _ = run.begin_with("larger", "k", 70 + rng.below(100))
     }
