@@ -217,7 +217,7 @@ pub fn Log.append(edit self, job: Job, key: [u8], change: [u8])
   proof stream.change_follows(entry.stream, Change { key, body: change })
   stream.put_change(edit entry.stream, key, change)
   entry.change_count += 1
-  @put(0, Span { job: job.id, start, end: entry.stream.size })
+  @put_newest(Span { job: job.id, start, end: entry.stream.size })
   @finish_writing(job)
 }
 
@@ -255,7 +255,8 @@ pub fn Log.save(edit self, job: Job, note: [u8]) fails JobError | Stopped | Stor
   start = entry.stream.size
   proof stream.save_follows(entry.stream, body)
   stream.put_save(edit entry.stream, body)
-  @put(0, Span { job: job.id, start, end: entry.stream.size })
+  @put_newest(Span { job: job.id, start, end: entry.stream.size })
+  prove @is_at_rest()
   if @jobs.has(job.id) { as_cleanup(() => @record_save(job.id, note)) }
   @finish_writing(job)
 }
@@ -301,7 +302,18 @@ pub fn Log.go_back(edit self, job: Job) -> List<u8> fails JobError | Stopped | S
   @start_writing()
   @expect_change(job.id)
   as_cleanup(() => drop_ending(edit @rings, unsaved, @mark))
+  proof if @crowd is some(known) {
+    known.allows_drop(job.id, (old @rings)[@rings.size - 1], @rings[@rings.size - 1], @jobs)
+  }
+
+  prove @knows_its_crowd()
   @jobs.entry(job.id).go_back(size)
+  prove @knows_its_crowd()
+  prove @tracks_commits()
+  prove @numbers_commits()
+  prove @has_no_surplus(0)
+  prove are_saves_whole(@saves, @jobs)
+  prove every byte: Byte { not is_needed(@jobs, byte) or has_reached(@rings, 0, byte) }
   @is_stopped = false
   note
 }
@@ -352,22 +364,20 @@ pub fn Log.commit_unsynced(edit self, job: Job) fails JobError | Stopped | Stora
   change_count = @jobs.entry(job.id).change_count
   if change_count > Int.max_value() - @committed { fail JobError.out_of_versions }
 
-  @start_writing()
   if change_count == 0 {
     // It has only saved. No version could show whether a crash undid its commit along with others,
     // so it ends for good now, after them.
     @discard(job.id)
-    as_cleanup(() => @settle())
-    @is_stopped = false
-    return
+    return @checkpoint()
   }
 
+  @start_writing()
   @expect_change(job.id)
   edit entry = @jobs.entry(job.id)
   first = @committed + 1
   proof stream.commit_follows(entry.stream, first)
   stream.put_commit(edit entry.stream, first)
-  @put(0, Span { job: job.id, start, end: entry.stream.size })
+  @put_newest(Span { job: job.id, start, end: entry.stream.size })
   if @jobs.has(job.id) { @record_commit(job.id, change_count) }
   @finish_writing(job)
 }
@@ -463,6 +473,7 @@ fn Log.record_save(edit self, job: JobId, note: [u8]) {
   }
 
   claim if succeeds { gains_nothing(old @rings, @rings, 0) }
+  claim if succeeds and (old self).is_at_rest() { @is_at_rest() }
   claim if succeeds {
     @jobs.is_open(job) and @has_saved(job) and Anchors.replace_roster returned _
   }
@@ -489,6 +500,16 @@ fn Log.discard(edit self, job: JobId) {
 }
 
 fn Log.expect_change(edit self, job: JobId) {
+  claim if @crowd is some(known) {
+    not known.counts_on(job) and old @crowd is not none
+  } else {
+    old @crowd is none
+  }
+
+  claim if (old self).knows_its_crowd() {
+    @knows_its_crowd() and (@has_only_open_holders() or not (old self).has_only_open_holders())
+  }
+
   if edit @crowd is some(known) { known.expect_change(job) }
 }
 

@@ -29,6 +29,28 @@ fn lay_out(ring_sizes: RingSizes, block_size: BlockSize) -> List<Ring> {
   rings
 }
 
+// Puts a job's newest bytes in the first ring. They usually fit in the block that's being filled.
+fn Log.put_newest(edit self, span: Span) {
+  proved require @is_writing() and @jobs.is_open(span.job) and @has_no_surplus(0)
+  proved require footprint(@rings, 0, span.job) + span.end - span.start
+    <= logged_by(@jobs, span.job).size
+  claim if succeeds { @follows(old self) and @has_no_surplus(0) }
+  claim if succeeds { (old self).has_stale_roster() or not @has_stale_roster() }
+  claim if succeeds and @jobs.has(span.job) {
+    every byte: Byte { not span.has(byte) or has_reached(@rings, 0, byte) }
+  }
+
+  var rest = span
+  if not @rings[0].is_full() {
+    rest.start += @rings[0].add(span, @jobs)
+    proof one_ring_loses_nothing(old @rings, @rings, 0, @jobs)
+    proof one_ring_changes_footprints(old @rings, @rings, 0, 0)
+    if rest.start == rest.end { return }
+  }
+
+  as_cleanup(() => @put(0, rest))
+}
+
 // Puts a span in a ring. It stops early if the span's own job is evicted to make room.
 fn Log.put(edit self, generation: Size, span: Span) {
   proved require @is_writing() and not @jobs.is_committed(span.job)
@@ -68,7 +90,7 @@ fn Log.put(edit self, generation: Size, span: Span) {
 
     if @rings[generation].is_full() {
       // allow(may-not-terminate): each level of the recursion is one ring further on.
-      as_cleanup(() => @make_room(generation, span.job))
+      @make_room(generation, span.job)
       continue
     }
 
@@ -77,7 +99,7 @@ fn Log.put(edit self, generation: Size, span: Span) {
     proof one_ring_loses_nothing(before, @rings, generation, @jobs)
     if rest.start == rest.end { return }
     spec filled = @rings
-    as_cleanup(() => @rings[generation].seal(@mark))
+    @rings[generation].seal(@mark)
     proof one_ring_loses_nothing(filled, @rings, generation, @jobs)
   }
 }
@@ -95,9 +117,17 @@ fn drop_ending(edit rings: List<Ring>, ending: Span, mark: Mark) {
     }
   }
 
+  claim if succeeds and rings.size > 0 {
+    rings[rings.size - 1].only_drops(ending.job, (old rings)[rings.size - 1])
+  }
+
   var left = ending.end - ending.start, generation = 0
   while left > 0 {
     invariant fills_no_reserve(rings) and loses_only(ending, old rings, rings)
+    invariant if rings.size > 0 {
+      rings[rings.size - 1].only_drops(ending.job, (old rings)[rings.size - 1])
+    }
+
     invariant every job: JobId {
       footprint(rings, 0, job)
         == footprint(old rings, 0, job)
@@ -118,7 +148,7 @@ fn drop_ending(edit rings: List<Ring>, ending: Span, mark: Mark) {
 // Frees a block for a job, or else evicts that job. If it evicts a saved one, the caller has to ask
 // again.
 fn Log.make_room(edit self, generation: Size, incoming: JobId) {
-  proved require @is_writing() and not @jobs.is_committed(incoming)
+  proved require @is_writing() and @jobs.is_open(incoming)
   proved require @rings.get(generation) is some(full) and full.is_full()
   proved require @has_no_surplus(generation)
   claim if succeeds { gains_nothing(old @rings, @rings, generation) }
@@ -142,15 +172,34 @@ fn Log.make_room(edit self, generation: Size, incoming: JobId) {
 }
 
 fn Log.has_commit_in_last_ring(self) -> Bool {
+  proved require @knows_its_crowd()
+  claim result or @has_only_open_holders()
+
   if @crowd is some(known) { return known.has_committed(@jobs) }
   @rings[@rings.size - 1].extents.any(extent => @jobs.is_committed(extent.span.job))
 }
 
 // Evicts jobs until the last ring could hold the rest of its extents, or the incoming job is gone.
 fn Log.evict_for(edit self, incoming: JobId) {
+  proved require @is_writing() and @jobs.is_open(incoming) and @has_only_open_holders()
+  proved require @rings.last() is some(full) and full.is_full()
+  proved require @has_no_surplus(@rings.size - 1)
+  claim @follows(old self) and identical(@rings, old @rings)
+  claim not @jobs.has(incoming)
+    or (@crowd is none and is_worth_compacting(@rings[@rings.size - 1], @jobs))
+
   last = @rings.size - 1
-  if edit @crowd is some(known) { known.recount(@rings[last]) }
-  while edit @crowd is some(known) and known.next_victim(incoming, @jobs) is some(holder) {
+  if edit @crowd is some(known) { known.recount(@rings[last], proof_only(@jobs)) }
+  while edit @crowd is some(known)
+      and known.next_victim(incoming, proof_only(@rings[last]), @jobs) is some(holder) {
+    invariant @follows(old self) and @jobs.is_open(incoming) and @has_only_open_holders()
+
+    prove every open: List<JobId> {
+      not (lists_open_jobs(open, @jobs) and @owes_room_to(open))
+    } by {
+      @has_the_room_it_owes(open)
+    }
+
     @evict(holder)
     if holder.job == incoming { return }
   }
@@ -171,13 +220,14 @@ fn Log.evict_largest(edit self, extents: [Extent], incoming: JobId) {
     and extents == needed_in(last.extents, @jobs)
   proved require every extent in extents { @jobs.is_open(extent.span.job) }
   proved require @has_no_surplus(@rings.size - 1)
-  claim @follows(old self) and identical(@rings, old @rings)
+  proved require @crowd is none
+  claim @follows(old self) and identical(@rings, old @rings) and @crowd is none
   claim not @jobs.has(incoming) or is_worth_compacting(@rings[@rings.size - 1], @jobs)
 
   spec held = @rings[@rings.size - 1].extents
   victims = victim.choose(@rings[@rings.size - 1], extents, @holders(extents, incoming))
   for gone, holder in victims {
-    invariant @follows(old self)
+    invariant @follows(old self) and @crowd is none
     invariant every job: JobId {
       @jobs.has(job) == ((old @jobs).has(job) and not victim.is_among(job, victims[..gone]))
     }
@@ -220,7 +270,8 @@ fn Log.evict(edit self, holder: Holder) {
     not (lists_open_jobs(open, @jobs) and @owes_room_to(open))
   }
 
-  claim @follows(old self)
+  claim @follows(old self) and (@crowd is none) == (old @crowd is none)
+  claim if (old self).has_only_open_holders() { @has_only_open_holders() }
   claim every job: JobId {
     @jobs.has(job) == ((old @jobs).has(job) and job != holder.job)
   }
@@ -237,7 +288,7 @@ fn Log.evict(edit self, holder: Holder) {
 
 // Frees a ring's oldest blocks, by moving what's still needed of them to the next ring.
 fn Log.forward_oldest(edit self, generation: Size) {
-  proved require @is_writing() and @has_no_surplus(generation)
+  proved require @is_writing() and @has_no_surplus(generation) and generation < @rings.size - 1
   claim if succeeds { gains_nothing(old @rings, @rings, generation) }
   claim if succeeds { not @has_stale_roster() }
   claim if succeeds {

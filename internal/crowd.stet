@@ -4,8 +4,10 @@
 // ring, with perhaps tens of thousands of jobs in it. This names the next victim without going
 // through them all again.
 
+part proofs/crowd
+
 import ./jobs { JobId, Jobs }
-import ./ring { Extent, Ring }
+import ./ring { Extent, Ring, Room }
 import ./victim { Holder }
 
 pub type Crowd {
@@ -22,26 +24,55 @@ pub type Crowd {
   // The idle jobs alone take at least this many more blocks than the ring could hold.
   excess: Int,
 }
+  claim every job, _ in @idle { victim.is_among(job, @ranked) }
+  claim every later, holder in @ranked {
+    every earlier in 0..later { holder.goes_before(@ranked[earlier]) }
+  }
 
 // Returns none if the ring could hold its jobs, all of which have to be open.
 pub fn Crowd.of(last: Ring, table: Jobs) -> Crowd? {
+  require last.extents.all(extent => table.has_begun(extent.span.job))
+  proved require last.is_full()
+  proved require every extent in last.extents { not table.is_committed(extent.span.job) }
+  claim if result is some(crowd) { crowd.describes(last, table) }
+
   extents = last.extents.filter(extent => table.has(extent.span.job))
   excess = last.excess_of(extents)
   if excess <= 0 { return none }
 
-  var idle = Map<JobId, Int>()
-  for extent in extents {
-    idle.get_or_insert(extent.span.job, 0) += last.most_freed_by(extent)
+  idle = shares_of(extents, last)
+  proof leaving_out_ended_jobs(idle, last.extents, table)
+  holders = idle.map((job, _) => Holder.of(job, table))
+  prove every holder in holders { is_current(holder, table) }
+  Crowd { idle, ranked: victim.rank(holders).reversed(), excess }
+}
+
+fn shares_of(extents: [Extent], last: Ring) -> Map<JobId, Int> {
+  claim are_shares(result, extents, last.room())
+
+  var shares = Map<JobId, Int>()
+  for index, extent in extents {
+    invariant are_shares(shares, extents[..index], last.room())
+
+    shares.get_or_insert(extent.span.job, 0) += last.most_freed_by(extent)
   }
 
-  holders = idle.map((job, _) => Holder.of(job, table))
-  Crowd { idle, ranked: victim.rank(holders).reversed(), excess }
+  shares
 }
 
 // This has to be called before a job logs anything, goes back, commits or ends.
 pub fn Crowd.expect_change(edit self, job: JobId) {
-  @excess -= @idle.swap_remove(job) else return
+  claim not @counts_on(job) and @follows(old self)
+
+  share = @idle.swap_remove(job) else return
+  @excess -= share
   @changed.push(job)
+  prove every last: Ring {
+    not overfill(old @idle, old @excess, last.extents, last.room())
+      or overfill(@idle, @excess, last.extents, last.room())
+  } by {
+    others_still_overfill(old @idle, @idle, job, old @excess, last.extents, last.room())
+  }
 }
 
 pub fn Crowd.has_committed(self, table: Jobs) -> Bool {
@@ -49,15 +80,39 @@ pub fn Crowd.has_committed(self, table: Jobs) -> Bool {
 }
 
 // Returns the job that has to go before the incoming one could have room, or none if it can't tell.
-pub fn Crowd.next_victim(edit self, incoming: JobId, table: Jobs) -> Holder? {
+pub fn Crowd.next_victim(
+  edit self,
+  incoming: JobId,
+  last: ProofOnly<Ring>,
+  table: Jobs,
+) -> Holder? {
+  proved require @describes(last, table) and not @has_committed(table) and table.is_open(incoming)
+  claim @describes(last, table) and not @has_committed(table)
+  claim if result is some(holder) {
+    not last.has_room_for(last.extents.filter(extent => table.has(extent.span.job)))
+      and is_current(holder, table)
+      and every extent in last.extents { goes_before_job(holder, extent.span.job, table) }
+  }
+
   if @excess <= 0 { return none }
 
+  proof leaving_out_others(@idle, last.extents, job => table.has(job))
+  proof last.has_no_room_if_short(@excess, of_jobs(@idle, last.extents))
+  proof last.has_room_for_fewer(
+    last.extents.filter(extent => table.has(extent.span.job)),
+    job => @idle.has(job),
+  )
   while @ranked.last() is some(holder) and not @idle.has(holder.job) { _ = @ranked.pop() }
   @changed.retain(job => table.has(job))
 
   var first = Holder.of(incoming, table)
   if @ranked.last() is some(holder) and holder.goes_before(first) { first = holder }
-  for job in @changed {
+  for index, job in @changed {
+    invariant is_current(first, table)
+    invariant every each: JobId {
+      not (@idle.has(each) or @changed[..index].has(each)) or goes_before_job(first, each, table)
+    }
+
     holder = Holder.of(job, table)
     if holder.goes_before(first) { first = holder }
   }
@@ -67,7 +122,10 @@ pub fn Crowd.next_victim(edit self, incoming: JobId, table: Jobs) -> Holder? {
 
 // Each job that changes counts as a block or more, so there's usually more excess than is known.
 // This finds it, once the rest has run out.
-pub fn Crowd.recount(edit self, last: Ring) {
+pub fn Crowd.recount(edit self, last: Ring, table: ProofOnly<Jobs>) {
+  proved require @describes(last, table)
+  claim @describes(last, table) and @has_committed(table) == (old self).has_committed(table)
+
   if @excess <= 0 {
     @excess = last.excess_of(last.extents.filter(extent => @idle.has(extent.span.job)))
   }

@@ -54,7 +54,7 @@ pub type Jobs { slots: List<Slot> = [], vacant: List<Size> = [], started: Int = 
     if slot.serial is some(serial) { serial <= @started }
   }
 
-pub spec fn Jobs.has_begun(self, job: JobId) -> Bool { job.serial <= @started }
+pub fn Jobs.has_begun(self, job: JobId) -> Bool { job.serial <= @started }
 
 // Whether jobs have only left, and those that are still here haven't changed.
 pub spec fn Jobs.is_part_of(self, before: Jobs) -> Bool {

@@ -168,6 +168,8 @@ fn Ring.bytes_per_block(self) -> Int { @block_size - block.header_size - block.p
 
 // How many more blocks these extents take than the ring could hold.
 pub fn Ring.excess_of(self, extents: [Extent]) -> Int {
+  claim @room().is_short_by(result, extents) and (result <= 0) == @has_room_for(extents)
+
   per_block = @bytes_per_block()
   var used = 0
   for index, extent in extents {
@@ -188,6 +190,8 @@ pub fn Ring.excess_of(self, extents: [Extent]) -> Int {
 // next extent may then share one. Whole blocks are counted, since any less could move later headers
 // to where they cost less.
 pub fn Ring.most_freed_by(self, extent: Extent) -> Int {
+  claim result == @room().blocks_for(extent)
+
   (extent.span.end - extent.span.start + 2 * block.piece_header_size).ceil_div(@bytes_per_block())
 }
 
@@ -358,6 +362,7 @@ pub fn Ring.drop_from(edit self, job: JobId, offset: Size, wanted: Int) -> Int {
     (byte.job == job and byte.at >= offset) or @still_has(old self, byte)
   }
 
+  claim @only_drops(job, old self)
   claim result >= 0 and every each: JobId {
     bytes_of(@extents, each) == bytes_of(old @extents, each) - if each == job { result } else { 0 }
   }
@@ -376,6 +381,7 @@ pub fn Ring.drop_from(edit self, job: JobId, offset: Size, wanted: Int) -> Int {
     spec done = (old @extents)[..from + index]
 
     invariant are_cut_from(@extents, done) and has_one_per_block(@extents)
+    invariant without(job, @extents) == without(job, done)
     invariant every each: JobId {
       bytes_of(@extents, each)
         == bytes_of(done, each)

@@ -192,9 +192,26 @@ spec fn gains_nothing(before: [Ring], now: [Ring], generation: Int) -> Bool {
   }
 }
 
+// Whether what the log remembers of an overfull last ring is still true.
+spec fn Log.knows_its_crowd(self) -> Bool {
+  known = @crowd else return true
+  @rings.size > 0 and known.describes(@rings[@rings.size - 1], @jobs)
+}
+
+// Whether no job that could be chosen for eviction has committed.
+spec fn Log.has_only_open_holders(self) -> Bool {
+  @rings.last() is some(last)
+    and (every extent in last.extents { not @jobs.is_committed(extent.span.job) })
+    and not (@crowd is some(known) and known.has_committed(@jobs))
+}
+
 // What the methods that write need, and keep true.
 spec fn Log.is_writing(self) -> Bool {
-  @is_stopped and @tracks_commits() and @numbers_commits() and fills_no_reserve(@rings)
+  @is_stopped
+    and @tracks_commits()
+    and @numbers_commits()
+    and fills_no_reserve(@rings)
+    and @knows_its_crowd()
 }
 
 // What's true between calls. Every byte of a job in the table is in the first ring or durable in an
@@ -203,6 +220,7 @@ spec fn Log.is_at_rest(self) -> Bool {
   @tracks_commits()
     and @numbers_commits()
     and fills_no_reserve(@rings)
+    and @knows_its_crowd()
     and @has_no_surplus(0)
     and are_saves_whole(@saves, @jobs)
     and (every byte: Byte { not is_needed(@jobs, byte) or has_reached(@rings, 0, byte) })

@@ -127,6 +127,47 @@ pub spec fn Ring.has_room_for(self, extents: [Extent]) -> Bool {
   packed_size(extents, per_block) <= (@size - 2 * @reserve) * per_block
 }
 
+// What a ring could hold, which is a number of blocks and the bytes after each one's first headers.
+pub spec data Room { blocks: Int, per_block: Int } where per_block > 0
+
+pub spec fn Ring.room(self) -> Room {
+  Room {
+    blocks: @size - 2 * @reserve,
+    per_block: @block_size - block.header_size - block.piece_header_size,
+  }
+}
+
+// Whether these extents take at least this many blocks more than there's room for.
+pub spec fn Room.is_short_by(self, excess: Int, extents: [Extent]) -> Bool {
+  packed_size(extents, @per_block) > (@blocks + excess - 1) * @per_block
+}
+
+// The total of `most_freed_by` for a job's extents.
+pub spec fn Room.share_of(self, job: JobId, extents: [Extent]) -> Int {
+  claim result >= 0
+
+  extents.sum(extent => if extent.span.job == job { @blocks_for(extent) } else { 0 })
+}
+
+pub spec fn Room.blocks_for(self, extent: Extent) -> Int {
+  claim result >= 0
+  claim result * @per_block >= extent.span.end - extent.span.start + 2 * block.piece_header_size
+
+  (extent.span.end - extent.span.start + 2 * block.piece_header_size).ceil_div(@per_block)
+}
+
+pub spec fn without(job: JobId, extents: [Extent]) -> [Extent] {
+  extents.filter(extent => extent.span.job != job)
+}
+
+// Whether a ring that was full still is, and has the same extents, except for less of this job.
+pub spec fn Ring.only_drops(self, job: JobId, before: Ring) -> Bool {
+  (not before.is_full() or @is_full())
+    and @room() == before.room()
+    and without(job, @extents) == without(job, before.extents)
+    and are_cut_from(@extents, before.extents)
+}
+
 // How many bytes these extents take when they're packed in order, leaving out each block's header
 // and that of its first piece.
 spec fn packed_size(extents: [Extent], per_block: Int) -> Int {
@@ -168,6 +209,56 @@ pub proof fn Ring.has_room_for_fewer(self, extents: [Extent], is_kept: fn(JobId)
     is_kept,
     @block_size - block.header_size - block.piece_header_size,
   )
+}
+
+pub proof fn Ring.has_no_room_if_short(self, excess: Int, extents: [Extent]) {
+  require excess > 0 and @room().is_short_by(excess, extents)
+  claim not @has_room_for(extents)
+}
+
+// Leaving out a job frees no more than its share.
+pub proof fn Room.stays_short(self, excess: Int, extents: [Extent], job: JobId, share: Int) {
+  require @is_short_by(excess, extents) and share >= @share_of(job, extents)
+  claim @is_short_by(excess - share, without(job, extents))
+
+  @packs_within_share(job, extents)
+  prove @share_of(job, extents) * @per_block <= share * @per_block
+}
+
+proof fn Room.packs_within_share(self, job: JobId, extents: [Extent]) {
+  // After one of the job's extents, a header is kept in hand for the next.
+  spec in_hand = if extents.last()?.span.job == job { block.piece_header_size } else { 0 }
+  claim packed_size(extents, @per_block) + in_hand
+    <= packed_size(without(job, extents), @per_block) + @share_of(job, extents) * @per_block
+
+  if extents.last() is some(last) {
+    earlier = extents[..extents.size - 1]
+    @packs_within_share(job, earlier)
+    if last.span.job == job {
+      prove without(job, extents) == without(job, earlier)
+      prove @share_of(job, extents) == @share_of(job, earlier) + @blocks_for(last)
+    } else {
+      prove without(job, extents) == without(job, earlier) + [last]
+      prove @share_of(job, extents) == @share_of(job, earlier)
+      prove if earlier.last() is some(before) and before.span.job != job {
+        without(job, earlier).last() == before
+      }
+
+      a_header_widens_no_lead(
+        packed_size(earlier, @per_block),
+        packed_size(without(job, earlier), @per_block),
+        @share_of(job, earlier),
+        @per_block,
+      )
+    }
+  }
+}
+
+// One packing that's within some whole blocks of another still is, once each has added a header.
+proof fn a_header_widens_no_lead(ahead: Int, behind: Int, blocks: Int, per_block: Int) {
+  require per_block > 0 and ahead <= behind + blocks * per_block
+  claim ahead + min(block.piece_header_size, (-ahead).floor_mod(per_block))
+    <= behind + min(block.piece_header_size, (-behind).floor_mod(per_block)) + blocks * per_block
 }
 
 // Some jobs' extents fit if their bytes do, with a header for each job in each block.
