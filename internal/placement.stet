@@ -31,12 +31,14 @@ pub fn place(
   sizes: [Size],
   suspects: [Size] = [],
 ) -> (List<Size>, Rings) {
-  jobs = List
-    .filled_by(sizes.size, job => Size(job))
-    .filter(job => shortfall(copies, job, sizes[job]) == 0)
+  var jobs = List.filled_by(sizes.size, job => Size(job))
   if place_only(jobs, copies, last_ring_size, sizes) is some(rings) { return (jobs, rings) }
 
-  // A damaged job's spare copies are in the last ring's only free block, or out of order.
+  // A damaged job may not be in order even by itself.
+  jobs.retain(job => shortfall(copies, job, sizes[job]) == 0)
+  if place_only(jobs, copies, last_ring_size, sizes) is some(rings) { return (jobs, rings) }
+
+  // Or it needs the last ring's only free block, or some blocks in another order than the rest do.
   var kept = List<Size>(), placed: Rings = []
   for job in jobs.sorted_by(each => suspects.has(each)) {
     more = (kept + [job]).sorted()
