@@ -139,6 +139,7 @@ log.commit(mosaic)
 - A job holds its keys and changes, and their sizes: 2 bytes for a small change, and 3 for one of 128 bytes to 16 KiB with a short key. While it commits, it holds up to 10 more.
 - A save adds its note and at most 32 bytes (usually 13) to what its job holds, until the job ends. The first adds the name too. With more than about 40 rings on blocks of 128 bytes, or 2,700 on blocks of 4096, it also holds the size of each further ring.
 - A short save costs three writes and three syncs, however large its job is. A saved job's end costs a checkpoint, with one more write and two more syncs.
+- Choosing whom to evict goes through the whole last ring only now and then, and not for each victim. test/crowds.stet evicts 87,359 of 130,000 open jobs in about a second.
 - In a program that has tasks, shielding a sync or a full block from its caller's deadline takes about 0.15 µs.
 - Needed records are also kept in memory.
 - `open` reads every block, so its time grows with the disk. It only keeps those that the log has written, so the rest of a large disk costs no memory.
@@ -182,7 +183,7 @@ These words are used below:
 - It takes the unsettled commits in order, and only stops where the next one isn't whole. It fails if that's short of what the newest mark says was durable.
 - Each of their changes is applied, in order, unless the store says that the record already has it. Nothing else is applied, and nothing is unless the store has just reported an older version of that record.
 - No job that it applies is also resumed.
-- It syncs the disk before it applies anything, and the store afterward. If it refuses the disk, the store or the rings, it has written and applied nothing.
+- It syncs the disk before it applies anything, and the store afterward. If it refuses the disk, the store or the rings with an `OpenError`, it has written and applied nothing.
 
 **Only tested.**
 - That the disk agrees with the index: a block's pieces decode as they were added, and a torn block is noticed. The checksum has 32 bits, so it misses about one torn block in four billion, and it's no defense against changes that are crafted to collide.
@@ -197,7 +198,8 @@ These words are used below:
 - That a deadline or a cancel makes no difference to a call, for five seconds.
 - That a long job never blocks short ones. The proofs don't say that a call ends or succeeds, or that making room frees any.
 - That the room allowed is what NOTES.md says, and that the size worked out for a compaction is what it really takes.
-- That `open` reports a foreign disk, a wrong block size, wrong rings or a store that's behind, that `append` and `save` refuse what's too large, and that `commit` refuses to run out of versions.
+- How long evictions take, and that a victim is in the last ring or entering it.
+- That `open` reports a lost roster, a foreign disk, a wrong block size, wrong rings or a store that's behind, that `append` and `save` refuse what's too large, and that `commit` refuses to run out of versions.
 - How much memory `open` takes, which test/memory.stet measures on disks of 1 GiB.
 
 tests/crashes.tests runs interleaved jobs on random rings, in blocks of 128 to 4096 bytes, against a plain list of commits. The storage fails, even during recovery, and a power cut leaves unsynced blocks whole, lost, torn, erased, full of noise or replaced by other blocks. The test inspects every write after `open`, to see that nothing needed is overwritten without a durable copy. For each eviction, it packs the last ring's own pieces into real blocks, to see that the job had to go.
