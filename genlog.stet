@@ -378,6 +378,7 @@ pub fn Log.commit_unsynced(edit self, job: Job) fails JobError | Stopped | Stora
   proof stream.commit_follows(entry.stream, first)
   stream.put_commit(edit entry.stream, first)
   @put_newest(Span { job: job.id, start, end: entry.stream.size })
+  prove are_saves_whole(@saves, @jobs)
   if @jobs.has(job.id) { @record_commit(job.id, change_count) }
   @finish_writing(job)
 }
@@ -447,6 +448,7 @@ fn Log.record_commit(edit self, job: JobId, change_count: Size) {
     and change_count == @changes_of(job).size
   proved require every byte: Byte { not is_needed(@jobs, byte) or has_reached(@rings, 0, byte) }
   claim @is_writing() and @jobs.is_committed(job)
+  claim if are_saves_whole(@saves, old @jobs) { are_saves_whole(@saves, @jobs) }
   claim every each: JobId {
     logged_by(@jobs, each) == logged_by(old @jobs, each)
       and @jobs.has(each) == (old @jobs).has(each)

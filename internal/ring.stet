@@ -382,6 +382,14 @@ pub fn Ring.drop_from(edit self, job: JobId, offset: Size, wanted: Int) -> Int {
 
     invariant are_cut_from(@extents, done) and has_one_per_block(@extents)
     invariant without(job, @extents) == without(job, done)
+    invariant every whole in done {
+      every byte: Byte {
+        if whole.span.has(byte) and not (byte.job == job and byte.at >= offset) {
+          any kept in @extents { kept.position == whole.position and kept.span.has(byte) }
+        }
+      }
+    }
+
     invariant every each: JobId {
       bytes_of(@extents, each)
         == bytes_of(done, each)
