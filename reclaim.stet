@@ -124,9 +124,6 @@ fn drop_ending(edit rings: List<Ring>, ending: Span, mark: Mark) {
   var left = ending.end - ending.start, generation = 0
   while left > 0 {
     invariant fills_no_reserve(rings) and loses_only(ending, old rings, rings)
-    invariant if rings.size > 0 {
-      rings[rings.size - 1].only_drops(ending.job, (old rings)[rings.size - 1])
-    }
 
     invariant every job: JobId {
       footprint(rings, 0, job)

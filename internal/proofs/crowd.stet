@@ -135,7 +135,6 @@ proof fn others_still_overfill(
   }
 
   unfold overfill(before, excess, extents, room)
-  unfold overfill(now, excess - before[job], extents, room)
   if overfill(before, excess, extents, room) {
     one_job_fewer(before, now, job, extents, room)
     room.stays_short(excess, of_jobs(before, extents), job, before[job])

@@ -222,7 +222,6 @@ pub proof fn Room.stays_short(self, excess: Int, extents: [Extent], job: JobId, 
   claim @is_short_by(excess - share, without(job, extents))
 
   @packs_within_share(job, extents)
-  prove @share_of(job, extents) * @per_block <= share * @per_block
 }
 
 proof fn Room.packs_within_share(self, job: JobId, extents: [Extent]) {
@@ -234,12 +233,8 @@ proof fn Room.packs_within_share(self, job: JobId, extents: [Extent]) {
   if extents.last() is some(last) {
     earlier = extents[..extents.size - 1]
     @packs_within_share(job, earlier)
-    if last.span.job == job {
-      prove without(job, extents) == without(job, earlier)
-      prove @share_of(job, extents) == @share_of(job, earlier) + @blocks_for(last)
-    } else {
+    if last.span.job != job {
       prove without(job, extents) == without(job, earlier) + [last]
-      prove @share_of(job, extents) == @share_of(job, earlier)
       prove if earlier.last() is some(before) and before.span.job != job {
         without(job, earlier).last() == before
       }
