@@ -106,7 +106,7 @@ pub fn Crowd.next_victim(
   @changed.retain(job => table.has(job))
 
   var first = Holder.of(incoming, table)
-  if @ranked.last() is some(holder) and holder.goes_before(first) { first = holder }
+  if @ranked.last() is some(holder) and holder.sort_key() < first.sort_key() { first = holder }
   for index, job in @changed {
     invariant is_current(first, table)
     invariant every each: JobId {
@@ -114,7 +114,7 @@ pub fn Crowd.next_victim(
     }
 
     holder = Holder.of(job, table)
-    if holder.goes_before(first) { first = holder }
+    if holder.sort_key() < first.sort_key() { first = holder }
   }
 
   first

@@ -9,8 +9,11 @@ pub fn Holder.of(job: JobId, table: Jobs) -> Holder {
   Holder { job, bytes: table.entry(job).stream.size }
 }
 
+// The holder with the lowest key is the next victim.
+pub fn Holder.sort_key(self) -> (Int, Int) { (-@bytes, @job.serial) }
+
 // The larger goes first. Of two that hold the same, the older does, as it's likelier to be stuck.
-pub fn Holder.goes_before(self, other: Holder) -> Bool {
+pub spec fn Holder.goes_before(self, other: Holder) -> Bool {
   @bytes > other.bytes or (@bytes == other.bytes and @job.serial <= other.job.serial)
 }
 
@@ -106,5 +109,5 @@ pub fn rank(holders: [Holder]) -> List<Holder> {
     every chosen in result[..later] { chosen.goes_before(other) }
   }
 
-  holders.sorted_by(holder => (-holder.bytes, holder.job.serial))
+  holders.sorted_by(holder => holder.sort_key())
 }
