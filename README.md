@@ -128,7 +128,7 @@ log.commit(mosaic)
 - **A disk and its store belong to one log at a time.** Once a log has been replaced, by opening the disk again or giving the store to a log on another disk, never use it or its handles again. The log doesn't detect this. Two logs give different changes the same versions, and on one disk they overwrite each other's blocks. So after a power cut, acknowledged commits can be missing though every `open` succeeds, or `open` can refuse the log. A handle from another log may be taken for a job of this one, and change, commit or drop that job's work.
 - **Zero a disk before you reuse it.** The log believes another log's valid block, which can add a change that was never made here, or hide acknowledged commits.
 - **A disk with other data in just its first block counts as blank,** and `open` overwrites that block.
-- **Synced blocks have to stay as they were written.** If one decays, a crash just after its job's commit can lose that job unreported. A saved job that it held may be left out of `resumed()` and counted in `lost_jobs`, but never comes back with changes missing. The other saved jobs are resumed.
+- **Synced blocks have to stay as they were written.** If one decays, a crash just after its job's commit can lose that job unreported. A saved job that it held may be left out of `resumed()` and counted in `lost_jobs`, but never comes back with changes missing. The other saved jobs are resumed, unless `open` refuses the log because a commit is missing.
 - Very rarely, stale copies make a damaged job look whole, and the rings can't take both it and some other job. `open` then goes by the headers that are left in the damaged block. If those are destroyed too, or a torn block names the other job, it may give up the wrong one.
 - The disk's first two blocks each have the list of saved jobs. If both are unreadable, and the rings have a save that may still count, `open` applies the commits and fails with a `StorageError`. It writes nothing, so restoring either block brings the jobs back. To go on without them, give it a blank disk.
 
