@@ -51,6 +51,8 @@ fn main() {
 | `evictions()` | Names the evicted jobs. Their own `append`, `save`, `go_back` and `commit` fail with the same facts. |
 | `checkpoint()` | Syncs the store, so that the next `open` has nothing to apply. |
 
+Jobs that are open at a crash are gone after it, unless they have saved. After the disk or the store fails, the log refuses to write until it's opened again.
+
 The log reaches its disk and your database through two ports, `Device` and `Store`. storage.stet says what each has to do. Above all, the store keeps a version with each record, which is how a change is applied only once.
 
 demo/main.stet runs a whole night, with an eviction, and mosaics that resume after a power cut: `stet build demo/main.stet -o tmp/demo && tmp/demo`.
@@ -123,7 +125,7 @@ log.commit(mosaic)
 - **One open job may have a save for each 64 bytes of a block,** which is 64 jobs on blocks of 4096 bytes, and 2 on the smallest. Another job's save fails with `too_many_saves`, and that job stays open.
 - **The rings can't be resized while there are jobs to resume.** `open` fails with `wrong_rings`, which has the sizes to use.
 - **A call on an open log outlasts its caller's deadline or cancellation by up to five seconds.** Until then it runs as usual, even if it began late. The time counts from the deadline or the cancel, and is shared with that task's other calls and cleanups. A call that still needs the storage after that fails with a `StorageError`, and the log stops for every job. `open` can be interrupted at any time.
-- A note can't be larger than all the rings together. A job's first save counts its name too.
+- A change or a note that's larger than all the rings together is refused, and its job stays open. A job's first save counts its name with the note.
 - Once a job has gone back, its serial number, its size and the number of times that it has done so since `open` share 115 bits on the disk, and the log panics if they outgrow that. A job of 64 GiB that began after 10^12 others could still go back 500 billion times.
 - **A disk and its store belong to one log at a time.** Once a log has been replaced, by opening the disk again or giving the store to a log on another disk, never use it or its handles again. The log doesn't detect this. Two logs give different changes the same versions, and on one disk they overwrite each other's blocks. So after a power cut, acknowledged commits can be missing though every `open` succeeds, or `open` can refuse the log. A handle from another log may be taken for a job of this one, and change, commit or drop that job's work.
 - **Zero a disk before you reuse it.** The log believes another log's valid block, which can add a change that was never made here, or hide acknowledged commits.
@@ -137,7 +139,7 @@ log.commit(mosaic)
 - **Make the last ring one and a half times what the open jobs will hold together.** With blocks of 4096 bytes, a last ring of 16 blocks or more, and up to eight jobs open at a time, none is evicted while they hold at most two thirds of it, however they take turns.
 - For other sizes, `j` open jobs are safe in a last ring of `n` blocks of `b` bytes while they hold at most `(n - 2 × ceil(n / 16)) × (b - 60) - 20 × j × n` bytes. The last term is a header for each job in each block.
 - A job holds its keys and changes, and their sizes: 2 bytes for a small change, and 3 for one of 128 bytes to 16 KiB with a short key. While it commits, it holds up to 10 more.
-- A save adds its note and at most 32 bytes (usually 13) to what its job holds, until the job ends. The first adds the name too. With more than about 40 rings on blocks of 128 bytes, or 2,700 on blocks of 4096, it also holds the size of each further ring.
+- A save adds its note and at most 32 bytes (usually 13) to what its job holds, until the job ends. The first adds the name too. With more than about 40 rings on blocks of 128 bytes, or 2,700 on blocks of 4096, it also holds the size of each further ring, but is never refused for that.
 - A short save costs three writes and three syncs, however large its job is. A saved job's end costs a checkpoint, with one more write and two more syncs.
 - Choosing whom to evict goes through the whole last ring only now and then, and not for each victim. test/crowds.stet evicts 87,359 of 130,000 open jobs in about a second.
 - In a program that has tasks, shielding a sync or a full block from its caller's deadline takes about 0.15 µs.
