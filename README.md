@@ -128,6 +128,10 @@ log.commit(mosaic)
 - A change or a note that's larger than all the rings together is refused, and its job stays open. A job's first save counts its name with the note.
 - Once a job has gone back, its serial number, its size and the number of times that it has done so since `open` share 115 bits on the disk, and the log panics if they outgrow that. A job of 64 GiB that began after 10^12 others could still go back 500 billion times.
 - **A disk and its store belong to one log at a time.** Once a log has been replaced, by opening the disk again or giving the store to a log on another disk, never use it or its handles again. The log doesn't detect this. Two logs give different changes the same versions, and on one disk they overwrite each other's blocks. So after a power cut, acknowledged commits can be missing though every `open` succeeds, or `open` can refuse the log. A handle from another log may be taken for a job of this one, and change, commit or drop that job's work.
+- **The store has to accept every change in the end.** One that it always refuses leaves its job half applied, and makes every `open` fail until the store accepts it.
+- **Evictions aren't named after a crash.** `evictions()` only lists those since the log was opened.
+- **Sync after you abort a saved job, and before you redo its work.** Otherwise a crash can leave both, with the new job applied and the old one resumed.
+- **A disk mustn't bring back, in a later power cut, bytes that an earlier one erased.** `open` could then refuse the log.
 - **Zero a disk before you reuse it.** The log believes another log's valid block, which can add a change that was never made here, or hide acknowledged commits.
 - **A disk with other data in just its first block counts as blank,** and `open` overwrites that block.
 - **Synced blocks have to stay as they were written.** If one decays, a crash just after its job's commit can lose that job unreported. A saved job that it held may be left out of `resumed()` and counted in `lost_jobs`, but never comes back with changes missing. The other saved jobs are resumed, unless `open` refuses the log because a commit is missing.

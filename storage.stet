@@ -11,7 +11,8 @@ pub type BlockSize = Int where 128 <= it < 1 << 32
 
 // A disk of equal blocks, which holds only zeros when it's new, and which one log uses at a time.
 // After a power cut, a block that was written since the last sync may hold anything at all,
-// except for a valid block of another log, which this log would take for its own.
+// except for a valid block of another log, which this log would take for its own, or bytes that an
+// earlier power cut erased.
 pub port Device {
   block_size() readonly -> BlockSize
   block_count() readonly -> Size
