@@ -1,5 +1,6 @@
 import crc
 import ./simulated { SimulatedDisk, SimulatedStore }
+import ./tests/helpers { filler }
 
 with Device = SimulatedDisk(128, 64), Store = SimulatedStore()
 
@@ -196,8 +197,6 @@ test "an idle job stays in the last ring while other long jobs come and go" {
   expect Store.history("map") == List.filled_by(20, tile)
   expect Device.write.calls.all(call => call.args.block < blocks_needed(sizes))
 }
-
-fn filler(size: Size) -> List<u8> { List.filled(size, u8('.')) }
 
 test "a full last ring evicts the largest job, and not the oldest or the one that filled it" {
   var log = Log.open([2, 16])

@@ -6,6 +6,7 @@ import ../internal/anchors
 import ../internal/block
 import ../simulated { SimulatedDisk, SimulatedStore }
 import ../storage { BlockSize, Device, StorageError, Store }
+import ./helpers { saved_job, update }
 
 data Machine { rings: RingSizes, disk: SimulatedDisk, store: SimulatedStore = SimulatedStore() }
 
@@ -32,14 +33,6 @@ fn Machine.damaged(take self, index: Size, at: Size) -> Machine {
 fn Machine.holds(self, index: Size, serial: Int, epoch: Int = 1) -> Bool {
   found = block.decode(@disk.blocks[index]) else return false
   found.mark.epoch >= epoch and found.pieces.any(piece => piece.job == serial)
-}
-
-fn update(edit log: Log, count: Int) {
-  for _ in 0..count {
-    job = log.begin("update")
-    log.append(job, "u", "".pad_end(60))
-    log.commit(job)
-  }
 }
 
 fn names_in(log: Log) -> List<Text> { log.resumed().map(each => each.name) }
@@ -96,9 +89,7 @@ test "a saved job is counted by the opening that gives it up, and by no later on
   var machine = Machine([8, 16])
   var log = machine.open()
   with Device = edit machine.disk, Store = edit machine.store {
-    m = log.begin("m")
-    log.append(m, "k", "1")
-    log.save(m, "s")
+    _ = saved_job(edit log, "m")
     update(edit log, 20)
   }
 

@@ -3,24 +3,12 @@
 import ../genlog { Job, JobError, Log, Stopped }
 import ../simulated { SimulatedDisk, SimulatedStore }
 import ../storage { Device, StorageError, Store }
+import ./helpers { changes, update }
 
 with Device = SimulatedDisk(4096, 26), Store = SimulatedStore()
 
-// Returns changes that start with a label and a number.
-fn changes(label: Str, count: Size, size: Size = 1000) -> List<List<u8>> {
-  List.filled_by(count, number => "{label} {number}".pad_end(size).into_bytes())
-}
-
 fn append_all(edit log: Log, job: Job, logged: [List<u8>]) {
   for body in logged { log.append(job, "k", body) }
-}
-
-fn update(edit log: Log, count: Int) {
-  for _ in 0..count {
-    job = log.begin("update")
-    log.append(job, "catalog", [u8(0); 60])
-    log.commit(job)
-  }
 }
 
 test "a job drops what it appended since its save, and carries on" {
@@ -74,7 +62,7 @@ test "going back drops nothing of the jobs that share its blocks" {
   expect log.go_back(p).is_empty()
   for job in [p, q] { log.commit(job) }
   expect Store.history("p").is_empty() and Store.history("q") == changes("", 20, 500)
-  expect Store.history("catalog").size == 400
+  expect Store.history("u").size == 400
 }
 
 test "dropped changes give up their space, however often a job goes back" {

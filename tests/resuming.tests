@@ -3,35 +3,9 @@
 import ../genlog { Job, JobError, Log, OpenError, RingSizes }
 import ../simulated { SimulatedDisk, SimulatedStore }
 import ../storage { Device, StorageError, Store }
+import ./helpers { change, changes, listed, saved_job, update }
 
 with Device = SimulatedDisk(4096, 114), Store = SimulatedStore()
-
-// Returns a change of this size that starts with a label.
-fn change(label: Str, size: Size) -> List<u8> { label.pad_end(size).into_bytes() }
-
-fn changes(label: Str, count: Size) -> List<List<u8>> {
-  List.filled_by(count, number => change("{label} {number}", 1000))
-}
-
-fn update(edit log: Log, count: Int) {
-  for _ in 0..count {
-    job = log.begin("update")
-    log.append(job, "catalog", change("", 60))
-    log.commit(job)
-  }
-}
-
-fn saved_job(edit log: Log, name: Str, key: Str, logged: [List<u8>]) -> Job {
-  job = log.begin(name)
-  for body in logged { log.append(job, key, body) }
-  log.save(job, "s")
-  job
-}
-
-// Returns "name=note" for each resumed job.
-fn listed(log: Log) -> Text {
-  log.resumed().map(each => "{each.name}={each.note.utf8_lossy()}").join(" ")
-}
 
 test "a mosaic carries on from its latest save" {
   set_time_limit(120s)
@@ -47,7 +21,7 @@ test "a mosaic carries on from its latest save" {
   Store.cut_power(1)
   log = Log.open([32, 16, 64])
   expect listed(log) == "alps=400"
-  expect Store.history("catalog").size == 9400 and Store.history("map").is_empty()
+  expect Store.history("u").size == 9400 and Store.history("map").is_empty()
 
   resumed = log.resumed()[0].job
   for tile in 401..=480 { log.append(resumed, "map", change("new {tile}", 200)) }

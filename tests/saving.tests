@@ -6,17 +6,9 @@ import ../internal/anchors
 import ../internal/saves { Roster }
 import ../simulated { SimulatedDisk, SimulatedStore }
 import ../storage { Device, Store }
+import ./helpers { filler, saved_job }
 
 with Device = SimulatedDisk(128, 100), Store = SimulatedStore()
-
-fn filler(size: Size) -> List<u8> { List.filled(size, u8('.')) }
-
-fn saved_job(edit log: Log, name: Str, size: Size = 1) -> Job {
-  job = log.begin(name)
-  log.append(job, name, filler(size))
-  log.save(job, "s")
-  job
-}
 
 // Returns the serial numbers that each anchor's roster lists.
 fn rosters() -> List<List<Int>> {
@@ -44,7 +36,7 @@ test "a save applies earlier commits and nothing of its own job, and leaves the 
 
 test "a save doesn't write the whole job again" {
   var log = Log.open([8, 80])
-  job = saved_job(edit log, "mosaic", 3000)
+  job = saved_job(edit log, "mosaic", "mosaic", [filler(3000)])
   earlier = Device.write_count
   log.save(job, "again")
   expect Device.write_count - earlier <= 1 + anchors.count
@@ -180,7 +172,7 @@ test "a log in which no job goes back writes just what it always did" {
     for number in 0..30 {
       log.append(mosaic, "map", "{number}")
       if number % 7 == 0 { log.save(mosaic, "{number}") }
-      short = saved_job(edit log, "short", number)
+      short = saved_job(edit log, "short", "short", [filler(number)])
       if number % 3 == 0 { log.abort(short) } else { log.commit_unsynced(short) }
     }
 
