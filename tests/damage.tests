@@ -4,24 +4,12 @@ import random { Rng }
 import ../genlog { Job, JobError, Log, OpenError, RingSizes }
 import ../internal/anchors
 import ../internal/block
-import ../simulated { SimulatedDisk, SimulatedStore }
 import ../storage { BlockSize, Device, StorageError, Store }
 import ./helpers { saved_job, update }
+import ./machine { Machine }
 
-data Machine { rings: RingSizes, disk: SimulatedDisk, store: SimulatedStore = SimulatedStore() }
-
-fn Machine.new(rings: RingSizes, block_size: BlockSize = 4096) -> Machine {
-  Machine { rings, disk: SimulatedDisk(block_size, genlog.blocks_needed(rings)) }
-}
-
-fn Machine.open(edit self) -> Log {
-  with Device = edit @disk, Store = edit @store { Log.open(@rings) }
-}
-
-fn Machine.cut_power(edit self, seed: Int) {
-  @disk.cut_power(seed)
-  @store.cut_power(seed)
-}
+const small_rings: RingSizes = [8, 16]
+const large_rings: RingSizes = [32, 16, 64]
 
 // Returns a copy of the disk and the store, with one byte damaged.
 fn Machine.damaged(take self, index: Size, at: Size) -> Machine {
@@ -41,9 +29,9 @@ fn tile(name: Str) -> List<u8> { name.pad_end(2000).into_bytes() }
 
 // Each job's name is its serial number.
 fn crash_with_64_saves() -> Machine {
-  var machine = Machine([32, 16, 64])
-  var log = machine.open()
-  with Device = edit machine.disk, Store = edit machine.store {
+  var machine = Machine(4096, genlog.blocks_needed(large_rings))
+  var log = machine.open(large_rings)
+  with Device, Store = edit machine {
     jobs = List.filled_by(64, at => log.begin("{at + 1}"))
     for at, job in reverse jobs {
       log.append(job, "k", tile("{at + 1}"))
@@ -53,21 +41,21 @@ fn crash_with_64_saves() -> Machine {
     update(edit log, 30)
   }
 
-  machine.cut_power(1)
+  machine.crash(1)
   machine
 }
 
 test "damage to a block of two jobs spares the other 62" {
   var machine = crash_with_64_saves().damaged(37, 100)
-  var log = machine.open()
+  var log = machine.open(large_rings)
   expect names_in(log).last_items(62) == List.filled_by(62, at => "{at + 3}")
   expect log.resumed().size + log.lost_jobs == 64
   for each in log.resumed() {
     expect each.note == "s".bytes
-    with Device = edit machine.disk, Store = edit machine.store { log.commit(each.job) }
+    with Device, Store = edit machine { log.commit(each.job) }
   }
 
-  expect machine.store.history("k") == names_in(log).map(name => tile(name))
+  expect machine.history("k") == names_in(log).map(name => tile(name))
 }
 
 test "each block of the older rings costs only jobs that it held" {
@@ -75,35 +63,35 @@ test "each block of the older rings costs only jobs that it held" {
   var machine = crash_with_64_saves()
   for index in 34..=113 {
     var damaged = machine.damaged(index, 100)
-    log = damaged.open()
+    log = damaged.open(large_rings)
     names = names_in(log)
     expect names.size + log.lost_jobs == 64
     for serial in 1..=64 { expect names.has("{serial}") or machine.holds(index, serial) }
   }
 
-  whole = machine.open()
+  whole = machine.open(large_rings)
   expect whole.resumed().size == 64 and whole.lost_jobs == 0
 }
 
 test "a saved job is counted by the opening that gives it up, and by no later one" {
-  var machine = Machine([8, 16])
-  var log = machine.open()
-  with Device = edit machine.disk, Store = edit machine.store {
+  var machine = Machine(4096, genlog.blocks_needed(small_rings))
+  var log = machine.open(small_rings)
+  with Device, Store = edit machine {
     _ = saved_job(edit log, "m")
     update(edit log, 20)
   }
 
-  machine.cut_power(1)
+  machine.crash(1)
   (index, resumed, lost) = each((10, "", 1), (11, "m", 0))
   machine.disk.damage(index, 50)
-  log = machine.open()
+  log = machine.open(small_rings)
   expect names_in(log).join("") == resumed and log.lost_jobs == lost
-  expect machine.store.history("k") == [] and machine.store.history("u").size == 20
-  expect machine.open().lost_jobs == 0
+  expect machine.history("k") == [] and machine.history("u").size == 20
+  expect machine.open(small_rings).lost_jobs == 0
 }
 
 fn abort_one_and_commit_another() {
-  var log = Log.open([8, 16])
+  var log = Log.open(small_rings)
   (p, q) = (log.begin("p"), log.begin("q"))
   for job in [p, q] {
     log.append(job, "k", "1")
@@ -117,16 +105,14 @@ fn abort_one_and_commit_another() {
 test "a job that was applied or had ended isn't counted, whenever the disk fails" {
   var calls = 0, has_finished = false
   while not has_finished {
-    var machine = Machine([8, 16])
+    var machine = Machine(4096, genlog.blocks_needed(small_rings))
     machine.disk.fail_after(calls)
-    with Device = edit machine.disk, Store = edit machine.store {
-      has_finished = abort_one_and_commit_another() succeeds
-    }
+    with Device, Store = edit machine { has_finished = abort_one_and_commit_another() succeeds }
 
     for seed in 0..8 {
       var crashed = copy machine
-      crashed.cut_power(seed)
-      expect crashed.open().lost_jobs == 0
+      crashed.crash(seed)
+      expect crashed.open(small_rings).lost_jobs == 0
     }
 
     calls += 1
@@ -136,10 +122,10 @@ test "a job that was applied or had ended isn't counted, whenever the disk fails
 type Fate = never_saved | saved | committed
 
 test "without either anchor, commits are applied, and no saved job is given up" {
-  var machine = Machine([8, 16])
-  var log = machine.open()
+  var machine = Machine(4096, genlog.blocks_needed(small_rings))
+  var log = machine.open(small_rings)
   fate = each(Fate.all)
-  with Device = edit machine.disk, Store = edit machine.store {
+  with Device, Store = edit machine {
     m = log.begin("m")
     log.append(m, "k", "1")
     if fate != :never_saved { log.save(m, "s") }
@@ -147,18 +133,18 @@ test "without either anchor, commits are applied, and no saved job is given up" 
     update(edit log, 3)
   }
 
-  machine.cut_power(each(0..4))
+  machine.crash(each(0..4))
   machine = machine.damaged(0, 20).damaged(1, 20)
   if fate == :saved {
-    expect machine.open() fails StorageError.device(_)
-    machine.cut_power(1)
-    expect machine.store.history("u").size == 3
+    expect machine.open(small_rings) fails StorageError.device(_)
+    machine.crash(1)
+    expect machine.history("u").size == 3
 
     // A second flip restores the byte.
     machine = machine.damaged(0, 20)
-    expect names_in(machine.open()) == ["m"]
+    expect names_in(machine.open(small_rings)) == ["m"]
   } else {
-    expect names_in(machine.open()) == [] and machine.store.history("u").size == 3
+    expect names_in(machine.open(small_rings)) == [] and machine.history("u").size == 3
   }
 }
 
@@ -174,7 +160,7 @@ data Work {
 }
 
 // Random jobs on a machine that keeps crashing. It lists those of the latest epoch.
-data Night { machine: Machine, epoch: Int = 0, jobs: List<Work> = [] }
+data Night { machine: Machine, rings: RingSizes, epoch: Int = 0, jobs: List<Work> = [] }
 
 fn Night.take_step(edit self, edit log: Log, edit rng: Rng) {
   open = List.filled_by(@jobs.size, at => at).filter(at => log.is_open(@jobs[at].job))
@@ -188,7 +174,7 @@ fn Night.take_step(edit self, edit log: Log, edit rng: Rng) {
   step = rng.below(24)
   edit work = @jobs[open[if step < 3 { open.size - 1 } else { rng.below(open.size) }]]
   change = List.filled(rng.below(@machine.disk.blocks[0].size >> rng.below(2)), u8(0))
-  with Device = edit @machine.disk, Store = edit @machine.store {
+  with Device, Store = edit @machine {
     match step {
       0..=3 if rng.below(3) == 0 => log.abort(work.job)
       0..=3 => {
@@ -207,7 +193,7 @@ fn Night.take_step(edit self, edit log: Log, edit rng: Rng) {
 
 // Opens the log, works until the disk fails, and cuts the power.
 fn Night.live(edit self, edit rng: Rng) {
-  var log = @machine.open()
+  var log = @machine.open(@rings)
   @epoch += 1
   @jobs = log.resumed().map(each => {
     work = @jobs.first_where(known => known.name == each.name) else panic("it had ended")
@@ -226,7 +212,7 @@ fn Night.live(edit self, edit rng: Rng) {
     work.has_ended = work.is_committing or not log.is_open(work.job)
   }
 
-  @machine.cut_power(rng.below(1 << 30))
+  @machine.crash(rng.below(1 << 30))
 }
 
 fn Machine.has_kept(self, work: Work, log: Log) -> Bool {
@@ -236,7 +222,7 @@ fn Machine.has_kept(self, work: Work, log: Log) -> Bool {
 // Returns the saved jobs that are resumed or applied if nothing more is damaged.
 fn Night.owed_jobs(self) -> List<Work> {
   var machine = copy @machine
-  log = machine.open()
+  log = machine.open(@rings)
   names = names_in(log)
   expect log.lost_jobs == 0
   expect @jobs.all(work => names.has(work.name) or work.has_ended or not work.has_saved)
@@ -247,7 +233,7 @@ fn Night.owed_jobs(self) -> List<Work> {
 fn Night.check_damage(self, index: Size, at: Size, owed: [Work]) -> Bool {
   var machine = @machine.damaged(index, at)
   hit = @jobs.filter(work => @machine.holds(index, work.serial, work.epoch))
-  log = machine.open() catch e {
+  log = machine.open(@rings) catch e {
     expect match e {
       // The block had a commit, or else the only mark which said that one was settled.
       OpenError(_) => hit.any(work => work.is_committing) or index < anchors.count
@@ -273,7 +259,7 @@ fn run_night(seed: Int, crashes: Int) {
   rings: RingSizes =
     List.filled_by(rng.below(4), _ => u32(1 + rng.below(24))) + [u32(3 + rng.below(24))]
   blocks = genlog.blocks_needed(rings)
-  var night = Night { machine: Machine(rings, 256 << rng.below(2)) }
+  var night = Night { machine: Machine(256 << rng.below(2), blocks), rings }
   for _ in 0..crashes {
     night.live(edit rng)
     owed = night.owed_jobs()

@@ -1,11 +1,11 @@
 // A job goes back to its latest save.
 
 import ../genlog { Job, JobError, Log, Stopped }
-import ../simulated { SimulatedDisk, SimulatedStore }
 import ../storage { Device, StorageError, Store }
 import ./helpers { changes, update }
+import ./machine { Machine }
 
-with Device = SimulatedDisk(4096, 26), Store = SimulatedStore()
+with Device, Store = Machine(4096, 26)
 
 fn append_all(edit log: Log, job: Job, logged: [List<u8>]) {
   for body in logged { log.append(job, "k", body) }
@@ -105,8 +105,7 @@ test "a resumed job goes back to the save that it was resumed at, until it saves
   first = log.begin("m")
   log.append(first, "k", "1")
   log.save(first, "a")
-  Device.cut_power(1)
-  Store.cut_power(1)
+  Device.crash(1)
   log = Log.open([8, 16])
 
   m = log.resumed()[0].job
@@ -142,14 +141,14 @@ test "going back costs one write and no sync, or nothing if there's nothing to d
   append_all(edit log, m, changes("kept", 20))
   log.save(m, "s")
   append_all(edit log, m, changes("dropped", each(1, 25)))
-  (writes, syncs) = (Device.write_count, Device.sync_count)
+  (writes, syncs) = (Device.disk.write_count, Device.disk.sync_count)
   _ = log.go_back(m)
-  expect Device.write_count == writes + 1 and Device.sync_count == syncs
+  expect Device.disk.write_count == writes + 1 and Device.disk.sync_count == syncs
 
   log.append(log.begin("other"), "k", "")
-  earlier = (Device.write_count, Device.sync_count)
+  earlier = (Device.disk.write_count, Device.disk.sync_count)
   _ = log.go_back(m)
-  expect (Device.write_count, Device.sync_count) == earlier
+  expect (Device.disk.write_count, Device.disk.sync_count) == earlier
 }
 
 test "a failure while going back stops the log, which comes before any other refusal" {
@@ -158,7 +157,7 @@ test "a failure while going back stops the log, which comes before any other ref
   log.abort(aborted)
   log.save(m, "s")
   log.append(m, "k", "dropped")
-  Device.fail_after(0)
+  Device.disk.fail_after(0)
   expect log.go_back(m) fails StorageError.device(_)
   for job in [m, unsaved, aborted] { expect log.go_back(job) fails Stopped }
 }
@@ -187,7 +186,7 @@ test "a job that goes back is at a save or is applied, whenever the disk fails" 
   outcomes: List<Text> = if saves_again { ["a/1", "b/12", "/123"] } else { ["a/1", "/13"] }
   var calls = 0, has_committed = false, seen = Set<Size>()
   while not has_committed {
-    with Device = SimulatedDisk(256, 16), Store = SimulatedStore() {
+    with Device, Store = Machine(256, 16) {
       var log = Log.open([2, 12]), m = log.begin("m")
       log.append(m, "k", "1")
       log.save(m, "a")
@@ -196,10 +195,9 @@ test "a job that goes back is at a save or is applied, whenever the disk fails" 
         m = log.resumed()[0].job
       }
 
-      Device.fail_after(calls)
+      Device.disk.fail_after(calls)
       has_committed = go_back_and_commit(edit log, m, saves_again) succeeds
-      Device.cut_power(3 * calls + seed)
-      Store.cut_power(3 * calls + seed)
+      Device.crash(3 * calls + seed)
       log = Log.open([2, 12])
       notes = log.resumed().map(each => each.note).join("").utf8_lossy()
       for each in log.resumed() { log.commit(each.job) }
@@ -215,7 +213,7 @@ test "a job that goes back is at a save or is applied, whenever the disk fails" 
 }
 
 test "a decayed block never puts dropped changes in a job that has committed" {
-  with Device = SimulatedDisk(128, 42) {
+  with Device, Store = Machine(128, 42) {
     var log = Log.open([40])
     m = log.begin("m")
     log.save(m, "s")
@@ -226,8 +224,8 @@ test "a decayed block never puts dropped changes in a job that has committed" {
     expect log.commit(m) fails StorageError.store(_)
 
     damaged = each(0..12)
-    is_needed = damaged == 2 or damaged >= 7 and Device.blocks[damaged].contains("GEN2")
-    Device.damage(damaged, 20)
+    is_needed = damaged == 2 or damaged >= 7 and Device.disk.blocks[damaged].contains("GEN2")
+    Device.disk.damage(damaged, 20)
     _ = Log.open([40])
     expect Store.history("k") == if is_needed { [] } else { changes("kept", 4, 50) }
   }

@@ -1,11 +1,11 @@
 // Saved jobs come through crashes.
 
 import ../genlog { Job, JobError, Log, OpenError, RingSizes }
-import ../simulated { SimulatedDisk, SimulatedStore }
 import ../storage { Device, StorageError, Store }
 import ./helpers { change, changes, listed, saved_job, update }
+import ./machine { Machine }
 
-with Device = SimulatedDisk(4096, 114), Store = SimulatedStore()
+with Device, Store = Machine(4096, 114)
 
 test "a mosaic carries on from its latest save" {
   set_time_limit(120s)
@@ -17,8 +17,7 @@ test "a mosaic carries on from its latest save" {
     if tile % 100 == 0 { log.save(alps, "{tile}") }
   }
 
-  Device.cut_power(1)
-  Store.cut_power(1)
+  Device.crash(1)
   log = Log.open([32, 16, 64])
   expect listed(log) == "alps=400"
   expect Store.history("u").size == 9400 and Store.history("map").is_empty()
@@ -26,8 +25,7 @@ test "a mosaic carries on from its latest save" {
   resumed = log.resumed()[0].job
   for tile in 401..=480 { log.append(resumed, "map", change("new {tile}", 200)) }
   log.commit(resumed)
-  Device.cut_power(1)
-  Store.cut_power(1)
+  Device.crash(1)
   expect listed(Log.open([32, 16, 64])) == ""
   expect Store.history("map") == List.filled_by(480, at => {
     change(if at < 400 { "old {at + 1}" } else { "new {at + 1}" }, 200)
@@ -47,8 +45,7 @@ test "jobs are listed in the order that they began, with new handles each time" 
   log.append(handles[2], "k", "never saved")
   for seed in 0..3 {
     update(edit log, 1000)
-    Device.cut_power(seed)
-    Store.cut_power(seed)
+    Device.crash(seed)
     log = Log.open([8, 16])
     expect listed(log) == "a=z b=y a="
     for handle in handles {
@@ -63,8 +60,7 @@ test "jobs are listed in the order that they began, with new handles each time" 
   }
 
   for handle in handles.last_items(3) { log.commit(handle) }
-  Device.cut_power(1)
-  Store.cut_power(1)
+  Device.crash(1)
   expect listed(Log.open([8, 16])) == ""
   expect Store.history("k").join("") == "zxy"
 }
@@ -78,9 +74,7 @@ test "a resumed job's changes take their place when it commits" {
   log.save(m, "")
   expect Store.history("k").join("") == "2"
 
-  seed = each(0..4)
-  Device.cut_power(seed)
-  Store.cut_power(seed)
+  Device.crash(each(0..4))
   log = Log.open([8, 16])
   (resumed, later) = (log.resumed()[0].job, log.begin("later"))
   log.append(later, "k", "3")
@@ -91,14 +85,12 @@ test "a resumed job's changes take their place when it commits" {
 }
 
 test "other rings are refused for as long as there's a job to resume" {
-  with Device = SimulatedDisk(4096, 100) {
+  with Device, Store = Machine(4096, 100) {
     var log = Log.open([8, 16])
     _ = saved_job(edit log, "m", "k", changes("m", 1))
     update(edit log, 3)
-    (writes, applies) = (Device.write_count, Store.apply.calls.size)
-    seed = each(0..4)
-    Device.cut_power(seed)
-    Store.cut_power(seed)
+    (writes, applies) = (Device.disk.write_count, Store.apply.calls.size)
+    Device.crash(each(0..4))
     refusal = {
       _ = Log.open([8, 32])
       panic("opened")
@@ -108,23 +100,22 @@ test "other rings are refused for as long as there's a job to resume" {
 
     expect refusal == :wrong_rings([8, 16])
     expect "{refusal}" == "the log has jobs to resume, so its rings have to stay [8, 16]"
-    expect Device.write_count == writes and Store.apply.calls.size == applies
+    expect Device.disk.write_count == writes and Store.apply.calls.size == applies
 
     log = Log.open([8, 16])
     expect listed(log) == "m=s"
     log.abort(log.resumed()[0].job)
     log.sync()
-    Device.cut_power(1)
-    Store.cut_power(1)
+    Device.crash(1)
     expect listed(Log.open([8, 32])) == ""
   }
 }
 
 test "jobs that ended for good don't come back, whatever copies of them are left" {
   set_time_limit(120s)
-  var disk = SimulatedDisk(4096, 74), store = SimulatedStore()
-  var log = with Device = edit disk, Store = edit store { Log.open([8, 64]) }
-  with Device = edit disk, Store = edit store {
+  var machine = Machine(4096, 74)
+  var log = machine.open([8, 64])
+  with Device, Store = edit machine {
     p = saved_job(edit log, "p", "p", changes("p", 50))
     q = saved_job(edit log, "q", "q", changes("q", 50))
     update(edit log, 100)
@@ -135,17 +126,16 @@ test "jobs that ended for good don't come back, whatever copies of them are left
 
   // Each crash is of a copy, so that the updates can go on.
   for n in 0..=200 {
-    with Device = copy disk, Store = (copy store) {
+    with Device, Store = (copy machine) {
       for _ in 0..2 {
-        Device.cut_power(n)
-        Store.cut_power(n)
+        Device.crash(n)
         expect listed(Log.open([8, 64])) == ""
       }
 
       expect Store.history("p") == changes("p", 50) and Store.history("q").is_empty()
     }
 
-    with Device = edit disk, Store = edit store { update(edit log, 1) }
+    with Device, Store = edit machine { update(edit log, 1) }
   }
 }
 
@@ -153,8 +143,7 @@ test "a resumed job is evicted like any other, and stays gone" {
   var log = Log.open([16])
   _ = saved_job(edit log, "a", "k", changes("a", 35))
   _ = saved_job(edit log, "b", "k", changes("b", 5))
-  Device.cut_power(1)
-  Store.cut_power(1)
+  Device.crash(1)
   log = Log.open([16])
   expect listed(log) == "a=s b=s" and log.evictions() == []
 
@@ -168,8 +157,7 @@ test "a resumed job is evicted like any other, and stays gone" {
   [eviction] = log.evictions() else panic("more than one eviction")
   expect eviction.job == a and eviction.name == "a" and 35_140 <= eviction.bytes <= 35_174
   log.commit(b)
-  Device.cut_power(2)
-  Store.cut_power(2)
+  Device.crash(2)
   expect listed(Log.open([16])) == ""
   expect Store.history("k") == changes("b", count)
 }
@@ -182,8 +170,7 @@ test "dropped changes, ended jobs and openings leave no lasting cost" {
     log.append(m, "k", change("dropped", 1000))
     log.commit(saved_job(edit log, "short", "j", changes("j", 1)))
     expect log.evictions() == []
-    Device.cut_power(round)
-    Store.cut_power(round)
+    Device.crash(round)
     log = Log.open([16])
     expect listed(log) == "m=s"
     m = log.resumed()[0].job
@@ -222,22 +209,20 @@ test "a job is at a save or a commit that was tried, whenever the disk fails" {
   outcomes: List<Text> = ["//", "m=a//1", "m=b//12", "/123/123"]
   var calls = 0, progress = Progress {}, seen = Set<Size>()
   while progress.returned < 3 {
-    var disk = SimulatedDisk(4096, 13), store = SimulatedStore()
+    var machine = Machine(4096, 13)
     progress = Progress {}
-    disk.fail_after(calls)
-    with Device = edit disk, Store = edit store {
+    machine.disk.fail_after(calls)
+    with Device, Store = edit machine {
       save_twice_and_commit(edit progress) catch StorageError.device(_) {}
     }
 
-    disk.cut_power(calls)
-    store.cut_power(calls)
+    machine.crash(calls)
     var opening_calls = 0, has_opened = false
     while not has_opened {
-      with Device = copy disk, Store = (copy store) {
-        Device.fail_after(opening_calls)
+      with Device, Store = (copy machine) {
+        Device.disk.fail_after(opening_calls)
         has_opened = Log.open([3, 8]) succeeds
-        Device.cut_power(calls + opening_calls)
-        Store.cut_power(calls + opening_calls)
+        Device.crash(calls + opening_calls)
         reached = try outcomes.find(outcome())
         expect progress.returned <= reached <= progress.tried
         seen.add(reached)
@@ -267,7 +252,7 @@ test "a job whose commit a crash undid is resumed, and its later changes are gon
   m = saved_job(edit log, "m", "k", changes("m", 1))
   log.append(m, "k", change("dropped", 9000))
   log.commit_unsynced(m)
-  Device.cut_power(each(0..4))
+  Device.disk.cut_power(each(0..4))
   log = Log.open([8, 16])
   log.commit(log.resumed()[0].job)
   expect Store.history("k") == changes("m", 1)
@@ -284,7 +269,7 @@ test "other rings may be used if the only saved job turns out to have committed"
 
 test "the refusal gives the sizes, however many rings there are and however small the blocks" {
   rings: RingSizes = List.filled_by(each(23, 24, 90), at => u32(1 + at % 3)) + [20]
-  with Device = SimulatedDisk(128, 300) {
+  with Device, Store = Machine(128, 300) {
     var log = Log.open(rings)
     for name in ["a", "b"] { _ = saved_job(edit log, name, "k", []) }
     update(edit log, 300)
@@ -316,9 +301,9 @@ test "a decayed block loses only jobs that it held, and never brings back or alt
   log.sync()
 
   damaged = each(0..22)
-  held = copy Device.blocks[damaged]
-  Device.damage(damaged, 20)
-  Store.cut_power(damaged)
+  held = copy Device.disk.blocks[damaged]
+  Device.disk.damage(damaged, 20)
+  Store.store.cut_power(damaged)
   log = Log.open([4, 16])
   has_idle = listed(log).ends_with("idle=s")
   has_m = listed(log).starts_with("m=t")
@@ -340,6 +325,6 @@ test "a saved job that recovery applied doesn't come back when an anchor decays"
   log = Log.open([8, 16])
   log.append(log.begin("other"), "j", change("", 5000))
   for _ in 0..each(0, 1) { log = Log.open([8, 16]) }
-  Device.damage(each(0, 1), 20)
+  Device.disk.damage(each(0, 1), 20)
   expect listed(Log.open([8, 16])) == "" and Store.history("k") == changes("m", 1)
 }
