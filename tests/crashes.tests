@@ -1,14 +1,14 @@
 // Runs interleaved jobs on random rings, with failures and power cuts, against a plain list of the
-// jobs that committed. It checks each rule in NOTES.md.
+// jobs that committed. None of them saves, which is left to saved_crashes.tests.
 
 import random { Rng }
 import ../genlog { Eviction, Job, JobError, Log, RingSizes }
-import ../simulated { SimulatedDisk, SimulatedStore }
-import ../storage { BlockSize, Device, StorageError, Store }
+import ../simulated { SimulatedStore }
+import ../storage { BlockSize, Device, Store }
+import ./machine { Failure, Machine }
 import ./watch { Held, Watch, Write }
 
 const keys: List<Text> = ["a", "b", "c"]
-const no_failure = 1 << 40
 
 // The smallest, an odd one, two at which a size outgrows a byte, and two that real disks have.
 const block_sizes: List<BlockSize> = [128, 131, 256, 317, 512, 4096]
@@ -163,19 +163,20 @@ fn Life.check_evictions(edit self, seen: Watch, earlier_writes: Size, edit model
 }
 
 // Works until the storage fails, or for a while if it doesn't.
-fn live(edit disk: SimulatedDisk, edit store: SimulatedStore, edit model: Model, edit rng: Rng) {
+fn live(edit machine: Machine, edit model: Model, edit rng: Rng) {
   sizes: RingSizes =
     List.filled_by(rng.below(4), _ => u32(1 + rng.below(9))) + [u32(3 + rng.below(25))]
-  log = with Device = edit disk, Store = edit store { Log.open(sizes) }
-  var life = Life { block_size: disk.blocks[0].size, sizes, log }, seen = Watch {}
-  recovered = model.commits_in(store) else panic("the store doesn't hold whole jobs in order")
+  log = machine.open(sizes)
+  var life = Life { block_size: machine.disk.blocks[0].size, sizes, log }, seen = Watch {}
+  recovered =
+    model.commits_in(machine.store) else panic("the store doesn't hold whole jobs in order")
   expect recovered >= model.acknowledged
   model.commits.truncate(recovered)
   model.acknowledged = recovered
 
   for _ in 0..rng.below(400) {
     earlier_writes = seen.writes.size
-    with Device = edit disk, Store = edit store, Device, Store = edit seen {
+    with Device, Store = edit machine, Device, Store = edit seen {
       life.take_step(edit model, edit rng) catch JobError.evicted(_) {}
     }
 
@@ -189,40 +190,32 @@ fn live(edit disk: SimulatedDisk, edit store: SimulatedStore, edit model: Model,
   }
 }
 
-fn run_lives(seed: Int, block_size: BlockSize, count: Int) -> Model {
-  var rng = random.new(seed), model = Model {}
-  var disk = SimulatedDisk(block_size, 60), store = SimulatedStore()
-  for _ in 0..count {
-    // A failure that comes very soon interrupts recovery.
-    calls = rng.below(if rng.below(3) == 0 { 4 } else { 300 })
-    is_disk = rng.below(3) > 0
-    disk.fail_after(if is_disk { calls } else { no_failure })
-    store.fail_after(if is_disk { no_failure } else { calls })
-    live(edit disk, edit store, edit model, edit rng) catch StorageError(_) {}
+// A failure that comes very soon interrupts recovery.
+fn draw_failure(edit rng: Rng) -> Failure {
+  Failure { calls: rng.below(if rng.below(3) == 0 { 4 } else { 300 }), is_disk: rng.below(3) > 0 }
+}
 
-    // Sometimes just the process dies, and what it hadn't synced is lost in a later power cut.
-    if rng.below(4) > 0 { disk.cut_power(rng.below(1 << 30)) }
-    if rng.below(4) > 0 { store.cut_power(rng.below(1 << 30)) }
-  }
+fn run_model(seed: Int, block_size: BlockSize, lives: Int) -> Model {
+  var rng = random.new(seed), machine = Machine(block_size, 60), model = Model {}
+  machine.run_lives(lives, edit rng, draw_failure, (host, draws) => {
+    live(edit host, edit model, edit draws)
+  })
 
-  disk.fail_after(no_failure)
-  store.fail_after(no_failure)
-  live(edit disk, edit store, edit model, edit rng)
   model
 }
 
-test "the rules hold through failures and power cuts" (seed: Int) { _ = run_lives(seed, 128, 8) }
+test "the rules hold through failures and power cuts" (seed: Int) { _ = run_model(seed, 128, 8) }
 
 test "the rules hold in blocks of any size" (seed: Int, extra: u8) {
-  _ = run_lives(seed, 128 + 3 * Int(extra), 8)
+  _ = run_model(seed, 128 + 3 * Int(extra), 8)
 }
 
 test "the rules hold through hundreds of crashes of one disk" {
   set_time_limit(120s)
-  model = run_lives(1, each(block_sizes), 600)
+  model = run_model(1, each(block_sizes), 600)
   expect model.commits.size > 1000 and model.evictions > 100
 }
 
 test "the rules hold when one job's commit evicts another" {
-  expect run_lives(-62006, 128, 8).evictions_by_commits > 0
+  expect run_model(-62006, 128, 8).evictions_by_commits > 0
 }

@@ -25,6 +25,35 @@ pub fn Machine.crash(edit self, seed: Int) {
 
 pub fn Machine.history(self, key: [u8]) -> List<List<u8>> { @store.history(key) }
 
+// Which of the two fails, and after how many calls.
+pub data Failure { calls: Size, is_disk: Bool }
+
+const no_failure = 1 << 40
+
+// Runs a log this many times with a failure in store for it, and then once with none.
+pub fn Machine.run_lives<E>(
+  edit self,
+  count: Int,
+  edit rng: Rng,
+  draw_failure: fn(edit Rng) -> Failure,
+  live: fn(edit Machine, edit Rng) fails StorageError | E,
+) {
+  for _ in 0..count {
+    Failure { calls, is_disk } = draw_failure(edit rng)
+    @disk.fail_after(if is_disk { calls } else { no_failure })
+    @store.fail_after(if is_disk { no_failure } else { calls })
+    live(edit self, edit rng) catch StorageError(_) {}
+
+    // Sometimes just the process dies, and what it hadn't synced is lost in a later power cut.
+    if rng.below(4) > 0 { @disk.cut_power(rng.below(1 << 30)) }
+    if rng.below(4) > 0 { @store.cut_power(rng.below(1 << 30)) }
+  }
+
+  @disk.fail_after(no_failure)
+  @store.fail_after(no_failure)
+  live(edit self, edit rng)
+}
+
 pub Machine is Device {
   fn block_size(edit self) -> BlockSize {
     with Device = edit @disk { Device.block_size() }

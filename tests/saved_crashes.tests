@@ -3,10 +3,8 @@
 
 import random { Rng }
 import ../genlog { Job, JobError, Log, OpenError, RingSizes }
-import ../simulated { SimulatedDisk, SimulatedStore }
 import ../storage { BlockSize, Device, StorageError, Store }
-
-const no_failure = 1 << 40
+import ./machine { Failure, Machine }
 
 // How many changes a job had at a save, and the most that it may have held then.
 data Save { changes: Size, bytes: Int, note: List<u8> }
@@ -194,10 +192,10 @@ fn Model.open_log(edit self, edit rng: Rng) -> Log {
 }
 
 // Works until the storage fails, or for a while if it doesn't.
-fn live(edit disk: SimulatedDisk, edit store: SimulatedStore, edit model: Model, edit rng: Rng) {
-  var log = with Device = edit disk, Store = edit store { model.open_log(edit rng) }
-  model.recover(log, store.history("k"))
-  with Device = edit disk, Store = edit store {
+fn live(edit machine: Machine, edit model: Model, edit rng: Rng) {
+  var log = with Device, Store = edit machine { model.open_log(edit rng) }
+  model.recover(log, machine.history("k"))
+  with Device, Store = edit machine {
     for _ in 0..rng.below(200) {
       model.take_step(edit log, edit rng) catch e {
         if e is StorageError(failure) {
@@ -213,53 +211,46 @@ fn live(edit disk: SimulatedDisk, edit store: SimulatedStore, edit model: Model,
   }
 }
 
-fn run_lives(seed: Int, block_size: BlockSize, count: Int) -> Model {
-  var rng = random.new(seed), disk = SimulatedDisk(block_size, 60), store = SimulatedStore()
+// A failure that comes very soon interrupts recovery, or the first work after it.
+fn draw_failure(edit rng: Rng) -> Failure {
+  Failure { calls: rng.below(6 << rng.below(6)), is_disk: rng.below(5) > 0 }
+}
+
+fn run_model(seed: Int, block_size: BlockSize, lives: Int) -> Model {
+  var rng = random.new(seed), machine = Machine(block_size, 60)
   var model = Model { block_size, rings: draw_rings(edit rng) }
-  for _ in 0..count {
-    // A failure that comes very soon interrupts recovery, or the first work after it.
-    calls = rng.below(6 << rng.below(6))
-    is_disk = rng.below(5) > 0
-    disk.fail_after(if is_disk { calls } else { no_failure })
-    store.fail_after(if is_disk { no_failure } else { calls })
-    live(edit disk, edit store, edit model, edit rng) catch StorageError(_) {}
+  machine.run_lives(lives, edit rng, draw_failure, (host, draws) => {
+    live(edit host, edit model, edit draws)
+  })
 
-    // Sometimes just the process dies, and what it hadn't synced is lost in a later power cut.
-    if rng.below(4) > 0 { disk.cut_power(rng.below(1 << 30)) }
-    if rng.below(4) > 0 { store.cut_power(rng.below(1 << 30)) }
-  }
-
-  disk.fail_after(no_failure)
-  store.fail_after(no_failure)
-  live(edit disk, edit store, edit model, edit rng)
   model
 }
 
 test "saves hold through failures and power cuts" (seed: Int, extra: u8) {
   set_time_limit(120s)
-  _ = run_lives(seed, 128 + Int(extra), 30)
+  _ = run_model(seed, 128 + Int(extra), 30)
 }
 
 test "saves hold through hundreds of crashes of one disk" {
   set_time_limit(120s)
-  model = run_lives(1, each(128, 256, 4096), 800)
+  model = run_model(1, each(128, 256, 4096), 800)
   expect model.resumptions > 400 and model.evictions > 20 and model.applied.size > 1000
   expect model.taken_back > 400
 }
 
 test "a job that's resumed after blocks decay is whole, and at its latest save" (seed: Int) {
   set_time_limit(120s)
-  var rng = random.new(seed), disk = SimulatedDisk(256, 60), store = SimulatedStore()
+  var rng = random.new(seed), machine = Machine(256, 60)
   var model = Model { block_size: 256, rings: draw_rings(edit rng) }
-  for _ in 0..6 { live(edit disk, edit store, edit model, edit rng) }
-  log = with Device = edit disk, Store = edit store { Log.open(model.rings) }
-  model.recover(log, store.history("k"))
+  for _ in 0..6 { live(edit machine, edit model, edit rng) }
+  log = machine.open(model.rings)
+  model.recover(log, machine.history("k"))
 
   blocks = genlog.blocks_needed(model.rings)
   for block in 0..blocks {
-    with Device = copy disk, Store = (copy store) {
-      Device.damage(block, 20)
-      if rng.below(2) == 0 { Device.damage(2 + rng.below(blocks - 2), 21) }
+    with Device, Store = (copy machine) {
+      Device.disk.damage(block, 20)
+      if rng.below(2) == 0 { Device.disk.damage(2 + rng.below(blocks - 2), 21) }
       var decayed = Log.open(model.rings), expected = copy model.applied
       for resumed in decayed.resumed() {
         work = try model.open.first_where(open => "{open.work.number}" == resumed.name)?.work
@@ -279,7 +270,7 @@ test "eight saved jobs keep two thirds of the last ring through any crashes" (se
   var rng = random.new(seed)
   last = 16 + rng.below(3)
   rings: RingSizes = List.filled_by(rng.below(3), _ => u32(1 + rng.below(3))) + [u32(last)]
-  with Device = SimulatedDisk(4096, 30), Store = SimulatedStore() {
+  with Device, Store = Machine(4096, 30) {
     var log = Log.open(rings), bodies = List.filled(7, List<List<u8>>())
     jobs = List.filled_by(7, _ => log.begin(""))
 
@@ -294,7 +285,7 @@ test "eight saved jobs keep two thirds of the last ring through any crashes" (se
 
     for job in jobs { log.save(job, "") }
     for _ in 0..20 {
-      Device.fail_after(rng.below(60))
+      Device.disk.fail_after(rng.below(60))
       {
         log = Log.open(rings)
         loop {
@@ -306,7 +297,7 @@ test "eight saved jobs keep two thirds of the last ring through any crashes" (se
         }
       } catch StorageError.device(_) {}
 
-      Device.cut_power(rng.below(1 << 30))
+      Device.disk.cut_power(rng.below(1 << 30))
       log = Log.open(rings)
       expect 7 <= log.resumed().size <= 8
       for each in log.resumed()[7..] { log.commit(each.job) }
