@@ -161,13 +161,13 @@ pub fn Log.open(ring_sizes: RingSizes) -> Log fails OpenError | StorageError use
   if Device.block_count() < needed { fail OpenError.disk_too_small(needed) }
 
   var recovered = recovery.recover(ring_sizes)
-  var table = Jobs(), saved = Saves(Device.block_size(), ring_sizes)
+  var jobs = Jobs(), saves = Saves(Device.block_size(), ring_sizes)
   var rings = lay_out(ring_sizes, Device.block_size())
-  resumed = reopen(take recovered.salvaged.jobs, recovered.mark.epoch, edit table, edit saved)
+  resumed = reopen(take recovered.salvaged.jobs, recovered.mark.epoch, edit jobs, edit saves)
   inherit(edit rings, recovered.salvaged.rings, resumed)
-  check_index(rings, table, resumed)
+  check_index(rings, jobs, resumed)
   if recovered.has_roster {
-    recovered.anchors.replace_roster(saved.roster().encode(), recovered.mark)
+    recovered.anchors.replace_roster(saves.roster().encode(), recovered.mark)
   } else {
     recovered.anchors.save(recovered.mark)
   }
@@ -177,8 +177,8 @@ pub fn Log.open(ring_sizes: RingSizes) -> Log fails OpenError | StorageError use
     ring_bytes: (needed - anchors.count) * Device.block_size(),
     anchors: recovered.anchors,
     mark: recovered.mark,
-    jobs: table,
-    saves: saved,
+    jobs,
+    saves,
     committed: recovered.mark.durable,
     recovered_changes: recovered.applied,
     lost_jobs: recovered.lost,
@@ -212,12 +212,12 @@ pub fn Log.append(edit self, job: Job, key: [u8], change: [u8])
 
   @start_writing()
   @expect_change(job.id)
-  edit entry = @jobs.entry(job.id)
-  start = entry.stream.size
-  proof stream.change_follows(entry.stream, Change { key, body: change })
-  stream.put_change(edit entry.stream, key, change)
-  entry.change_count += 1
-  @put_newest(Span { job: job.id, start, end: entry.stream.size })
+  edit state = @jobs.state(job.id)
+  start = state.stream.size
+  proof stream.change_follows(state.stream, Change { key, body: change })
+  stream.put_change(edit state.stream, key, change)
+  state.change_count += 1
+  @put_newest(Span { job: job.id, start, end: state.stream.size })
   @finish_writing(job)
 }
 
@@ -244,18 +244,18 @@ pub fn Log.save(edit self, job: Job, note: [u8]) fails JobError | Stopped | Stor
     or every id: JobId { (succeeds and id == job.id) or @keeps_save_of(id, old self) }
 
   @check_open(job)
-  save = @saves.next(job.id, @mark.epoch, @jobs.entry(job.id), note)
+  save = @saves.next(job.id, @mark.epoch, @jobs.state(job.id), note)
   if save.name.size + note.size > @ring_bytes { fail JobError.too_large }
   if not @saves.has_room_for(job.id, @jobs) { fail JobError.too_many_saves(@saves.limit) }
   body = save.encode()
 
   @start_writing()
   @expect_change(job.id)
-  edit entry = @jobs.entry(job.id)
-  start = entry.stream.size
-  proof stream.save_follows(entry.stream, body)
-  stream.put_save(edit entry.stream, body)
-  @put_newest(Span { job: job.id, start, end: entry.stream.size })
+  edit state = @jobs.state(job.id)
+  start = state.stream.size
+  proof stream.save_follows(state.stream, body)
+  stream.put_save(edit state.stream, body)
+  @put_newest(Span { job: job.id, start, end: state.stream.size })
   prove @is_at_rest()
   if @jobs.has(job.id) { as_cleanup(() => @record_save(job.id, note)) }
   @finish_writing(job)
@@ -281,7 +281,7 @@ pub fn Log.go_back(edit self, job: Job) -> List<u8> fails JobError | Stopped | S
   claim if succeeds {
     @has_open(job)
       and logged_by(@jobs, job.id) == (old self).saved_by(job.id)
-      and @jobs.entry(job.id).name == (old @jobs).entry(job.id).name
+      and @jobs.state(job.id).name == (old @jobs).state(job.id).name
       and (old @saves).note_of(job.id) == result
   }
 
@@ -296,7 +296,7 @@ pub fn Log.go_back(edit self, job: Job) -> List<u8> fails JobError | Stopped | S
 
   @check_open(job)
   (size, note) = @saves.latest_of(job.id) else fail JobError.never_saved
-  unsaved = Span { job: job.id, start: size, end: @jobs.entry(job.id).stream.size }
+  unsaved = Span { job: job.id, start: size, end: @jobs.state(job.id).stream.size }
   if unsaved.start == unsaved.end { return note }
 
   @start_writing()
@@ -307,7 +307,7 @@ pub fn Log.go_back(edit self, job: Job) -> List<u8> fails JobError | Stopped | S
   }
 
   prove @knows_its_crowd()
-  @jobs.entry(job.id).go_back(size)
+  @jobs.state(job.id).go_back(size)
   prove @knows_its_crowd()
   prove @tracks_commits()
   prove @numbers_commits()
@@ -328,8 +328,8 @@ pub fn Log.commit(edit self, job: Job) fails JobError | Stopped | StorageError u
   claim if succeeds and (old @jobs).get(job.id) is some(open) and open.change_count > 0 {
     logged = open.stream + stream.commit_bytes(old @committed + 1)
     has_applied(logged)
-      and if @jobs.get(job.id) is some(entry) {
-        entry.stream == logged and @keeps_all_of(job.id)
+      and if @jobs.get(job.id) is some(state) {
+        state.stream == logged and @keeps_all_of(job.id)
       } else {
         has_synced_store()
       }
@@ -349,19 +349,19 @@ pub fn Log.commit_unsynced(edit self, job: Job) fails JobError | Stopped | Stora
   claim if old @is_stopped { fails Stopped and identical(self, old self) }
   claim if succeeds { (old self).has_open(job) and not @has_open(job) }
   claim if succeeds and (old @jobs).get(job.id) is some(open) and open.change_count > 0 {
-    @jobs.get(job.id) is some(entry)
-      and entry.is_committed
+    @jobs.get(job.id) is some(state)
+      and state.is_committed
       and @unapplied.has(job.id)
-      and entry.stream == open.stream + stream.commit_bytes(old @committed + 1)
+      and state.stream == open.stream + stream.commit_bytes(old @committed + 1)
   }
 
-  claim @is_stopped or @names_each_eviction(old self) or (old @jobs).entry(job.id).change_count == 0
+  claim @is_stopped or @names_each_eviction(old self) or (old @jobs).state(job.id).change_count == 0
 
   @check_open(job)
-  start = @jobs.entry(job.id).stream.size
+  start = @jobs.state(job.id).stream.size
   if start == 0 { return @discard(job.id) }
 
-  change_count = @jobs.entry(job.id).change_count
+  change_count = @jobs.state(job.id).change_count
   if change_count > Int.max_value() - @committed { fail JobError.out_of_versions }
 
   if change_count == 0 {
@@ -373,11 +373,11 @@ pub fn Log.commit_unsynced(edit self, job: Job) fails JobError | Stopped | Stora
 
   @start_writing()
   @expect_change(job.id)
-  edit entry = @jobs.entry(job.id)
+  edit state = @jobs.state(job.id)
   first = @committed + 1
-  proof stream.commit_follows(entry.stream, first)
-  stream.put_commit(edit entry.stream, first)
-  @put_newest(Span { job: job.id, start, end: entry.stream.size })
+  proof stream.commit_follows(state.stream, first)
+  stream.put_commit(edit state.stream, first)
+  @put_newest(Span { job: job.id, start, end: state.stream.size })
   prove are_saves_whole(@saves, @jobs)
   if @jobs.has(job.id) { @record_commit(job.id, change_count) }
   @finish_writing(job)
@@ -456,7 +456,7 @@ fn Log.record_commit(edit self, job: JobId, change_count: Size) {
   }
 
   @expect_change(job)
-  @jobs.entry(job).is_committed = true
+  @jobs.state(job).is_committed = true
   @committed += change_count
   @unapplied.push(job)
 }
@@ -489,7 +489,7 @@ fn Log.record_save(edit self, job: JobId, note: [u8]) {
 
   // The roster only counts bytes that are durable.
   prove @keeps_all_of(job)
-  @saves.record(job, @jobs.entry(job).stream, note)
+  @saves.record(job, @jobs.state(job).stream, note)
   @anchors.replace_roster(@saves.roster().encode(), @mark)
 }
 
@@ -610,7 +610,7 @@ fn Log.apply_job(self, job: JobId, previous: Version) -> Version {
   }
 
   var version = previous
-  for entry in stream.entries(@jobs.entry(job).stream) {
+  for entry in stream.entries(@jobs.state(job).stream) {
     spec done = version - previous
 
     invariant done == Store.apply.calls.size

@@ -249,13 +249,13 @@ fn Log.holders(self, extents: [Extent], incoming: JobId) -> List<Holder> {
   claim every extent in extents { victim.is_among(extent.span.job, result) }
   claim victim.is_among(incoming, result)
   claim every holder in result {
-    @jobs.get(holder.job) is some(entry)
-      and holder.bytes == entry.stream.size
+    @jobs.get(holder.job) is some(state)
+      and holder.bytes == state.stream.size
       and (holder.job == incoming or any extent in extents { extent.span.job == holder.job })
   }
 
   candidates = Set.of(extents.map(extent => extent.span.job) + [incoming])
-  candidates.map(job => Holder { job, bytes: @jobs.entry(job).stream.size })
+  candidates.map(job => Holder { job, bytes: @jobs.state(job).stream.size })
 }
 
 fn Log.evict(edit self, holder: Holder) {
@@ -275,11 +275,11 @@ fn Log.evict(edit self, holder: Holder) {
 
   claim @evicted.get(Job { epoch: @mark.epoch, id: holder.job }) is some(named)
     and named.job.id == holder.job
-    and named.name == (old @jobs).entry(holder.job).name
+    and named.name == (old @jobs).state(holder.job).name
     and named.bytes == holder.bytes
 
   job = Job { epoch: @mark.epoch, id: holder.job }
-  @evicted[job] = Eviction { job, name: @jobs.entry(job.id).name, bytes: holder.bytes }
+  @evicted[job] = Eviction { job, name: @jobs.state(job.id).name, bytes: holder.bytes }
   @discard(job.id)
 }
 
@@ -372,9 +372,9 @@ fn Log.forward_oldest(edit self, generation: Size) {
 }
 
 // The last ring has nowhere to forward to, so it copies what's needed to its own tail.
-fn compact(edit last: Ring, open_jobs: Jobs, mark: Mark) {
+fn compact(edit last: Ring, jobs: Jobs, mark: Mark) {
   // Enough jobs have been evicted.
-  proved require is_worth_compacting(last, open_jobs) and not last.is_filling()
+  proved require is_worth_compacting(last, jobs) and not last.is_filling()
   claim if succeeds { not last.is_filling() }
   claim if succeeds {
     every job: JobId {
@@ -387,23 +387,21 @@ fn compact(edit last: Ring, open_jobs: Jobs, mark: Mark) {
   }
 
   claim if succeeds {
-    every byte: Byte {
-      not open_jobs.has(byte.job) or last.still_has(old last, byte)
-    }
+    every byte: Byte { not jobs.has(byte.job) or last.still_has(old last, byte) }
   }
 
   end = last.tail
   extents = copy last.extents_before(end)
   for index, extent in extents {
-    invariant has_copied(last, old last, extents[..index], open_jobs)
+    invariant has_copied(last, old last, extents[..index], jobs)
     invariant every job: JobId {
       last.bytes_from(end, job) <= ring.bytes_of(extents[..index], job)
     }
 
-    if not open_jobs.has(extent.span.job) { continue }
+    if not jobs.has(extent.span.job) { continue }
     var rest = copy extent.span
     loop {
-      invariant has_copied(last, old last, extents[..index], open_jobs)
+      invariant has_copied(last, old last, extents[..index], jobs)
       invariant every byte: Byte {
         if extent.span.has(byte) and byte.at < rest.start { last.holds_from(end, byte) }
       }
@@ -416,17 +414,17 @@ fn compact(edit last: Ring, open_jobs: Jobs, mark: Mark) {
       // originals did. So this gains at least the reserve.
       if last.free_blocks() == 0 {
         last.flush(mark)
-        last.release(extent.position, proof_only(open_jobs), proof_only([]))
+        last.release(extent.position, proof_only(jobs), proof_only([]))
       }
 
-      rest.start += last.add(rest, open_jobs)
+      rest.start += last.add(rest, jobs)
       if rest.start == rest.end { break }
       last.seal(mark)
     }
   }
 
   last.flush(mark)
-  last.release(end, proof_only(open_jobs), proof_only([]))
+  last.release(end, proof_only(jobs), proof_only([]))
 }
 
 // Returns what has to be copied before a ring's blocks can be released up to a position. Committed

@@ -4,24 +4,24 @@ part of genlog
 
 // Makes the jobs open again, and returns their new handles.
 fn reopen(
-  take saved: List<SavedJob>,
+  take saved_jobs: List<SavedJob>,
   epoch: Int,
-  edit table: Jobs,
-  edit roster: Saves,
+  edit jobs: Jobs,
+  edit saves: Saves,
 ) -> List<Resumed> {
-  proved require holds_just(table, []) and are_saves_whole(roster, table)
-  claim holds_just(table, result) and are_saves_whole(roster, table)
+  proved require holds_just(jobs, []) and are_saves_whole(saves, jobs)
+  claim holds_just(jobs, result) and are_saves_whole(saves, jobs)
 
   // Each job's latest save is all that it has, with the note that's listed.
-  claim every each in result { is_at_its_save(each, table, roster) }
+  claim every each in result { is_at_its_save(each, jobs, saves) }
 
   var resumed = List<Resumed>()
-  for job in take saved {
-    invariant holds_just(table, resumed) and are_saves_whole(roster, table)
-    invariant every each in resumed { is_at_its_save(each, table, roster) }
+  for job in take saved_jobs {
+    invariant holds_just(jobs, resumed) and are_saves_whole(saves, jobs)
+    invariant every each in resumed { is_at_its_save(each, jobs, saves) }
 
-    id = table.resume(job.serial, job.name, take job.stream)
-    roster.record(id, table.entry(id).stream, job.note)
+    id = jobs.resume(job.serial, job.name, take job.stream)
+    saves.record(id, jobs.state(id).stream, job.note)
     resumed.push(Resumed { job: Job { epoch, id }, name: job.name, note: job.note })
   }
 
@@ -48,10 +48,10 @@ fn inherit(edit rings: List<Ring>, placed: placement.Rings, resumed: [Resumed]) 
 
 // Panics unless the rings have each byte of the resumed jobs once, in order, and nothing else. The
 // log's claims then hold without any about how the jobs were placed.
-fn check_index(rings: [Ring], table: Jobs, resumed: [Resumed]) {
-  proved require holds_just(table, resumed) and every each in rings { each.is_synced() }
-  claim every job: JobId { footprint(rings, 0, job) <= logged_by(table, job).size }
-  claim every byte: Byte { not is_needed(table, byte) or is_kept(rings, 0, byte) }
+fn check_index(rings: [Ring], jobs: Jobs, resumed: [Resumed]) {
+  proved require holds_just(jobs, resumed) and every each in rings { each.is_synced() }
+  claim every job: JobId { footprint(rings, 0, job) <= logged_by(jobs, job).size }
+  claim every byte: Byte { not is_needed(jobs, byte) or is_kept(rings, 0, byte) }
 
   var reached = Map<JobId, Size>()
   for generation, each in reverse rings {
@@ -59,7 +59,7 @@ fn check_index(rings: [Ring], table: Jobs, resumed: [Resumed]) {
       footprint(rings, generation, job) == (reached.get(job) else 0)
     }
 
-    invariant every job: JobId { (reached.get(job) else 0) <= logged_by(table, job).size }
+    invariant every job: JobId { (reached.get(job) else 0) <= logged_by(jobs, job).size }
     invariant every byte: Byte {
       if 0 <= byte.at < (reached.get(byte.job) else 0) { is_kept(rings, 0, byte) }
     }
@@ -70,13 +70,13 @@ fn check_index(rings: [Ring], table: Jobs, resumed: [Resumed]) {
           == (reached.get(job) else 0)
       }
 
-      invariant every job: JobId { (reached.get(job) else 0) <= logged_by(table, job).size }
+      invariant every job: JobId { (reached.get(job) else 0) <= logged_by(jobs, job).size }
       invariant every byte: Byte {
         if 0 <= byte.at < (reached.get(byte.job) else 0) { is_kept(rings, 0, byte) }
       }
 
       Span { job, start, end } = extent.span
-      if start != (reached.get(job) else 0) or end > table.entry(job).stream.size {
+      if start != (reached.get(job) else 0) or end > jobs.state(job).stream.size {
         panic("a resumed job's bytes are placed in order")
       }
 
@@ -85,7 +85,7 @@ fn check_index(rings: [Ring], table: Jobs, resumed: [Resumed]) {
   }
 
   for each in resumed {
-    if reached.get(each.job.id) != table.entry(each.job.id).stream.size {
+    if reached.get(each.job.id) != jobs.state(each.job.id).stream.size {
       panic("all of a resumed job is placed")
     }
   }

@@ -30,20 +30,20 @@ pub type Crowd {
   }
 
 // Returns none if the ring could hold its jobs, all of which have to be open.
-pub fn Crowd.of(last: Ring, table: Jobs) -> Crowd? {
-  require last.extents.all(extent => table.has_begun(extent.span.job))
+pub fn Crowd.of(last: Ring, jobs: Jobs) -> Crowd? {
+  require last.extents.all(extent => jobs.has_begun(extent.span.job))
   proved require last.is_full()
-  proved require every extent in last.extents { not table.is_committed(extent.span.job) }
-  claim if result is some(crowd) { crowd.describes(last, table) }
+  proved require every extent in last.extents { not jobs.is_committed(extent.span.job) }
+  claim if result is some(crowd) { crowd.describes(last, jobs) }
 
-  extents = last.extents.filter(extent => table.has(extent.span.job))
+  extents = last.extents.filter(extent => jobs.has(extent.span.job))
   excess = last.excess_of(extents)
   if excess <= 0 { return none }
 
   idle = shares_of(extents, last)
-  proof leaving_out_ended_jobs(idle, last.extents, table)
-  holders = idle.map((job, _) => Holder.of(job, table))
-  prove every holder in holders { is_current(holder, table) }
+  proof leaving_out_ended_jobs(idle, last.extents, jobs)
+  holders = idle.map((job, _) => Holder.of(job, jobs))
+  prove every holder in holders { is_current(holder, jobs) }
   Crowd { idle, ranked: victim.rank(holders).reversed(), excess }
 }
 
@@ -75,45 +75,38 @@ pub fn Crowd.expect_change(edit self, job: JobId) {
   }
 }
 
-pub fn Crowd.has_committed(self, table: Jobs) -> Bool {
-  @changed.any(job => table.is_committed(job))
-}
+pub fn Crowd.has_committed(self, jobs: Jobs) -> Bool { @changed.any(job => jobs.is_committed(job)) }
 
 // Returns the job that has to go before the incoming one could have room, or none if it can't tell.
-pub fn Crowd.next_victim(
-  edit self,
-  incoming: JobId,
-  last: ProofOnly<Ring>,
-  table: Jobs,
-) -> Holder? {
-  proved require @describes(last, table) and not @has_committed(table) and table.is_open(incoming)
-  claim @describes(last, table) and not @has_committed(table)
+pub fn Crowd.next_victim(edit self, incoming: JobId, last: ProofOnly<Ring>, jobs: Jobs) -> Holder? {
+  proved require @describes(last, jobs) and not @has_committed(jobs) and jobs.is_open(incoming)
+  claim @describes(last, jobs) and not @has_committed(jobs)
   claim if result is some(holder) {
-    not last.has_room_for(last.extents.filter(extent => table.has(extent.span.job)))
-      and is_current(holder, table)
-      and every extent in last.extents { goes_before_job(holder, extent.span.job, table) }
+    not last.has_room_for(last.extents.filter(extent => jobs.has(extent.span.job)))
+      and is_current(holder, jobs)
+      and every extent in last.extents { goes_before_job(holder, extent.span.job, jobs) }
   }
 
   if @excess <= 0 { return none }
 
-  proof leaving_out_others(@idle, last.extents, job => table.has(job))
+  proof leaving_out_others(@idle, last.extents, job => jobs.has(job))
   proof last.has_no_room_if_short(@excess, of_jobs(@idle, last.extents))
   proof last.has_room_for_fewer(
-    last.extents.filter(extent => table.has(extent.span.job)),
+    last.extents.filter(extent => jobs.has(extent.span.job)),
     job => @idle.has(job),
   )
   while @ranked.last() is some(holder) and not @idle.has(holder.job) { _ = @ranked.pop() }
-  @changed.retain(job => table.has(job))
+  @changed.retain(job => jobs.has(job))
 
-  var first = Holder.of(incoming, table)
+  var first = Holder.of(incoming, jobs)
   if @ranked.last() is some(holder) and holder.sort_key() < first.sort_key() { first = holder }
   for index, job in @changed {
-    invariant is_current(first, table)
+    invariant is_current(first, jobs)
     invariant every each: JobId {
-      not (@idle.has(each) or @changed[..index].has(each)) or goes_before_job(first, each, table)
+      not (@idle.has(each) or @changed[..index].has(each)) or goes_before_job(first, each, jobs)
     }
 
-    holder = Holder.of(job, table)
+    holder = Holder.of(job, jobs)
     if holder.sort_key() < first.sort_key() { first = holder }
   }
 
@@ -122,9 +115,9 @@ pub fn Crowd.next_victim(
 
 // Each job that changes counts as a block or more, so there's usually more excess than is known.
 // This finds it, once the rest has run out.
-pub fn Crowd.recount(edit self, last: Ring, table: ProofOnly<Jobs>) {
-  proved require @describes(last, table)
-  claim @describes(last, table) and @has_committed(table) == (old self).has_committed(table)
+pub fn Crowd.recount(edit self, last: Ring, jobs: ProofOnly<Jobs>) {
+  proved require @describes(last, jobs)
+  claim @describes(last, jobs) and @has_committed(jobs) == (old self).has_committed(jobs)
 
   if @excess <= 0 {
     @excess = last.excess_of(last.extents.filter(extent => @idle.has(extent.span.job)))

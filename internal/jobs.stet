@@ -1,5 +1,6 @@
-// The jobs whose records are still needed. A record is garbage as soon as its job leaves this
-// table, so ending a job never has to visit the rings.
+// The jobs whose records are still needed, which are the open ones, and the committed ones that
+// aren't yet settled. A record is garbage as soon as its job leaves this table, so ending a job
+// never has to visit the rings.
 
 import ./block { Attempt }
 import ./stream
@@ -8,7 +9,7 @@ import ./stream
 // job keeps the one that it had.
 pub data JobId { serial: Int, slot: Size }
 
-pub data Entry {
+pub data JobState {
   name: Text = "",
 
   // All that the job has logged. Forwarding and applying copy from here, and never read the disk.
@@ -19,14 +20,14 @@ pub data Entry {
 }
 
 // Whether the job is open, and its stream is only saves and as many changes as it has counted.
-pub spec fn Entry.is_open_and_whole(self) -> Bool {
+pub spec fn JobState.is_open_and_whole(self) -> Bool {
   not @is_committed
     and stream.is_unfinished(@stream)
     and @change_count == stream.changes_in(@stream).size
 }
 
 // Cuts the stream back to the end of a save, and starts the next attempt.
-pub fn Entry.go_back(edit self, size: Size) {
+pub fn JobState.go_back(edit self, size: Size) {
   proved require @is_open_and_whole()
     and size <= @stream.size
     and stream.is_unfinished(@stream[..size])
@@ -42,8 +43,8 @@ pub fn Entry.go_back(edit self, size: Size) {
   if size < @stream.size - size { @stream = copy @stream[..size] } else { @stream.truncate(size) }
 }
 
-// A vacant slot keeps its entry's buffers, so that a short job allocates nothing.
-type Slot { serial: Int? = none, entry: Entry = Entry {} }
+// A vacant slot keeps its state's buffers, so that a short job allocates nothing.
+type Slot { serial: Int? = none, state: JobState = JobState {} }
 
 const largest_kept_stream = 512
 
@@ -66,7 +67,7 @@ pub spec fn Jobs.is_part_of(self, before: Jobs) -> Bool {
 pub fn Jobs.new() -> Jobs { Jobs {} }
 
 pub fn Jobs.start(edit self, name: Str) -> JobId {
-  claim not (old self).has(result) and @get(result) == Entry { name }
+  claim not (old self).has(result) and @get(result) == JobState { name }
   claim every other: JobId { other == result or @get(other) == (old self).get(other) }
 
   index = @vacant.pop() else {
@@ -77,7 +78,7 @@ pub fn Jobs.start(edit self, name: Str) -> JobId {
   @started += 1
   edit slot = @slots[index]
   slot.serial = @started
-  slot.entry.name.add(name)
+  slot.state.name.add(name)
   JobId { serial: @started, slot: index }
 }
 
@@ -85,35 +86,35 @@ pub fn Jobs.start(edit self, name: Str) -> JobId {
 pub fn Jobs.resume(edit self, serial: Int, name: Str, take logged: List<u8>) -> JobId {
   require serial > @started
   claim not (old self).has(result) and result.serial == serial
-  claim @get(result) is some(entry)
-    and entry.name == name
-    and entry.stream == old logged
-    and entry.is_open_and_whole()
+  claim @get(result) is some(state)
+    and state.name == name
+    and state.stream == old logged
+    and state.is_open_and_whole()
   claim every other: JobId { other == result or @get(other) == (old self).get(other) }
 
   @started = serial - 1
   job = @start(name)
-  @entry(job).change_count = stream.count_changes(logged) else panic("it ends with a save")
-  @entry(job).stream = logged
+  @state(job).change_count = stream.count_changes(logged) else panic("it ends with a save")
+  @state(job).stream = logged
   job
 }
 
-pub fn Jobs.get(self, job: JobId) -> edit Entry? {
+pub fn Jobs.get(self, job: JobId) -> edit JobState? {
   edit slot = try @slots.get(job.slot)
-  if slot.serial == job.serial { slot.entry } else { none }
+  if slot.serial == job.serial { slot.state } else { none }
 }
 
 pub fn Jobs.has(self, job: JobId) -> Bool { @get(job) is not none }
 
 pub fn Jobs.is_open(self, job: JobId) -> Bool {
-  @get(job) is some(entry) and not entry.is_committed
+  @get(job) is some(state) and not state.is_committed
 }
 
 pub fn Jobs.is_committed(self, job: JobId) -> Bool {
-  @get(job) is some(entry) and entry.is_committed
+  @get(job) is some(state) and state.is_committed
 }
 
-pub fn Jobs.entry(self, job: JobId) -> edit Entry {
+pub fn Jobs.state(self, job: JobId) -> edit JobState {
   @get(job) else panic("the job has left the table")
 }
 
@@ -124,14 +125,14 @@ pub fn Jobs.remove(edit self, job: JobId) {
 
   edit slot = @slots[job.slot]
   slot.serial = none
-  slot.entry.name.clear()
-  slot.entry.change_count = 0
-  slot.entry.attempt = 0
-  slot.entry.is_committed = false
-  if slot.entry.stream.size > largest_kept_stream {
-    slot.entry.stream = []
+  slot.state.name.clear()
+  slot.state.change_count = 0
+  slot.state.attempt = 0
+  slot.state.is_committed = false
+  if slot.state.stream.size > largest_kept_stream {
+    slot.state.stream = []
   } else {
-    slot.entry.stream.clear()
+    slot.state.stream.clear()
   }
 
   @vacant.push(job.slot)

@@ -204,7 +204,7 @@ fn Ring.find_latest(self, slot: Size) -> Size? {
 
 // Adds as much of a span as fits in the current block, and returns how much that was. It's inline
 // because the call would add 4% to a short job's work.
-pub inline fn Ring.add(edit self, span: Span, table: Jobs) -> Size {
+pub inline fn Ring.add(edit self, span: Span, jobs: Jobs) -> Size {
   require @free_blocks() > 0
 
   // The index gains just what the block was given, which is the right part of the job.
@@ -234,14 +234,14 @@ pub inline fn Ring.add(edit self, span: Span, table: Jobs) -> Size {
   claim last Builder.add(_, piece) returned count
     and count == result
     and piece.job == span.job.serial
-    and piece.attempt == table.entry(span.job).attempt
+    and piece.attempt == jobs.state(span.job).attempt
     and piece.offset == span.start
-    and piece.bytes == table.entry(span.job).stream[span.start..span.end]
+    and piece.bytes == jobs.state(span.job).stream[span.start..span.end]
 
-  entry = table.entry(span.job)
-  bytes = entry.stream[span.start..span.end]
+  state = jobs.state(span.job)
+  bytes = state.stream[span.start..span.end]
   count =
-    @builder.add(Piece { job: span.job.serial, attempt: entry.attempt, offset: span.start, bytes })
+    @builder.add(Piece { job: span.job.serial, attempt: state.attempt, offset: span.start, bytes })
   if count == 0 { return 0 }
 
   end = span.start + count
@@ -311,12 +311,7 @@ pub fn Ring.extents_before(self, position: Int) -> [Extent] {
 
 // Lets the blocks before a position be overwritten. It's told which jobs' records are needed, and
 // what the older rings hold.
-pub fn Ring.release(
-  edit self,
-  position: Int,
-  needed: ProofOnly<Jobs>,
-  older: ProofOnly<List<Ring>>,
-) {
+pub fn Ring.release(edit self, position: Int, jobs: ProofOnly<Jobs>, older: ProofOnly<List<Ring>>) {
   require @head <= position <= @tail
 
   // The extents move, so `latest` would lose those of a block that's being filled.
@@ -324,13 +319,13 @@ pub fn Ring.release(
 
   // Each needed byte in those blocks has a durable copy, later in this ring or in an older one.
   proved require every byte: Byte {
-    if needed.has(byte.job) and @holds_before(position, byte) {
+    if jobs.has(byte.job) and @holds_before(position, byte) {
       @keeps_from(position, byte) or any ring in older { ring.keeps_from(0, byte) }
     }
   }
 
   claim every byte: Byte {
-    not needed.has(byte.job)
+    not jobs.has(byte.job)
       or @still_has(old self, byte)
       or any ring in older { ring.keeps_from(0, byte) }
   }

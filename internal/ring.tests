@@ -8,13 +8,13 @@ with Device = SimulatedDisk(128, 5)
 
 // Returns a table of `job` and two more, each of which has logged this many bytes.
 fn three_jobs(size: Size) -> Jobs {
-  var table = Jobs()
+  var jobs = Jobs()
   for _ in 0..3 {
-    started = table.start("")
-    table.entry(started).stream.grow_by(size, 7)
+    started = jobs.start("")
+    jobs.state(started).stream.grow_by(size, 7)
   }
 
-  table
+  jobs
 }
 
 test "a ring wraps within its own blocks, and forgets what it has released" {
@@ -96,14 +96,14 @@ test "a ring could hold just what it takes in when that's added" (
     extents.push(Extent { span, position: 0 })
   }
 
-  table = three_jobs(logged.sum())
+  jobs = three_jobs(logged.sum())
   room = 5 * writes.size + 1
   var ring = Ring(0, room, block_size)
   with Device = SimulatedDisk(block_size, room) {
     for extent in extents {
       var rest = copy extent.span
       loop {
-        rest.start += ring.add(rest, table)
+        rest.start += ring.add(rest, jobs)
         if rest.start == rest.end { break }
         ring.seal(mark)
       }

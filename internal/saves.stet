@@ -19,7 +19,7 @@ import xxh { Xxh64 }
 import ../storage { BlockSize }
 import ./anchors
 import ./block { Attempt, Epoch }
-import ./jobs { Entry, JobId, Jobs }
+import ./jobs { JobState, JobId, Jobs }
 import ./layout { RingSizes }
 
 const block_bytes_per_job = 64
@@ -128,31 +128,31 @@ pub fn Saves.latest_of(self, job: JobId) -> (Size, List<u8>)? {
 }
 
 // Whether a job may save, once those that have ended are taken off the roster.
-pub fn Saves.has_room_for(self, job: JobId, table: Jobs) -> Bool {
-  @has(job) or @latest.count((other, _) => table.is_open(other)) < @limit
+pub fn Saves.has_room_for(self, job: JobId, jobs: Jobs) -> Bool {
+  @has(job) or @latest.count((other, _) => jobs.is_open(other)) < @limit
 }
 
-pub fn Saves.has_ended_jobs(self, table: Jobs) -> Bool {
-  claim result == any job: JobId { @size_of(job) is not none and not table.is_open(job) }
+pub fn Saves.has_ended_jobs(self, jobs: Jobs) -> Bool {
+  claim result == any job: JobId { @size_of(job) is not none and not jobs.is_open(job) }
 
-  @latest.any((job, _) => not table.is_open(job))
+  @latest.any((job, _) => not jobs.is_open(job))
 }
 
-pub fn Saves.drop_ended_jobs(edit self, table: Jobs) {
+pub fn Saves.drop_ended_jobs(edit self, jobs: Jobs) {
   // No open job loses its save.
   claim every job: JobId {
-    @size_of(job) == if table.is_open(job) { (old self).size_of(job) } else { none }
+    @size_of(job) == if jobs.is_open(job) { (old self).size_of(job) } else { none }
   }
 
-  claim every job: JobId { not table.is_open(job) or @agrees_on(job, old self) }
+  claim every job: JobId { not jobs.is_open(job) or @agrees_on(job, old self) }
 
-  @latest.retain((job, _) => table.is_open(job))
+  @latest.retain((job, _) => jobs.is_open(job))
 }
 
 // Returns what a job's next save has to say.
-pub fn Saves.next(self, job: JobId, epoch: Epoch, entry: Entry, note: [u8]) -> Save {
-  if @has(job) { return Save { epoch, attempt: entry.attempt, note } }
-  Save { epoch, name: entry.name.bytes, layout: @layout[@layout_in_roster..], note }
+pub fn Saves.next(self, job: JobId, epoch: Epoch, state: JobState, note: [u8]) -> Save {
+  if @has(job) { return Save { epoch, attempt: state.attempt, note } }
+  Save { epoch, name: state.name.bytes, layout: @layout[@layout_in_roster..], note }
 }
 
 // Counts all that a job has logged as saved.

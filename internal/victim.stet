@@ -5,8 +5,8 @@ import ./ring { Extent, Ring }
 
 pub data Holder { job: JobId, bytes: Size }
 
-pub fn Holder.of(job: JobId, table: Jobs) -> Holder {
-  Holder { job, bytes: table.entry(job).stream.size }
+pub fn Holder.of(job: JobId, jobs: Jobs) -> Holder {
+  Holder { job, bytes: jobs.state(job).stream.size }
 }
 
 // The holder with the lowest key is the next victim.

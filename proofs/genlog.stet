@@ -21,18 +21,18 @@ spec fn lie_as(rings: [Ring], before: [Ring]) -> Bool {
 }
 
 // Whether the table has no jobs but these, and they're as open jobs have to be.
-spec fn holds_just(table: Jobs, resumed: [Resumed]) -> Bool {
+spec fn holds_just(jobs: Jobs, resumed: [Resumed]) -> Bool {
   every job: JobId {
-    if table.get(job) is some(entry) {
-      entry.is_open_and_whole() and any each in resumed { each.job.id == job }
+    if jobs.get(job) is some(state) {
+      state.is_open_and_whole() and any each in resumed { each.job.id == job }
     }
   }
 }
 
-spec fn is_at_its_save(resumed: Resumed, table: Jobs, roster: Saves) -> Bool {
-  table.get(resumed.job.id) is some(entry)
-    and roster.size_of(resumed.job.id) == entry.stream.size
-    and roster.note_of(resumed.job.id) == resumed.note
+spec fn is_at_its_save(resumed: Resumed, jobs: Jobs, saves: Saves) -> Bool {
+  jobs.get(resumed.job.id) is some(state)
+    and saves.size_of(resumed.job.id) == state.stream.size
+    and saves.note_of(resumed.job.id) == resumed.note
 }
 
 // Whether a byte is durable in this ring or an older one.
@@ -47,10 +47,10 @@ spec fn has_reached(rings: [Ring], generation: Int, byte: Byte) -> Bool {
 }
 
 // Whether every byte of the jobs in the table is as safe as it was.
-spec fn loses_nothing(before: [Ring], now: [Ring], table: Jobs) -> Bool {
+spec fn loses_nothing(before: [Ring], now: [Ring], jobs: Jobs) -> Bool {
   now.size == before.size and every generation in -1..now.size {
     every byte: Byte {
-      if table.has(byte.job) and has_reached(before, generation, byte) {
+      if jobs.has(byte.job) and has_reached(before, generation, byte) {
         has_reached(now, generation, byte)
       }
     }
@@ -68,8 +68,8 @@ spec fn loses_only(ending: Span, before: [Ring], now: [Ring]) -> Bool {
 }
 
 // Whether a job in the table has logged this byte.
-spec fn is_needed(table: Jobs, byte: Byte) -> Bool {
-  table.get(byte.job) is some(entry) and 0 <= byte.at < entry.stream.size
+spec fn is_needed(jobs: Jobs, byte: Byte) -> Bool {
+  jobs.get(byte.job) is some(state) and 0 <= byte.at < state.stream.size
 }
 
 // Whether all that a job has logged is durable.
@@ -91,8 +91,8 @@ spec fn Log.tracks_commits(self) -> Bool {
     }
 }
 
-spec fn logged_by(table: Jobs, job: JobId) -> [u8] {
-  if table.get(job) is some(entry) { entry.stream } else { [] }
+spec fn logged_by(jobs: Jobs, job: JobId) -> [u8] {
+  if jobs.get(job) is some(state) { state.stream } else { [] }
 }
 
 spec fn Log.changes_of(self, job: JobId) -> [Change] { stream.changes_in(logged_by(@jobs, job)) }
@@ -133,12 +133,12 @@ spec fn Log.saved_by(self, job: JobId) -> [u8] {
 }
 
 // Whether the jobs on the roster have begun, and each open one's save ends between two entries.
-spec fn are_saves_whole(roster: Saves, table: Jobs) -> Bool {
+spec fn are_saves_whole(saves: Saves, jobs: Jobs) -> Bool {
   every job: JobId {
-    if roster.size_of(job) is some(size) {
-      logged = logged_by(table, job)
-      table.has_begun(job)
-        and (not table.is_open(job)
+    if saves.size_of(job) is some(size) {
+      logged = logged_by(jobs, job)
+      jobs.has_begun(job)
+        and (not jobs.is_open(job)
           or (size <= logged.size and stream.is_unfinished(logged[..size])))
     }
   }
@@ -225,7 +225,7 @@ spec fn Log.is_at_rest(self) -> Bool {
     and are_saves_whole(@saves, @jobs)
     and (every byte: Byte { not is_needed(@jobs, byte) or has_reached(@rings, 0, byte) })
     and every job: JobId {
-      if @jobs.get(job) is some(entry) { entry.is_committed or entry.is_open_and_whole() }
+      if @jobs.get(job) is some(state) { state.is_committed or state.is_open_and_whole() }
     }
 }
 
@@ -270,13 +270,13 @@ spec fn Log.leaves_younger_rings(self, before: Log, generation: Int) -> Bool {
 }
 
 // Whether a compaction has lost nothing so far, and has put copies of these extents at the tail.
-spec fn has_copied(last: Ring, before: Ring, copied: [Extent], table: Jobs) -> Bool {
+spec fn has_copied(last: Ring, before: Ring, copied: [Extent], jobs: Jobs) -> Bool {
   last.tail >= before.tail
     and (every extent in last.extents {
       extent.position >= before.tail or before.extents.has(extent)
     })
     and every byte: Byte {
-      if table.has(byte.job) {
+      if jobs.has(byte.job) {
         last.still_has(before, byte)
           and (last.holds_from(before.tail, byte)
             or not any extent in copied { extent.span.has(byte) })
@@ -285,20 +285,20 @@ spec fn has_copied(last: Ring, before: Ring, copied: [Extent], table: Jobs) -> B
 }
 
 // Whether one ring has changed, and every needed byte is still in it, or else durable further on.
-spec fn changes_one_ring(before: [Ring], now: [Ring], changed: Int, table: Jobs) -> Bool {
+spec fn changes_one_ring(before: [Ring], now: [Ring], changed: Int, jobs: Jobs) -> Bool {
   now.size == before.size
     and 0 <= changed < now.size
     and (every other in 0..now.size { other == changed or identical(now[other], before[other]) })
     and every byte: Byte {
-      if table.has(byte.job) and not is_kept(before, changed + 1, byte) {
+      if jobs.has(byte.job) and not is_kept(before, changed + 1, byte) {
         now[changed].still_has(before[changed], byte)
       }
     }
 }
 
-proof fn one_ring_loses_nothing(before: [Ring], now: [Ring], changed: Int, table: Jobs) {
-  require changes_one_ring(before, now, changed, table)
-  claim loses_nothing(before, now, table)
+proof fn one_ring_loses_nothing(before: [Ring], now: [Ring], changed: Int, jobs: Jobs) {
+  require changes_one_ring(before, now, changed, jobs)
+  claim loses_nothing(before, now, jobs)
 }
 
 // With -1 for `changed`, no ring's extents have changed.
@@ -324,13 +324,13 @@ proof fn one_ring_changes_footprints(before: [Ring], now: [Ring], changed: Int, 
   }
 }
 
-spec fn needed_in(extents: [Extent], table: Jobs) -> [Extent] {
-  extents.filter(extent => table.has(extent.span.job))
+spec fn needed_in(extents: [Extent], jobs: Jobs) -> [Extent] {
+  extents.filter(extent => jobs.has(extent.span.job))
 }
 
 // Whether a compaction would free enough of the last ring, or at least all that it can.
-spec fn is_worth_compacting(last: Ring, table: Jobs) -> Bool {
-  last.has_room_for(needed_in(last.extents, table)) or needed_in(last.extents, table).is_empty()
+spec fn is_worth_compacting(last: Ring, jobs: Jobs) -> Bool {
+  last.has_room_for(needed_in(last.extents, jobs)) or needed_in(last.extents, jobs).is_empty()
 }
 
 // Whether the last ring is full of open jobs' records, and none of them goes before this holder.
@@ -338,8 +338,8 @@ spec fn Log.has_to_evict(self, holder: Holder) -> Bool {
   @rings.last() is some(last)
     and last.is_full()
     and not last.has_room_for(needed_in(last.extents, @jobs))
-    and @jobs.get(holder.job) is some(entry)
-    and holder.bytes == entry.stream.size
+    and @jobs.get(holder.job) is some(state)
+    and holder.bytes == state.stream.size
     and every extent in needed_in(last.extents, @jobs) {
       @jobs.get(extent.span.job) is some(rival)
         and not rival.is_committed
@@ -348,14 +348,12 @@ spec fn Log.has_to_evict(self, holder: Holder) -> Bool {
 }
 
 // Whether a list has every open job.
-spec fn lists_open_jobs(listed: [JobId], table: Jobs) -> Bool {
-  every job: JobId { not table.is_open(job) or listed.has(job) }
+spec fn lists_open_jobs(listed: [JobId], jobs: Jobs) -> Bool {
+  every job: JobId { not jobs.is_open(job) or listed.has(job) }
 }
 
 // The total of what these jobs' evictions would report.
-spec fn held_by(listed: [JobId], table: Jobs) -> Int {
-  listed.sum(job => logged_by(table, job).size)
-}
+spec fn held_by(listed: [JobId], jobs: Jobs) -> Int { listed.sum(job => logged_by(jobs, job).size) }
 
 // Whether these jobs hold so little that the log promises to evict none.
 spec fn Log.owes_room_to(self, listed: [JobId]) -> Bool {

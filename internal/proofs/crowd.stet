@@ -3,25 +3,25 @@
 part of crowd
 
 // Whether what the crowd remembers is true of this ring and these jobs.
-pub spec fn Crowd.describes(self, last: Ring, table: Jobs) -> Bool {
+pub spec fn Crowd.describes(self, last: Ring, jobs: Jobs) -> Bool {
   last.is_full()
     and overfill(@idle, @excess, last.extents, last.room())
-    and @knows_jobs(last.extents, table)
+    and @knows_jobs(last.extents, jobs)
 }
 
-spec fn Crowd.knows_jobs(self, extents: [Extent], table: Jobs) -> Bool {
+spec fn Crowd.knows_jobs(self, extents: [Extent], jobs: Jobs) -> Bool {
   opaque
 
-  are_as_ranked(@idle, @ranked, table) and are_all_jobs(@idle, @changed, extents, table)
+  are_as_ranked(@idle, @ranked, jobs) and are_all_jobs(@idle, @changed, extents, jobs)
 }
 
 // Whether it's true of all that it was before, and adds no committed job to those that may be
 // evicted.
 pub spec fn Crowd.follows(self, before: Crowd) -> Bool {
   every last: Ring {
-    every table: Jobs {
-      if before.describes(last, table) {
-        @describes(last, table) and (before.has_committed(table) or not @has_committed(table))
+    every jobs: Jobs {
+      if before.describes(last, jobs) {
+        @describes(last, jobs) and (before.has_committed(jobs) or not @has_committed(jobs))
       }
     }
   }
@@ -48,8 +48,8 @@ spec fn are_shares(shares: Map<JobId, Int>, extents: [Extent], room: Room) -> Bo
   }
 }
 
-spec fn are_as_ranked(idle: Map<JobId, Int>, ranked: [Holder], table: Jobs) -> Bool {
-  every holder in ranked { not idle.has(holder.job) or is_current(holder, table) }
+spec fn are_as_ranked(idle: Map<JobId, Int>, ranked: [Holder], jobs: Jobs) -> Bool {
+  every holder in ranked { not idle.has(holder.job) or is_current(holder, jobs) }
 }
 
 // Whether any other job in these extents has ended.
@@ -57,24 +57,24 @@ spec fn are_all_jobs(
   idle: Map<JobId, Int>,
   changed: [JobId],
   extents: [Extent],
-  table: Jobs,
+  jobs: Jobs,
 ) -> Bool {
   every extent in extents {
     job = extent.span.job
-    table.has_begun(job) and (idle.has(job) or changed.has(job) or not table.has(job))
+    jobs.has_begun(job) and (idle.has(job) or changed.has(job) or not jobs.has(job))
   }
 }
 
 // Whether the holder is an open job, with its size as it is now.
-spec fn is_current(holder: Holder, table: Jobs) -> Bool {
-  table.get(holder.job) is some(entry)
-    and not entry.is_committed
-    and entry.stream.size == holder.bytes
+spec fn is_current(holder: Holder, jobs: Jobs) -> Bool {
+  jobs.get(holder.job) is some(state)
+    and not state.is_committed
+    and state.stream.size == holder.bytes
 }
 
 // Whether the job has left the table, or else is open and would be evicted after the holder.
-spec fn goes_before_job(holder: Holder, job: JobId, table: Jobs) -> Bool {
-  if table.get(job) is some(rival) {
+spec fn goes_before_job(holder: Holder, job: JobId, jobs: Jobs) -> Bool {
+  if jobs.get(job) is some(rival) {
     not rival.is_committed and holder.goes_before(Holder { job, bytes: rival.stream.size })
   } else {
     true
@@ -90,12 +90,12 @@ proof fn leaving_out_others(idle: Map<JobId, Int>, extents: [Extent], is_kept: f
   }
 }
 
-proof fn leaving_out_ended_jobs(idle: Map<JobId, Int>, extents: [Extent], table: Jobs) {
-  require every extent in extents { idle.has(extent.span.job) == table.has(extent.span.job) }
-  claim of_jobs(idle, extents) == extents.filter(extent => table.has(extent.span.job))
+proof fn leaving_out_ended_jobs(idle: Map<JobId, Int>, extents: [Extent], jobs: Jobs) {
+  require every extent in extents { idle.has(extent.span.job) == jobs.has(extent.span.job) }
+  claim of_jobs(idle, extents) == extents.filter(extent => jobs.has(extent.span.job))
 
   if not extents.is_empty() {
-    leaving_out_ended_jobs(idle, extents[..extents.size - 1], table)
+    leaving_out_ended_jobs(idle, extents[..extents.size - 1], jobs)
   }
 }
 
@@ -142,9 +142,9 @@ proof fn others_still_overfill(
 }
 
 // A job that the crowd doesn't count on may drop its bytes from the ring.
-pub proof fn Crowd.allows_drop(self, job: JobId, before: Ring, now: Ring, table: Jobs) {
-  require @describes(before, table) and not @counts_on(job) and now.only_drops(job, before)
-  claim @describes(now, table)
+pub proof fn Crowd.allows_drop(self, job: JobId, before: Ring, now: Ring, jobs: Jobs) {
+  require @describes(before, jobs) and not @counts_on(job) and now.only_drops(job, before)
+  claim @describes(now, jobs)
 
   leaving_out_others(@idle, before.extents, each => each != job)
   leaving_out_others(@idle, now.extents, each => each != job)
