@@ -21,7 +21,7 @@ pub Anchor is Ordered
 pub fn decode(bytes: [u8]) -> Anchor? {
   found = try block.decode(bytes)
   piece = found.pieces.first() else return Anchor { mark: found.mark }
-  if piece.job != roster_serial { return none }
+  if piece.serial != roster_serial { return none }
   Anchor { mark: found.mark, revision: piece.offset, roster: piece.bytes }
 }
 
@@ -73,7 +73,7 @@ pub fn Anchors.replace_roster(edit self, roster: [u8], mark: Mark) {
 
   @revision += 1
   @builder.clear()
-  added = @builder.add(Piece { job: roster_serial, offset: @revision, bytes: roster })
+  added = @builder.add(Piece { serial: roster_serial, offset: @revision, bytes: roster })
   if added < roster.size { panic("a roster fits in an anchor") }
   @save(mark)
   @save(mark)

@@ -29,7 +29,7 @@ test "of two rosters with one mark, the later is spared" {
 test "a ring's block isn't taken for an anchor, though its mark is later" {
   var anchors = Anchors(128, on_disk()), stray = Builder(128)
   anchors.replace_roster("roster", mark)
-  _ = stray.add(Piece { job: 1, offset: 0, bytes: "change" })
+  _ = stray.add(Piece { serial: 1, offset: 0, bytes: "change" })
   stray.finish(Mark { ..mark, durable: 5 })
   spoiled = each(0..count)
   calls.write_block(spoiled, stray.contents())

@@ -1,13 +1,13 @@
 // The format of a block on the disk. Numbers are little-endian.
 //
 //     header   checksum: 4, "GEN2", block size: 4, bytes used: 4, epoch: 8, settled: 8, durable: 8
-//     pieces   job: 8, offset: 8, size: 4, and that many bytes of the job's stream
+//     pieces   serial: 8, offset: 8, size: 4, and that many bytes of the job's stream
 //
 // A piece says where in its job it belongs, so recovery needn't know which ring a block is in, or
 // when it was written, and a piece may be split, joined or found twice.
 //
 // A job that goes back logs new bytes at the offsets of those that it dropped, so its pieces also
-// say which attempt they're from. After the first, that shares 16 bytes with the job and the
+// say which attempt they're from. After the first, that shares 16 bytes with the serial and the
 // offset.
 
 must only panic explicitly
@@ -44,7 +44,7 @@ pub Mark is Ordered
 // Counts the times in this epoch that a job has gone back and dropped something.
 pub type Attempt = Int where it >= 0
 
-pub data Piece { job: Int, attempt: Attempt = 0, offset: Size, bytes: [u8] }
+pub data Piece { serial: Int, attempt: Attempt = 0, offset: Size, bytes: [u8] }
 pub data Block { size: Size, mark: Mark, pieces: List<Piece> }
 
 // A block that's being filled.
@@ -52,7 +52,7 @@ pub type Builder { bytes: List<u8>, used: Size = header_size, last: LastPiece? =
   where header_size <= used <= bytes.size < 1 << 32
     and if last is some(piece) { piece.header_at + piece_header_size <= used }
 
-type LastPiece { header_at: Size, job: Int, end: Int }
+type LastPiece { header_at: Size, serial: Int, end: Int }
 
 pub fn Builder.new(size: BlockSize) -> Builder { Builder { bytes: List.filled(size, u8(0)) } }
 
@@ -68,7 +68,7 @@ pub inline fn Builder.add(edit self, piece: Piece) -> Size {
   claim if old @used == header_size and @bytes.size >= 128 and piece.bytes.size > 0 { result > 0 }
 
   var header_at = @used, start = @used + piece_header_size
-  if @last is some(last) and last.job == piece.job and last.end == piece.offset {
+  if @last is some(last) and last.serial == piece.serial and last.end == piece.offset {
     (header_at, start) = (last.header_at, @used)
   }
 
@@ -76,9 +76,9 @@ pub inline fn Builder.add(edit self, piece: Piece) -> Size {
   count = min(piece.bytes.size, @bytes.size - start)
   if header_at == @used {
     (low, high) = if piece.attempt == 0 {
-      (piece.job, Int(piece.offset))
+      (piece.serial, Int(piece.offset))
     } else {
-      pack_origin(piece.job, piece.attempt, piece.offset)
+      pack_origin(piece.serial, piece.attempt, piece.offset)
     }
 
     @bytes.store_le64(header_at, u64.wrap(low))
@@ -88,18 +88,18 @@ pub inline fn Builder.add(edit self, piece: Piece) -> Size {
   @bytes[start..start + count].copy_from(piece.bytes[..count])
   @used = start + count
   @bytes.store_le32(header_at + 16, u32(@used - header_at - piece_header_size))
-  @last = LastPiece { header_at, job: piece.job, end: piece.offset + count }
+  @last = LastPiece { header_at, serial: piece.serial, end: piece.offset + count }
   count
 }
 
 const width_bits = 6
 
 // Packs a piece's origin into the two words of a negative number, which no plain offset looks like.
-// From the top, its complement has the attempt, the job, the job's width, the offset and its width.
+// From the top, its complement has the attempt, the serial, its width, the offset and its width.
 // The three share 115 bits, so a 64 GiB job that began after 10^12 others has 39 for its attempts.
-fn pack_origin(job: Int, attempt: Attempt, offset: Size) -> (Int, Int) {
+fn pack_origin(serial: Int, attempt: Attempt, offset: Size) -> (Int, Int) {
   var packed = i128(attempt)
-  for field in [job, offset] {
+  for field in [serial, offset] {
     width = (Attempt.of(field) else panic("a serial number isn't negative")).bit_width()
     packed = push_bits(push_bits(packed, field, width), width, width_bits)
   }
@@ -116,8 +116,8 @@ fn push_bits(packed: i128, field: Int, width: Int) -> i128 {
 fn unpack_origin(low: Int, high: Int, bytes: [u8]) -> Piece? {
   var packed = ~((i128(high) << 64) | u64.wrap(low))
   offset = try Size.of(pop_field(edit packed))
-  job = pop_field(edit packed)
-  Piece { job, attempt: try Attempt.of(try Int.of(packed)), offset, bytes }
+  serial = pop_field(edit packed)
+  Piece { serial, attempt: try Attempt.of(try Int.of(packed)), offset, bytes }
 }
 
 fn pop_field(edit packed: i128) -> Int { pop_bits(edit packed, pop_bits(edit packed, width_bits)) }
@@ -192,10 +192,10 @@ pub fn decode(bytes: [u8]) -> Block? {
   Block { size: bytes.load_le32(8), mark, pieces: try decode_pieces(bytes[header_size..used]) }
 }
 
-// Returns the jobs that a damaged block seems to have held. Nothing vouches for them.
-pub fn jobs_in_remains(bytes: [u8]) -> List<Int> {
+// Returns the serial numbers that are left in a damaged block. Nothing vouches for them.
+pub fn serials_in_remains(bytes: [u8]) -> List<Int> {
   (pieces, _) = leading_pieces(bytes.slice(header_size, bytes.size) else return [])
-  pieces.map(piece => piece.job)
+  pieces.map(piece => piece.serial)
 }
 
 fn decode_pieces(bytes: [u8]) -> List<Piece>? {
@@ -220,5 +220,5 @@ fn first_piece(bytes: [u8]) -> Piece? {
   (low, high) = (try bytes.le_i64(0), try bytes.le_i64(8))
   body = try bytes.slice(piece_header_size, piece_header_size + Int(try bytes.le32(16)))
   offset = Size.of(high) else return unpack_origin(low, high, body)
-  Piece { job: low, offset, bytes: body }
+  Piece { serial: low, offset, bytes: body }
 }

@@ -5,9 +5,9 @@ test "a block reads back as the bytes that fitted" (
   written: Mark,
 ) {
   var builder = Builder(128), expected = List<(Int, Int, u8)>()
-  for (job, offset, bytes) in parts {
-    count = builder.add(Piece { job, offset, bytes })
-    for at in 0..count { expected.push((job, offset + at, bytes[at])) }
+  for (serial, offset, bytes) in parts {
+    count = builder.add(Piece { serial, offset, bytes })
+    for at in 0..count { expected.push((serial, offset + at, bytes[at])) }
   }
 
   builder.finish(written)
@@ -16,7 +16,7 @@ test "a block reads back as the bytes that fitted" (
 
   var found = List<(Int, Int, u8)>()
   for piece in block.pieces {
-    for at, byte in piece.bytes { found.push((piece.job, piece.offset + at, byte)) }
+    for at, byte in piece.bytes { found.push((piece.serial, piece.offset + at, byte)) }
   }
 
   expect found == expected
@@ -24,16 +24,16 @@ test "a block reads back as the bytes that fitted" (
 
 test "a piece that continues the last one shares its header" {
   var builder = Builder(128)
-  expect builder.add(Piece { job: 7, offset: 5, bytes: "abc" }) == 3
-  expect builder.add(Piece { job: 7, offset: 8, bytes: "d".repeat(100) }) == 65
-  expect builder.add(Piece { job: 7, offset: 73, bytes: "e" }) == 0
+  expect builder.add(Piece { serial: 7, offset: 5, bytes: "abc" }) == 3
+  expect builder.add(Piece { serial: 7, offset: 8, bytes: "d".repeat(100) }) == 65
+  expect builder.add(Piece { serial: 7, offset: 73, bytes: "e" }) == 0
   builder.finish(mark)
   expect (try decode(builder.contents())).pieces.map(piece => piece.bytes.size) == [68]
 }
 
 test "the format stays as it is, and damage to any byte of it is noticed" {
   var builder = Builder(128)
-  _ = builder.add(Piece { job: 7, offset: 5, bytes: "abc" })
+  _ = builder.add(Piece { serial: 7, offset: 5, bytes: "abc" })
   builder.finish(mark)
 
   var expected = copy "GEN2".bytes
@@ -56,19 +56,24 @@ fn read_back(piece: Piece) -> Bool {
   decode(builder.contents())?.pieces == [piece]
 }
 
-test "a piece reads back with its attempt" (job: u32, attempt: u32, offset: u32) {
-  expect read_back(Piece { job, attempt, offset, bytes: "abc" })
+test "a piece reads back with its attempt" (serial: u32, attempt: u32, offset: u32) {
+  expect read_back(Piece { serial, attempt, offset, bytes: "abc" })
 }
 
-test "the job, the attempt and the offset may share their bits in any way" {
-  (job, attempt, offset) = each((63, 1, 51), (1, 63, 51), (40, 39, 36), (63, 52, 0))
-  largest = [job, attempt, offset].map(width => Int.max_value() >> (63 - width))
-  expect read_back(Piece { job: largest[0], attempt: largest[1], offset: largest[2], bytes: "abc" })
+test "the serial, the attempt and the offset may share their bits in any way" {
+  (serial, attempt, offset) = each((63, 1, 51), (1, 63, 51), (40, 39, 36), (63, 52, 0))
+  largest = [serial, attempt, offset].map(width => Int.max_value() >> (63 - width))
+  expect read_back(Piece {
+    serial: largest[0],
+    attempt: largest[1],
+    offset: largest[2],
+    bytes: "abc",
+  })
 }
 
 test "the format of a later attempt stays as it is, and takes no more room" {
   var builder = Builder(128)
-  expect builder.add(Piece { job: 7, attempt: 2, offset: 5, bytes: "a".repeat(100) }) == 68
+  expect builder.add(Piece { serial: 7, attempt: 2, offset: 5, bytes: "a".repeat(100) }) == 68
   expect builder.contents().le_i64(40) == ~0b10_111_000011_101_000011
   expect builder.contents().le_i64(48) == -1
 }
@@ -82,7 +87,7 @@ test "a block in the first format is still read, unless it's damaged" {
 
   var bytes = concat([crc.crc32c(0, body).le_bytes(), body])
   expect decode(bytes)
-    == Block { size: 128, mark, pieces: [Piece { job: 7, offset: 5, bytes: "abc" }] }
+    == Block { size: 128, mark, pieces: [Piece { serial: 7, offset: 5, bytes: "abc" }] }
 
   bytes[each(0..63)] ^= 1
   expect decode(bytes) is none
@@ -101,10 +106,10 @@ fn Checksum.of(self, payload: [u8]) -> List<u8> {
   }
 }
 
-fn block_of(job: Int, payload: Int, ending: Checksum) -> List<u8> {
+fn block_of(serial: Int, payload: Int, ending: Checksum) -> List<u8> {
   bytes = u64.wrap(payload).le_bytes()
   var builder = Builder(128)
-  _ = builder.add(Piece { job, offset: 0, bytes: concat([bytes, ending.of(bytes)]) })
+  _ = builder.add(Piece { serial, offset: 0, bytes: concat([bytes, ending.of(bytes)]) })
   builder.finish(mark)
   builder.contents()
 }

@@ -127,7 +127,7 @@ pub fn recover(ring_sizes: RingSizes) -> Recovered {
     attempts = latest_attempts(blocks, newest.epoch)
     pieces = saved.map(job => {
       Piece {
-        job: job.serial,
+        serial: job.serial,
         attempt: attempts.get(job.serial) else 0,
         offset: 0,
         bytes: job.stream,
@@ -213,7 +213,7 @@ fn Contents.locate_open_jobs(
     if block.decode(bytes) is some(found) {
       blocks[@indexes[at]] = found
     } else {
-      suspects.extend(block.jobs_in_remains(bytes))
+      suspects.extend(block.serials_in_remains(bytes))
     }
   }
 
@@ -278,14 +278,14 @@ fn jobs_to_replay(blocks: [Block], newest: Mark) -> (List<CommittedJob>, Version
   claim is_run(result.0, newest.settled, result.1)
   claim every job in result.0 {
     job.is_whole() and any piece in pieces {
-      piece.job == job.serial and is_made_of(job.stream, pieces, piece.job)
+      piece.serial == job.serial and is_made_of(job.stream, pieces, piece.serial)
     }
   }
 
   // The next job to commit isn't all on the disk.
-  claim every number: Int {
+  claim every serial: Int {
     every logged: List<u8> {
-      if spell_out(pieces, number, logged) and not stream.changes_in(logged).is_empty() {
+      if spell_out(pieces, serial, logged) and not stream.changes_in(logged).is_empty() {
         stream.commit_in(logged) != result.1 + 1
       }
     }
@@ -298,18 +298,18 @@ fn jobs_to_replay(blocks: [Block], newest: Mark) -> (List<CommittedJob>, Version
 fn latest_attempts(blocks: [Block], epoch: Int) -> Map<Int, Attempt> {
   claim every found in blocks {
     every piece in found.pieces {
-      found.mark.epoch != epoch or piece.attempt <= (result.get(piece.job) else 0)
+      found.mark.epoch != epoch or piece.attempt <= (result.get(piece.serial) else 0)
     }
   }
 
-  claim every job, attempt in result { has_attempt(blocks, epoch, job, attempt) }
+  claim every serial, attempt in result { has_attempt(blocks, epoch, serial, attempt) }
 
   var attempts = Map<Int, Attempt>()
   for found in blocks {
     if found.mark.epoch != epoch { continue }
     for piece in found.pieces {
-      if piece.attempt > 0 and piece.attempt > (attempts.get(piece.job) else 0) {
-        attempts[piece.job] = piece.attempt
+      if piece.attempt > 0 and piece.attempt > (attempts.get(piece.serial) else 0) {
+        attempts[piece.serial] = piece.attempt
       }
     }
   }
@@ -337,7 +337,7 @@ fn pieces_of(blocks: [Block], epoch: Int) -> List<Piece> {
 
   attempts = latest_attempts(blocks, epoch)
   if not attempts.is_empty() {
-    pieces.retain(piece => piece.attempt == (attempts.get(piece.job) else 0))
+    pieces.retain(piece => piece.attempt == (attempts.get(piece.serial) else 0))
   }
 
   pieces
@@ -347,41 +347,41 @@ fn pieces_of(blocks: [Block], epoch: Int) -> List<Piece> {
 fn committed_jobs(pieces: [Piece]) -> List<CommittedJob> {
   claim every job in result {
     job.is_whole() and any piece in pieces {
-      piece.job == job.serial and is_made_of(job.stream, pieces, piece.job)
+      piece.serial == job.serial and is_made_of(job.stream, pieces, piece.serial)
     }
   }
 
-  claim every number: Int {
+  claim every serial: Int {
     every logged: List<u8> {
-      if spell_out(pieces, number, logged) and stream.commit_in(logged) is not none {
+      if spell_out(pieces, serial, logged) and stream.commit_in(logged) is not none {
         any job in result { job.stream == logged }
       }
     }
   }
 
-  sorted = pieces.sorted_by(piece => (piece.job, piece.offset))
+  sorted = pieces.sorted_by(piece => (piece.serial, piece.offset))
   var jobs = List<CommittedJob>(), start = 0
   while start < sorted.size {
-    invariant start == 0 or start == sorted.size or sorted[start - 1].job < sorted[start].job
+    invariant start == 0 or start == sorted.size or sorted[start - 1].serial < sorted[start].serial
 
     invariant every piece in sorted[..start] {
       every logged: List<u8> {
-        if spell_out(pieces, piece.job, logged) and stream.commit_in(logged) is not none {
+        if spell_out(pieces, piece.serial, logged) and stream.commit_in(logged) is not none {
           any job in jobs { job.stream == logged }
         }
       }
     }
 
-    number = sorted[start].job
+    serial = sorted[start].serial
     end = start
-      + (sorted[start..].find_where(piece => piece.job != number) else sorted.size - start)
+      + (sorted[start..].find_where(piece => piece.serial != serial) else sorted.size - start)
     bytes = join(sorted[start..end])
-    prove every logged: List<u8> { not spell_out(pieces, number, logged) or logged == bytes } by {
-      joining_gives_what_was_logged(pieces, number, bytes, logged)
+    prove every logged: List<u8> { not spell_out(pieces, serial, logged) or logged == bytes } by {
+      joining_gives_what_was_logged(pieces, serial, bytes, logged)
     }
 
     if stream.find_commit(bytes) is some(commit) {
-      jobs.push(CommittedJob { serial: number, commit, stream: bytes })
+      jobs.push(CommittedJob { serial, commit, stream: bytes })
     }
 
     start = end
@@ -392,13 +392,13 @@ fn committed_jobs(pieces: [Piece]) -> List<CommittedJob> {
 
 // Joins a job's sorted pieces, as far as the first gap. Forwarded pieces overlap their originals.
 fn join(pieces: [Piece]) -> List<u8> {
-  spec number = pieces.first()?.job else 0
+  spec serial = pieces.first()?.serial else 0
 
   proved require every later, piece in pieces {
-    piece.job == number and every earlier in pieces[..later] { earlier.offset <= piece.offset }
+    piece.serial == serial and every earlier in pieces[..later] { earlier.offset <= piece.offset }
   }
 
-  claim is_made_of(result, pieces, number) and not has_offset(pieces, number, result.size)
+  claim is_made_of(result, pieces, serial) and not has_offset(pieces, serial, result.size)
 
   var bytes = List<u8>()
   for piece in pieces {

@@ -16,14 +16,14 @@ fn job_of(letters: Str, first: Version) -> List<u8> {
 
 fn plant(
   index: Size,
-  job: Int,
+  serial: Int,
   bytes: [u8],
   offset: Size = 0,
   mark: Mark = opened,
   attempt: Attempt = 0,
 ) {
   var builder = Builder(128)
-  expect builder.add(Piece { job, attempt, offset, bytes }) == bytes.size
+  expect builder.add(Piece { serial, attempt, offset, bytes }) == bytes.size
   builder.finish(mark)
   calls.write_block(index, builder.contents())
 }
@@ -83,7 +83,7 @@ test "bytes that a job dropped never fill a hole in its latest attempt" {
   expect recover([6]).applied == 0
 }
 
-test "an attempt in an earlier epoch doesn't hide a job that has the same number" {
+test "an attempt in an earlier epoch doesn't hide a job that has the same serial" {
   plant(2, 1, job_of("x", 1), attempt: 5)
   plant(3, 1, job_of("a", 1), mark: Mark { ..opened, epoch: 2 })
   _ = recover([6])

@@ -233,15 +233,20 @@ pub inline fn Ring.add(edit self, span: Span, jobs: Jobs) -> Size {
 
   claim last Builder.add(_, piece) returned count
     and count == result
-    and piece.job == span.job.serial
+    and piece.serial == span.job.serial
     and piece.attempt == jobs.state(span.job).attempt
     and piece.offset == span.start
     and piece.bytes == jobs.state(span.job).stream[span.start..span.end]
 
   state = jobs.state(span.job)
   bytes = state.stream[span.start..span.end]
-  count =
-    @builder.add(Piece { job: span.job.serial, attempt: state.attempt, offset: span.start, bytes })
+  count = @builder.add(Piece {
+    serial: span.job.serial,
+    attempt: state.attempt,
+    offset: span.start,
+    bytes,
+  })
+
   if count == 0 { return 0 }
 
   end = span.start + count

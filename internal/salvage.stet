@@ -47,7 +47,7 @@ pub fn saved_jobs(roster: Roster, blocks: [Block]) -> List<SavedJob> {
 
 // Whether any job in these blocks had saved, apart from those with these serial numbers.
 pub fn has_other_saves(blocks: [Block], known: Set<Int>) -> Bool {
-  serials = blocks.flat_map(found => found.pieces.map(piece => piece.job))
+  serials = blocks.flat_map(found => found.pieces.map(piece => piece.serial))
   pieces_by_job(serials.filter(serial => not known.has(serial)), blocks).any((_, pieces) => {
     bytes = overlay(pieces, Int.max_value())
     stream.entries(bytes).any(entry => entry is :save(_))
@@ -59,7 +59,7 @@ fn pieces_by_job(serials: [Int], blocks: [Block]) -> Map<Int, List<(Epoch, Piece
   var pieces = Map.of(serials, serial => (serial, List<(Epoch, Piece)>()))
   for found in blocks {
     for piece in found.pieces {
-      if edit pieces.get(piece.job) is some(own) { own.push((found.mark.epoch, piece)) }
+      if edit pieces.get(piece.serial) is some(own) { own.push((found.mark.epoch, piece)) }
     }
   }
 
@@ -112,14 +112,14 @@ pub fn locate(
   claim every job in result.jobs { (old jobs).has(job) }
 
   ring_sizes = copy (jobs.first() else return Salvaged {}).ring_sizes
-  var numbers = Map<Int, Size>()
-  for number, job in jobs { numbers[job.serial] = number }
+  var index_by_serial = Map<Int, Size>()
+  for index, job in jobs { index_by_serial[job.serial] = index }
 
   var copies: Rings = [], first_block = anchors.count
   for size in ring_sizes {
     copies.push(List.filled_by(size, block => {
       found = blocks.get(first_block + block) else return Holding { block, parts: [] }
-      Holding { block, parts: parts_in(found, jobs, numbers), epoch: found.mark.epoch }
+      Holding { block, parts: parts_in(found, jobs, index_by_serial), epoch: found.mark.epoch }
     }))
 
     first_block += size
@@ -127,18 +127,18 @@ pub fn locate(
 
   last_ring_size = ring_sizes[ring_sizes.size - 1]
   sizes = jobs.map(job => Size(job.stream.size))
-  suspected = suspects.filter_map(serial => numbers.get(serial))
+  suspected = suspects.filter_map(serial => index_by_serial.get(serial))
   (kept, rings) = placement.place(copies, last_ring_size, sizes, suspected)
-  serials = Set.of(kept.map(number => jobs[number].serial))
+  serials = Set.of(kept.map(index => jobs[index].serial))
   jobs.retain(job => serials.has(job.serial))
   Salvaged { jobs, rings }
 }
 
 // Returns what a block holds of these jobs, without the bytes that were dropped.
-fn parts_in(found: Block, jobs: [SavedJob], numbers: Map<Int, Size>) -> List<Part> {
+fn parts_in(found: Block, jobs: [SavedJob], index_by_serial: Map<Int, Size>) -> List<Part> {
   var parts = Map<Size, Part>()
   for piece in found.pieces {
-    job = numbers.get(piece.job) else continue
+    job = index_by_serial.get(piece.serial) else continue
     end = min(piece.offset + piece.bytes.size, jobs[job].size_in(found.mark.epoch, piece.attempt))
     if piece.offset >= end { continue }
 

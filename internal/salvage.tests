@@ -18,7 +18,7 @@ fn roster_of(logged: [u8]) -> Roster {
 
 fn block_of(epoch: Epoch, logged: [u8], offset: Size = 0, attempt: Attempt = 0) -> Block {
   mark = Mark { epoch, settled: 0, durable: 0 }
-  Block { size: 128, mark, pieces: [Piece { job: 1, attempt, offset, bytes: logged[offset..] }] }
+  Block { size: 128, mark, pieces: [Piece { serial: 1, attempt, offset, bytes: logged[offset..] }] }
 }
 
 test "a job has its first save's name and its latest note, and nothing that was dropped" {

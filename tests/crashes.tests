@@ -15,8 +15,8 @@ const block_sizes: List<BlockSize> = [128, 131, 256, 317, 512, 4096]
 
 data Change { key: Text, body: List<u8> }
 
-// A job's number counts the jobs that were begun since the log was opened.
-data OpenJob { job: Job, number: Int, changes: List<Change> = [], commit_bytes: Int = 0 }
+// A job's serial counts the jobs that were begun since the log was opened.
+data OpenJob { job: Job, serial: Int, changes: List<Change> = [], commit_bytes: Int = 0 }
 
 fn OpenJob.bytes(self) -> Int {
   @changes.sum(change => 2 + leb128_size(change.body.size) + change.body.size) + @commit_bytes
@@ -59,14 +59,14 @@ type Life {
   // A job that committed in this step. It was still open while room was made for its commit.
   just_committed: List<OpenJob> = [],
 
-  // The version of each committed job's last change, by the job's number.
+  // The version of each committed job's last change, by the job's serial.
   versions: Map<Int, Int> = Map(),
 }
 
 fn Life.take_step(edit self, edit model: Model, edit rng: Rng) {
   if @open.size < 2 or rng.below(8) == 0 {
     @begun += 1
-    return @open.push(OpenJob { job: @log.begin("job {@begun}"), number: @begun })
+    return @open.push(OpenJob { job: @log.begin("job {@begun}"), serial: @begun })
   }
 
   // Any job may write, but it's usually the newest that ends, so the oldest ones run long.
@@ -111,7 +111,7 @@ fn Life.commit(edit self, index: Size, edit model: Model) {
   @log.commit_unsynced(@open[index].job)
   ended = @open.remove(index)
   if not ended.changes.is_empty() { model.commits.push(ended.changes) }
-  @versions[ended.number] = model.commits.sum(changes => changes.size)
+  @versions[ended.serial] = model.commits.sum(changes => changes.size)
   @just_committed.push(ended)
 }
 
@@ -124,12 +124,12 @@ fn Life.last_ring_writes(self, writes: [Write]) -> List<List<Held>> {
 // Whether a last ring that has these blocks in use is full of open jobs' records, so that the
 // victim has to go.
 fn Life.calls_for_eviction(self, blocks: [List<Held>], victim: OpenJob) -> Bool {
-  open = Map.of(@open + @just_committed, each => (each.number, each.bytes()))
-  needed = blocks.flat_map(pieces => watch.gathered(pieces)).filter(piece => open.has(piece.job))
+  open = Map.of(@open + @just_committed, each => (each.serial, each.bytes()))
+  needed = blocks.flat_map(pieces => watch.gathered(pieces)).filter(piece => open.has(piece.serial))
   last = Int(@sizes[@sizes.size - 1])
   not watch.has_overlap(needed)
     and watch.blocks_to_copy(needed, @block_size) > last - 2 * last.ceil_div(16)
-    and needed.all(piece => (open[piece.job], victim.number) <= (victim.bytes(), piece.job))
+    and needed.all(piece => (open[piece.serial], victim.serial) <= (victim.bytes(), piece.serial))
 }
 
 // Takes how many writes the log had made before this step.
@@ -139,7 +139,7 @@ fn Life.check_evictions(edit self, seen: Watch, earlier_writes: Size, edit model
   for eviction in @log.evictions() {
     index = @open.find_where(open => open.job == eviction.job) else panic("not open")
     victim = @open[index]
-    expect eviction.name == "job {victim.number}" and eviction.bytes == victim.bytes()
+    expect eviction.name == "job {victim.serial}" and eviction.bytes == victim.bytes()
 
     // A ring that's out of room holds the latest blocks that it wrote, at some point in this step.
     earlier = @last_ring_writes(seen.writes[..earlier_writes])
@@ -149,7 +149,7 @@ fn Life.check_evictions(edit self, seen: Watch, earlier_writes: Size, edit model
     }
 
     expect @open.all(open => {
-      not earlier.any(pieces => pieces.any(piece => piece.job == open.number))
+      not earlier.any(pieces => pieces.any(piece => piece.serial == open.serial))
         or open.bytes() <= eviction.bytes
     })
 
@@ -182,8 +182,8 @@ fn live(edit machine: Machine, edit model: Model, edit rng: Rng) {
 
     life.check_evictions(seen, earlier_writes, edit model)
     for loss in seen.losses.take() {
-      expect life.open.all(open => open.number != loss.job)
-      if life.versions.get(loss.job) is some(version) { expect version <= loss.synced }
+      expect life.open.all(open => open.serial != loss.serial)
+      if life.versions.get(loss.serial) is some(version) { expect version <= loss.synced }
     }
 
     expect seen.blocks.all((index, _) => index < genlog.blocks_needed(sizes))

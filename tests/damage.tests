@@ -20,7 +20,7 @@ fn Machine.damaged(take self, index: Size, at: Size) -> Machine {
 // Whether a block has bytes of the job that began in this epoch, with this serial number.
 fn Machine.holds(self, index: Size, serial: Int, epoch: Int = 1) -> Bool {
   found = block.decode(@disk.blocks[index]) else return false
-  found.mark.epoch >= epoch and found.pieces.any(piece => piece.job == serial)
+  found.mark.epoch >= epoch and found.pieces.any(piece => piece.serial == serial)
 }
 
 fn names_in(log: Log) -> List<Text> { log.resumed().map(each => each.name) }

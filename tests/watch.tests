@@ -4,21 +4,21 @@
 import ../internal/block { Builder, Piece }
 import ../storage { BlockSize, Device, Store, Version }
 
-pub data Held { job: Int, start: Int, end: Int }
+pub data Held { serial: Int, start: Int, end: Int }
 pub data Write { index: Size, pieces: List<Held> }
 
 pub fn has_overlap(pieces: [Held]) -> Bool {
-  sorted = pieces.sorted_by(piece => (piece.job, piece.start))
+  sorted = pieces.sorted_by(piece => (piece.serial, piece.start))
   any at in 1..sorted.size {
-    sorted[at - 1].job == sorted[at].job and sorted[at - 1].end > sorted[at].start
+    sorted[at - 1].serial == sorted[at].serial and sorted[at - 1].end > sorted[at].start
   }
 }
 
 // Returns a block's pieces as they're copied: each job's as one, in the place of its first.
 pub fn gathered(pieces: [Held]) -> List<Held> {
-  pieces.group_by(piece => piece.job).map((job, own) => {
+  pieces.group_by(piece => piece.serial).map((serial, own) => {
     expect every at in 1..own.size { own[at].start == own[at - 1].end }
-    Held { job, start: own[0].start, end: own[own.size - 1].end }
+    Held { serial, start: own[0].start, end: own[own.size - 1].end }
   })
 }
 
@@ -30,7 +30,7 @@ pub fn blocks_to_copy(pieces: [Held], block_size: BlockSize) -> Int {
     while offset < piece.end {
       if builder.is_empty() { blocks += 1 }
       bytes = List.filled(piece.end - offset, u8(0))
-      offset += builder.add(Piece { job: piece.job, offset, bytes })
+      offset += builder.add(Piece { serial: piece.serial, offset, bytes })
       if offset < piece.end { builder.clear() }
     }
   }
@@ -39,7 +39,7 @@ pub fn blocks_to_copy(pieces: [Held], block_size: BlockSize) -> Int {
 }
 
 // A job whose bytes were destroyed, and the version that the store had synced at that moment.
-pub data Loss { job: Int, synced: Version }
+pub data Loss { serial: Int, synced: Version }
 
 pub data Watch {
   blocks: Map<Size, List<Held>> = Map(),
@@ -54,7 +54,7 @@ fn Watch.has_durable_copy(self, lost: Held) -> Bool {
   var copies = List<Held>()
   for index, pieces in @blocks {
     for piece in pieces {
-      if piece.job == lost.job and not @unsynced.has(index) { copies.push(piece) }
+      if piece.serial == lost.serial and not @unsynced.has(index) { copies.push(piece) }
     }
   }
 
@@ -71,12 +71,12 @@ pub Watch is Device {
 
   fn write(edit self, index: Size, bytes: [u8]) -> Device.write {
     for lost in @blocks.swap_remove(index) else [] {
-      if not @has_durable_copy(lost) { @losses.push(Loss { job: lost.job, synced: @synced }) }
+      if not @has_durable_copy(lost) { @losses.push(Loss { serial: lost.serial, synced: @synced }) }
     }
 
     written = block.decode(bytes) else panic("the log wrote a block that can't be read")
     @blocks[index] = written.pieces.map(piece => {
-      Held { job: piece.job, start: piece.offset, end: piece.offset + piece.bytes.size }
+      Held { serial: piece.serial, start: piece.offset, end: piece.offset + piece.bytes.size }
     })
 
     @writes.push(Write { index, pieces: @blocks[index] })

@@ -19,44 +19,45 @@ spec fn is_in_epoch(piece: Piece, blocks: [Block], epoch: Int) -> Bool {
   any found in blocks { found.mark.epoch == epoch and found.pieces.has(piece) }
 }
 
-spec fn has_attempt(blocks: [Block], epoch: Int, number: Int, attempt: Int) -> Bool {
+spec fn has_attempt(blocks: [Block], epoch: Int, serial: Int, attempt: Int) -> Bool {
   any found in blocks {
     found.mark.epoch == epoch
-      and any piece in found.pieces { piece.job == number and piece.attempt == attempt }
+      and any piece in found.pieces { piece.serial == serial and piece.attempt == attempt }
   }
 }
 
 // Whether the piece's job went back after writing it, and wrote again in the same epoch.
 spec fn is_superseded(piece: Piece, blocks: [Block], epoch: Int) -> Bool {
   any found in blocks {
-    found.mark.epoch == epoch
-      and any later in found.pieces { later.job == piece.job and later.attempt > piece.attempt }
+    found.mark.epoch == epoch and any later in found.pieces {
+      later.serial == piece.serial and later.attempt > piece.attempt
+    }
   }
 }
 
-spec fn covers(piece: Piece, number: Int, at: Int) -> Bool {
-  piece.job == number and piece.offset <= at < piece.offset + piece.bytes.size
+spec fn covers(piece: Piece, serial: Int, at: Int) -> Bool {
+  piece.serial == serial and piece.offset <= at < piece.offset + piece.bytes.size
 }
 
 // Whether some piece has the byte at this offset of a job's stream.
-spec fn has_offset(pieces: [Piece], number: Int, at: Int) -> Bool {
-  any piece in pieces { covers(piece, number, at) }
+spec fn has_offset(pieces: [Piece], serial: Int, at: Int) -> Bool {
+  any piece in pieces { covers(piece, serial, at) }
 }
 
 // Whether each of these bytes is in its place in one of a job's pieces.
-spec fn is_made_of(bytes: [u8], pieces: [Piece], number: Int) -> Bool {
+spec fn is_made_of(bytes: [u8], pieces: [Piece], serial: Int) -> Bool {
   every at, byte in bytes {
     any piece in pieces {
-      covers(piece, number, at) and piece.bytes[at - piece.offset] == byte
+      covers(piece, serial, at) and piece.bytes[at - piece.offset] == byte
     }
   }
 }
 
 // Whether a job's pieces have all that it logged, and nothing else. They may be in any order, and
 // overlap or repeat.
-spec fn spell_out(pieces: [Piece], number: Int, logged: [u8]) -> Bool {
-  (every at in 0..logged.size { has_offset(pieces, number, at) }) and every piece in pieces {
-    piece.job != number or appears_at(logged, piece.bytes, piece.offset)
+spec fn spell_out(pieces: [Piece], serial: Int, logged: [u8]) -> Bool {
+  (every at in 0..logged.size { has_offset(pieces, serial, at) }) and every piece in pieces {
+    piece.serial != serial or appears_at(logged, piece.bytes, piece.offset)
   }
 }
 
@@ -94,7 +95,7 @@ spec fn is_replayed(job: CommittedJob) -> Bool {
   }
 }
 
-proof fn joining_gives_what_was_logged(pieces: [Piece], number: Int, bytes: [u8], logged: [u8]) {
-  require is_made_of(bytes, pieces, number) and not has_offset(pieces, number, bytes.size)
-  claim not spell_out(pieces, number, logged) or logged == bytes
+proof fn joining_gives_what_was_logged(pieces: [Piece], serial: Int, bytes: [u8], logged: [u8]) {
+  require is_made_of(bytes, pieces, serial) and not has_offset(pieces, serial, bytes.size)
+  claim not spell_out(pieces, serial, logged) or logged == bytes
 }
