@@ -9,7 +9,7 @@
 
 pub module
 
-part proofs/genlog, reclaim, resume, settle
+part evict, proofs/genlog, reclaim, resume, settle
 
 import ./internal/anchors { Anchors }
 import ./internal/block { Mark }
@@ -499,20 +499,6 @@ fn Log.discard(edit self, job: JobId) {
 
   @expect_change(job)
   @jobs.remove(job)
-}
-
-fn Log.expect_change(edit self, job: JobId) {
-  claim if @crowd is some(known) {
-    not known.counts_on(job) and old @crowd is not none
-  } else {
-    old @crowd is none
-  }
-
-  claim if (old self).knows_its_crowd() {
-    @knows_its_crowd() and (@has_only_open_holders() or not (old self).has_only_open_holders())
-  }
-
-  if edit @crowd is some(known) { known.expect_change(job) }
 }
 
 fn Log.start_writing(edit self) {
