@@ -9,7 +9,7 @@
 
 pub module
 
-part evict, proofs/genlog, reclaim, resume, settle
+part evict, open, proofs/genlog, reclaim, settle, write
 
 import ./internal/anchors { Anchors }
 import ./internal/block { Mark }
@@ -439,84 +439,4 @@ pub fn Log.checkpoint(edit self) fails Stopped | StorageError uses Device, Store
   @start_writing()
   as_cleanup(() => @settle())
   @is_stopped = false
-}
-
-// Counts a job as committed, once all of its stream is in the rings.
-fn Log.record_commit(edit self, job: JobId, change_count: Size) {
-  proved require @is_writing() and @jobs.is_open(job)
-  proved require stream.commit_in(logged_by(@jobs, job)) == @committed + 1
-    and change_count == @changes_of(job).size
-  proved require every byte: Byte { not is_needed(@jobs, byte) or has_reached(@rings, 0, byte) }
-  claim @is_writing() and @jobs.is_committed(job)
-  claim if are_saves_whole(@saves, old @jobs) { are_saves_whole(@saves, @jobs) }
-  claim every each: JobId {
-    logged_by(@jobs, each) == logged_by(old @jobs, each)
-      and @jobs.has(each) == (old @jobs).has(each)
-      and (each == job or @jobs.is_open(each) == (old @jobs).is_open(each))
-  }
-
-  @expect_change(job)
-  @jobs.state(job).is_committed = true
-  @committed += change_count
-  @unapplied.push(job)
-}
-
-// Counts a job as saved, once all of its stream is in the rings.
-fn Log.record_save(edit self, job: JobId, note: [u8]) {
-  proved require @is_writing() and @jobs.is_open(job)
-  proved require every byte: Byte { not is_needed(@jobs, byte) or has_reached(@rings, 0, byte) }
-  claim if succeeds {
-    @follows_apart_from_saves(old self) and @leaves_younger_rings(old self, @rings.size)
-  }
-
-  claim if succeeds {
-    @saves.note_of(job) == note
-      and every other: JobId { other == job or @lists_as_before(other, old self) }
-  }
-
-  claim if succeeds { gains_nothing(old @rings, @rings, 0) }
-  claim if succeeds and (old self).is_at_rest() { @is_at_rest() }
-  claim if succeeds {
-    @jobs.is_open(job) and @has_saved(job) and Anchors.replace_roster returned _
-  }
-
-  claim if succeeds { @unapplied.is_empty() and not @has_stale_roster() }
-
-  @sync_endings()
-  spec before = @rings
-  @rings[0].flush(@mark)
-  proof one_ring_loses_nothing(before, @rings, 0, @jobs)
-
-  // The roster only counts bytes that are durable.
-  prove @keeps_all_of(job)
-  @saves.record(job, @jobs.state(job).stream, note)
-  @anchors.replace_roster(@saves.roster().encode(), @mark)
-}
-
-// Turns the records of a job that hasn't committed into garbage.
-fn Log.discard(edit self, job: JobId) {
-  proved require not @jobs.is_committed(job)
-
-  @expect_change(job)
-  @jobs.remove(job)
-}
-
-fn Log.start_writing(edit self) {
-  if @is_stopped { fail Stopped {} }
-  @is_stopped = true
-}
-
-fn Log.check_open(self, job: Job) {
-  if @is_stopped { fail Stopped {} }
-  if @is_open(job) { return }
-  if @evicted.get(job) is some(eviction) { fail JobError.evicted(eviction) }
-  fail JobError.not_open
-}
-
-// Ends a call that wrote part of a job, and fails if the job was evicted to make room.
-fn Log.finish_writing(edit self, job: Job) {
-  proved require @is_at_rest()
-
-  @is_stopped = false
-  if not @jobs.has(job.id) { fail JobError.evicted(@evicted[job]) }
 }

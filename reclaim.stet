@@ -1,146 +1,9 @@
-// How records get into a ring, and how a ring that's full makes room for them.
+// How a ring that's full makes room. The last one compacts itself, and the others forward.
 
 part of genlog
 
 // A ring frees this fraction of itself at a time, so that many blocks share the syncs.
 const batches_per_ring = 4
-
-// The last ring keeps this fraction of itself free to copy into, so a compaction takes at most this
-// many syncs.
-const reserve_fraction = 16
-
-fn lay_out(ring_sizes: RingSizes, block_size: BlockSize) -> List<Ring> {
-  claim result.size == ring_sizes.size
-    and every index, each in result { each.size == ring_sizes[index] and each.is_synced() }
-  claim every each in result { each.block_size == block_size }
-  claim every job: JobId { footprint(result, 0, job) == 0 }
-  claim if blocks_needed(ring_sizes) returns end { lie_apart(result, end) }
-
-  var rings = List<Ring>(), first_block = anchors.count
-  for generation, size in ring_sizes {
-    invariant first_block == anchors.count + ring_sizes[..generation].sum(each => Int(each))
-    invariant lie_apart(rings, first_block)
-
-    reserve = if generation == ring_sizes.size - 1 { size.ceil_div(reserve_fraction) } else { 0 }
-    rings.push(Ring(first_block, size, block_size, reserve))
-    first_block += size
-  }
-
-  rings
-}
-
-// Puts a job's newest bytes in the first ring. They usually fit in the block that's being filled.
-fn Log.put_newest(edit self, span: Span) {
-  proved require @is_writing() and @jobs.is_open(span.job) and @has_no_surplus(0)
-  proved require footprint(@rings, 0, span.job) + span.end - span.start
-    <= logged_by(@jobs, span.job).size
-  claim if succeeds { @follows(old self) and @has_no_surplus(0) }
-  claim if succeeds { (old self).has_stale_roster() or not @has_stale_roster() }
-  claim if succeeds and @jobs.has(span.job) {
-    every byte: Byte { not span.has(byte) or has_reached(@rings, 0, byte) }
-  }
-
-  var rest = span
-  if not @rings[0].is_full() {
-    rest.start += @rings[0].add(span, @jobs)
-    proof one_ring_loses_nothing(old @rings, @rings, 0, @jobs)
-    proof one_ring_changes_footprints(old @rings, @rings, 0, 0)
-    if rest.start == rest.end { return }
-  }
-
-  as_cleanup(() => @put(0, rest))
-}
-
-// Puts a span in a ring. It stops early if the span's own job is evicted to make room.
-fn Log.put(edit self, generation: Size, span: Span) {
-  proved require @is_writing() and not @jobs.is_committed(span.job)
-  proved require @has_no_surplus(generation)
-  proved require not @jobs.has(span.job)
-    or footprint(@rings, generation, span.job) + span.end - span.start
-      <= logged_by(@jobs, span.job).size
-  claim if succeeds {
-    every job: JobId {
-      footprint(@rings, generation, job)
-        <= footprint(old @rings, generation, job) + span.bytes_of(job)
-    }
-  }
-
-  claim if succeeds {
-    @follows(old self) and @leaves_younger_rings(old self, generation)
-  }
-
-  claim if succeeds { (old self).has_stale_roster() or not @has_stale_roster() }
-  claim if succeeds and @jobs.has(span.job) {
-    every byte: Byte { not span.has(byte) or has_reached(@rings, generation, byte) }
-  }
-
-  var rest = span
-  while @jobs.has(span.job) {
-    invariant @follows(old self) and @leaves_younger_rings(old self, generation)
-    invariant if @jobs.has(span.job) {
-      every byte: Byte {
-        if span.has(byte) and byte.at < rest.start { has_reached(@rings, generation, byte) }
-      }
-    }
-
-    invariant every job: JobId {
-      footprint(@rings, generation, job) + rest.bytes_of(job)
-        <= footprint(old @rings, generation, job) + span.bytes_of(job)
-    }
-
-    if @rings[generation].is_full() {
-      // allow(may-not-terminate): each level of the recursion is one ring further on.
-      @make_room(generation, span.job)
-      continue
-    }
-
-    spec before = @rings
-    rest.start += @rings[generation].add(rest, @jobs)
-    proof one_ring_loses_nothing(before, @rings, generation, @jobs)
-    if rest.start == rest.end { return }
-    spec filled = @rings
-    @rings[generation].seal(@mark)
-    proof one_ring_loses_nothing(filled, @rings, generation, @jobs)
-  }
-}
-
-// Turns the end of a job's stream into garbage. It stays on the disk until its blocks are reused.
-fn drop_ending(edit rings: List<Ring>, ending: Span, mark: Mark) {
-  proved require fills_no_reserve(rings)
-  claim if succeeds {
-    fills_no_reserve(rings) and loses_only(ending, old rings, rings)
-  }
-
-  claim if succeeds {
-    every job: JobId {
-      footprint(rings, 0, job) <= footprint(old rings, 0, job) - ending.bytes_of(job)
-    }
-  }
-
-  claim if succeeds and rings.size > 0 {
-    rings[rings.size - 1].only_drops(ending.job, (old rings)[rings.size - 1])
-  }
-
-  var left = ending.end - ending.start, generation = 0
-  while left > 0 {
-    invariant fills_no_reserve(rings) and loses_only(ending, old rings, rings)
-
-    invariant every job: JobId {
-      footprint(rings, 0, job)
-        == footprint(old rings, 0, job)
-          - ending.bytes_of(job)
-          + if job == ending.job { left } else { 0 }
-    }
-
-    spec before = rings
-
-    // Only the first ring can be filling a block. The job's next attempt mustn't share that one.
-    rings[generation].seal(mark)
-    left -= rings[generation].drop_from(ending.job, ending.start, left)
-    proof one_ring_changes_footprints(before, rings, generation, 0)
-    generation += 1
-  }
-}
 
 // Frees a block for a job, or else evicts that job. If it evicts a saved one, the caller has to ask
 // again.
@@ -256,6 +119,39 @@ fn Log.forward_oldest(edit self, generation: Size) {
   proof one_ring_loses_nothing(before, @rings, generation, @jobs)
 }
 
+// Returns what has to be copied before a ring's blocks can be released up to a position. Committed
+// jobs there are settled first, so all of it belongs to open jobs.
+fn Log.survivors(edit self, generation: Size, end: Int) -> List<Extent> {
+  proved require @is_writing()
+  claim if succeeds { gains_nothing(old @rings, @rings, generation) }
+  claim if succeeds { not @has_stale_roster() }
+  claim if succeeds {
+    result == @rings[generation].extents_before(end).filter(extent => @jobs.has(extent.span.job))
+  }
+
+  claim if succeeds {
+    every extent in result { @jobs.is_open(extent.span.job) }
+  }
+
+  claim if succeeds {
+    @follows(old self) and @leaves_younger_rings(old self, @rings.size)
+  }
+
+  claim if succeeds {
+    every byte: Byte {
+      if @jobs.has(byte.job) and @rings[generation].holds_before(end, byte) {
+        any extent in result { extent.span.has(byte) }
+      }
+    }
+  }
+
+  has_committed =
+    @rings[generation].extents_before(end).any(extent => @jobs.is_committed(extent.span.job))
+  if has_committed or @has_stale_roster() { @settle() }
+  proof one_ring_changes_footprints(old @rings, @rings, 0, generation)
+  @rings[generation].extents_before(end).filter(extent => @jobs.has(extent.span.job))
+}
+
 // The last ring has nowhere to forward to, so it copies what's needed to its own tail.
 fn compact(edit last: Ring, jobs: Jobs, mark: Mark) {
   // Enough jobs have been evicted.
@@ -310,37 +206,4 @@ fn compact(edit last: Ring, jobs: Jobs, mark: Mark) {
 
   last.flush(mark)
   last.release(end, proof_only(jobs), proof_only([]))
-}
-
-// Returns what has to be copied before a ring's blocks can be released up to a position. Committed
-// jobs there are settled first, so all of it belongs to open jobs.
-fn Log.survivors(edit self, generation: Size, end: Int) -> List<Extent> {
-  proved require @is_writing()
-  claim if succeeds { gains_nothing(old @rings, @rings, generation) }
-  claim if succeeds { not @has_stale_roster() }
-  claim if succeeds {
-    result == @rings[generation].extents_before(end).filter(extent => @jobs.has(extent.span.job))
-  }
-
-  claim if succeeds {
-    every extent in result { @jobs.is_open(extent.span.job) }
-  }
-
-  claim if succeeds {
-    @follows(old self) and @leaves_younger_rings(old self, @rings.size)
-  }
-
-  claim if succeeds {
-    every byte: Byte {
-      if @jobs.has(byte.job) and @rings[generation].holds_before(end, byte) {
-        any extent in result { extent.span.has(byte) }
-      }
-    }
-  }
-
-  has_committed =
-    @rings[generation].extents_before(end).any(extent => @jobs.is_committed(extent.span.job))
-  if has_committed or @has_stale_roster() { @settle() }
-  proof one_ring_changes_footprints(old @rings, @rings, 0, generation)
-  @rings[generation].extents_before(end).filter(extent => @jobs.has(extent.span.job))
 }

@@ -1,6 +1,30 @@
-// How a log that's being opened takes over the saved jobs, where they lie in the rings.
+// How a log that's being opened lays out its rings, and takes over the saved jobs where they lie.
 
 part of genlog
+
+// The last ring keeps this fraction of itself free to copy into, so a compaction takes at most this
+// many syncs.
+const reserve_fraction = 16
+
+fn lay_out(ring_sizes: RingSizes, block_size: BlockSize) -> List<Ring> {
+  claim result.size == ring_sizes.size
+    and every index, each in result { each.size == ring_sizes[index] and each.is_synced() }
+  claim every each in result { each.block_size == block_size }
+  claim every job: JobId { footprint(result, 0, job) == 0 }
+  claim if blocks_needed(ring_sizes) returns end { lie_apart(result, end) }
+
+  var rings = List<Ring>(), first_block = anchors.count
+  for generation, size in ring_sizes {
+    invariant first_block == anchors.count + ring_sizes[..generation].sum(each => Int(each))
+    invariant lie_apart(rings, first_block)
+
+    reserve = if generation == ring_sizes.size - 1 { size.ceil_div(reserve_fraction) } else { 0 }
+    rings.push(Ring(first_block, size, block_size, reserve))
+    first_block += size
+  }
+
+  rings
+}
 
 // Makes the jobs open again, and returns their new handles.
 fn reopen(

@@ -1,0 +1,196 @@
+// How a job's records get into the rings, and how the job changes once they're there.
+
+part of genlog
+
+fn Log.check_open(self, job: Job) {
+  if @is_stopped { fail Stopped {} }
+  if @is_open(job) { return }
+  if @evicted.get(job) is some(eviction) { fail JobError.evicted(eviction) }
+  fail JobError.not_open
+}
+
+fn Log.start_writing(edit self) {
+  if @is_stopped { fail Stopped {} }
+  @is_stopped = true
+}
+
+// Ends a call that wrote part of a job, and fails if the job was evicted to make room.
+fn Log.finish_writing(edit self, job: Job) {
+  proved require @is_at_rest()
+
+  @is_stopped = false
+  if not @jobs.has(job.id) { fail JobError.evicted(@evicted[job]) }
+}
+
+// Counts a job as committed, once all of its stream is in the rings.
+fn Log.record_commit(edit self, job: JobId, change_count: Size) {
+  proved require @is_writing() and @jobs.is_open(job)
+  proved require stream.commit_in(logged_by(@jobs, job)) == @committed + 1
+    and change_count == @changes_of(job).size
+  proved require every byte: Byte { not is_needed(@jobs, byte) or has_reached(@rings, 0, byte) }
+  claim @is_writing() and @jobs.is_committed(job)
+  claim if are_saves_whole(@saves, old @jobs) { are_saves_whole(@saves, @jobs) }
+  claim every each: JobId {
+    logged_by(@jobs, each) == logged_by(old @jobs, each)
+      and @jobs.has(each) == (old @jobs).has(each)
+      and (each == job or @jobs.is_open(each) == (old @jobs).is_open(each))
+  }
+
+  @expect_change(job)
+  @jobs.state(job).is_committed = true
+  @committed += change_count
+  @unapplied.push(job)
+}
+
+// Counts a job as saved, once all of its stream is in the rings.
+fn Log.record_save(edit self, job: JobId, note: [u8]) {
+  proved require @is_writing() and @jobs.is_open(job)
+  proved require every byte: Byte { not is_needed(@jobs, byte) or has_reached(@rings, 0, byte) }
+  claim if succeeds {
+    @follows_apart_from_saves(old self) and @leaves_younger_rings(old self, @rings.size)
+  }
+
+  claim if succeeds {
+    @saves.note_of(job) == note
+      and every other: JobId { other == job or @lists_as_before(other, old self) }
+  }
+
+  claim if succeeds { gains_nothing(old @rings, @rings, 0) }
+  claim if succeeds and (old self).is_at_rest() { @is_at_rest() }
+  claim if succeeds {
+    @jobs.is_open(job) and @has_saved(job) and Anchors.replace_roster returned _
+  }
+
+  claim if succeeds { @unapplied.is_empty() and not @has_stale_roster() }
+
+  @sync_endings()
+  spec before = @rings
+  @rings[0].flush(@mark)
+  proof one_ring_loses_nothing(before, @rings, 0, @jobs)
+
+  // The roster only counts bytes that are durable.
+  prove @keeps_all_of(job)
+  @saves.record(job, @jobs.state(job).stream, note)
+  @anchors.replace_roster(@saves.roster().encode(), @mark)
+}
+
+// Turns the records of a job that hasn't committed into garbage.
+fn Log.discard(edit self, job: JobId) {
+  proved require not @jobs.is_committed(job)
+
+  @expect_change(job)
+  @jobs.remove(job)
+}
+
+// Puts a job's newest bytes in the first ring. They usually fit in the block that's being filled.
+fn Log.put_newest(edit self, span: Span) {
+  proved require @is_writing() and @jobs.is_open(span.job) and @has_no_surplus(0)
+  proved require footprint(@rings, 0, span.job) + span.end - span.start
+    <= logged_by(@jobs, span.job).size
+  claim if succeeds { @follows(old self) and @has_no_surplus(0) }
+  claim if succeeds { (old self).has_stale_roster() or not @has_stale_roster() }
+  claim if succeeds and @jobs.has(span.job) {
+    every byte: Byte { not span.has(byte) or has_reached(@rings, 0, byte) }
+  }
+
+  var rest = span
+  if not @rings[0].is_full() {
+    rest.start += @rings[0].add(span, @jobs)
+    proof one_ring_loses_nothing(old @rings, @rings, 0, @jobs)
+    proof one_ring_changes_footprints(old @rings, @rings, 0, 0)
+    if rest.start == rest.end { return }
+  }
+
+  as_cleanup(() => @put(0, rest))
+}
+
+// Puts a span in a ring. It stops early if the span's own job is evicted to make room.
+fn Log.put(edit self, generation: Size, span: Span) {
+  proved require @is_writing() and not @jobs.is_committed(span.job)
+  proved require @has_no_surplus(generation)
+  proved require not @jobs.has(span.job)
+    or footprint(@rings, generation, span.job) + span.end - span.start
+      <= logged_by(@jobs, span.job).size
+  claim if succeeds {
+    every job: JobId {
+      footprint(@rings, generation, job)
+        <= footprint(old @rings, generation, job) + span.bytes_of(job)
+    }
+  }
+
+  claim if succeeds {
+    @follows(old self) and @leaves_younger_rings(old self, generation)
+  }
+
+  claim if succeeds { (old self).has_stale_roster() or not @has_stale_roster() }
+  claim if succeeds and @jobs.has(span.job) {
+    every byte: Byte { not span.has(byte) or has_reached(@rings, generation, byte) }
+  }
+
+  var rest = span
+  while @jobs.has(span.job) {
+    invariant @follows(old self) and @leaves_younger_rings(old self, generation)
+    invariant if @jobs.has(span.job) {
+      every byte: Byte {
+        if span.has(byte) and byte.at < rest.start { has_reached(@rings, generation, byte) }
+      }
+    }
+
+    invariant every job: JobId {
+      footprint(@rings, generation, job) + rest.bytes_of(job)
+        <= footprint(old @rings, generation, job) + span.bytes_of(job)
+    }
+
+    if @rings[generation].is_full() {
+      // allow(may-not-terminate): each level of the recursion is one ring further on.
+      @make_room(generation, span.job)
+      continue
+    }
+
+    spec before = @rings
+    rest.start += @rings[generation].add(rest, @jobs)
+    proof one_ring_loses_nothing(before, @rings, generation, @jobs)
+    if rest.start == rest.end { return }
+    spec filled = @rings
+    @rings[generation].seal(@mark)
+    proof one_ring_loses_nothing(filled, @rings, generation, @jobs)
+  }
+}
+
+// Turns the end of a job's stream into garbage. It stays on the disk until its blocks are reused.
+fn drop_ending(edit rings: List<Ring>, ending: Span, mark: Mark) {
+  proved require fills_no_reserve(rings)
+  claim if succeeds {
+    fills_no_reserve(rings) and loses_only(ending, old rings, rings)
+  }
+
+  claim if succeeds {
+    every job: JobId {
+      footprint(rings, 0, job) <= footprint(old rings, 0, job) - ending.bytes_of(job)
+    }
+  }
+
+  claim if succeeds and rings.size > 0 {
+    rings[rings.size - 1].only_drops(ending.job, (old rings)[rings.size - 1])
+  }
+
+  var left = ending.end - ending.start, generation = 0
+  while left > 0 {
+    invariant fills_no_reserve(rings) and loses_only(ending, old rings, rings)
+
+    invariant every job: JobId {
+      footprint(rings, 0, job)
+        == footprint(old rings, 0, job)
+          - ending.bytes_of(job)
+          + if job == ending.job { left } else { 0 }
+    }
+
+    spec before = rings
+
+    // Only the first ring can be filling a block. The job's next attempt mustn't share that one.
+    rings[generation].seal(mark)
+    left -= rings[generation].drop_from(ending.job, ending.start, left)
+    proof one_ring_changes_footprints(before, rings, generation, 0)
+    generation += 1
+  }
+}
