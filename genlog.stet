@@ -94,6 +94,9 @@ pub Stopped is Shown {
   }
 }
 
+// A log is only writing in the middle of a call, and a StorageError there stops it for good.
+type Status = ready | writing | stopped
+
 pub unique type Log {
   rings: List<Ring>,
   ring_bytes: Int,
@@ -113,8 +116,8 @@ pub unique type Log {
   unapplied: List<JobId> = [],
   unsettled: List<JobId> = [],
 
-  // This is set for the length of each call that writes, so that any failure leaves it set.
-  is_stopped: Bool = false,
+  // Only `Log.write` changes this.
+  status: Status = :ready,
 
   resumed_jobs: List<Resumed>,
 
@@ -125,11 +128,14 @@ pub unique type Log {
   pub readonly lost_jobs: Size,
 }
   // proofs/genlog.stet defines the terms that the log's claims use.
-  claim @is_stopped or @is_at_rest()
+  claim not @is_ready() or @is_at_rest()
+
+  // No call leaves a write under way, so a log that a caller finds not ready has stopped.
+  claim every pub method { @status != :writing or old @status == :writing }
 
   // What a job would go back to only changes when it saves.
   claim every pub method except [save] {
-    @is_stopped or every job: JobId { @keeps_save_of(job, old self) }
+    not @is_ready() or every job: JobId { @keeps_save_of(job, old self) }
   }
 
 // Returns how many blocks a disk needs for these rings.
@@ -196,40 +202,42 @@ pub fn Log.begin(edit self, name: Str) -> Job { Job { epoch: @mark.epoch, id: @j
 // Logs a change to the record that has this key. The store gets it only if the job commits.
 pub fn Log.append(edit self, job: Job, key: [u8], change: [u8])
     fails JobError | Stopped | StorageError uses Device, Store {
-  claim @is_stopped == (old @is_stopped or fails StorageError)
-  claim if old @is_stopped { fails Stopped and identical(self, old self) }
+  claim @is_ready() == ((old self).is_ready() and not fails StorageError)
+  claim if not (old self).is_ready() { fails Stopped and identical(self, old self) }
   claim if succeeds { (old self).has_open(job) }
   claim if succeeds {
     @changes_of(job.id) == (old self).changes_of(job.id) + [Change { key, body: change }]
   }
 
-  claim @is_stopped or @names_each_eviction(old self)
+  claim not @is_ready() or @names_each_eviction(old self)
 
   @check_open(job)
 
   // Trying would only push other jobs out on the way to failing.
   if key.size + change.size > @ring_bytes { fail JobError.too_large }
 
-  @start_writing()
-  @expect_change(job.id)
-  edit state = @jobs.state(job.id)
-  start = state.stream.size
-  proof stream.change_follows(state.stream, Change { key, body: change })
-  stream.put_change(edit state.stream, key, change)
-  state.change_count += 1
-  @put_newest(Span { job: job.id, start, end: state.stream.size })
-  @finish_writing(job)
+  @write(log => {
+    log.expect_change(job.id)
+    edit state = log.jobs.state(job.id)
+    start = state.stream.size
+    proof stream.change_follows(state.stream, Change { key, body: change })
+    stream.put_change(edit state.stream, key, change)
+    state.change_count += 1
+    log.put_newest(Span { job: job.id, start, end: state.stream.size })
+  })
+
+  @check_not_evicted(job)
 }
 
 // Makes a job's changes so far durable, with a note that tells its owner where to carry on. After a
 // crash, `open` resumes it from here. The job stays open, and earlier commits are synced.
 pub fn Log.save(edit self, job: Job, note: [u8]) fails JobError | Stopped | StorageError
     uses Device, Store {
-  claim @is_stopped == (old @is_stopped or fails StorageError)
-  claim if old @is_stopped { fails Stopped and identical(self, old self) }
+  claim @is_ready() == ((old self).is_ready() and not fails StorageError)
+  claim if not (old self).is_ready() { fails Stopped and identical(self, old self) }
   claim if succeeds { (old self).has_open(job) and @has_open(job) }
   claim if succeeds { @changes_of(job.id) == (old self).changes_of(job.id) }
-  claim @is_stopped or @names_each_eviction(old self)
+  claim not @is_ready() or @names_each_eviction(old self)
 
   // All of the job is durable and on the roster, and no commit or other ending is left waiting.
   claim if succeeds { @has_saved(job.id) and Anchors.replace_roster returned _ }
@@ -240,7 +248,7 @@ pub fn Log.save(edit self, job: Job, note: [u8]) fails JobError | Stopped | Stor
     @saved_by(job.id) == logged_by(@jobs, job.id) and @saves.note_of(job.id) == note
   }
 
-  claim @is_stopped
+  claim not @is_ready()
     or every id: JobId { (succeeds and id == job.id) or @keeps_save_of(id, old self) }
 
   @check_open(job)
@@ -249,28 +257,30 @@ pub fn Log.save(edit self, job: Job, note: [u8]) fails JobError | Stopped | Stor
   if not @saves.has_room_for(job.id, @jobs) { fail JobError.too_many_saves(@saves.limit) }
   body = save.encode()
 
-  @start_writing()
-  @expect_change(job.id)
-  edit state = @jobs.state(job.id)
-  start = state.stream.size
-  proof stream.save_follows(state.stream, body)
-  stream.put_save(edit state.stream, body)
-  @put_newest(Span { job: job.id, start, end: state.stream.size })
-  prove @is_at_rest()
-  if @jobs.has(job.id) { as_cleanup(() => @record_save(job.id, note)) }
-  @finish_writing(job)
+  @write(log => {
+    log.expect_change(job.id)
+    edit state = log.jobs.state(job.id)
+    start = state.stream.size
+    proof stream.save_follows(state.stream, body)
+    stream.put_save(edit state.stream, body)
+    log.put_newest(Span { job: job.id, start, end: state.stream.size })
+    prove log.is_at_rest()
+    if log.jobs.has(job.id) { as_cleanup(() => log.record_save(job.id, note)) }
+  })
+
+  @check_not_evicted(job)
 }
 
 // Takes a job back to its latest save, and returns that save's note. The changes that it has
 // appended since are dropped, and give up their space. The job stays open.
 pub fn Log.go_back(edit self, job: Job) -> List<u8> fails JobError | Stopped | StorageError
     uses Device {
-  claim @is_stopped == (old @is_stopped or fails StorageError)
-  claim if old @is_stopped { fails Stopped and identical(self, old self) }
+  claim @is_ready() == ((old self).is_ready() and not fails StorageError)
+  claim if not (old self).is_ready() { fails Stopped and identical(self, old self) }
 
   // An open job that has saved is never refused, and a refusal changes nothing.
   spec may_go_back = (old self).has_open(job) and (old @saves).size_of(job.id) is not none
-  claim old @is_stopped or (fails JobError(_)) == not may_go_back
+  claim not (old self).is_ready() or (fails JobError(_)) == not may_go_back
   claim if fails JobError(_) { identical(self, old self) }
 
   // The job has just what it had at its latest save, and takes up no more of the rings than that.
@@ -299,22 +309,7 @@ pub fn Log.go_back(edit self, job: Job) -> List<u8> fails JobError | Stopped | S
   unsaved = Span { job: job.id, start: size, end: @jobs.state(job.id).stream.size }
   if unsaved.start == unsaved.end { return note }
 
-  @start_writing()
-  @expect_change(job.id)
-  as_cleanup(() => drop_ending(edit @rings, unsaved, @mark))
-  proof if @crowd is some(known) {
-    known.allows_drop(job.id, (old @rings)[@rings.size - 1], @rings[@rings.size - 1], @jobs)
-  }
-
-  prove @knows_its_crowd()
-  @jobs.state(job.id).go_back(size)
-  prove @knows_its_crowd()
-  prove @tracks_commits()
-  prove @numbers_commits()
-  prove @has_no_surplus(0)
-  prove are_saves_whole(@saves, @jobs)
-  prove every byte: Byte { not is_needed(@jobs, byte) or has_reached(@rings, 0, byte) }
-  @is_stopped = false
+  @write(log => log.drop_unsaved(unsaved))
   note
 }
 
@@ -345,8 +340,8 @@ pub fn Log.commit(edit self, job: Job) fails JobError | Stopped | StorageError u
 // way share blocks and a sync. If one is undone, so are all that committed after it.
 pub fn Log.commit_unsynced(edit self, job: Job) fails JobError | Stopped | StorageError
     uses Device, Store {
-  claim @is_stopped == (old @is_stopped or fails StorageError)
-  claim if old @is_stopped { fails Stopped and identical(self, old self) }
+  claim @is_ready() == ((old self).is_ready() and not fails StorageError)
+  claim if not (old self).is_ready() { fails Stopped and identical(self, old self) }
   claim if succeeds { (old self).has_open(job) and not @has_open(job) }
   claim if succeeds and (old @jobs).get(job.id) is some(open) and open.change_count > 0 {
     @jobs.get(job.id) is some(state)
@@ -355,7 +350,9 @@ pub fn Log.commit_unsynced(edit self, job: Job) fails JobError | Stopped | Stora
       and state.stream == open.stream + stream.commit_bytes(old @committed + 1)
   }
 
-  claim @is_stopped or @names_each_eviction(old self) or (old @jobs).state(job.id).change_count == 0
+  claim not @is_ready()
+    or @names_each_eviction(old self)
+    or (old @jobs).state(job.id).change_count == 0
 
   @check_open(job)
   start = @jobs.state(job.id).stream.size
@@ -371,16 +368,18 @@ pub fn Log.commit_unsynced(edit self, job: Job) fails JobError | Stopped | Stora
     return @checkpoint()
   }
 
-  @start_writing()
-  @expect_change(job.id)
-  edit state = @jobs.state(job.id)
-  first = @committed + 1
-  proof stream.commit_follows(state.stream, first)
-  stream.put_commit(edit state.stream, first)
-  @put_newest(Span { job: job.id, start, end: state.stream.size })
-  prove are_saves_whole(@saves, @jobs)
-  if @jobs.has(job.id) { @record_commit(job.id, change_count) }
-  @finish_writing(job)
+  @write(log => {
+    log.expect_change(job.id)
+    edit state = log.jobs.state(job.id)
+    first = log.committed + 1
+    proof stream.commit_follows(state.stream, first)
+    stream.put_commit(edit state.stream, first)
+    log.put_newest(Span { job: job.id, start, end: state.stream.size })
+    prove are_saves_whole(log.saves, log.jobs)
+    if log.jobs.has(job.id) { log.record_commit(job.id, change_count) }
+  })
+
+  @check_not_evicted(job)
 }
 
 // Gives up a job. That writes nothing, so a crash before the next sync may bring back one that has
@@ -405,9 +404,9 @@ pub fn Log.is_open(self, job: Job) -> Bool { job.epoch == @mark.epoch and @jobs.
 
 // Makes every commit, abort and eviction so far durable, and applies the commits to the store.
 pub fn Log.sync(edit self) fails Stopped | StorageError uses Device, Store {
-  claim @is_stopped == (old @is_stopped or fails StorageError)
-  claim if old @is_stopped { fails Stopped and identical(self, old self) }
-  claim if fails { @is_stopped }
+  claim @is_ready() == ((old self).is_ready() and not fails StorageError)
+  claim if not (old self).is_ready() { fails Stopped and identical(self, old self) }
+  claim if fails { not @is_ready() }
   claim identical(@jobs, old @jobs) or (old self).has_stale_roster()
   claim if succeeds { @only_settles(old self) and not @has_stale_roster() }
   claim if succeeds {
@@ -418,16 +417,14 @@ pub fn Log.sync(edit self) fails Stopped | StorageError uses Device, Store {
     every job: JobId { not @jobs.is_committed(job) or @keeps_all_of(job) }
   }
 
-  @start_writing()
-  as_cleanup(() => @sync_endings())
-  @is_stopped = false
+  @write(log => as_cleanup(() => log.sync_endings()))
 }
 
 // Syncs the log and then the store, so that the next `open` has nothing to apply. The log does this
 // by itself when it needs the space.
 pub fn Log.checkpoint(edit self) fails Stopped | StorageError uses Device, Store {
-  claim @is_stopped == (old @is_stopped or fails StorageError)
-  claim if old @is_stopped { fails Stopped and identical(self, old self) }
+  claim @is_ready() == ((old self).is_ready() and not fails StorageError)
+  claim if not (old self).is_ready() { fails Stopped and identical(self, old self) }
 
   claim if succeeds { not @has_stale_roster() }
 
@@ -436,7 +433,5 @@ pub fn Log.checkpoint(edit self) fails Stopped | StorageError uses Device, Store
     @names_each_eviction(old self) and every job: JobId { not @jobs.is_committed(job) }
   }
 
-  @start_writing()
-  as_cleanup(() => @settle())
-  @is_stopped = false
+  @write(log => as_cleanup(() => log.settle()))
 }

@@ -2,23 +2,29 @@
 
 part of genlog
 
+fn Log.is_ready(self) -> Bool { @status == :ready }
+
 fn Log.check_open(self, job: Job) {
-  if @is_stopped { fail Stopped {} }
+  if not @is_ready() { fail Stopped {} }
   if @is_open(job) { return }
   if @evicted.get(job) is some(eviction) { fail JobError.evicted(eviction) }
   fail JobError.not_open
 }
 
-fn Log.start_writing(edit self) {
-  if @is_stopped { fail Stopped {} }
-  @is_stopped = true
+// Every call that uses the storage does that in here, so that a failure stops the log.
+fn Log.write(edit self, work: fn(edit Log) fails StorageError) {
+  if not @is_ready() { fail Stopped {} }
+
+  @status = :writing
+  work(edit self) catch failure {
+    @status = :stopped
+    fail failure
+  }
+
+  @status = :ready
 }
 
-// Ends a call that wrote part of a job, and fails if the job was evicted to make room.
-fn Log.finish_writing(edit self, job: Job) {
-  proved require @is_at_rest()
-
-  @is_stopped = false
+fn Log.check_not_evicted(self, job: Job) {
   if not @jobs.has(job.id) { fail JobError.evicted(@evicted[job]) }
 }
 
@@ -155,6 +161,29 @@ fn Log.put(edit self, generation: Size, span: Span) {
     @rings[generation].seal(@mark)
     proof one_ring_loses_nothing(filled, @rings, generation, @jobs)
   }
+}
+
+// Takes a job back to its latest save, which is where this span starts.
+fn Log.drop_unsaved(edit self, unsaved: Span) {
+  proved require @is_writing() and @is_at_rest() and @jobs.is_open(unsaved.job)
+  proved require @saves.size_of(unsaved.job) == unsaved.start
+    and unsaved.end == logged_by(@jobs, unsaved.job).size
+  claim if succeeds { @is_at_rest() }
+
+  @expect_change(unsaved.job)
+  as_cleanup(() => drop_ending(edit @rings, unsaved, @mark))
+  proof if @crowd is some(known) {
+    known.allows_drop(unsaved.job, (old @rings)[@rings.size - 1], @rings[@rings.size - 1], @jobs)
+  }
+
+  prove @knows_its_crowd()
+  @jobs.state(unsaved.job).go_back(unsaved.start)
+  prove @knows_its_crowd()
+  prove @tracks_commits()
+  prove @numbers_commits()
+  prove @has_no_surplus(0)
+  prove are_saves_whole(@saves, @jobs)
+  prove every byte: Byte { not is_needed(@jobs, byte) or has_reached(@rings, 0, byte) }
 }
 
 // Turns the end of a job's stream into garbage. It stays on the disk until its blocks are reused.

@@ -207,7 +207,7 @@ spec fn Log.has_only_open_holders(self) -> Bool {
 
 // What the methods that write need, and keep true.
 spec fn Log.is_writing(self) -> Bool {
-  @is_stopped
+  @status == :writing
     and @tracks_commits()
     and @numbers_commits()
     and fills_no_reserve(@rings)
