@@ -22,7 +22,7 @@ import ./internal/recovery
 import ./internal/ring { Byte, Extent, Inherited, Ring, Span }
 import ./internal/salvage { SavedJob }
 import ./internal/saves { Saves }
-import ./internal/stream { Change }
+import ./internal/stream { Change, Entry }
 import ./internal/victim { Holder }
 import ./storage { BlockSize, Device, StorageError, Store, Version }
 
@@ -216,17 +216,7 @@ pub fn Log.append(edit self, job: Job, key: [u8], change: [u8])
   // Trying would only push other jobs out on the way to failing.
   if key.size + change.size > @ring_bytes { fail JobError.too_large }
 
-  @write(log => {
-    log.expect_change(job.id)
-    edit state = log.jobs.state(job.id)
-    start = state.stream.size
-    proof stream.change_follows(state.stream, Change { key, body: change })
-    stream.put_change(edit state.stream, key, change)
-    state.change_count += 1
-    log.put_newest(Span { job: job.id, start, end: state.stream.size })
-  })
-
-  @check_not_evicted(job)
+  @log_entry(job, :change(key, change), _ => {})
 }
 
 // Makes a job's changes so far durable, with a note that tells its owner where to carry on. After a
@@ -255,20 +245,9 @@ pub fn Log.save(edit self, job: Job, note: [u8]) fails JobError | Stopped | Stor
   save = @saves.next(job.id, @mark.epoch, @jobs.state(job.id), note)
   if save.name.size + note.size > @ring_bytes { fail JobError.too_large }
   if not @saves.has_room_for(job.id, @jobs) { fail JobError.too_many_saves(@saves.limit) }
+
   body = save.encode()
-
-  @write(log => {
-    log.expect_change(job.id)
-    edit state = log.jobs.state(job.id)
-    start = state.stream.size
-    proof stream.save_follows(state.stream, body)
-    stream.put_save(edit state.stream, body)
-    log.put_newest(Span { job: job.id, start, end: state.stream.size })
-    prove log.is_at_rest()
-    if log.jobs.has(job.id) { as_cleanup(() => log.record_save(job.id, note)) }
-  })
-
-  @check_not_evicted(job)
+  @log_entry(job, :save(body), log => as_cleanup(() => log.record_save(job.id, note)))
 }
 
 // Takes a job back to its latest save, and returns that save's note. The changes that it has
@@ -355,8 +334,7 @@ pub fn Log.commit_unsynced(edit self, job: Job) fails JobError | Stopped | Stora
     or (old @jobs).state(job.id).change_count == 0
 
   @check_open(job)
-  start = @jobs.state(job.id).stream.size
-  if start == 0 { return @discard(job.id) }
+  if @jobs.state(job.id).stream.is_empty() { return @discard(job.id) }
 
   change_count = @jobs.state(job.id).change_count
   if change_count > Int.max_value() - @committed { fail JobError.out_of_versions }
@@ -368,18 +346,7 @@ pub fn Log.commit_unsynced(edit self, job: Job) fails JobError | Stopped | Stora
     return @checkpoint()
   }
 
-  @write(log => {
-    log.expect_change(job.id)
-    edit state = log.jobs.state(job.id)
-    first = log.committed + 1
-    proof stream.commit_follows(state.stream, first)
-    stream.put_commit(edit state.stream, first)
-    log.put_newest(Span { job: job.id, start, end: state.stream.size })
-    prove are_saves_whole(log.saves, log.jobs)
-    if log.jobs.has(job.id) { log.record_commit(job.id, change_count) }
-  })
-
-  @check_not_evicted(job)
+  @log_entry(job, :commit(@committed + 1), log => log.record_commit(job.id, change_count))
 }
 
 // Gives up a job. That writes nothing, so a crash before the next sync may bring back one that has

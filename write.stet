@@ -24,7 +24,23 @@ fn Log.write(edit self, work: fn(edit Log) fails StorageError) {
   @status = :ready
 }
 
-fn Log.check_not_evicted(self, job: Job) {
+// Adds an entry to an open job, and calls `record` once the rings have it. It fails instead if the
+// job is evicted to make room.
+inline fn Log.log_entry(
+  edit self,
+  job: Job,
+  entry: Entry,
+  record: fn(edit Log) fails StorageError,
+) {
+  @write(log => {
+    log.expect_change(job.id)
+    edit state = log.jobs.state(job.id)
+    start = state.stream.size
+    state.add(entry)
+    log.put_newest(Span { job: job.id, start, end: state.stream.size })
+    if log.jobs.has(job.id) { record(edit log) }
+  })
+
   if not @jobs.has(job.id) { fail JobError.evicted(@evicted[job]) }
 }
 

@@ -3,7 +3,7 @@
 // never has to visit the rings.
 
 import ./block { Attempt }
-import ./stream
+import ./stream { Change, Entry }
 
 // The serial number is what the disk knows a job by, and isn't reused within an epoch. A resumed
 // job keeps the one that it had.
@@ -24,6 +24,27 @@ pub spec fn JobState.is_open_and_whole(self) -> Bool {
   not @is_committed
     and stream.is_unfinished(@stream)
     and @change_count == stream.changes_in(@stream).size
+}
+
+// It's inline so that each caller gets just the code for its own kind of entry.
+pub inline fn JobState.add(edit self, entry: Entry) {
+  proved require @is_open_and_whole()
+
+  match entry {
+    :change(key, body) => {
+      proof stream.change_follows(@stream, Change { key, body })
+      stream.put_change(edit @stream, key, body)
+      @change_count += 1
+    }
+    :save(body) => {
+      proof stream.save_follows(@stream, body)
+      stream.put_save(edit @stream, body)
+    }
+    :commit(first) => {
+      proof stream.commit_follows(@stream, first)
+      stream.put_commit(edit @stream, first)
+    }
+  }
 }
 
 // Cuts the stream back to the end of a save, and starts the next attempt.
