@@ -50,7 +50,7 @@ fn Log.evict_for(edit self, incoming: JobId) {
   }
 
   @crowd = none
-  extents = @rings[last].extents.filter(extent => @jobs.has(extent.span.job))
+  extents = still_needed(@rings[last].extents, @jobs)
   if @rings[last].could_hold(extents) { return }
 
   @evict_largest(extents, incoming)
@@ -103,7 +103,7 @@ fn Log.holders(self, extents: [Extent], incoming: JobId) -> List<Holder> {
   }
 
   candidates = Set.of(extents.map(extent => extent.span.job) + [incoming])
-  candidates.map(job => Holder { job, bytes: @jobs.state(job).stream.size })
+  candidates.map(job => Holder.of(job, @jobs))
 }
 
 fn Log.evict(edit self, holder: Holder) {

@@ -19,7 +19,7 @@ import ./internal/jobs { JobId, Jobs }
 import ./internal/layout
 import ./internal/placement
 import ./internal/recovery
-import ./internal/ring { Byte, Extent, Inherited, Ring, Span }
+import ./internal/ring { Byte, Extent, Inherited, Ring, Span, needed_in, still_needed }
 import ./internal/salvage { SavedJob }
 import ./internal/saves { Saves }
 import ./internal/stream { Change, Entry }

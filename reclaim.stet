@@ -126,7 +126,7 @@ fn Log.survivors(edit self, generation: Size, end: Int) -> List<Extent> {
   claim if succeeds { gains_nothing(old @rings, @rings, generation) }
   claim if succeeds { not @has_stale_roster() }
   claim if succeeds {
-    result == @rings[generation].extents_before(end).filter(extent => @jobs.has(extent.span.job))
+    result == needed_in(@rings[generation].extents_before(end), @jobs)
   }
 
   claim if succeeds {
@@ -149,7 +149,7 @@ fn Log.survivors(edit self, generation: Size, end: Int) -> List<Extent> {
     @rings[generation].extents_before(end).any(extent => @jobs.is_committed(extent.span.job))
   if has_committed or @has_stale_roster() { @settle() }
   proof one_ring_changes_footprints(old @rings, @rings, 0, generation)
-  @rings[generation].extents_before(end).filter(extent => @jobs.has(extent.span.job))
+  still_needed(@rings[generation].extents_before(end), @jobs)
 }
 
 // The last ring has nowhere to forward to, so it copies what's needed to its own tail.

@@ -7,7 +7,7 @@
 part proofs/crowd
 
 import ./jobs { JobId, Jobs }
-import ./ring { Extent, Ring, Room }
+import ./ring { Extent, Ring, Room, needed_in, still_needed }
 import ./victim { Holder }
 
 pub type Crowd {
@@ -36,7 +36,7 @@ pub fn Crowd.of(last: Ring, jobs: Jobs) -> Crowd? {
   proved require every extent in last.extents { not jobs.is_committed(extent.span.job) }
   claim if result is some(crowd) { crowd.describes(last, jobs) }
 
-  extents = last.extents.filter(extent => jobs.has(extent.span.job))
+  extents = still_needed(last.extents, jobs)
   excess = last.excess_of(extents)
   if excess <= 0 { return none }
 
@@ -82,7 +82,7 @@ pub fn Crowd.next_victim(edit self, incoming: JobId, last: ProofOnly<Ring>, jobs
   proved require @describes(last, jobs) and not @has_committed(jobs) and jobs.is_open(incoming)
   claim @describes(last, jobs) and not @has_committed(jobs)
   claim if result is some(holder) {
-    not last.has_room_for(last.extents.filter(extent => jobs.has(extent.span.job)))
+    not last.has_room_for(needed_in(last.extents, jobs))
       and is_current(holder, jobs)
       and every extent in last.extents { goes_before_job(holder, extent.span.job, jobs) }
   }
@@ -91,10 +91,7 @@ pub fn Crowd.next_victim(edit self, incoming: JobId, last: ProofOnly<Ring>, jobs
 
   proof leaving_out_others(@idle, last.extents, job => jobs.has(job))
   proof last.has_no_room_if_short(@excess, of_jobs(@idle, last.extents))
-  proof last.has_room_for_fewer(
-    last.extents.filter(extent => jobs.has(extent.span.job)),
-    job => @idle.has(job),
-  )
+  proof last.has_room_for_fewer(needed_in(last.extents, jobs), job => @idle.has(job))
   while @ranked.last() is some(holder) and not @idle.has(holder.job) { _ = @ranked.pop() }
   @changed.retain(job => jobs.has(job))
 

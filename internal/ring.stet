@@ -40,6 +40,13 @@ pub fn joined(spans: [Span]) -> List<Span> {
 // in many pieces, but it's copied as one, with one header.
 pub data Extent { span: Span, position: Int }
 
+// Leaves out the garbage, which is what belongs to jobs that have left the table.
+pub fn still_needed(extents: [Extent], jobs: Jobs) -> List<Extent> {
+  claim result == needed_in(extents, jobs)
+
+  extents.filter(extent => jobs.has(extent.span.job))
+}
+
 // A block that an earlier epoch wrote, by its index in the ring, and what's still needed of it.
 pub data Inherited { block: Size, spans: List<Span> }
 

@@ -324,10 +324,6 @@ proof fn one_ring_changes_footprints(before: [Ring], now: [Ring], changed: Int, 
   }
 }
 
-spec fn needed_in(extents: [Extent], jobs: Jobs) -> [Extent] {
-  extents.filter(extent => jobs.has(extent.span.job))
-}
-
 // Whether a compaction would free enough of the last ring, or at least all that it can.
 spec fn is_worth_compacting(last: Ring, jobs: Jobs) -> Bool {
   last.has_room_for(needed_in(last.extents, jobs)) or needed_in(last.extents, jobs).is_empty()

@@ -92,7 +92,7 @@ proof fn leaving_out_others(idle: Map<JobId, Int>, extents: [Extent], is_kept: f
 
 proof fn leaving_out_ended_jobs(idle: Map<JobId, Int>, extents: [Extent], jobs: Jobs) {
   require every extent in extents { idle.has(extent.span.job) == jobs.has(extent.span.job) }
-  claim of_jobs(idle, extents) == extents.filter(extent => jobs.has(extent.span.job))
+  claim of_jobs(idle, extents) == needed_in(extents, jobs)
 
   if not extents.is_empty() {
     leaving_out_ended_jobs(idle, extents[..extents.size - 1], jobs)

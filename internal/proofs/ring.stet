@@ -11,6 +11,11 @@ pub spec fn covers(spans: [Span], byte: Byte) -> Bool {
   any span in spans { span.has(byte) }
 }
 
+// What `still_needed` works out.
+pub spec fn needed_in(extents: [Extent], jobs: Jobs) -> [Extent] {
+  extents.filter(extent => jobs.has(extent.span.job))
+}
+
 // Whether the byte is in a block at or after a position, even if that's still being filled.
 pub spec fn Ring.holds_from(self, position: Int, byte: Byte) -> Bool {
   any extent in @extents { position <= extent.position and extent.span.has(byte) }
