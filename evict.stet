@@ -1,7 +1,15 @@
 // How jobs are evicted when the last ring is full.
+//
+// There are two ways to find victims, and they name the same ones. A full count goes through the
+// whole ring, and always works. But evictions stop once the job that needed room is itself evicted,
+// which can leave the ring overfull for the next job. The log then remembers the ring as a crowd,
+// which names victims cheaply for as long as it can be sure that another has to go.
 
 part of genlog
 
+// Every change to an open job has to call this first, whether the job logs an entry, goes back,
+// commits or ends. Otherwise the crowd would rank the job as it used to be, and might name the
+// wrong victim. A change that leaves it out can't be proved to keep `knows_its_crowd`.
 fn Log.expect_change(edit self, job: JobId) {
   claim if @crowd is some(known) {
     not known.counts_on(job) and old @crowd is not none
@@ -33,32 +41,42 @@ fn Log.evict_for(edit self, incoming: JobId) {
   claim not @jobs.has(incoming)
     or (@crowd is none and is_worth_compacting(@rings[@rings.size - 1], @jobs))
 
+  if @crowd is not none {
+    @evict_by_crowd(incoming)
+    if not @jobs.has(incoming) { return }
+    @crowd = none
+  }
+
+  last = @rings.size - 1
+  extents = still_needed(@rings[last].extents, @jobs)
+  if @rings[last].could_hold(extents) { return }
+
+  @evict_by_full_count(extents, incoming)
+  if not @jobs.has(incoming) { @crowd = Crowd.of(@rings[last], @jobs) }
+}
+
+// Evicts the jobs that the crowd names, until it can't tell whether another has to go, or the
+// incoming job is gone.
+fn Log.evict_by_crowd(edit self, incoming: JobId) {
+  proved require @is_writing() and @jobs.is_open(incoming) and @has_only_open_holders()
+  proved require @has_no_surplus(@rings.size - 1)
+  claim @follows(old self) and identical(@rings, old @rings) and @has_only_open_holders()
+
   last = @rings.size - 1
   if edit @crowd is some(known) { known.recount(@rings[last], proof_only(@jobs)) }
   while edit @crowd is some(known)
       and known.next_victim(incoming, proof_only(@rings[last]), @jobs) is some(holder) {
     invariant @follows(old self) and @jobs.is_open(incoming) and @has_only_open_holders()
 
-    prove every open: List<JobId> {
-      not (lists_open_jobs(open, @jobs) and @owes_room_to(open))
-    } by {
-      @has_the_room_it_owes(open)
-    }
-
+    proof @owes_no_room_if_overfull()
     @evict(holder)
     if holder.job == incoming { return }
   }
-
-  @crowd = none
-  extents = still_needed(@rings[last].extents, @jobs)
-  if @rings[last].could_hold(extents) { return }
-
-  @evict_largest(extents, incoming)
-  if not @jobs.has(incoming) { @crowd = Crowd.of(@rings[last], @jobs) }
 }
 
-// Does that by going through the whole ring.
-fn Log.evict_largest(edit self, extents: [Extent], incoming: JobId) {
+// Ranks every job in the last ring's needed extents, and evicts the largest until the ring could
+// hold the others, or the incoming job is gone.
+fn Log.evict_by_full_count(edit self, extents: [Extent], incoming: JobId) {
   proved require @is_writing() and not @jobs.is_committed(incoming)
   proved require @rings.last() is some(last)
     and last.is_full()
@@ -78,12 +96,7 @@ fn Log.evict_largest(edit self, extents: [Extent], incoming: JobId) {
     }
 
     proof evictions_leave_the_spared(held, old @jobs, @jobs, victims[..gone])
-    prove every open: List<JobId> {
-      not (lists_open_jobs(open, @jobs) and @owes_room_to(open))
-    } by {
-      @has_the_room_it_owes(open)
-    }
-
+    proof @owes_no_room_if_overfull()
     @evict(holder)
     if holder.job == incoming { return }
   }
@@ -106,6 +119,7 @@ fn Log.holders(self, extents: [Extent], incoming: JobId) -> List<Holder> {
   candidates.map(job => Holder.of(job, @jobs))
 }
 
+// Aborts a job, and names it.
 fn Log.evict(edit self, holder: Holder) {
   proved require @is_writing() and not @jobs.is_committed(holder.job)
   proved require @has_to_evict(holder)

@@ -384,6 +384,19 @@ proof fn Log.has_the_room_it_owes(self, listed: [JobId]) {
   }
 }
 
+proof fn Log.owes_no_room_if_overfull(self) {
+  require @rings.size > 0 and @has_no_surplus(@rings.size - 1)
+
+  spec last = @rings[@rings.size - 1]
+
+  require not last.is_filling() and not last.has_room_for(needed_in(last.extents, @jobs))
+  require every extent in needed_in(last.extents, @jobs) { @jobs.is_open(extent.span.job) }
+
+  claim every open: List<JobId> { not (lists_open_jobs(open, @jobs) and @owes_room_to(open)) } by {
+    @has_the_room_it_owes(open)
+  }
+}
+
 proof fn evictions_leave_the_spared(extents: [Extent], before: Jobs, now: Jobs, victims: [Holder]) {
   require every job: JobId {
     now.has(job) == (before.has(job) and not victim.is_among(job, victims))
