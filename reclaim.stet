@@ -45,71 +45,9 @@ fn Log.forward_oldest(edit self, generation: Size) {
   }
 
   end = @rings[generation].head + @rings[generation].size.ceil_div(batches_per_ring)
-  var spans = @survivors(generation, end).map(extent => extent.span)
-
-  // The older rings gain no more of a job than this one is about to release.
-  spec start = @rings
-  spec leaving = @rings[generation].extents_before(end)
-  prove @has_no_surplus(generation)
-  prove every job: JobId {
-    ring.bytes_of(leaving, job) <= ring.bytes_of(start[generation].extents, job)
-  }
-
-  prove every job: JobId {
-    footprint(start, generation + 1, job) + ring.bytes_of(leaving, job)
-      <= footprint(start, generation, job)
-  }
-
-  prove every job: JobId { ring.bytes_in(spans, job) <= ring.bytes_of(leaving, job) }
-  if not spans.is_empty() {
-    // Jobs that were interleaved are pulled apart here, so that each needs just one header.
-    spans.sort_by(span => span.job.serial)
-    runs = ring.joined(spans)
-    prove every byte: Byte {
-      if @jobs.has(byte.job) and (old @rings[generation]).holds_before(end, byte) {
-        ring.covers(runs, byte)
-      }
-    }
-
-    prove every run in runs { @jobs.is_open(run.job) }
-    prove every job: JobId { ring.bytes_in(runs, job) <= ring.bytes_of(leaving, job) }
-    spec settled = @jobs
-    for index, span in runs {
-      invariant @follows(old self) and @leaves_younger_rings(old self, generation + 1)
-      invariant @jobs.is_part_of(settled)
-      invariant not @has_stale_roster()
-      invariant every byte: Byte {
-        if @jobs.has(byte.job) and ring.covers(runs[..index], byte) {
-          has_reached(@rings, generation + 1, byte)
-        }
-      }
-
-      invariant every job: JobId {
-        footprint(@rings, generation + 1, job) + ring.bytes_in(runs[index..], job)
-          <= footprint(start, generation + 1, job) + ring.bytes_of(leaving, job)
-      }
-
-      prove every job: JobId {
-        ring.bytes_in(runs[index..], job)
-          == span.bytes_of(job) + ring.bytes_in(runs[index + 1..], job)
-      }
-
-      prove every job: JobId {
-        footprint(@rings, generation + 1, job) + span.bytes_of(job)
-          <= footprint(start, generation, job)
-      }
-
-      @put(generation + 1, span)
-    }
-
-    spec filled = @rings
-    @rings[generation + 1].flush(@mark)
-    proof one_ring_loses_nothing(filled, @rings, generation + 1, @jobs)
-    proof one_ring_changes_footprints(filled, @rings, generation + 1, generation + 1)
-    prove every byte: Byte {
-      if @jobs.has(byte.job) and ring.covers(runs, byte) { is_kept(@rings, generation + 1, byte) }
-    }
-  }
+  extents = @survivors(generation, end)
+  proof @may_forward(generation, end)
+  if not extents.is_empty() { @put_durably(generation + 1, runs_of(extents)) }
 
   // A crash could resume any job on the roster, so none that has ended may be on it.
   prove not @has_stale_roster()
@@ -150,6 +88,69 @@ fn Log.survivors(edit self, generation: Size, end: Int) -> List<Extent> {
   if has_committed or @has_stale_roster() { @settle() }
   proof one_ring_changes_footprints(old @rings, @rings, 0, generation)
   still_needed(@rings[generation].extents_before(end), @jobs)
+}
+
+// Pulls apart jobs that were interleaved, so that each needs just one header.
+fn runs_of(extents: [Extent]) -> List<Span> {
+  claim every byte: Byte {
+    ring.covers(result, byte) == any extent in extents { extent.span.has(byte) }
+  }
+
+  claim every job: JobId { ring.bytes_in(result, job) == ring.bytes_of(extents, job) }
+  claim every run in result {
+    any extent in extents { extent.span.job == run.job }
+  }
+
+  var spans = extents.map(extent => extent.span)
+  spans.sort_by(span => span.job.serial)
+  ring.joined(spans)
+}
+
+// Puts spans in a ring and syncs it. It leaves out the jobs that are evicted to make room.
+fn Log.put_durably(edit self, generation: Size, spans: [Span]) {
+  proved require @is_writing() and not @has_stale_roster() and @has_no_surplus(generation)
+  proved require every span in spans { @jobs.is_open(span.job) }
+  proved require every job: JobId {
+    not @jobs.has(job)
+      or footprint(@rings, generation, job) + ring.bytes_in(spans, job)
+        <= logged_by(@jobs, job).size
+  }
+
+  claim if succeeds {
+    @follows(old self) and @leaves_younger_rings(old self, generation) and not @has_stale_roster()
+  }
+
+  claim if succeeds {
+    after Device.write(_, _) returned _ { Device.sync returned :done }
+  }
+
+  // The rings gain these bytes and no more.
+  claim if succeeds {
+    every byte: Byte {
+      if @jobs.has(byte.job) and ring.covers(spans, byte) { is_kept(@rings, generation, byte) }
+    }
+  }
+
+  claim if succeeds { gains_at_most(spans, old @rings, @rings, generation) }
+
+  for index, span in spans {
+    invariant @follows(old self) and @leaves_younger_rings(old self, generation)
+    invariant not @has_stale_roster()
+    invariant gains_at_most(spans[..index], old @rings, @rings, generation)
+    invariant every byte: Byte {
+      if @jobs.has(byte.job) and ring.covers(spans[..index], byte) {
+        has_reached(@rings, generation, byte)
+      }
+    }
+
+    proof ring.bytes_up_to(spans, index)
+    @put(generation, span)
+  }
+
+  spec filled = @rings
+  @rings[generation].flush(@mark)
+  proof one_ring_loses_nothing(filled, @rings, generation, @jobs)
+  proof one_ring_changes_footprints(filled, @rings, generation, generation)
 }
 
 // The last ring has nowhere to forward to, so it copies what's needed to its own tail.

@@ -192,6 +192,13 @@ spec fn gains_nothing(before: [Ring], now: [Ring], generation: Int) -> Bool {
   }
 }
 
+spec fn gains_at_most(spans: [Span], before: [Ring], now: [Ring], generation: Int) -> Bool {
+  every job: JobId {
+    footprint(now, generation, job)
+      <= footprint(before, generation, job) + ring.bytes_in(spans, job)
+  }
+}
+
 // Whether what the log remembers of an overfull last ring is still true.
 spec fn Log.knows_its_crowd(self) -> Bool {
   known = @crowd else return true
@@ -321,6 +328,24 @@ proof fn one_ring_changes_footprints(before: [Ring], now: [Ring], changed: Int, 
 
   if generation < now.size {
     one_ring_changes_footprints(before, now, changed, generation + 1)
+  }
+}
+
+// Forwarding gives the older rings no more of a job than this one is about to release.
+proof fn Log.may_forward(self, generation: Size, end: Int) {
+  require generation < @rings.size - 1 and @has_no_surplus(generation)
+
+  spec leaving = @rings[generation].extents_before(end)
+
+  claim @has_no_surplus(generation + 1)
+  claim every job: JobId {
+    ring.bytes_of(needed_in(leaving, @jobs), job) <= ring.bytes_of(leaving, job)
+      and footprint(@rings, generation + 1, job) + ring.bytes_of(leaving, job)
+        <= footprint(@rings, generation, job)
+  }
+
+  prove every job: JobId {
+    ring.bytes_of(leaving, job) <= ring.bytes_of(@rings[generation].extents, job)
   }
 }
 

@@ -88,6 +88,15 @@ pub spec fn bytes_in(spans: [Span], job: JobId) -> Int {
   spans.sum(span => span.bytes_of(job))
 }
 
+pub proof fn bytes_up_to(spans: [Span], index: Int) {
+  require 0 <= index < spans.size
+  claim every job: JobId {
+    through = bytes_in(spans[..index + 1], job)
+    through == bytes_in(spans[..index], job) + spans[index].bytes_of(job)
+      and through <= bytes_in(spans, job)
+  }
+}
+
 pub spec fn bytes_of(extents: [Extent], job: JobId) -> Int {
   claim result >= 0
 
