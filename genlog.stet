@@ -19,6 +19,7 @@ import ./internal/jobs { JobId, Jobs }
 import ./internal/layout
 import ./internal/placement
 import ./internal/recovery
+import ./internal/refusal
 import ./internal/ring { Byte, Extent, Inherited, Ring, Span, needed_in, still_needed }
 import ./internal/salvage { SavedJob }
 import ./internal/saves { Saves }
@@ -36,7 +37,7 @@ claim never uses Jobs.remove except [Log.discard, Log.settle]
 claim never uses Saves.record except [Log.open, Log.record_save]
 claim never uses Saves.drop_ended_jobs except [Log.settle]
 
-pub type OpenError = recovery.OpenError
+pub type OpenError = refusal.OpenError
 
 // How many blocks each ring has, youngest first. Each needs one, and the last needs three.
 pub type RingSizes = layout.RingSizes

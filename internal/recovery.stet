@@ -4,35 +4,15 @@
 part proofs/recovery
 
 import ../storage { Device, StorageError, Store, Version }
-import ./anchors { Anchor, Anchors }
-import ./block { Attempt, Block, Mark, Piece }
+import ./anchors { Anchors }
+import ./block { Attempt, Mark, Piece }
 import ./calls
 import ./layout { RingSizes }
+import ./refusal { OpenError }
 import ./salvage { Salvaged, SavedJob }
 import ./saves { Roster }
+import ./scan { Blocks, ValidBlock }
 import ./stream { Change, Commit }
-
-// Opening a log fails with one of these before it has changed the disk or the store.
-pub type OpenError =
-  | disk_too_small(Int)  // How many blocks the rings need.
-  | not_a_log
-  | wrong_block_size(Size)    // The size that the log was written with.
-  | changes_missing(Version)  // The first one.
-  | store_behind(Version)     // The version that the store had synced.
-  | wrong_rings(RingSizes)    // The sizes to use, while there are jobs to resume.
-
-pub OpenError is Shown {
-  fn text(self) -> Text {
-    match self {
-      :disk_too_small(blocks) => "these rings need a disk of {blocks} blocks"
-      :not_a_log => "the disk isn't blank, and doesn't hold a log"
-      :wrong_block_size(size) => "the log was written in blocks of {size} bytes"
-      :changes_missing(first) => "change {first} is missing: the log is damaged or out of date"
-      :store_behind(version) => "the store has lost changes that it had synced, up to {version}"
-      :wrong_rings(sizes) => "the log has jobs to resume, so its rings have to stay {sizes}"
-    }
-  }
-}
 
 // The mark is the first of a new epoch, and hasn't been saved yet.
 pub data Recovered {
@@ -46,16 +26,6 @@ pub data Recovered {
 
   // How many of the jobs that they list were neither applied nor salvaged.
   lost: Size,
-}
-
-// What recovery keeps of a disk, which may be far larger than the log.
-data Contents {
-  log_blocks: List<List<u8>> = [],
-
-  // Where each of those is on the disk.
-  indexes: List<Size> = [],
-  anchors: [Anchor?; anchors.count] = [none; anchors.count],
-  is_blank: Bool = true,
 }
 
 data CommittedJob { serial: Int, commit: Commit, stream: List<u8> }
@@ -74,24 +44,22 @@ pub fn recover(ring_sizes: RingSizes) -> Recovered {
   }
 
   // It looks for jobs in every valid block of the disk, and goes by the newest of their marks.
-  claim before jobs_to_replay(blocks, newest) {
-    has_read_whole_disk()
+  claim before jobs_to_replay(blocks, _, newest) {
+    scan.has_read_whole_disk()
       and is_newest(newest, blocks)
-      and every Device.read(_, bytes) returned _ {
-        if block.decode(bytes) is some(found) { blocks.has(found) }
-      }
+      and every Device.read(_, bytes) returned _ { scan.is_accounted_for(bytes, blocks) }
   }
 
   // It applies only the changes of the jobs that it found, each once and in order.
   claim before Store.apply(key, body, version) {
-    (any jobs_to_replay(_, _) returned (jobs, _) {
+    (any jobs_to_replay(_, _, _) returned (jobs, _) {
       any job in jobs { job.has_change(key, body, version) }
     }) and every Store.apply(_, _, earlier) returned _ { earlier < version }
   }
 
   // It leaves none of them out, and they reach the last commit that a block says was durable.
   claim if succeeds {
-    any jobs_to_replay(_, newest) returned (jobs, last) {
+    any jobs_to_replay(_, _, newest) returned (jobs, last) {
       (every job in jobs { is_replayed(job) })
         and last >= newest.durable
         and result.mark.epoch == newest.epoch + 1
@@ -102,7 +70,7 @@ pub fn recover(ring_sizes: RingSizes) -> Recovered {
 
   // No job is both applied and resumed, and none is resumed in other rings than it was saved in.
   claim if succeeds {
-    any jobs_to_replay(_, _) returned (jobs, _) { are_apart(result.salvaged.jobs, jobs) }
+    any jobs_to_replay(_, _, _) returned (jobs, _) { are_apart(result.salvaged.jobs, jobs) }
   }
 
   claim if succeeds and result.salvaged.jobs.first() is some(job) { job.ring_sizes == ring_sizes }
@@ -111,38 +79,21 @@ pub fn recover(ring_sizes: RingSizes) -> Recovered {
 
   // If only the process died, the disk may still show writes that a power cut would take back.
   calls.sync_device()
-  block_size = Device.block_size()
-  disk = read_disk(block_size)
-  var blocks = disk.log_blocks.filter_map(bytes => block.decode(bytes))
-  newest = newest_mark(blocks, block_size) else {
+  disk = scan.read_disk(Device.block_size())
+  blocks = disk.decode()
+  newest = newest_mark(blocks.valid) else {
     if not disk.is_blank { fail OpenError.not_a_log }
     Mark { epoch: 0, settled: calls.latest_version(), durable: 0 }
   }
 
-  // A job that was resumed or went back may have committed, so its saved bytes count as being from
-  // this epoch and its latest attempt.
-  roster = disk.roster()
-  saved = salvage.saved_jobs(roster, blocks)
-  if not saved.is_empty() {
-    attempts = latest_attempts(blocks, newest.epoch)
-    pieces = saved.map(job => {
-      Piece {
-        serial: job.serial,
-        attempt: attempts.get(job.serial) else 0,
-        offset: 0,
-        bytes: job.stream,
-      }
-    })
-
-    blocks.push(Block { size: block_size, mark: newest, pieces })
-  }
-
-  (jobs, last) = jobs_to_replay(blocks, newest)
+  roster = disk.roster() else Roster {}
+  saved = salvage.saved_jobs(roster, blocks.valid)
+  (jobs, last) = jobs_to_replay(blocks.valid, saved, newest)
   stored = calls.latest_version()
   if stored < newest.settled { fail OpenError.store_behind(newest.settled) }
   if last < max(stored, newest.durable) { fail OpenError.changes_missing(last + 1) }
 
-  salvaged = disk.locate_open_jobs(saved, jobs)
+  salvaged = locate_open_jobs(saved, jobs, blocks)
   if salvaged.jobs.first() is some(job) and job.ring_sizes != ring_sizes {
     fail OpenError.wrong_rings(job.ring_sizes)
   }
@@ -164,12 +115,12 @@ pub fn recover(ring_sizes: RingSizes) -> Recovered {
   // Only the roster can tell a job to resume from one that was aborted, so carrying on without it
   // could lose jobs uncounted. This comes last, so that it costs no commit.
   if disk.anchors.all(anchor => anchor is none)
-      and has_uncommitted_save(blocks, newest.epoch, last) {
+      and has_uncommitted_save(blocks.valid, newest.epoch, last) {
     fail StorageError.device("both copies of the list of saved jobs are damaged")
   }
 
   Recovered {
-    anchors: Anchors(block_size, disk.anchors),
+    anchors: Anchors(disk.block_size, disk.anchors),
     mark: Mark { epoch: newest.epoch + 1, settled: last, durable: last },
     applied,
     has_roster: not roster.jobs.is_empty(),
@@ -185,95 +136,40 @@ fn count_lost(roster: Roster, resumed: [SavedJob], applied: [CommittedJob]) -> S
   missing.size
 }
 
-// Returns the later anchor's roster, which is empty if no job has saved.
-fn Contents.roster(self) -> Roster {
-  latest = @anchors.filter_map(anchor => anchor).max() else return Roster {}
-  Roster.decode(latest.roster) else Roster {}
-}
-
 // Whether some job has saved, and isn't seen to have committed in this epoch, by this version.
-fn has_uncommitted_save(blocks: [Block], epoch: Int, last: Version) -> Bool {
+fn has_uncommitted_save(blocks: [ValidBlock], epoch: Int, last: Version) -> Bool {
   committed = committed_jobs(pieces_of(blocks, epoch)).filter(job => job.commit.first <= last)
   salvage.has_other_saves(blocks, Set.of(committed.map(job => job.serial)))
 }
 
 // Finds where the saved jobs lie, except for those that have committed.
-fn Contents.locate_open_jobs(
-  self,
+fn locate_open_jobs(
   take saved: List<SavedJob>,
   committed: [CommittedJob],
+  blocks: Blocks,
 ) -> Salvaged {
   claim are_apart(result.jobs, committed)
 
   saved.retain(job => committed.all(other => other.serial != job.serial))
-  if saved.is_empty() { return Salvaged {} }
-
-  var blocks = Map<Size, Block>(), suspects = Set<Int>()
-  for at, bytes in @log_blocks {
-    if block.decode(bytes) is some(found) {
-      blocks[@indexes[at]] = found
-    } else {
-      suspects.extend(block.serials_in_remains(bytes))
-    }
-  }
-
-  salvage.locate(saved, blocks, suspects)
+  salvage.locate(saved, blocks)
 }
 
-// Reads every block, since last time's rings may have been larger.
-fn read_disk(block_size: Size) -> Contents {
-  claim if succeeds { has_read_whole_disk() }
-
-  // It keeps the log's blocks, and no others.
-  claim if succeeds {
-    every Device.read(_, bytes) returned _ {
-      not block.has_magic(bytes) or result.log_blocks.has(bytes)
-    }
-  }
-
-  claim if succeeds {
-    every bytes in result.log_blocks { block.has_magic(bytes) }
-  }
-
-  blank = List.filled(block_size, u8(0))
-  var disk = Contents {}
-  for index in 0..Device.block_count() {
-    invariant every earlier in 0..index { Device.read(earlier) returned :done }
-
-    var bytes = blank
-    calls.read_block(index, edit bytes)
-
-    // The first write to a new disk goes to block 0, and may have been torn.
-    if index > 0 and bytes != blank { disk.is_blank = false }
-    if index < anchors.count { disk.anchors[index] = anchors.decode(bytes) }
-    if block.has_magic(bytes) {
-      disk.log_blocks.push(bytes)
-      disk.indexes.push(index)
-    }
-  }
-
-  disk
-}
-
-fn newest_mark(blocks: [Block], block_size: Size) -> Mark? {
-  claim if succeeds {
-    every found in blocks { result is some(newest) and newest >= found.mark }
-  }
-
-  claim if succeeds and result is some(newest) {
+fn newest_mark(blocks: [ValidBlock]) -> Mark? {
+  claim every found in blocks { result is some(newest) and newest >= found.mark }
+  claim if result is some(newest) {
     any found in blocks { found.mark == newest }
-  }
-
-  for found in blocks {
-    if found.size != block_size { fail OpenError.wrong_block_size(found.size) }
   }
 
   blocks.map(found => found.mark).max()
 }
 
 // Returns the jobs that committed after the settled version, in order, and their last version.
-fn jobs_to_replay(blocks: [Block], newest: Mark) -> (List<CommittedJob>, Version) {
-  spec pieces = pieces_of(blocks, newest.epoch)
+fn jobs_to_replay(
+  blocks: [ValidBlock],
+  saved: [SavedJob],
+  newest: Mark,
+) -> (List<CommittedJob>, Version) {
+  spec pieces = pieces_to_replay(blocks, saved, newest.epoch)
 
   claim is_run(result.0, newest.settled, result.1)
   claim every job in result.0 {
@@ -291,11 +187,21 @@ fn jobs_to_replay(blocks: [Block], newest: Mark) -> (List<CommittedJob>, Version
     }
   }
 
-  unbroken_run(committed_jobs(pieces_of(blocks, newest.epoch)), newest.settled)
+  unbroken_run(committed_jobs(pieces_to_replay(blocks, saved, newest.epoch)), newest.settled)
+}
+
+// A job that was resumed or went back may have committed, though its saved bytes were written in an
+// earlier epoch or attempt. So they're added, as one more piece.
+fn pieces_to_replay(blocks: [ValidBlock], saved: [SavedJob], epoch: Int) -> List<Piece> {
+  claim result == pieces_of(blocks, epoch) + saved.map(job => job.as_piece())
+
+  var pieces = pieces_of(blocks, epoch)
+  pieces.extend(saved.map(job => job.as_piece()))
+  pieces
 }
 
 // Returns the latest attempt in an epoch of each job that went back in it.
-fn latest_attempts(blocks: [Block], epoch: Int) -> Map<Int, Attempt> {
+fn latest_attempts(blocks: [ValidBlock], epoch: Int) -> Map<Int, Attempt> {
   claim every found in blocks {
     every piece in found.pieces {
       found.mark.epoch != epoch or piece.attempt <= (result.get(piece.serial) else 0)
@@ -319,7 +225,7 @@ fn latest_attempts(blocks: [Block], epoch: Int) -> Map<Int, Attempt> {
 
 // Returns the pieces that were written in an epoch, from all the rings. Only a job's latest attempt
 // can have its commit, and earlier ones may have bytes that it dropped, so they're left out.
-fn pieces_of(blocks: [Block], epoch: Int) -> List<Piece> {
+fn pieces_of(blocks: [ValidBlock], epoch: Int) -> List<Piece> {
   claim every piece in result {
     is_in_epoch(piece, blocks, epoch) and not is_superseded(piece, blocks, epoch)
   }

@@ -7,10 +7,11 @@
 
 import xxh
 import ./anchors
-import ./block { Attempt, Block, Epoch, Piece }
+import ./block { Attempt, Epoch, Piece }
 import ./layout { RingSizes }
 import ./placement { Holding, Part, Rings }
 import ./saves { Listed, Roster, Save }
+import ./scan { Blocks, ValidBlock }
 import ./stream
 
 // A job as it was at its latest save.
@@ -26,6 +27,8 @@ pub data SavedJob {
 // The size of a job's stream after a save.
 pub data SavePoint { epoch: Epoch, attempt: Attempt, size: Size }
 
+pub fn SavedJob.as_piece(self) -> Piece { Piece { serial: @serial, offset: 0, bytes: @stream } }
+
 // How many of the job's bytes a piece from this epoch and attempt may be trusted for.
 fn SavedJob.size_in(self, epoch: Epoch, attempt: Attempt) -> Size {
   count = @saves.partition_point(save => (save.epoch, save.attempt) <= (epoch, attempt))
@@ -33,7 +36,7 @@ fn SavedJob.size_in(self, epoch: Epoch, attempt: Attempt) -> Size {
 }
 
 // Returns the roster's jobs, in order, except for any that have decayed.
-pub fn saved_jobs(roster: Roster, blocks: [Block]) -> List<SavedJob> {
+pub fn saved_jobs(roster: Roster, blocks: [ValidBlock]) -> List<SavedJob> {
   if roster.jobs.is_empty() { return [] }
 
   pieces = pieces_by_job(roster.jobs.map(job => job.serial), blocks)
@@ -46,7 +49,7 @@ pub fn saved_jobs(roster: Roster, blocks: [Block]) -> List<SavedJob> {
 }
 
 // Whether any job in these blocks had saved, apart from those with these serial numbers.
-pub fn has_other_saves(blocks: [Block], known: Set<Int>) -> Bool {
+pub fn has_other_saves(blocks: [ValidBlock], known: Set<Int>) -> Bool {
   serials = blocks.flat_map(found => found.pieces.map(piece => piece.serial))
   pieces_by_job(serials.filter(serial => not known.has(serial)), blocks).any((_, pieces) => {
     bytes = overlay(pieces, Int.max_value())
@@ -55,7 +58,7 @@ pub fn has_other_saves(blocks: [Block], known: Set<Int>) -> Bool {
 }
 
 // Returns the pieces of each of these jobs, oldest first.
-fn pieces_by_job(serials: [Int], blocks: [Block]) -> Map<Int, List<(Epoch, Piece)>> {
+fn pieces_by_job(serials: [Int], blocks: [ValidBlock]) -> Map<Int, List<(Epoch, Piece)>> {
   var pieces = Map.of(serials, serial => (serial, List<(Epoch, Piece)>()))
   for found in blocks {
     for piece in found.pieces {
@@ -102,23 +105,19 @@ fn read_job(serial: Int, take bytes: List<u8>, layout_start: [u8]) -> SavedJob? 
 // The jobs to resume, in the order that they began, and where they lie.
 pub data Salvaged { jobs: List<SavedJob> = [], rings: Rings = [] }
 
-// Takes the valid blocks by their index on the disk, and the serial numbers of the jobs that the
-// damaged ones seem to have held. It leaves out any job that has decayed.
-pub fn locate(
-  take jobs: List<SavedJob>,
-  blocks: Map<Size, Block>,
-  suspects: Set<Int> = Set(),
-) -> Salvaged {
+// Works out where the jobs lie in their rings. It leaves out any job that has decayed.
+pub fn locate(take jobs: List<SavedJob>, blocks: Blocks) -> Salvaged {
   claim every job in result.jobs { (old jobs).has(job) }
 
   ring_sizes = copy (jobs.first() else return Salvaged {}).ring_sizes
   var index_by_serial = Map<Int, Size>()
   for index, job in jobs { index_by_serial[job.serial] = index }
 
+  by_index = Map.of(blocks.valid, found => (found.index, found))
   var copies: Rings = [], first_block = anchors.count
   for size in ring_sizes {
     copies.push(List.filled_by(size, block => {
-      found = blocks.get(first_block + block) else return Holding { block, parts: [] }
+      found = by_index.get(first_block + block) else return Holding { block, parts: [] }
       Holding { block, parts: parts_in(found, jobs, index_by_serial), epoch: found.mark.epoch }
     }))
 
@@ -127,15 +126,16 @@ pub fn locate(
 
   last_ring_size = ring_sizes[ring_sizes.size - 1]
   sizes = jobs.map(job => Size(job.stream.size))
-  suspected = suspects.filter_map(serial => index_by_serial.get(serial))
-  (kept, rings) = placement.place(copies, last_ring_size, sizes, suspected)
+  remains = Set.of(blocks.damaged.flat_map(bytes => block.serials_in_remains(bytes)))
+  suspects = remains.filter_map(serial => index_by_serial.get(serial))
+  (kept, rings) = placement.place(copies, last_ring_size, sizes, suspects)
   serials = Set.of(kept.map(index => jobs[index].serial))
   jobs.retain(job => serials.has(job.serial))
   Salvaged { jobs, rings }
 }
 
 // Returns what a block holds of these jobs, without the bytes that were dropped.
-fn parts_in(found: Block, jobs: [SavedJob], index_by_serial: Map<Int, Size>) -> List<Part> {
+fn parts_in(found: ValidBlock, jobs: [SavedJob], index_by_serial: Map<Int, Size>) -> List<Part> {
   var parts = Map<Size, Part>()
   for piece in found.pieces {
     job = index_by_serial.get(piece.serial) else continue

@@ -16,9 +16,19 @@ fn roster_of(logged: [u8]) -> Roster {
   Roster { jobs: [listed], layout: layout.encode([4]) }
 }
 
-fn block_of(epoch: Epoch, logged: [u8], offset: Size = 0, attempt: Attempt = 0) -> Block {
+fn block_of(
+  epoch: Epoch,
+  logged: [u8],
+  offset: Size = 0,
+  attempt: Attempt = 0,
+  index: Size = 2,
+) -> ValidBlock {
   mark = Mark { epoch, settled: 0, durable: 0 }
-  Block { size: 128, mark, pieces: [Piece { serial: 1, attempt, offset, bytes: logged[offset..] }] }
+  ValidBlock {
+    index,
+    mark,
+    pieces: [Piece { serial: 1, attempt, offset, bytes: logged[offset..] }],
+  }
 }
 
 test "a job has its first save's name and its latest note, and nothing that was dropped" {
@@ -41,9 +51,8 @@ test "dropped bytes never stand in for a block that has decayed" {
 test "dropped bytes aren't counted on as a copy, even if the job logged them again" {
   first = with_save([], 1, "a")
   second = with_save(first, 2, "b")
-  blocks =
-    Map.of_pairs([(Size(2), block_of(1, second)), (Size(5), block_of(2, second, first.size))])
-  expect locate(saved_jobs(roster_of(second), blocks.values()), blocks).rings == [
+  blocks = Blocks { valid: [block_of(1, second), block_of(2, second, first.size, index: 5)] }
+  expect locate(saved_jobs(roster_of(second), blocks.valid), blocks).rings == [
     [
       Holding { block: 0, parts: [Part { job: 0, start: 0, end: first.size }] },
       Holding { block: 3, parts: [Part { job: 0, start: first.size, end: second.size }] },
@@ -69,9 +78,9 @@ test "a later attempt covers up an earlier one, and a later epoch covers up any"
 test "an earlier attempt isn't counted on as a copy of what the job logged again" {
   first = with_save([], 1, "a")
   second = with_save(first, 1, "b", attempt: 1)
-  later = block_of(1, second, first.size, attempt: each(1, 2))
-  blocks = Map.of_pairs([(Size(2), block_of(1, second)), (Size(5), later)])
-  expect locate(saved_jobs(roster_of(second), blocks.values()), blocks).rings == [
+  later = block_of(1, second, first.size, attempt: each(1, 2), index: 5)
+  blocks = Blocks { valid: [block_of(1, second), later] }
+  expect locate(saved_jobs(roster_of(second), blocks.valid), blocks).rings == [
     [
       Holding { block: 0, parts: [Part { job: 0, start: 0, end: first.size }] },
       Holding { block: 3, parts: [Part { job: 0, start: first.size, end: second.size }] },

@@ -2,24 +2,18 @@
 
 part of recovery
 
-spec fn has_read_whole_disk() -> Bool {
-  any Device.block_count returned count {
-    every index in 0..count { Device.read(index) returned :done }
-  }
-}
-
 // Whether this is the latest of the blocks' marks, if there are any.
-spec fn is_newest(mark: Mark, blocks: [Block]) -> Bool {
+spec fn is_newest(mark: Mark, blocks: [ValidBlock]) -> Bool {
   every found in blocks {
     mark >= found.mark and any other in blocks { other.mark == mark }
   }
 }
 
-spec fn is_in_epoch(piece: Piece, blocks: [Block], epoch: Int) -> Bool {
+spec fn is_in_epoch(piece: Piece, blocks: [ValidBlock], epoch: Int) -> Bool {
   any found in blocks { found.mark.epoch == epoch and found.pieces.has(piece) }
 }
 
-spec fn has_attempt(blocks: [Block], epoch: Int, serial: Int, attempt: Int) -> Bool {
+spec fn has_attempt(blocks: [ValidBlock], epoch: Int, serial: Int, attempt: Int) -> Bool {
   any found in blocks {
     found.mark.epoch == epoch
       and any piece in found.pieces { piece.serial == serial and piece.attempt == attempt }
@@ -27,7 +21,7 @@ spec fn has_attempt(blocks: [Block], epoch: Int, serial: Int, attempt: Int) -> B
 }
 
 // Whether the piece's job went back after writing it, and wrote again in the same epoch.
-spec fn is_superseded(piece: Piece, blocks: [Block], epoch: Int) -> Bool {
+spec fn is_superseded(piece: Piece, blocks: [ValidBlock], epoch: Int) -> Bool {
   any found in blocks {
     found.mark.epoch == epoch and any later in found.pieces {
       later.serial == piece.serial and later.attempt > piece.attempt
