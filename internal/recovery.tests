@@ -1,6 +1,7 @@
 import ../simulated { SimulatedDisk, SimulatedStore }
 import ../storage { Store }
-import ./block { Builder }
+import ./block { Attempt, Builder, Piece }
+import ./stream
 
 with Device = SimulatedDisk(128, 8), Store = SimulatedStore()
 

@@ -1,13 +1,6 @@
-// The terms that recovery's claims use, and the lemmas about them.
+// The terms that the replay's claims use, and the lemmas about them.
 
-part of recovery
-
-// Whether this is the latest of the blocks' marks, if there are any.
-spec fn is_newest(mark: Mark, blocks: [ValidBlock]) -> Bool {
-  every found in blocks {
-    mark >= found.mark and any other in blocks { other.mark == mark }
-  }
-}
+part of replay
 
 spec fn is_in_epoch(piece: Piece, blocks: [ValidBlock], epoch: Int) -> Bool {
   any found in blocks { found.mark.epoch == epoch and found.pieces.has(piece) }
@@ -55,24 +48,18 @@ spec fn spell_out(pieces: [Piece], serial: Int, logged: [u8]) -> Bool {
   }
 }
 
-spec fn CommittedJob.is_whole(self) -> Bool {
+pub spec fn CommittedJob.is_whole(self) -> Bool {
   stream.commit_in(@stream) == @commit.first and stream.changes_in(@stream).size == @commit.count
 }
 
 // Whether these jobs have the versions after `settled`, up to `last`, each once and in order.
-spec fn is_run(jobs: [CommittedJob], settled: Int, last: Int) -> Bool {
+pub spec fn is_run(jobs: [CommittedJob], settled: Int, last: Int) -> Bool {
   last == settled + jobs.sum(job => Int(job.commit.count)) and every index, job in jobs {
     job.commit.first == settled + 1 + jobs[..index].sum(each => Int(each.commit.count))
   }
 }
 
-spec fn are_apart(saved: [SavedJob], committed: [CommittedJob]) -> Bool {
-  every job in saved {
-    every other in committed { other.serial != job.serial }
-  }
-}
-
-spec fn CommittedJob.has_change(self, key: [u8], body: [u8], version: Int) -> Bool {
+pub spec fn CommittedJob.has_change(self, key: [u8], body: [u8], version: Int) -> Bool {
   stream.changes_in(@stream).get(version - @commit.first) == Change { key, body }
 }
 
@@ -83,7 +70,7 @@ spec fn is_in_store(change: Change, version: Int) -> Bool {
   }) or any Store.version(key) returned :found(held) { key == change.key and held >= version }
 }
 
-spec fn is_replayed(job: CommittedJob) -> Bool {
+pub spec fn is_replayed(job: CommittedJob) -> Bool {
   every index, change in stream.changes_in(job.stream) {
     is_in_store(change, job.commit.first + index)
   }
