@@ -18,7 +18,7 @@ import ./internal/crowd { Crowd }
 import ./internal/jobs { JobId, Jobs }
 import ./internal/layout
 import ./internal/placement
-import ./internal/recovery
+import ./internal/recovery { Resumption }
 import ./internal/refusal
 import ./internal/ring { Byte, Extent, Inherited, Ring, Span, needed_in, still_needed }
 import ./internal/salvage { SavedJob }
@@ -168,12 +168,13 @@ pub fn Log.open(ring_sizes: RingSizes) -> Log fails OpenError | StorageError use
   if Device.block_count() < needed { fail OpenError.disk_too_small(needed) }
 
   var recovered = recovery.recover(ring_sizes)
+  Resumption { salvaged, lost, has_roster } = take recovered.resumption
   var jobs = Jobs(), saves = Saves(Device.block_size(), ring_sizes)
   var rings = lay_out(ring_sizes, Device.block_size())
-  resumed = reopen(take recovered.salvaged.jobs, recovered.mark.epoch, edit jobs, edit saves)
-  inherit(edit rings, recovered.salvaged.rings, resumed)
+  resumed = reopen(take salvaged.jobs, recovered.mark.epoch, edit jobs, edit saves)
+  inherit(edit rings, salvaged.rings, resumed)
   check_index(rings, jobs, resumed)
-  if recovered.has_roster {
+  if has_roster {
     recovered.anchors.replace_roster(saves.roster().encode(), recovered.mark)
   } else {
     recovered.anchors.save(recovered.mark)
@@ -188,7 +189,7 @@ pub fn Log.open(ring_sizes: RingSizes) -> Log fails OpenError | StorageError use
     saves,
     committed: recovered.mark.durable,
     recovered_changes: recovered.applied,
-    lost_jobs: recovered.lost,
+    lost_jobs: lost,
     resumed_jobs: resumed,
   }
 }

@@ -1,5 +1,5 @@
-// Finds the committed jobs on a disk, and gives the store the changes that it lacks. It also finds
-// the saved jobs that are left to resume.
+// What `open` makes of a disk. scan.stet reads it, replay.stet finds and applies the commits, and
+// salvage.stet finds the saved jobs. This puts those in order, and decides what to refuse.
 
 import ../storage { Device, StorageError, Store, Version }
 import ./anchors { Anchors }
@@ -10,20 +10,32 @@ import ./refusal { OpenError }
 import ./replay { CommittedJob, is_replayed, jobs_to_replay }
 import ./salvage { Salvaged, SavedJob }
 import ./saves { Roster }
-import ./scan { Blocks, ValidBlock }
+import ./scan { Blocks, Contents, ValidBlock }
 
 // The mark is the first of a new epoch, and hasn't been saved yet.
-pub data Recovered {
-  anchors: Anchors,
-  mark: Mark,
-  applied: Size,
+pub data Recovered { anchors: Anchors, mark: Mark, applied: Size, resumption: Resumption }
 
-  // Whether the anchors list any saved job, even one that isn't to be resumed.
-  has_roster: Bool,
-  salvaged: Salvaged,
+// What becomes of the jobs on the roster.
+pub data Resumption {
+  salvaged: Salvaged = Salvaged {},
 
-  // How many of the jobs that they list were neither applied nor salvaged.
-  lost: Size,
+  // How many of them are neither applied nor salvaged.
+  lost: Size = 0,
+
+  // Whether there are any, even one that isn't to be resumed.
+  has_roster: Bool = false,
+}
+
+// All that recovery works out before it changes anything.
+data Plan {
+  newest: Mark,
+
+  // The jobs to apply, in order, and the version that they reach.
+  commits: List<CommittedJob>,
+  last: Version,
+
+  // This is none if the roster has been lost, and some save may still count.
+  resumption: Resumption?,
 }
 
 // Leaves every committed change synced in the store, so that all but the saved jobs is garbage.
@@ -66,87 +78,54 @@ pub fn recover(ring_sizes: RingSizes) -> Recovered {
 
   // No job is both applied and resumed, and none is resumed in other rings than it was saved in.
   claim if succeeds {
-    any jobs_to_replay(_, _, _) returned (jobs, _) { are_apart(result.salvaged.jobs, jobs) }
+    any jobs_to_replay(_, _, _) returned (jobs, _) {
+      are_apart(result.resumption.salvaged.jobs, jobs)
+    }
   }
 
-  claim if succeeds and result.salvaged.jobs.first() is some(job) { job.ring_sizes == ring_sizes }
+  claim if succeeds and result.resumption.salvaged.jobs.first() is some(job) {
+    job.ring_sizes == ring_sizes
+  }
+
   claim if succeeds { result.applied == Store.apply.calls.size }
   claim if fails OpenError { Store.apply never called }
 
   // If only the process died, the disk may still show writes that a power cut would take back.
   calls.sync_device()
   disk = scan.read_disk(Device.block_size())
-  blocks = disk.decode()
-  newest = newest_mark(blocks.valid) else {
-    if not disk.is_blank { fail OpenError.not_a_log }
-    Mark { epoch: 0, settled: calls.latest_version(), durable: 0 }
-  }
+  plan = make_plan(disk, ring_sizes)
+  applied = replay.apply_all(plan.commits, proof_only(plan.newest.settled))
 
-  roster = disk.roster() else Roster {}
-  saved = salvage.saved_jobs(roster, blocks.valid)
-  (jobs, last) = jobs_to_replay(blocks.valid, saved, newest)
-  stored = calls.latest_version()
-  if stored < newest.settled { fail OpenError.store_behind(newest.settled) }
-  if last < max(stored, newest.durable) { fail OpenError.changes_missing(last + 1) }
-
-  salvaged = locate_open_jobs(saved, jobs, blocks)
-  if salvaged.jobs.first() is some(job) and job.ring_sizes != ring_sizes {
-    fail OpenError.wrong_rings(job.ring_sizes)
-  }
-
-  var applied = 0
-  for index, job in jobs {
-    invariant every done in jobs[..index] { is_replayed(done) }
-    invariant every Store.apply(_, _, earlier) returned _ {
-      earlier <= newest.settled + jobs[..index].sum(each => Int(each.commit.count))
-    }
-
-    invariant applied == Store.apply.calls.size
-
-    applied += replay.apply_job(job)
-  }
-
-  calls.sync_store()
-
-  // Only the roster can tell a job to resume from one that was aborted, so carrying on without it
-  // could lose jobs uncounted. This comes last, so that it costs no commit.
-  if disk.anchors.all(anchor => anchor is none)
-      and has_uncommitted_save(blocks.valid, newest.epoch, last) {
-    fail StorageError.device("both copies of the list of saved jobs are damaged")
-  }
+  // The commits don't depend on the roster, so its loss is only reported once they're safe.
+  resumption = take plan.resumption
+    else fail StorageError.device("both copies of the list of saved jobs are damaged")
 
   Recovered {
     anchors: Anchors(disk.block_size, disk.anchors),
-    mark: Mark { epoch: newest.epoch + 1, settled: last, durable: last },
+    mark: Mark { epoch: plan.newest.epoch + 1, settled: plan.last, durable: plan.last },
     applied,
-    has_roster: not roster.jobs.is_empty(),
-    lost: count_lost(roster, salvaged.jobs, jobs),
-    salvaged,
+    resumption,
   }
 }
 
-fn count_lost(roster: Roster, resumed: [SavedJob], applied: [CommittedJob]) -> Size {
-  var missing = Set.of(roster.jobs.map(job => job.serial))
-  for job in resumed { missing.swap_remove(job.serial) }
-  for job in applied { missing.swap_remove(job.serial) }
-  missing.size
-}
+// Fails if the disk, the store or the rings have to be refused.
+fn make_plan(disk: Contents, ring_sizes: RingSizes) -> Plan {
+  blocks = disk.decode()
+  newest = newest_mark(blocks.valid) else first_mark(disk)
+  roster = disk.roster()
 
-// Whether some job has saved, and isn't seen to have committed in this epoch, by this version.
-fn has_uncommitted_save(blocks: [ValidBlock], epoch: Int, last: Version) -> Bool {
-  salvage.has_other_saves(blocks, replay.committed_serials(blocks, epoch, last))
-}
+  // A commit may need its job's saved bytes, so those are found first.
+  saved = salvage.saved_jobs(roster else Roster {}, blocks.valid)
+  (commits, last) = jobs_to_replay(blocks.valid, saved, newest)
+  check_nothing_is_missing(newest, last)
 
-// Finds where the saved jobs lie, except for those that have committed.
-fn locate_open_jobs(
-  take saved: List<SavedJob>,
-  committed: [CommittedJob],
-  blocks: Blocks,
-) -> Salvaged {
-  claim are_apart(result.jobs, committed)
+  resumption = if roster is some(listed) {
+    plan_resumption(listed, saved, commits, blocks, ring_sizes)
+  } else {
+    plan_without_roster(blocks.valid, newest.epoch, last)
+  }
 
-  saved.retain(job => committed.all(other => other.serial != job.serial))
-  salvage.locate(saved, blocks)
+  Plan { newest, commits, last, resumption }
 }
 
 fn newest_mark(blocks: [ValidBlock]) -> Mark? {
@@ -156,6 +135,54 @@ fn newest_mark(blocks: [ValidBlock]) -> Mark? {
   }
 
   blocks.map(found => found.mark).max()
+}
+
+// A new log carries on from whatever the store has.
+fn first_mark(disk: Contents) -> Mark {
+  if not disk.is_blank { fail OpenError.not_a_log }
+  Mark { epoch: 0, settled: calls.latest_version(), durable: 0 }
+}
+
+// The store has to have the settled changes, and the commits have to reach every later one that's
+// known to have been durable.
+fn check_nothing_is_missing(newest: Mark, last: Version) {
+  stored = calls.latest_version()
+  if stored < newest.settled { fail OpenError.store_behind(newest.settled) }
+  if last < max(stored, newest.durable) { fail OpenError.changes_missing(last + 1) }
+}
+
+// Takes the roster's jobs that were found whole, and places those that haven't committed.
+fn plan_resumption(
+  roster: Roster,
+  take saved: List<SavedJob>,
+  commits: [CommittedJob],
+  blocks: Blocks,
+  ring_sizes: RingSizes,
+) -> Resumption {
+  claim if succeeds { are_apart(result.salvaged.jobs, commits) }
+
+  saved.retain(job => commits.all(other => other.serial != job.serial))
+  salvaged = salvage.locate(saved, blocks)
+  if salvaged.jobs.first() is some(job) and job.ring_sizes != ring_sizes {
+    fail OpenError.wrong_rings(job.ring_sizes)
+  }
+
+  lost = count_lost(roster, salvaged.jobs, commits)
+  Resumption { salvaged, lost, has_roster: not roster.jobs.is_empty() }
+}
+
+fn count_lost(roster: Roster, resumed: [SavedJob], applied: [CommittedJob]) -> Size {
+  var missing = Set.of(roster.jobs.map(job => job.serial))
+  for job in resumed { missing.swap_remove(job.serial) }
+  for job in applied { missing.swap_remove(job.serial) }
+  missing.size
+}
+
+// Only the roster can tell a job to resume from one that was aborted. So there's no way to carry on
+// without it, unless every job that has saved is seen to have committed.
+fn plan_without_roster(blocks: [ValidBlock], epoch: Int, last: Version) -> Resumption? {
+  committed = replay.committed_serials(blocks, epoch, last)
+  if salvage.has_other_saves(blocks, committed) { none } else { Resumption {} }
 }
 
 // Whether this is the latest of the blocks' marks, if there are any.

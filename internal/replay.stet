@@ -193,8 +193,33 @@ fn unbroken_run(take jobs: List<CommittedJob>, settled: Version) -> (List<Commit
   (run, last)
 }
 
+// Leaves each change of these jobs synced in the store, and returns how many it had lacked. The
+// jobs have the versions after `settled`.
+pub fn apply_all(jobs: [CommittedJob], settled: ProofOnly<Version>) -> Size {
+  proved require is_run(jobs, settled, settled + jobs.sum(job => Int(job.commit.count)))
+  proved require every job in jobs { job.is_whole() }
+  claim if succeeds {
+    (every job in jobs { is_replayed(job) }) and result == Store.apply.calls.size
+  }
+
+  var applied = 0
+  for index, job in jobs {
+    invariant every done in jobs[..index] { is_replayed(done) }
+    invariant every Store.apply(_, _, earlier) returned _ {
+      earlier <= settled + jobs[..index].sum(each => Int(each.commit.count))
+    }
+
+    invariant applied == Store.apply.calls.size
+
+    applied += apply_job(job)
+  }
+
+  calls.sync_store()
+  applied
+}
+
 // Applies the changes that the store doesn't have yet, and returns how many there were.
-pub fn apply_job(job: CommittedJob) -> Size {
+fn apply_job(job: CommittedJob) -> Size {
   proved require job.is_whole()
   claim every Store.apply(_, _, version) returned _ {
     job.commit.first <= version < job.commit.first + job.commit.count
