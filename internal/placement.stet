@@ -15,18 +15,22 @@ import ./block { Epoch }
 // The bytes start..end of the job at an index.
 pub data Part { job: Size, start: Size, end: Size } where start <= end
 
-// A block, by its index in its ring, with at most one part of each job. The epoch that wrote it is
-// only given for the copies to choose from.
-pub data Holding { block: Size, parts: List<Part>, epoch: Epoch = 0 }
+// A block that could be chosen, by its index in its ring, with the epoch that wrote it and at most
+// one part of each job.
+pub data Candidate { block: Size, parts: List<Part>, epoch: Epoch = 0 }
 
-// The blocks of each ring, youngest ring first.
+// A block that was chosen, and the parts that it's relied on for.
+pub data Holding { block: Size, parts: List<Part> }
+
+// Each of these has a list for each ring, youngest ring first.
+pub type Candidates = List<List<Candidate>>
 pub type Rings = List<List<Holding>>
 
 // Takes every copy that the rings have of jobs of these sizes. Returns the jobs that can be placed,
 // and one copy of each of their bytes, in order. Its parts count just those jobs. If some can only
 // be placed without others, the suspects give way.
 pub fn place(
-  copies: Rings,
+  copies: Candidates,
   last_ring_size: Size,
   sizes: [Size],
   suspects: [Size] = [],
@@ -50,16 +54,16 @@ pub fn place(
 }
 
 // How many of a job's first bytes have to be in older rings, for these to hold the rest in order.
-fn shortfall(rings: [List<Holding>], job: Size, size: Size) -> Size {
+fn shortfall(rings: [List<Candidate>], job: Size, size: Size) -> Size {
   var missing = size
   for ring in rings { missing = start_of_run(ring, job, missing) }
   missing
 }
 
 // Returns the offset from which a ring has all of a job up to an end, not counting one block.
-fn start_of_run(ring: [Holding], job: Size, end: Size, without: Size? = none) -> Size {
-  parts = ring.filter_map(holding => {
-    holding.parts.first_where(part => part.job == job and holding.block != without)
+fn start_of_run(ring: [Candidate], job: Size, end: Size, without: Size? = none) -> Size {
+  parts = ring.filter_map(candidate => {
+    candidate.parts.first_where(part => part.job == job and candidate.block != without)
   })
 
   var start = end
@@ -73,7 +77,12 @@ fn start_of_run(ring: [Holding], job: Size, end: Size, without: Size? = none) ->
 // For each ring, how far it has to carry each job, even if that means skipping other jobs' parts.
 type Goals = List<List<Size>>
 
-fn place_only(jobs: [Size], all_copies: Rings, last_ring_size: Size, all_sizes: [Size]) -> Rings? {
+fn place_only(
+  jobs: [Size],
+  all_copies: Candidates,
+  last_ring_size: Size,
+  all_sizes: [Size],
+) -> Rings? {
   copies = copies_of(jobs, all_copies, all_sizes.size)
   sizes = jobs.map(job => all_sizes[job])
 
@@ -89,14 +98,19 @@ fn place_only(jobs: [Size], all_copies: Rings, last_ring_size: Size, all_sizes: 
   chain_with_spare(copies, last_ring_size, sizes, goals)
 }
 
-fn chain_with_spare(copies: Rings, last_ring_size: Size, sizes: [Size], goals: Goals) -> Rings? {
+fn chain_with_spare(
+  copies: Candidates,
+  last_ring_size: Size,
+  sizes: [Size],
+  goals: Goals,
+) -> Rings? {
   rings = try chain_rings(copies, sizes, goals)
   if rings[rings.size - 1].size < last_ring_size { return rings }
 
   // The old log had a block to spare, but the one that it was is only found by trying.
   for spare in 0..last_ring_size {
     var fewer = copy copies
-    fewer[fewer.size - 1].retain(holding => holding.block != spare)
+    fewer[fewer.size - 1].retain(candidate => candidate.block != spare)
     if chain_rings(fewer, sizes, goals) is some(roomier) { return roomier }
   }
 
@@ -104,17 +118,17 @@ fn chain_with_spare(copies: Rings, last_ring_size: Size, sizes: [Size], goals: G
 }
 
 // Leaves out the parts of other jobs, and numbers these ones by their place in the list.
-fn copies_of(jobs: [Size], copies: Rings, job_count: Size) -> Rings {
+fn copies_of(jobs: [Size], copies: Candidates, job_count: Size) -> Candidates {
   var numbers = List<Size?>.filled(job_count, none)
   for number, job in jobs { numbers[job] = number }
-  copies.map(ring => ring.map(holding => {
-    parts = holding.parts.filter_map(part => numbers[part.job].map(job => Part { ..part, job }))
-    Holding { block: holding.block, parts, epoch: holding.epoch }
+  copies.map(ring => ring.map(candidate => {
+    parts = candidate.parts.filter_map(part => numbers[part.job].map(job => Part { ..part, job }))
+    Candidate { block: candidate.block, parts, epoch: candidate.epoch }
   }))
 }
 
 // Returns none if that doesn't get to the end of every job.
-fn chain_rings(copies: Rings, sizes: [Size], goals: Goals) -> Rings? {
+fn chain_rings(copies: Candidates, sizes: [Size], goals: Goals) -> Rings? {
   var reached = List.filled(sizes.size, Size(0)), rings: Rings = []
   for generation, ring in reverse copies {
     rings.push(chain(ring, goals[generation], edit reached))
@@ -123,21 +137,21 @@ fn chain_rings(copies: Rings, sizes: [Size], goals: Goals) -> Rings? {
   if reached == sizes { rings.reversed() } else { none }
 }
 
-// A part's start, and the index of its holding.
+// A part's start, and the index of its candidate.
 data Wait { start: Size, index: Size }
 
 // Takes blocks for as long as one carries some job further, and leaves no gap in any. Taking one
 // never rules out another, so this gets at least as far as any other order would. If that's short
 // of a goal, it takes a block that does leave a gap, and goes on.
-fn chain(take ring: List<Holding>, goals: [Size], edit reached: [Size]) -> List<Holding> {
+fn chain(take ring: List<Candidate>, goals: [Size], edit reached: [Size]) -> List<Holding> {
   var waits = List.filled(reached.size, List<Wait>())
-  for index, holding in ring {
-    for part in holding.parts { waits[part.job].push(Wait { start: part.start, index }) }
+  for index, candidate in ring {
+    for part in candidate.parts { waits[part.job].push(Wait { start: part.start, index }) }
   }
 
   for edit queue in waits { queue.sort_by(wait => -wait.start) }
 
-  var gaps = ring.map(holding => holding.parts.size)
+  var gaps = ring.map(candidate => candidate.parts.size)
   var ready = List<Size>(), taken = List<Holding>()
   loop {
     for job, edit queue in waits {
@@ -160,14 +174,14 @@ fn chain(take ring: List<Holding>, goals: [Size], edit reached: [Size]) -> List<
   }
 }
 
-fn gain(holding: Holding, reached: [Size]) -> Int {
-  holding.parts.sum(part => max(part.end - reached[part.job], 0))
+fn gain(candidate: Candidate, reached: [Size]) -> Int {
+  candidate.parts.sum(part => max(part.end - reached[part.job], 0))
 }
 
 // Finds a block that carries some job toward its goal, and whose parts beyond a gap aren't needed.
 // The oldest goes first, since a part that was skipped before is older than the copy that replaced
 // it.
-fn find_held_up(ring: [Holding], goals: [Size], reached: [Size]) -> Size? {
+fn find_held_up(ring: [Candidate], goals: [Size], reached: [Size]) -> Size? {
   wanted = List.filled_by(ring.size, index => Size(index)).filter(index => {
     ring[index].parts.any(part => part.start <= reached[part.job] < min(part.end, goals[part.job]))
   })

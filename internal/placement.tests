@@ -1,9 +1,9 @@
 import random
 
 // Each block is a list of (job, start, end).
-fn ring_of(blocks: [List<(Size, Size, Size)>]) -> List<Holding> {
+fn ring_of(blocks: [List<(Size, Size, Size)>]) -> List<Candidate> {
   List.filled_by(blocks.size, block => {
-    Holding { block, parts: blocks[block].map(((job, start, end)) => Part { job, start, end }) }
+    Candidate { block, parts: blocks[block].map(((job, start, end)) => Part { job, start, end }) }
   })
 }
 

@@ -9,7 +9,7 @@ import xxh
 import ./anchors
 import ./block { Attempt, Epoch, Piece }
 import ./layout { RingSizes }
-import ./placement { Holding, Part, Rings }
+import ./placement { Candidate, Candidates, Part, Rings }
 import ./saves { Listed, Roster, Save }
 import ./scan { Blocks, ValidBlock }
 import ./stream
@@ -114,11 +114,11 @@ pub fn locate(take jobs: List<SavedJob>, blocks: Blocks) -> Salvaged {
   for index, job in jobs { index_by_serial[job.serial] = index }
 
   by_index = Map.of(blocks.valid, found => (found.index, found))
-  var copies: Rings = [], first_block = anchors.count
+  var candidates: Candidates = [], first_block = anchors.count
   for size in ring_sizes {
-    copies.push(List.filled_by(size, block => {
-      found = by_index.get(first_block + block) else return Holding { block, parts: [] }
-      Holding { block, parts: parts_in(found, jobs, index_by_serial), epoch: found.mark.epoch }
+    candidates.push(List.filled_by(size, block => {
+      found = by_index.get(first_block + block) else return Candidate { block, parts: [] }
+      Candidate { block, parts: parts_in(found, jobs, index_by_serial), epoch: found.mark.epoch }
     }))
 
     first_block += size
@@ -128,7 +128,7 @@ pub fn locate(take jobs: List<SavedJob>, blocks: Blocks) -> Salvaged {
   sizes = jobs.map(job => Size(job.stream.size))
   remains = Set.of(blocks.damaged.flat_map(bytes => block.serials_in_remains(bytes)))
   suspects = remains.filter_map(serial => index_by_serial.get(serial))
-  (kept, rings) = placement.place(copies, last_ring_size, sizes, suspects)
+  (kept, rings) = placement.place(candidates, last_ring_size, sizes, suspects)
   serials = Set.of(kept.map(index => jobs[index].serial))
   jobs.retain(job => serials.has(job.serial))
   Salvaged { jobs, rings }

@@ -1,4 +1,5 @@
 import ./block { Mark }
+import ./placement { Holding }
 
 fn with_save(logged: [u8], epoch: Epoch, change: Str, attempt: Attempt = 0) -> List<u8> {
   var bytes = copy logged
