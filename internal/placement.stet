@@ -6,9 +6,9 @@
 // job's bytes come in order, from the last ring to the first, and the last ring has a block left to
 // compact into. The old log's own index was such a choice, so there is one unless a block decayed.
 //
-// A job that has lost a block may still be whole, thanks to spare copies in a younger ring. Its
-// parts beyond the gap are then skipped, so that they don't hold up the jobs that share their
-// blocks.
+// This file has all that an undamaged disk needs. Whatever it can't place goes to damage.stet.
+
+part damage
 
 import ./block { Epoch }
 
@@ -30,167 +30,116 @@ pub type Rings = List<List<Holding>>
 // and one copy of each of their bytes, in order. Its parts count just those jobs. If some can only
 // be placed without others, the suspects give way.
 pub fn place(
-  copies: Candidates,
+  take candidates: Candidates,
   last_ring_size: Size,
   sizes: [Size],
   suspects: [Size] = [],
 ) -> (List<Size>, Rings) {
-  var jobs = List.filled_by(sizes.size, job => Size(job))
-  if place_only(jobs, copies, last_ring_size, sizes) is some(rings) { return (jobs, rings) }
-
-  // A damaged job may not be in order even by itself.
-  jobs.retain(job => shortfall(copies, job, sizes[job]) == 0)
-  if place_only(jobs, copies, last_ring_size, sizes) is some(rings) { return (jobs, rings) }
-
-  // Or it needs the last ring's only free block, or some blocks in another order than the rest do.
-  var kept = List<Size>(), placed: Rings = []
-  for job in jobs.sorted_by(each => suspects.has(each)) {
-    more = (kept + [job]).sorted()
-    placed = place_only(more, copies, last_ring_size, sizes) else continue
-    kept = more
-  }
-
-  (kept, placed)
+  search = Search { candidates, last_ring_size, sizes }
+  rings = search.place_in_order() else return search.place_despite_damage(suspects)
+  (search.all_jobs(), rings)
 }
 
-// How many of a job's first bytes have to be in older rings, for these to hold the rest in order.
-fn shortfall(rings: [List<Candidate>], job: Size, size: Size) -> Size {
-  var missing = size
-  for ring in rings { missing = start_of_run(ring, job, missing) }
-  missing
+// Some jobs to place, by their sizes, and the blocks to choose from.
+data Search { candidates: Candidates, last_ring_size: Size, sizes: List<Size> }
+
+fn Search.all_jobs(self) -> List<Size> { List.filled_by(@sizes.size, job => Size(job)) }
+
+// Places every job, using only blocks that leave no gap in any.
+fn Search.place_in_order(self) -> Rings? {
+  @leave_a_spare(candidates => @chain_rings(candidates, (_, chain) => chain.take_in_order()))
 }
 
-// Returns the offset from which a ring has all of a job up to an end, not counting one block.
-fn start_of_run(ring: [Candidate], job: Size, end: Size, without: Size? = none) -> Size {
-  parts = ring.filter_map(candidate => {
-    candidate.parts.first_where(part => part.job == job and candidate.block != without)
-  })
-
-  var start = end
-  for part in parts.sorted_by(each => -each.end) {
-    if part.start < start <= part.end { start = part.start }
-  }
-
-  start
-}
-
-// For each ring, how far it has to carry each job, even if that means skipping other jobs' parts.
-type Goals = List<List<Size>>
-
-fn place_only(
-  jobs: [Size],
-  all_copies: Candidates,
-  last_ring_size: Size,
-  all_sizes: [Size],
-) -> Rings? {
-  copies = copies_of(jobs, all_copies, all_sizes.size)
-  sizes = jobs.map(job => all_sizes[job])
-
-  // A part that's skipped stays on the disk, where every later opening has to skip it too. So
-  // that's a last resort, which a disk that was never damaged doesn't need.
-  no_goals = List.filled(copies.size, List.filled(jobs.size, Size(0)))
-  if chain_with_spare(copies, last_ring_size, sizes, no_goals) is some(rings) { return rings }
-
-  goals = List.filled_by(copies.size, generation => {
-    List.filled_by(jobs.size, job => shortfall(copies[..generation], job, sizes[job]))
-  })
-
-  chain_with_spare(copies, last_ring_size, sizes, goals)
-}
-
-fn chain_with_spare(
-  copies: Candidates,
-  last_ring_size: Size,
-  sizes: [Size],
-  goals: Goals,
-) -> Rings? {
-  rings = try chain_rings(copies, sizes, goals)
-  if rings[rings.size - 1].size < last_ring_size { return rings }
+// Returns a choice of blocks that leaves the last ring one to compact into.
+fn Search.leave_a_spare(self, choose: fn(Candidates) -> Rings?) -> Rings? {
+  rings = try choose(@candidates)
+  if rings[rings.size - 1].size < @last_ring_size { return rings }
 
   // The old log had a block to spare, but the one that it was is only found by trying.
-  for spare in 0..last_ring_size {
-    var fewer = copy copies
+  for spare in 0..@last_ring_size {
+    var fewer = copy @candidates
     fewer[fewer.size - 1].retain(candidate => candidate.block != spare)
-    if chain_rings(fewer, sizes, goals) is some(roomier) { return roomier }
+    if choose(fewer) is some(roomier) { return roomier }
   }
 
   none
 }
 
-// Leaves out the parts of other jobs, and numbers these ones by their place in the list.
-fn copies_of(jobs: [Size], copies: Candidates, job_count: Size) -> Candidates {
-  var numbers = List<Size?>.filled(job_count, none)
-  for number, job in jobs { numbers[job] = number }
-  copies.map(ring => ring.map(candidate => {
-    parts = candidate.parts.filter_map(part => numbers[part.job].map(job => Part { ..part, job }))
-    Candidate { block: candidate.block, parts, epoch: candidate.epoch }
-  }))
-}
-
+// Has `extend` take blocks from each ring, oldest ring first, and tells it the ring's generation.
 // Returns none if that doesn't get to the end of every job.
-fn chain_rings(copies: Candidates, sizes: [Size], goals: Goals) -> Rings? {
-  var reached = List.filled(sizes.size, Size(0)), rings: Rings = []
-  for generation, ring in reverse copies {
-    rings.push(chain(ring, goals[generation], edit reached))
+fn Search.chain_rings(self, candidates: Candidates, extend: fn(Size, edit Chain)) -> Rings? {
+  var reached = List.filled(@sizes.size, Size(0)), rings: Rings = []
+  for generation, ring in reverse candidates {
+    var chain = Chain(ring, reached)
+    extend(generation, edit chain)
+    reached = take chain.reached
+    rings.push(take chain.taken)
   }
 
-  if reached == sizes { rings.reversed() } else { none }
+  if reached == @sizes { rings.reversed() } else { none }
 }
 
 // A part's start, and the index of its candidate.
 data Wait { start: Size, index: Size }
 
-// Takes blocks for as long as one carries some job further, and leaves no gap in any. Taking one
-// never rules out another, so this gets at least as far as any other order would. If that's short
-// of a goal, it takes a block that does leave a gap, and goes on.
-fn chain(take ring: List<Candidate>, goals: [Size], edit reached: [Size]) -> List<Holding> {
+// The blocks that have been taken from one ring, and those that are left.
+type Chain {
+  // A candidate has no parts once it's taken.
+  candidates: List<Candidate>,
+  taken: List<Holding> = [],
+
+  // How far each job has got, in this ring and the older ones.
+  reached: List<Size>,
+
+  // Each job's parts that it has yet to reach, with the nearest last.
+  waits: List<List<Wait>>,
+
+  // How many such parts each candidate has, and the candidates that have none.
+  gaps: List<Size>,
+  ready: List<Size> = [],
+}
+
+fn Chain.new(take candidates: List<Candidate>, take reached: List<Size>) -> Chain {
   var waits = List.filled(reached.size, List<Wait>())
-  for index, candidate in ring {
+  for index, candidate in candidates {
     for part in candidate.parts { waits[part.job].push(Wait { start: part.start, index }) }
   }
 
   for edit queue in waits { queue.sort_by(wait => -wait.start) }
 
-  var gaps = ring.map(candidate => candidate.parts.size)
-  var ready = List<Size>(), taken = List<Holding>()
-  loop {
-    for job, edit queue in waits {
-      while queue.last() is some(wait) and wait.start <= reached[job] {
-        gaps[wait.index] -= 1
-        if gaps[wait.index] == 0 { ready.push(wait.index) }
-        _ = queue.pop()
-      }
-    }
+  gaps = candidates.map(candidate => Size(candidate.parts.size))
+  Chain { candidates, reached, waits, gaps }
+}
 
-    // The fullest goes first, so that few blocks are spent on what's also in another.
-    ready.retain(index => gain(ring[index], reached) > 0)
-    next = ready.max_by(index => gain(ring[index], reached)) else find_held_up(ring, goals, reached)
-    edit best = ring[next else return taken]
-    parts = best.parts.take()
-      .filter(part => part.start <= reached[part.job] < part.end)
-      .map(part => Part { ..part, start: reached[part.job] })
-    for part in parts { reached[part.job] = part.end }
-    taken.push(Holding { block: best.block, parts })
+// Takes blocks for as long as one carries some job further, and leaves no gap in any. Taking one
+// never rules out another, so this gets at least as far as any other order would.
+fn Chain.take_in_order(edit self) {
+  while @find_next() is some(index) { @take_block(index) }
+}
+
+fn Chain.find_next(edit self) -> Size? {
+  for job, edit queue in @waits {
+    while queue.last() is some(wait) and wait.start <= @reached[job] {
+      @gaps[wait.index] -= 1
+      if @gaps[wait.index] == 0 { @ready.push(wait.index) }
+      _ = queue.pop()
+    }
   }
+
+  // The fullest goes first, so that few blocks are spent on what's also in another.
+  @ready.retain(index => gain(@candidates[index], @reached) > 0)
+  @ready.max_by(index => gain(@candidates[index], @reached))
+}
+
+// Relies on a block for the parts that carry on from where their jobs have got to.
+fn Chain.take_block(edit self, index: Size) {
+  parts = @candidates[index].parts.take()
+    .filter(part => part.start <= @reached[part.job] < part.end)
+    .map(part => Part { ..part, start: @reached[part.job] })
+  for part in parts { @reached[part.job] = part.end }
+  @taken.push(Holding { block: @candidates[index].block, parts })
 }
 
 fn gain(candidate: Candidate, reached: [Size]) -> Int {
   candidate.parts.sum(part => max(part.end - reached[part.job], 0))
-}
-
-// Finds a block that carries some job toward its goal, and whose parts beyond a gap aren't needed.
-// The oldest goes first, since a part that was skipped before is older than the copy that replaced
-// it.
-fn find_held_up(ring: [Candidate], goals: [Size], reached: [Size]) -> Size? {
-  wanted = List.filled_by(ring.size, index => Size(index)).filter(index => {
-    ring[index].parts.any(part => part.start <= reached[part.job] < min(part.end, goals[part.job]))
-  })
-
-  wanted.sorted_by(index => ring[index].epoch).first_where(index => {
-    ring[index].parts.all(part => {
-      (job, goal) = (part.job, goals[part.job])
-      not reached[job] < part.start < goal
-        or start_of_run(ring, job, goal, without: ring[index].block) <= reached[job]
-    })
-  })
 }
