@@ -129,6 +129,10 @@ pub fn locate(take jobs: List<SavedJob>, blocks: Blocks) -> Salvaged {
   remains = Set.of(blocks.damaged.flat_map(bytes => block.serials_in_remains(bytes)))
   suspects = remains.filter_map(serial => index_by_serial.get(serial))
   (kept, rings) = placement.place(candidates, last_ring_size, sizes, suspects)
+
+  // With no job left to resume, the log may be opened with other rings than these.
+  if kept.is_empty() { return Salvaged {} }
+
   serials = Set.of(kept.map(index => jobs[index].serial))
   jobs.retain(job => serials.has(job.serial))
   Salvaged { jobs, rings }

@@ -5,7 +5,7 @@ import ../genlog { Job, JobError, Log, OpenError, RingSizes }
 import ../internal/anchors
 import ../internal/block
 import ../storage { BlockSize, Device, StorageError, Store }
-import ./helpers { saved_job, update }
+import ./helpers { filler, saved_job, update }
 import ./machine { Machine }
 
 const small_rings: RingSizes = [8, 16]
@@ -88,6 +88,21 @@ test "a saved job is counted by the opening that gives it up, and by no later on
   expect names_in(log).join("") == resumed and log.lost_jobs == lost
   expect machine.history("k") == [] and machine.history("u").size == 20
   expect machine.open(small_rings).lost_jobs == 0
+}
+
+test "fewer rings may be used when the only saved job looks whole, but can't be placed"
+    with Device, Store = Machine(4096, 20) {
+  var log = Log.open([11, 7])
+  update(edit log, 9)
+  _ = saved_job(edit log, "m", "k", [filler(11_100)])
+  update(edit log, 9)
+  log = Log.open([11, 7])
+  update(edit log, 6)
+
+  // The first ring has a stale copy of this block's bytes, but not of all that follow them.
+  Device.disk.damage(14, 20)
+  log = Log.open([8])
+  expect names_in(log) == [] and log.lost_jobs == 1 and Store.history("u").size == 24
 }
 
 fn abort_one_and_commit_another() {
