@@ -218,7 +218,7 @@ pub fn Log.append(edit self, job: Job, key: [u8], change: [u8])
   // Trying would only push other jobs out on the way to failing.
   if key.size + change.size > @ring_bytes { fail JobError.too_large }
 
-  @log_entry(job, :change(key, change), _ => {})
+  @write(log => log.log_entry(job, :change(key, change)))
 }
 
 // Makes a job's changes so far durable, with a note that tells its owner where to carry on. After a
@@ -249,7 +249,7 @@ pub fn Log.save(edit self, job: Job, note: [u8]) fails JobError | Stopped | Stor
   if not @saves.has_room_for(job.id, @jobs) { fail JobError.too_many_saves(@saves.limit) }
 
   body = save.encode()
-  @log_entry(job, :save(body), log => as_cleanup(() => log.record_save(job.id, note)))
+  @write(log => log.log_save(job, body, note))
 }
 
 // Takes a job back to its latest save, and returns that save's note. The changes that it has
@@ -314,7 +314,17 @@ pub fn Log.commit(edit self, job: Job) fails JobError | Stopped | StorageError u
   claim if succeeds { not @has_stale_roster() }
 
   @commit_unsynced(job)
+  spec before = @jobs
+  spec is_waiting = @unapplied.has(job.id)
   @sync()
+  prove if is_waiting { has_applied(logged_by(before, job.id)) }
+  prove if before.is_committed(job.id) {
+    if @jobs.has(job.id) {
+      @jobs.get(job.id) == before.get(job.id) and @keeps_all_of(job.id)
+    } else {
+      has_synced_store()
+    }
+  }
 }
 
 // Commits a job, which a crash may still undo until `sync` returns. Jobs that are committed this
@@ -348,7 +358,10 @@ pub fn Log.commit_unsynced(edit self, job: Job) fails JobError | Stopped | Stora
     return @checkpoint()
   }
 
-  @log_entry(job, :commit(@committed + 1), log => log.record_commit(job.id, change_count))
+  @write(log => {
+    log.log_entry(job, :commit(log.committed + 1))
+    log.record_commit(job.id, change_count)
+  })
 }
 
 // Gives up a job. That writes nothing, so a crash before the next sync may bring back one that has

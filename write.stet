@@ -11,35 +11,41 @@ fn Log.check_open(self, job: Job) {
   fail JobError.not_open
 }
 
-// Every call that uses the storage does that in here, so that a failure stops the log.
-fn Log.write(edit self, work: fn(edit Log) fails StorageError) {
+// Every call that uses the storage does that in here, so that a StorageError stops the log.
+fn Log.write<E>(edit self, work: fn(edit Log) fails StorageError | E) {
   if not @is_ready() { fail Stopped {} }
 
   @status = :writing
   work(edit self) catch failure {
-    @status = :stopped
+    @status = if failure is StorageError(_) { :stopped } else { :ready }
     fail failure
   }
 
   @status = :ready
 }
 
-// Adds an entry to an open job, and calls `record` once the rings have it. It fails instead if the
-// job is evicted to make room.
-inline fn Log.log_entry(
-  edit self,
-  job: Job,
-  entry: Entry,
-  record: fn(edit Log) fails StorageError,
-) {
-  @write(log => {
-    log.expect_change(job.id)
-    edit state = log.jobs.state(job.id)
-    start = state.stream.size
-    state.add(entry)
-    log.put_newest(Span { job: job.id, start, end: state.stream.size })
-    if log.jobs.has(job.id) { record(edit log) }
-  })
+// Adds an entry to an open job, and puts it in the rings. It fails if the job is evicted to make
+// room. It's inline so that each caller gets just the code for its own kind of entry.
+inline fn Log.log_entry(edit self, job: Job, entry: Entry) fails JobError | StorageError {
+  proved require @is_writing() and @is_at_rest() and @has_open(job)
+  claim fails StorageError or @only_adds(entry, job.id, old self)
+  claim if succeeds { @has_open(job) and @is_at_rest_but_for(job.id) }
+
+  // A commit has yet to be counted.
+  claim fails StorageError or @is_at_rest() or (succeeds and entry is :commit(_))
+
+  @expect_change(job.id)
+  edit state = @jobs.state(job.id)
+  start = state.stream.size
+  state.add(entry)
+  end = state.stream.size
+  prove are_saves_whole(@saves, @jobs)
+  @put_newest(Span { job: job.id, start, end })
+  @check_not_evicted(job)
+}
+
+fn Log.check_not_evicted(self, job: Job) fails JobError {
+  claim succeeds == @jobs.has(job.id)
 
   if not @jobs.has(job.id) { fail JobError.evicted(@evicted[job]) }
 }
@@ -51,6 +57,7 @@ fn Log.record_commit(edit self, job: JobId, change_count: Size) {
     and change_count == @changes_of(job).size
   proved require every byte: Byte { not is_needed(@jobs, byte) or has_reached(@rings, 0, byte) }
   claim @is_writing() and @jobs.is_committed(job)
+  claim if (old self).is_at_rest_but_for(job) { @is_at_rest() }
   claim if are_saves_whole(@saves, old @jobs) { are_saves_whole(@saves, @jobs) }
   claim every each: JobId {
     logged_by(@jobs, each) == logged_by(old @jobs, each)
@@ -62,6 +69,25 @@ fn Log.record_commit(edit self, job: JobId, change_count: Size) {
   @jobs.state(job).is_committed = true
   @committed += change_count
   @unapplied.push(job)
+}
+
+// Logs a save, and makes it durable.
+fn Log.log_save(edit self, job: Job, body: [u8], note: [u8]) fails JobError | StorageError {
+  proved require @is_writing() and @is_at_rest() and @has_open(job)
+  claim fails StorageError or @is_at_rest()
+  claim fails StorageError or @names_each_eviction(old self)
+  claim fails StorageError
+    or every id: JobId { (succeeds and id == job.id) or @keeps_save_of(id, old self) }
+  claim if succeeds {
+    @has_open(job) and @changes_of(job.id) == (old self).changes_of(job.id)
+  }
+
+  claim if succeeds { @has_saved(job.id) and @saves.note_of(job.id) == note }
+  claim if succeeds { Anchors.replace_roster returned _ }
+  claim if succeeds { @unapplied.is_empty() and not @has_stale_roster() }
+
+  @log_entry(job, :save(body))
+  as_cleanup(() => @record_save(job.id, note))
 }
 
 // Counts a job as saved, once all of its stream is in the rings.

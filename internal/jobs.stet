@@ -26,9 +26,26 @@ pub spec fn JobState.is_open_and_whole(self) -> Bool {
     and @change_count == stream.changes_in(@stream).size
 }
 
-// It's inline so that each caller gets just the code for its own kind of entry.
+// Whether this is an open job as it was before, with one more entry.
+pub spec fn JobState.has_added(self, entry: Entry, before: JobState) -> Bool {
+  (changes, earlier) = (stream.changes_in(@stream), stream.changes_in(before.stream))
+  @name == before.name
+    and not @is_committed
+    and before.stream.is_prefix_of(@stream)
+    and @change_count == changes.size
+    and match entry {
+      :change(key, body) =>
+        stream.is_unfinished(@stream) and changes == earlier + [Change { key, body }]
+      :save(_) => stream.is_unfinished(@stream) and changes == earlier
+      :commit(first) => @stream == before.stream + stream.commit_bytes(first)
+        and stream.commit_in(@stream) == first
+        and changes == earlier
+    }
+}
+
 pub inline fn JobState.add(edit self, entry: Entry) {
   proved require @is_open_and_whole()
+  claim @has_added(entry, old self)
 
   match entry {
     :change(key, body) => {

@@ -94,7 +94,8 @@ pub fn recover(ring_sizes: RingSizes) -> Recovered {
   calls.sync_device()
   disk = scan.read_disk(Device.block_size())
   plan = make_plan(disk, ring_sizes)
-  applied = replay.apply_all(plan.commits, proof_only(plan.newest.settled))
+  applied = replay.apply_all(plan.commits)
+  prove every job in plan.commits { is_replayed(job) }
 
   // The commits don't depend on the roster, so its loss is only reported once they're safe.
   resumption = take plan.resumption
@@ -110,6 +111,14 @@ pub fn recover(ring_sizes: RingSizes) -> Recovered {
 
 // Fails if the disk, the store or the rings have to be refused.
 fn make_plan(disk: Contents, ring_sizes: RingSizes) -> Plan {
+  claim if succeeds {
+    any jobs_to_replay(_, _, newest) returned (jobs, last) {
+      identical(result.commits, jobs) and result.newest == newest and result.last == last
+    }
+  }
+
+  claim if succeeds { result.last >= result.newest.durable }
+
   blocks = disk.decode()
   newest = newest_mark(blocks.valid) else first_mark(disk)
   roster = disk.roster()

@@ -193,9 +193,10 @@ fn unbroken_run(take jobs: List<CommittedJob>, settled: Version) -> (List<Commit
   (run, last)
 }
 
-// Leaves each change of these jobs synced in the store, and returns how many it had lacked. The
-// jobs have the versions after `settled`.
-pub fn apply_all(jobs: [CommittedJob], settled: ProofOnly<Version>) -> Size {
+// Leaves each change of a run of jobs synced in the store, and returns how many it had lacked.
+pub fn apply_all(jobs: [CommittedJob]) -> Size {
+  spec settled = (jobs.first()?.commit.first else 1) - 1
+
   proved require is_run(jobs, settled, settled + jobs.sum(job => Int(job.commit.count)))
   proved require every job in jobs { job.is_whole() }
   claim if succeeds {

@@ -224,6 +224,15 @@ spec fn Log.is_writing(self) -> Bool {
 // What's true between calls. Every byte of a job in the table is in the first ring or durable in an
 // older one, and no open job has logged a commit.
 spec fn Log.is_at_rest(self) -> Bool {
+  @is_indexed() and every job: JobId { is_committed_or_whole(@jobs, job) }
+}
+
+// The same, except that this job may have logged a commit that isn't counted yet.
+spec fn Log.is_at_rest_but_for(self, committing: JobId) -> Bool {
+  @is_indexed() and every job: JobId { job == committing or is_committed_or_whole(@jobs, job) }
+}
+
+spec fn Log.is_indexed(self) -> Bool {
   @tracks_commits()
     and @numbers_commits()
     and fills_no_reserve(@rings)
@@ -231,8 +240,26 @@ spec fn Log.is_at_rest(self) -> Bool {
     and @has_no_surplus(0)
     and are_saves_whole(@saves, @jobs)
     and (every byte: Byte { not is_needed(@jobs, byte) or has_reached(@rings, 0, byte) })
-    and every job: JobId {
-      if @jobs.get(job) is some(state) { state.is_committed or state.is_open_and_whole() }
+}
+
+spec fn is_committed_or_whole(jobs: Jobs, job: JobId) -> Bool {
+  if jobs.get(job) is some(state) { state.is_committed or state.is_open_and_whole() }
+}
+
+// Whether a job has gained an entry or been evicted, and no other job or save has changed, except
+// by making room.
+spec fn Log.only_adds(self, entry: Entry, job: JobId, before: Log) -> Bool {
+  @is_writing()
+    and @names_each_eviction(before)
+    and @committed == before.committed
+    and (if @jobs.get(job) is some(state) {
+      before.jobs.get(job) is some(earlier) and state.has_added(entry, earlier)
+    })
+    and (every other: JobId {
+      other == job or not @jobs.has(other) or @jobs.get(other) == before.jobs.get(other)
+    })
+    and every each: JobId {
+      @lists_as_before(each, before) and @keeps_save_of(each, before)
     }
 }
 
