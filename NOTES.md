@@ -31,7 +31,14 @@ Saves:
 - Once a saved job has ended, the log checkpoints at the next sync, synced commit or save, or when it next makes room.
 - A saved job with no changes has no version to order its commit by, so that commit is always synced, with those before it.
 - The list of resumed jobs is as it was when the log was opened, even after they end.
-- A lost job is counted even if it had been aborted or evicted, so long as that wasn't yet for good.
+- If a crash undoes a saved job's commit, the job is resumed. A handle from before an opening is never open.
+- A lost job is counted even if it had been aborted or evicted, so long as that wasn't yet for good. A job that the opening applied isn't counted.
+
+Going back:
+- The job keeps its handle, its name and its place in ties, and may go back any number of times. A resumed job goes back to the save that it was resumed at, until it saves again.
+- It's refused as an append would be if the log has stopped, or the job was evicted or isn't open. Otherwise a job that has never saved fails with `never_saved`, and stays as it was.
+- It evicts nothing, and ends the block that's being filled. With nothing to drop, it doesn't use the disk. It takes time in proportion to what all jobs have logged since that save and the rings still hold.
+- The job then holds exactly what it did just after the save. The dropped bytes stay on the disk until their blocks are reused, but are never copied or applied.
 
 Opening:
 - The rings may be resized whenever there's no job to resume, but the block size may not. Rings that don't fit on the disk are refused for that first.
