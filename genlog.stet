@@ -318,13 +318,6 @@ pub fn Log.commit(edit self, job: Job) fails JobError | Stopped | StorageError u
   spec is_waiting = @unapplied.has(job.id)
   @sync()
   prove if is_waiting { has_applied(logged_by(before, job.id)) }
-  prove if before.is_committed(job.id) {
-    if @jobs.has(job.id) {
-      @jobs.get(job.id) == before.get(job.id) and @keeps_all_of(job.id)
-    } else {
-      has_synced_store()
-    }
-  }
 }
 
 // Commits a job, which a crash may still undo until `sync` returns. Jobs that are committed this

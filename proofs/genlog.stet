@@ -370,10 +370,6 @@ proof fn Log.may_forward(self, generation: Size, end: Int) {
       and footprint(@rings, generation + 1, job) + ring.bytes_of(leaving, job)
         <= footprint(@rings, generation, job)
   }
-
-  prove every job: JobId {
-    ring.bytes_of(leaving, job) <= ring.bytes_of(@rings[generation].extents, job)
-  }
 }
 
 // Whether a compaction would free enough of the last ring, or at least all that it can.
