@@ -3,7 +3,7 @@
 ## Rules that must always hold
 1. A job whose commit was acknowledged is never lost, whenever the power fails.
 2. A needed record is never overwritten before its forwarded copy is durable.
-3. A job is applied whole or not at all, each change once and in the right order for its record, even if recovery itself is interrupted. Nothing of an open or aborted job is ever applied, and nor is anything that a crash dropped.
+3. A job is applied whole or not at all, each change once and in the right order for its record, even if recovery itself is interrupted. That relies on the store accepting each change in the end. Nothing of an open or aborted job is ever applied, and nor is anything that a crash dropped.
 4. A long job never blocks short ones, and the log never grows past the blocks that it was given.
 5. A job is evicted only when the last ring is full of open jobs' records. Then it's the one holding the most space, and it's named. With blocks of 4096 bytes, a last ring of 16 blocks or more, and no more than eight jobs open at a time, none is evicted while they hold at most two thirds of the last ring's bytes, however they take turns. What a job holds is the count that its eviction would report. Saved and resumed jobs are open jobs.
 6. Once a save has returned, no crash loses it, unless its job is aborted or evicted. The job is either applied or resumed, and never both. It's only ever resumed exactly as it was at its latest save, or at one that the crash interrupted.

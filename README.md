@@ -123,9 +123,9 @@ These rules are proved:
 - The store gets nothing of a job until it has committed and all of it is on the disk. A sync gives the store each waiting change once, in order.
 - When `commit` returns, the store has been given the job, and the log keeps it until the store has synced.
 - When `save` returns, all of the job so far is on the disk. When `go_back` returns, the job has exactly the changes of its latest save, and no other job has changed.
-- A job is only evicted when the last ring is full of open jobs' records. No job in that ring holds more, and the evicted job is named. None is evicted within the sizes given above.
+- A job is only evicted when the last ring is full of open jobs' records. No job in that ring holds more, and the evicted job is named. None is evicted while the open jobs hold no more than the two thirds, or the formula, given above.
 - A storage failure stops the log, and no other failure does.
-- Recovery applies only the committed jobs that it finds whole, in order, and skips just the changes that the store already has. It never both applies and resumes a job. If it refuses with an `OpenError`, it has changed nothing.
+- Recovery takes the commits in order, as far as it finds them whole. It applies each of their changes that the store lacks, and nothing else. It never both applies and resumes a job. If it refuses with an `OpenError`, it has changed nothing.
 
 Those proofs rely on a few facts that are checked on every call instead, such as that a resumed job's bytes are all in place. So are most indexes and sums. A check that fails is a panic.
 
@@ -136,6 +136,7 @@ These are only tested:
 - A long job never blocks short ones. The proofs don't say that a call ends or succeeds.
 - The last ring counts as full just when NOTES.md says, and only a job that's in it or entering it is evicted.
 - A deadline or a cancel makes no difference for five seconds.
-- The refusals that this page describes are made, and calls take the writes, time and memory that it gives.
+- The log refuses what the limits above say that it does.
+- Saving and going back cost no more than is given above, evictions are quick, and a large disk takes little memory to open.
 
 `stet prove --list-claims` lists each claim exactly, and `stet test --scripts` runs the tests. The hardest are in tests/, which runs random jobs through storage failures, power cuts and damaged blocks, against a plain account of what each job was promised.

@@ -6,6 +6,10 @@
 // A call on an open log runs to its end, for up to five seconds after its caller is canceled or
 // runs out of time. So it only uses the ports inside `as_cleanup`. That goes around each burst of
 // work, since one for each operation would double the log's own time in a program that has tasks.
+//
+// This file has the calls, and its parts do the work. write.stet puts a job's records in the rings,
+// reclaim.stet and evict.stet make room there, settle.stet gives commits to the store, and
+// open.stet sets up the rings after recovery.
 
 pub module
 
